@@ -1,0 +1,2 @@
+# Faster Road Directions
+Answers road queries, respecting banned turns and temporary closures.

@@ -1,0 +1,18 @@
+// The old C module in legacy/, which runs in a sandbox. old_router.c answers the port.
+import ./network { Junction, Network, Road, Turn }
+
+pub data BadLine { line_number: Size, problem: Text }
+
+// A road map that's held in C.
+pub foreign type OldRouter
+
+pub port OldModule {
+  OldRouter.load(text: Str) -> OldRouter fails BadLine
+  OldRouter.junctions(self) readonly -> List<Junction>
+  OldRouter.roads(self) readonly -> List<Road>
+  OldRouter.banned_turns(self) readonly -> List<Turn>
+}
+
+pub fn OldRouter.network(self) -> Network {
+  Network { junctions: @junctions(), roads: @roads(), banned_turns: Set.of(@banned_turns()) }
+}
