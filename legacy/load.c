@@ -222,6 +222,22 @@ static int link_records(struct loader *in) {
   return 1;
 }
 
+/* Groups the arcs by the junction that they leave. Closed roads are left for the search to skip. */
+static void index_arcs(struct road_map *map) {
+  uint32_t *first = map->first_arc = roads_allocate(map->junction_count + 1, sizeof *first);
+  map->arcs = roads_allocate(2 * map->road_count, sizeof *map->arcs);
+
+  for (size_t i = 0; i < map->road_count; i++) {
+    first[map->roads[i].from]++;
+    if (!map->roads[i].is_one_way) first[map->roads[i].to]++;
+  }
+  for (size_t j = 0; j < map->junction_count; j++) first[j + 1] += first[j];
+  for (size_t i = 0; i < map->road_count; i++) {
+    map->arcs[--first[map->roads[i].from]] = 2 * i;
+    if (!map->roads[i].is_one_way) map->arcs[--first[map->roads[i].to]] = 2 * i + 1;
+  }
+}
+
 struct road_map *roads_load(const char *text, size_t size, struct load_error *error) {
   struct road_map *map = roads_allocate(1, sizeof *map);
   struct loader in = {.map = map, .closures = roads_allocate(1, sizeof *in.closures), .error = error};
@@ -235,9 +251,12 @@ struct road_map *roads_load(const char *text, size_t size, struct load_error *er
 
   is_loaded = read_lines(&in, map->text + byte_order_mark, map->text + size) && link_records(&in);
   free(in.closures);
-  if (is_loaded) return map;
-  roads_free(map);
-  return NULL;
+  if (!is_loaded) {
+    roads_free(map);
+    return NULL;
+  }
+  index_arcs(map);
+  return map;
 }
 
 void roads_free(struct road_map *map) {
@@ -245,5 +264,7 @@ void roads_free(struct road_map *map) {
   free(map->roads);
   free(map->bans);
   free(map->text);
+  free(map->arcs);
+  free(map->first_arc);
   free(map);
 }

@@ -1,4 +1,4 @@
-/* The old router: loads a road map from text. It needs nothing but the C library. */
+/* The old router: loads a road map from text, and searches it. It only needs the C library. */
 #ifndef ROADS_H
 #define ROADS_H
 
@@ -35,7 +35,11 @@ struct road_map {
   struct road *roads;         /* in order of their numbers */
   struct ban *bans;           /* in the order of roads_compare_bans */
   size_t junction_count, road_count, ban_count;
-  char *text; /* holds the names */
+  char *text;                 /* holds the names */
+
+  /* An arc is a road in one direction: twice the road's position, plus 1 if it's driven backward.
+   * Those that leave junction j are arcs[first_arc[j]] up to arcs[first_arc[j + 1]]. */
+  uint32_t *arcs, *first_arc;
 };
 
 struct load_error {
@@ -46,6 +50,12 @@ struct load_error {
 /* Returns NULL, and fills in *error, if the text has a mistake. Aborts if memory runs out. */
 struct road_map *roads_load(const char *text, size_t size, struct load_error *error);
 void roads_free(struct road_map *map);
+
+#define NO_ROUTE (-1)
+
+/* Returns the quickest travel time between the junctions at two positions, or NO_ROUTE. Sets
+ * *examined to the number of different junctions that the search stood at. */
+int64_t roads_search(const struct road_map *map, size_t from, size_t to, size_t *examined);
 
 /* Returns zeroed memory, or aborts. */
 void *roads_allocate(size_t count, size_t size);

@@ -1,6 +1,7 @@
 // The glue between old_router.stet and the old C module.
 // files: legacy
-// cc: -Ilegacy legacy/load.c
+// cc: -Ilegacy legacy/load.c legacy/search.c
+#include <stdlib.h>
 #include <string.h>
 #include "roads.h"
 #include "stet.h"
@@ -49,4 +50,13 @@ static TurnList old_router_OldRouter_banned_turns(OldRouter *self) {
     stet_push(&list, (Turn){.from_road = ban->from_road, .via = ban->via, .to_road = ban->to_road});
   }
   return list;
+}
+
+static OldAnswer old_router_OldRouter_search(OldRouter *self, uint32_t from, uint32_t to) {
+  const struct road_map *map = map_of(self);
+  if (from >= map->junction_count || to >= map->junction_count) abort();  // The caller has a bug.
+
+  size_t examined;
+  int64_t seconds = roads_search(map, from, to, &examined);
+  return (OldAnswer){.seconds = {.is_some = seconds != NO_ROUTE, .value = seconds}, .examined = examined};
 }

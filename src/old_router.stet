@@ -1,7 +1,10 @@
 // The old C module in legacy/, which runs in a sandbox. old_router.c answers the port.
-import ./network { Junction, Network, Road, Turn }
+import ./network { Junction, JunctionIndex, Network, Road, Turn }
 
 pub data BadLine { line_number: Size, problem: Text }
+
+// `seconds` is none if there's no route, and `examined` counts the junctions that were searched.
+pub data OldAnswer { seconds: Int?, examined: Size }
 
 // A road map that's held in C.
 pub foreign type OldRouter
@@ -11,6 +14,7 @@ pub port OldModule {
   OldRouter.junctions(self) readonly -> List<Junction>
   OldRouter.roads(self) readonly -> List<Road>
   OldRouter.banned_turns(self) readonly -> List<Turn>
+  OldRouter.search(self, from: JunctionIndex, to: JunctionIndex) readonly -> OldAnswer
 }
 
 pub fn OldRouter.network(self) -> Network {

@@ -1,4 +1,6 @@
 // These tests call the real C code, in its sandbox.
+import random
+import ./model { Sketch, junction_count }
 
 test "lines may come in any order, with comments, blank lines and any spacing" {
   network = OldRouter.load(
@@ -72,4 +74,34 @@ test "a damaged file is loaded or refused, and never crashes the loader" (at: u8
   }
 
   expect router.network().roads.size <= 2
+}
+
+test "a banned turn sends the search round the block, through one junction twice" {
+  router = OldRouter.load("""
+    junction 0
+    junction 1
+    junction 2
+    junction 3
+    junction 4
+    oneway 0 0 1 10
+    oneway 1 1 2 10
+    oneway 2 1 3 1
+    oneway 3 3 1 1
+    noturn 0 1 1
+    """)
+
+  expect router.search(0, 2) == OldAnswer { seconds: 22, examined: 4 }
+  expect router.search(0, 4) == OldAnswer { seconds: none, examined: 4 }
+  expect router.search(4, 4) == OldAnswer { seconds: 0, examined: 1 }
+}
+
+test "the old router's times are the model's" (seed: u64) {
+  var rng = random.new(seed)
+  sketch = Sketch.random(edit rng)
+  router = OldRouter.load(sketch.file_text())
+  for from in 0..junction_count {
+    for to, seconds in sketch.times_from(from) {
+      expect router.search(u32(from), u32(to)).seconds == seconds
+    }
+  }
 }

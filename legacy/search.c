@@ -1,0 +1,84 @@
+/* Dijkstra's search, outward in all directions. It visits arcs and not junctions, because a banned
+ * turn can make the quickest route pass through one junction twice. */
+#include <stdlib.h>
+
+#include "roads.h"
+
+struct arrival {
+  int64_t seconds; /* the time at the far end of the arc */
+  uint32_t arc;
+};
+
+struct search {
+  const struct road_map *map;
+  struct arrival *heap;
+  size_t heap_size;
+  char *is_arc_queued;
+};
+
+static void push(struct search *search, struct arrival item) {
+  size_t at = search->heap_size++;
+  for (; at > 0 && search->heap[(at - 1) / 2].seconds > item.seconds; at = (at - 1) / 2)
+    search->heap[at] = search->heap[(at - 1) / 2];
+  search->heap[at] = item;
+}
+
+static struct arrival pop(struct search *search) {
+  struct arrival *heap = search->heap, first = heap[0], last = heap[--search->heap_size];
+  size_t at = 0, child;
+  for (; (child = 2 * at + 1) < search->heap_size; at = child) {
+    if (child + 1 < search->heap_size && heap[child + 1].seconds < heap[child].seconds) child++;
+    if (last.seconds <= heap[child].seconds) break;
+    heap[at] = heap[child];
+  }
+  heap[at] = last;
+  return first;
+}
+
+/* Queues the arcs that may be driven from a junction. `from_road` is -1 at the start of the trip.
+ * Arrivals are handled in order of time, so the first one that may enter an arc is its best. */
+static void leave(struct search *search, int64_t from_road, size_t junction, int64_t seconds) {
+  const struct road_map *map = search->map;
+  for (uint32_t i = map->first_arc[junction]; i < map->first_arc[junction + 1]; i++) {
+    uint32_t arc = map->arcs[i];
+    const struct road *road = &map->roads[arc / 2];
+    struct ban turn = {.from_road = from_road, .via = junction, .to_road = arc / 2};
+    if (search->is_arc_queued[arc] || road->is_closed) continue;
+    if (bsearch(&turn, map->bans, map->ban_count, sizeof turn, roads_compare_bans)) continue;
+    search->is_arc_queued[arc] = 1;
+    push(search, (struct arrival){seconds + road->seconds, arc});
+  }
+}
+
+int64_t roads_search(const struct road_map *map, size_t from, size_t to, size_t *examined) {
+  struct search search = {.map = map};
+  char *is_examined = roads_allocate(map->junction_count, 1);
+  int64_t seconds = 0, from_road = -1;
+  size_t junction = from;
+
+  search.heap = roads_allocate(2 * map->road_count, sizeof *search.heap);
+  search.is_arc_queued = roads_allocate(2 * map->road_count, 1);
+  *examined = 0;
+
+  for (;;) {
+    struct arrival next;
+    *examined += !is_examined[junction];
+    is_examined[junction] = 1;
+    if (junction == to) break;
+
+    leave(&search, from_road, junction, seconds);
+    if (search.heap_size == 0) {
+      seconds = NO_ROUTE;
+      break;
+    }
+    next = pop(&search);
+    seconds = next.seconds;
+    from_road = next.arc / 2;
+    junction = next.arc % 2 ? map->roads[from_road].from : map->roads[from_road].to;
+  }
+
+  free(search.heap);
+  free(search.is_arc_queued);
+  free(is_examined);
+  return seconds;
+}

@@ -1,0 +1,91 @@
+// Small generated maps, and a slow, obvious router for them that shares no code with the real ones.
+// In a sketch, each junction's and road's number is also its position.
+import random
+
+pub const junction_count = 12
+
+pub data SketchRoad { from: Int, to: Int, seconds: Int, is_one_way: Bool, is_closed: Bool }
+
+// A ban is a road's number, a junction's and another road's.
+pub data Sketch { roads: List<SketchRoad>, bans: List<(Int, Int, Int)> }
+
+// Times are mostly small, so that there are ties, with some of zero and some as long as can be.
+pub fn random_road(edit rng: random.Rng) -> SketchRoad {
+  SketchRoad {
+    from: rng.below(junction_count),
+    to: rng.below(junction_count),
+    seconds: if rng.below(12) == 0 { 4294967295 - rng.below(2) } else { rng.below(10) },
+    is_one_way: rng.below(3) == 0,
+    is_closed: rng.below(8) == 0,
+  }
+}
+
+pub fn Sketch.random(edit rng: random.Rng) -> Sketch {
+  var sketch = Sketch { roads: [], bans: [] }
+  for _ in 0..rng.below(30) { sketch.roads.push(random_road(edit rng)) }
+  sketch.ban_some_turns(edit rng)
+  sketch
+}
+
+// Replaces the bans with up to half of all the turns.
+pub fn Sketch.ban_some_turns(edit self, edit rng: random.Rng) {
+  share = rng.below(6)
+  ways = @ways()
+  @bans.clear()
+  for (before, _, via) in ways {
+    for (after, start, _) in ways {
+      if start == via and rng.below(10) < share { @bans.push((before, via, after)) }
+    }
+  }
+}
+
+// Each way that a road can be driven when it's open: its number, where it starts and where it ends.
+pub fn Sketch.ways(self) -> List<(Int, Int, Int)> {
+  var ways = List<(Int, Int, Int)>()
+  for number, road in @roads {
+    ways.push((number, road.from, road.to))
+    if not road.is_one_way { ways.push((number, road.to, road.from)) }
+  }
+
+  ways
+}
+
+pub fn Sketch.file_text(self) -> Text {
+  var text = ""
+  for number in 0..junction_count { text.add("junction {number}\n") }
+  for number, road in @roads {
+    keyword = if road.is_one_way { "oneway" } else { "road" }
+    text.add("{keyword} {number} {road.from} {road.to} {road.seconds}\n")
+    if road.is_closed { text.add("closed {number}\n") }
+  }
+
+  for (before, via, after) in @bans { text.add("noturn {before} {via} {after}\n") }
+  text
+}
+
+// The quickest time to each junction. It extends every known trip until none gets any quicker.
+pub fn Sketch.times_from(self, start: Int) -> List<Int?> {
+  ways = @ways()
+  var best = Map.of_pairs([((-1, start), 0)])  // By the last road driven and the junction reached.
+  loop {
+    before = copy best
+    for (last_road, junction), seconds in before {
+      for (road, from, to) in ways {
+        if from != junction or @roads[road].is_closed or @bans.has((last_road, from, road)) {
+          continue
+        }
+
+        total = seconds + @roads[road].seconds
+        best[(road, to)] = min(total, best.get((road, to)) else total)
+      }
+    }
+
+    if best == before { break }
+  }
+
+  List.filled_by(junction_count, goal => {
+    best
+      .filter_map(((_, junction), seconds) => if junction == goal { some(seconds) } else { none })
+      .min()
+  })
+}
