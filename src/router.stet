@@ -1,0 +1,26 @@
+// The new router, which answers any number of trips on one network.
+import ./network { Network }
+import ./places { Place, places_of }
+import ./route { Route, Trip }
+import ./search { Search }
+
+pub type Router { pub readonly network: Network, places: List<Place> }
+
+// `route` is none if there's no route, and `examined` counts the junctions that were searched.
+pub data Answer { route: Route?, examined: Size }
+
+pub fn Router.new(take network: Network) -> Router {
+  Router { places: places_of(network), network }
+}
+
+pub fn Router.new_search(self) -> Search { Search.new(@places.size) }
+
+pub fn Router.answer(self, trip: Trip, edit search: Search) -> Answer {
+  require trip.from < @network.junctions.size, trip.to < @network.junctions.size
+
+  found = search.run(@places, trip, _ => 0)
+    else return Answer { route: none, examined: search.examined }
+  route = Route.checked(@network, trip, found.steps) else panic("the search's route isn't legal")
+  if route.seconds != found.seconds { panic("the search's time isn't its route's") }
+  Answer { route, examined: search.examined }
+}
