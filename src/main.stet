@@ -2,19 +2,30 @@
 import cli
 import io
 import system
+import ./network { JunctionIndex, Network }
 import ./old_router { OldRouter }
+import ./report
+import ./route { Trip }
+import ./router { Router }
 
 // Gives the quickest driving directions across a road network.
 data Options { command: Command }
 
 type Command =
-  | check(roads: cli.File)  // look for mistakes in a roads file
+  | check(roads: cli.File)                               // look for mistakes in a roads file
+  | route(roads: cli.File, from: Int, to: Int, Routing)  // give directions between two junctions
+
+data Routing {
+  compare: Bool,  // ask the old router too, and compare the travel times
+}
 
 Options is cli.Cli { command as "COMMAND" }
+Routing is cli.Cli
 
-table Trouble | exit_code: u8 {
-  bad_input   | 2
-  lost_output | 3
+table Trouble  | exit_code: u8 {
+  disagreement | 1
+  bad_input    | 2
+  lost_output  | 3
 }
 
 type Failure { trouble: Trouble, message: Text }
@@ -39,9 +50,32 @@ fn check(roads: cli.File) {
   print("Banned turns: {network.banned_turns.size}\n")
 }
 
+fn junction_numbered(network: Network, number: Int) -> JunctionIndex {
+  network.find_junction(number) else fail bad_input("there's no junction {number}")
+}
+
+fn route_one(roads: cli.File, from: Int, to: Int, options: Routing) {
+  old_router = load_roads(roads)
+  network = old_router.network()
+  trip = Trip { from: junction_numbered(network, from), to: junction_numbered(network, to) }
+
+  router = Router.new(network)
+  var search = router.new_search()
+  answer = router.answer(trip, edit search)
+  print(report.directions(router.network, trip, answer))
+  if not options.compare { return }
+
+  old_answer = old_router.search(trip.from, trip.to)
+  print(report.comparison(answer, old_answer))
+  if not report.agrees(answer, old_answer) {
+    fail Failure { trouble: :disagreement, message: "the two routers disagree" }
+  }
+}
+
 fn run(command: Command) {
   match command {
     :check(roads) => check(roads)
+    :route(roads, from, to, options) => route_one(roads, from, to, options)
   }
 }
 

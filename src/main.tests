@@ -1,5 +1,6 @@
 // These tests run the real main, and the real C code, on a simulated machine.
 import server/scenarios { CommandResult, run_command, write_file }
+import ./old_router { OldAnswer, OldModule }
 
 const town: [u8] = embed "../examples/town.roads"
 
@@ -19,5 +20,60 @@ test "check counts what's in a roads file, or says what's wrong with it" with sc
 
     write_file("city", "junction 1\nclosed 4\n")
     expect run_command("check city") == refusal("city: line 2: there's no road 4")
+  })
+}
+
+const to_hospital = """
+  From Depot (junction 1) to Hospital (junction 4)
+    1. Take High Street (road 10) to Market Square (junction 2), 60 s
+    2. Take Station Road (road 11) to Station (junction 3), 45 s
+    3. Take Goods Yard (road 13) to Hospital (junction 4), 40 s
+  """
+
+test "directions avoid the closed bridge and the banned turn" with scenarios {
+  in_town(() => {
+    expect run_command("route town 1 4")
+      == CommandResult { stdout: "{to_hospital}\nResult: 145 s, 7 junctions examined\n" }
+  })
+}
+
+test "a trip may have no route, no steps or an unknown junction" with scenarios {
+  in_town(() => {
+    expect run_command("route town 8 1") == CommandResult {
+      stdout: "From Island (junction 8) to Depot (junction 1)\nResult: no route, 1 junction examined\n",
+    }
+
+    expect run_command("route town 7 7") == CommandResult {
+      stdout: "From Farm (junction 7) to Farm (junction 7)\nResult: 0 s, 1 junction examined\n",
+    }
+
+    expect run_command("route town 1 9") == refusal("there's no junction 9")
+    expect run_command("route town 0 1") == refusal("there's no junction 0")
+  })
+}
+
+test "a name may be missing, and can't control the terminal" with scenarios {
+  in_town(() => {
+    write_file("city", "junction 1\njunction 2 \u{1b}[2J\nroad 3 1 2 9")
+    expect run_command("route city 1 2").stdout
+      .contains("Take road 3 to \u{fffd}[2J (junction 2), 9 s")
+  })
+}
+
+test "the old router's answer is shown when it's asked for" with scenarios {
+  in_town(() => {
+    expect run_command("route town 1 4 --compare") == CommandResult {
+      stdout: "{to_hospital}\nResult: 145 s, 7 junctions examined\nOld router agrees: 145 s, 7 junctions examined\n",
+    }
+
+    expect run_command("route town 1 8 --compare").stdout.contains("Old router agrees: no route")
+  })
+}
+
+test "a disagreement of one second, or about there being a route, exits with 1" with scenarios {
+  in_town(() => {
+    OldModule.search.answer_next(OldAnswer { seconds: each(144, 146, none), examined: 7 })
+    outcome = run_command("route town 1 4 --compare")
+    expect outcome.exit_code == 1 and outcome.stdout.contains("Old router DISAGREES")
   })
 }

@@ -24,3 +24,8 @@ pub data Network { junctions: List<Junction>, roads: List<Road>, banned_turns: S
     every turn in banned_turns { turn.via < junctions.size },
     every i in 1..junctions.size { junctions[i - 1].number < junctions[i].number },
     every i in 1..roads.size { roads[i - 1].number < roads[i].number }
+
+pub fn Network.find_junction(self, number: Int) -> JunctionIndex? {
+  at = @junctions.partition_point(junction => junction.number < number)
+  if @junctions.get(at)?.number == number { u32(at) } else { none }
+}
