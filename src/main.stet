@@ -2,11 +2,12 @@
 import cli
 import io
 import system
-import ./network { JunctionIndex, Network }
+import ./network { Network }
 import ./old_router { OldRouter }
-import ./report
+import ./report { Totals }
 import ./route { Trip }
 import ./router { Router }
+import ./trips
 
 // Gives the quickest driving directions across a road network.
 data Options { command: Command }
@@ -14,6 +15,8 @@ data Options { command: Command }
 type Command =
   | check(roads: cli.File)                               // look for mistakes in a roads file
   | route(roads: cli.File, from: Int, to: Int, Routing)  // give directions between two junctions
+  // give directions for each line of a file
+  | batch(roads: cli.File, trips: cli.FileOrDash, Routing)
 
 data Routing {
   compare: Bool,  // ask the old router too, and compare the travel times
@@ -50,32 +53,61 @@ fn check(roads: cli.File) {
   print("Banned turns: {network.banned_turns.size}\n")
 }
 
-fn junction_numbered(network: Network, number: Int) -> JunctionIndex {
-  network.find_junction(number) else fail bad_input("there's no junction {number}")
+// Prints each trip's directions, and the totals if there isn't just one trip.
+fn answer_trips(old_router: OldRouter, take network: Network, requested: [Trip], options: Routing) {
+  router = Router.new(network)
+  var search = router.new_search(), totals = Totals { trips: requested.size }
+  for trip in requested {
+    answer = router.answer(trip, edit search)
+    print(report.directions(router.network, trip, answer))
+    totals.examined += answer.examined
+
+    if options.compare {
+      old_answer = old_router.search(trip.from, trip.to)
+      print(report.comparison(answer, old_answer))
+      totals.old_examined += old_answer.examined
+      totals.disagreements += Int(not report.agrees(answer, old_answer))
+    }
+
+    if requested.size > 1 { print("\n") }
+  }
+
+  if requested.size != 1 { print(report.summary(totals, options.compare)) }
+  if totals.disagreements > 0 {
+    fail Failure { trouble: :disagreement, message: "the two routers disagree" }
+  }
 }
 
 fn route_one(roads: cli.File, from: Int, to: Int, options: Routing) {
   old_router = load_roads(roads)
   network = old_router.network()
-  trip = Trip { from: junction_numbered(network, from), to: junction_numbered(network, to) }
-
-  router = Router.new(network)
-  var search = router.new_search()
-  answer = router.answer(trip, edit search)
-  print(report.directions(router.network, trip, answer))
-  if not options.compare { return }
-
-  old_answer = old_router.search(trip.from, trip.to)
-  print(report.comparison(answer, old_answer))
-  if not report.agrees(answer, old_answer) {
-    fail Failure { trouble: :disagreement, message: "the two routers disagree" }
+  trip = trips.between(network, from, to) catch e {
+    fail bad_input("there's no junction {e.number}")
   }
+
+  answer_trips(old_router, network, [trip], options)
+}
+
+fn route_batch(roads: cli.File, trips_file: cli.FileOrDash, options: Routing) {
+  // The trips are read first, so that a road that's closed while they're being typed is avoided.
+  contents = io.reader_or_stdin(trips_file.path()).read_all() catch e {
+    fail bad_input(e.unquoted())
+  }
+
+  old_router = load_roads(roads)
+  network = old_router.network()
+  requested = trips.parse(network, contents.utf8_lossy()) catch e {
+    fail bad_input("line {e.line_number} of the trips: {e.problem}")
+  }
+
+  answer_trips(old_router, network, requested, options)
 }
 
 fn run(command: Command) {
   match command {
     :check(roads) => check(roads)
     :route(roads, from, to, options) => route_one(roads, from, to, options)
+    :batch(roads, trips_file, options) => route_batch(roads, trips_file, options)
   }
 }
 

@@ -77,3 +77,42 @@ test "a disagreement of one second, or about there being a route, exits with 1" 
     expect outcome.exit_code == 1 and outcome.stdout.contains("Old router DISAGREES")
   })
 }
+
+test "a batch answers each trip in order, and adds them up" with scenarios {
+  in_town(() => {
+    expected = """
+      {to_hospital}
+      Result: 145 s, 7 junctions examined
+
+      From Island (junction 8) to Depot (junction 1)
+      Result: no route, 1 junction examined
+
+      Total: 2 trips, 8 junctions examined
+
+      """
+    write_file("trips", "# Monday\r\n 1\t4\r\n\r\n8 1")
+    expect run_command("batch town trips") == CommandResult { stdout: expected }
+    expect run_command("batch town -", input: "1 4\n8 1\n") == CommandResult { stdout: expected }
+    expect run_command("batch town -").stdout == "Total: 0 trips, 0 junctions examined\n"
+  })
+}
+
+test "a batch with a mistake in it isn't begun" with scenarios {
+  in_town(() => {
+    expect run_command("batch town -", input: "1 4\n\n1 9")
+      == refusal("line 3 of the trips: there's no junction 9")
+    for line in ["1", "1 2 3", "1 x", "1 99999999999999999999"] {
+      expect run_command("batch town -", input: line)
+        == refusal("line 1 of the trips: expected the numbers of two junctions")
+    }
+  })
+}
+
+test "a batch goes on after a disagreement, and counts it" with scenarios {
+  in_town(() => {
+    OldModule.search.answer_next(OldAnswer { seconds: 1, examined: 1000 })
+    outcome = run_command("batch town - --compare", input: "1 4\n8 1\n")
+    expect outcome.exit_code == 1 and outcome.stderr == "directions: the two routers disagree\n"
+    expect outcome.stdout.ends_with("Old router: 1 disagreement, 1,001 junctions examined\n")
+  })
+}

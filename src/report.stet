@@ -16,9 +16,11 @@ fn junction_label(network: Network, index: JunctionIndex) -> Text {
   label("junction", junction.number, junction.name)
 }
 
+fn examined_text(count: Int) -> Text { "{count.with_noun("junction", "junctions")} examined" }
+
 fn outcome(seconds: Int?, examined: Int) -> Text {
   time = if seconds is some(total) { "{total} s" } else { "no route" }
-  "{time}, {examined.with_noun("junction", "junctions")} examined"
+  "{time}, {examined_text(examined)}"
 }
 
 pub fn directions(network: Network, trip: Trip, answer: Answer) -> Text {
@@ -44,4 +46,15 @@ pub fn agrees(answer: Answer, old_answer: OldAnswer) -> Bool {
 pub fn comparison(answer: Answer, old_answer: OldAnswer) -> Text {
   verdict = if agrees(answer, old_answer) { "agrees" } else { "DISAGREES" }
   "Old router {verdict}: {outcome(old_answer.seconds, old_answer.examined)}\n"
+}
+
+// What a run has done so far. The old router's counts stay at zero unless it's asked.
+pub data Totals { trips: Int = 0, examined: Int = 0, old_examined: Int = 0, disagreements: Int = 0 }
+
+pub fn summary(totals: Totals, was_compared: Bool) -> Text {
+  text = "Total: {totals.trips.with_noun("trip", "trips")}, {examined_text(totals.examined)}\n"
+  if not was_compared { return text }
+
+  disagreements = totals.disagreements.with_noun("disagreement", "disagreements")
+  "{text}Old router: {disagreements}, {examined_text(totals.old_examined)}\n"
 }
