@@ -1,5 +1,5 @@
 import random
-import ./model { Sketch, junction_count }
+import ./model { Sketch, junction_count, random_road }
 import ./old_router { OldRouter }
 
 // Follows the directions on the sketch itself, and returns how long that takes.
@@ -49,4 +49,69 @@ test "a junction that's passed twice is examined once" {
   answer = router.answer(Trip { from: 0, to: 2 }, edit search)
   expect answer.route is some(route) and route.steps.map(step => step.to) == [1, 3, 1, 2]
   expect answer.examined == 4
+}
+
+test "landmarks stay trusted and right after slower roads, closures and other bans" (seed: u64) {
+  var rng = random.new(seed)
+  var sketch = Sketch.random(edit rng)
+  landmarks = Landmarks.measure(network_of(sketch))
+
+  for edit road in sketch.roads {
+    if rng.below(4) == 0 and road.seconds < 10 { road.seconds += rng.below(10) }
+    if rng.below(8) == 0 { road.is_one_way = true }
+    road.is_closed = rng.below(8) == 0
+  }
+
+  sketch.ban_some_turns(edit rng)
+
+  var router = Router.new(network_of(sketch))
+  router.steer_by(landmarks)
+  expect_right_answers(sketch, router)
+}
+
+test "landmarks are refused after any road gets faster or is added" (seed: u64) {
+  var rng = random.new(seed)
+  var sketch = Sketch.random(edit rng)
+  landmarks = Landmarks.measure(network_of(sketch))
+
+  at = rng.below(sketch.roads.size + 1)
+  if at < sketch.roads.size and sketch.roads[at].seconds > 0 {
+    sketch.roads[at].seconds -= 1
+  } else {
+    sketch.roads.push(random_road(edit rng))
+  }
+
+  var router = Router.new(network_of(sketch))
+  expect router.steer_by(landmarks) fails :faster_road(_) | :new_road(_)
+  expect router.guide is none
+}
+
+test "a damaged distance never changes an answer" (seed: u64, damage: u32) {
+  var rng = random.new(seed)
+  sketch = Sketch.random(edit rng)
+  var landmarks = Landmarks.measure(network_of(sketch))
+  edit distances = landmarks.junctions[rng.below(junction_count)].distances
+  edit column = if rng.below(2) == 0 { distances.to_landmark } else { distances.from_landmark }
+  column[rng.below(column.size)] = damage
+
+  var router = Router.new(network_of(sketch))
+  router.steer_by(landmarks) catch :wrong_distances {}
+  expect_right_answers(sketch, router)
+}
+
+test "landmarks keep a search across a grid to its route" {
+  var text = ""
+  for at in 0..400 {
+    text.add("junction {at}\n")
+    if at % 20 > 0 { text.add("road {at} {at - 1} {at} 10\n") }
+    if at >= 20 { text.add("road {400 + at} {at - 20} {at} 10\n") }
+  }
+
+  var router = Router.new(OldRouter.load(text).network())
+  var search = router.new_search()
+  trip = Trip { from: 21, to: 378 }
+  expect router.answer(trip, edit search).examined > 390
+
+  router.steer_by(Landmarks.measure(router.network))
+  expect router.answer(trip, edit search).examined == 35
 }
