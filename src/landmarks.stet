@@ -2,6 +2,7 @@
 //
 // Every road counts as open here, and every turn as allowed. Closures and bans only make trips
 // longer, so the same measurements hold however those change.
+import bytes { Bytes }
 import graph
 import parallel
 import ./network { Network }
@@ -27,6 +28,8 @@ pub data Landmarks {
   junctions: List<MeasuredJunction>,
   roads: List<MeasuredRoad>,  // The roads as they were, to tell whether one has got faster since.
 }
+
+pub Landmarks is Bytes { is_saved = true }
 
 // Landmarks steer best from the edges of the map, so each is as far as can be from the earlier
 // ones. They're all in the main part of the network, or tiny islands would take every one.

@@ -1,7 +1,10 @@
 // The command line: reads the files, and prints the answers.
+import bytes
 import cli
 import io
 import system
+import ./guide { Distrust }
+import ./landmarks { Landmarks }
 import ./network { Network }
 import ./old_router { OldRouter }
 import ./report { Totals }
@@ -13,16 +16,23 @@ import ./trips
 data Options { command: Command }
 
 type Command =
-  | check(roads: cli.File)                               // look for mistakes in a roads file
+  | check(roads: cli.File)  // look for mistakes in a roads file
+  | prepare(roads: cli.File, Preparing)  // pick landmarks, and save the distances to them
   | route(roads: cli.File, from: Int, to: Int, Routing)  // give directions between two junctions
   // give directions for each line of a file
   | batch(roads: cli.File, trips: cli.FileOrDash, Routing)
 
+data Preparing {
+  out: cli.File,  // where to save the landmarks
+}
+
 data Routing {
-  compare: Bool,  // ask the old router too, and compare the travel times
+  landmarks: cli.File?,  // steer the search by the file that prepare saved
+  compare: Bool,         // ask the old router too, and compare the travel times
 }
 
 Options is cli.Cli { command as "COMMAND" }
+Preparing is cli.Cli
 Routing is cli.Cli
 
 table Trouble  | exit_code: u8 {
@@ -53,9 +63,45 @@ fn check(roads: cli.File) {
   print("Banned turns: {network.banned_turns.size}\n")
 }
 
+fn prepare(roads: cli.File, out: cli.File) {
+  is_input = io.is_same_file(roads.path(), out.path()) catch e { fail bad_input(e.unquoted()) }
+  if is_input { fail bad_input("--out is the roads file") }
+
+  landmarks = Landmarks.measure(load_roads(roads).network())
+  io.save(out.path(), bytes.encode(landmarks)) catch e {
+    fail Failure { trouble: :lost_output, message: "the landmarks weren't saved: {e.unquoted()}" }
+  }
+
+  print("Landmark junctions: {landmarks.chosen.map(number => "{number}").join(", ")}\n")
+}
+
+type Unreadable { reason: Text }
+
+fn read_landmarks(file: cli.File) -> Landmarks {
+  contents = io.read(file.path()) catch e { fail Unreadable { reason: e.unquoted() } }
+  bytes.try_decode<Landmarks>(contents)
+    else fail Unreadable { reason: "{file} is damaged, or isn't a landmarks file" }
+}
+
+// Dispatch still needs its routes if the landmarks are no use, so that's only a warning.
+fn steer_or_fall_back(edit router: Router, file: cli.File) {
+  router.steer_by(read_landmarks(file)) catch e {
+    reason = match e {
+      Unreadable(unreadable) => unreadable.reason
+      Distrust(distrust) => report.distrust_reason(distrust)
+    }
+
+    Log.line(
+      "directions: searching without landmarks until prepare is run again: {system.unquoted_line(reason)}"
+    )
+  }
+}
+
 // Prints each trip's directions, and the totals if there isn't just one trip.
 fn answer_trips(old_router: OldRouter, take network: Network, requested: [Trip], options: Routing) {
-  router = Router.new(network)
+  var router = Router.new(network)
+  if options.landmarks is some(file) { steer_or_fall_back(edit router, file) }
+
   var search = router.new_search(), totals = Totals { trips: requested.size }
   for trip in requested {
     answer = router.answer(trip, edit search)
@@ -106,6 +152,7 @@ fn route_batch(roads: cli.File, trips_file: cli.FileOrDash, options: Routing) {
 fn run(command: Command) {
   match command {
     :check(roads) => check(roads)
+    :prepare(roads, options) => prepare(roads, options.out)
     :route(roads, from, to, options) => route_one(roads, from, to, options)
     :batch(roads, trips_file, options) => route_batch(roads, trips_file, options)
   }

@@ -1,5 +1,7 @@
 // These tests run the real main, and the real C code, on a simulated machine.
-import server/scenarios { CommandResult, run_command, write_file }
+import server/scenarios {
+  CommandResult, check_all_or_nothing, check_concurrent, read_file_bytes, run_command, write_file,
+}
 import ./old_router { OldAnswer, OldModule }
 
 const town: [u8] = embed "../examples/town.roads"
@@ -114,5 +116,100 @@ test "a batch goes on after a disagreement, and counts it" with scenarios {
     outcome = run_command("batch town - --compare", input: "1 4\n8 1\n")
     expect outcome.exit_code == 1 and outcome.stderr == "directions: the two routers disagree\n"
     expect outcome.stdout.ends_with("Old router: 1 disagreement, 1,001 junctions examined\n")
+  })
+}
+
+fn with_landmarks(scene: fn()) {
+  in_town(() => {
+    expect run_command("prepare town --out marks").exit_code == 0
+    scene()
+  })
+}
+
+fn edit_town(before: Str, after: Str) { write_file("town", town.replace(before, after)) }
+
+fn warning(reason: Str) -> Text {
+  "directions: searching without landmarks until prepare is run again: {reason}\n"
+}
+
+test "landmarks give the same directions from fewer junctions" with scenarios {
+  in_town(() => {
+    expect run_command("prepare town --out marks")
+      == CommandResult { stdout: "Landmark junctions: 7, 6, 3, 1, 4, 2, 5\n" }
+    expect run_command("route town 1 4 --landmarks marks")
+      == CommandResult { stdout: "{to_hospital}\nResult: 145 s, 5 junctions examined\n" }
+  })
+}
+
+test "the bridge reopens with no need for new landmarks" with scenarios {
+  with_landmarks(() => {
+    edit_town("closed 15", "")
+    outcome = run_command("route town 1 4 --landmarks marks")
+    expect outcome.stderr == "" and outcome.stdout.ends_with("Result: 65 s, 3 junctions examined\n")
+  })
+}
+
+test "a faster road makes the command fall back, until the landmarks are prepared again"
+    with scenarios {
+  with_landmarks(() => {
+    edit_town("6 4 120", "6 4 1")
+    unsteered = run_command("route town 1 4").stdout
+    expect unsteered.contains("Result: 91 s")
+    expect run_command("route town 1 4 --landmarks marks")
+      == CommandResult { stdout: unsteered, stderr: warning("road 17 has got faster") }
+
+    expect run_command("prepare town --out marks").exit_code == 0
+    outcome = run_command("route town 1 4 --landmarks marks")
+    expect outcome.stderr == "" and outcome.stdout.contains("Result: 91 s")
+  })
+}
+
+test "a new road or a new direction makes it fall back too" with scenarios {
+  with_landmarks(() => {
+    edit_town("closed 15", "road 19 7 8 600")
+    outcome = run_command("batch town - --landmarks marks", input: "1 8")
+    expect outcome.stderr == warning("road 19 is new") and outcome.stdout.contains("Result: 700 s")
+
+    edit_town("oneway 13", "road 13")
+    expect run_command("route town 4 3 --landmarks marks").stderr
+      == warning("road 13 goes a way that it didn't")
+  })
+}
+
+test "missing or damaged landmarks still get an answer" with scenarios {
+  with_landmarks(() => {
+    stdout = run_command("route town 1 4").stdout
+    expect run_command("route town 1 4 --landmarks lost")
+      == CommandResult { stdout, stderr: warning("lost: no such file or folder") }
+
+    saved = read_file_bytes("marks") else panic("prepare saved it")
+    write_file("marks", saved[..saved.size - 1])
+    expect run_command("route town 1 4 --landmarks marks")
+      == CommandResult { stdout, stderr: warning("marks is damaged, or isn't a landmarks file") }
+  })
+}
+
+test "prepare won't overwrite the roads, and says when it can't save" with scenarios {
+  in_town(() => {
+    expect run_command("prepare town --out ./town") == refusal("--out is the roads file")
+    expect run_command("prepare town --out nowhere/marks").exit_code == 3
+  })
+}
+
+test "whatever fails during prepare, the landmarks are the old ones or the new ones"
+    with scenarios {
+  with_landmarks(() => {
+    edit_town("6 4 120", "6 4 1")
+    check_all_or_nothing("prepare town --out marks", reads: ["route town 1 4 --landmarks marks"])
+  })
+}
+
+test "a command that runs during prepare sees the old landmarks or the new ones" with scenarios {
+  with_landmarks(() => {
+    edit_town("6 4 120", "6 4 1")
+    check_concurrent(
+      "prepare town --out marks",
+      each("prepare town --out marks", "route town 1 4 --landmarks marks"),
+    )
   })
 }

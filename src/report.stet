@@ -1,5 +1,6 @@
 // The words that the command prints.
 import printf
+import ./guide { Distrust }
 import ./network { JunctionIndex, Network }
 import ./old_router { OldAnswer }
 import ./route { Trip }
@@ -57,4 +58,13 @@ pub fn summary(totals: Totals, was_compared: Bool) -> Text {
 
   disagreements = totals.disagreements.with_noun("disagreement", "disagreements")
   "{text}Old router: {disagreements}, {examined_text(totals.old_examined)}\n"
+}
+
+pub fn distrust_reason(distrust: Distrust) -> Text {
+  match distrust {
+    :faster_road(number) => "road {number} has got faster"
+    :new_road(number) => "road {number} is new"
+    :new_direction(number) => "road {number} goes a way that it didn't"
+    :wrong_distances => "their distances don't fit these roads"
+  }
 }
