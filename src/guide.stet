@@ -8,7 +8,29 @@ pub type Distrust = faster_road(Int) | new_road(Int) | new_direction(Int) | wron
 // Landmarks that have been checked against a network. It has a row for each junction there.
 pub type Guide { rows: List<Distances> }
 
+// The road was measured, in each direction that it has now, and it took no longer then.
+pub spec fn is_no_faster(network: Network, road: Road, measured: [MeasuredRoad]) -> Bool {
+  from = network.junctions.get(road.from) else return false
+  to = network.junctions.get(road.to) else return false
+  any then in measured {
+    then.number == road.number
+      and then.seconds <= road.seconds
+      and ran_between(then, from.number, to.number)
+      and (road.is_one_way or ran_between(then, to.number, from.number))
+  }
+}
+
+pub spec fn ran_between(road: MeasuredRoad, from: Int, to: Int) -> Bool {
+  (road.from == from and road.to == to)
+    or (not road.is_one_way and road.to == from and road.from == to)
+}
+
 pub fn Guide.trust(landmarks: Landmarks, network: Network) -> Guide {
+  // Landmarks are never trusted after a road gets faster.
+  claim if succeeds {
+    every road in network.roads { is_no_faster(network, road, landmarks.roads) }
+  }
+
   check_roads(landmarks.roads, network)
 
   // The file may be damaged, so the distances themselves are checked too. If no single road is
@@ -45,6 +67,10 @@ simd fn lower_bound(start: Distances, end: Distances) -> u32 {
 // Fails unless each road was there when the landmarks were measured, and was at least as fast.
 // Both lists are in order of their numbers.
 fn check_roads(measured: [MeasuredRoad], network: Network) {
+  claim if succeeds {
+    every road in network.roads { is_no_faster(network, road, measured) }
+  }
+
   var at: Size = 0
   for road in network.roads {
     while at < measured.size and measured[at].number < road.number { at += 1 }

@@ -1,5 +1,5 @@
 // The new router, which answers any number of trips on one network.
-import ./guide { Guide }
+import ./guide { Guide, is_no_faster }
 import ./landmarks { Landmarks }
 import ./network { JunctionIndex, Network }
 import ./places { Place, places_of }
@@ -18,6 +18,12 @@ pub fn Router.new(take network: Network) -> Router {
 
 // Steers later searches by these landmarks, or fails with the reason that they can't be trusted.
 pub fn Router.steer_by(edit self, landmarks: Landmarks) {
+  claim if succeeds {
+    every road in @network.roads { is_no_faster(@network, road, landmarks.roads) }
+  }
+
+  claim if fails { identical(self, old self) }
+
   @guide = Guide.trust(landmarks, @network)
 }
 
