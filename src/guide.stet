@@ -1,12 +1,35 @@
 // Decides whether landmarks can be trusted for today's roads, and estimates travel times by them.
 import ./landmarks { Distances, Landmarks, MeasuredJunction, MeasuredRoad, landmark_count }
 import ./network { JunctionIndex, Network, Road }
+import ./route { Step, Trip, is_legal, split_first_step, step_time, travel_time }
 
 // Each case but the last holds a road's number.
 pub type Distrust = faster_road(Int) | new_road(Int) | new_direction(Int) | wrong_distances
 
-// Landmarks that have been checked against a network. It has a row for each junction there.
+// Landmarks that have been checked against a network, with a row for each junction there. A blind
+// guide has no rows, and estimates every trip at zero.
 pub type Guide { rows: List<Distances> }
+
+// What `estimate` returns.
+pub spec fn Guide.bound(self, from: JunctionIndex, to: JunctionIndex) -> Int {
+  claim result >= 0
+
+  if from < @rows.size and to < @rows.size { lower_bound(@rows[from], @rows[to]) } else { 0 }
+}
+
+// No single road is overestimated. By `never_overestimates`, no route is either.
+pub spec fn Guide.fits(self, network: Network) -> Bool {
+  (@rows.size == 0 or @rows.size == network.junctions.size) and every road in network.roads {
+    @bound(road.from, road.to) <= road.seconds
+      and (road.is_one_way or @bound(road.to, road.from) <= road.seconds)
+  }
+}
+
+pub fn Guide.blind() -> Guide {
+  claim every network: Network { result.fits(network) }
+
+  Guide { rows: [] }
+}
 
 // The road was measured, in each direction that it has now, and it took no longer then.
 pub spec fn is_no_faster(network: Network, road: Road, measured: [MeasuredRoad]) -> Bool {
@@ -31,10 +54,11 @@ pub fn Guide.trust(landmarks: Landmarks, network: Network) -> Guide {
     every road in network.roads { is_no_faster(network, road, landmarks.roads) }
   }
 
+  claim if succeeds { result.fits(network) }
+
   check_roads(landmarks.roads, network)
 
-  // The file may be damaged, so the distances themselves are checked too. If no single road is
-  // overestimated, no route is.
+  // The file may be damaged, so the distances themselves are checked too.
   guide = Guide { rows: rows_for(landmarks.junctions, network) }
   for road in network.roads {
     if guide.estimate(road.from, road.to) > road.seconds
@@ -47,21 +71,36 @@ pub fn Guide.trust(landmarks: Landmarks, network: Network) -> Guide {
 }
 
 pub fn Guide.estimate(self, from: JunctionIndex, to: JunctionIndex) -> u32 {
-  lower_bound(@rows[from], @rows[to])
+  claim result == @bound(from, to)
+
+  if @rows.is_empty() { 0 } else { lower_bound(@rows[from], @rows[to]) }
 }
 
 // If a landmark is 10 minutes from the start and 3 from the end, the trip takes at least 7, or
 // going by the end would be a quicker way to the landmark. Times from a landmark work the other way
 // round.
 simd fn lower_bound(start: Distances, end: Distances) -> u32 {
+  claim never panics
+  claim every k in 0..landmark_count { bound_by(start, end, k) <= result }
+  claim result == 0 or any k in 0..landmark_count { bound_by(start, end, k) == result }
+
   var bound: u32 = 0
   for k in 0..landmark_count {
+    invariant every j in 0..k { bound_by(start, end, j) <= bound }
+    invariant bound == 0 or any j in 0..k { bound_by(start, end, j) == bound }
+
     by_time_to = start.to_landmark[k].saturating_sub(end.to_landmark[k])
     by_time_from = end.from_landmark[k].saturating_sub(start.from_landmark[k])
     bound = max(bound, max(by_time_to, by_time_from))
   }
 
   bound
+}
+
+spec fn bound_by(start: Distances, end: Distances, k: Int) -> Int {
+  require 0 <= k < landmark_count
+
+  max(start.to_landmark[k] - end.to_landmark[k], end.from_landmark[k] - start.from_landmark[k])
 }
 
 // Fails unless each road was there when the landmarks were measured, and was at least as fast.
@@ -104,4 +143,26 @@ fn rows_for(measured: [MeasuredJunction], network: Network) -> List<Distances> {
   }
 
   rows
+}
+
+// Whatever the distances are, going by way of a third junction can't lower an estimate.
+proof fn triangle(a: Distances, b: Distances, c: Distances) {
+  claim lower_bound(a, c) <= lower_bound(a, b) + lower_bound(b, c)
+
+  prove every k in 0..landmark_count { bound_by(a, c, k) <= bound_by(a, b, k) + bound_by(b, c, k) }
+}
+
+pub proof fn never_overestimates(guide: Guide, network: Network, trip: Trip, steps: [Step]) {
+  require guide.fits(network), is_legal(network, trip, steps)
+  claim guide.bound(trip.from, trip.to) <= travel_time(network, steps)
+  decreases steps.size
+
+  if steps.first() is some(step) {
+    split_first_step(network, trip, steps)
+    never_overestimates(guide, network, Trip { from: step.to, to: trip.to }, steps[1..])
+    prove guide.bound(step.from, step.to) <= step_time(network, step)
+    if trip.from < guide.rows.size and trip.to < guide.rows.size {
+      triangle(guide.rows[step.from], guide.rows[step.to], guide.rows[trip.to])
+    }
+  }
 }

@@ -1,19 +1,20 @@
 // The new router, which answers any number of trips on one network.
 import ./guide { Guide, is_no_faster }
 import ./landmarks { Landmarks }
-import ./network { JunctionIndex, Network }
+import ./network { Network }
 import ./places { Place, places_of }
 import ./route { Route, Trip }
 import ./search { Search }
 
-// With no guide, it searches in all directions.
-pub type Router { pub readonly network: Network, places: List<Place>, guide: Guide? = none }
+pub type Router { pub readonly network: Network, places: List<Place>, guide: Guide }
+  claim @guide.fits(@network)
 
 // `route` is none if there's no route, and `examined` counts the junctions that were searched.
 pub data Answer { route: Route?, examined: Size }
 
+// Until it's given landmarks, a router searches in all directions.
 pub fn Router.new(take network: Network) -> Router {
-  Router { places: places_of(network), network }
+  Router { places: places_of(network), network, guide: Guide.blind() }
 }
 
 // Steers later searches by these landmarks, or fails with the reason that they can't be trusted.
@@ -27,16 +28,12 @@ pub fn Router.steer_by(edit self, landmarks: Landmarks) {
   @guide = Guide.trust(landmarks, @network)
 }
 
-fn Router.estimate(self, from: JunctionIndex, to: JunctionIndex) -> u32 {
-  if @guide is some(guide) { guide.estimate(from, to) } else { 0 }
-}
-
 pub fn Router.new_search(self) -> Search { Search.new(@places.size) }
 
 pub fn Router.answer(self, trip: Trip, edit search: Search) -> Answer {
   require trip.from < @network.junctions.size, trip.to < @network.junctions.size
 
-  found = search.run(@places, trip, junction => @estimate(junction, trip.to))
+  found = search.run(@places, trip, @guide)
     else return Answer { route: none, examined: search.examined }
   route = Route.checked(@network, trip, found.steps) else panic("the search's route isn't legal")
   if route.seconds != found.seconds { panic("the search's time isn't its route's") }

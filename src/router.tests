@@ -83,7 +83,7 @@ test "landmarks are refused after any road gets faster or is added" (seed: u64) 
 
   var router = Router.new(network_of(sketch))
   expect router.steer_by(landmarks) fails :faster_road(_) | :new_road(_)
-  expect router.guide is none
+  expect router.guide == Guide.blind()
 }
 
 test "a damaged distance never changes an answer" (seed: u64, damage: u32) {

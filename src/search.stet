@@ -1,5 +1,6 @@
 // The A* search: it always goes on from the place where the time so far, plus an estimate of the
 // time that's left, is least. With an estimate of zero it spreads in all directions.
+import ./guide { Guide }
 import ./network { JunctionIndex, RoadIndex }
 import ./places { Place, PlaceIndex }
 import ./route { Step, Trip }
@@ -37,16 +38,14 @@ pub fn Search.new(place_count: Size) -> Search {
   Search { labels: List.filled(place_count, Label {}), examined_in: List.filled(place_count, 0) }
 }
 
-pub fn Search.run(
-  edit self,
-  places: [Place],
-  trip: Trip,
-  estimate: pure fn(JunctionIndex) -> u32,
-) -> Found? {
+pub fn Search.run(edit self, places: [Place], trip: Trip, guide: Guide) -> Found? {
   @number += 1
   @examined = 0
   @queue.clear()
-  @enqueue(trip.from, Label { search_number: @number, estimate: estimate(trip.from) })
+  @enqueue(trip.from, Label {
+    search_number: @number,
+    estimate: guide.estimate(trip.from, trip.to),
+  })
 
   while @queue.pop(is_before) is some(entry) {
     seconds = @labels[entry.place].seconds
@@ -65,7 +64,11 @@ pub fn Search.run(
       @enqueue(move.to, Label {
         search_number: @number,
         seconds: seconds + move.seconds,
-        estimate: if is_reached { known.estimate } else { estimate(places[move.to].junction) },
+        estimate: if is_reached {
+          known.estimate
+        } else {
+          guide.estimate(places[move.to].junction, trip.to)
+        },
         previous: entry.place,
         road: move.road,
       })
