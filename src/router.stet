@@ -2,12 +2,12 @@
 import ./guide { Guide, is_no_faster }
 import ./landmarks { Landmarks }
 import ./network { Network }
-import ./places { Place, places_of }
-import ./route { Route, Trip }
-import ./search { Search }
+import ./places { Place, covers, places_of }
+import ./route { Route, Step, Trip, is_legal, travel_time }
+import ./search { Search, nothing_is_quicker }
 
 pub type Router { pub readonly network: Network, places: List<Place>, guide: Guide }
-  claim @guide.fits(@network)
+  claim covers(@network, @places), @guide.fits(@network)
 
 // `route` is none if there's no route, and `examined` counts the junctions that were searched.
 pub data Answer { route: Route?, examined: Size }
@@ -33,8 +33,22 @@ pub fn Router.new_search(self) -> Search { Search.new(@places.size) }
 pub fn Router.answer(self, trip: Trip, edit search: Search) -> Answer {
   require trip.from < @network.junctions.size, trip.to < @network.junctions.size
 
-  found = search.run(@places, trip, @guide)
-    else return Answer { route: none, examined: search.examined }
+  // The directions are legal, and the time is theirs.
+  claim if result.route is some(route) {
+    is_legal(@network, trip, route.steps) and route.seconds == travel_time(@network, route.steps)
+  }
+
+  // If there's any legal route, the answer is a route that's at least as quick.
+  claim every other: List<Step> {
+    if is_legal(@network, trip, other) {
+      result.route is some(route) and route.seconds <= travel_time(@network, other)
+    }
+  }
+
+  outcome = search.run(@places, trip, @guide)
+  proof nothing_is_quicker(search, @network, @places, trip, @guide, outcome?.seconds)
+
+  found = outcome else return Answer { route: none, examined: search.examined }
   route = Route.checked(@network, trip, found.steps) else panic("the search's route isn't legal")
   if route.seconds != found.seconds { panic("the search's time isn't its route's") }
   Answer { route, examined: search.examined }

@@ -1,9 +1,11 @@
 // The A* search: it always goes on from the place where the time so far, plus an estimate of the
 // time that's left, is least. With an estimate of zero it spreads in all directions.
-import ./guide { Guide }
-import ./network { JunctionIndex, RoadIndex }
-import ./places { Place, PlaceIndex }
-import ./route { Step, Trip }
+part search_proof
+
+import ./guide { Guide, never_overestimates }
+import ./network { JunctionIndex, Network, RoadIndex }
+import ./places { Move, Place, PlaceIndex, covers, has_every_move, may_take, takes }
+import ./route { Step, Trip, is_legal, split_first_step, travel_time }
 
 // The quickest way to a place that one search has found so far.
 data Label {
@@ -31,6 +33,7 @@ pub type Search {
   examined_in: List<Int>,           // For each junction, the last search that examined it.
   pub readonly examined: Size = 0,  // The number of junctions that the latest search examined.
 }
+  claim every label in @labels { label.search_number <= @number }
 
 pub data Found { steps: List<Step>, seconds: Int }
 
@@ -39,46 +42,77 @@ pub fn Search.new(place_count: Size) -> Search {
 }
 
 pub fn Search.run(edit self, places: [Place], trip: Trip, guide: Guide) -> Found? {
+  require @labels.size == places.size
+  claim @is_finished(places, trip, guide, result?.seconds)
+
   @number += 1
   @examined = 0
   @queue.clear()
-  @enqueue(trip.from, Label {
-    search_number: @number,
-    estimate: guide.estimate(trip.from, trip.to),
-  })
+  estimate = guide.estimate(places[trip.from].junction, trip.to)
+  @enqueue(trip.from, Label { search_number: @number, estimate })
 
-  while @queue.pop(is_before) is some(entry) {
+  loop {
+    invariant @is_sound(places, trip, guide)
+    invariant every at in 0..places.size { @is_waiting_or_done(places, trip, at) }
+
+    spec before = self
+    entry = @queue.pop(is_before) else return none
+    prove every other in before.queue.items() { other.total >= entry.total }
+    prove every other in before.queue.items() { other == entry or @queue.items().has(other) }
     seconds = @labels[entry.place].seconds
     if entry.total != seconds + entry.estimate { continue }  // A quicker way was queued since.
 
-    place = places[entry.place]
-    @count_examined(place.junction)
-    if place.junction == trip.to {
+    junction = places[entry.place].junction
+    @count_examined(junction)
+    if junction == trip.to {
       return Found { steps: @steps_to(places, trip, entry.place), seconds }
     }
 
-    for move in place.moves {
-      known = @labels[move.to]
-      is_reached = known.search_number == @number
-      if is_reached and known.seconds <= seconds + move.seconds { continue }
-      @enqueue(move.to, Label {
-        search_number: @number,
-        seconds: seconds + move.seconds,
-        estimate: if is_reached {
-          known.estimate
-        } else {
-          guide.estimate(places[move.to].junction, trip.to)
-        },
-        previous: entry.place,
-        road: move.road,
-      })
-    }
+    @leave(places, trip, guide, entry.place)
   }
+}
 
-  none
+// Tries each move from a place.
+fn Search.leave(edit self, places: [Place], trip: Trip, guide: Guide, from: PlaceIndex) {
+  proved require @is_sound(places, trip, guide),
+    from < places.size,
+    places[from].junction != trip.to
+  proved require every at in 0..places.size { at == from or @is_waiting_or_done(places, trip, at) }
+  claim @is_sound(places, trip, guide)
+  claim every at in 0..places.size { @is_waiting_or_done(places, trip, at) }
+
+  seconds = @labels[from].seconds
+  for i, move in places[from].moves {
+    invariant @is_sound(places, trip, guide)
+    invariant every at in 0..places.size { at == from or @is_waiting_or_done(places, trip, at) }
+    invariant @is_waiting(from) or not @has_reached(from) or @labels[from].seconds == seconds
+    invariant every k in 0..i {
+      @reaches_within(places[from].moves[k].to, seconds + places[from].moves[k].seconds)
+    }
+
+    known = @labels[move.to]
+    is_reached = known.search_number == @number
+    if is_reached and known.seconds <= seconds + move.seconds { continue }
+    @enqueue(move.to, Label {
+      search_number: @number,
+      seconds: seconds + move.seconds,
+      estimate: if is_reached {
+        known.estimate
+      } else {
+        guide.estimate(places[move.to].junction, trip.to)
+      },
+      previous: from,
+      road: move.road,
+    })
+  }
 }
 
 fn Search.enqueue(edit self, place: PlaceIndex, label: Label) {
+  proved require label.search_number == @number, is_heap(@queue.items(), is_before)
+  claim @number == old @number and @labels == (old @labels).with_item_at(place, label)
+  claim is_heap(@queue.items(), is_before) and @is_waiting(place)
+  claim every entry in old @queue.items() { @queue.items().has(entry) }
+
   @labels[place] = label
   @queue.push(
     Entry { total: label.seconds + label.estimate, estimate: label.estimate, place },
