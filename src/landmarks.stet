@@ -111,6 +111,8 @@ fn Survey.main_part(self) -> List<Int> {
 fn Survey.times_around(self, center: Int) -> Times {
   both = parallel.filled_by(2, side => {
     roads = if side == 0 { @backward } else { @forward }
+
+    // allow(slow-guard): the guard looks at a list of one.
     paths = roads.shortest_paths([center], @seconds)
     List.filled_by(paths.node_count, junction => u32(min(paths.cost(junction) else far, far)))
   })

@@ -26,6 +26,14 @@ pub data Network { junctions: List<Junction>, roads: List<Road>, banned_turns: S
     every i in 1..roads.size { roads[i - 1].number < roads[i].number }
 
 pub fn Network.find_junction(self, number: Int) -> JunctionIndex? {
+  claim if result is some(index) {
+    index < @junctions.size and @junctions[index].number == number
+  }
+
+  claim if result is none {
+    every junction in @junctions { junction.number != number }
+  }
+
   at = @junctions.partition_point(junction => junction.number < number)
   if @junctions.get(at)?.number == number { u32(at) } else { none }
 }

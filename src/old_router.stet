@@ -18,5 +18,6 @@ pub port OldModule {
 }
 
 pub fn OldRouter.network(self) -> Network {
+  // allow(slow-guard): this is the one place where the C code's lists are tested.
   Network { junctions: @junctions(), roads: @roads(), banned_turns: Set.of(@banned_turns()) }
 }

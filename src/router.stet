@@ -14,6 +14,8 @@ pub data Answer { route: Route?, examined: Size }
 
 // Until it's given landmarks, a router searches in all directions.
 pub fn Router.new(take network: Network) -> Router {
+  claim identical(result.network, old network)
+
   Router { places: places_of(network), network, guide: Guide.blind() }
 }
 
@@ -24,6 +26,7 @@ pub fn Router.steer_by(edit self, landmarks: Landmarks) {
   }
 
   claim if fails { identical(self, old self) }
+  claim identical(@network, old @network)
 
   @guide = Guide.trust(landmarks, @network)
 }
