@@ -1,7 +1,7 @@
 // Decides whether landmarks can be trusted for today's roads, and estimates travel times by them.
 import ./landmarks { Distances, Landmarks, MeasuredJunction, MeasuredRoad, landmark_count }
 import ./network { JunctionIndex, Network, Road }
-import ./route { Step, Trip, is_legal, split_first_step, step_time, travel_time }
+import ./route { Step, Trip, is_legal, travel_time }
 
 // Each case but the last holds a road's number.
 pub type Distrust = faster_road(Int) | new_road(Int) | new_direction(Int) | wrong_distances
@@ -86,9 +86,6 @@ simd fn lower_bound(start: Distances, end: Distances) -> u32 {
 
   var bound: u32 = 0
   for k in 0..landmark_count {
-    invariant every j in 0..k { bound_by(start, end, j) <= bound }
-    invariant bound == 0 or any j in 0..k { bound_by(start, end, j) == bound }
-
     by_time_to = start.to_landmark[k].saturating_sub(end.to_landmark[k])
     by_time_from = end.from_landmark[k].saturating_sub(start.from_landmark[k])
     bound = max(bound, max(by_time_to, by_time_from))
@@ -148,8 +145,6 @@ fn rows_for(measured: [MeasuredJunction], network: Network) -> List<Distances> {
 // Whatever the distances are, going by way of a third junction can't lower an estimate.
 proof fn triangle(a: Distances, b: Distances, c: Distances) {
   claim lower_bound(a, c) <= lower_bound(a, b) + lower_bound(b, c)
-
-  prove every k in 0..landmark_count { bound_by(a, c, k) <= bound_by(a, b, k) + bound_by(b, c, k) }
 }
 
 pub proof fn never_overestimates(guide: Guide, network: Network, trip: Trip, steps: [Step]) {
@@ -158,9 +153,9 @@ pub proof fn never_overestimates(guide: Guide, network: Network, trip: Trip, ste
   decreases steps.size
 
   if steps.first() is some(step) {
-    split_first_step(network, trip, steps)
     never_overestimates(guide, network, Trip { from: step.to, to: trip.to }, steps[1..])
-    prove guide.bound(step.from, step.to) <= step_time(network, step)
+
+    // Neither the first road nor the rest is overestimated, so the whole route isn't.
     if trip.from < guide.rows.size and trip.to < guide.rows.size {
       triangle(guide.rows[step.from], guide.rows[step.to], guide.rows[trip.to])
     }

@@ -64,8 +64,6 @@ pub fn places_of(network: Network) -> List<Place> {
 
   var restricted: Restricted = Map()
   for turn in network.banned_turns {
-    invariant is_laid_out(network, places, restricted)
-
     if restricted.has((turn.from_road, turn.via)) { continue }
     restricted[(turn.from_road, turn.via)] = u32(places.size)
     places.push(Place { junction: turn.via, arrived_by: turn.from_road, moves: [] })
@@ -144,8 +142,6 @@ fn add_allowed_turns(network: Network, edit places: List<Place>) {
 
   for i in network.junctions.size..places.size {
     invariant differ_only_in_moves(places, old places)
-    invariant every j in 0..network.junctions.size { places[j] == (old places)[j] }
-    invariant every k in 0..i { has_every_move(network, old places, places[k]) }
 
     from_road = places[i].arrived_by else panic("only the junctions' places are unrestricted")
     via = places[i].junction

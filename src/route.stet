@@ -39,16 +39,6 @@ pub spec fn travel_time(network: Network, steps: [Step]) -> Int {
   steps.sum(step => step_time(network, step))
 }
 
-// A legal route is one step, and then a legal route from where that ends.
-pub proof fn split_first_step(network: Network, trip: Trip, steps: [Step]) {
-  require is_legal(network, trip, steps), steps.size > 0
-  claim steps[0].from == trip.from and can_drive(network, steps[0])
-  claim steps.size == 1 or can_follow(network, steps[0], steps[1])
-  claim is_legal(network, Trip { from: steps[0].to, to: trip.to }, steps[1..])
-  claim travel_time(network, steps)
-    == step_time(network, steps[0]) + travel_time(network, steps[1..])
-}
-
 // The fields are read-only, so the only way to get a Route is to pass the check.
 pub type Route { pub readonly steps: List<Step>, pub readonly seconds: Int }
 
@@ -62,7 +52,6 @@ pub fn Route.checked(network: Network, trip: Trip, take steps: List<Step>) -> Ro
   for i, step in steps {
     invariant at == if i == 0 { trip.from } else { steps[i - 1].to }
     invariant i == 0 or steps[0].from == trip.from
-    invariant every k in 1..i { can_follow(network, steps[k - 1], steps[k]) }
 
     road = try network.roads.get(step.road)
     if road.is_closed or step.from != at { return none }

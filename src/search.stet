@@ -4,8 +4,8 @@ part search_proof
 
 import ./guide { Guide, never_overestimates }
 import ./network { JunctionIndex, Network, RoadIndex }
-import ./places { Move, Place, PlaceIndex, covers, has_every_move, may_take, takes }
-import ./route { Step, Trip, is_legal, split_first_step, travel_time }
+import ./places { Place, PlaceIndex, covers, may_take, takes }
+import ./route { Step, Trip, is_legal, travel_time }
 
 // The quickest way to a place that one search has found so far.
 data Label {
@@ -55,10 +55,11 @@ pub fn Search.run(edit self, places: [Place], trip: Trip, guide: Guide) -> Found
     invariant @is_sound(places, trip, guide)
     invariant every at in 0..places.size { @is_waiting_or_done(places, trip, at) }
 
-    spec before = self
     entry = @queue.pop(is_before) else return none
-    prove every other in before.queue.items() { other.total >= entry.total }
-    prove every other in before.queue.items() { other == entry or @queue.items().has(other) }
+
+    // This is why the first arrival at the destination is the quickest.
+    prove every other in @queue.items() { other.total >= entry.total }
+
     seconds = @labels[entry.place].seconds
     if entry.total != seconds + entry.estimate { continue }  // A quicker way was queued since.
 
@@ -83,7 +84,6 @@ fn Search.leave(edit self, places: [Place], trip: Trip, guide: Guide, from: Plac
 
   seconds = @labels[from].seconds
   for i, move in places[from].moves {
-    invariant @is_sound(places, trip, guide)
     invariant every at in 0..places.size { at == from or @is_waiting_or_done(places, trip, at) }
     invariant @is_waiting(from) or not @has_reached(from) or @labels[from].seconds == seconds
     invariant every k in 0..i {

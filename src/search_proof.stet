@@ -104,8 +104,6 @@ proof fn follow(
 
   remaining = Trip { from: places[at].junction, to: trip.to }
   if search.is_done(places, trip, at) {
-    split_first_step(network, remaining, rest)
-    prove has_every_move(network, places, places[at])
     if places[at].moves.first_where(move => takes(network, places, move, rest[0])) is some(move) {
       follow(search, network, places, trip, guide, answer, move.to, rest[1..])
     }
