@@ -97,8 +97,14 @@ fn steer_or_fall_back(edit router: Router, file: cli.File) {
   }
 }
 
-// Prints each trip's directions, and the totals if there isn't just one trip.
-fn answer_trips(old_router: OldRouter, take network: Network, requested: [Trip], options: Routing) {
+// Prints each trip's directions. A batch has a blank line after each, and ends with its totals.
+fn answer_trips(
+  old_router: OldRouter,
+  take network: Network,
+  requested: [Trip],
+  options: Routing,
+  is_batch: Bool,
+) {
   var router = Router.new(network)
   if options.landmarks is some(file) { steer_or_fall_back(edit router, file) }
 
@@ -115,10 +121,10 @@ fn answer_trips(old_router: OldRouter, take network: Network, requested: [Trip],
       totals.disagreements += Int(not report.agrees(answer, old_answer))
     }
 
-    if requested.size > 1 { print("\n") }
+    if is_batch { print("\n") }
   }
 
-  if requested.size != 1 { print(report.summary(totals, options.compare)) }
+  if is_batch { print(report.summary(totals, options.compare)) }
   if totals.disagreements > 0 {
     fail Failure { trouble: :disagreement, message: "the two routers disagree" }
   }
@@ -131,7 +137,7 @@ fn route_one(roads: cli.File, from: Int, to: Int, options: Routing) {
     fail bad_input("there's no junction {e.number}")
   }
 
-  answer_trips(old_router, network, [trip], options)
+  answer_trips(old_router, network, [trip], options, is_batch: false)
 }
 
 fn route_batch(roads: cli.File, trips_file: cli.FileOrDash, options: Routing) {
@@ -146,7 +152,7 @@ fn route_batch(roads: cli.File, trips_file: cli.FileOrDash, options: Routing) {
     fail bad_input("line {e.line_number} of the trips: {e.problem}")
   }
 
-  answer_trips(old_router, network, requested, options)
+  answer_trips(old_router, network, requested, options, is_batch: true)
 }
 
 fn run(command: Command) {

@@ -95,6 +95,8 @@ test "a batch answers each trip in order, and adds them up" with scenarios {
     write_file("trips", "# Monday\r\n 1\t4\r\n\r\n8 1")
     expect run_command("batch town trips") == CommandResult { stdout: expected }
     expect run_command("batch town -", input: "1 4\n8 1\n") == CommandResult { stdout: expected }
+    expect run_command("batch town -", input: "8 1").stdout
+      .ends_with("\n\nTotal: 1 trip, 1 junction examined\n")
     expect run_command("batch town -").stdout == "Total: 0 trips, 0 junctions examined\n"
   })
 }
