@@ -22,3 +22,25 @@ SPEC.md is a short brief. These are the choices that its owner is likeliest to w
 4. Directions lead from my start to my destination with no gaps, and their times add up to the total.
 5. Landmarks are never trusted after a road gets faster.
 6. Landmarks that are stale, damaged or missing can make an answer slow, but never wrong.
+
+## Other rules that a user would notice
+- "Faster" means faster than when `prepare` last ran. A road that's slowed and then put back doesn't
+  spoil the landmarks, and one that's made faster does, even while it's closed.
+- A road is known by its number, so one that's renumbered counts as new.
+- Without `--landmarks`, the search spreads in all directions and gives no warning.
+- Junction and road numbers are from 0 to 2^63 - 1, and a road takes from 0 to 2^32 - 1 seconds. A
+  roads file has at most 500 million lines.
+- A roads file is refused whole, with a line number, if it repeats a number, names a junction or a
+  road that isn't there, or bans a turn that nobody could make.
+- A ban is for one direction. `noturn 10 2 10` bans turning around on road 10 at junction 2.
+- A trip starts at a junction and not on a road, so no ban applies to its first step.
+- A trip from a junction to itself takes 0 seconds, and has no steps.
+- Of several equally quick routes, any may be given, and landmarks may change which.
+- Directions have a line for each road, with its number, even where the name stays the same.
+- "Junctions examined" counts each junction that a search stood at once, including both ends.
+- Landmarks are all in the largest part of the network in which every junction can reach every
+  other. Trips on an island are right, but aren't steered.
+- A batch reads all its trips and then the roads, and doesn't see later edits. A mistake on any line
+  refuses the batch before anything is printed. Blank lines and # comments are skipped.
+- A batch goes on after a disagreement, and exits with 1 at the end.
+- `prepare` replaces its file whole or not at all, and refuses to overwrite the roads file.
