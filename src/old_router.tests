@@ -1,6 +1,8 @@
 // These tests call the real C code, in its sandbox.
 import random
+import ./messy
 import ./model { Sketch, junction_count }
+import ./plain_loader
 
 test "lines may come in any order, with comments, blank lines and any spacing" {
   network = OldRouter.load(
@@ -74,6 +76,34 @@ test "a damaged file is loaded or refused, and never crashes the loader" (at: u8
   }
 
   expect router.network().roads.size <= 2
+}
+
+fn expect_loaded_plainly(text: Str) {
+  network = plain_loader.load(text) catch mistake {
+    _ = OldRouter.load(text) catch e {
+      expect e == mistake
+      return
+    }
+
+    panic("the loader missed a mistake on line {mistake.line_number}")
+  }
+
+  expect OldRouter.load(text).network() == network
+}
+
+test "the loader reads a file as the plain one does, or finds the same mistake" (seed: u64) {
+  var rng = random.new(seed)
+  text = messy.roads_text(edit rng, 1 + rng.below(60))
+  expect_loaded_plainly(text)
+  expect_loaded_plainly(messy.spoiled(edit rng, text))
+}
+
+test "a file that's large enough to be sorted in parts is read as the plain loader reads it" {
+  set_time_limit(120s)
+  var rng = random.new(each(1, 2, 3))
+  text = messy.roads_text(edit rng, 5000)
+  expect_loaded_plainly(text)
+  expect_loaded_plainly(messy.spoiled(edit rng, text))
 }
 
 test "a banned turn sends the search round the block, through one junction twice" {

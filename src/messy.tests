@@ -1,0 +1,63 @@
+// Generated roads files with every kind of number, spacing and mistake.
+import random
+
+fn pick<T: Copy>(edit rng: random.Rng, choices: [T]) -> T { choices[rng.below(choices.size)] }
+
+// Different numbers, which may be dense, spread over any number of digits, or in far-apart clumps.
+fn numbers(edit rng: random.Rng, count: Int) -> List<Int> {
+  spread = count + (1 << rng.below(62))
+  has_clumps = rng.below(3) == 0
+  var found = Set<Int>()
+  while found.size < count {
+    number = rng.below(spread)
+    found.add(if has_clumps and rng.below(9) == 0 { Int.max_value() - number } else { number })
+  }
+
+  found.keys()
+}
+
+fn line(edit rng: random.Rng, words: Str) -> Text {
+  if rng.below(4) > 0 { return "{words}\n" }
+  spaced = words.replace(" ", pick(edit rng, [" ", "\t", " \t "]))
+  "{pick(edit rng, ["", " ", "\t"])}{spaced}{pick(edit rng, ["", " ", "\r", "\t\r \r"])}\n"
+}
+
+// A file with no mistakes, of up to about three lines for each junction.
+pub fn roads_text(edit rng: random.Rng, junction_count: Int) -> Text {
+  names = ["", " A", " closed 1", " 12 Rue d'Été", " #9", " \u{1b}[2J"]
+  junctions = numbers(edit rng, junction_count)
+  var lines = junctions.map(number => line(edit rng, "junction {number}{pick(edit rng, names)}"))
+  for road in numbers(edit rng, rng.below(junction_count * 2)) {
+    (from, to) = (pick(edit rng, junctions), pick(edit rng, junctions))
+    keyword = pick(edit rng, ["road", "oneway"])
+    seconds = rng.below(1 << rng.below(33)).zero_pad(pick(edit rng, [1, 1, 8, 25]))
+    lines.push(line(edit rng, "{keyword} {road} {from} {to} {seconds}{pick(edit rng, names)}"))
+    if rng.below(5) == 0 { lines.push(line(edit rng, "closed {road}")) }
+    if rng.below(5) == 0 and keyword == "road" {
+      lines.push(line(edit rng, "noturn {road} {to} {road}"))
+    }
+
+    if rng.below(9) == 0 {
+      lines.push(line(edit rng, pick(edit rng, ["", "# closed 1"])))
+    }
+  }
+
+  rng.shuffle(edit lines)
+  text = pick(edit rng, ["", "\u{feff}"]) + lines.join("")
+  if rng.below(2) == 0 { text } else { text.trim_suffix("\n") }
+}
+
+// Drops, repeats or misspells a few lines, so that it matters which mistake is reported.
+pub fn spoiled(edit rng: random.Rng, text: Str) -> Text {
+  var lines = text.split('\n').map(line => copy line.bytes)
+  for _ in 0..=rng.below(3) {
+    at = rng.below(lines.size)
+    match rng.below(3) {
+      0 => lines[at].clear()
+      1 => lines.insert(rng.below(lines.size), copy lines[at])
+      else => lines[at].insert(rng.below(lines[at].size + 1), pick(edit rng, "09:/ c\r\0".bytes))
+    }
+  }
+
+  lines.join("\n").utf8_lossy()
+}
