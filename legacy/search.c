@@ -50,11 +50,31 @@ static void leave(struct search *search, int64_t from_road, size_t junction, int
   }
 }
 
-int64_t roads_search(const struct road_map *map, size_t from, size_t to, size_t *examined) {
+/* Groups the arcs by the junction that they leave. Closed roads are left for the search to skip. */
+static void index_arcs(struct road_map *map) {
+  uint32_t *first = map->first_arc = roads_allocate(map->junction_count + 1, sizeof *first);
+  map->arcs = roads_allocate(2 * map->road_count, sizeof *map->arcs);
+
+  for (size_t i = 0; i < map->road_count; i++) {
+    first[map->roads[i].from]++;
+    if (!map->roads[i].is_one_way) first[map->roads[i].to]++;
+  }
+  for (size_t j = 0; j < map->junction_count; j++) first[j + 1] += first[j];
+  for (size_t i = 0; i < map->road_count; i++) {
+    map->arcs[--first[map->roads[i].from]] = 2 * i;
+    if (!map->roads[i].is_one_way) map->arcs[--first[map->roads[i].to]] = 2 * i + 1;
+  }
+}
+
+int64_t roads_search(struct road_map *map, size_t from, size_t to, size_t *examined) {
   struct search search = {.map = map};
   char *is_examined = roads_allocate(map->junction_count, 1);
   int64_t seconds = 0, from_road = -1;
   size_t junction = from;
+
+  pthread_mutex_lock(&map->arcs_lock);
+  if (!map->arcs) index_arcs(map);
+  pthread_mutex_unlock(&map->arcs_lock);
 
   search.heap = roads_allocate(2 * map->road_count, sizeof *search.heap);
   search.is_arc_queued = roads_allocate(2 * map->road_count, 1);

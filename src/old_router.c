@@ -1,6 +1,6 @@
 // The glue between old_router.stet and the old C module.
 // files: legacy
-// cc: -Ilegacy legacy/load.c legacy/search.c
+// cc: -pthread -Ilegacy legacy/load.c legacy/link.c legacy/records.c legacy/search.c legacy/support.c
 #include <stdlib.h>
 #include <string.h>
 #include "roads.h"
@@ -13,7 +13,9 @@ static Text name_text(const char *name) { return (Text){name, strlen(name)}; }
 
 static StetOutcome old_router_OldRouter_load(Text text, StetOutcome ok(OldRouter *result)) {
   struct load_error error;
-  struct road_map *map = roads_load(text.data, text.size, &error);
+  struct loader *loader = roads_begin(1);
+  roads_read_piece(loader, 0, text.data, text.size);
+  struct road_map *map = roads_finish(loader, 1, &error);
   if (map) return ok((OldRouter *)map);
   return fail_with_BadLine((BadLine){.line_number = error.line, .problem = stet_string(error.message)});
 }
@@ -25,7 +27,7 @@ static JunctionList old_router_OldRouter_junctions(OldRouter *self) {
   JunctionList list = {0};
   for (size_t i = 0; i < map->junction_count; i++) {
     const struct junction *junction = &map->junctions[i];
-    stet_push(&list, (Junction){.number = junction->id.number, .name = name_text(junction->name)});
+    stet_push(&list, (Junction){.number = junction->number, .name = name_text(junction->name)});
   }
   return list;
 }
@@ -35,7 +37,7 @@ static RoadList old_router_OldRouter_roads(OldRouter *self) {
   RoadList list = {0};
   for (size_t i = 0; i < map->road_count; i++) {
     const struct road *road = &map->roads[i];
-    stet_push(&list, (Road){.number = road->id.number, .name = name_text(road->name),
+    stet_push(&list, (Road){.number = road->number, .name = name_text(road->name),
                             .from = road->from, .to = road->to, .seconds = road->seconds,
                             .is_one_way = road->is_one_way, .is_closed = road->is_closed});
   }
@@ -53,7 +55,7 @@ static TurnList old_router_OldRouter_banned_turns(OldRouter *self) {
 }
 
 static OldAnswer old_router_OldRouter_search(OldRouter *self, uint32_t from, uint32_t to) {
-  const struct road_map *map = map_of(self);
+  struct road_map *map = map_of(self);
   if (from >= map->junction_count || to >= map->junction_count) abort();  // The caller has a bug.
 
   size_t examined;
