@@ -6,8 +6,9 @@ import system
 import ./guide { Distrust }
 import ./landmarks { Landmarks }
 import ./network { Network }
-import ./old_router { OldRouter }
+import ./old_router { BadLine, OldRouter }
 import ./report { Totals }
+import ./roads_file
 import ./route { Trip }
 import ./router { Router }
 import ./trips
@@ -52,8 +53,12 @@ fn print(text: Str) {
 }
 
 fn load_roads(file: cli.File) -> OldRouter {
-  text = io.read_text(file.path()) catch e { fail bad_input(e.unquoted()) }
-  OldRouter.load(text) catch e { fail bad_input("{file}: line {e.line_number}: {e.problem}") }
+  roads_file.load(file.path()) catch e {
+    match e {
+      io.Error(error) => fail bad_input(error.unquoted())
+      BadLine(bad) => fail bad_input("{file}: line {bad.line_number}: {bad.problem}")
+    }
+  }
 }
 
 fn check(roads: cli.File) {

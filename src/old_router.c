@@ -11,11 +11,17 @@ static struct road_map *map_of(OldRouter *self) { return (struct road_map *)self
 // A name isn't copied, since the map that holds it outlives the call and never changes.
 static Text name_text(const char *name) { return (Text){name, strlen(name)}; }
 
-static StetOutcome old_router_OldRouter_load(Text text, StetOutcome ok(OldRouter *result)) {
+static Loader *old_router_Loader_begin(int64_t piece_count) { return (Loader *)roads_begin(piece_count); }
+
+static void old_router_free_Loader(Loader *self) { roads_abandon((struct loader *)self); }
+
+static void old_router_Loader_read_piece(Loader *self, int64_t index, Text text) {
+  roads_read_piece((struct loader *)self, index, text.data, text.size);
+}
+
+static StetOutcome old_router_Loader_finish(Loader *self, int64_t threads, StetOutcome ok(OldRouter *result)) {
   struct load_error error;
-  struct loader *loader = roads_begin(1);
-  roads_read_piece(loader, 0, text.data, text.size);
-  struct road_map *map = roads_finish(loader, 1, &error);
+  struct road_map *map = roads_finish((struct loader *)self, threads, &error);
   if (map) return ok((OldRouter *)map);
   return fail_with_BadLine((BadLine){.line_number = error.line, .problem = stet_string(error.message)});
 }

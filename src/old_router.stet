@@ -9,12 +9,24 @@ pub data OldAnswer { seconds: Int?, examined: Size }
 // A road map that's held in C.
 pub foreign type OldRouter
 
+// A roads file that's being loaded. Its pieces each hold whole lines, and may be given to it in any
+// order, from several cores at once.
+pub foreign type Loader
+
 pub port OldModule {
-  OldRouter.load(text: Str) -> OldRouter fails BadLine
+  Loader.begin(piece_count: Size) -> Loader
+  Loader.read_piece(self, index: Size, text: Str)
+  Loader.finish(take self, threads: Size) -> OldRouter fails BadLine
   OldRouter.junctions(self) readonly -> List<Junction>
   OldRouter.roads(self) readonly -> List<Road>
   OldRouter.banned_turns(self) readonly -> List<Turn>
   OldRouter.search(self, from: JunctionIndex, to: JunctionIndex) readonly -> OldAnswer
+}
+
+pub fn OldRouter.load(text: Str) -> OldRouter {
+  loader = Loader.begin(1)
+  loader.read_piece(0, text)
+  loader.finish(1)
 }
 
 pub fn OldRouter.network(self) -> Network {

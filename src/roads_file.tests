@@ -1,0 +1,38 @@
+import random
+import system { FakeDisk }
+import ./messy
+import ./old_router { BadLine }
+import ./plain_loader
+
+with Fs, Disk, FileInfo, FileControl = FakeDisk.new()
+
+fn expect_loaded_plainly(text: Str, piece_size: Size) {
+  io.save("roads", text)
+  network = plain_loader.load(text) catch mistake {
+    _ = load("roads", piece_size) catch BadLine(e) {
+      expect e == mistake
+      return
+    }
+
+    panic("the loader missed a mistake on line {mistake.line_number}")
+  }
+
+  expect load("roads", piece_size).network() == network
+}
+
+test "however a file is cut up, it has the same roads or the same mistake" (seed: u64) {
+  var rng = random.new(seed)
+  text = messy.roads_text(edit rng, 1 + rng.below(20))
+  piece_size = 4 + rng.below(1 << rng.below(11))
+  expect_loaded_plainly(text, piece_size)
+  expect_loaded_plainly(messy.spoiled(edit rng, text), piece_size)
+}
+
+test "a byte-order mark is only skipped at the start of the file" {
+  expect_loaded_plainly("\u{feff}junction 1\n\u{feff}junction 2\n", each(1..20))
+}
+
+test "a file that isn't UTF-8 is refused as that, even after another mistake" {
+  io.save("roads", concat(["street 1\njunction 1 ", [u8(0xff)]]))
+  expect load("roads", each(4, 1000)) fails io.Error { reason: :not_utf8, .. }
+}
