@@ -53,7 +53,7 @@ fn print(text: Str) {
 }
 
 fn load_roads(file: cli.File) -> OldRouter {
-  roads_file.load(file.path()) catch e {
+  roads_file.load(file.path()).old_router catch e {
     match e {
       io.Error(error) => fail bad_input(error.unquoted())
       BadLine(bad) => fail bad_input("{file}: line {bad.line_number}: {bad.problem}")

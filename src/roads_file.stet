@@ -2,6 +2,7 @@
 import cores
 import io
 import ./old_router { Loader, OldRouter }
+import ./skim { Skim }
 
 // A piece stays in a core's cache from when it's read until it's been used.
 const usual_piece_size = 256 * 1024
@@ -14,10 +15,11 @@ fn Piece.lines(self) -> [u8] { @buffer[@start..@end] }
 // An open file that's cut into stretches of `piece_size`.
 type Pieces { file: io.File, size: Size, piece_size: Size }
 
-// Returns none for a small file, or for a pipe, which can only be read once and from its start.
+// Returns none for a pipe, which can only be read once and from its start, and for a file with no
+// size, which the system may make up as it's read.
 fn Pieces.open(path: Path, piece_size: Size) -> Pieces? {
   stat = try io.stat(path)
-  if stat.kind is not :file or stat.size <= piece_size { return none }
+  if stat.kind is not :file or stat.size == 0 { return none }
   Pieces { file: io.open(path), size: stat.size, piece_size }
 }
 
@@ -56,20 +58,43 @@ inline fn Pieces.map<T: Copy + Owned>(
   })
 }
 
-fn read_in_pieces(path: Path, piece_size: Size) -> Loader? {
+fn joined(skims: [Skim]) -> Skim {
+  var whole = Skim {}
+  for skim in skims { whole.extend(skim) }
+  whole
+}
+
+// Returns none if the file has to be loaded, since it can't be read twice or can't be read at all.
+pub fn skim_file(path: Path, piece_size: Size = usual_piece_size) -> Skim? {
+  {
+    pieces = try Pieces.open(path, piece_size)
+    some(joined(pieces.map((index, lines) => Skim.of(lines, is_file_start: index == 0))))
+  } catch io.Error(_) {
+    none
+  }
+}
+
+// The skim is of the very bytes that the loader was given.
+pub data Loaded { old_router: OldRouter, skim: Skim }
+
+fn read_in_pieces(path: Path, piece_size: Size) -> (Loader, Skim)? {
   pieces = try Pieces.open(path, piece_size)
   loader = Loader.begin(pieces.count())
-  _ = pieces.map((index, lines) => {
+  skims = pieces.map((index, lines) => {
     loader.read_piece(index, lines.utf8() else fail io.error(path, :not_utf8))
+    Skim.of(lines, is_file_start: index == 0)
   })
 
-  loader
+  (loader, joined(skims))
 }
 
 // Gives the file to the C loader.
-pub fn load(path: Path, piece_size: Size = usual_piece_size) -> OldRouter {
+pub fn load(path: Path, piece_size: Size = usual_piece_size) -> Loaded {
+  if (read_in_pieces(path, piece_size) catch io.Error(_) { none }) is some((loader, skim)) {
+    return Loaded { old_router: loader.finish(cores.count()), skim }
+  }
+
   // Reading it whole tries again if the file was being edited, and words any other trouble.
-  loader = (read_in_pieces(path, piece_size) catch io.Error(_) { none })
-    else return OldRouter.load(io.read_text(path))
-  loader.finish(cores.count())
+  text = io.read_text(path)
+  Loaded { old_router: OldRouter.load(text), skim: Skim.of(text, is_file_start: true) }
 }

@@ -17,7 +17,10 @@ fn expect_loaded_plainly(text: Str, piece_size: Size) {
     panic("the loader missed a mistake on line {mistake.line_number}")
   }
 
-  expect load("roads", piece_size).network() == network
+  loaded = load("roads", piece_size)
+  expect loaded.old_router.network() == network
+  expect loaded.skim == Skim.of(text, is_file_start: true)
+  expect text.is_empty() or skim_file("roads", piece_size) == loaded.skim
 }
 
 test "however a file is cut up, it has the same roads or the same mistake" (seed: u64) {

@@ -1,0 +1,93 @@
+// Skims a roads file, to tell whether anything has changed in it but closures and comments.
+import crc
+import masks
+
+// The CRC-64 and the size of the lines that lay out the network: junctions, roads and bans. A line
+// with a mistake in it counts as one of those, so that it's left for the loader to refuse.
+pub data Fingerprint { checksum: u64 = 0, size: Size = 0 }
+
+pub data Skim {
+  fingerprint: Fingerprint = Fingerprint {},
+  closed: List<Int> = [],    // The road of each closure, which may not exist.
+  left_out_lines: Size = 0,  // Closures, comments and blank lines.
+}
+
+const blank = ascii_set(" \t")
+const byte_order_mark = "\u{feff}"
+const crc_of_xz = crc.Crc64.of(0xc96c_5795_d787_0f42)
+
+fn Fingerprint.add(edit self, text: [u8]) {
+  @checksum = crc.crc64(@checksum, text)
+  @size += text.size
+}
+
+// Skims some whole lines of a file.
+pub fn Skim.of(lines: [u8], is_file_start: Bool) -> Skim {
+  text = if is_file_start { lines.strip_prefix(byte_order_mark) else lines } else { lines }
+  var skim = Skim {}, kept_from = 0, at = 0
+  while at < text.size {
+    end = at + text[at..].find_or_end('\n')
+    if skim.leave_out(text[at..end]) {
+      skim.fingerprint.add(text[kept_from..at])
+      kept_from = min(end + 1, text.size)
+    }
+
+    at = next_unusual_line(text, end)
+  }
+
+  skim.fingerprint.add(text[kept_from..])
+  if kept_from < text.size and not text.ends_with("\n") { skim.fingerprint.add("\n") }
+  skim
+}
+
+// Adds the lines that come next in the file.
+pub fn Skim.extend(edit self, later: Skim) {
+  @fingerprint = Fingerprint {
+    checksum: crc_of_xz.combine(
+      @fingerprint.checksum, later.fingerprint.checksum, later.fingerprint.size,
+    ),
+    size: @fingerprint.size + later.fingerprint.size,
+  }
+
+  @closed.extend(later.closed)
+  @left_out_lines += later.left_out_lines
+}
+
+// Returns true if the loader would take the line as a closure, a comment or a blank line.
+fn Skim.leave_out(edit self, line: [u8]) -> Bool {
+  words = line.trim_end_chars(ascii_set(" \t\r")).trim_start_chars(blank)
+  if words.strip_prefix("closed") is some(rest) {
+    digits = rest.trim_start_chars(blank)
+    road = digits.parse_digits(10) else return false
+    if digits.size == rest.size { return false }
+    @closed.push(road)
+  } else if not words.is_empty() and not is_comment(words) {
+    return false
+  }
+
+  @left_out_lines += 1
+  true
+}
+
+fn is_comment(words: [u8]) -> Bool {
+  words.starts_with("#") and not words.has(0) and not words.has('\r') and words.utf8() is not none
+}
+
+// Every keyword but "closed" begins with a byte that comes after c, as no blank or # does.
+fn is_unusual_start(before: u8, byte: u8) -> Bool { (before == '\n') & (byte <= 'c') }
+
+// Where the next line that might be left out begins, or else the end of the text.
+simd fn next_unusual_line(text: [u8], from: Size) -> Size {
+  var at = from
+  while at + 65 <= text.size {
+    found = masks.bitmask_x64(k => is_unusual_start(text[at + k], text[at + k + 1]))
+    if found != 0 { return at + masks.first_set_bit(found) + 1 }
+    at += 64
+  }
+
+  for start in at + 1..text.size {
+    if is_unusual_start(text[start - 1], text[start]) { return start }
+  }
+
+  text.size
+}
