@@ -60,6 +60,56 @@ static TurnList old_router_OldRouter_banned_turns(OldRouter *self) {
   return list;
 }
 
+static Counts old_router_OldRouter_counts(OldRouter *self) {
+  const struct road_map *map = map_of(self);
+  return (Counts){.junctions = map->junction_count, .roads = map->road_count, .lines = map->line_count};
+}
+
+// Junctions and roads both begin with a number and a name.
+static Labels labels_of(const void *records, size_t count, size_t size, size_t start, size_t end) {
+  if (start > end || end > count) abort();  // The caller has a bug.
+
+  struct { int64_t number; const char *name; } *heads = stet_allocate((end - start) * sizeof *heads);
+  int64_t *numbers = stet_allocate((end - start) * sizeof *numbers);
+  uint32_t *name_ends = stet_allocate((end - start) * sizeof *name_ends);
+  size_t length = 0;
+  count = end - start;
+  for (size_t i = 0; i < count; i++) memcpy(&heads[i], (const char *)records + (start + i) * size, sizeof *heads);
+  for (size_t i = 0; i < count; i++) {
+    if (i + 16 < count) __builtin_prefetch(heads[i + 16].name);
+    numbers[i] = heads[i].number;
+    name_ends[i] = length += strlen(heads[i].name);
+  }
+  if (length > UINT32_MAX) abort();  // So has a caller that asks for this many names at once.
+
+  char *names = stet_allocate(length);
+  for (size_t i = 0, at = 0; i < count; at = name_ends[i++]) memcpy(names + at, heads[i].name, name_ends[i] - at);
+  return (Labels){.numbers = {numbers, count}, .name_ends = {name_ends, count}, .names = {names, length}};
+}
+
+static Labels old_router_OldRouter_junction_labels(OldRouter *self, uint32_t start, uint32_t end) {
+  const struct road_map *map = map_of(self);
+  return labels_of(map->junctions, map->junction_count, sizeof *map->junctions, start, end);
+}
+
+static Labels old_router_OldRouter_road_labels(OldRouter *self, uint32_t start, uint32_t end) {
+  const struct road_map *map = map_of(self);
+  return labels_of(map->roads, map->road_count, sizeof *map->roads, start, end);
+}
+
+static U32List old_router_OldRouter_road_courses(OldRouter *self, uint32_t start, uint32_t end) {
+  const struct road_map *map = map_of(self);
+  if (start > end || end > map->road_count) abort();  // The caller has a bug.
+
+  U32List list = {stet_allocate((size_t)(end - start) * 4 * sizeof(uint32_t)), 0};
+  for (size_t i = start; i < end; i++, list.size += 4) {
+    const struct road *road = &map->roads[i];
+    uint32_t course[4] = {road->from, road->to, road->seconds, road->is_one_way};
+    memcpy(list.data + list.size, course, sizeof course);
+  }
+  return list;
+}
+
 static OldAnswer old_router_OldRouter_search(OldRouter *self, uint32_t from, uint32_t to) {
   struct road_map *map = map_of(self);
   if (from >= map->junction_count || to >= map->junction_count) abort();  // The caller has a bug.

@@ -6,6 +6,11 @@ pub data BadLine { line_number: Size, problem: Text }
 // `seconds` is none if there's no route, and `examined` counts the junctions that were searched.
 pub data OldAnswer { seconds: Int?, examined: Size }
 
+pub data Counts { junctions: Size, roads: Size, lines: Size }
+
+// The numbers and names of some junctions or roads. Each name ends where the next begins.
+pub data Labels { numbers: List<Int>, name_ends: List<u32>, names: Text }
+
 // A road map that's held in C.
 pub foreign type OldRouter
 
@@ -20,6 +25,14 @@ pub port OldModule {
   OldRouter.junctions(self) readonly -> List<Junction>
   OldRouter.roads(self) readonly -> List<Road>
   OldRouter.banned_turns(self) readonly -> List<Turn>
+  OldRouter.counts(self) readonly -> Counts
+
+  // These give the same as flat lists, which cross much faster. For each road, `road_courses` has
+  // four numbers: where it's from, where it's to, its seconds, and 1 if it's one-way.
+  OldRouter.junction_labels(self, start: u32, end: u32) readonly -> Labels
+  OldRouter.road_labels(self, start: u32, end: u32) readonly -> Labels
+  OldRouter.road_courses(self, start: u32, end: u32) readonly -> List<u32>
+
   OldRouter.search(self, from: JunctionIndex, to: JunctionIndex) readonly -> OldAnswer
 }
 
