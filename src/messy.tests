@@ -61,3 +61,42 @@ pub fn spoiled(edit rng: random.Rng, text: Str) -> Text {
 
   lines.join("\n").utf8_lossy()
 }
+
+// A map with long streets, dead ends, rings, loops, islands and ties. Each junction's and road's
+// number is its position, and no road is closed.
+pub fn streets_text(edit rng: random.Rng, junction_count: Int, longest: Int = 10) -> Text {
+  var text = "", ends = List<(Int, Int)>(), ways = List<(Int, Int, Int)>()
+  for at in 0..junction_count {
+    text.add("junction {at}{pick(edit rng, ["", "", " Été", " \u{1b}[2J"])}\n")
+    if at > 0 and rng.below(12) > 0 {
+      ends.push((max(at - pick(edit rng, [1, 1, 1, 2, 5]), 0), at))
+    }
+  }
+
+  for _ in 0..rng.below(junction_count / pick(edit rng, [1, 2, 8]) + 2) {
+    at = rng.below(junction_count)
+    ends.push((at, max(at - rng.below(30), 0)))
+  }
+
+  rng.shuffle(edit ends)
+  one_way_odds = pick(edit rng, [3, 12, 100])
+  for road, (a, b) in ends {
+    (from, to) = if rng.below(2) == 0 { (a, b) } else { (b, a) }
+    keyword = if rng.below(one_way_odds) == 0 { "oneway" } else { "road" }
+    name = pick(edit rng, ["", " High Street", " High Street", " Mill\tLane"])
+    text.add("{keyword} {road} {from} {to} {rng.below(longest)}{name}\n")
+    ways.push((road, from, to))
+    if keyword == "road" { ways.push((road, to, from)) }
+  }
+
+  ban_odds = pick(edit rng, [2, 10, 1000])
+  leaving = ways.group_by(way => way.1)
+  for (before, _, via) in ways {
+    exits = leaving.get(via) else continue
+    for (after, _, _) in exits {
+      if via % 3 == 0 and rng.below(ban_odds) == 0 { text.add("noturn {before} {via} {after}\n") }
+    }
+  }
+
+  text
+}

@@ -1,0 +1,300 @@
+// The network without the junctions where a driver has no real choice.
+//
+// A dead end is only any use to a trip that starts or ends in it, so those are peeled off first.
+// Of the junctions that are left, most just join two roads. The others are the *crossings*, and
+// the roads from one crossing to the next are a *link*.
+//
+// Turning around inside a link or a dead end only leads back to where the driver was, which is no
+// help unless a turn is banned there. So a junction with a ban, and each next to it, is a crossing.
+import parallel
+import ./groups { Groups }
+import ./layout { Layout, blocks_of }
+import ./network { JunctionIndex, RoadIndex }
+
+pub type CrossingIndex = u32
+
+// A crossing with no other link has one to itself, with no roads, that goes neither way.
+pub data Link {
+  from: CrossingIndex,
+  to: CrossingIndex,
+  seconds: u32 = 0,
+  first_road: u32 = 0,  // Where its roads are in the skeleton's `link_roads`.
+  road_count: u32 = 0,
+  goes_forward: Bool = false,
+  goes_backward: Bool = false,
+}
+
+// A junction in a dead end, and the road that leads out.
+pub data DeadEnd { junction: JunctionIndex, road: RoadIndex }
+
+// Each road is in one link or one dead end. A dead end comes after the one that it leads out to.
+pub data Skeleton {
+  crossings: List<JunctionIndex>,
+  links: List<Link>,
+  link_roads: List<RoadIndex>,
+  dead_ends: List<DeadEnd>,
+}
+
+pub fn Skeleton.roads_of(self, link: Link) -> [RoadIndex] {
+  @link_roads[link.first_road..link.first_road + link.road_count]
+}
+
+// `mix` is the exclusive or of a junction's roads. That's the road itself if there's one, and gives
+// either from the other if there are two, so no junction needs a list. Once a junction is known to
+// be a crossing, `mix` is its CrossingIndex instead.
+data Tally { degree: u32 = 0, mix: u32 = 0 }
+
+// A junction with this degree or more is a crossing. Adding it makes one, whatever is peeled off.
+const crossing_degree: u32 = 3
+const peeled_degree: u32 = 1
+
+fn Tally.is_crossing(self) -> Bool { @degree >= crossing_degree }
+
+// No link may take 2^32 seconds or more.
+pub fn Skeleton.of(layout: Layout) -> Skeleton {
+  var tallies = tally_roads(layout)
+  var skeleton = Skeleton {
+    dead_ends: peel_dead_ends(layout, edit tallies),
+    crossings: [],
+    links: [],
+    link_roads: [],
+  }
+
+  for junction, edit tally in tallies {
+    if tally.degree == 0 {
+      crossing = skeleton.add_crossing(u32(junction), edit tally)
+      skeleton.links.push(Link { from: crossing, to: crossing })
+    } else if tally.is_crossing() {
+      _ = skeleton.add_crossing(u32(junction), edit tally)
+    }
+  }
+
+  found = parallel.map(blocks_of(layout.roads.count), ((start, end)) => {
+    trace_links(layout, tallies, start, end)
+  })
+
+  skeleton.links.reserve(found.sum(traced => traced.links.size))
+  for traced in take found { skeleton.add_links(traced) }
+  skeleton.add_rings(layout, edit tallies)
+  skeleton
+}
+
+fn tally_roads(layout: Layout) -> List<Tally> {
+  var tallies = List.filled(layout.junctions.count, Tally {})
+  var has_ban = List.filled(layout.junctions.count, false)
+  for turn in layout.banned_turns { has_ban[turn.via] = true }
+
+  for i in 0..layout.roads.count {
+    road = u32(i)
+    if i + 16 < layout.roads.count {
+      ahead = layout.course(road + 16)
+      tallies.prefetch(ahead.from)
+      tallies.prefetch(ahead.to)
+    }
+
+    // A loop would cancel itself out of the mix.
+    course = layout.course(road)
+    makes_crossings = has_ban[course.from] | has_ban[course.to] | (course.from == course.to)
+    weight = if makes_crossings { crossing_degree } else { 1 }
+    for junction in [course.from, course.to] {
+      tallies[junction].degree += weight
+      tallies[junction].mix ^= road
+    }
+  }
+
+  tallies
+}
+
+// Leaves each junction that it peels with `peeled_degree`, which no other then has.
+fn peel_dead_ends(layout: Layout, edit tallies: [Tally]) -> List<DeadEnd> {
+  var tips = List<JunctionIndex>(), dead_ends = List<DeadEnd>(), at = 0
+  for junction, tally in tallies {
+    if tally.degree == 1 { tips.push(u32(junction)) }
+  }
+
+  while at < tips.size {
+    junction = tips[at]
+    at += 1
+    if tallies[junction].degree == 0 { continue }  // It's the last of a part with no circuit.
+
+    road = tallies[junction].mix
+    dead_ends.push(DeadEnd { junction, road })
+    next = layout.course(road).other_end(junction)
+    tallies[next].degree -= 1
+    tallies[next].mix ^= road
+    if tallies[next].degree == 1 { tips.push(next) }
+  }
+
+  dead_ends.reverse()
+  dead_ends
+}
+
+fn Skeleton.add_crossing(edit self, junction: JunctionIndex, edit tally: Tally) -> CrossingIndex {
+  tally = Tally { degree: crossing_degree, mix: u32(@crossings.size) }
+  @crossings.push(junction)
+  tally.mix
+}
+
+// Some links, with their own list of roads.
+data Traced { links: List<Link> = [], roads: List<RoadIndex> = [] }
+
+// Finds each link whose first road is from `start` up to `end`.
+fn trace_links(layout: Layout, tallies: [Tally], start: RoadIndex, end: RoadIndex) -> Traced {
+  var traced = Traced {}
+  for i in start..end {
+    road = u32(i)
+    course = layout.course(road)
+    (from, to) = (tallies[course.from], tallies[course.to])
+    if from.degree == peeled_degree or to.degree == peeled_degree { continue }
+    if from.is_crossing() {
+      traced.trace(layout, tallies, course.from, road)
+    } else if to.is_crossing() {
+      traced.trace(layout, tallies, course.to, road)
+    }
+  }
+
+  traced
+}
+
+// Follows a road from a crossing to the next. A link of several roads is met from both of its ends,
+// so it's only kept from the end that has the lower road.
+fn Traced.trace(
+  edit self,
+  layout: Layout,
+  tallies: [Tally],
+  start: JunctionIndex,
+  first: RoadIndex,
+) {
+  first_road = @roads.size
+  var at = start, road = first, seconds: u32 = 0, goes_forward = true, goes_backward = true
+  loop {
+    course = layout.course(road)
+    @roads.push(road)
+    seconds += course.seconds
+    if course.is_one_way {
+      if course.from == at { goes_backward = false } else { goes_forward = false }
+    }
+
+    at = course.other_end(at)
+    if tallies[at].is_crossing() { break }
+    road ^= tallies[at].mix
+  }
+
+  if road < first { return @roads.truncate(first_road) }
+  @links.push(Link {
+    from: tallies[start].mix,
+    to: tallies[at].mix,
+    seconds,
+    first_road: u32(first_road),
+    road_count: u32(@roads.size - first_road),
+    goes_forward,
+    goes_backward,
+  })
+}
+
+fn Skeleton.add_links(edit self, traced: Traced) {
+  offset = u32(@link_roads.size)
+  for link in traced.links {
+    @links.push(Link { ..link, first_road: link.first_road + offset })
+  }
+
+  @link_roads.extend(traced.roads)
+}
+
+// A ring that meets no other road has no crossing so far, so it's given one.
+fn Skeleton.add_rings(edit self, layout: Layout, edit tallies: [Tally]) {
+  if @link_roads.size + @dead_ends.size == layout.roads.count { return }
+
+  var is_placed = List.filled(layout.roads.count, false)
+  for road in @link_roads { is_placed[road] = true }
+  for dead_end in @dead_ends { is_placed[dead_end.road] = true }
+
+  // Its lowest road is met first, so the link is kept.
+  for road in 0..layout.roads.count {
+    if is_placed[road] { continue }
+    start = layout.course(u32(road)).from
+    _ = @add_crossing(start, edit tallies[start])
+
+    var ring = Traced {}
+    ring.trace(layout, tallies, start, u32(road))
+    for other in ring.roads { is_placed[other] = true }
+    @add_links(ring)
+  }
+}
+
+// Twice a link's position, plus 1 for the end that it goes to.
+pub type LinkEnd = u32
+
+pub inline fn Skeleton.crossing_at(self, end: LinkEnd) -> CrossingIndex {
+  link = @links[end / 2]
+  if end % 2 == 0 { link.from } else { link.to }
+}
+
+// Whether the link can be driven from this end to the other.
+pub inline fn Skeleton.can_leave(self, end: LinkEnd) -> Bool {
+  link = @links[end / 2]
+  if end % 2 == 0 { link.goes_forward } else { link.goes_backward }
+}
+
+pub fn Skeleton.ends_by_crossing(self) -> Groups<LinkEnd> {
+  Groups.of(@crossings.size, 2 * @links.size, end => @crossing_at(u32(end)), end => u32(end))
+}
+
+// Renumbers the crossings and the links so that those that are near each other on the map mostly
+// are in memory too, and a trip only needs a few parts of a file.
+pub fn Skeleton.gather_neighbors(edit self) {
+  order = patch_order(
+    Groups.of(
+      @crossings.size,
+      2 * @links.size,
+      end => @crossing_at(u32(end)),
+      end => @crossing_at(u32(end ^ 1)),
+    )
+  )
+
+  var new_index = List.filled(order.size, u32(0))
+  for i, crossing in order { new_index[crossing] = u32(i) }
+  @crossings = order.map(crossing => @crossings[crossing])
+  @links.parallel_each((_, edit link) => {
+    (link.from, link.to) = (new_index[link.from], new_index[link.to])
+  })
+
+  @links =
+    Groups.of(order.size, @links.size, i => min(@links[i].from, @links[i].to), i => @links[i]).items
+}
+
+const patch_size = 512
+
+// Lists the crossings a patch at a time. Each patch spreads from the edge of the latest one.
+fn patch_order(neighbors: Groups<CrossingIndex>) -> List<CrossingIndex> {
+  var order = List<CrossingIndex>(), seeds = List<CrossingIndex>()
+  var is_listed = List.filled(neighbors.count(), false)
+  order.reserve(neighbors.count())
+  for root in 0..neighbors.count() {
+    if not is_listed[root] { seeds.push(u32(root)) }
+    while seeds.pop() is some(seed) {
+      if is_listed[seed] { continue }
+
+      var at = order.size
+      end = at + patch_size
+      is_listed[seed] = true
+      order.push(seed)
+      while at < order.size {
+        for next in neighbors.group(order[at]) {
+          if is_listed[next] { continue }
+          if order.size < end {
+            is_listed[next] = true
+            order.push(next)
+            neighbors.items.prefetch(neighbors.starts[next])
+          } else {
+            seeds.push(next)
+          }
+        }
+
+        at += 1
+      }
+    }
+  }
+
+  order
+}
