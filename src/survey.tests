@@ -1,0 +1,58 @@
+import random
+import ./layout { Layout }
+import ./messy
+import ./old_router { OldRouter }
+
+fn surveyed(text: Str) -> (Skeleton, Survey) {
+  var skeleton = Skeleton.of(Layout.fetch(OldRouter.load(text)))
+  skeleton.gather_neighbors()
+  survey = Survey.of(skeleton, skeleton.ends_by_crossing())
+  (skeleton, survey)
+}
+
+test "times are the old router's with every turn allowed" (seed: u64) {
+  var rng = random.new(seed)
+  text = messy.streets_text(edit rng, 1 + rng.below(30))
+  open = OldRouter.load(text.lines().filter(line => not line.starts_with("noturn")).join("\n"))
+  (skeleton, survey) = surveyed(text)
+
+  expect survey.unit == 1
+  k = rng.below(landmark_count)
+  landmark = skeleton.crossings[survey.chosen[k]]
+  for i, row in survey.rows(0, skeleton.crossings.size) {
+    expect row[k] == (open.search(skeleton.crossings[i], landmark).seconds else far)
+    expect row[landmark_count + k]
+      == (open.search(landmark, skeleton.crossings[i]).seconds else far)
+  }
+}
+
+// A street of crossings, which each have a loop.
+fn street(first: Int, last: Int, seconds: Int) -> Text {
+  var text = ""
+  for at in first..=last {
+    text.add("junction {at}\nroad {2 * at} {at} {at} 1\n")
+    if at > first { text.add("road {2 * at + 1} {at - 1} {at} {seconds}\n") }
+  }
+
+  text
+}
+
+test "landmarks spread along the main street to its ends, and ignore an island" {
+  (skeleton, survey) = surveyed(street(0, 64, 10) + street(65, each(66, 120), 999))
+  chosen = survey.chosen.map(crossing => skeleton.crossings[crossing]).sorted()
+  expect chosen[0] == 0 and chosen[landmark_count - 1] == 64
+  for k in 1..landmark_count { expect 1 <= chosen[k] - chosen[k - 1] <= 8 }
+}
+
+test "landmarks aren't on an island that comes first" {
+  (skeleton, survey) = surveyed(street(0, 9, 10) + street(10, 30, 10))
+  expect survey.chosen.all(crossing => skeleton.crossings[crossing] >= 10)
+}
+
+test "times that are too long for a row are counted in larger units" {
+  expect surveyed(street(0, 1, 65534)).1.unit == 1
+  expect surveyed(street(0, 1, 65535)).1.unit == 2
+  expect surveyed(street(0, 10, 1_000_000)).1.rows(0, 11).all(row => not row.has(far))
+}
+
+expect surveyed("").1.chosen.is_empty()
