@@ -120,8 +120,8 @@ fn Survey.add_landmarks(edit self, streets: Streets, crossings: [CrossingIndex])
 }
 
 // The bits that say whether a driver may leave a crossing by a link, and arrive by it.
-const leaves: u32 = 1
-const arrives: u32 = 2
+pub const leaves: u32 = 1
+pub const arrives: u32 = 2
 
 // A link as it's seen from one end. `target` is four times the other end, plus those bits.
 data Street { target: u32, units: u32 }
