@@ -1,0 +1,61 @@
+// A route in the terms that people use, which needs no Network, and the check that it has to pass
+// before it's shown. It's route.stet's check, for roads that come from an atlas.
+import ./layout { Label }
+
+// These are all numbers, and not positions.
+pub data Ban { via: Int, to_road: Int }
+
+// One road, as it would be driven from `from` to `to`, with the turns that are banned after it.
+pub data Leg {
+  road: Label,
+  from: Label,
+  to: Label,
+  seconds: u32,
+  goes_forward: Bool,
+  goes_backward: Bool,
+  bans: [Ban],
+}
+
+pub fn Leg.turn_around(edit self) {
+  swap(edit @from, edit @to)
+  swap(edit @goes_forward, edit @goes_backward)
+}
+
+pub fn Leg.is_open(self, closed: Set<Int>) -> Bool {
+  @goes_forward and not closed.has(@road.number)
+}
+
+pub spec fn is_legal(closed: Set<Int>, from: Int, to: Int, legs: [Leg]) -> Bool {
+  if legs.size == 0 { return from == to }
+  legs[0].from.number == from
+    and legs[legs.size - 1].to.number == to
+    and (every i in 0..legs.size { legs[i].goes_forward and not closed.has(legs[i].road.number) })
+    and every i in 1..legs.size {
+      legs[i - 1].to.number == legs[i].from.number
+        and not legs[i - 1].bans.has(Ban { via: legs[i].from.number, to_road: legs[i].road.number })
+    }
+}
+
+// The fields are read-only, so the only way to get an Itinerary is to pass the check.
+pub type Itinerary { pub readonly legs: List<Leg>, pub readonly seconds: Int }
+
+// `closed` has the numbers of the closed roads, and `from` and `to` are junctions' numbers.
+pub fn Itinerary.checked(closed: Set<Int>, from: Int, to: Int, take legs: List<Leg>) -> Itinerary? {
+  claim (result is not none) == is_legal(closed, from, to, old legs)
+  claim if result is some(itinerary) {
+    itinerary.legs == old legs and itinerary.seconds == itinerary.legs.sum(leg => Int(leg.seconds))
+  }
+
+  var at = from, seconds = 0
+  for i, leg in legs {
+    invariant at == if i == 0 { from } else { legs[i - 1].to.number }
+    invariant i == 0 or legs[0].from.number == from
+
+    if leg.from.number != at or not leg.is_open(closed) { return none }
+    if i > 0 and legs[i - 1].bans.has(Ban { via: at, to_road: leg.road.number }) { return none }
+    at = leg.to.number
+    seconds += leg.seconds
+  }
+
+  if at == to { Itinerary { legs, seconds } } else { none }
+}
