@@ -27,6 +27,12 @@ pub inline fn LabelBlocks.label(self, index: u32) -> Label {
   Label { number: block.numbers[at], name: block.names.bytes[start..block.name_ends[at]] }
 }
 
+// The number has to be there.
+pub fn LabelBlocks.position(self, number: Int) -> Size {
+  k = @blocks.partition_point(block => block.numbers[0] <= number) - 1
+  k * block_size + @blocks[k].numbers.partition_point(other => other < number)
+}
+
 pub type Layout {
   pub readonly junctions: LabelBlocks,
   pub readonly roads: LabelBlocks,

@@ -1,0 +1,51 @@
+import io
+import system { FakeDisk }
+import ./atlas_file { Damaged, Source }
+import ./old_router { OldRouter }
+import ./strands { StrandPage }
+import ./tiles { Tile }
+
+with Fs, Disk, FileInfo, FileControl = FakeDisk.new()
+
+const town: [u8] = embed "../examples/town.roads"
+
+fn layout_of(text: Str) -> Layout { Layout.fetch(OldRouter.load(text)) }
+
+fn saved_town() -> List<u8> {
+  text = town.utf8_lossy()
+  _ = save("atlas", layout_of(text), Skim.of(text, is_file_start: true), text.lines().size)
+  io.read("atlas")
+}
+
+// Returns false if it isn't an atlas.
+fn read_every_part(source: Source) -> Bool {
+  contents = source.read_contents() else return false
+  _ = source.read_shelf<Tile>(contents.tiles)
+  _ = source.read_shelf<StrandPage>(contents.strand_pages)
+  _ = source.read_shelf<IndexPage>(contents.junctions.pages)
+  _ = source.read_shelf<IndexPage>(contents.roads.pages)
+  true
+}
+
+test "an atlas records its roads file, and where the closed road is" {
+  _ = saved_town()
+  source = Source.open("atlas")
+  contents = source.read_contents() else panic("it's an atlas")
+  expect read_every_part(source)
+  expect contents.line_count == 18 and contents.closed_roads == [15]
+  expect source.read_part<IndexPage>(contents.roads.pages, 0).strands[5]
+    == contents.closed_strands[0]
+}
+
+test "damage to any byte of an atlas is noticed, and so is cutting it short" {
+  saved = saved_town()
+  for at in 0..saved.size {
+    var damaged = copy saved
+    damaged[at] ^= u8(1) << (at % 8)
+    expect not (read_every_part(:contents(damaged)) catch Damaged(_) { false })
+    expect not (read_every_part(:contents(copy saved[..at])) catch Damaged(_) { false })
+  }
+}
+
+expect can_hold(layout_of("junction 1\nroad 1 1 1 1073741822\nroad 2 1 1 1"))
+expect not can_hold(layout_of("junction 1\nroad 1 1 1 1073741822\nroad 2 1 1 2"))
