@@ -16,9 +16,13 @@ pub data Leg {
   bans: [Ban],
 }
 
-pub fn Leg.turn_around(edit self) {
-  swap(edit @from, edit @to)
-  swap(edit @goes_forward, edit @goes_backward)
+// Makes the legs lead from their end to their start.
+pub fn turn_around(edit legs: [Leg]) {
+  legs.reverse()
+  for edit leg in legs {
+    swap(edit leg.from, edit leg.to)
+    swap(edit leg.goes_forward, edit leg.goes_backward)
+  }
 }
 
 pub fn Leg.is_open(self, closed: Set<Int>) -> Bool {

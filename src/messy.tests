@@ -23,14 +23,14 @@ fn line(edit rng: random.Rng, words: Str) -> Text {
 }
 
 // A file with no mistakes, of up to about three lines for each junction.
-pub fn roads_text(edit rng: random.Rng, junction_count: Int) -> Text {
+pub fn roads_text(edit rng: random.Rng, junction_count: Int, longest: Int = 1 << 32) -> Text {
   names = ["", " A", " closed 1", " 12 Rue d'Été", " #9", " \u{1b}[2J"]
   junctions = numbers(edit rng, junction_count)
   var lines = junctions.map(number => line(edit rng, "junction {number}{pick(edit rng, names)}"))
   for road in numbers(edit rng, rng.below(junction_count * 2)) {
     (from, to) = (pick(edit rng, junctions), pick(edit rng, junctions))
     keyword = pick(edit rng, ["road", "oneway"])
-    seconds = rng.below(1 << rng.below(33)).zero_pad(pick(edit rng, [1, 1, 8, 25]))
+    seconds = rng.below(min(1 << rng.below(33), longest)).zero_pad(pick(edit rng, [1, 1, 8, 25]))
     lines.push(line(edit rng, "{keyword} {road} {from} {to} {seconds}{pick(edit rng, names)}"))
     if rng.below(5) == 0 { lines.push(line(edit rng, "closed {road}")) }
     if rng.below(5) == 0 and keyword == "road" {

@@ -1,6 +1,9 @@
 // The old C module in legacy/, which runs in a sandbox. old_router.c answers the port.
 import ./network { Junction, JunctionIndex, Network, Road, Turn }
 
+// The loader refuses a longer file.
+pub const max_lines = 500_000_000
+
 pub data BadLine { line_number: Size, problem: Text }
 
 // `seconds` is none if there's no route, and `examined` counts the junctions that were searched.

@@ -1,0 +1,152 @@
+// An atlas in memory, with today's closures. Its parts are read when they're needed, or all at
+// once.
+import bitset { BitSet }
+import ./atlas_file { Contents, Index, IndexPage, Source, index_page_size }
+import ./itinerary { Leg }
+import ./network { JunctionIndex }
+import ./old_router { max_lines }
+import ./places { PlaceIndex }
+import ./skim { Skim }
+import ./strands { StrandIndex, StrandPage, strands_per_page }
+import ./tiles { Tile, tile_size }
+
+// The part that has to be read before the work can go on.
+pub type Unread = tile(Int) | strand_page(Int) | junction_page(Int)
+
+// A part that hasn't been read is empty. The tiles have no way along a link with a closed road.
+pub type Atlas {
+  pub readonly contents: Contents,
+  pub readonly closed: Set<Int>,
+  pub readonly tiles: List<Tile>,
+  closed_strands: BitSet,
+  strand_pages: List<StrandPage>,
+  junction_pages: List<IndexPage>,
+  parts_read: Size = 0,
+}
+
+// Returns none unless the skimmed file is the one that the atlas was made from, but for comments
+// and closures, and the loader would accept it.
+pub fn Atlas.for_roads(source: Source, take contents: Contents, skim: Skim) -> Atlas? {
+  claim if succeeds and result is some(atlas) { atlas.contents.fingerprint == skim.fingerprint }
+
+  if skim.fingerprint != contents.fingerprint { return none }
+  if contents.line_count + skim.left_out_lines > max_lines { return none }
+
+  Atlas {
+    closed: Set.of(skim.closed),
+    closed_strands: try find_closed_strands(source, contents, skim.closed),
+    tiles: List.filled(contents.tiles.count(), Tile {}),
+    strand_pages: List.filled(contents.strand_pages.count(), StrandPage {}),
+    junction_pages: List.filled(contents.junctions.pages.count(), IndexPage {}),
+    contents,
+  }
+}
+
+// Returns none if one of the roads isn't there.
+fn find_closed_strands(source: Source, contents: Contents, roads: [Int]) -> BitSet? {
+  var strands = BitSet.new(), page = IndexPage {}, page_read = -1
+  for number in roads.sorted() {
+    known = contents.closed_roads.partition_point(other => other < number)
+    if contents.closed_roads.get(known) == number {
+      strands.add(contents.closed_strands[known])
+      continue
+    }
+
+    k = try page_for(contents.roads, number)
+    if k != page_read {
+      (page, page_read) = (source.read_part<IndexPage>(contents.roads.pages, k), k)
+    }
+
+    strands.add(page.strands[try position_in(page, number - contents.roads.firsts[k])])
+  }
+
+  strands
+}
+
+fn page_for(index: Index, number: Int) -> Size? {
+  Size.of(index.firsts.partition_point(first => first <= number) - 1)
+}
+
+fn position_in(page: IndexPage, offset: Int) -> Size? {
+  at = page.offsets.partition_point(other => other < offset)
+  if page.offsets.get(at) == offset { at } else { none }
+}
+
+pub fn Atlas.read_all(edit self, source: Source) {
+  @tiles = source.read_shelf<Tile>(@contents.tiles)
+  @tiles.parallel_each((_, edit tile) => tile.close_links(link => @closed_strands.has(link)))
+  @strand_pages = source.read_shelf<StrandPage>(@contents.strand_pages)
+  @junction_pages = source.read_shelf<IndexPage>(@contents.junctions.pages)
+}
+
+// Some work is done again after each part, so a trip that needs very many gets them all.
+const most_single_parts = 500
+
+// Calls `work` again and again, reading each part that it lacks, until it returns.
+pub inline fn Atlas.reading_as_needed<T: Owned>(
+  edit self,
+  source: Source,
+  work: fn(Atlas) -> T fails Unread,
+) -> T {
+  loop {
+    return work(self) catch Unread(part) {
+      @read(source, part)
+      continue
+    }
+  }
+}
+
+fn Atlas.read(edit self, source: Source, part: Unread) {
+  @parts_read += 1
+  if @parts_read > most_single_parts { return @read_all(source) }
+  match part {
+    :tile(k) => {
+      @tiles[k] = source.read_part<Tile>(@contents.tiles, k)
+      @tiles[k].close_links(link => @closed_strands.has(link))
+    }
+    :strand_page(k) => @strand_pages[k] = source.read_part<StrandPage>(@contents.strand_pages, k)
+    :junction_page(k) =>
+      @junction_pages[k] = source.read_part<IndexPage>(@contents.junctions.pages, k)
+  }
+}
+
+pub fn Atlas.tile_of(self, place: PlaceIndex) -> read Tile {
+  tile = @tiles[place / tile_size]
+  if tile.starts.is_empty() { fail Unread.tile(place / tile_size) }
+  @tiles[place / tile_size]
+}
+
+// The strand is this page's number `strand % strands_per_page`.
+pub fn Atlas.page_of(self, strand: StrandIndex) -> read StrandPage {
+  k = strand / strands_per_page
+  if @strand_pages[k].starts.is_empty() { fail Unread.strand_page(k) }
+  @strand_pages[k]
+}
+
+// Adds a strand's legs, in order from its first junction or from its last.
+pub fn Atlas.add_legs(self, strand: StrandIndex, is_forward: Bool, edit legs: List<Leg>) {
+  from self
+
+  start = legs.size
+  @page_of(strand).add_legs(strand % strands_per_page, edit legs)
+  if not is_forward { itinerary.turn_around(edit legs[start..]) }
+}
+
+// The position is the same as the loader's.
+pub fn Atlas.find_junction(self, number: Int) -> JunctionIndex? {
+  k = try page_for(@contents.junctions, number)
+  at = try position_in(@junction_page(k), number - @contents.junctions.firsts[k])
+  u32(k * index_page_size + at)
+}
+
+// A junction's number and its strand.
+pub fn Atlas.junction(self, index: JunctionIndex) -> (Int, StrandIndex) {
+  (k, at) = (index / index_page_size, index % index_page_size)
+  page = @junction_page(k)
+  (@contents.junctions.firsts[k] + page.offsets[at], page.strands[at])
+}
+
+fn Atlas.junction_page(self, k: Int) -> read IndexPage {
+  if @junction_pages[k].offsets.is_empty() { fail Unread.junction_page(k) }
+  @junction_pages[k]
+}

@@ -1,0 +1,48 @@
+import random
+import system { FakeDisk }
+import ./atlas_maker
+import ./layout { Layout }
+import ./messy
+import ./old_router { OldRouter }
+
+with Fs, Disk, FileInfo, FileControl = FakeDisk.new()
+
+// Saves an atlas of the first text, and opens it for the second.
+pub fn opened(measured: Str, today: Str) -> (Source, Atlas?) {
+  old_router = OldRouter.load(measured)
+  skim = Skim.of(measured, is_file_start: true)
+  _ = atlas_maker.save("atlas", Layout.fetch(old_router), skim, old_router.counts().lines)
+
+  source = Source.open("atlas")
+  contents = source.read_contents() else panic("it's an atlas")
+  atlas = Atlas.for_roads(source, contents, Skim.of(today, is_file_start: true))
+  (source, atlas)
+}
+
+const town = "junction 1\njunction 2\nroad 7 1 2 60\nroad 9 1 2 70\n"
+
+fn is_accepted(today: Str) -> Bool { opened("{town}closed 7", today).1 is not none }
+
+test is_accepted {
+  town                          => true
+  "closed 9\n# Repairs\n{town}" => true
+  "{town}closed 6"              => false
+  "{town}closed 8"              => false
+  "{town}closed 10"             => false
+  town.replace("60", "59")      => false
+}
+
+test "every junction is found where the loader has it, and no other number is" {
+  var rng = random.new(5)
+  text = messy.roads_text(edit rng, each(1, index_page_size + 1), longest: 100)
+  network = OldRouter.load(text).network()
+  (source, opening) = opened(text, text)
+  var atlas = opening else panic("the roads are the same")
+  for junction in network.junctions {
+    for number in [junction.number - 1, junction.number, -1] {
+      found = atlas.reading_as_needed(source, partial => partial.find_junction(number))
+      expect found == network.find_junction(number)
+      expect found is none or found.map(index => atlas.junction(index).0) == number
+    }
+  }
+}
