@@ -8,7 +8,7 @@ import ./old_router { OldRouter }
 with Fs, Disk, FileInfo, FileControl = FakeDisk.new()
 
 // Saves an atlas of the first text, and opens it for the second.
-pub fn opened(measured: Str, today: Str) -> (Source, Atlas?) {
+fn opened(measured: Str, today: Str) -> (Source, Atlas?) {
   old_router = OldRouter.load(measured)
   skim = Skim.of(measured, is_file_start: true)
   _ = atlas_maker.save("atlas", Layout.fetch(old_router), skim, old_router.counts().lines)

@@ -1,0 +1,105 @@
+import random
+import system { FakeDisk }
+import ./atlas_file { Source }
+import ./atlas_maker
+import ./layout { Layout }
+import ./messy
+import ./network { Network }
+import ./old_router { OldRouter }
+import ./route { Route, Step }
+import ./router { Router }
+import ./skim { Skim }
+
+with Fs, Disk, FileInfo, FileControl = FakeDisk.new()
+
+// Saves an atlas of the first text, and opens it for the second.
+fn opened(measured: Str, today: Str) -> (Source, Atlas) {
+  old_router = OldRouter.load(measured)
+  skim = Skim.of(measured, is_file_start: true)
+  _ = atlas_maker.save("atlas", Layout.fetch(old_router), skim, old_router.counts().lines)
+
+  source = Source.open("atlas")
+  contents = source.read_contents() else panic("it's an atlas")
+  atlas = Atlas.for_roads(source, contents, Skim.of(today, is_file_start: true))
+  (source, atlas else panic("only closures have changed"))
+}
+
+fn with_closures(edit rng: random.Rng, text: Str) -> Text {
+  road_count = OldRouter.load(text).counts().roads
+  closures = List.filled_by(rng.below(road_count / 8 + 1), _ => "closed {rng.below(road_count)}\n")
+  "{text}{closures.join("")}"
+}
+
+// The route has to pass the plain router's check, on the loader's own network. Returns its time.
+fn checked_time(network: Network, trip: Trip, directions: Directions) -> Int? {
+  expect directions.from.number == trip.from and directions.to.number == trip.to
+  expect 1 + Int(trip.from != trip.to) <= directions.examined <= network.junctions.size
+
+  itinerary = try directions.itinerary
+  steps = itinerary.legs.map(leg => Step {
+    road: u32(leg.road.number),
+    from: u32(leg.from.number),
+    to: u32(leg.to.number),
+  })
+
+  expect Route.checked(network, trip, steps)?.seconds == itinerary.seconds
+  expect directions.examined >= Set.of(steps.map(step => step.to)).size
+  itinerary.seconds
+}
+
+// Closures come and go after the atlas is made, and its parts are read as they're needed.
+fn expect_plain_answers(edit rng: random.Rng, text: Str, trip_count: Int) {
+  today = with_closures(edit rng, text)
+  (source, unread) = opened(with_closures(edit rng, text), today)
+  router = Router.new(OldRouter.load(today).network())
+  var atlas = copy unread, navigator = Navigator.new(unread), search = router.new_search()
+  count = router.network.junctions.size
+  for i in 0..trip_count {
+    if i % 8 == 0 { atlas = copy unread }
+    trip = Trip { from: u32(rng.below(count)), to: u32(rng.below(count)) }
+    seconds = atlas.reading_as_needed(source, partial => {
+      checked_time(router.network, trip, navigator.answer(partial, trip))
+    })
+
+    expect seconds == router.answer(trip, edit search).route?.seconds
+  }
+}
+
+test "every time is the plain router's, by a route that passes its check" (seed: u64) {
+  var rng = random.new(seed)
+  longest = [1, 3, 10, 3000, 1_000_000][rng.below(5)]
+  expect_plain_answers(edit rng, messy.streets_text(edit rng, 1 + rng.below(50), longest), 60)
+}
+
+test "so it is across many tiles and pages" {
+  set_time_limit(120s)
+  var rng = random.new(each(1, 2, 3, 4))
+  expect_plain_answers(edit rng, messy.streets_text(edit rng, 2500), 40)
+}
+
+fn grid() -> Text {
+  var text = ""
+  for at in 0..400 {
+    text.add("junction {at}\n")
+    if at % 20 > 0 { text.add("road {at} {at - 1} {at} 10\n") }
+    if at >= 20 { text.add("road {400 + at} {at - 20} {at} 10\n") }
+  }
+
+  text
+}
+
+fn examined(today: Str, trip: Trip) -> Int {
+  (source, unread) = opened(today, today)
+  var atlas = unread
+  atlas.read_all(source)
+  var navigator = Navigator.new(atlas)
+  navigator.answer(atlas, trip).examined
+}
+
+test "landmarks keep a search across a grid near its route" {
+  expect examined(grid(), Trip { from: 21, to: 378 }) <= 70
+}
+
+test "a destination behind closed roads is given up at once" {
+  expect examined("{grid()}closed 398\nclosed 399\nclosed 798", Trip { from: 21, to: 398 }) <= 3
+}
