@@ -11,7 +11,7 @@ pub const landmark_count = 16
 
 // Stands for "no route", and for any time that's longer. Cutting long times short like this can
 // only lower an estimate, which is safe.
-const far = u32.max_value()
+pub const far = u32.max_value()
 
 // One junction's travel times to and from each landmark, in seconds.
 pub data Distances {

@@ -140,7 +140,7 @@ pub fn Pager.page(self, index: Int) -> StrandPage {
     for i in at..at + outline.road_count {
       (course, near) = (courses[i], junctions[i + k])
       flags = forward_flag * u64(not course.is_one_way or course.from == near)
-        + backward_flag * u64(not course.is_one_way or course.to == near)
+        + backward_flag * u64(not course.is_one_way or course.from != near)
       writer.put_label(road_labels[i])
       @put_rules(edit writer.page, roads[i], (u64(course.seconds) << flag_bits) + flags)
       writer.put_label(junction_labels[i + k + 1])

@@ -34,7 +34,7 @@ test "a page gives back each strand's roads, as the network has them" (seed: u64
     is_against = leg.from.number == road.to and leg.to.number == road.from
     expect (is_along or is_against) and leg.seconds == road.seconds
     expect leg.goes_forward == (is_along or not road.is_one_way)
-    expect leg.goes_backward == (is_against or not road.is_one_way)
+    expect leg.goes_backward == (not is_along or not road.is_one_way)
     expect leg.road.name == printf.replace_control_chars(road.name).bytes
     expect leg.to.name == printf.replace_control_chars(network.junctions[leg.to.number].name).bytes
     expect leg.bans

@@ -1,0 +1,47 @@
+import random
+import system { FakeDisk }
+import ./atlas_maker
+import ./guide { Guide }
+import ./layout { Layout }
+import ./messy
+import ./old_router { OldRouter }
+import ./skim { Skim }
+
+with Fs, Disk, FileInfo, FileControl = FakeDisk.new()
+
+fn recalled(text: Str) -> Landmarks {
+  old_router = OldRouter.load(text)
+  skim = Skim.of(text, is_file_start: true)
+  _ = atlas_maker.save("atlas", Layout.fetch(old_router), skim, old_router.counts().lines)
+  source = Source.open("atlas")
+  landmarks_in(source, source.read_contents() else panic("it's an atlas"))
+}
+
+// A two-way road may be recorded from either end.
+fn in_order(road: MeasuredRoad) -> MeasuredRoad {
+  if road.is_one_way { return road }
+  MeasuredRoad { ..road, from: min(road.from, road.to), to: max(road.from, road.to) }
+}
+
+test "an atlas recalls the roads that plain landmarks record, and is trusted" (seed: u64) {
+  var rng = random.new(seed)
+  text = messy.streets_text(edit rng, 1 + rng.below(40), [10, 1_000_000][rng.below(2)])
+  network = OldRouter.load(text).network()
+  from_atlas = recalled(text)
+  expect from_atlas.roads.map(in_order) == Landmarks.measure(network).roads.map(in_order)
+  _ = Guide.trust(from_atlas, network)
+}
+
+test "every junction's times are the old router's with every turn allowed" (seed: u64) {
+  var rng = random.new(seed)
+  text = messy.streets_text(edit rng, 1 + rng.below(40))
+  open = OldRouter.load(text.lines().filter(line => not line.starts_with("noturn")).join("\n"))
+  from_atlas = recalled(text)
+  landmark = u32(from_atlas.chosen[0])
+  for i, junction in from_atlas.junctions {
+    expect junction.distances.to_landmark[0]
+      == (open.search(u32(i), landmark).seconds else landmarks.far)
+    expect junction.distances.from_landmark[0]
+      == (open.search(landmark, u32(i)).seconds else landmarks.far)
+  }
+}
