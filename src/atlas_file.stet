@@ -124,6 +124,16 @@ fn Source.read_checked<T: Bytes<bytes.Anywhere> + Owned>(
   bytes.try_decode<T>(encoded) else fail Damaged {}
 }
 
+// For a file that isn't an atlas.
+pub fn Source.decode_whole<T: Bytes<bytes.Anywhere> + Owned>(self) -> T {
+  decoded = match self {
+    :file(file) => bytes.try_decode<T>(file.read_all())
+    :contents(contents) => bytes.try_decode<T>(contents)
+  }
+
+  decoded else fail Damaged {}
+}
+
 // Returns none if the file isn't an atlas.
 pub fn Source.read_contents(self) -> Contents? {
   if @read_bytes(0, magic.size) != copy magic.bytes { return none }

@@ -10,10 +10,12 @@ import ./strands { Pager, StrandIndex, strand_count, strands_per_page }
 import ./survey { Survey }
 import ./tiles { PlaceNumbers, Tiler, tile_size }
 
-// An atlas counts bytes and seconds in 32 bits. A route may use each road in both directions, and a
-// search looks one link beyond it, so the roads must take well under 2^32 seconds in all.
-pub fn can_fetch(skim: Skim) -> Bool { skim.fingerprint.size < 1 << 32 }
+// A small file is loaded in a few milliseconds, so it keeps the plain router, of which more is
+// proved. And a Layout counts bytes in 32 bits.
+pub fn suits(skim: Skim) -> Bool { 64 * 1024 <= skim.fingerprint.size < 1 << 32 }
 
+// A search counts seconds in 32 bits. A route may use each road in both directions, and the search
+// looks one link beyond it, so the roads have to take well under 2^32 seconds in all.
 pub fn can_hold(layout: Layout) -> Bool {
   totals = parallel.map(blocks_of(layout.roads.count), ((start, end)) => {
     var seconds = 0

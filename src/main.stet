@@ -1,17 +1,22 @@
 // The command line: reads the files, and prints the answers.
 import bytes
 import cli
+import cores
 import io
 import system
+import ./atlas_file { Damaged, Source }
+import ./atlas_maker
+import ./dispatch { Job }
 import ./guide { Distrust }
 import ./landmarks { Landmarks }
-import ./network { Network }
-import ./old_router { BadLine, OldRouter }
-import ./report { Totals }
-import ./roads_file
-import ./route { Trip }
+import ./layout { Layout }
+import ./old_router { BadLine }
+import ./recall
+import ./report
+import ./roads_file { Loaded }
 import ./router { Router }
-import ./trips
+import ./trips { BadRequest, Request }
+import ./trouble { Failure, bad_input, print }
 
 // Gives the quickest driving directions across a road network.
 data Options { command: Command }
@@ -36,24 +41,8 @@ Options is cli.Cli { command as "COMMAND" }
 Preparing is cli.Cli
 Routing is cli.Cli
 
-table Trouble  | exit_code: u8 {
-  disagreement | 1
-  bad_input    | 2
-  lost_output  | 3
-}
-
-type Failure { trouble: Trouble, message: Text }
-
-fn bad_input(message: Str) -> Failure { Failure { trouble: :bad_input, message } }
-
-fn print(text: Str) {
-  io.write_stdout(text) catch e {
-    fail Failure { trouble: :lost_output, message: "the output is incomplete: {e}" }
-  }
-}
-
-fn load_roads(file: cli.File) -> OldRouter {
-  roads_file.load(file.path()).old_router catch e {
+fn load_roads(file: cli.File) -> Loaded {
+  roads_file.load(file.path()) catch e {
     match e {
       io.Error(error) => fail bad_input(error.unquoted())
       BadLine(bad) => fail bad_input("{file}: line {bad.line_number}: {bad.problem}")
@@ -62,7 +51,7 @@ fn load_roads(file: cli.File) -> OldRouter {
 }
 
 fn check(roads: cli.File) {
-  network = load_roads(roads).network()
+  network = load_roads(roads).old_router.network()
   print("Junctions: {network.junctions.size}\n")
   print("Roads: {network.roads.size} ({network.roads.count(road => road.is_closed)} closed)\n")
   print("Banned turns: {network.banned_turns.size}\n")
@@ -72,77 +61,89 @@ fn prepare(roads: cli.File, out: cli.File) {
   is_input = io.is_same_file(roads.path(), out.path()) catch e { fail bad_input(e.unquoted()) }
   if is_input { fail bad_input("--out is the roads file") }
 
-  landmarks = Landmarks.measure(load_roads(roads).network())
-  io.save(out.path(), bytes.encode(landmarks)) catch e {
+  chosen = save_landmarks(load_roads(roads), out.path()) catch io.Error(e) {
     fail Failure { trouble: :lost_output, message: "the landmarks weren't saved: {e.unquoted()}" }
   }
 
-  print("Landmark junctions: {landmarks.chosen.map(number => "{number}").join(", ")}\n")
+  print("Landmark junctions: {chosen.map(number => "{number}").join(", ")}\n")
 }
 
-type Unreadable { reason: Text }
+// Saves an atlas if the roads suit one, and otherwise plain landmarks. Returns their numbers.
+fn save_landmarks(take loaded: Loaded, out: Path) -> List<Int> {
+  Loaded { old_router, skim } = take loaded
+  is_device = (io.stat(out) catch _ { none }) is some(stat) and stat.kind is not :file
+  if atlas_maker.suits(skim) and not is_device {
+    cores.use_huge_pages()
+    layout = Layout.fetch(old_router)
+    if atlas_maker.can_hold(layout) {
+      line_count = old_router.counts().lines
+      _ = take old_router  // The C module's memory is freed before the atlas takes its own.
+      return atlas_maker.save(out, layout, skim, line_count)
+    }
+  }
 
-fn read_landmarks(file: cli.File) -> Landmarks {
-  contents = io.read(file.path()) catch e { fail Unreadable { reason: e.unquoted() } }
-  bytes.try_decode<Landmarks>(contents)
-    else fail Unreadable { reason: "{file} is damaged, or isn't a landmarks file" }
+  landmarks = Landmarks.measure(old_router.network())
+  io.save(out, bytes.encode(landmarks))
+  landmarks.chosen
 }
 
-// Dispatch still needs its routes if the landmarks are no use, so that's only a warning.
-fn steer_or_fall_back(edit router: Router, file: cli.File) {
-  router.steer_by(read_landmarks(file)) catch e {
-    reason = match e {
-      Unreadable(unreadable) => unreadable.reason
+// The landmarks file, or why it can't be opened.
+type Opened = source(Source) | unreadable(Text)
+
+fn open_landmarks(file: cli.File) -> Opened {
+  :source(Source.open(file.path()) catch e { return :unreadable(e.unquoted()) })
+}
+
+fn read_landmarks(source: Source) -> Landmarks {
+  if source.read_contents() is some(contents) { return recall.landmarks_in(source, contents) }
+  source.decode_whole<Landmarks>()
+}
+
+// Returns why the landmarks are no use, if they aren't.
+fn try_to_steer(edit router: Router, file: cli.File, opened: Opened) -> Text? {
+  source = match opened {
+    :source(source) => source
+    :unreadable(reason) => return reason
+  }
+
+  router.steer_by(read_landmarks(source)) catch e {
+    return match e {
+      io.Error(error) => error.unquoted()
+      Damaged(_) => "{file} is damaged, or isn't a landmarks file"
       Distrust(distrust) => report.distrust_reason(distrust)
     }
+  }
 
+  none
+}
+
+// An atlas holds what the loader made of the roads, so while they stand, they needn't be loaded.
+fn give_directions(roads: cli.File, request: Request, options: Routing) {
+  opened = options.landmarks.map(file => open_landmarks(file))
+  if opened is some(:source(source))
+      and not options.compare
+      and roads_file.skim_file(roads.path()) is some(skim)
+      and Job { request, second_opinion: none }.run_by_atlas(source, skim) {
+    return
+  }
+
+  loaded = load_roads(roads)
+  job = Job { request, second_opinion: if options.compare { loaded.old_router } else { none } }
+  if opened is some(:source(source)) and job.run_by_atlas(source, loaded.skim) { return }
+
+  var router = Router.new(loaded.old_router.network())
+  requested = request.trips(number => router.network.find_junction(number))
+
+  // Dispatch still needs its routes if the landmarks are no use, so that's only a warning.
+  if options.landmarks is some(file)
+      and opened is some(landmarks)
+      and try_to_steer(edit router, file, landmarks) is some(reason) {
     Log.line(
       "directions: searching without landmarks until prepare is run again: {system.unquoted_line(reason)}"
     )
   }
-}
 
-// Prints each trip's directions. A batch has a blank line after each, and ends with its totals.
-fn answer_trips(
-  old_router: OldRouter,
-  take network: Network,
-  requested: [Trip],
-  options: Routing,
-  is_batch: Bool,
-) {
-  var router = Router.new(network)
-  if options.landmarks is some(file) { steer_or_fall_back(edit router, file) }
-
-  var search = router.new_search(), totals = Totals { trips: requested.size }
-  for trip in requested {
-    answer = router.answer(trip, edit search)
-    print(report.directions(router.network, trip, answer))
-    totals.examined += answer.examined
-
-    if options.compare {
-      old_answer = old_router.search(trip.from, trip.to)
-      print(report.comparison(answer, old_answer))
-      totals.old_examined += old_answer.examined
-      totals.disagreements += Int(not report.agrees(answer, old_answer))
-    }
-
-    if is_batch { print("\n") }
-  }
-
-  if is_batch { print(report.summary(totals, options.compare)) }
-  if totals.disagreements > 0 {
-    fail Failure { trouble: :disagreement, message: "the two routers disagree" }
-  }
-}
-
-fn route_one(roads: cli.File, from: Int, to: Int, options: Routing) {
-  old_router = load_roads(roads)
-  network = old_router.network()
-  trip = trips.between(network, from, to) catch e {
-    fail bad_input("there's no junction {e.number}")
-  }
-
-  answer_trips(old_router, network, [trip], options, is_batch: false)
+  job.run_by_router(router, requested)
 }
 
 fn route_batch(roads: cli.File, trips_file: cli.FileOrDash, options: Routing) {
@@ -151,21 +152,20 @@ fn route_batch(roads: cli.File, trips_file: cli.FileOrDash, options: Routing) {
     fail bad_input(e.unquoted())
   }
 
-  old_router = load_roads(roads)
-  network = old_router.network()
-  requested = trips.parse(network, contents.utf8_lossy()) catch e {
-    fail bad_input("line {e.line_number} of the trips: {e.problem}")
-  }
-
-  answer_trips(old_router, network, requested, options, is_batch: true)
+  cores.use_huge_pages()
+  give_directions(roads, :batch(contents.utf8_lossy()), options)
 }
 
 fn run(command: Command) {
-  match command {
-    :check(roads) => check(roads)
-    :prepare(roads, options) => prepare(roads, options.out)
-    :route(roads, from, to, options) => route_one(roads, from, to, options)
-    :batch(roads, trips_file, options) => route_batch(roads, trips_file, options)
+  {
+    match command {
+      :check(roads) => check(roads)
+      :prepare(roads, options) => prepare(roads, options.out)
+      :route(roads, from, to, options) => give_directions(roads, :one(from, to), options)
+      :batch(roads, trips_file, options) => route_batch(roads, trips_file, options)
+    }
+  } catch BadRequest(bad) {
+    fail bad_input(bad.message)
   }
 }
 

@@ -215,3 +215,116 @@ test "a command that runs during prepare sees the old landmarks or the new ones"
     )
   })
 }
+
+// A long name that's never printed makes the roads file large enough for an atlas.
+fn large_town() -> List<u8> { concat([town, "junction 99 {"x".repeat(64 * 1024)}\n"]) }
+
+fn with_atlas(scene: fn()) {
+  in_town(() => {
+    write_file("town", large_town())
+    expect run_command("prepare town --out marks").exit_code == 0
+    expect read_file_bytes("marks") is some(saved) and saved.starts_with("directions atlas")
+    scene()
+  })
+}
+
+fn edit_large_town(before: Str, after: Str) {
+  write_file("town", large_town().replace(before, after))
+}
+
+// What's printed, but for the counts of junctions, which depend on the search.
+fn without_counts(outcome: CommandResult) -> CommandResult {
+  lines = outcome.stdout.lines()
+    .map(line => if line.ends_with("examined") { line.cut(',').0 } else { line })
+  CommandResult { ..outcome, stdout: lines.join("\n") }
+}
+
+fn expect_plain_directions(command: Str, input: Str = "") {
+  expect without_counts(run_command("{command} --landmarks marks", input: input))
+    == without_counts(run_command(command, input: input))
+}
+
+test "an atlas gives the plain router's directions and refusals, as closures come and go"
+    with scenarios {
+  with_atlas(() => {
+    edit_large_town(
+      "closed 15",
+      each("closed 15", "", "# Repairs\nclosed 18\n closed 11", "closed 19"),
+    )
+    every_trip = List.filled_by(64, i => "{i / 8 + 1} {i % 8 + 1}").join("\n")
+    expect_plain_directions("batch town -", input: every_trip)
+    expect_plain_directions("batch town - --compare", input: every_trip)
+    expect_plain_directions("batch town -", input: "1 4\n1 9\nx")
+    for trip in ["1 4", "7 3", "8 1", "7 7", "0 1", "1 9"] {
+      expect_plain_directions("route town {trip}")
+    }
+  })
+}
+
+test "with an atlas, a closure doesn't need the roads to be loaded again" with scenarios {
+  with_atlas(() => {
+    edit_large_town("closed 15", "closed 14")
+    expect run_command("route town 1 4 --landmarks marks")
+      == CommandResult { stdout: "{to_hospital}\nResult: 145 s, 4 junctions examined\n" }
+    expect OldModule.finish.calls.size == 1
+  })
+}
+
+test "an atlas still steers after harmless edits, and not after others" with scenarios {
+  with_atlas(() => {
+    edit_large_town("noturn 10 2 12", "")
+    expect run_command("route town 1 4 --landmarks marks").stdout
+      .ends_with("110 s, 4 junctions examined\n")
+
+    edit_large_town("3 4 40", "3 4 41")
+    outcome = run_command("route town 1 4 --landmarks marks")
+    expect outcome.stderr == "" and outcome.stdout.ends_with("146 s, 5 junctions examined\n")
+
+    edit_large_town("6 4 120", "6 4 019")
+    expect run_command("route town 1 4 --landmarks marks") == CommandResult {
+      stdout: run_command("route town 1 4").stdout,
+      stderr: warning("road 17 has got faster"),
+    }
+  })
+}
+
+test "a damaged atlas still gets an answer" with scenarios {
+  with_atlas(() => {
+    var saved = read_file_bytes("marks") else panic("prepare saved it")
+    saved[each(0, 30, saved.size / 2, saved.size - 1)] ^= 1
+    write_file("marks", saved)
+    command = each("route town 1 4", "batch town -")
+    expect run_command("{command} --landmarks marks", input: "1 4") == CommandResult {
+      stdout: run_command(command, input: "1 4").stdout,
+      stderr: warning("marks is damaged, or isn't a landmarks file"),
+    }
+  })
+}
+
+test "roads that are too long for an atlas get plain landmarks" with scenarios {
+  in_town(() => {
+    edit_large_town("5 7 70", "5 7 4294967295")
+    expect run_command("prepare town --out marks").exit_code == 0
+    outcome = run_command("route town 1 7 --landmarks marks")
+    expect outcome.stderr == "" and outcome.stdout.contains("Result: 4294967325 s")
+  })
+}
+
+test "whatever fails during prepare, the atlas is the old one or the new one" with scenarios {
+  set_time_limit(120s)
+  with_atlas(() => {
+    edit_large_town("6 4 120", "6 4 1")
+    check_all_or_nothing("prepare town --out marks", reads: ["route town 1 4 --landmarks marks"])
+  })
+}
+
+test "a command that runs during prepare sees the old atlas or the new one" with scenarios {
+  set_time_limit(120s)
+  with_atlas(() => {
+    edit_large_town("6 4 120", "6 4 1")
+    check_concurrent(
+      "prepare town --out marks",
+      each("prepare town --out marks", "route town 1 4 --landmarks marks"),
+    )
+  })
+}

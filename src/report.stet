@@ -1,6 +1,8 @@
 // The words that the command prints.
 import printf
 import ./guide { Distrust }
+import ./layout { Label }
+import ./navigator { Directions }
 import ./network { JunctionIndex, Network }
 import ./old_router { OldAnswer }
 import ./route { Trip }
@@ -40,17 +42,58 @@ pub fn directions(network: Network, trip: Trip, answer: Answer) -> Text {
   text
 }
 
-pub fn agrees(answer: Answer, old_answer: OldAnswer) -> Bool {
-  answer.route?.seconds == old_answer.seconds
+// The same words as `directions`, for a route from an atlas.
+pub fn add_directions(edit out: List<u8>, found: Directions) {
+  out.extend("From ")
+  add_label(edit out, "junction ", found.from)
+  out.extend(" to ")
+  add_label(edit out, "junction ", found.to)
+  out.push('\n')
+  if found.itinerary is some(itinerary) {
+    for i, leg in itinerary.legs {
+      out.extend("  ")
+      out.extend_number(i + 1, 10)
+      out.extend(". Take ")
+      add_label(edit out, "road ", leg.road)
+      out.extend(" to ")
+      add_label(edit out, "junction ", leg.to)
+      out.extend(", ")
+      out.extend_number(leg.seconds, 10)
+      out.extend(" s\n")
+    }
+  }
+
+  out.extend("Result: {outcome(found.itinerary?.seconds, found.examined)}\n")
 }
 
-pub fn comparison(answer: Answer, old_answer: OldAnswer) -> Text {
-  verdict = if agrees(answer, old_answer) { "agrees" } else { "DISAGREES" }
+// An atlas's names are already safe to print.
+inline fn add_label(edit out: List<u8>, kind: Str, labeled: Label) {
+  if not labeled.name.is_empty() {
+    out.extend(labeled.name)
+    out.extend(" (")
+  }
+
+  out.extend(kind)
+  out.extend_number(labeled.number, 10)
+  if not labeled.name.is_empty() { out.push(')') }
+}
+
+pub fn agrees(seconds: Int?, old_answer: OldAnswer) -> Bool { seconds == old_answer.seconds }
+
+pub fn comparison(seconds: Int?, old_answer: OldAnswer) -> Text {
+  verdict = if agrees(seconds, old_answer) { "agrees" } else { "DISAGREES" }
   "Old router {verdict}: {outcome(old_answer.seconds, old_answer.examined)}\n"
 }
 
 // What a run has done so far. The old router's counts stay at zero unless it's asked.
 pub data Totals { trips: Int = 0, examined: Int = 0, old_examined: Int = 0, disagreements: Int = 0 }
+
+pub fn Totals.add(edit self, more: Totals) {
+  @trips += more.trips
+  @examined += more.examined
+  @old_examined += more.old_examined
+  @disagreements += more.disagreements
+}
 
 pub fn summary(totals: Totals, was_compared: Bool) -> Text {
   text = "Total: {totals.trips.with_noun("trip", "trips")}, {examined_text(totals.examined)}\n"

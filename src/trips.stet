@@ -1,31 +1,37 @@
 // Reads the trips that people ask for.
-import ./network { JunctionIndex, Network }
+import ./network { JunctionIndex }
 import ./route { Trip }
 
-pub data UnknownJunction { number: Int }
-pub data BadTrip { line_number: Int, problem: Text }
+// The numbers of two junctions, or the text of a file of trips.
+pub type Request = one(Int, Int) | batch(Text)
 
-pub fn between(network: Network, from: Int, to: Int) -> Trip {
-  Trip { from: junction_numbered(network, from), to: junction_numbered(network, to) }
+pub data BadRequest { message: Text }
+
+// `find` looks up a junction by its number.
+pub fn Request.trips<E>(self, find: fn(Int) -> JunctionIndex? fails E) -> List<Trip> {
+  match self {
+    :one(from, to) => [between(from, to, "", find)]
+    :batch(text) => parse(text, find)
+  }
 }
 
-fn junction_numbered(network: Network, number: Int) -> JunctionIndex {
-  network.find_junction(number) else fail UnknownJunction { number }
+// `context` begins the message if a junction isn't there.
+fn between<E>(from: Int, to: Int, context: Str, find: fn(Int) -> JunctionIndex? fails E) -> Trip {
+  Trip {
+    from: find(from) else fail BadRequest { message: "{context}there's no junction {from}" },
+    to: find(to) else fail BadRequest { message: "{context}there's no junction {to}" },
+  }
 }
 
 // Each line has the numbers of two junctions, or is blank, or is a comment that begins with #.
-pub fn parse(network: Network, text: Str) -> List<Trip> {
+fn parse<E>(text: Str, find: fn(Int) -> JunctionIndex? fails E) -> List<Trip> {
   var trips = List<Trip>()
   for index, line in text.trim_prefix("\u{feff}").lines() {
-    line_number = index + 1
     if line.is_blank() or line.trim().starts_with("#") { continue }
+    context = "line {index + 1} of the trips: "
     [some(from), some(to)] = line.words().map(word => word.to_int())
-      else fail BadTrip { line_number, problem: "expected the numbers of two junctions" }
-    trip = between(network, from, to) catch e {
-      fail BadTrip { line_number, problem: "there's no junction {e.number}" }
-    }
-
-    trips.push(trip)
+      else fail BadRequest { message: "{context}expected the numbers of two junctions" }
+    trips.push(between(from, to, context, find))
   }
 
   trips

@@ -1,0 +1,125 @@
+// Answers a request by either router, and prints the directions in order.
+import cores
+import io
+import ./atlas { Atlas }
+import ./atlas_file { Damaged, Source }
+import ./navigator { Navigator }
+import ./old_router { OldRouter }
+import ./report { Totals }
+import ./route { Trip }
+import ./router { Router }
+import ./skim { Skim }
+import ./trips { Request }
+import ./trouble { Failure, print }
+
+// `second_opinion` is the old router, if the travel times are to be compared with its.
+pub data Job { request: read Request, second_opinion: read OldRouter? }
+
+// What's to be printed for some trips.
+data Sheet { text: List<u8> = [], totals: Totals = Totals {} }
+
+// Adds what follows a trip's directions. A batch has a blank line after each.
+fn Job.end_trip(self, edit sheet: Sheet, trip: Trip, seconds: Int?, examined: Size) {
+  sheet.totals.trips += 1
+  sheet.totals.examined += examined
+  if @second_opinion is some(old_router) {
+    old_answer = old_router.search(trip.from, trip.to)
+    sheet.text.extend(report.comparison(seconds, old_answer))
+    sheet.totals.old_examined += old_answer.examined
+    sheet.totals.disagreements += Int(not report.agrees(seconds, old_answer))
+  }
+
+  if @request is :batch(_) { sheet.text.push('\n') }
+}
+
+// Shares the trips among the cores, a sheet at a time.
+inline fn print_sheets(
+  trips: [Trip],
+  per_sheet: Size,
+  answer: concurrent fn([Trip]) -> Sheet,
+) -> Totals {
+  cores.fold(
+    List.filled_by(trips.size.ceil_div(per_sheet), k => k),
+    :in_order,
+    Totals {},
+    k => answer(trips.chunk_up_to(k, per_sheet)),
+    (edit totals, take sheet) => {
+      print(sheet.text)
+      totals.add(sheet.totals)
+    },
+  )
+}
+
+fn Job.finish(self, totals: Totals) {
+  if @request is :batch(_) { print(report.summary(totals, @second_opinion is not none)) }
+  if totals.disagreements > 0 {
+    fail Failure { trouble: :disagreement, message: "the two routers disagree" }
+  }
+}
+
+// A Search takes a while to make, so each is used for many trips.
+pub fn Job.run_by_router(self, router: Router, requested: [Trip]) {
+  @finish(print_sheets(requested, 64, trips => {
+    var search = router.new_search(), sheet = Sheet {}
+    for trip in trips {
+      answer = router.answer(trip, edit search)
+      sheet.text.extend(report.directions(router.network, trip, answer))
+      @end_trip(edit sheet, trip, answer.route?.seconds, answer.examined)
+    }
+
+    sheet
+  }))
+}
+
+// Returns false, having printed nothing, unless the source is a sound atlas of the skimmed roads.
+pub fn Job.run_by_atlas(self, source: Source, skim: Skim) -> Bool {
+  totals = {
+    contents = source.read_contents() else return false
+    var atlas = Atlas.for_roads(source, contents, skim) else return false
+    if @request is :batch(_) {
+      @print_batch(edit atlas, source)
+    } else {
+      @print_one(edit atlas, source)
+    }
+  } catch e {
+    match e {
+      Damaged(_) | io.Error(_) => return false
+      else => fail e
+    }
+  }
+
+  @finish(totals)
+  true
+}
+
+fn Job.print_one(self, edit atlas: Atlas, source: Source) -> Totals {
+  requested = @request.trips(number => {
+    atlas.reading_as_needed(source, partial => partial.find_junction(number))
+  })
+
+  var navigator = Navigator.new(atlas)
+  sheet = atlas.reading_as_needed(source, partial => @navigate(partial, edit navigator, requested))
+  print(sheet.text)
+  sheet.totals
+}
+
+fn Job.print_batch(self, edit atlas: Atlas, source: Source) -> Totals {
+  atlas.read_all(source)
+  requested =
+    @request.trips(number => atlas.find_junction(number) catch _ { panic("it's all been read") })
+  print_sheets(requested, 16, trips => {
+    var navigator = Navigator.new(atlas)
+    @navigate(atlas, edit navigator, trips) catch _ { panic("it's all been read") }
+  })
+}
+
+fn Job.navigate(self, atlas: Atlas, edit navigator: Navigator, trips: [Trip]) -> Sheet {
+  var sheet = Sheet {}
+  for trip in trips {
+    found = navigator.answer(atlas, trip)
+    report.add_directions(edit sheet.text, found)
+    @end_trip(edit sheet, trip, found.itinerary?.seconds, found.examined)
+  }
+
+  sheet
+}
