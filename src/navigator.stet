@@ -7,8 +7,7 @@ import ./network { JunctionIndex }
 import ./places { PlaceIndex }
 import ./route { Trip }
 import ./strands { LinkPlaces, StrandIndex, strands_per_page }
-import ./survey { leaves }
-import ./tiles { tile_size }
+import ./tiles { leaves, tile_size }
 import ./two_way { Gate, Passage, TwoWay }
 
 // `itinerary` is none if there's no route. `examined` counts the crossings that were searched, the

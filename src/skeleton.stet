@@ -263,38 +263,62 @@ pub fn Skeleton.gather_neighbors(edit self) {
     Groups.of(order.size, @links.size, i => min(@links[i].from, @links[i].to), i => @links[i]).items
 }
 
-const patch_size = 512
+// A patch is a few cache lines of a search's memory, and a district is about one part of a file.
+const patch_size = 16
+const district_size = 512
 
-// Lists the crossings a patch at a time. Each patch spreads from the edge of the latest one.
+// Lists the crossings a patch at a time. A district's patches spread from its first, and each
+// district starts at the edge of the latest one.
 fn patch_order(neighbors: Groups<CrossingIndex>) -> List<CrossingIndex> {
-  var order = List<CrossingIndex>(), seeds = List<CrossingIndex>()
-  var is_listed = List.filled(neighbors.count(), false)
-  order.reserve(neighbors.count())
+  var listing = Listing { is_listed: List.filled(neighbors.count(), false) }
+  var seeds = List<CrossingIndex>()
+  listing.order.reserve(neighbors.count())
   for root in 0..neighbors.count() {
-    if not is_listed[root] { seeds.push(u32(root)) }
-    while seeds.pop() is some(seed) {
-      if is_listed[seed] { continue }
+    if not listing.is_listed[root] { seeds.push(u32(root)) }
 
-      var at = order.size
-      end = at + patch_size
-      is_listed[seed] = true
-      order.push(seed)
-      while at < order.size {
-        for next in neighbors.group(order[at]) {
-          if is_listed[next] { continue }
-          if order.size < end {
-            is_listed[next] = true
-            order.push(next)
-            neighbors.items.prefetch(neighbors.starts[next])
-          } else {
-            seeds.push(next)
-          }
-        }
-
+    // The seeds from `at` on are the current district's.
+    while seeds.size > 0 {
+      var at = seeds.size - 1
+      (start, end) = (at, listing.order.size + district_size)
+      while at < seeds.size and listing.order.size < end {
+        listing.add_patch(neighbors, seeds[at], edit seeds)
         at += 1
       }
+
+      seeds.remove_range(start, at)
     }
   }
 
-  order
+  listing.order
+}
+
+type Listing { order: List<CrossingIndex> = [], is_listed: List<Bool> }
+
+// Lists the crossings that are nearest to the seed, and adds those just beyond them to `seeds`.
+inline fn Listing.add_patch(
+  edit self,
+  neighbors: Groups<CrossingIndex>,
+  seed: CrossingIndex,
+  edit seeds: List<CrossingIndex>,
+) {
+  if @is_listed[seed] { return }
+
+  var at = @order.size
+  end = at + patch_size
+  @is_listed[seed] = true
+  @order.push(seed)
+  while at < @order.size {
+    for next in neighbors.group(@order[at]) {
+      if @is_listed[next] { continue }
+      neighbors.items.prefetch(neighbors.starts[next])
+      if @order.size < end {
+        @is_listed[next] = true
+        @order.push(next)
+      } else {
+        seeds.push(next)
+      }
+    }
+
+    at += 1
+  }
 }

@@ -2,7 +2,6 @@
 // every crossing. As in landmarks.stet, every road counts as open and every turn as allowed.
 import graph
 import parallel
-import ./bucket_queue { BucketQueue }
 import ./groups { Groups }
 import ./landmarks { landmark_count }
 import ./skeleton { CrossingIndex, LinkEnd, Skeleton }
@@ -17,7 +16,7 @@ pub type Row = [u16; 2 * landmark_count]
 type Column = List<u16>
 
 // Times are counted in units of `unit` seconds, with each link's rounded down, which can only lower
-// an estimate. The unit is 1 unless some time is over 18 hours.
+// an estimate. The unit is 1 unless some time is over about 16 hours.
 pub type Survey {
   pub readonly unit: Int,
   pub readonly chosen: List<CrossingIndex> = [],
@@ -28,22 +27,21 @@ pub type Survey {
 pub fn Survey.rows(self, start: Int, end: Int) -> List<Row> {
   var rows = List.filled(end - start, [u16(0); 2 * landmark_count])
   for k in 0..@chosen.size {
-    (inward, outward) = (@inward[k][start..end], @outward[k][start..end])
-    for i, edit row in rows { (row[k], row[landmark_count + k]) = (inward[i], outward[i]) }
+    (to, from) = (@inward[k][start..end], @outward[k][start..end])
+    for i, edit row in rows { (row[k], row[landmark_count + k]) = (to[i], from[i]) }
   }
 
   rows
 }
 
-// Some time came to this many units, which a Row can't hold.
-type TooFar { units: Int }
+// Some time is more than a Row can hold.
+type TooFar {}
 
-// The links may take up to 2^31 seconds in all.
 pub fn Survey.of(skeleton: Skeleton, ends: Groups<LinkEnd>) -> Survey {
   var unit = 1
   loop {
-    return measure(Streets.of(skeleton, ends, unit), unit) catch TooFar(too_far) {
-      unit *= too_far.units / far + 1
+    return measure(Streets.of(skeleton, ends, unit), unit) catch TooFar(_) {
+      unit *= 2
       continue
     }
   }
@@ -56,7 +54,7 @@ const most_candidates = 8192
 // four cores busy, so the second's distance from the first is only estimated.
 fn measure(streets: Streets, unit: Int) -> Survey {
   var survey = Survey { unit }
-  if streets.count() == 0 { return survey }
+  if streets.crossing_count == 0 { return survey }
 
   part = survey.begin_in_main_part(streets)
   step = part.size.ceil_div(most_candidates)
@@ -66,9 +64,9 @@ fn measure(streets: Streets, unit: Int) -> Survey {
   while survey.chosen.size < landmark_count {
     for k in survey.chosen.size - 2..survey.chosen.size {
       for i, crossing in candidates {
-        (inward, outward) = (survey.inward[k][crossing], survey.outward[k][crossing])
-        (rows[i][k], rows[i][landmark_count + k]) = (inward, outward)
-        gaps[i] = min(gaps[i], Int(inward) + outward)
+        (to, from) = (survey.inward[k][crossing], survey.outward[k][crossing])
+        (rows[i][k], rows[i][landmark_count + k]) = (to, from)
+        gaps[i] = min(gaps[i], Int(to) + from)
       }
     }
 
@@ -94,13 +92,13 @@ simd fn apart(a: Row, b: Row) -> Int {
 // Adds the first two landmarks, and returns the largest group of crossings that can all be reached
 // from each other. Nearly any two are in it, and measuring them shows whether they are.
 fn Survey.begin_in_main_part(edit self, streets: Streets) -> List<CrossingIndex> {
-  @add_landmarks(streets, [0, u32(streets.count() / 2)])
+  @add_landmarks(streets, [0, u32(streets.crossing_count / 2)])
   var part = List<CrossingIndex>()
-  for crossing in 0..streets.count() {
+  for crossing in 0..streets.crossing_count {
     if @inward[0][crossing] < far and @outward[0][crossing] < far { part.push(u32(crossing)) }
   }
 
-  if 2 * part.size > streets.count() and part.has(@chosen[1]) { return part }
+  if 2 * part.size > streets.crossing_count and part.has(@chosen[1]) { return part }
 
   part = streets.largest_part()
   self = Survey { unit: @unit }
@@ -110,7 +108,7 @@ fn Survey.begin_in_main_part(edit self, streets: Streets) -> List<CrossingIndex>
 
 fn Survey.add_landmarks(edit self, streets: Streets, crossings: [CrossingIndex]) {
   columns = parallel.filled_by(2 * crossings.size, job => {
-    streets.times_around(crossings[job / 2], if job % 2 == 0 { arrives } else { leaves })
+    streets.times_around(crossings[job / 2], if job % 2 == 0 { inward } else { outward })
   })
 
   @chosen.extend(crossings)
@@ -119,63 +117,138 @@ fn Survey.add_landmarks(edit self, streets: Streets, crossings: [CrossingIndex])
   }
 }
 
-// The bits that say whether a driver may leave a crossing by a link, and arrive by it.
-pub const leaves: u32 = 1
-pub const arrives: u32 = 2
+type Direction = Int where 0 <= it <= 1
 
-// A link as it's seen from one end. `target` is four times the other end, plus those bits.
-data Street { target: u32, units: u32 }
+const inward: Direction = 0
+const outward: Direction = 1
 
-type Streets { at_crossing: Groups<Street> }
+// A longer link counts as this many units, which can only lower an estimate. So one absurd road
+// doesn't coarsen every time.
+const longest_link = 8000
+
+// Four of a crossing's links, so that a search needn't ask how many there are. Each has its units
+// in each Direction, or `far` if it can't be driven that way.
+data Fork { others: [u32; 4] = [0; 4], units: [[u16; 4]; 2] = [[far; 4]; 2] }
+
+// Each crossing's Fork comes at its own position. If it has more links, its last leads in no time
+// to another Fork, after all of those.
+type Streets { crossing_count: Size, forks: List<Fork> }
 
 fn Streets.of(skeleton: Skeleton, ends: Groups<LinkEnd>, unit: Int) -> Streets {
-  items = parallel.map(ends.items, end => {
-    ways = leaves * u32(skeleton.can_leave(end)) + arrives * u32(skeleton.can_leave(end ^ 1))
-    Street {
-      target: 4 * skeleton.crossing_at(end ^ 1) + ways,
-      units: u32(skeleton.links[end / 2].seconds / unit),
+  var crowded = List<CrossingIndex>(), extra_count = 0
+  for crossing in 0..ends.count() {
+    link_count = ends.group(crossing).size
+    if link_count > 4 {
+      crowded.push(u32(crossing))
+      extra_count += (link_count - 2) / 3
     }
+  }
+
+  var forks = parallel.filled_by(ends.count() + extra_count, crossing => {
+    if crossing < ends.count() { Fork.of(skeleton, ends.group(crossing), unit) } else { Fork {} }
   })
 
-  Streets { at_crossing: Groups { starts: ends.starts, items } }
+  var next = ends.count()
+  for crossing in crowded {
+    var at = Int(crossing), rest = ends.group(crossing)
+    while rest.size > 4 {
+      rest = rest[3..]
+      (forks[at].others[3], forks[at].units[inward][3], forks[at].units[outward][3]) =
+        (u32(next), 0, 0)
+      forks[next] = Fork.of(skeleton, rest, unit)
+      (at, next) = (next, next + 1)
+    }
+  }
+
+  Streets { crossing_count: ends.count(), forks }
 }
 
-fn Streets.count(self) -> Size { @at_crossing.count() }
+fn Fork.of(skeleton: Skeleton, ends: [LinkEnd], unit: Int) -> Fork {
+  var fork = Fork {}
+  for k, end in ends.first_items(4) {
+    units = u16(min(skeleton.links[end / 2].seconds / unit, longest_link))
+    fork.others[k] = skeleton.crossing_at(end ^ 1)
+    fork.units[inward][k] = if skeleton.can_leave(end ^ 1) { units } else { far }
+    fork.units[outward][k] = if skeleton.can_leave(end) { units } else { far }
+  }
+
+  fork
+}
 
 fn Streets.largest_part(self) -> List<CrossingIndex> {
-  successors = graph.Graph.filled_by(@count(), (edit successors, crossing) => {
-    for street in @at_crossing.group(crossing) {
-      if street.target & leaves != 0 { successors.add(street.target / 4) }
+  successors = graph.Graph.of(@forks, (edit successors, fork) => {
+    for k in 0..4 {
+      if fork.units[outward][k] != far { successors.add(fork.others[k]) }
     }
   })
 
-  parts = successors.strongly_connected_components().to_lists()
+  parts = successors.strongly_connected_components()
+    .to_lists()
+    .map(part => part.filter(fork => fork < @crossing_count))
   largest = parts.max_by(part => part.size) else panic("there's a crossing")
   largest.map(crossing => u32(crossing))
 }
 
-// Dijkstra's search from `center`, along the links that have the bit `way`.
-fn Streets.times_around(self, center: CrossingIndex, way: u32) -> Column {
-  unreached = u32.max_value()
-  var times = List.filled(@count(), unreached), queue = BucketQueue.new(), longest: u32 = 0
-  times[center] = 0
-  queue.push(0, center)
-  while queue.size > 0 {
-    crossing = queue.pop()
-    time = times[crossing]
-    if time != queue.key { continue }
+// A Fork, and the time that it was reached in.
+data Arrival { fork: u32, time: u32 }
 
-    longest = time
-    for street in @at_crossing.group(crossing) {
-      next = street.target / 4
-      if (street.target & way != 0) & (time + street.units < times[next]) {
-        times[next] = time + street.units
-        queue.push(times[next], next)
-        @at_crossing.items.prefetch(@at_crossing.starts[next])
-      }
+// A search takes all the arrivals within a few units at once, in any order. It may then have to
+// leave a Fork again, but it has almost no branches to guess, and can fetch each Fork well ahead.
+const bucket_width = 8
+const bucket_count = 1024
+
+expect bucket_width * (bucket_count - 1) > longest_link
+
+// Every crossing's time to or from `center`, by Dijkstra's search.
+fn Streets.times_around(self, center: CrossingIndex, direction: Direction) -> Column {
+  var times = List.filled(@forks.size, far), buckets = List.filled(bucket_count, List<Arrival>())
+  var improved = List<Arrival>(), current = 0, waiting = 1
+  times[center] = 0
+  buckets[0].push(Arrival { fork: center, time: 0 })
+  while waiting > 0 {
+    while buckets[current % bucket_count].is_empty() { current += 1 }
+    if (current + 1) * bucket_width + longest_link > far { fail TooFar {} }
+
+    edit bucket = buckets[current % bucket_count]
+    improved.grow_to(4 * bucket.size, Arrival { fork: 0, time: 0 })
+    improved_count = leave_forks(@forks, direction, edit bucket, edit times, edit improved)
+    waiting += improved_count - bucket.size
+    bucket.clear()
+    for arrival in improved[..improved_count] {
+      @forks.prefetch(arrival.fork)
+      buckets[arrival.time / bucket_width % bucket_count].push(arrival)
     }
   }
 
-  if longest >= far { fail TooFar { units: longest } }
-  times.map(time => if time == unreached { far } else { u16(time) })
+  times.truncate(@crossing_count)
+  times
+}
+
+// Goes on from each arrival that hasn't been bettered. Returns how many it has put in `improved`.
+fn leave_forks(
+  forks: [Fork],
+  direction: Direction,
+  edit arrivals: [Arrival],
+  edit times: [u16],
+  edit improved: [Arrival],
+) -> Size {
+  var live_count = 0, improved_count = 0
+  for i in 0..arrivals.size {
+    arrival = arrivals[i]
+    arrivals[live_count] = arrival
+    live_count += Int(times[arrival.fork] == arrival.time)
+  }
+
+  for arrival in arrivals[..live_count] {
+    fork = forks[arrival.fork]
+    for k in 0..4 {
+      (other, time) = (fork.others[k], arrival.time + fork.units[direction][k])
+      known = u32(times[other])
+      times[other] = u16(min(known, time))
+      improved[improved_count] = Arrival { fork: other, time }
+      improved_count += Int(time < known)
+    }
+  }
+
+  improved_count
 }

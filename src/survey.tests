@@ -50,9 +50,13 @@ test "landmarks aren't on an island that comes first" {
 }
 
 test "times that are too long for a row are counted in larger units" {
-  expect surveyed(street(0, 1, 65534)).1.unit == 1
-  expect surveyed(street(0, 1, 65535)).1.unit == 2
+  expect surveyed(street(0, 10, 5700)).1.unit == 1
+  expect surveyed(street(0, 10, 6554)).1.unit == 2
   expect surveyed(street(0, 10, 1_000_000)).1.rows(0, 11).all(row => not row.has(far))
+}
+
+test "one absurd road doesn't make the units larger" {
+  expect surveyed(street(0, 10, 60) + street(11, 12, 60) + "road 99 10 11 100000000").1.unit == 1
 }
 
 expect surveyed("").1.chosen.is_empty()

@@ -8,10 +8,14 @@ import ./landmarks { landmark_count }
 import ./network { RoadIndex, Turn }
 import ./places { PlaceIndex }
 import ./skeleton { CrossingIndex, LinkEnd, Skeleton }
-import ./survey { Survey, arrives, leaves }
+import ./survey { Survey }
 
 pub const tile_size = 512
 pub const row_size = 2 * landmark_count
+
+// The bits that say whether a driver may leave a place by an edge, and arrive by it.
+pub const leaves: u32 = 1
+pub const arrives: u32 = 2
 
 // The edges of the tile's place k are those from starts[k] up to starts[k + 1].
 pub data Tile {

@@ -9,8 +9,8 @@ import ./atlas { Atlas }
 import ./bucket_queue { BucketQueue }
 import ./landmarks { landmark_count }
 import ./places { PlaceIndex }
-import ./survey { Row, arrives, far, leaves }
-import ./tiles { row_size, tile_size }
+import ./survey { Row, far }
+import ./tiles { arrives, leaves, row_size, tile_size }
 
 // A place where a trip may join or leave the links, and the time between it and the trip's end.
 pub data Gate { place: PlaceIndex, seconds: u32 }
