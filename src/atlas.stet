@@ -116,6 +116,13 @@ pub fn Atlas.tile_of(self, place: PlaceIndex) -> read Tile {
   @tiles[place / tile_size]
 }
 
+// The first of the places at the same crossing.
+pub inline fn Atlas.own_place(self, place: PlaceIndex) -> PlaceIndex {
+  var own = place
+  while @tile_of(own).is_restricted(own % tile_size) { own -= 1 }
+  own
+}
+
 // The strand is this page's number `strand % strands_per_page`.
 pub fn Atlas.page_of(self, strand: StrandIndex) -> read StrandPage {
   k = strand / strands_per_page

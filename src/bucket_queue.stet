@@ -50,6 +50,8 @@ inline fn BucketQueue.link(edit self, key: Int, item: u32) {
   @heads[key & (window - 1)] = at
 }
 
+pub inline fn BucketQueue.has_more_at_key(self) -> Bool { @heads[@key & (window - 1)] != 0 }
+
 // Moves `key` up to the lowest that any item has.
 pub inline fn BucketQueue.advance(edit self) {
   require @size > 0

@@ -173,8 +173,7 @@ fn ramps(atlas: Atlas, spot: Spot, is_start: Bool) -> List<Ramp> {
 fn with_other_places(atlas: Atlas, gate: Gate) -> List<Gate> {
   var gates: List<Gate> = [gate], next = gate.place + 1
   while next / tile_size < atlas.tiles.size
-      and atlas.tile_of(next).offsets.get(next % tile_size) is some(offset)
-      and offset > 0 {
+      and atlas.tile_of(next).is_restricted(next % tile_size) {
     gates.push(Gate { ..gate, place: next })
     next += 1
   }
@@ -206,33 +205,40 @@ fn Navigator.by_links(edit self, atlas: Atlas, trip: Trip, start: Spot, goal: Sp
       none
     })
 
-    for place in ends { @search.examine(atlas, place) }
-    direct.examined += @search.examined - ends.size
+    for place in ends { @search.examine(place) }
+    direct.examined += @search.count_examined(atlas) - ends.size
     return direct
   }
 
   var legs = legs_out(atlas, start, ramp_position(atlas, on_ramps, places[0]))
-  legs.reserve(2 * places.size)
-  for i in 1..places.size {
-    end = quickest_link(atlas, places[i - 1], places[i])
-    atlas.add_legs(end / 2, is_forward: end % 2 == 0, edit legs)
-  }
-
+  add_links(atlas, places, edit legs)
   legs.append(legs_in(atlas, goal, ramp_position(atlas, off_ramps, places[places.size - 1])))
-  for place in places { @search.examine(atlas, place) }
-  Found { examined: @search.examined + legs.size + 1 - places.size, legs, seconds }
+  for place in places { @search.examine(place) }
+  Found { examined: @search.count_examined(atlas) + legs.size + 1 - places.size, legs, seconds }
 }
 
 // Both ends of a link may be at the same crossing, so this takes the quicker.
 fn ramp_position(atlas: Atlas, choices: [Ramp], place: PlaceIndex) -> Size {
-  own_place = place - atlas.tile_of(place).offsets[place % tile_size]
+  own_place = atlas.own_place(place)
   quickest =
     choices.filter(ramp => ramp.gate.place == own_place).min_by(ramp => ramp.gate.seconds)?.position
   quickest else panic("the search ends at a gate")
 }
 
-// Returns the end that it's entered by.
-fn quickest_link(atlas: Atlas, from: PlaceIndex, to: PlaceIndex) -> u32 {
+// Adds the legs from each place to the next. Each loop lets the processor wait for many at once.
+fn add_links(atlas: Atlas, places: [PlaceIndex], edit legs: List<Leg>) {
+  from atlas
+
+  edges = List.filled_by(places.size - 1, i => quickest_edge(atlas, places[i], places[i + 1]))
+  ends = List.filled_by(edges.size, i => atlas.tile_of(places[i]).ends[edges[i]])
+  for end in ends { atlas.page_of(end / 2).prefetch(end / 2 % strands_per_page) }
+
+  legs.reserve(2 * ends.size)
+  for end in ends { atlas.add_legs(end / 2, is_forward: end % 2 == 0, edit legs) }
+}
+
+// Returns its position in the first place's tile.
+fn quickest_edge(atlas: Atlas, from: PlaceIndex, to: PlaceIndex) -> Int {
   tile = atlas.tile_of(from)
   var best: Int? = none
   for i in tile.starts[from % tile_size]..tile.starts[from % tile_size + 1] {
@@ -240,5 +246,5 @@ fn quickest_link(atlas: Atlas, from: PlaceIndex, to: PlaceIndex) -> u32 {
     if best is none or (best is some(other) and tile.seconds[i] < tile.seconds[other]) { best = i }
   }
 
-  tile.ends[best else panic("the search came this way")]
+  best else panic("the search came this way")
 }

@@ -77,12 +77,13 @@ test "so it is across many tiles and pages" {
   expect_plain_answers(edit rng, messy.streets_text(edit rng, 2500), 40)
 }
 
+// It has 100 x 100 junctions, and every road takes the same time.
 fn grid() -> Text {
   var text = ""
-  for at in 0..400 {
+  for at in 0..10000 {
     text.add("junction {at}\n")
-    if at % 20 > 0 { text.add("road {at} {at - 1} {at} 10\n") }
-    if at >= 20 { text.add("road {400 + at} {at - 20} {at} 10\n") }
+    if at % 100 > 0 { text.add("road {at} {at - 1} {at} 10\n") }
+    if at >= 100 { text.add("road {10000 + at} {at - 100} {at} 10\n") }
   }
 
   text
@@ -96,10 +97,12 @@ fn examined(today: Str, trip: Trip) -> Int {
   navigator.answer(atlas, trip).examined
 }
 
-test "landmarks keep a search across a grid near its route" {
-  expect examined(grid(), Trip { from: 21, to: 378 }) <= 70
+test "landmarks keep a search across a grid to a handful of the routes that tie" {
+  // The two sides may pass each other, so each may follow 16 routes of 195 junctions to the end.
+  expect examined(grid(), Trip { from: 101, to: 9898 }) <= 2 * 16 * 195
 }
 
 test "a destination behind closed roads is given up at once" {
-  expect examined("{grid()}closed 398\nclosed 399\nclosed 798", Trip { from: 21, to: 398 }) <= 3
+  expect examined("{grid()}closed 9998\nclosed 9999\nclosed 19998", Trip { from: 101, to: 9998 })
+    <= 3
 }

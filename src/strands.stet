@@ -37,6 +37,11 @@ const flag_bits = 3
 // A link's two crossings' own places. A dead end has none, and leads in from its first junction.
 pub type LinkPlaces = (PlaceIndex, PlaceIndex)
 
+pub inline fn StrandPage.prefetch(self, k: Int) {
+  @records.prefetch(@starts[k])
+  @records.prefetch(@starts[k + 1] - 1)
+}
+
 pub fn StrandPage.places(self, k: Int) -> LinkPlaces? {
   var at = @starts[k]
   read_places(@records, edit at)

@@ -23,11 +23,16 @@ pub data Tile {
   targets: List<u32> = [],  // Four times the other place, plus `leaves`, `arrives` or both.
   seconds: List<u32> = [],
   ends: List<LinkEnd> = [],  // The end of the edge's link that's here.
-  offsets: List<u32> = [],   // How far each place comes after its crossing's own.
   rows: List<u16> = [],      // Each place's Row, one after another.
+  restricted: [u64; tile_size / 64] = [0; tile_size / 64],
 }
 
 pub Tile is Bytes { is_saved = true }
+
+// Whether the tile's place k is one that has bans, and so isn't its crossing's own.
+pub inline fn Tile.is_restricted(self, k: Size) -> Bool {
+  (@restricted[k / 64] >> (k % 64)) & 1 == 1
+}
 
 // Stops a search from using the links that `is_closed` is true of.
 pub inline fn Tile.close_links(edit self, is_closed: fn(u32) -> Bool) {
@@ -113,7 +118,7 @@ pub fn Tiler.tile(self, survey: Survey, index: Int) -> Tile {
     offset = u32(place - @numbers.own_place(crossing))
     for link_end in @ends.group(crossing) { @add_edges(edit tile, crossing, offset, link_end) }
     tile.starts.push(u32(tile.targets.size))
-    tile.offsets.push(offset)
+    tile.restricted[(place - start) / 64] |= u64(offset > 0) << (place % 64)
     tile.rows.extend(rows[crossing - first_crossing])
   }
 

@@ -13,7 +13,7 @@ test "a place has an edge for each allowed turn, and each edge is known at both 
     Survey.of(skeleton, ends),
     0,
   )
-  expect tile.offsets.size == numbers.count()
+  expect tile.starts.size - 1 == numbers.count()
 
   // Each is where it's from, where it's to, and the end of its link that it starts at.
   var leaving = List<(Int, Int, LinkEnd)>(), arriving = List<(Int, Int, LinkEnd)>()
@@ -28,7 +28,8 @@ test "a place has an edge for each allowed turn, and each edge is known at both 
   expect leaving.sorted() == arriving.sorted()
   for (_, place, before) in leaving {
     crossing = skeleton.crossing_at(before ^ 1)
-    expect place - tile.offsets[place] == numbers.own_place(crossing)
+    expect numbers.own_place(crossing) <= place < numbers.own_place(crossing + 1)
+    expect tile.is_restricted(place) == (place != numbers.own_place(crossing))
     allowed = ends.group(crossing).filter(
       after => skeleton.can_leave(after) and not layout.banned_turns.has(Turn {
         from_road: skeleton.roads_of(skeleton.links[before / 2])[0],

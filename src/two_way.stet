@@ -5,12 +5,13 @@
 // place's *lead* is how much nearer it seems to the start than to the goal. The forward side takes
 // places in order of twice their time plus their lead, and the backward side less their lead. A
 // route's two keys at any of its places then add up to twice its time.
+import masks
 import ./atlas { Atlas }
 import ./bucket_queue { BucketQueue }
 import ./landmarks { landmark_count }
 import ./places { PlaceIndex }
 import ./survey { Row, far }
-import ./tiles { arrives, leaves, row_size, tile_size }
+import ./tiles { Tile, arrives, leaves, row_size, tile_size }
 
 // A place where a trip may join or leave the links, and the time between it and the trip's end.
 pub data Gate { place: PlaceIndex, seconds: u32 }
@@ -21,42 +22,66 @@ const forward: Side = 0
 const backward: Side = 1
 const unreached = u32.max_value()
 
-// What each side has found. `previous` leads back to that side's gate, where it's the place itself.
-data Mark {
-  seconds: [u32; 2] = [unreached; 2],
-  previous: [PlaceIndex; 2] = [0; 2],
-  is_done: [Bool; 2] = [false; 2],
-  is_examined: Bool = false,
+// What one side knows of a place, in one number so that it can be replaced without a branch. The
+// seconds are in the top half. Below them are `open_flag`, if the side has yet to go on from there,
+// and the place before it, which at a gate is the place itself.
+type Mark = u64
+
+const no_mark: Mark = u64.max_value()
+const open_flag: Mark = 1 << 31
+
+fn open_mark(seconds: u32, previous: PlaceIndex) -> Mark {
+  (u64(seconds) << 32) | open_flag | u64(previous)
 }
 
+fn seconds_in(mark: Mark) -> u32 { u32(mark >> 32) }
+fn previous_in(mark: Mark) -> PlaceIndex { u32(mark % open_flag) }
+
 // Marks are only made for the blocks of places that a search reaches, so they stay in the cache.
-const block_size = 32
+const block_size = 16
+const marks_per_block = 2 * block_size
+
+// A side takes a handful of places whose keys are nearly the lowest, and does each stage of the
+// work for all of them. It may then have to leave a place again, but it has few branches to guess,
+// and waits for several places' memory at once. Where many routes tie, it follows a handful side by
+// side.
+const handful = 16
+const keys_per_bucket = 16
 
 // Working memory, which is kept from one search to the next.
 pub type TwoWay {
   block_starts: List<u32>,  // For each block, where it is in `marks`, or `unreached`.
-  used_blocks: List<u32> = [],
-  marks: List<Mark> = [],
+  marks: List<Mark> = [],   // One for each side. Those from `marks_used` on are blank.
+  marks_used: Size = 0,
   queues: [BucketQueue; 2] = [BucketQueue.new(), BucketQueue.new()],
   start_row: Row = [0; row_size],
   goal_row: Row = [0; row_size],
   best: Int = 0,
   meeting: PlaceIndex? = none,
-  pub readonly examined: Size = 0,  // The crossings that the latest search has stood at.
+  stood_at: List<u64>,  // A bit for each place.
+
+  // The side whose turn it is, and the places that it has reached sooner but not yet queued.
+  side: Side = forward,
+  improved: List<PlaceIndex> = [],
+  improved_count: Size = 0,
 }
 
 pub fn TwoWay.new(atlas: Atlas) -> TwoWay {
-  TwoWay { block_starts: List.filled(atlas.tiles.size * tile_size / block_size, unreached) }
+  place_count = atlas.tiles.size * tile_size
+  TwoWay {
+    block_starts: List.filled(place_count / block_size, unreached),
+    stood_at: List.filled(place_count / 64, u64(0)),
+  }
 }
 
 // Begins a search for a route that's quicker than `to_beat`.
 pub fn TwoWay.begin(edit self, atlas: Atlas, starts: [Gate], goals: [Gate], to_beat: Int?) {
   require starts.size > 0, goals.size > 0
 
-  for block in @used_blocks { @block_starts[block] = unreached }
-  @used_blocks.clear()
-  @marks.clear()
-  (@best, @meeting, @examined) = (to_beat else Int(unreached), none, 0)
+  @block_starts.fill(unreached)
+  @marks[..@marks_used].fill(no_mark)
+  @stood_at.fill(0)
+  (@best, @meeting, @marks_used, @improved_count) = (to_beat else Int(unreached), none, 0, 0)
 
   // These two rows stand for whichever gate is the nearest.
   (@start_row, @goal_row) = (row_of(atlas, starts[0].place), row_of(atlas, goals[0].place))
@@ -115,94 +140,178 @@ inline fn TwoWay.bounds(self, atlas: Atlas, side: Side, place: PlaceIndex) -> (I
   if side == forward { (to_goal, from_start) } else { (from_start, to_goal) }
 }
 
+fn bucket_for(seconds: Int, ahead: Int, behind: Int) -> Int {
+  (2 * seconds + ahead - behind).floor_div(keys_per_bucket)
+}
+
 fn TwoWay.open_gates(edit self, atlas: Atlas, side: Side, gates: [Gate]) {
-  keys = gates.map(gate => {
+  buckets = gates.map(gate => {
     (ahead, behind) = @bounds(atlas, side, gate.place)
-    2 * Int(gate.seconds) + ahead - behind
+    bucket_for(gate.seconds, ahead, behind)
   })
 
-  @queues[side].restart(keys.min() else panic("there's a gate"))
+  @queues[side].restart(buckets.min() else panic("there's a gate"))
+  @make_room(gates.size)
   for i, gate in gates {
-    at = @mark_for(atlas, gate.place)
-    if gate.seconds < @marks[at].seconds[side] {
-      @reach(side, at, gate.place, gate.seconds, gate.place)
-      @queues[side].push(keys[i], gate.place)
-    }
+    at = mark_for(edit @block_starts, edit @marks_used, gate.place)
+    @marks[at + side] = min(@marks[at + side], open_mark(gate.seconds, gate.place))
+    @note_meeting(gate.place, at)
+    @queues[side].push(buckets[i], gate.place)
   }
 }
 
-// Where a place's mark is. Once a place has one, its tile has been read.
-inline fn TwoWay.mark_for(edit self, atlas: Atlas, place: PlaceIndex) -> Int {
-  if @block_starts[place / block_size] == unreached { @add_block(atlas, place) }
-  @mark_of(place)
+// Makes sure that this many more places can be reached.
+inline fn TwoWay.make_room(edit self, place_count: Size) {
+  needed = min(@marks_used + place_count * marks_per_block, @block_starts.size * marks_per_block)
+  if @marks.size < needed { @marks.grow_to(needed, no_mark) }
+  if @improved.size < place_count { @improved.grow_to(place_count, 0) }
+}
+
+// Where a place's marks are. Its block is given the next blank ones if it has none.
+inline fn mark_for(edit block_starts: [u32], edit marks_used: Size, place: PlaceIndex) -> Int {
+  edit start = block_starts[place / block_size]
+  if start == unreached {
+    start = u32(marks_used)
+    marks_used += marks_per_block
+  }
+
+  Int(start) + 2 * (place % block_size)
 }
 
 inline fn TwoWay.mark_of(self, place: PlaceIndex) -> Int {
-  Int(@block_starts[place / block_size]) + place % block_size
+  Int(@block_starts[place / block_size]) + 2 * (place % block_size)
 }
 
-fn TwoWay.add_block(edit self, atlas: Atlas, place: PlaceIndex) {
-  _ = atlas.tile_of(place)
-  @block_starts[place / block_size] = u32(@marks.size)
-  @used_blocks.push(place / block_size)
-  @marks.grow_by(block_size, Mark {})
-}
-
-inline fn TwoWay.reach(
-  edit self,
-  side: Side,
-  at: Int,
-  place: PlaceIndex,
-  seconds: u32,
-  previous: PlaceIndex,
-) {
-  edit mark = @marks[at]
-  (mark.seconds[side], mark.previous[side]) = (seconds, previous)
-  total = Int(seconds) + mark.seconds[1 - side]
+inline fn TwoWay.note_meeting(edit self, place: PlaceIndex, at: Int) {
+  total = Int(seconds_in(@marks[at + forward])) + seconds_in(@marks[at + backward])
   if total < @best { (@best, @meeting) = (total, place) }
 }
 
-// Counts a place's crossing, unless it's been counted.
-pub inline fn TwoWay.examine(edit self, atlas: Atlas, place: PlaceIndex) {
-  at = @mark_for(atlas, place - atlas.tile_of(place).offsets[place % tile_size])
-  @examined += Int(not @marks[at].is_examined)
-  @marks[at].is_examined = true
+// Counts a place as examined.
+pub inline fn TwoWay.examine(edit self, place: PlaceIndex) {
+  @stood_at[place / 64] |= u64(1) << (place % 64)
+}
+
+// The number of crossings that the latest search has stood at, each at any of its places.
+pub simd fn TwoWay.count_examined(edit self, atlas: Atlas) -> Int {
+  for k in 0..@stood_at.size {
+    if @stood_at[k] == 0 { continue }
+    var restricted = @stood_at[k] & atlas.tile_of(u32(64 * k)).restricted[k % (tile_size / 64)]
+    while restricted != 0 {
+      bit = masks.first_set_bit(restricted)
+      @examine(atlas.own_place(u32(64 * k + bit)))
+      @stood_at[k] ^= u64(1) << bit
+      restricted = masks.clear_first_set_bit(restricted)
+    }
+  }
+
+  @stood_at.sum(bits => Int(bits.count_ones()))
 }
 
 // Runs the search to its end. If it fails for want of a tile, call it again once that's been read.
 pub simd fn TwoWay.finish(edit self, atlas: Atlas) {
-  while @queues[forward].size > 0 and @queues[backward].size > 0 {
-    side = if @queues[backward].size < @queues[forward].size { backward } else { forward }
-    @queues[side].advance()
-    if @queues[forward].key + @queues[backward].key >= 2 * @best { return }
+  loop {
+    @queue_improved(atlas)
+    if @queues[forward].size == 0 or @queues[backward].size == 0 { return }
 
-    place = @queues[side].pop()
-    if @marks[@mark_of(place)].is_done[side] { continue }
-    @leave(atlas, side, place) catch unread {
-      @queues[side].push(@queues[side].key, place)
-      fail unread
-    }
+    @side = if @queues[backward].size < @queues[forward].size { backward } else { forward }
+    @queues[@side].advance()
+    if (@queues[forward].key + @queues[backward].key) * keys_per_bucket >= 2 * @best { return }
+    @leave_handful(atlas.tiles)
   }
 }
 
-// Tries each edge of a place. Doing so twice does no harm.
-inline fn TwoWay.leave(edit self, atlas: Atlas, side: Side, place: PlaceIndex) {
-  @examine(atlas, place)
-  tile = atlas.tiles[place / tile_size]
-  way = if side == forward { leaves } else { arrives }
-  so_far = @marks[@mark_of(place)].seconds[side]
-  for i in tile.starts[place % tile_size]..tile.starts[place % tile_size + 1] {
-    (next, seconds) = (tile.targets[i] / 4, so_far + tile.seconds[i])
-    at = @mark_for(atlas, next)
-    if (tile.targets[i] & way == 0) | (seconds >= @marks[at].seconds[side]) { continue }
+// An open place, with its time, and where its edges are in its tile.
+data Departure { place: PlaceIndex = 0, seconds: u32 = 0, first_edge: u32 = 0, end_edge: u32 = 0 }
 
-    (ahead, behind) = @bounds(atlas, side, next)
-    if seconds + ahead >= @best { continue }
-    @reach(side, at, next, seconds, place)
-    @queues[side].push(2 * Int(seconds) + ahead - behind, next)
+// Tries the edges of a handful of places from the queue. It's only given the tiles, so that it
+// can't fail for want of one and lose those places. A queued place's own tile has been read.
+inline fn TwoWay.leave_handful(edit self, tiles: [Tile]) {
+  side = @side
+  var departures = [Departure {}; handful], count = 0, edge_count = 0
+  while count < handful and @queues[side].has_more_at_key() {
+    place = @queues[side].pop()
+    edit mark = @marks[@mark_of(place) + side]
+    starts = tiles[place / tile_size].starts[place % tile_size..]
+    departures[count] = Departure {
+      place,
+      seconds: seconds_in(mark),
+      first_edge: starts[0],
+      end_edge: starts[1],
+    }
+
+    edge_count += starts[1] - starts[0]
+    count += Int(mark & open_flag != 0)
+    mark &= ~open_flag
   }
 
-  @marks[@mark_of(place)].is_done[side] = true
+  for departure in departures[..count] { @examine(departure.place) }
+  @make_room(edge_count)
+  @improved_count = try_edges(
+    tiles,
+    side,
+    departures[..count],
+    edit @block_starts,
+    edit @marks,
+    edit @marks_used,
+    edit @improved,
+  )
+}
+
+// Returns how many places it has put in `improved`.
+fn try_edges(
+  tiles: [Tile],
+  side: Side,
+  departures: [Departure],
+  edit block_starts: [u32],
+  edit marks: [Mark],
+  edit marks_used: Size,
+  edit improved: [PlaceIndex],
+) -> Size {
+  way = if side == forward { leaves } else { arrives }
+  var count = 0
+  for departure in departures {
+    tile = tiles[departure.place / tile_size]
+    targets = tile.targets[departure.first_edge..departure.end_edge]
+    seconds = tile.seconds[departure.first_edge..departure.end_edge]
+    for i, target in targets {
+      edit mark = marks[mark_for(edit block_starts, edit marks_used, target / 4) + side]
+      total = departure.seconds + seconds[i]
+      is_better = (target & way != 0) & (total < seconds_in(mark))
+      mark ^= (mark ^ open_mark(total, departure.place)) & (0 -% u64(is_better))
+      improved[count] = target / 4
+      count += Int(is_better)
+    }
+  }
+
+  count
+}
+
+// Nothing is changed until every place's tile is known to have been read.
+inline fn TwoWay.queue_improved(edit self, atlas: Atlas) {
+  side = @side
+  for place in @improved[..@improved_count] {
+    tile = atlas.tile_of(place)
+    tile.rows.prefetch(place % tile_size * row_size)
+    tile.rows.prefetch(place % tile_size * row_size + row_size - 1)
+    tile.starts.prefetch(place % tile_size)
+  }
+
+  for i in 0..@improved_count {
+    place = @improved[i]
+    at = @mark_of(place)
+    @note_meeting(place, at)
+    seconds = Int(seconds_in(@marks[at + side]))
+    (ahead, behind) = @bounds(atlas, side, place)
+    if seconds + ahead >= @best { continue }
+
+    @queues[side].push(bucket_for(seconds, ahead, behind), place)
+    tile = atlas.tiles[place / tile_size]
+    tile.targets.prefetch(tile.starts[place % tile_size])
+    tile.seconds.prefetch(tile.starts[place % tile_size])
+  }
+
+  @improved_count = 0
 }
 
 // The places of the quickest route from gate to gate, and its time with the gates' own.
@@ -220,8 +329,8 @@ pub fn TwoWay.passage(self) -> Passage? {
 
 fn TwoWay.add_way_back(self, edit places: List<PlaceIndex>, side: Side, meeting: PlaceIndex) {
   var at = meeting
-  while @marks[@mark_of(at)].previous[side] != at {
-    at = @marks[@mark_of(at)].previous[side]
+  while previous_in(@marks[@mark_of(at) + side]) != at {
+    at = previous_in(@marks[@mark_of(at) + side])
     places.push(at)
   }
 }
