@@ -5,12 +5,7 @@ import ./old_router { Loader, OldRouter }
 import ./skim { Skim }
 
 // A piece stays in a core's cache from when it's read until it's been used.
-const usual_piece_size = 256 * 1024
-
-// The whole lines that begin within one stretch of a file.
-type Piece { buffer: List<u8>, start: Size, end: Size }
-
-fn Piece.lines(self) -> [u8] { @buffer[@start..@end] }
+const usual_piece_size = 128 * 1024
 
 // An open file that's cut into stretches of `piece_size`.
 type Pieces { file: io.File, size: Size, piece_size: Size }
@@ -25,40 +20,55 @@ fn Pieces.open(path: Path, piece_size: Size) -> Pieces? {
 
 fn Pieces.count(self) -> Size { @size.ceil_div(@piece_size) }
 
-fn Pieces.read_bytes(self, from: Int, to: Int) -> List<u8> {
-  @file.read_exact(from, min(to, @size) - from) else fail @file.error(:changed)
+// Reads up to `length` more bytes into the buffer, after the `filled` that it has from `from` on.
+// Returns how many it then has.
+fn Pieces.read_more(self, edit buffer: List<u8>, from: Int, filled: Int, length: Int) -> Int {
+  end = min(filled + length, @size - from)
+  buffer.grow_to(end, 0)
+  if @file.read_at(from + filled, edit buffer[filled..end]) != end - filled {
+    fail @file.error(:changed)
+  }
+
+  end
 }
 
-// A line begins after a line feed, so this looks at the stretch that's one byte earlier.
-fn Pieces.read(self, index: Int) -> Piece {
+// Reads the whole lines that begin within a piece, and returns where they are in the buffer. A line
+// begins after a line feed, so this looks at the stretch that's one byte earlier.
+fn Pieces.read(self, index: Int, edit buffer: List<u8>) -> (Int, Int) {
   from = max(index * @piece_size - 1, 0)
   length = min((index + 1) * @piece_size, @size) - 1 - from
-  var buffer = @read_bytes(from, from + length + 1 + @piece_size / 256)
+  var filled = @read_more(edit buffer, from, 0, length + 1 + @piece_size / 256)
   start = if index == 0 { 0 } else { buffer[..length].find_or_end('\n') + 1 }
-  if start > length { return Piece { buffer, start: 0, end: 0 } }
+  if start > length { return (0, 0) }
 
   var end = length
   loop {
-    end += buffer[end..].find_or_end('\n')
-    if end < buffer.size or from + end == @size { break }
-    buffer.append(@read_bytes(from + end, from + end + @piece_size))
+    end += buffer[end..filled].find_or_end('\n')
+    if end < filled or from + end == @size { return (start, min(end + 1, filled)) }
+    filled = @read_more(edit buffer, from, filled, @piece_size)
   }
-
-  Piece { start, end: min(end + 1, buffer.size), buffer }
 }
 
-// Returns `f` of each piece's index and lines, or fails if the file changes meanwhile.
-inline fn Pieces.map<T: Copy + Owned>(
-  self,
-  f: concurrent fn(Size, [u8]) -> T fails io.Error,
-) -> List<T> {
-  @file.fail_if_changed(() => {
+// A core takes a run of pieces at a time, for which it needs one buffer and one Skim.
+const most_runs = 32
+
+// Also passes each piece's index and lines to `visit`. Fails if the file changes meanwhile.
+inline fn Pieces.skim(self, visit: concurrent fn(Size, [u8]) fails io.Error) -> Skim {
+  run_size = @count().ceil_div(most_runs)
+  skims = @file.fail_if_changed(() => {
     if @file.size() != @size { fail @file.error(:changed) }
-    cores.map(List.filled_by(@count(), index => index), index => f(index, @read(index).lines()))
-  })
-}
+    cores.map(List.filled_by(@count().ceil_div(run_size), run => run * run_size), first => {
+      var buffer = List<u8>(), skim = Skim {}
+      for index in first..min(first + run_size, @count()) {
+        (start, end) = @read(index, edit buffer)
+        visit(index, buffer[start..end])
+        skim.add_lines(buffer[start..end], is_file_start: index == 0)
+      }
 
-fn joined(skims: [Skim]) -> Skim {
+      skim
+    })
+  })
+
   var whole = Skim {}
   for skim in skims { whole.extend(skim) }
   whole
@@ -68,7 +78,7 @@ fn joined(skims: [Skim]) -> Skim {
 pub fn skim_file(path: Path, piece_size: Size = usual_piece_size) -> Skim? {
   {
     pieces = try Pieces.open(path, piece_size)
-    some(joined(pieces.map((index, lines) => Skim.of(lines, is_file_start: index == 0))))
+    some(pieces.skim((_, _) => {}))
   } catch io.Error(_) {
     none
   }
@@ -80,12 +90,11 @@ pub data Loaded { old_router: OldRouter, skim: Skim }
 fn read_in_pieces(path: Path, piece_size: Size) -> (Loader, Skim)? {
   pieces = try Pieces.open(path, piece_size)
   loader = Loader.begin(pieces.count())
-  skims = pieces.map((index, lines) => {
+  skim = pieces.skim((index, lines) => {
     loader.read_piece(index, lines.utf8() else fail io.error(path, :not_utf8))
-    Skim.of(lines, is_file_start: index == 0)
   })
 
-  (loader, joined(skims))
+  (loader, skim)
 }
 
 // Gives the file to the C loader.

@@ -21,26 +21,31 @@ fn Fingerprint.add(edit self, text: [u8]) {
   @size += text.size
 }
 
-// Skims some whole lines of a file.
 pub fn Skim.of(lines: [u8], is_file_start: Bool) -> Skim {
+  var skim = Skim {}
+  skim.add_lines(lines, is_file_start)
+  skim
+}
+
+// Skims the next whole lines of a file.
+pub fn Skim.add_lines(edit self, lines: [u8], is_file_start: Bool) {
   text = if is_file_start { lines.strip_prefix(byte_order_mark) else lines } else { lines }
-  var skim = Skim {}, kept_from = 0, at = 0
+  var kept_from = 0, at = 0
   while at < text.size {
     end = at + text[at..].find_or_end('\n')
-    if skim.leave_out(text[at..end]) {
-      skim.fingerprint.add(text[kept_from..at])
+    if @leave_out(text[at..end]) {
+      @fingerprint.add(text[kept_from..at])
       kept_from = min(end + 1, text.size)
     }
 
     at = next_unusual_line(text, end)
   }
 
-  skim.fingerprint.add(text[kept_from..])
-  if kept_from < text.size and not text.ends_with("\n") { skim.fingerprint.add("\n") }
-  skim
+  @fingerprint.add(text[kept_from..])
+  if kept_from < text.size and not text.ends_with("\n") { @fingerprint.add("\n") }
 }
 
-// Adds the lines that come next in the file.
+// Adds a skim of the lines that come next in the file.
 pub fn Skim.extend(edit self, later: Skim) {
   @fingerprint = Fingerprint {
     checksum: crc_of_xz.combine(
