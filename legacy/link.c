@@ -7,11 +7,10 @@
 #include "loader.h"
 
 /* How many roads ahead of its use the memory for a search is fetched. */
-#define AHEAD 8
+#define AHEAD 12
 
 struct linker {
   struct loader *loader;
-  struct run *runs; /* one for each piece */
   struct table junctions, roads;
   size_t threads;
   struct load_error *error;
@@ -40,25 +39,18 @@ static int count_lines(struct linker *in) {
   return 1;
 }
 
-static void number_junction_lines(void *context, size_t k) {
-  struct linker *in = context;
-  struct piece *piece = &in->loader->pieces[k];
-  for (size_t i = 0; i < piece->junction_count; i++) piece->junctions[i].line += piece->lines_before;
-  in->runs[k] = run_of(piece->junctions, piece->junction_count, sizeof(struct junction));
-}
-
 static int sort_junctions(struct linker *in) {
   struct road_map *map = in->loader->map;
   const struct junction *repeat;
-  for_each_piece(in, number_junction_lines);
-  in->junctions = table_of(in->runs, in->loader->piece_count, sizeof(struct junction), in->threads);
+  in->junctions = table_of(in->loader->runs, in->loader->piece_count, sizeof(struct junction), in->threads);
   pool_empty(&in->loader->junction_memory);
   map->junctions = in->junctions.all.items;
   map->junction_count = in->junctions.all.count;
 
   if (in->junctions.first_repeat == NOT_FOUND) return 1;
   repeat = &map->junctions[in->junctions.first_repeat];
-  return roads_refuse(in->error, repeat->line, "there's already a junction %" PRId64, repeat->number);
+  return roads_refuse(in->error, in->loader->pieces[repeat->piece].lines_before + repeat->line,
+                      "there's already a junction %" PRId64, repeat->number);
 }
 
 /* These two are macros because GCC drops a call to a function that only prefetches. */
@@ -93,7 +85,7 @@ static void find_road_ends(void *context, size_t k) {
     }
     memcpy((char *)lines + i * sizeof road, &road, sizeof road);
   }
-  in->runs[k] = run_of(lines, piece->road_count, sizeof(struct road));
+  in->loader->runs[k] = run_of(lines, piece->road_count, sizeof(struct road));
 }
 
 /* A repeat is reported first, and then a missing end of the road with the lowest number. */
@@ -101,7 +93,7 @@ static int sort_roads(struct linker *in) {
   struct road_map *map = in->loader->map;
   const struct piece *faulty = NULL;
   for_each_piece(in, find_road_ends);
-  in->roads = table_of(in->runs, in->loader->piece_count, sizeof(struct road), in->threads);
+  in->roads = table_of(in->loader->runs, in->loader->piece_count, sizeof(struct road), in->threads);
   map->roads = in->roads.all.items;
   map->road_count = in->roads.all.count;
 
@@ -193,12 +185,10 @@ static int link_bans(struct linker *in) {
 struct road_map *roads_finish(struct loader *loader, size_t threads, struct load_error *error) {
   struct linker in = {.loader = loader, .threads = threads, .error = error};
   struct road_map *map = NULL;
-  in.runs = roads_allocate(loader->piece_count, sizeof *in.runs);
   if (count_lines(&in) && sort_junctions(&in) && sort_roads(&in) && close_roads(&in) && link_bans(&in)) {
     map = loader->map;
     loader->map = NULL;
   }
-  free(in.runs);
   free(in.junctions.starts);
   free(in.roads.starts);
   roads_abandon(loader);

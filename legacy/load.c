@@ -8,10 +8,13 @@
 
 #include "loader.h"
 
+#define ALWAYS_INLINE inline __attribute__((always_inline))
+
 /* Reads one piece. Its arrays grow as they fill, and are copied to the loader's pools at the end. */
 struct reader {
   struct piece piece;
   const char *rest, *end; /* what's left of the current line */
+  const char *piece_end;
   char *names;            /* has room for the whole piece */
   size_t names_size;
 };
@@ -55,41 +58,60 @@ static inline int read_keyword(struct reader *in, const char *keyword) {
          end_word(in, in->rest + size);
 }
 
-/* Reads the next eight bytes at once, if they're all digits. */
-static inline int read_eight_digits(const char *at, int64_t *number) {
-  uint64_t bytes;
+/* Reads the digits that the next eight bytes begin with, all at once, and returns how many. */
+static inline int read_eight_bytes(const char *at, int64_t *number) {
+  static const int64_t powers[] = {1, 10, 100, 1000, 10000, 100000, 1000000, 10000000, 100000000};
+  uint64_t bytes, others;
+  int count;
   memcpy(&bytes, at, 8);
 #if __BYTE_ORDER__ == __ORDER_BIG_ENDIAN__
   bytes = __builtin_bswap64(bytes);
 #endif
   bytes ^= 0x3030303030303030;
-  if ((bytes | (bytes + 0x0606060606060606)) & 0xf0f0f0f0f0f0f0f0) return 0;
+  others = (bytes | (bytes + 0x0606060606060606)) & 0xf0f0f0f0f0f0f0f0;
+  count = others ? __builtin_ctzll(others) / 8 : 8;
+  if (count == 0) return 0;
+  bytes <<= 64 - 8 * count;
   bytes = (bytes * 10 + (bytes >> 8)) & 0x00ff00ff00ff00ff;
   bytes = (bytes * 100 + (bytes >> 16)) & 0x0000ffff0000ffff;
-  *number = (uint32_t)(bytes * 10000 + (bytes >> 32));
-  return 1;
+  *number = *number * powers[count] + (uint32_t)(bytes * 10000 + (bytes >> 32));
+  return count;
 }
 
-/* Every limit has more than eight digits. */
-static inline int read_number(struct reader *in, const char *what, int64_t limit, int64_t *result) {
-  const char *at = in->rest, *end = in->end;
-  int64_t number = 0;
-  if (end - at >= 8 && read_eight_digits(at, &number)) at += 8;
-  for (; at < end && is_digit(*at); at++) {
-    if (number >= limit / 10 && number > (limit - (*at - '0')) / 10)
+/* Reads a number a digit at a time, or says what's wrong with it. */
+static int read_any_number(struct reader *in, const char *what, int64_t limit, int64_t *number) {
+  const char *at = in->rest;
+  for (*number = 0; at < in->end && is_digit(*at); at++) {
+    if (*number > (limit - (*at - '0')) / 10)
       return REFUSE(in, "%s can't be more than %" PRId64, what, limit);
-    number = number * 10 + (*at - '0');
+    *number = *number * 10 + (*at - '0');
   }
   if (at == in->rest || !end_word(in, at)) return REFUSE(in, "expected %s, as a whole number", what);
-  *result = number;
   return 1;
 }
 
-static int read_junction_number(struct reader *in, int64_t *number) {
+/* Most numbers are short, and have one space after them. No digit follows the end of a line. */
+static ALWAYS_INLINE int read_number(struct reader *in, const char *what, int64_t limit, int64_t *result) {
+  const char *at = in->rest;
+  if (in->piece_end - at >= 18) {
+    int64_t number = 0;
+    int count = read_eight_bytes(at, &number);
+    if (count == 8) count += read_eight_bytes(at + 8, &number);
+    at += count;
+    if (count > 0 && number <= limit && (at == in->end || (at[0] == ' ' && at[1] > ' ' && at < in->end))) {
+      in->rest = at + (at < in->end);
+      *result = number;
+      return 1;
+    }
+  }
+  return read_any_number(in, what, limit, result);
+}
+
+static ALWAYS_INLINE int read_junction_number(struct reader *in, int64_t *number) {
   return read_number(in, "a junction's number", INT64_MAX, number);
 }
 
-static int read_road_number(struct reader *in, int64_t *number) {
+static ALWAYS_INLINE int read_road_number(struct reader *in, int64_t *number) {
   return read_number(in, "a road's number", INT64_MAX, number);
 }
 
@@ -147,7 +169,7 @@ static int read_closure(struct reader *in) {
 static int read_line(struct reader *in, const char *start, const char *end, int may_have_return) {
   while (end > start && (is_blank(end[-1]) || end[-1] == '\r')) end--;
   /* Otherwise a name or a comment would swallow the lines after it, closures included. */
-  if (may_have_return && memchr(start, '\r', end - start))
+  if (may_have_return && start < end && memchr(start, '\r', end - start))
     return REFUSE(in, "the line has a carriage return in it");
   while (start < end && is_blank(*start)) start++;
   in->rest = start;
@@ -166,6 +188,7 @@ static int read_line(struct reader *in, const char *start, const char *end, int 
 static int read_lines(struct reader *in, const char *start, size_t size) {
   const char *zero = memchr(start, '\0', size);
   int has_return = memchr(start, '\r', size) != NULL;
+  in->piece_end = start + size;
   for (size_t at = 0; at < size && ++in->piece.line_count <= MAX_LINES;) {
     const char *end = memchr(start + at, '\n', size - at);
     if (!end) end = start + size;
@@ -195,13 +218,16 @@ void roads_read_piece(struct loader *loader, size_t index, const char *text, siz
   if (size > 0) read_lines(&in, text + byte_order_mark, size - byte_order_mark);
 
   names = pool_copy(&loader->map->names, in.names, in.names_size, 1);
-  for (size_t i = 0; i < piece->junction_count; i++)
+  for (size_t i = 0; i < piece->junction_count; i++) {
     piece->junctions[i].name = names + (piece->junctions[i].name - in.names);
+    piece->junctions[i].piece = index;
+  }
   for (size_t i = 0; i < piece->road_count; i++)
     piece->roads[i].name = names + (piece->roads[i].name - in.names);
   free(in.names);
 
   MOVE_TO_POOL(&loader->junction_memory, piece->junctions, piece->junction_count);
+  loader->runs[index] = run_of(piece->junctions, piece->junction_count, sizeof(struct junction));
   MOVE_TO_POOL(&loader->road_memory, piece->roads, piece->road_count);
   MOVE_TO_POOL(&loader->other_memory, piece->closures, piece->closure_count);
   MOVE_TO_POOL(&loader->other_memory, piece->bans, piece->ban_count);
@@ -213,6 +239,7 @@ struct loader *roads_begin(size_t piece_count) {
   loader->map = roads_allocate(1, sizeof *loader->map);
   *loader->map = (struct road_map){.names = EMPTY_POOL, .arcs_lock = PTHREAD_MUTEX_INITIALIZER};
   loader->pieces = roads_allocate(piece_count, sizeof *loader->pieces);
+  loader->runs = roads_allocate(piece_count, sizeof *loader->runs);
   loader->piece_count = piece_count;
   loader->junction_memory = loader->road_memory = loader->other_memory = EMPTY_POOL;
   return loader;
@@ -224,6 +251,7 @@ void roads_abandon(struct loader *loader) {
   pool_empty(&loader->road_memory);
   pool_empty(&loader->other_memory);
   free(loader->pieces);
+  free(loader->runs);
   free(loader);
 }
 

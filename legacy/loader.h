@@ -34,6 +34,7 @@ struct piece {
 struct loader {
   struct road_map *map;
   struct piece *pieces;
+  struct run *runs; /* each piece's junctions, and later its roads, to be sorted */
   size_t piece_count;
   struct pool junction_memory, road_memory, other_memory;
 };

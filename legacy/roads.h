@@ -12,7 +12,7 @@
 struct junction {
   int64_t number;
   const char *name;
-  uint32_t line;
+  uint32_t piece, line; /* where it was read */
 };
 
 /* `from` and `to` are positions in the map's junctions. */

@@ -16,21 +16,30 @@ pub data Label { number: Int, name: [u8] }
 // Every junction's or every road's label, in order of their numbers.
 pub data LabelBlocks { count: Size, blocks: List<Labels> }
 
-pub inline fn LabelBlocks.number(self, index: u32) -> Int {
-  @blocks[index / block_size].numbers[index % block_size]
-}
+pub inline fn LabelBlocks.number(self, index: u32) -> Int { @label(index).number }
 
 pub inline fn LabelBlocks.label(self, index: u32) -> Label {
   block = @blocks[index / block_size]
-  at = index % block_size
-  start = if at == 0 { 0 } else { block.name_ends[at - 1] }
-  Label { number: block.numbers[at], name: block.names.bytes[start..block.name_ends[at]] }
+  at = 3 * (index % block_size)
+  words = block.words[at..at + 4]
+  Label { number: (Int(words[2]) << 32) + words[1], name: block.names.bytes[words[0]..words[3]] }
+}
+
+pub inline fn LabelBlocks.prefetch(self, index: u32) {
+  words = @blocks[index / block_size].words[..]
+  words.prefetch(3 * (index % block_size))
+  words.prefetch(3 * (index % block_size) + 3)
 }
 
 // The number has to be there.
-pub fn LabelBlocks.position(self, number: Int) -> Size {
-  k = @blocks.partition_point(block => block.numbers[0] <= number) - 1
-  k * block_size + @blocks[k].numbers.partition_point(other => other < number)
+pub fn LabelBlocks.position(self, number: Int) -> u32 {
+  var low: u32 = 0, high = u32(@count)
+  while high - low > 1 {
+    middle = (low + high) / 2
+    if @number(middle) <= number { low = middle } else { high = middle }
+  }
+
+  low
 }
 
 pub type Layout {

@@ -70,21 +70,21 @@ static Labels labels_of(const void *records, size_t count, size_t size, size_t s
   if (start > end || end > count) abort();  // The caller has a bug.
 
   struct { int64_t number; const char *name; } *heads = stet_allocate((end - start) * sizeof *heads);
-  int64_t *numbers = stet_allocate((end - start) * sizeof *numbers);
-  uint32_t *name_ends = stet_allocate((end - start) * sizeof *name_ends);
+  uint32_t *words = stet_allocate((3 * (end - start) + 1) * sizeof *words);
   size_t length = 0;
   count = end - start;
   for (size_t i = 0; i < count; i++) memcpy(&heads[i], (const char *)records + (start + i) * size, sizeof *heads);
   for (size_t i = 0; i < count; i++) {
-    if (i + 16 < count) __builtin_prefetch(heads[i + 16].name);
-    numbers[i] = heads[i].number;
-    name_ends[i] = length += strlen(heads[i].name);
+    if (i + 32 < count) __builtin_prefetch(heads[i + 32].name);
+    words[3 * i + 1] = heads[i].number;
+    words[3 * i + 2] = heads[i].number >> 32;
+    words[3 * i + 3] = length += strlen(heads[i].name);
   }
   if (length > UINT32_MAX) abort();  // So has a caller that asks for this many names at once.
 
   char *names = stet_allocate(length);
-  for (size_t i = 0, at = 0; i < count; at = name_ends[i++]) memcpy(names + at, heads[i].name, name_ends[i] - at);
-  return (Labels){.numbers = {numbers, count}, .name_ends = {name_ends, count}, .names = {names, length}};
+  for (size_t i = 0; i < count; i++) memcpy(names + words[3 * i], heads[i].name, words[3 * i + 3] - words[3 * i]);
+  return (Labels){.words = {words, 3 * count + 1}, .names = {names, length}};
 }
 
 static Labels old_router_OldRouter_junction_labels(OldRouter *self, uint32_t start, uint32_t end) {

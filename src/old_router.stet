@@ -11,8 +11,9 @@ pub data OldAnswer { seconds: Int?, examined: Size }
 
 pub data Counts { junctions: Size, roads: Size, lines: Size }
 
-// The numbers and names of some junctions or roads. Each name ends where the next begins.
-pub data Labels { numbers: List<Int>, name_ends: List<u32>, names: Text }
+// The numbers and names of some junctions or roads. Each has three words, which are where its name
+// starts, and its number's low and high halves. One more says where the last name ends.
+pub data Labels { words: List<u32>, names: Text }
 
 // A road map that's held in C.
 pub foreign type OldRouter

@@ -142,6 +142,10 @@ data Traced { links: List<Link> = [], roads: List<RoadIndex> = [] }
 fn trace_links(layout: Layout, tallies: [Tally], start: RoadIndex, end: RoadIndex) -> Traced {
   var traced = Traced {}
   for i in start..end {
+    if (i - start) % 256 == 0 {
+      prefetch_links(layout, tallies, u32(i), u32(min(i + 256, end)))
+    }
+
     road = u32(i)
     course = layout.course(road)
     (from, to) = (tallies[course.from], tallies[course.to])
@@ -154,6 +158,30 @@ fn trace_links(layout: Layout, tallies: [Tally], start: RoadIndex, end: RoadInde
   }
 
   traced
+}
+
+// Fetches the memory for these roads' ends and the roads just beyond, which is all of most links.
+fn prefetch_links(layout: Layout, tallies: [Tally], start: RoadIndex, end: RoadIndex) {
+  var beyond = [RoadIndex(0); 257], count = 0
+  for road in start..end {
+    course = layout.course(u32(road))
+    tallies.prefetch(course.from)
+    tallies.prefetch(course.to)
+  }
+
+  for road in start..end {
+    course = layout.course(u32(road))
+    (from, to) = (tallies[course.from], tallies[course.to])
+    beyond[count] = u32(road) ^ (if from.degree == 2 { from.mix } else { to.mix })
+    count += Int((min(from.degree, to.degree) == 2) & (max(from.degree, to.degree) > 2))
+  }
+
+  for road in beyond[..count] { layout.prefetch_course(road) }
+  for road in beyond[..count] {
+    course = layout.course(road)
+    tallies.prefetch(course.from)
+    tallies.prefetch(course.to)
+  }
 }
 
 // Follows a road from a crossing to the next. A link of several roads is met from both of its ends,
@@ -261,6 +289,20 @@ pub fn Skeleton.gather_neighbors(edit self) {
 
   @links =
     Groups.of(order.size, @links.size, i => min(@links[i].from, @links[i].to), i => @links[i]).items
+  @gather_roads()
+}
+
+// Puts `link_roads` in the order of the links.
+fn Skeleton.gather_roads(edit self) {
+  var gathered = List.filled(@link_roads.size, RoadIndex(0)), at = 0
+  for i in 0..@links.size {
+    if i + 32 < @links.size { @link_roads.prefetch(@links[i + 32].first_road) }
+    for k, road in @roads_of(@links[i]) { gathered[at + k] = road }
+    @links[i].first_road = u32(at)
+    at += @links[i].road_count
+  }
+
+  @link_roads = gathered
 }
 
 // A patch is a few cache lines of a search's memory, and a district is about one part of a file.

@@ -120,8 +120,12 @@ pub fn Pager.page(self, index: Int) -> StrandPage {
     outlines.push(@outline(strand, edit roads))
   }
 
-  courses = roads.map(road => @layout.course(road))
-  road_labels = roads.map(road => @layout.roads.label(road))
+  for road in roads { @layout.prefetch_course(road) }
+  courses = roads.map(road => {
+    @layout.roads.prefetch(road)
+    @layout.course(road)
+  })
+
   var junctions = List<JunctionIndex>(), at = 0
   for outline in outlines {
     var junction = outline.first
@@ -134,6 +138,8 @@ pub fn Pager.page(self, index: Int) -> StrandPage {
     at += outline.road_count
   }
 
+  for junction in junctions { @layout.junctions.prefetch(junction) }
+  road_labels = roads.map(road => @layout.roads.label(road))
   for label in road_labels { label.name.prefetch(0) }
   junction_labels = junctions.map(junction => @layout.junctions.label(junction))
 
@@ -161,10 +167,6 @@ pub fn Pager.page(self, index: Int) -> StrandPage {
 // Adds the strand's roads to `roads`.
 fn Pager.outline(self, strand: Int, edit roads: List<RoadIndex>) -> Outline {
   if @skeleton.links.get(strand) is some(link) {
-    if @skeleton.links.get(strand + 16) is some(ahead) {
-      @skeleton.link_roads.prefetch(ahead.first_road)
-    }
-
     roads.extend(@skeleton.roads_of(link))
     return Outline {
       places: (@numbers.own_place(link.from), @numbers.own_place(link.to)),
