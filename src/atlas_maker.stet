@@ -2,8 +2,10 @@
 import bytes
 import file_changes { Writer }
 import parallel
-import ./atlas_file { Contents, Index, IndexPage, index_page_size, shelve }
+import tasks
+import ./atlas_file { Contents, Index, IndexPage, Shelf, index_page_size, shelve }
 import ./layout { LabelBlocks, Layout, blocks_of }
+import ./network { Turn }
 import ./skeleton { Skeleton }
 import ./skim { Skim }
 import ./strands { Pager, StrandIndex, strand_count, strands_per_page }
@@ -27,47 +29,100 @@ pub fn can_hold(layout: Layout) -> Bool {
 }
 
 // Returns the numbers of the landmark junctions. `line_count` is the whole file's.
-pub fn save(path: Path, layout: Layout, skim: Skim, line_count: Size) -> List<Int> {
+pub fn save(path: Path, take layout: Layout, skim: Skim, line_count: Size) -> List<Int> {
   var skeleton = Skeleton.of(layout)
   skeleton.gather_neighbors()
-  ends = skeleton.ends_by_crossing()
   numbers = PlaceNumbers.of(skeleton, layout.junctions.count, layout.banned_turns)
-  survey = Survey.of(skeleton, ends)
 
-  var chosen = List<Int>()
-  for crossing in survey.chosen {
-    chosen.push_unique(layout.junctions.number(skeleton.crossings[crossing]))
-  }
-
-  (junction_strands, road_strands) = find_strands(layout, skeleton)
-  var closed_roads = skim.closed.sorted()
+  var closed_roads = skim.closed.sorted(), chosen = List<Int>()
   closed_roads.dedup()
+  var unsaved: Layout? = layout  // A closure can't give away what it captures, but can take this.
+  atlas_file.save(path, (edit writer) => {
+    named = add_named_parts(
+      edit writer,
+      unsaved.take() else panic("a file is only filled once"),
+      skeleton,
+      numbers,
+      closed_roads,
+    )
+    (ends, survey) = while_syncing(edit writer, () => {
+      ends = skeleton.ends_by_crossing()
+      survey = Survey.of(skeleton, ends)
+      (ends, survey)
+    })
 
-  bans_after = layout.banned_turns.keys().group_by(turn => turn.from_road)
-  pager = Pager { layout, skeleton, numbers, bans_after }
-  tiler = Tiler { skeleton, ends, numbers, banned_turns: layout.banned_turns }
-  atlas_file.save(path, (edit writer) => Contents {
-    fingerprint: skim.fingerprint,
-    line_count: line_count - skim.left_out_lines,
-    chosen,
-    unit: survey.unit,
-    tiles: shelve(
-      edit writer,
-      numbers.count().ceil_div(tile_size),
-      k => bytes.encode(tiler.tile(survey, k)),
-    ),
-    strand_pages: shelve(
-      edit writer,
-      strand_count(skeleton).ceil_div(strands_per_page),
-      k => bytes.encode(pager.page(k)),
-    ),
-    junctions: add_index(edit writer, layout.junctions, junction_strands),
-    roads: add_index(edit writer, layout.roads, road_strands),
-    closed_roads,
-    closed_strands: closed_roads.map(number => road_strands[layout.roads.position(number)]),
+    for crossing in survey.chosen { chosen.push_unique(named.crossing_numbers[crossing]) }
+    tiler = Tiler { skeleton, ends, numbers, banned_turns: named.banned_turns }
+    Contents {
+      fingerprint: skim.fingerprint,
+      line_count: line_count - skim.left_out_lines,
+      chosen,
+      unit: survey.unit,
+      tiles: shelve(
+        edit writer,
+        numbers.count().ceil_div(tile_size),
+        k => bytes.encode(tiler.tile(survey, k)),
+      ),
+      strand_pages: named.strand_pages,
+      junctions: named.junctions,
+      roads: named.roads,
+      closed_roads,
+      closed_strands: named.closed_strands,
+    }
   })
 
   chosen
+}
+
+// Has the disk take what's been written so far during the work, so that the last sync is short.
+inline fn while_syncing<T: Owned>(edit writer: Writer, work: concurrent fn() -> T) -> T {
+  writer.flush()
+  tasks.all(
+    () => writer.sync(),
+    () => {
+      _ = tasks.yield_now()  // This lets the sync begin.
+      work()
+    },
+  ).1
+}
+
+// The parts that have numbers and names, and the little that the tiles need from a Layout.
+data NamedParts {
+  strand_pages: Shelf,
+  junctions: Index,
+  roads: Index,
+  closed_strands: List<StrandIndex>,
+  crossing_numbers: List<Int>,
+  banned_turns: Set<Turn>,
+}
+
+// These come first, so that the layout's memory is free for the survey.
+fn add_named_parts(
+  edit writer: Writer,
+  take layout: Layout,
+  skeleton: Skeleton,
+  numbers: PlaceNumbers,
+  closed_roads: [Int],
+) -> NamedParts {
+  bans_after = layout.banned_turns.keys().group_by(turn => turn.from_road)
+  pager = Pager { layout, skeleton, numbers, bans_after }
+  page_count = strand_count(skeleton).ceil_div(strands_per_page)
+  strand_pages = shelve(edit writer, page_count, k => bytes.encode(pager.page(k)))
+  (junction_strands, road_strands) = find_strands(layout, skeleton)
+  NamedParts {
+    strand_pages,
+    junctions: add_index(edit writer, layout.junctions, junction_strands),
+    roads: add_index(edit writer, layout.roads, road_strands),
+    closed_strands: parallel.map(
+      closed_roads,
+      number => road_strands[layout.roads.position(number)],
+    ),
+    crossing_numbers: parallel.map(
+      skeleton.crossings,
+      junction => layout.junctions.number(junction),
+    ),
+    banned_turns: layout.banned_turns,
+  }
 }
 
 // The strand of each junction, and of each road.

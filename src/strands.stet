@@ -20,7 +20,7 @@ pub const strands_per_page = 512
 // - For each road: its label, its seconds and flags, where its bans start and end if it has any,
 //   and the next junction's label.
 pub data StrandPage {
-  starts: List<Int> = [],
+  starts: List<u32> = [],
   records: List<u8> = [],
   name_starts: List<u32> = [],
   names: List<u8> = [],  // These are safe to print.
@@ -43,12 +43,12 @@ pub inline fn StrandPage.prefetch(self, k: Int) {
 }
 
 pub fn StrandPage.places(self, k: Int) -> LinkPlaces? {
-  var at = @starts[k]
+  var at = Int(@starts[k])
   read_places(@records, edit at)
 }
 
 pub fn StrandPage.first_junction(self, k: Int) -> Label {
-  var at = @starts[k]
+  var at = Int(@starts[k])
   _ = read_places(@records, edit at)
   @read_label(@records, edit at)
 }
@@ -157,7 +157,7 @@ pub fn Pager.page(self, index: Int) -> StrandPage {
       writer.put_label(junction_labels[i + k + 1])
     }
 
-    writer.page.starts.push(writer.page.records.size)
+    writer.page.starts.push(u32(writer.page.records.size))
     at += outline.road_count
   }
 
