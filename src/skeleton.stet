@@ -50,6 +50,10 @@ const peeled_degree: u32 = 1
 
 fn Tally.is_crossing(self) -> Bool { @degree >= crossing_degree }
 
+// One junction in this many is a crossing even if it just joins two roads. That keeps links short,
+// since a trip reads the whole of those that it starts and ends on.
+const stride = 256
+
 // No link may take 2^32 seconds or more.
 pub fn Skeleton.of(layout: Layout) -> Skeleton {
   var tallies = tally_roads(layout)
@@ -64,7 +68,7 @@ pub fn Skeleton.of(layout: Layout) -> Skeleton {
     if tally.degree == 0 {
       crossing = skeleton.add_crossing(u32(junction), edit tally)
       skeleton.links.push(Link { from: crossing, to: crossing })
-    } else if tally.is_crossing() {
+    } else if tally.is_crossing() or (junction % stride == stride - 1 and tally.degree == 2) {
       _ = skeleton.add_crossing(u32(junction), edit tally)
     }
   }

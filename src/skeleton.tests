@@ -55,3 +55,12 @@ test "every road and junction is in the skeleton once, and links are as their ro
   expect junctions.sorted() == List.filled_by(layout.junctions.count, i => u32(i))
   expect roads.sorted() == List.filled_by(layout.roads.count, i => u32(i))
 }
+
+test "a long ring is cut into short links" {
+  var text = ""
+  for at in 0..1000 {
+    text.add("junction {at}\nroad {at} {at} {(at + 1) % 1000} 5\n")
+  }
+
+  expect Skeleton.of(layout_of(text)).crossings == [255, 511, 767]
+}
