@@ -46,3 +46,19 @@ test "every junction is found where the loader has it, and no other number is" {
     }
   }
 }
+
+test "a trip that needs very many parts gets them all at once" {
+  (source, opening) = opened(town, town)
+  var atlas = opening else panic("the roads are the same")
+  atlas.parts_read = most_single_parts
+  expect atlas.reading_as_needed(source, partial => partial.find_junction(2)) == 1
+  expect atlas.tiles.all(tile => not tile.starts.is_empty())
+}
+
+test "closures can't take a file past the loader's limit on lines" {
+  (source, _) = opened(town, town)
+  contents = source.read_contents() else panic("it's an atlas")
+  nearly_full = Contents { ..contents, line_count: max_lines - 1 }
+  expect Atlas.for_roads(source, nearly_full, Skim.of("{town}closed 7", true)) is not none
+  expect Atlas.for_roads(source, nearly_full, Skim.of("{town}closed 7\nclosed 9", true)) is none
+}

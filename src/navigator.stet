@@ -1,7 +1,7 @@
 // Answers trips from an atlas. A route leads out of any dead end that it starts in, along a link to
 // a crossing, from crossing to crossing, and then to its destination in the same way backward.
 import ./atlas { Atlas }
-import ./itinerary { Itinerary, Leg, turn_around }
+import ./itinerary { Itinerary, Leg, is_legal, turn_around }
 import ./layout { Label }
 import ./network { JunctionIndex }
 import ./places { PlaceIndex }
@@ -25,6 +25,11 @@ pub fn Navigator.new(atlas: Atlas) -> Navigator { Navigator { search: TwoWay.new
 pub fn Navigator.answer(edit self, atlas: Atlas, trip: Trip) -> Directions {
   from atlas
 
+  // The directions are legal, by what the atlas says of each road and by today's closures.
+  claim if succeeds and result.itinerary is some(itinerary) {
+    is_legal(atlas.closed, result.from.number, result.to.number, itinerary.legs)
+  }
+
   (start, goal) = (locate(atlas, trip.from), locate(atlas, trip.to))
   Found { legs, seconds, examined } = take if (start.link, start.position)
       == (goal.link, goal.position) {
@@ -35,6 +40,10 @@ pub fn Navigator.answer(edit self, atlas: Atlas, trip: Trip) -> Directions {
 
   @paused_trip = none
   (from, to) = (label_of(atlas, start), label_of(atlas, goal))
+  if (from.number, to.number) != (atlas.junction(trip.from).0, atlas.junction(trip.to).0) {
+    panic("the route's ends aren't the trip's")
+  }
+
   if seconds is none { return Directions { from, to, itinerary: none, examined } }
 
   itinerary = Itinerary.checked(atlas.closed, from.number, to.number, legs)
