@@ -3,6 +3,11 @@
 ## Open questions
 SPEC.md is a short brief. These are the choices that its owner is likeliest to want changed.
 
+- **Does "keeps the loader" mean that every run has to call it?** No. It's still the only code that
+  makes a network from a roads file, but `prepare` saves what it made in the atlas. That's used in
+  its place while the file's checksum, without closures and comments, is the same.
+- **May the old C module be changed?** Its loader has been made faster, and reads the same files
+  with the same messages. Its search is as it was.
 - **What does the command fall back to?** To its own search with no landmarks, which spreads in all
   directions as the old router does. The old router stays a second opinion, so a comparison still
   means something after a fallback.
@@ -37,9 +42,16 @@ SPEC.md is a short brief. These are the choices that its owner is likeliest to w
 - A trip from a junction to itself takes 0 seconds, and has no steps.
 - Of several equally quick routes, any may be given, and landmarks may change which.
 - Directions have a line for each road, with its number, even where the name stays the same.
-- "Junctions examined" counts each junction that a search stood at once, including both ends.
+- "Junctions examined" counts each junction that a search stood at once, including both ends. A search
+  through an atlas only stands at crossings, so it adds the other junctions along its route.
 - Landmarks are all in the largest part of the network in which every junction can reach every
-  other. Trips on an island are right, but aren't steered.
+  other. Trips on an island are right, but aren't steered. For an atlas, landmarks are crossings, and
+  the largest part is the one with the most crossings.
+- A crossing is a junction with three or more roads that aren't dead ends, or one that has a ban or is
+  next to one. A few others count too, to keep the stretches between them short.
+- `prepare` saves plain landmarks and no atlas if the junction, road and ban lines come to under 64 KiB
+  or to 4 GiB or more, or if the roads take 2^30 seconds or more in all.
+- Damage to an atlas is only reported if it's in a part that the run reads.
 - A batch reads all its trips and then the roads, and doesn't see later edits. A mistake on any line
   refuses the batch before anything is printed. Blank lines and # comments are skipped.
 - A batch goes on after a disagreement, and exits with 1 at the end.

@@ -6,7 +6,7 @@ keeps its loader, picks 16 landmark junctions, and uses the distances to them to
 search. It can ask the old router too, and compare the travel times.
 
 ## Running it
-Building needs a C compiler. Keep the folder directions.foreign beside the program.
+Building needs a C compiler with POSIX threads. Keep the folder directions.foreign beside the program.
 
     stet build -o tmp/directions
     tmp/directions check examples/town.roads
@@ -47,32 +47,51 @@ command says why on standard error and falls back to searching in all directions
 still right. Run `prepare` again to get the speed back.
 
 ## Speed
-On a made-up city of a million junctions (test/city.awk), with trips between random junctions:
+For a roads file of 64 KB or more, `prepare` saves an *atlas*: the landmarks, along with the network
+that the loader made, ready to search. Later runs read the whole roads file, but only to find its
+closures and to check that nothing else has changed but comments and blank lines. They then search
+the atlas from both ends of each trip, passing over dead ends and junctions that just join two roads.
 
-| | Junctions examined per trip | Time per trip |
-|-|-:|-:|
-| Old router | 515,000 | 400 ms |
-| With no landmarks | 515,000 | 140 ms |
-| With landmarks | 32,000 | 13 ms |
+After any other edit, the roads are loaded again and the *plain router* answers, steered by the
+atlas's landmarks if they're still good. That's slower, so run `prepare` again even after a harmless
+edit. The plain router also answers for a small file, and for older landmarks files.
 
-There, `prepare` takes 4 s and saves 100 MB, and each run takes 1.3 s to start and about 550 MB,
-besides the C module's memory.
+slow/day.sh times a dispatch day on a made-up region of 1.2 million junctions (test/region.awk). On
+four cores of a machine whose speed varies by about a third:
+
+| | Before tuning | Now | Memory before | Memory now |
+|-|-:|-:|-:|-:|
+| `prepare`, which saves 110 MB | 13.7 s | 0.65 s | 810 MB | 190 MB |
+| `batch` of 5,000 trips | 88 s | 0.42 s | 880 MB | 160 MB |
+| One `route` | 4.5 s | 0.014 s | 880 MB | 15 MB |
+| One `route` after a road is slowed | 4.8 s | 2.0 s | 880 MB | 700 MB |
+
+Memory includes the C module's. A trip there examines about 190,000 junctions by the old router,
+29,000 by the plain router with landmarks, and 2,300 by the atlas.
 
 ## How sure it is
-**Proved,** of the network that the loader hands over, for any search that returns:
+**Proved of the plain router,** for the network that the loader hands over and any search that returns:
 - No legal route is quicker than the answer, and "no route" means that there is none. That holds
   with no landmarks, and whatever a landmarks file holds.
 - Landmarks are never trusted if any road is faster than they recorded, wasn't recorded, or goes a
   way that it didn't.
 - A junction's number finds that junction, and is only refused if there's no such junction.
 
+**Those three are only tested of the search through an atlas,** against the plain router and the old
+one. An atlas is also trusted by 64-bit checksums: one says that the roads file hasn't changed, and
+each part has one that says that it isn't damaged. They catch accidents, but someone who forged an
+atlas or an edit to match them could cause a wrong answer.
+
 **Checked on every route,** by a check that's proved right: it leads from the start to the
 destination, uses no closed road or banned turn, obeys one-way roads, and its roads add up to its
-time. A route that failed would stop the program, and wouldn't be printed.
+time. A route that failed would stop the program, and wouldn't be printed. A route from an atlas is
+checked against the atlas's record of its roads and the closures that were found in the roads file.
+That those are right is only tested.
 
-**Only tested:**
-- All of the C code, which runs in a sandbox. So that both routers give the same time is tested, on
-  generated maps against a third, slow router and on a large city, and is checked by `--compare`.
+**Also only tested:**
+- All of the C code, which runs in a sandbox. The loader is compared with a plain one. That both
+  routers give the same time is tested, on generated maps against a third, slow router and on a large
+  city and region, and is checked by `--compare`.
 - That a search ends and its route passes the check.
 - That `prepare` records the roads as they are, and that its landmarks are accepted, stay accepted
   after harmless edits and make searches shorter.
