@@ -27,9 +27,9 @@ pub type Atlas {
 // Returns none unless the skimmed file is the one that the atlas was made from, but for comments
 // and closures, and the loader would accept it.
 pub fn Atlas.for_roads(source: Source, take contents: Contents, skim: Skim) -> Atlas? {
-  claim if succeeds and result is some(atlas) { atlas.contents.fingerprint == skim.fingerprint }
+  claim if succeeds and result is some(atlas) { atlas.contents.fingerprint == skim.fingerprint() }
 
-  if skim.fingerprint != contents.fingerprint { return none }
+  if skim.fingerprint() != contents.fingerprint { return none }
   if contents.line_count + skim.left_out_lines > max_lines { return none }
 
   Atlas {

@@ -8,7 +8,7 @@ import cores
 import crc
 import file_changes { Writer }
 import io
-import ./skim { Fingerprint }
+import ./fingerprint { Fingerprint }
 import ./strands { StrandIndex }
 
 const magic = "directions atlas 1\n"

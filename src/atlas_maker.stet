@@ -14,7 +14,7 @@ import ./tiles { PlaceNumbers, Tiler, tile_size }
 
 // A small file is loaded in a few milliseconds, so it keeps the plain router, of which more is
 // proved. And a Layout counts bytes in 32 bits.
-pub fn suits(skim: Skim) -> Bool { 64 * 1024 <= skim.fingerprint.size < 1 << 32 }
+pub fn suits(skim: Skim) -> Bool { 64 * 1024 <= skim.kept.size < 1 << 32 }
 
 // A search counts seconds in 32 bits. A route may use each road in both directions, and the search
 // looks one link beyond it, so the roads have to take well under 2^32 seconds in all.
@@ -54,7 +54,7 @@ pub fn save(path: Path, take layout: Layout, skim: Skim, line_count: Size) -> Li
     for crossing in survey.chosen { chosen.push_unique(named.crossing_numbers[crossing]) }
     tiler = Tiler { skeleton, ends, numbers, banned_turns: named.banned_turns }
     Contents {
-      fingerprint: skim.fingerprint,
+      fingerprint: skim.fingerprint(),
       line_count: line_count - skim.left_out_lines,
       chosen,
       unit: survey.unit,

@@ -1,4 +1,5 @@
 // These tests run the real main, and the real C code, on a simulated machine.
+import crc
 import server/scenarios {
   CommandResult, check_all_or_nothing, check_concurrent, read_file_bytes, run_command, write_file,
 }
@@ -285,6 +286,23 @@ test "an atlas still steers after harmless edits, and not after others" with sce
       stdout: run_command("route town 1 4").stdout,
       stderr: warning("road 17 has got faster"),
     }
+  })
+}
+
+test "a faster road is noticed, though a name is respelled to keep the file's CRC" with scenarios {
+  roads = "junction 1\njunction 2\nroad 7 1 2 60\nroad 9 1 2"
+  padding = "junction 4 {"x".repeat(64 * 1024)}\n"
+  before = "{roads} 70\njunction 3 hhhhhhhhhhhhhhhhhhhhhhhhhhhhhh\n{padding}"
+  after = "{roads} 10\njunction 3 mmhljnnknkhonihoololihhhhhhhhh\n{padding}"
+  expect crc.crc64(0, before) == crc.crc64(0, after)
+
+  in_town(() => {
+    write_file("city", before)
+    expect run_command("prepare city --out marks").exit_code == 0
+    write_file("city", after)
+    outcome = run_command("route city 1 2 --landmarks marks")
+    expect outcome.stderr == warning("road 9 has got faster")
+    expect outcome.stdout.contains("Result: 10 s")
   })
 }
 

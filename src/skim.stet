@@ -1,25 +1,19 @@
 // Skims a roads file, to tell whether anything has changed in it but closures and comments.
-import crc
 import masks
+import ./fingerprint { Fingerprint, Fingerprinter }
 
-// The CRC-64 and the size of the lines that lay out the network: junctions, roads and bans. A line
-// with a mistake in it counts as one of those, so that it's left for the loader to refuse.
-pub data Fingerprint { checksum: u64 = 0, size: Size = 0 }
-
+// `kept` has the lines that lay out the network: junctions, roads and bans. A line with a mistake
+// in it counts as one of those, so that it's left for the loader to refuse.
 pub data Skim {
-  fingerprint: Fingerprint = Fingerprint {},
+  kept: Fingerprinter = Fingerprinter.new(),
   closed: List<Int> = [],    // The road of each closure, which may not exist.
   left_out_lines: Size = 0,  // Closures, comments and blank lines.
 }
 
 const blank = ascii_set(" \t")
 const byte_order_mark = "\u{feff}"
-const crc_of_xz = crc.Crc64.of(0xc96c_5795_d787_0f42)
 
-fn Fingerprint.add(edit self, text: [u8]) {
-  @checksum = crc.crc64(@checksum, text)
-  @size += text.size
-}
+pub fn Skim.fingerprint(self) -> Fingerprint { @kept.finish() }
 
 pub fn Skim.of(lines: [u8], is_file_start: Bool) -> Skim {
   var skim = Skim {}
@@ -34,26 +28,20 @@ pub fn Skim.add_lines(edit self, lines: [u8], is_file_start: Bool) {
   while at < text.size {
     end = at + text[at..].find_or_end('\n')
     if @leave_out(text[at..end]) {
-      @fingerprint.add(text[kept_from..at])
+      @kept.add(text[kept_from..at])
       kept_from = min(end + 1, text.size)
     }
 
     at = next_unusual_line(text, end)
   }
 
-  @fingerprint.add(text[kept_from..])
-  if kept_from < text.size and not text.ends_with("\n") { @fingerprint.add("\n") }
+  @kept.add(text[kept_from..])
+  if kept_from < text.size and not text.ends_with("\n") { @kept.add("\n") }
 }
 
 // Adds a skim of the lines that come next in the file.
 pub fn Skim.extend(edit self, later: Skim) {
-  @fingerprint = Fingerprint {
-    checksum: crc_of_xz.combine(
-      @fingerprint.checksum, later.fingerprint.checksum, later.fingerprint.size,
-    ),
-    size: @fingerprint.size + later.fingerprint.size,
-  }
-
+  @kept.extend(later.kept)
   @closed.extend(later.closed)
   @left_out_lines += later.left_out_lines
 }

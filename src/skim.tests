@@ -9,7 +9,7 @@ const town = "junction 1\njunction 2\nroad 7 1 2 60 closed 7\n"
 // The closures that a skim finds in the text, or none if it finds that the town has changed.
 fn closures_in(text: Str) -> List<Int>? {
   skim = skimmed(text)
-  if skim.fingerprint == skimmed(town).fingerprint { skim.closed } else { none }
+  if skim.fingerprint() == skimmed(town).fingerprint() { skim.closed } else { none }
 }
 
 test closures_in {
@@ -28,7 +28,7 @@ test closures_in {
   town.replace("60", "59")                      => none
 }
 
-expect skimmed(concat([town, "# ", [u8(0xff)]])).fingerprint != skimmed(town).fingerprint
+expect skimmed(concat([town, "# ", [u8(0xff)]])).fingerprint() != skimmed(town).fingerprint()
 
 test "a skim finds the loader's closures, and fingerprints the lines that lay out roads" (
   seed: u64,
@@ -43,6 +43,8 @@ test "a skim finds the loader's closures, and fingerprints the lines that lay ou
   closed = plain_loader.load(text).roads.filter(road => road.is_closed).map(road => road.number)
 
   skim = skimmed(text)
-  expect skim.fingerprint == Fingerprint { checksum: crc.crc64(0, layout), size: layout.size }
+  var expected = Fingerprinter.new()
+  expected.add(layout)
+  expect skim.fingerprint() == expected.finish()
   expect skim.closed.sorted() == closed
 }
