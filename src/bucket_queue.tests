@@ -11,12 +11,13 @@ test "items come out in order of their keys, however far apart those are" (seed:
         + if rng.below(8) == 0 { window - rng.below(2) } else { rng.below(1 << rng.below(14)) }
       queue.push(key, u32(item))
       keys[u32(item)] = key
-      while queue.size > 0 and rng.below(5) < 2 {
+      while queue.size() > 0 and rng.below(5) < 2 {
         lowest = keys.values().min()
+        queue.advance()
         expect keys.swap_remove(queue.pop()) == lowest and queue.key == lowest
       }
 
-      expect queue.size == keys.size
+      expect queue.size() == keys.size
     }
   }
 }

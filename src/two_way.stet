@@ -212,9 +212,9 @@ pub simd fn TwoWay.count_examined(edit self, atlas: Atlas) -> Int {
 pub simd fn TwoWay.finish(edit self, atlas: Atlas) {
   loop {
     @queue_improved(atlas)
-    if @queues[forward].size == 0 or @queues[backward].size == 0 { return }
+    if @queues[forward].size() == 0 or @queues[backward].size() == 0 { return }
 
-    @side = if @queues[backward].size < @queues[forward].size { backward } else { forward }
+    @side = if @queues[backward].size() < @queues[forward].size() { backward } else { forward }
     @queues[@side].advance()
     if (@queues[forward].key + @queues[backward].key) * keys_per_bucket >= 2 * @best { return }
     @leave_handful(atlas.tiles)
