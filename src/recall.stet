@@ -5,8 +5,8 @@ import ./itinerary { Leg }
 import ./landmarks { Distances, Landmarks, MeasuredJunction, MeasuredRoad, landmark_count }
 import ./places { PlaceIndex }
 import ./strands { StrandPage }
-import ./survey
-import ./tiles { Tile, row_size, tile_size }
+import ./rows { far, row_size }
+import ./tiles { Tile, tile_size }
 
 const nowhere = Distances {
   to_landmark: [landmarks.far; landmark_count],
@@ -54,8 +54,8 @@ fn distances_at(tiles: [Tile], place: PlaceIndex, unit: Int) -> Distances {
   row = tiles[place / tile_size].rows.chunk(place % tile_size, row_size)
   var distances = nowhere
   for k in 0..landmark_count {
-    if row[k] != survey.far { distances.to_landmark[k] = u32(unit * row[k]) }
-    if row[landmark_count + k] != survey.far {
+    if row[k] != far { distances.to_landmark[k] = u32(unit * row[k]) }
+    if row[landmark_count + k] != far {
       distances.from_landmark[k] = u32(unit * row[landmark_count + k])
     }
   }

@@ -4,13 +4,8 @@ import graph
 import parallel
 import ./groups { Groups }
 import ./landmarks { landmark_count }
+import ./rows { Row, far }
 import ./skeleton { CrossingIndex, LinkEnd, Skeleton }
-
-// Stands for "no route". Every real time is less.
-pub const far = u16.max_value()
-
-// One crossing's times to each landmark, and then from each.
-pub type Row = [u16; 2 * landmark_count]
 
 // Every crossing's time to one landmark, or from it.
 type Column = List<u16>

@@ -4,14 +4,13 @@
 // come straight after their crossing's own place, which has no bans.
 import bytes { Bytes }
 import ./groups { Groups }
-import ./landmarks { landmark_count }
 import ./network { RoadIndex, Turn }
 import ./places { PlaceIndex }
+import ./rows { Row, row_size }
 import ./skeleton { CrossingIndex, LinkEnd, Skeleton }
 import ./survey { Survey }
 
 pub const tile_size = 512
-pub const row_size = 2 * landmark_count
 
 // The bits that say whether a driver may leave a place by an edge, and arrive by it.
 pub const leaves: u32 = 1

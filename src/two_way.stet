@@ -8,38 +8,13 @@
 import masks
 import ./atlas { Atlas }
 import ./bucket_queue { BucketQueue }
-import ./landmarks { landmark_count }
 import ./places { PlaceIndex }
-import ./survey { Row, far }
-import ./tiles { Tile, arrives, leaves, row_size, tile_size }
+import ./rows { Row, add_goal, add_start, is_cut_off, lower_bound, row_size }
+import ./marks { Marks, Side, backward, forward, is_open, previous_in, seconds_in, unreached }
+import ./tiles { Tile, arrives, leaves, tile_size }
 
 // A place where a trip may join or leave the links, and the time between it and the trip's end.
 pub data Gate { place: PlaceIndex, seconds: u32 }
-
-type Side = Int where 0 <= it <= 1
-
-const forward: Side = 0
-const backward: Side = 1
-const unreached = u32.max_value()
-
-// What one side knows of a place, in one number so that it can be replaced without a branch. The
-// seconds are in the top half. Below them are `open_flag`, if the side has yet to go on from there,
-// and the place before it, which at a gate is the place itself.
-type Mark = u64
-
-const no_mark: Mark = u64.max_value()
-const open_flag: Mark = 1 << 31
-
-fn open_mark(seconds: u32, previous: PlaceIndex) -> Mark {
-  (u64(seconds) << 32) | open_flag | u64(previous)
-}
-
-fn seconds_in(mark: Mark) -> u32 { u32(mark >> 32) }
-fn previous_in(mark: Mark) -> PlaceIndex { u32(mark % open_flag) }
-
-// Marks are only made for the blocks of places that a search reaches, so they stay in the cache.
-const block_size = 16
-const marks_per_block = 2 * block_size
 
 // A side takes a handful of places whose keys are nearly the lowest, and does each stage of the
 // work for all of them. It may then have to leave a place again, but it has few branches to guess,
@@ -50,9 +25,7 @@ const keys_per_bucket = 16
 
 // Working memory, which is kept from one search to the next.
 pub type TwoWay {
-  block_starts: List<u32>,  // For each block, where it is in `marks`, or `unreached`.
-  marks: List<Mark> = [],   // One for each side. Those from `marks_used` on are blank.
-  marks_used: Size = 0,
+  marks: Marks,
   queues: [BucketQueue; 2] = [BucketQueue.new(), BucketQueue.new()],
   start_row: Row = [0; row_size],
   goal_row: Row = [0; row_size],
@@ -68,25 +41,21 @@ pub type TwoWay {
 
 pub fn TwoWay.new(atlas: Atlas) -> TwoWay {
   place_count = atlas.tiles.size * tile_size
-  TwoWay {
-    block_starts: List.filled(place_count / block_size, unreached),
-    stood_at: List.filled(place_count / 64, u64(0)),
-  }
+  TwoWay { marks: Marks.new(place_count), stood_at: List.filled(place_count / 64, u64(0)) }
 }
 
 // Begins a search for a route that's quicker than `to_beat`.
 pub fn TwoWay.begin(edit self, atlas: Atlas, starts: [Gate], goals: [Gate], to_beat: Int?) {
   require starts.size > 0, goals.size > 0
 
-  @block_starts.fill(unreached)
-  @marks[..@marks_used].fill(no_mark)
+  @marks.clear()
   @stood_at.fill(0)
-  (@best, @meeting, @marks_used, @improved_count) = (to_beat else Int(unreached), none, 0, 0)
+  (@best, @meeting, @improved_count) = (to_beat else Int(unreached), none, 0)
 
   // These two rows stand for whichever gate is the nearest.
   (@start_row, @goal_row) = (row_of(atlas, starts[0].place), row_of(atlas, goals[0].place))
-  for gate in starts { blend(edit @start_row, row_of(atlas, gate.place), forward) }
-  for gate in goals { blend(edit @goal_row, row_of(atlas, gate.place), backward) }
+  for gate in starts { add_start(edit @start_row, row_of(atlas, gate.place)) }
+  for gate in goals { add_goal(edit @goal_row, row_of(atlas, gate.place)) }
 
   for queue in 0..2 { @queues[queue].restart(0) }
   if is_cut_off(@start_row, @goal_row) { return }
@@ -98,38 +67,6 @@ fn row_of(atlas: Atlas, place: PlaceIndex) -> Row {
   var row = [u16(0); row_size]
   row.copy_from(atlas.tile_of(place).rows.chunk(place % tile_size, row_size))
   row
-}
-
-fn blend(edit row: Row, other: Row, side: Side) {
-  for k in 0..row_size {
-    takes_less = (k < landmark_count) == (side == forward)
-    row[k] = if takes_less { min(row[k], other[k]) } else { max(row[k], other[k]) }
-  }
-}
-
-// With a route, the start would reach any landmark that the goal does, and so would a landmark that
-// reaches the start reach the goal.
-fn is_cut_off(start: Row, goal: Row) -> Bool {
-  for k in 0..landmark_count {
-    if start[k] == far and goal[k] < far { return true }
-    if start[landmark_count + k] < far and goal[landmark_count + k] == far { return true }
-  }
-
-  false
-}
-
-// The least time that there can be between two rows' places, as in guide.stet.
-inline fn lower_bound(start: [u16], end: [u16]) -> Int {
-  require start.size == row_size, end.size == row_size
-
-  var bound: u16 = 0
-  for k in 0..landmark_count {
-    by_time_to = start[k].saturating_sub(end[k])
-    by_time_from = end[landmark_count + k].saturating_sub(start[landmark_count + k])
-    bound = max(bound, max(by_time_to, by_time_from))
-  }
-
-  bound
 }
 
 // The least time from a place to the other side's gates, and the least from its own side's.
@@ -153,37 +90,20 @@ fn TwoWay.open_gates(edit self, atlas: Atlas, side: Side, gates: [Gate]) {
   @queues[side].restart(buckets.min() else panic("there's a gate"))
   @make_room(gates.size)
   for i, gate in gates {
-    at = mark_for(edit @block_starts, edit @marks_used, gate.place)
-    @marks[at + side] = min(@marks[at + side], open_mark(gate.seconds, gate.place))
-    @note_meeting(gate.place, at)
+    _ = @marks.reach(side, gate.place, gate.seconds, gate.place, is_allowed: true)
+    @note_meeting(gate.place)
     @queues[side].push(buckets[i], gate.place)
   }
 }
 
 // Makes sure that this many more places can be reached.
 inline fn TwoWay.make_room(edit self, place_count: Size) {
-  needed = min(@marks_used + place_count * marks_per_block, @block_starts.size * marks_per_block)
-  if @marks.size < needed { @marks.grow_to(needed, no_mark) }
+  @marks.make_room(place_count)
   if @improved.size < place_count { @improved.grow_to(place_count, 0) }
 }
 
-// Where a place's marks are. Its block is given the next blank ones if it has none.
-inline fn mark_for(edit block_starts: [u32], edit marks_used: Size, place: PlaceIndex) -> Int {
-  edit start = block_starts[place / block_size]
-  if start == unreached {
-    start = u32(marks_used)
-    marks_used += marks_per_block
-  }
-
-  Int(start) + 2 * (place % block_size)
-}
-
-inline fn TwoWay.mark_of(self, place: PlaceIndex) -> Int {
-  Int(@block_starts[place / block_size]) + 2 * (place % block_size)
-}
-
-inline fn TwoWay.note_meeting(edit self, place: PlaceIndex, at: Int) {
-  total = Int(seconds_in(@marks[at + forward])) + seconds_in(@marks[at + backward])
+inline fn TwoWay.note_meeting(edit self, place: PlaceIndex) {
+  total = Int(seconds_in(@marks.get(forward, place))) + seconds_in(@marks.get(backward, place))
   if total < @best { (@best, @meeting) = (total, place) }
 }
 
@@ -231,7 +151,7 @@ inline fn TwoWay.leave_handful(edit self, tiles: [Tile]) {
   var departures = [Departure {}; handful], count = 0, edge_count = 0
   while count < handful and @queues[side].has_more_at_key() {
     place = @queues[side].pop()
-    edit mark = @marks[@mark_of(place) + side]
+    mark = @marks.close(side, place)
     starts = tiles[place / tile_size].starts[place % tile_size..]
     departures[count] = Departure {
       place,
@@ -241,21 +161,12 @@ inline fn TwoWay.leave_handful(edit self, tiles: [Tile]) {
     }
 
     edge_count += starts[1] - starts[0]
-    count += Int(mark & open_flag != 0)
-    mark &= ~open_flag
+    count += Int(is_open(mark))
   }
 
   for departure in departures[..count] { @examine(departure.place) }
   @make_room(edge_count)
-  @improved_count = try_edges(
-    tiles,
-    side,
-    departures[..count],
-    edit @block_starts,
-    edit @marks,
-    edit @marks_used,
-    edit @improved,
-  )
+  @improved_count = try_edges(tiles, side, departures[..count], edit @marks, edit @improved)
 }
 
 // Returns how many places it has put in `improved`.
@@ -263,9 +174,7 @@ fn try_edges(
   tiles: [Tile],
   side: Side,
   departures: [Departure],
-  edit block_starts: [u32],
-  edit marks: [Mark],
-  edit marks_used: Size,
+  edit marks: Marks,
   edit improved: [PlaceIndex],
 ) -> Size {
   way = if side == forward { leaves } else { arrives }
@@ -275,10 +184,8 @@ fn try_edges(
     targets = tile.targets[departure.first_edge..departure.end_edge]
     seconds = tile.seconds[departure.first_edge..departure.end_edge]
     for i, target in targets {
-      edit mark = marks[mark_for(edit block_starts, edit marks_used, target / 4) + side]
       total = departure.seconds + seconds[i]
-      is_better = (target & way != 0) & (total < seconds_in(mark))
-      mark ^= (mark ^ open_mark(total, departure.place)) & (0 -% u64(is_better))
+      is_better = marks.reach(side, target / 4, total, departure.place, target & way != 0)
       improved[count] = target / 4
       count += Int(is_better)
     }
@@ -299,9 +206,8 @@ inline fn TwoWay.queue_improved(edit self, atlas: Atlas) {
 
   for i in 0..@improved_count {
     place = @improved[i]
-    at = @mark_of(place)
-    @note_meeting(place, at)
-    seconds = Int(seconds_in(@marks[at + side]))
+    @note_meeting(place)
+    seconds = Int(seconds_in(@marks.get(side, place)))
     (ahead, behind) = @bounds(atlas, side, place)
     if seconds + ahead >= @best { continue }
 
@@ -329,8 +235,8 @@ pub fn TwoWay.passage(self) -> Passage? {
 
 fn TwoWay.add_way_back(self, edit places: List<PlaceIndex>, side: Side, meeting: PlaceIndex) {
   var at = meeting
-  while previous_in(@marks[@mark_of(at) + side]) != at {
-    at = previous_in(@marks[@mark_of(at) + side])
+  while previous_in(@marks.get(side, at)) != at {
+    at = previous_in(@marks.get(side, at))
     places.push(at)
   }
 }

@@ -1,0 +1,165 @@
+// What each side of a search knows of each place. Marks are only made for the blocks of places that
+// the search reaches, so they stay in the cache.
+import ./places { PlaceIndex }
+
+pub type Side = Int where 0 <= it <= 1
+
+pub const forward: Side = 0
+pub const backward: Side = 1
+pub const unreached = u32.max_value()
+
+// It's one number so that it can be replaced without a branch. The seconds are in the top half.
+// Below them are `open_flag`, if the side has yet to go on from there, and the place before it,
+// which at a gate is the place itself.
+pub type Mark = u64
+
+const no_mark: Mark = u64.max_value()
+const open_flag: Mark = 1 << 31
+
+pub fn seconds_in(mark: Mark) -> u32 { u32(mark >> 32) }
+pub fn is_open(mark: Mark) -> Bool { mark & open_flag != 0 }
+pub fn previous_in(mark: Mark) -> PlaceIndex { u32(mark % open_flag) }
+
+inline fn open_mark(seconds: u32, previous: PlaceIndex) -> Mark {
+  claim seconds_in(result) == seconds and is_open(result)
+
+  (u64(seconds) << 32) | open_flag | u64(previous)
+}
+
+inline fn closed_mark(mark: Mark) -> Mark {
+  claim seconds_in(result) == seconds_in(mark) and not is_open(result)
+
+  mark & ~open_flag
+}
+
+inline fn choose(takes_new: Bool, new: Mark, mark: Mark) -> Mark {
+  claim result == if takes_new { new } else { mark }
+
+  mark ^ ((mark ^ new) & (0 -% u64(takes_new)))
+}
+
+const block_size = 16
+const marks_per_block = 2 * block_size
+
+pub type Marks {
+  block_starts: List<u32>,  // For each block, where it is in `marks`, or `unreached`.
+  marks: List<Mark> = [],   // One for each side. Those from `used` on are blank.
+  used: Size = 0,
+}
+  claim @used % marks_per_block == 0, every at in @used..@marks.size { @marks[at] == no_mark }
+  claim every start in @block_starts {
+    start == unreached or (start % marks_per_block == 0 and start < @used)
+  }
+  claim every block in 0..@block_starts.size {
+    every other in 0..block {
+      @block_starts[block] == unreached or @block_starts[block] != @block_starts[other]
+    }
+  }
+
+pub spec fn Marks.at(self, side: Side, place: PlaceIndex) -> Mark {
+  opaque
+  start = @block_starts.get(place / block_size) else return no_mark
+  if start == unreached { return no_mark }
+  @marks.get(start + 2 * (place % block_size) + side) else no_mark
+}
+
+pub spec fn Marks.seconds(self, side: Side, place: PlaceIndex) -> Int {
+  seconds_in(@at(side, place))
+}
+
+pub spec fn Marks.reach_within(self, side: Side, place: PlaceIndex, seconds: Int) -> Bool {
+  @seconds(side, place) != unreached and @seconds(side, place) <= seconds
+}
+
+pub fn Marks.new(place_count: Size) -> Marks {
+  Marks { block_starts: List.filled(place_count.ceil_div(block_size), unreached) }
+}
+
+pub fn Marks.clear(edit self) {
+  claim every side: Side {
+    every place: PlaceIndex { @seconds(side, place) == unreached }
+  }
+
+  @block_starts.fill(unreached)
+  @marks[..@used].fill(no_mark)
+  @used = 0
+}
+
+// Makes sure that this many more places can be reached.
+pub inline fn Marks.make_room(edit self, place_count: Size) {
+  claim every side: Side {
+    every place: PlaceIndex { @at(side, place) == (old self).at(side, place) }
+  }
+
+  needed = min(@used + place_count * marks_per_block, @block_starts.size * marks_per_block)
+  if @marks.size < needed { @marks.grow_to(needed, no_mark) }
+}
+
+pub inline fn Marks.get(self, side: Side, place: PlaceIndex) -> Mark {
+  claim result == @at(side, place)
+
+  start = @block_starts[place / block_size]
+  if start == unreached { no_mark } else { @marks[Int(start) + 2 * (place % block_size) + side] }
+}
+
+// Where a place's marks are. Its block is given the next blank ones if it has none.
+inline fn Marks.position(edit self, place: PlaceIndex) -> Int {
+  claim @block_starts.get(place / block_size) is some(start)
+    and start != unreached
+    and result == start + 2 * (place % block_size)
+  claim every side: Side {
+    every other: PlaceIndex { @at(side, other) == (old self).at(side, other) }
+  }
+
+  edit start = @block_starts[place / block_size]
+  if start == unreached {
+    start = u32(@used)
+    @used += marks_per_block
+  }
+
+  Int(start) + 2 * (place % block_size)
+}
+
+// Opens the place again, and returns true, if this way there is allowed and is the quickest so far.
+pub inline fn Marks.reach(
+  edit self,
+  side: Side,
+  place: PlaceIndex,
+  seconds: u32,
+  previous: PlaceIndex,
+  is_allowed: Bool,
+) -> Bool {
+  claim result == (is_allowed and seconds < (old self).seconds(side, place))
+  claim if is_allowed { @reach_within(side, place, seconds) }
+  claim if result {
+    @seconds(side, place) == seconds and is_open(@at(side, place))
+  }
+
+  claim every s: Side {
+    every other: PlaceIndex {
+      (result and s == side and other == place) or @at(s, other) == (old self).at(s, other)
+    }
+  }
+
+  if seconds == unreached { panic("an atlas's roads take far less time in all") }
+  at = @position(place) + side
+  is_better = is_allowed & (seconds < seconds_in(@marks[at]))
+  @marks[at] = choose(is_better, open_mark(seconds, previous), @marks[at])
+  is_better
+}
+
+// Returns the mark as it was.
+pub inline fn Marks.close(edit self, side: Side, place: PlaceIndex) -> Mark {
+  claim result == (old self).at(side, place)
+  claim @seconds(side, place) == seconds_in(result) and not is_open(@at(side, place))
+  claim every s: Side {
+    every other: PlaceIndex {
+      (s == side and other == place) or @at(s, other) == (old self).at(s, other)
+    }
+  }
+
+  at = @position(place) + side
+  mark = @marks[at]
+  @marks[at] = closed_mark(mark)
+  mark
+}
