@@ -8,7 +8,7 @@ import ./old_router { max_lines }
 import ./places { PlaceIndex }
 import ./skim { Skim }
 import ./strands { StrandIndex, StrandPage, strands_per_page }
-import ./tiles { Tile, tile_size }
+import ./tiles { Tile, extends, is_read, tile_size }
 
 // The part that has to be read before the work can go on.
 pub type Unread = tile(Int) | strand_page(Int) | junction_page(Int)
@@ -73,8 +73,14 @@ fn position_in(page: IndexPage, offset: Int) -> Size? {
 }
 
 pub fn Atlas.read_all(edit self, source: Source) {
-  @tiles = source.read_shelf<Tile>(@contents.tiles)
-  @tiles.parallel_each((_, edit tile) => tile.close_links(link => @closed_strands.has(link)))
+  claim extends(@tiles, old @tiles)
+
+  var tiles = source.read_shelf<Tile>(@contents.tiles)
+  tiles.parallel_each((_, edit tile) => tile.close_links(@closed_strands))
+  for k in 0..@tiles.size {
+    if @tiles[k].starts.is_empty() { swap(edit @tiles[k], edit tiles[k]) }
+  }
+
   @strand_pages = source.read_shelf<StrandPage>(@contents.strand_pages)
   @junction_pages = source.read_shelf<IndexPage>(@contents.junctions.pages)
 }
@@ -96,13 +102,15 @@ pub inline fn Atlas.reading_as_needed<T: Owned>(
   }
 }
 
-fn Atlas.read(edit self, source: Source, part: Unread) {
+pub fn Atlas.read(edit self, source: Source, part: Unread) {
+  claim extends(@tiles, old @tiles)
+
   @parts_read += 1
   if @parts_read > most_single_parts { return @read_all(source) }
   match part {
-    :tile(k) => {
+    :tile(k) => if @tiles[k].starts.is_empty() {
       @tiles[k] = source.read_part<Tile>(@contents.tiles, k)
-      @tiles[k].close_links(link => @closed_strands.has(link))
+      @tiles[k].close_links(@closed_strands)
     }
     :strand_page(k) => @strand_pages[k] = source.read_part<StrandPage>(@contents.strand_pages, k)
     :junction_page(k) =>
@@ -111,6 +119,10 @@ fn Atlas.read(edit self, source: Source, part: Unread) {
 }
 
 pub fn Atlas.tile_of(self, place: PlaceIndex) -> read Tile {
+  claim if succeeds {
+    is_read(@tiles, place) and identical(result, @tiles[place / tile_size])
+  }
+
   tile = @tiles[place / tile_size]
   if tile.starts.is_empty() { fail Unread.tile(place / tile_size) }
   @tiles[place / tile_size]

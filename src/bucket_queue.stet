@@ -1,7 +1,7 @@
 // A priority queue for a search, whose keys are whole numbers that never fall below the last one
 // taken. Each of the next few keys has a bucket of its own, and any that's further off waits in a
 // heap.
-import ./buckets { Bucket, Buckets, bucket_count, none_in_empty }
+import ./buckets { Bucket, Buckets, bucket_count }
 
 const window = bucket_count
 
@@ -21,7 +21,7 @@ pub type BucketQueue {
 
 // The item was pushed with that key, and hasn't been taken.
 pub spec fn BucketQueue.has(self, key: Int, item: u32) -> Bool {
-  claim if result { key >= @key }
+  claim if result { key >= @key and @count() > 0 }
 
   is_queued(@key, @near, @later, key, item)
 }
@@ -37,15 +37,6 @@ pub inline fn BucketQueue.size(self) -> Int {
   claim result == @count()
 
   @near.size + @later.size
-}
-
-pub proof fn holds_something(queue: BucketQueue, key: Int, item: u32) {
-  require queue.has(key, item)
-  claim queue.count() > 0
-
-  if queue.near.has(key.floor_mod(window), item) {
-    none_in_empty(queue.near, key.floor_mod(window), item)
-  }
 }
 
 pub fn BucketQueue.new() -> BucketQueue { BucketQueue {} }
@@ -106,12 +97,6 @@ inline fn BucketQueue.step(edit self) {
   claim every key: Int {
     every item: u32 {
       if (old self).has(key, item) { @has(key, item) }
-    }
-  }
-
-  prove every bucket: Bucket {
-    every item: u32 {
-      if @near.has(bucket, item) { @near.size > 0 }
     }
   }
 

@@ -35,6 +35,8 @@ pub type Buckets {
   }
 
 pub spec fn Buckets.has(self, bucket: Int, item: u32) -> Bool {
+  claim if result { @size > 0 }
+
   0 <= bucket and any at in 0..@owners.size { @owners[at] == bucket and @entries[at].item == item }
 }
 
@@ -91,9 +93,4 @@ pub inline fn Buckets.pop(edit self, bucket: Bucket) -> u32 {
   @size -= 1
   @owners = proof_only(@owners.with_item_at(at, taken))
   @entries[at].item
-}
-
-pub proof fn none_in_empty(buckets: Buckets, bucket: Int, item: u32) {
-  require buckets.has(bucket, item)
-  claim buckets.size > 0
 }

@@ -1,7 +1,7 @@
 // Answers a request by either router, and prints the directions in order.
 import cores
 import io
-import ./atlas { Atlas }
+import ./atlas { Atlas, Unread }
 import ./atlas_file { Damaged, Source }
 import ./navigator { Navigator }
 import ./old_router { OldRouter }
@@ -98,9 +98,15 @@ fn Job.print_one(self, edit atlas: Atlas, source: Source) -> Totals {
   })
 
   var navigator = Navigator.new(atlas)
-  sheet = atlas.reading_as_needed(source, partial => @navigate(partial, edit navigator, requested))
-  print(sheet.text)
-  sheet.totals
+  loop {
+    sheet = @navigate(atlas, edit navigator, requested) catch Unread(part) {
+      navigator.read(edit atlas, source, part)
+      continue
+    }
+
+    print(sheet.text)
+    return sheet.totals
+  }
 }
 
 fn Job.print_batch(self, edit atlas: Atlas, source: Source) -> Totals {
@@ -114,6 +120,9 @@ fn Job.print_batch(self, edit atlas: Atlas, source: Source) -> Totals {
 }
 
 fn Job.navigate(self, atlas: Atlas, edit navigator: Navigator, trips: [Trip]) -> Sheet {
+  proved require navigator.suits(atlas)
+  claim navigator.suits(atlas)
+
   var sheet = Sheet {}
   for trip in trips {
     found = navigator.answer(atlas, trip)

@@ -1,6 +1,7 @@
 // Answers trips from an atlas. A route leads out of any dead end that it starts in, along a link to
 // a crossing, from crossing to crossing, and then to its destination in the same way backward.
-import ./atlas { Atlas }
+import ./atlas { Atlas, Unread }
+import ./atlas_file { Source }
 import ./itinerary { Itinerary, Leg, is_legal, turn_around }
 import ./layout { Label }
 import ./network { JunctionIndex }
@@ -8,22 +9,37 @@ import ./places { PlaceIndex }
 import ./route { Trip }
 import ./strands { LinkPlaces, StrandIndex, strands_per_page }
 import ./tiles { leaves, tile_size }
-import ./two_way { Gate, Passage, TwoWay }
+import ./two_way { Gate, Task, TwoWay, goes_on_with_more }
 
 // `itinerary` is none if there's no route. `examined` counts the crossings that were searched, the
 // other junctions along the route, and both ends.
 pub data Directions { from: Label, to: Label, itinerary: Itinerary?, examined: Size }
 
-pub type Navigator {
-  search: TwoWay,
-  paused_trip: Trip? = none,  // The trip that the search was begun for, until it's answered.
+pub type Navigator { search: TwoWay }
+
+// Any search that was cut short for want of a part can go on with this atlas.
+pub spec fn Navigator.suits(self, atlas: Atlas) -> Bool { @search.can_go_on(atlas.tiles) }
+
+pub fn Navigator.new(atlas: Atlas) -> Navigator {
+  claim result.suits(atlas)
+
+  Navigator { search: TwoWay.new(atlas) }
 }
 
-pub fn Navigator.new(atlas: Atlas) -> Navigator { Navigator { search: TwoWay.new(atlas) } }
+// Reads the part that an answer was waiting for.
+pub fn Navigator.read(self, edit atlas: Atlas, source: Source, part: Unread) {
+  proved require @suits(atlas)
+  claim @suits(atlas)
+
+  atlas.read(source, part)
+  proof goes_on_with_more(@search, (old atlas).tiles, atlas.tiles)
+}
 
 // If this fails for want of a part, it goes on where it left off when it's asked again.
 pub fn Navigator.answer(edit self, atlas: Atlas, trip: Trip) -> Directions {
   from atlas
+  proved require @suits(atlas)
+  claim @suits(atlas)
 
   // The directions are legal, by what the atlas says of each road and by today's closures.
   claim if succeeds and result.itinerary is some(itinerary) {
@@ -35,10 +51,9 @@ pub fn Navigator.answer(edit self, atlas: Atlas, trip: Trip) -> Directions {
       == (goal.link, goal.position) {
     within_dead_ends(atlas, start, goal)
   } else {
-    @by_links(atlas, trip, start, goal)
+    @by_links(atlas, start, goal)
   }
 
-  @paused_trip = none
   (from, to) = (label_of(atlas, start), label_of(atlas, goal))
   if (from.number, to.number) != (atlas.junction(trip.from).0, atlas.junction(trip.to).0) {
     panic("the route's ends aren't the trip's")
@@ -190,8 +205,10 @@ fn with_other_places(atlas: Atlas, gate: Gate) -> List<Gate> {
   gates
 }
 
-fn Navigator.by_links(edit self, atlas: Atlas, trip: Trip, start: Spot, goal: Spot) -> Found {
+fn Navigator.by_links(edit self, atlas: Atlas, start: Spot, goal: Spot) -> Found {
   from atlas
+  proved require @suits(atlas)
+  claim @suits(atlas)
 
   // Two spots inside one link may be joined without passing any crossing.
   is_one_link = start.link == goal.link and start.crossing() is none and goal.crossing() is none
@@ -199,14 +216,15 @@ fn Navigator.by_links(edit self, atlas: Atlas, trip: Trip, start: Spot, goal: Sp
   (on_ramps, off_ramps) = (ramps(atlas, start, is_start: true), ramps(atlas, goal, is_start: false))
   if on_ramps.is_empty() or off_ramps.is_empty() { return direct }
 
-  if @paused_trip != trip {
-    goals = off_ramps.flat_map(ramp => with_other_places(atlas, ramp.gate))
-    @search.begin(atlas, on_ramps.map(ramp => ramp.gate), goals, direct.seconds)
-    @paused_trip = trip
-  }
+  goals = off_ramps.flat_map(ramp => with_other_places(atlas, ramp.gate))
+  @search.run(atlas, Task {
+    starts: on_ramps.map(ramp => ramp.gate),
+    goals,
+    to_beat: direct.seconds,
+  })
 
-  @search.finish(atlas)
-  Passage { places, seconds } = @search.passage() else {
+  seconds = @search.best
+  places = @search.passage() else {
     // An end that's a crossing mustn't be counted twice.
     ends = [start, goal].filter_map(spot => if spot.dead_ends.is_empty() {
       spot.crossing()

@@ -2,11 +2,12 @@
 //
 // As in places.stet, arriving by a road that has a banned turn is a place of its own. Here those
 // come straight after their crossing's own place, which has no bans.
+import bitset { BitSet }
 import bytes { Bytes }
 import ./groups { Groups }
 import ./network { RoadIndex, Turn }
 import ./places { PlaceIndex }
-import ./rows { Row, row_size }
+import ./rows { Row, allow, row_size }
 import ./skeleton { CrossingIndex, LinkEnd, Skeleton }
 import ./survey { Survey }
 
@@ -33,11 +34,97 @@ pub inline fn Tile.is_restricted(self, k: Size) -> Bool {
   (@restricted[k / 64] >> (k % 64)) & 1 == 1
 }
 
-// Stops a search from using the links that `is_closed` is true of.
-pub inline fn Tile.close_links(edit self, is_closed: fn(u32) -> Bool) {
+// A link, as it's seen from a place at one of its ends.
+pub data Edge { other: PlaceIndex, seconds: u32, link: u32 }
+
+// `way` is `leaves` or `arrives`.
+pub spec fn Tile.has_edge(self, k: Int, way: u32, edge: Edge) -> Bool {
+  0 <= k and k + 1 < @starts.size and any i in @starts[k]..@starts[k + 1] { @is_edge(i, way, edge) }
+}
+
+pub spec fn Tile.is_edge(self, i: Int, way: u32, edge: Edge) -> Bool {
+  0 <= i < min(@targets.size, min(@seconds.size, @ends.size))
+    and @targets[i] & way != 0
+    and edge.other == @targets[i] / 4
+    and edge.seconds == @seconds[i]
+    and edge.link == @ends[i] / 2
+}
+
+// This is the saved tile, less only some edges of closed links.
+pub spec fn Tile.is_from(self, saved: Tile, closed: BitSet) -> Bool {
+  @starts == saved.starts
+    and @seconds == saved.seconds
+    and @ends == saved.ends
+    and @rows == saved.rows
+    and @restricted == saved.restricted
+    and @targets.size == saved.targets.size
+    and every i in 0..min(@ends.size, @targets.size) {
+      closed.has(@ends[i] / 2) or @targets[i] == saved.targets[i]
+    }
+}
+
+// Stops a search from using the closed links.
+pub inline fn Tile.close_links(edit self, closed: BitSet) {
+  claim @is_from(old self, closed)
+
   for i, end in @ends {
-    if is_closed(end / 2) { @targets[i] &= ~(leaves | arrives) }
+    if closed.has(end / 2) { @targets[i] &= ~(leaves | arrives) }
   }
+}
+
+// These speak of a place in a list of tiles, in which one that hasn't been read is empty.
+pub spec fn is_read(tiles: [Tile], place: PlaceIndex) -> Bool {
+  place / tile_size < tiles.size and tiles[place / tile_size].starts.size > 0
+}
+
+pub spec fn has_edge(tiles: [Tile], place: PlaceIndex, way: u32, edge: Edge) -> Bool {
+  place / tile_size < tiles.size and tiles[place / tile_size].has_edge(place % tile_size, way, edge)
+}
+
+const blank_row: Row = [0; row_size]
+
+pub spec fn row_at(tiles: [Tile], place: PlaceIndex) -> [u16] {
+  opaque
+
+  claim result.size == row_size
+
+  tile = tiles.get(place / tile_size) else return blank_row
+  start = place % tile_size * row_size
+  if start + row_size <= tile.rows.size { tile.rows[start..start + row_size] } else { blank_row }
+}
+
+pub inline fn row_of(tiles: [Tile], place: PlaceIndex) -> [u16] {
+  claim result.size == row_size and identical(result, row_at(tiles, place))
+
+  start = Int(place % tile_size) * row_size
+  tiles[place / tile_size].rows[start..start + row_size]
+}
+
+// Each edge is known at both of its ends, and the landmarks don't overestimate it.
+pub spec fn are_sound(tiles: [Tile], unit: u32) -> Bool {
+  every place: PlaceIndex {
+    every edge: Edge {
+      if has_edge(tiles, place, leaves, edge) { is_sound_edge(tiles, unit, place, edge) }
+    }
+  }
+}
+
+pub spec fn is_sound_edge(tiles: [Tile], unit: u32, place: PlaceIndex, edge: Edge) -> Bool {
+  has_edge(tiles, edge.other, arrives, Edge { ..edge, other: place })
+    and allow(row_at(tiles, place), row_at(tiles, edge.other), unit, edge.seconds)
+}
+
+// Each of these tiles that has been read is the saved one, with today's closures.
+pub spec fn are_from(tiles: [Tile], saved: [Tile], closed: BitSet) -> Bool {
+  tiles.size == saved.size and every k in 0..tiles.size {
+    tiles[k].starts.size == 0 or tiles[k].is_from(saved[k], closed)
+  }
+}
+
+// More tiles may have been read, but none that had been has changed.
+pub spec fn extends(more: [Tile], tiles: [Tile]) -> Bool {
+  more.size == tiles.size
+    and every k in 0..tiles.size { tiles[k].starts.size == 0 or identical(more[k], tiles[k]) }
 }
 
 // `restricted` has, for each crossing, the roads that have a banned turn there, in order.

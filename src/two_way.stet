@@ -5,16 +5,27 @@
 // place's *lead* is how much nearer it seems to the start than to the goal. The forward side takes
 // places in order of twice their time plus their lead, and the backward side less their lead. A
 // route's two keys at any of its places then add up to twice its time.
+part two_way_proof
+
 import masks
 import ./atlas { Atlas }
 import ./bucket_queue { BucketQueue }
-import ./places { PlaceIndex }
-import ./rows { Row, add_goal, add_start, is_cut_off, lower_bound, row_size }
 import ./marks { Marks, Side, backward, forward, is_open, previous_in, seconds_in, unreached }
-import ./tiles { Tile, arrives, leaves, tile_size }
+import ./places { PlaceIndex }
+import ./rows {
+  Row, add_goal, add_start, allow, is_cut_off, is_no_way_before, lower_bound, row_size,
+  takes_no_time, triangle,
+}
+import ./tiles {
+  Edge, Tile, are_from, are_sound, arrives, extends, has_edge, is_read, is_sound_edge, leaves,
+  row_at, row_of, tile_size,
+}
 
 // A place where a trip may join or leave the links, and the time between it and the trip's end.
 pub data Gate { place: PlaceIndex, seconds: u32 }
+
+// A search is for a way from a start to a goal that's quicker than `to_beat`.
+pub data Task { starts: List<Gate>, goals: List<Gate>, to_beat: Int? }
 
 // A side takes a handful of places whose keys are nearly the lowest, and does each stage of the
 // work for all of them. It may then have to leave a place again, but it has few branches to guess,
@@ -23,14 +34,17 @@ pub data Gate { place: PlaceIndex, seconds: u32 }
 const handful = 16
 const keys_per_bucket = 16
 
+// These two rows stand for whichever gate is the nearest, and count in `unit` seconds.
+data Aim { start_row: Row = [0; row_size], goal_row: Row = [0; row_size], unit: u32 = 1 }
+
 // Working memory, which is kept from one search to the next.
 pub type TwoWay {
+  pub readonly task: Task? = none,  // None until a search has begun.
+  pub readonly best: Int? = none,   // The time to beat, which falls as the sides meet.
+  meeting: PlaceIndex? = none,
+  aim: Aim = Aim {},
   marks: Marks,
   queues: [BucketQueue; 2] = [BucketQueue.new(), BucketQueue.new()],
-  start_row: Row = [0; row_size],
-  goal_row: Row = [0; row_size],
-  best: Int = 0,
-  meeting: PlaceIndex? = none,
   stood_at: List<u64>,  // A bit for each place.
 
   // The side whose turn it is, and the places that it has reached sooner but not yet queued.
@@ -40,80 +54,107 @@ pub type TwoWay {
 }
 
 pub fn TwoWay.new(atlas: Atlas) -> TwoWay {
+  claim result.task is none
+
   place_count = atlas.tiles.size * tile_size
   TwoWay { marks: Marks.new(place_count), stood_at: List.filled(place_count / 64, u64(0)) }
 }
 
-// Begins a search for a route that's quicker than `to_beat`.
-pub fn TwoWay.begin(edit self, atlas: Atlas, starts: [Gate], goals: [Gate], to_beat: Int?) {
-  require starts.size > 0, goals.size > 0
+// Runs a search to its end. If this fails for want of a tile, ask for the same task again once
+// that's been read, and it goes on where it left off.
+pub fn TwoWay.run(edit self, atlas: Atlas, task: Task) {
+  require task.starts.size > 0, task.goals.size > 0
+  proved require @can_go_on(atlas.tiles)
+  claim @can_go_on(atlas.tiles)
+  claim if succeeds {
+    @has_finished(atlas.tiles, task) and @unit() == atlas.contents.unit
+  }
 
+  if @task != task or @aim.unit != atlas.contents.unit { @begin(atlas, task) }
+  @finish(atlas, task)
+}
+
+fn TwoWay.begin(edit self, atlas: Atlas, task: Task) {
+  require task.starts.size > 0, task.goals.size > 0
+  claim if fails { identical(self, old self) }
+  claim if succeeds {
+    @task == task and @aim.unit == atlas.contents.unit and @is_set_for(atlas.tiles, task)
+  }
+
+  claim if succeeds { @is_sound(atlas.tiles) }
+
+  @aim = Aim.of(atlas, task)
   @marks.clear()
   @stood_at.fill(0)
-  (@best, @meeting, @improved_count) = (to_beat else Int(unreached), none, 0)
-
-  // These two rows stand for whichever gate is the nearest.
-  (@start_row, @goal_row) = (row_of(atlas, starts[0].place), row_of(atlas, goals[0].place))
-  for gate in starts { add_start(edit @start_row, row_of(atlas, gate.place)) }
-  for gate in goals { add_goal(edit @goal_row, row_of(atlas, gate.place)) }
-
-  for queue in 0..2 { @queues[queue].restart(0) }
-  if is_cut_off(@start_row, @goal_row) { return }
-  @open_gates(atlas, forward, starts)
-  @open_gates(atlas, backward, goals)
+  (@task, @best, @meeting, @improved_count) = (task, task.to_beat, none, 0)
+  @queues[forward].restart(0)
+  @queues[backward].restart(0)
+  if is_cut_off(@aim.start_row, @aim.goal_row) { return }
+  @open_gates(atlas.tiles, forward, task.starts)
+  @open_gates(atlas.tiles, backward, task.goals)
 }
 
-fn row_of(atlas: Atlas, place: PlaceIndex) -> Row {
-  var row = [u16(0); row_size]
-  row.copy_from(atlas.tile_of(place).rows.chunk(place % tile_size, row_size))
-  row
-}
-
-// The least time from a place to the other side's gates, and the least from its own side's.
-inline fn TwoWay.bounds(self, atlas: Atlas, side: Side, place: PlaceIndex) -> (Int, Int) {
-  row = atlas.tiles[place / tile_size].rows.chunk(place % tile_size, row_size)
-  to_goal = lower_bound(row, @goal_row) * atlas.contents.unit
-  from_start = lower_bound(@start_row, row) * atlas.contents.unit
-  if side == forward { (to_goal, from_start) } else { (from_start, to_goal) }
-}
-
-fn bucket_for(seconds: Int, ahead: Int, behind: Int) -> Int {
-  (2 * seconds + ahead - behind).floor_div(keys_per_bucket)
-}
-
-fn TwoWay.open_gates(edit self, atlas: Atlas, side: Side, gates: [Gate]) {
-  buckets = gates.map(gate => {
-    (ahead, behind) = @bounds(atlas, side, gate.place)
-    bucket_for(gate.seconds, ahead, behind)
-  })
-
-  @queues[side].restart(buckets.min() else panic("there's a gate"))
-  @make_room(gates.size)
-  for i, gate in gates {
-    _ = @marks.reach(side, gate.place, gate.seconds, gate.place, is_allowed: true)
-    @note_meeting(gate.place)
-    @queues[side].push(buckets[i], gate.place)
+fn Aim.of(atlas: Atlas, task: Task) -> Aim {
+  claim if succeeds {
+    result.fits(atlas.tiles, task) and result.unit == atlas.contents.unit
   }
+
+  for gate in task.starts { _ = atlas.tile_of(gate.place) }
+  for gate in task.goals { _ = atlas.tile_of(gate.place) }
+
+  var aim = Aim { unit: u32(atlas.contents.unit) }
+  aim.start_row.copy_from(row_of(atlas.tiles, task.starts[0].place))
+  aim.goal_row.copy_from(row_of(atlas.tiles, task.goals[0].place))
+  for gate in task.starts {
+    add_start(edit aim.start_row, row_of(atlas.tiles, gate.place))
+  }
+
+  for gate in task.goals { add_goal(edit aim.goal_row, row_of(atlas.tiles, gate.place)) }
+  aim
 }
 
-// Makes sure that this many more places can be reached.
-inline fn TwoWay.make_room(edit self, place_count: Size) {
-  @marks.make_room(place_count)
-  if @improved.size < place_count { @improved.grow_to(place_count, 0) }
+// The least time from a place to the other side's gates, and the bucket that the place goes in.
+inline fn Aim.rank(self, side: Side, row: [u16], seconds: u32) -> (Int, Int) {
+  require row.size == row_size
+  claim result.0 == @ahead(side, row) and result.1 == @key(side, row, seconds)
+
+  to_goal = lower_bound(row, @goal_row) * @unit
+  from_start = lower_bound(@start_row, row) * @unit
+  (ahead, behind) = if side == forward { (to_goal, from_start) } else { (from_start, to_goal) }
+  (ahead, (2 * Int(seconds) + ahead - behind).floor_div(keys_per_bucket))
 }
 
-inline fn TwoWay.note_meeting(edit self, place: PlaceIndex) {
-  total = Int(seconds_in(@marks.get(forward, place))) + seconds_in(@marks.get(backward, place))
-  if total < @best { (@best, @meeting) = (total, place) }
+fn TwoWay.open_gates(edit self, tiles: [Tile], side: Side, gates: [Gate]) {
+  proved require @is_sound(tiles), @improved_count == 0, @queues[side].count() == 0
+  proved require every gate in gates { is_read(tiles, gate.place) }
+  claim @is_sound(tiles) and @follows(old self) and @improved_count == 0
+  claim identical(@queues[1 - side], (old @queues)[1 - side])
+  claim every gate in gates { @marks.reach_within(side, gate.place, gate.seconds) }
+
+  keys = gates.map(gate => @aim.rank(side, row_of(tiles, gate.place), gate.seconds).1)
+  @queues[side].restart(keys.min() else panic("there's a gate"))
+  @marks.make_room(gates.size)
+  for i, gate in gates {
+    invariant @is_sound(tiles) and @follows(old self) and @improved_count == 0
+    invariant identical(@queues[1 - side], (old @queues)[1 - side])
+    invariant every k in 0..i { @marks.reach_within(side, gates[k].place, gates[k].seconds) }
+
+    _ = @marks.reach(side, gate.place, gate.seconds, gate.place, is_allowed: true)
+    @queue(tiles, side, gate.place)
+  }
 }
 
 // Counts a place as examined.
 pub inline fn TwoWay.examine(edit self, place: PlaceIndex) {
+  claim identical(self, TwoWay { ..old self, stood_at: @stood_at })
+
   @stood_at[place / 64] |= u64(1) << (place % 64)
 }
 
 // The number of crossings that the latest search has stood at, each at any of its places.
 pub simd fn TwoWay.count_examined(edit self, atlas: Atlas) -> Int {
+  claim identical(self, TwoWay { ..old self, stood_at: @stood_at })
+
   for k in 0..@stood_at.size {
     if @stood_at[k] == 0 { continue }
     var restricted = @stood_at[k] & atlas.tile_of(u32(64 * k)).restricted[k % (tile_size / 64)]
@@ -128,17 +169,31 @@ pub simd fn TwoWay.count_examined(edit self, atlas: Atlas) -> Int {
   @stood_at.sum(bits => Int(bits.count_ones()))
 }
 
-// Runs the search to its end. If it fails for want of a tile, call it again once that's been read.
-pub simd fn TwoWay.finish(edit self, atlas: Atlas) {
+simd fn TwoWay.finish(edit self, atlas: Atlas, task: Task) {
+  proved require @is_sound(atlas.tiles), @is_set_for(atlas.tiles, task)
+  claim @is_sound(atlas.tiles) and @follows(old self)
+  claim if succeeds { @can_stop() }
+
   loop {
+    invariant @is_sound(atlas.tiles) and @follows(old self)
+
     @queue_improved(atlas)
     if @queues[forward].size() == 0 or @queues[backward].size() == 0 { return }
 
-    @side = if @queues[backward].size() < @queues[forward].size() { backward } else { forward }
-    @queues[@side].advance()
-    if (@queues[forward].key + @queues[backward].key) * keys_per_bucket >= 2 * @best { return }
+    @take_turn(atlas.tiles)
+    lowest = (@queues[forward].key + @queues[backward].key) * keys_per_bucket
+    if @best is some(best) and lowest >= 2 * best { return }
     @leave_handful(atlas.tiles)
   }
+}
+
+// It's the turn of the side that has less to do.
+inline fn TwoWay.take_turn(edit self, _tiles: [Tile]) {
+  proved require @is_sound(_tiles), @improved_count == 0
+  claim @is_sound(_tiles) and @follows(old self) and @improved_count == 0
+
+  @side = if @queues[backward].size() < @queues[forward].size() { backward } else { forward }
+  @queues[@side].advance()
 }
 
 // An open place, with its time, and where its edges are in its tile.
@@ -147,9 +202,33 @@ data Departure { place: PlaceIndex = 0, seconds: u32 = 0, first_edge: u32 = 0, e
 // Tries the edges of a handful of places from the queue. It's only given the tiles, so that it
 // can't fail for want of one and lose those places. A queued place's own tile has been read.
 inline fn TwoWay.leave_handful(edit self, tiles: [Tile]) {
+  proved require @is_sound(tiles), @improved_count == 0
+  claim @is_sound(tiles) and @follows(old self)
+
+  var departures = [Departure {}; handful]
+  (count, edge_count) = @take_handful(tiles, edit departures)
+  for departure in departures[..count] { @examine(departure.place) }
+  if @improved.size < edge_count { @improved.grow_to(edge_count, 0) }
+  @marks.make_room(edge_count)
+  @improved_count = try_edges(tiles, @side, departures[..count], edit @marks, edit @improved)
+}
+
+// Closes some open places, and returns how many, and how many edges they may have.
+inline fn TwoWay.take_handful(
+  edit self,
+  tiles: [Tile],
+  edit departures: [Departure; handful],
+) -> (Size, Size) {
+  proved require @is_sound(tiles), @improved_count == 0
+  claim result.0 <= handful and @is_sound_but_for(tiles, departures[..result.0])
+  claim @follows(old self) and @improved_count == 0
+
   side = @side
-  var departures = [Departure {}; handful], count = 0, edge_count = 0
+  var count: Size = 0, edge_count: Size = 0
   while count < handful and @queues[side].has_more_at_key() {
+    invariant count <= handful and @is_sound_but_for(tiles, departures[..count])
+    invariant @follows(old self) and @improved_count == 0
+
     place = @queues[side].pop()
     mark = @marks.close(side, place)
     starts = tiles[place / tile_size].starts[place % tile_size..]
@@ -164,9 +243,7 @@ inline fn TwoWay.leave_handful(edit self, tiles: [Tile]) {
     count += Int(is_open(mark))
   }
 
-  for departure in departures[..count] { @examine(departure.place) }
-  @make_room(edge_count)
-  @improved_count = try_edges(tiles, side, departures[..count], edit @marks, edit @improved)
+  (count, edge_count)
 }
 
 // Returns how many places it has put in `improved`.
@@ -177,13 +254,32 @@ fn try_edges(
   edit marks: Marks,
   edit improved: [PlaceIndex],
 ) -> Size {
+  proved require every departure in departures { departure.fits(tiles) }
+  claim only_improves(marks, old marks, side, improved, result)
+  claim every departure in departures {
+    has_tried(marks, tiles, side, departure.place, departure.seconds)
+  }
+
   way = if side == forward { leaves } else { arrives }
-  var count = 0
-  for departure in departures {
+  var count: Size = 0
+  for done, departure in departures {
+    invariant only_improves(marks, old marks, side, improved, count)
+    invariant every k in 0..done {
+      has_tried(marks, tiles, side, departures[k].place, departures[k].seconds)
+    }
+
+    spec before = marks
     tile = tiles[departure.place / tile_size]
     targets = tile.targets[departure.first_edge..departure.end_edge]
     seconds = tile.seconds[departure.first_edge..departure.end_edge]
     for i, target in targets {
+      invariant only_improves(marks, old marks, side, improved, count)
+      invariant are_no_later(marks, before)
+      invariant every k in departure.first_edge..departure.first_edge + i {
+        tile.targets[k] & way == 0
+          or marks.reach_within(side, tile.targets[k] / 4, departure.seconds + tile.seconds[k])
+      }
+
       total = departure.seconds + seconds[i]
       is_better = marks.reach(side, target / 4, total, departure.place, target & way != 0)
       improved[count] = target / 4
@@ -196,8 +292,14 @@ fn try_edges(
 
 // Nothing is changed until every place's tile is known to have been read.
 inline fn TwoWay.queue_improved(edit self, atlas: Atlas) {
-  side = @side
-  for place in @improved[..@improved_count] {
+  proved require @is_sound(atlas.tiles)
+  claim @is_sound(atlas.tiles) and @follows(old self)
+  claim if succeeds { @improved_count == 0 }
+
+  for i in 0..@improved_count {
+    invariant every k in 0..i { k < @improved.size and is_read(atlas.tiles, @improved[k]) }
+
+    place = @improved[i]
     tile = atlas.tile_of(place)
     tile.rows.prefetch(place % tile_size * row_size)
     tile.rows.prefetch(place % tile_size * row_size + row_size - 1)
@@ -205,32 +307,50 @@ inline fn TwoWay.queue_improved(edit self, atlas: Atlas) {
   }
 
   for i in 0..@improved_count {
-    place = @improved[i]
-    @note_meeting(place)
-    seconds = Int(seconds_in(@marks.get(side, place)))
-    (ahead, behind) = @bounds(atlas, side, place)
-    if seconds + ahead >= @best { continue }
+    invariant @only_queues_more_than(old self)
+    invariant every k in 0..i { @is_queued(atlas.tiles, @side, @improved[k]) }
 
-    @queues[side].push(bucket_for(seconds, ahead, behind), place)
-    tile = atlas.tiles[place / tile_size]
-    tile.targets.prefetch(tile.starts[place % tile_size])
-    tile.seconds.prefetch(tile.starts[place % tile_size])
+    @queue(atlas.tiles, @side, @improved[i])
   }
 
   @improved_count = 0
 }
 
-// The places of the quickest route from gate to gate, and its time with the gates' own.
-pub data Passage { places: List<PlaceIndex>, seconds: Int }
+// Notes any meeting at a place, and queues it unless it's too far out of the way to be of use.
+inline fn TwoWay.queue(edit self, tiles: [Tile], side: Side, place: PlaceIndex) {
+  proved require is_read(tiles, place)
+  claim @only_queues_more_than(old self) and @is_queued(tiles, side, place)
+  claim identical(@queues[1 - side], (old @queues)[1 - side])
 
-// Returns none if nothing was quicker than the time to beat.
-pub fn TwoWay.passage(self) -> Passage? {
+  seconds = seconds_in(@marks.get(side, place))
+  from_other_side = seconds_in(@marks.get(1 - side, place))
+  if from_other_side != unreached and not is_no_slower(@best, Int(seconds) + from_other_side) {
+    (@best, @meeting) = (Int(seconds) + from_other_side, place)
+  }
+
+  (ahead, key) = @aim.rank(side, row_of(tiles, place), seconds)
+  if is_no_slower(@best, seconds + ahead) { return }
+
+  @queues[side].push(key, place)
+  tile = tiles[place / tile_size]
+  tile.targets.prefetch(tile.starts[place % tile_size])
+  tile.seconds.prefetch(tile.starts[place % tile_size])
+}
+
+inline fn is_no_slower(best: Int?, seconds: Int) -> Bool {
+  claim result == matches(best, seconds)
+
+  best is some(known) and known <= seconds
+}
+
+// The places of the quickest route from gate to gate, or none if nothing beat the task's time.
+pub fn TwoWay.passage(self) -> List<PlaceIndex>? {
   meeting = try @meeting
   var places: List<PlaceIndex> = [meeting]
   @add_way_back(edit places, forward, meeting)
   places.reverse()
   @add_way_back(edit places, backward, meeting)
-  Passage { places, seconds: @best }
+  places
 }
 
 fn TwoWay.add_way_back(self, edit places: List<PlaceIndex>, side: Side, meeting: PlaceIndex) {
