@@ -5,8 +5,9 @@
 // place's *lead* is how much nearer it seems to the start than to the goal. The forward side takes
 // places in order of twice their time plus their lead, and the backward side less their lead. A
 // route's two keys at any of its places then add up to twice its time.
-part two_way_proof
+part two_way_proof, two_way_bound
 
+import bitset { BitSet }
 import masks
 import ./atlas { Atlas }
 import ./bucket_queue { BucketQueue }
