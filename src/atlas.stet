@@ -2,13 +2,12 @@
 // once.
 import bitset { BitSet }
 import ./atlas_file { Contents, Index, IndexPage, Source, index_page_size }
-import ./itinerary { Leg }
 import ./network { JunctionIndex }
 import ./old_router { max_lines }
 import ./places { PlaceIndex }
 import ./skim { Skim }
-import ./strands { StrandIndex, StrandPage, strands_per_page }
-import ./tiles { Tile, extends, is_read, tile_size }
+import ./strands { Strand, StrandIndex, StrandPage, strand_in, strands_per_page }
+import ./tiles { Tile, extends, is_read, may_be_restricted, tile_size }
 
 // The part that has to be read before the work can go on.
 pub type Unread = tile(Int) | strand_page(Int) | junction_page(Int)
@@ -18,8 +17,8 @@ pub type Atlas {
   pub readonly contents: Contents,
   pub readonly closed: Set<Int>,
   pub readonly tiles: List<Tile>,
-  closed_strands: BitSet,
-  strand_pages: List<StrandPage>,
+  pub readonly closed_strands: BitSet,
+  pub readonly strand_pages: List<StrandPage>,
   junction_pages: List<IndexPage>,
   parts_read: Size = 0,
 }
@@ -135,20 +134,33 @@ pub inline fn Atlas.own_place(self, place: PlaceIndex) -> PlaceIndex {
   own
 }
 
-// The strand is this page's number `strand % strands_per_page`.
-pub fn Atlas.page_of(self, strand: StrandIndex) -> read StrandPage {
+// The last of them. A trip may end at any, whatever is banned from there.
+pub fn Atlas.last_place(self, own: PlaceIndex) -> PlaceIndex {
+  claim if succeeds { result >= own and not may_be_restricted(@tiles, result + 1) }
+
+  var next = own + 1
+  while next / tile_size < @tiles.size and @tile_of(next).is_restricted(next % tile_size) {
+    next += 1
+  }
+
+  next - 1
+}
+
+pub fn Atlas.strand(self, index: StrandIndex) -> Strand {
+  from self
+  claim if succeeds { identical(strand_in(@strand_pages, index), some(result)) }
+
+  @page_of(index).strand(index % strands_per_page) else panic("an atlas's strands make sense")
+}
+
+pub fn Atlas.prefetch_strand(self, index: StrandIndex) {
+  @page_of(index).prefetch(index % strands_per_page)
+}
+
+fn Atlas.page_of(self, strand: StrandIndex) -> read StrandPage {
   k = strand / strands_per_page
   if @strand_pages[k].starts.is_empty() { fail Unread.strand_page(k) }
   @strand_pages[k]
-}
-
-// Adds a strand's legs, in order from its first junction or from its last.
-pub fn Atlas.add_legs(self, strand: StrandIndex, is_forward: Bool, edit legs: List<Leg>) {
-  from self
-
-  start = legs.size
-  @page_of(strand).add_legs(strand % strands_per_page, edit legs)
-  if not is_forward { itinerary.turn_around(edit legs[start..]) }
 }
 
 // The position is the same as the loader's.

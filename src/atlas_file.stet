@@ -87,7 +87,7 @@ pub inline fn shelve(
 // A landmarks file of either kind. One that's open stays as it is if `prepare` replaces it.
 pub type Source = file(io.File) | contents(List<u8>)
 
-pub type Damaged {}
+pub data Damaged {}
 
 // A pipe is read whole.
 pub fn Source.open(path: Path) -> Source {

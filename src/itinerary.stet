@@ -16,17 +16,46 @@ pub data Leg {
   bans: [Ban],
 }
 
-// Makes the legs lead from their end to their start.
-pub fn turn_around(edit legs: [Leg]) {
-  legs.reverse()
-  for edit leg in legs {
-    swap(edit leg.from, edit leg.to)
-    swap(edit leg.goes_forward, edit leg.goes_backward)
-  }
+// The same road, driven the other way.
+pub fn Leg.turned(self) -> Leg {
+  from self
+
+  Leg { ..self, from: @to, to: @from, goes_forward: @goes_backward, goes_backward: @goes_forward }
 }
 
 pub fn Leg.is_open(self, closed: Set<Int>) -> Bool {
   @goes_forward and not closed.has(@road.number)
+}
+
+// The time along some legs, between the junctions at two positions. It's none if the way is closed
+// or one-way against the driver.
+pub spec fn time_between(legs: [Leg], closed: Set<Int>, from: Int, to: Int) -> Int? {
+  opaque
+  (low, high) = (min(from, to), max(from, to))
+  if low < 0 or high > legs.size { return none }
+  is_clear = every i in low..high {
+    not closed.has(legs[i].road.number)
+      and if from < to { legs[i].goes_forward } else { legs[i].goes_backward }
+  }
+
+  if is_clear { legs[low..high].sum(leg => Int(leg.seconds)) } else { none }
+}
+
+pub fn time_along(legs: [Leg], closed: Set<Int>, from: Size, to: Size) -> Int? {
+  require from <= legs.size, to <= legs.size
+  claim result == time_between(legs, closed, from, to)
+
+  var seconds = 0
+  for i in min(from, to)..max(from, to) {
+    invariant seconds == legs[min(from, to)..i].sum(leg => Int(leg.seconds))
+
+    leg = legs[i]
+    may_drive = if from < to { leg.goes_forward } else { leg.goes_backward }
+    if not may_drive or closed.has(leg.road.number) { return none }
+    seconds += leg.seconds
+  }
+
+  seconds
 }
 
 pub spec fn is_legal(closed: Set<Int>, from: Int, to: Int, legs: [Leg]) -> Bool {

@@ -2,12 +2,11 @@
 // a crossing, from crossing to crossing, and then to its destination in the same way backward.
 import ./atlas { Atlas, Unread }
 import ./atlas_file { Source }
-import ./itinerary { Itinerary, Leg, is_legal, turn_around }
+import ./itinerary { Itinerary, Leg, is_legal, time_along }
 import ./layout { Label }
-import ./network { JunctionIndex }
 import ./places { PlaceIndex }
 import ./route { Trip }
-import ./strands { LinkPlaces, StrandIndex, strands_per_page }
+import ./spots { Climb, Spot, add_legs, locate, sum }
 import ./tiles { leaves, tile_size }
 import ./two_way { Gate, Task, TwoWay, goes_on_with_more }
 
@@ -47,18 +46,8 @@ pub fn Navigator.answer(edit self, atlas: Atlas, trip: Trip) -> Directions {
   }
 
   (start, goal) = (locate(atlas, trip.from), locate(atlas, trip.to))
-  Found { legs, seconds, examined } = take if (start.link, start.position)
-      == (goal.link, goal.position) {
-    within_dead_ends(atlas, start, goal)
-  } else {
-    @by_links(atlas, start, goal)
-  }
-
-  (from, to) = (label_of(atlas, start), label_of(atlas, goal))
-  if (from.number, to.number) != (atlas.junction(trip.from).0, atlas.junction(trip.to).0) {
-    panic("the route's ends aren't the trip's")
-  }
-
+  (from, to) = (start.label(), goal.label())
+  Found { legs, seconds, examined } = take @find(atlas, Climb.of(atlas, start, goal))
   if seconds is none { return Directions { from, to, itinerary: none, examined } }
 
   itinerary = Itinerary.checked(atlas.closed, from.number, to.number, legs)
@@ -70,186 +59,95 @@ pub fn Navigator.answer(edit self, atlas: Atlas, trip: Trip) -> Directions {
 // `seconds` is none if there's no route.
 data Found { legs: List<Leg> = [], seconds: Int? = none, examined: Size }
 
-// Where a junction is. Its *root* is where its dead end meets a link, or itself if it's on a link.
-data Spot {
-  dead_ends: List<StrandIndex>,  // From the junction out to its root.
-  link: StrandIndex,
-  places: LinkPlaces,
-  position: Size,  // How many of the link's roads come before the root.
-  road_count: Size,
-}
-
-fn locate(atlas: Atlas, junction: JunctionIndex) -> Spot {
-  var dead_ends = List<StrandIndex>(), at = junction
-  loop {
-    (number, strand) = atlas.junction(at)
-    page = atlas.page_of(strand)
-    first = page.first_junction(strand % strands_per_page).number
-    if page.places(strand % strands_per_page) is some(places) {
-      var legs = List<Leg>()
-      atlas.add_legs(strand, is_forward: true, edit legs)
-      position = if first == number {
-        0
-      } else {
-        1 + (legs.find_where(leg => leg.to.number == number) else panic("it's in its strand"))
-      }
-
-      return Spot { dead_ends, link: strand, places, position, road_count: legs.size }
-    }
-
-    dead_ends.push(strand)
-    at = atlas.find_junction(first) else panic("a road's ends are junctions")
-  }
-}
-
-fn label_of(atlas: Atlas, spot: Spot) -> Label {
-  from atlas
-
-  var legs = List<Leg>()
-  if spot.dead_ends.first() is some(strand) {
-    atlas.add_legs(strand, is_forward: true, edit legs)
-    return legs[0].to
-  }
-
-  if spot.position == 0 {
-    return atlas.page_of(spot.link).first_junction(spot.link % strands_per_page)
-  }
-
-  atlas.add_legs(spot.link, is_forward: true, edit legs)
-  legs[spot.position - 1].to
-}
-
-// The root's own place, if it's a crossing.
-fn Spot.crossing(self) -> PlaceIndex? {
-  if @position == 0 { @places.0 } else if @position == @road_count { @places.1 } else { none }
-}
-
-// The legs from a spot out to its root, and then along its link to another position.
-fn legs_out(atlas: Atlas, spot: Spot, position: Size) -> List<Leg> {
-  from atlas
-
-  var legs = List<Leg>(), along = List<Leg>()
-  for strand in spot.dead_ends { atlas.add_legs(strand, is_forward: false, edit legs) }
-  if position == spot.position { return legs }
-
-  atlas.add_legs(spot.link, is_forward: true, edit along)
-  along.truncate(max(position, spot.position))
-  along.remove_range(0, min(position, spot.position))
-  if position < spot.position { turn_around(edit along) }
-  legs.append(along)
-  legs
-}
-
-// The same legs, the other way.
-fn legs_in(atlas: Atlas, spot: Spot, position: Size) -> List<Leg> {
-  from atlas
-
-  var legs = legs_out(atlas, spot, position)
-  turn_around(edit legs)
-  legs
-}
-
-// Returns none if one of the legs is closed, or goes the wrong way.
-fn time_along(atlas: Atlas, legs: [Leg]) -> Int? {
-  if legs.all(leg => leg.is_open(atlas.closed)) { legs.sum(leg => Int(leg.seconds)) } else { none }
-}
-
-// The route that keeps to the spots' link and their dead ends, if it can be driven today.
-fn direct_route(atlas: Atlas, start: Spot, goal: Spot) -> Found {
-  from atlas
-
-  var legs = legs_out(atlas, start, goal.position)
-  legs.append(legs_in(atlas, goal, goal.position))
-  seconds = time_along(atlas, legs) else return Found { examined: 2 }
-  Found { examined: legs.size + 1, legs, seconds }
-}
-
-// There's only one way between two junctions that have the same root.
-fn within_dead_ends(atlas: Atlas, start: Spot, goal: Spot) -> Found {
-  from atlas
-
-  shared = start.dead_ends.common_suffix(goal.dead_ends).size
-  direct_route(
-    atlas,
-    Spot { ..start, dead_ends: start.dead_ends[..start.dead_ends.size - shared] },
-    Spot { ..goal, dead_ends: goal.dead_ends[..goal.dead_ends.size - shared] },
-  )
-}
-
-// A way between one end of a trip and a crossing, which is at `position` in its link.
-data Ramp { gate: Gate, position: Size }
-
-// The ways to or from the nearest crossings that can be driven today.
-fn ramps(atlas: Atlas, spot: Spot, is_start: Bool) -> List<Ramp> {
-  exits: List<(PlaceIndex, Size)> = if spot.crossing() is some(place) {
-    [(place, spot.position)]
-  } else {
-    [(spot.places.0, 0), (spot.places.1, spot.road_count)]
-  }
-
-  exits.filter_map(((place, position)) => {
-    legs = if is_start { legs_out(atlas, spot, position) } else { legs_in(atlas, spot, position) }
-    Ramp { gate: Gate { place, seconds: u32(try time_along(atlas, legs)) }, position }
-  })
-}
-
-// A trip may end at any of a crossing's places, whatever is banned from there.
-fn with_other_places(atlas: Atlas, gate: Gate) -> List<Gate> {
-  var gates: List<Gate> = [gate], next = gate.place + 1
-  while next / tile_size < atlas.tiles.size
-      and atlas.tile_of(next).is_restricted(next % tile_size) {
-    gates.push(Gate { ..gate, place: next })
-    next += 1
-  }
-
-  gates
-}
-
-fn Navigator.by_links(edit self, atlas: Atlas, start: Spot, goal: Spot) -> Found {
-  from atlas
+fn Navigator.find(edit self, atlas: Atlas, take climb: Climb) -> Found {
+  from atlas, climb
   proved require @suits(atlas)
   claim @suits(atlas)
 
-  // Two spots inside one link may be joined without passing any crossing.
-  is_one_link = start.link == goal.link and start.crossing() is none and goal.crossing() is none
-  var direct = if is_one_link { direct_route(atlas, start, goal) } else { Found { examined: 2 } }
-  (on_ramps, off_ramps) = (ramps(atlas, start, is_start: true), ramps(atlas, goal, is_start: false))
-  if on_ramps.is_empty() or off_ramps.is_empty() { return direct }
+  if climb.seconds is none { return Found { examined: 2 } }
 
-  goals = off_ramps.flat_map(ramp => with_other_places(atlas, ramp.gate))
-  @search.run(atlas, Task {
-    starts: on_ramps.map(ramp => ramp.gate),
-    goals,
-    to_beat: direct.seconds,
-  })
-
-  seconds = @search.best
-  places = @search.passage() else {
-    // An end that's a crossing mustn't be counted twice.
-    ends = [start, goal].filter_map(spot => if spot.dead_ends.is_empty() {
-      spot.crossing()
-    } else {
-      none
-    })
-
-    for place in ends { @search.examine(place) }
-    direct.examined += @search.count_examined(atlas) - ends.size
-    return direct
+  var legs = copy climb.first_legs
+  if climb.start.junction == climb.goal.junction {
+    legs.extend(climb.last_legs.reversed())
+    return Found { examined: legs.size + 1, legs, seconds: climb.seconds }
   }
 
-  var legs = legs_out(atlas, start, ramp_position(atlas, on_ramps, places[0]))
-  add_links(atlas, places, edit legs)
-  legs.append(legs_in(atlas, goal, ramp_position(atlas, off_ramps, places[places.size - 1])))
-  for place in places { @search.examine(place) }
-  Found { examined: @search.count_examined(atlas) + legs.size + 1 - places.size, legs, seconds }
+  @search.run(atlas, task_for(atlas, climb.start, climb.goal))
+
+  // The search counts the crossings, which mustn't be counted twice.
+  if @search.best is none {
+    ends = climb.crossings_at_ends()
+    return Found { examined: @search.count_examined(atlas, ends) + 2 - ends.size }
+  }
+
+  places = @search.passage() else []
+  add_middle(atlas, climb.start, climb.goal, places, edit legs)
+  legs.extend(climb.last_legs.reversed())
+  examined = @search.count_examined(atlas, places) + legs.size + 1 - places.size
+  Found { legs, seconds: sum(climb.seconds, @search.best), examined }
 }
 
-// Both ends of a link may be at the same crossing, so this takes the quicker.
-fn ramp_position(atlas: Atlas, choices: [Ramp], place: PlaceIndex) -> Size {
+// The time from a start to an end of its link, or from there to a goal.
+fn ramp_time(atlas: Atlas, spot: Spot, end: Size, is_start: Bool) -> Int? {
+  (from, to) = if is_start { (spot.position, end) } else { (end, spot.position) }
+  time_along(spot.strand.legs, atlas.closed, from, to)
+}
+
+// The search for a route between two spots on links.
+fn task_for(atlas: Atlas, start: Spot, goal: Spot) -> Task {
+  var task = Task { starts: [], goals: [], to_beat: none }
+  for end in start.exits() {
+    seconds = ramp_time(atlas, start, end, is_start: true) else continue
+    task.starts.push(Gate { place: start.strand.place_at(end), seconds: u32(seconds) })
+  }
+
+  for end in goal.exits() {
+    seconds = ramp_time(atlas, goal, end, is_start: false) else continue
+    own = goal.strand.place_at(end)
+    for place in own..atlas.last_place(own) + 1 {
+      task.goals.push(Gate { place: u32(place), seconds: u32(seconds) })
+    }
+  }
+
+  // Two spots inside one link may be joined without passing any crossing.
+  if start.index == goal.index and not start.is_at_end() and not goal.is_at_end() {
+    task.to_beat = time_along(start.strand.legs, atlas.closed, start.position, goal.position)
+  }
+
+  task
+}
+
+// Adds the legs between two spots on links, by way of these places. With none, they share a link.
+fn add_middle(
+  atlas: Atlas,
+  take start: Spot,
+  take goal: Spot,
+  places: [PlaceIndex],
+  edit legs: List<Leg>,
+) {
+  from atlas
+
+  if places.is_empty() {
+    return add_legs(start.strand, start.position, goal.position, edit legs)
+  }
+
+  on_ramp = exit_at(atlas, start, places[0], is_start: true)
+  off_ramp = exit_at(atlas, goal, places[places.size - 1], is_start: false)
+  add_legs(start.strand, start.position, on_ramp, edit legs)
+  add_links(atlas, places, edit legs)
+  add_legs(goal.strand, off_ramp, goal.position, edit legs)
+}
+
+// The end of a spot's link that's at this place. Both may be, and then it's the quicker.
+fn exit_at(atlas: Atlas, spot: Spot, place: PlaceIndex, is_start: Bool) -> Size {
   own_place = atlas.own_place(place)
-  quickest =
-    choices.filter(ramp => ramp.gate.place == own_place).min_by(ramp => ramp.gate.seconds)?.position
-  quickest else panic("the search ends at a gate")
+  ramps = spot.exits().filter_map(end => if spot.strand.place_at(end) == own_place {
+    some((try ramp_time(atlas, spot, end, is_start), end))
+  } else {
+    none
+  })
+
+  (ramps.min() else panic("the search ends at a gate")).1
 }
 
 // Adds the legs from each place to the next. Each loop lets the processor wait for many at once.
@@ -258,10 +156,14 @@ fn add_links(atlas: Atlas, places: [PlaceIndex], edit legs: List<Leg>) {
 
   edges = List.filled_by(places.size - 1, i => quickest_edge(atlas, places[i], places[i + 1]))
   ends = List.filled_by(edges.size, i => atlas.tile_of(places[i]).ends[edges[i]])
-  for end in ends { atlas.page_of(end / 2).prefetch(end / 2 % strands_per_page) }
+  for end in ends { atlas.prefetch_strand(end / 2) }
 
   legs.reserve(2 * ends.size)
-  for end in ends { atlas.add_legs(end / 2, is_forward: end % 2 == 0, edit legs) }
+  for end in ends {
+    link = atlas.strand(end / 2)
+    (from, to) = if end % 2 == 0 { (0, link.legs.size) } else { (link.legs.size, 0) }
+    add_legs(link, from, to, edit legs)
+  }
 }
 
 // Returns its position in the first place's tile.

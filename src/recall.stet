@@ -1,6 +1,6 @@
 // Gets plain landmarks back out of an atlas, for a roads file that's been edited since it was made.
 // They're then checked against today's roads like any others.
-import ./atlas_file { Contents, IndexPage, Source }
+import ./atlas_file { Contents, Damaged, IndexPage, Source }
 import ./itinerary { Leg }
 import ./landmarks { Distances, Landmarks, MeasuredJunction, MeasuredRoad, landmark_count }
 import ./places { PlaceIndex }
@@ -30,12 +30,12 @@ pub fn landmarks_in(source: Source, contents: Contents) -> Landmarks {
   for page_number in 0..contents.strand_pages.count() {
     page = source.read_part<StrandPage>(contents.strand_pages, page_number)
     for k in 0..page.starts.size - 1 {
-      var legs = List<Leg>()
-      page.add_legs(k, edit legs)
-      stops = ([page.first_junction(k).number] + legs.map(leg => leg.to.number)).map(
+      strand = page.strand(k) else fail Damaged {}
+      legs = strand.legs
+      stops = ([strand.first.number] + legs.map(leg => leg.to.number)).map(
         number => positions.get(number) else panic("a road's ends are junctions")
       )
-      if page.places(k) is some((first, last)) {
+      if strand.places is some((first, last)) {
         junctions[stops[0]].distances = distances_at(tiles, first, contents.unit)
         junctions[stops[legs.size]].distances = distances_at(tiles, last, contents.unit)
       }

@@ -73,6 +73,16 @@ pub spec fn is_no_way_before(start: [u16], end: [u16]) -> Bool {
   }
 }
 
+// These stand for no start and no goal, until some are added.
+pub const no_start: Row = row_of_halves(far, 0)
+pub const no_goal: Row = row_of_halves(0, far)
+
+fn row_of_halves(to_landmarks: u16, from_landmarks: u16) -> Row {
+  var row = [to_landmarks; row_size]
+  row[landmark_count..].fill(from_landmarks)
+  row
+}
+
 // Changes a row so that it stands for another start too, whichever is the nearer.
 pub fn add_start(edit row: Row, other: [u16]) {
   require other.size == row_size

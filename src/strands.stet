@@ -42,60 +42,82 @@ pub inline fn StrandPage.prefetch(self, k: Int) {
   @records.prefetch(@starts[k + 1] - 1)
 }
 
-pub fn StrandPage.places(self, k: Int) -> LinkPlaces? {
-  var at = Int(@starts[k])
-  read_places(@records, edit at)
-}
+// The legs lead from the first junction to the last. A *position* counts the legs before a
+// junction.
+pub data Strand { places: LinkPlaces?, first: Label, legs: List<Leg> }
 
-pub fn StrandPage.first_junction(self, k: Int) -> Label {
-  var at = Int(@starts[k])
-  _ = read_places(@records, edit at)
-  @read_label(@records, edit at)
-}
-
-// Adds the legs of the page's strand k, from its first junction to its last.
-pub fn StrandPage.add_legs(self, k: Int, edit legs: List<Leg>) {
+pub fn Strand.junction_at(self, position: Size) -> Label {
+  require position <= @legs.size
   from self
 
-  record = @records[@starts[k]..@starts[k + 1]]
-  var at = 0
-  _ = read_places(record, edit at)
+  if position == 0 { @first } else { @legs[position - 1].to }
+}
 
-  var junction = @read_label(record, edit at)
+// The own place of the crossing at one end of a link. A dead end has none, so that gives 0.
+pub fn Strand.place_at(self, end: Size) -> PlaceIndex {
+  (first, last) = @places else return 0
+  if end == 0 { first } else { last }
+}
+
+// Returns none if the page has no strand k, or its record makes no sense.
+pub fn StrandPage.strand(self, k: Size) -> Strand? {
+  from self
+  claim never panics
+
+  record = try @records.slice(try @starts.get(k), try @starts.get(k + 1))
+  var at = 0, places: LinkPlaces? = none
+  first_place = try read_number(record, edit at)
+  if first_place > 0 {
+    from = try u32.of(first_place - 1)
+    distance = leb128.from_zigzag(try leb128.read(record, edit at))
+    places = (from, try u32.of(try distance.checked_add(from)))
+  }
+
+  first = try @read_label(record, edit at)
+  var legs = List<Leg>(), junction = first
   while at < record.size {
-    road = @read_label(record, edit at)
-    flags = read_number(record, edit at)
-    bans_start = if flags & bans_flag == 0 { 0 } else { Int(read_number(record, edit at)) }
-    bans_end = if flags & bans_flag == 0 { 0 } else { Int(read_number(record, edit at)) }
-    next = @read_label(record, edit at)
+    invariant legs.size <= at
+
+    road = try @read_label(record, edit at)
+    flags = try leb128.read(record, edit at)
+    bans_start = if flags & bans_flag == 0 { 0 } else { try read_number(record, edit at) }
+    bans_end = if flags & bans_flag == 0 { 0 } else { try read_number(record, edit at) }
+    next = try @read_label(record, edit at)
     legs.push(Leg {
       road,
       from: junction,
       to: next,
-      seconds: u32(flags >> flag_bits),
+      seconds: try u32.of(flags >> flag_bits),
       goes_forward: flags & forward_flag != 0,
       goes_backward: flags & backward_flag != 0,
-      bans: @bans[bans_start..bans_end],
+      bans: try @bans.slice(bans_start, bans_end),
     })
 
     junction = next
   }
+
+  Strand { places, first, legs }
 }
 
-inline fn read_places(record: [u8], edit at: Int) -> LinkPlaces? {
-  from = Int(read_number(record, edit at)) - 1
-  if from < 0 { return none }
-  (u32(from), u32(from + leb128.from_zigzag(read_number(record, edit at))))
+inline fn read_number(record: [u8], edit at: Int) -> Int? {
+  Int.of(try leb128.read(record, edit at))
 }
 
-inline fn read_number(record: [u8], edit at: Int) -> u64 {
-  leb128.read(record, edit at) else panic("a page that has the right checksum is whole")
+inline fn StrandPage.read_label(self, record: [u8], edit at: Int) -> Label? {
+  from self
+
+  number = try read_number(record, edit at)
+  name = try read_number(record, edit at)
+  Label {
+    number,
+    name: try @names.slice(try @name_starts.get(name), try @name_starts.get(name + 1)),
+  }
 }
 
-inline fn StrandPage.read_label(self, record: [u8], edit at: Int) -> Label {
-  number = Int(read_number(record, edit at))
-  name = Int(read_number(record, edit at))
-  Label { number, name: @names[@name_starts[name]..@name_starts[name + 1]] }
+// A strand in a list of pages, in which one that hasn't been read is empty.
+pub spec fn strand_in(pages: [StrandPage], index: StrandIndex) -> Strand? {
+  page = pages.get(index / strands_per_page) else return none
+  if page.starts.size == 0 { none } else { page.strand(index % strands_per_page) }
 }
 
 // All that pages are made from.

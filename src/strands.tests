@@ -13,14 +13,13 @@ test "a page gives back each strand's roads, as the network has them" (seed: u64
 
   var all_legs = List<Leg>()
   for k in 0..strand_count(skeleton) {
-    var legs = List<Leg>()
-    page.add_legs(k, edit legs)
+    Strand { places, first, legs } = take page.strand(k) else panic("it's there")
     if skeleton.links.get(k) is some(link) {
-      expect page.places(k) == (numbers.own_place(link.from), numbers.own_place(link.to))
-      expect page.first_junction(k).number == skeleton.crossings[link.from]
+      expect places == (numbers.own_place(link.from), numbers.own_place(link.to))
+      expect first.number == skeleton.crossings[link.from]
       expect legs.map(leg => u32(leg.road.number)) == skeleton.roads_of(link)
     } else {
-      expect page.places(k) is none
+      expect places is none
       expect legs[0].to.number == skeleton.dead_ends[k - skeleton.links.size].junction
     }
 

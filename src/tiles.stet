@@ -81,6 +81,16 @@ pub spec fn has_edge(tiles: [Tile], place: PlaceIndex, way: u32, edge: Edge) -> 
   place / tile_size < tiles.size and tiles[place / tile_size].has_edge(place % tile_size, way, edge)
 }
 
+pub spec fn may_be_restricted(tiles: [Tile], place: Int) -> Bool {
+  tile = tiles.get(place / tile_size) else return false
+  place >= 0 and (tile.starts.size == 0 or tile.is_restricted(place % tile_size))
+}
+
+// The place is `own`, or one of the restricted places that follow it.
+pub spec fn is_place_of(tiles: [Tile], place: PlaceIndex, own: PlaceIndex) -> Bool {
+  own <= place and every other in own + 1..place + 1 { may_be_restricted(tiles, other) }
+}
+
 const blank_row: Row = [0; row_size]
 
 pub spec fn row_at(tiles: [Tile], place: PlaceIndex) -> [u16] {

@@ -14,8 +14,8 @@ import ./bucket_queue { BucketQueue }
 import ./marks { Marks, Side, backward, forward, is_open, previous_in, seconds_in, unreached }
 import ./places { PlaceIndex }
 import ./rows {
-  Row, add_goal, add_start, allow, is_cut_off, is_no_way_before, lower_bound, row_size,
-  takes_no_time, triangle,
+  Row, add_goal, add_start, allow, is_cut_off, is_no_way_before, lower_bound, no_goal, no_start,
+  row_size, takes_no_time, triangle,
 }
 import ./tiles {
   Edge, Tile, are_from, are_sound, arrives, extends, has_edge, is_read, is_sound_edge, leaves,
@@ -36,7 +36,7 @@ const handful = 16
 const keys_per_bucket = 16
 
 // These two rows stand for whichever gate is the nearest, and count in `unit` seconds.
-data Aim { start_row: Row = [0; row_size], goal_row: Row = [0; row_size], unit: u32 = 1 }
+data Aim { start_row: Row = no_start, goal_row: Row = no_goal, unit: u32 = 1 }
 
 // Working memory, which is kept from one search to the next.
 pub type TwoWay {
@@ -64,7 +64,6 @@ pub fn TwoWay.new(atlas: Atlas) -> TwoWay {
 // Runs a search to its end. If this fails for want of a tile, ask for the same task again once
 // that's been read, and it goes on where it left off.
 pub fn TwoWay.run(edit self, atlas: Atlas, task: Task) {
-  require task.starts.size > 0, task.goals.size > 0
   proved require @can_go_on(atlas.tiles)
   claim @can_go_on(atlas.tiles)
   claim if succeeds {
@@ -76,7 +75,6 @@ pub fn TwoWay.run(edit self, atlas: Atlas, task: Task) {
 }
 
 fn TwoWay.begin(edit self, atlas: Atlas, task: Task) {
-  require task.starts.size > 0, task.goals.size > 0
   claim if fails { identical(self, old self) }
   claim if succeeds {
     @task == task and @aim.unit == atlas.contents.unit and @is_set_for(atlas.tiles, task)
@@ -104,8 +102,6 @@ fn Aim.of(atlas: Atlas, task: Task) -> Aim {
   for gate in task.goals { _ = atlas.tile_of(gate.place) }
 
   var aim = Aim { unit: u32(atlas.contents.unit) }
-  aim.start_row.copy_from(row_of(atlas.tiles, task.starts[0].place))
-  aim.goal_row.copy_from(row_of(atlas.tiles, task.goals[0].place))
   for gate in task.starts {
     add_start(edit aim.start_row, row_of(atlas.tiles, gate.place))
   }
@@ -133,7 +129,7 @@ fn TwoWay.open_gates(edit self, tiles: [Tile], side: Side, gates: [Gate]) {
   claim every gate in gates { @marks.reach_within(side, gate.place, gate.seconds) }
 
   keys = gates.map(gate => @aim.rank(side, row_of(tiles, gate.place), gate.seconds).1)
-  @queues[side].restart(keys.min() else panic("there's a gate"))
+  @queues[side].restart(keys.min() else return)
   @marks.make_room(gates.size)
   for i, gate in gates {
     invariant @is_sound(tiles) and @follows(old self) and @improved_count == 0
@@ -146,16 +142,18 @@ fn TwoWay.open_gates(edit self, tiles: [Tile], side: Side, gates: [Gate]) {
 }
 
 // Counts a place as examined.
-pub inline fn TwoWay.examine(edit self, place: PlaceIndex) {
+inline fn TwoWay.examine(edit self, place: PlaceIndex) {
   claim identical(self, TwoWay { ..old self, stood_at: @stood_at })
 
   @stood_at[place / 64] |= u64(1) << (place % 64)
 }
 
-// The number of crossings that the latest search has stood at, each at any of its places.
-pub simd fn TwoWay.count_examined(edit self, atlas: Atlas) -> Int {
+// The number of crossings that the latest search has stood at, each at any of its places, along
+// with those of `others`.
+pub simd fn TwoWay.count_examined(edit self, atlas: Atlas, others: [PlaceIndex]) -> Int {
   claim identical(self, TwoWay { ..old self, stood_at: @stood_at })
 
+  for place in others { @examine(place) }
   for k in 0..@stood_at.size {
     if @stood_at[k] == 0 { continue }
     var restricted = @stood_at[k] & atlas.tile_of(u32(64 * k)).restricted[k % (tile_size / 64)]
