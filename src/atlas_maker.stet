@@ -4,8 +4,9 @@ import file_changes { Writer }
 import parallel
 import tasks
 import ./atlas_file { Contents, Index, IndexPage, Shelf, index_page_size, shelve }
-import ./layout { LabelBlocks, Layout, blocks_of }
+import ./layout { Layout, blocks_of }
 import ./network { Turn }
+import ./plan { Listing, Plan }
 import ./skeleton { Skeleton }
 import ./skim { Skim }
 import ./strands { Pager, StrandIndex, strand_count, strands_per_page }
@@ -108,14 +109,14 @@ fn add_named_parts(
   pager = Pager { layout, skeleton, numbers, bans_after }
   page_count = strand_count(skeleton).ceil_div(strands_per_page)
   strand_pages = shelve(edit writer, page_count, k => bytes.encode(pager.page(k)))
-  (junction_strands, road_strands) = find_strands(layout, skeleton)
+  plan = Plan.of(layout, skeleton, numbers)
   NamedParts {
     strand_pages,
-    junctions: add_index(edit writer, layout.junctions, junction_strands),
-    roads: add_index(edit writer, layout.roads, road_strands),
+    junctions: add_index(edit writer, plan.junctions),
+    roads: add_index(edit writer, plan.roads),
     closed_strands: parallel.map(
       closed_roads,
-      number => road_strands[layout.roads.position(number)],
+      number => plan.roads[layout.roads.position(number)].strand,
     ),
     crossing_numbers: parallel.map(
       skeleton.crossings,
@@ -125,39 +126,14 @@ fn add_named_parts(
   }
 }
 
-// The strand of each junction, and of each road.
-fn find_strands(layout: Layout, skeleton: Skeleton) -> (List<StrandIndex>, List<StrandIndex>) {
-  var of_junction = List.filled(layout.junctions.count, u32(0))
-  var of_road = List.filled(layout.roads.count, u32(0))
-  for strand, link in skeleton.links {
-    if link.road_count == 0 { of_junction[skeleton.crossings[link.from]] = u32(strand) }
-    for road in skeleton.roads_of(link) { of_road[road] = u32(strand) }
-  }
-
-  for i, dead_end in skeleton.dead_ends {
-    strand = u32(skeleton.links.size + i)
-    (of_junction[dead_end.junction], of_road[dead_end.road]) = (strand, strand)
-  }
-
-  for road, strand in of_road {
-    if strand >= skeleton.links.size { continue }
-    course = layout.course(u32(road))
-    (of_junction[course.from], of_junction[course.to]) = (strand, strand)
-  }
-
-  (of_junction, of_road)
-}
-
-fn add_index(edit writer: Writer, labels: LabelBlocks, strands: [StrandIndex]) -> Index {
-  firsts = List.filled_by(
-    labels.count.ceil_div(index_page_size),
-    k => labels.number(u32(k * index_page_size)),
-  )
+fn add_index(edit writer: Writer, listings: [Listing]) -> Index {
+  firsts = listings.chunks(index_page_size).map(page => page[0].number)
   pages = shelve(edit writer, firsts.size, k => {
-    page = strands.chunk_up_to(k, index_page_size)
-    offsets =
-      List.filled_by(page.size, i => labels.number(u32(k * index_page_size + i)) - firsts[k])
-    bytes.encode(IndexPage { offsets, strands: page })
+    page = listings.chunk_up_to(k, index_page_size)
+    bytes.encode(IndexPage {
+      offsets: page.map(listing => listing.number - firsts[k]),
+      strands: page.map(listing => listing.strand),
+    })
   })
 
   Index { firsts, pages }

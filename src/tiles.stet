@@ -177,6 +177,17 @@ pub inline fn PlaceNumbers.has_bans(self, crossing: CrossingIndex) -> Bool {
   @restricted.starts[crossing] != @restricted.starts[crossing + 1]
 }
 
+// The road that arrives at each place, or 0 for a crossing's own.
+pub fn PlaceNumbers.arrivals(self) -> List<RoadIndex> {
+  var roads = List<RoadIndex>()
+  for crossing in 0..@restricted.count() {
+    roads.push(0)
+    for road in @restricted.group(crossing) { roads.push(road) }
+  }
+
+  roads
+}
+
 // How far the place that a road arrives at comes after the crossing's own.
 fn PlaceNumbers.arrival_offset(self, crossing: CrossingIndex, road: RoadIndex) -> u32 {
   roads = @restricted.group(crossing)
