@@ -63,6 +63,7 @@ pub fn Strand.place_at(self, end: Size) -> PlaceIndex {
 pub fn StrandPage.strand(self, k: Size) -> Strand? {
   from self
   claim never panics
+  claim if result is not none { k + 1 < @starts.size }
 
   record = try @records.slice(try @starts.get(k), try @starts.get(k + 1))
   var at = 0, places: LinkPlaces? = none

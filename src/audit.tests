@@ -1,0 +1,77 @@
+import random
+import system { FakeDisk }
+import ./atlas_file { Source }
+import ./atlas_maker
+import ./evidence { Parts }
+import ./layout { Layout }
+import ./messy
+import ./old_router { OldRouter }
+import ./skeleton { Skeleton }
+import ./skim { Skim }
+import ./tiles { PlaceNumbers }
+
+with Fs, Disk, FileInfo, FileControl = FakeDisk.new()
+
+fn parts_of(text: Str) -> Parts {
+  old_router = OldRouter.load(text)
+  skim = Skim.of(text, is_file_start: true)
+  _ = atlas_maker.save("atlas", Layout.fetch(old_router), skim, old_router.counts().lines)
+  source = Source.open("atlas")
+  Parts.read(source, source.read_contents() else panic("it's an atlas"))
+}
+
+fn plan_of(text: Str) -> Plan {
+  layout = Layout.fetch(OldRouter.load(text))
+  var skeleton = Skeleton.of(layout)
+  skeleton.gather_neighbors()
+  Plan.of(layout, skeleton, PlaceNumbers.of(skeleton, layout.junctions.count, layout.banned_turns))
+}
+
+fn passes(take parts: Parts, text: Str) -> Bool {
+  check_record(Evidence { parts, plan: plan_of(text) })
+}
+
+test "an atlas passes against its own roads" (seed: u64) {
+  var rng = random.new(seed)
+  text = if rng.below(2) == 0 {
+    messy.roads_text(edit rng, 1 + rng.below(40), longest: 1_000_000)
+  } else {
+    messy.streets_text(edit rng, 1 + rng.below(60), [1, 10, 1_000_000][rng.below(3)])
+  }
+
+  expect passes(parts_of(text), text)
+}
+
+const town_bytes: [u8] = embed "../examples/town.roads"
+
+fn town() -> Text { town_bytes.utf8_lossy() }
+
+test "it fails against roads that differ in any way but their names and closures" {
+  parts = parts_of(town())
+  expect passes(parts, town().replace("Depot", "Yard").replace("closed 15", "closed 10"))
+  for (before, after) in [
+    ("6 4 120", "6 4 119"),
+    ("6 4 120", "6 4 121"),
+    ("oneway 13", "road 13"),
+    ("road 17", "oneway 17"),
+    ("road 17", "road 19"),
+    ("road 17", "# road 17"),
+    ("junction 8", "junction 9"),
+    ("closed 15", "road 19 1 4 5"),
+    ("closed 15", "junction 9"),
+    ("noturn 10 2 12", "noturn 10 2 11"),
+  ] {
+    expect not passes(parts, town().replace(before, after))
+  }
+}
+
+test "it fails if a road or a junction is listed in the wrong strand" {
+  var parts = parts_of(town())
+  match each(0..3) {
+    0 => parts.junction_pages[0].strands[2] ^= 1
+    1 => parts.road_pages[0].strands[2] ^= 1
+    else => parts.contents.closed_strands[0] ^= 1
+  }
+
+  expect not passes(parts, town())
+}
