@@ -1,6 +1,7 @@
 // Checks a whole atlas against the loader's network, so that none of the code that makes an atlas
 // has to be trusted.
 import parallel
+import ./edges { check_edges, check_tiles }
 import ./evidence { Evidence, follows_stops, is_true_leg }
 import ./itinerary { Ban, Leg }
 import ./lookup { check_index }
@@ -8,13 +9,14 @@ import ./network { JunctionIndex, Turn }
 import ./plan { Listing, Plan, Stop }
 import ./strands { Strand, StrandIndex, strands_per_page }
 
-pub fn check_record(evidence: Evidence) -> Bool {
-  claim if result { evidence.has_true_record() }
+pub fn passes(evidence: Evidence) -> Bool {
+  claim if result { evidence.is_true() }
 
   (parts, plan) = (evidence.parts, evidence.plan)
   check_index(parts.contents.junctions, parts.junction_pages, plan.junctions)
     and check_index(parts.contents.roads, parts.road_pages, plan.roads)
     and check_strands(evidence)
+    and (u32.of(parts.contents.unit) is some(unit) and check_tiles(parts.tiles, unit))
     and check_roads(evidence)
     and plan.banned_turns.all(turn => check_ban(evidence, turn))
     and check_closed_strands(evidence)
@@ -58,7 +60,9 @@ fn check_page(evidence: Evidence, page_number: Int) -> Bool {
 
     index = u32.of(page_number * strands_per_page + k) else return false
     strand = page.strand(k) else return false
-    if not check_strand(plan, index, strand, plan.stops_of(index)) { return false }
+    stops = plan.stops_of(index)
+    if not check_strand(plan, index, strand, stops) { return false }
+    if not check_edges(evidence.parts.tiles, plan, index, strand, stops) { return false }
   }
 
   true

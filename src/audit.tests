@@ -6,9 +6,10 @@ import ./evidence { Parts }
 import ./layout { Layout }
 import ./messy
 import ./old_router { OldRouter }
+import ./rows { far }
 import ./skeleton { Skeleton }
 import ./skim { Skim }
-import ./tiles { PlaceNumbers }
+import ./tiles { PlaceNumbers, arrives, leaves }
 
 with Fs, Disk, FileInfo, FileControl = FakeDisk.new()
 
@@ -27,8 +28,8 @@ fn plan_of(text: Str) -> Plan {
   Plan.of(layout, skeleton, PlaceNumbers.of(skeleton, layout.junctions.count, layout.banned_turns))
 }
 
-fn passes(take parts: Parts, text: Str) -> Bool {
-  check_record(Evidence { parts, plan: plan_of(text) })
+fn is_sound(take parts: Parts, text: Str) -> Bool {
+  passes(Evidence { parts, plan: plan_of(text) })
 }
 
 test "an atlas passes against its own roads" (seed: u64) {
@@ -39,7 +40,7 @@ test "an atlas passes against its own roads" (seed: u64) {
     messy.streets_text(edit rng, 1 + rng.below(60), [1, 10, 1_000_000][rng.below(3)])
   }
 
-  expect passes(parts_of(text), text)
+  expect is_sound(parts_of(text), text)
 }
 
 const town_bytes: [u8] = embed "../examples/town.roads"
@@ -48,7 +49,7 @@ fn town() -> Text { town_bytes.utf8_lossy() }
 
 test "it fails against roads that differ in any way but their names and closures" {
   parts = parts_of(town())
-  expect passes(parts, town().replace("Depot", "Yard").replace("closed 15", "closed 10"))
+  expect is_sound(parts, town().replace("Depot", "Yard").replace("closed 15", "closed 10"))
   for (before, after) in [
     ("6 4 120", "6 4 119"),
     ("6 4 120", "6 4 121"),
@@ -61,7 +62,7 @@ test "it fails against roads that differ in any way but their names and closures
     ("closed 15", "junction 9"),
     ("noturn 10 2 12", "noturn 10 2 11"),
   ] {
-    expect not passes(parts, town().replace(before, after))
+    expect not is_sound(parts, town().replace(before, after))
   }
 }
 
@@ -73,5 +74,54 @@ test "it fails if a road or a junction is listed in the wrong strand" {
     else => parts.contents.closed_strands[0] ^= 1
   }
 
-  expect not passes(parts, town())
+  expect not is_sound(parts, town())
+}
+
+test "it fails if any edge is missing at either end, is slower or leads elsewhere" {
+  parts = parts_of(town())
+  for i, target in parts.tiles[0].targets {
+    for change in 0..4 {
+      var changed = copy parts
+      edit tile = changed.tiles[0]
+      match change {
+        0 => tile.targets[i] &= ~(if target & leaves != 0 { leaves } else { arrives })
+        1 => tile.targets[i] ^= 4
+        2 => tile.seconds[i] += 1
+        else => tile.ends[i] ^= 2
+      }
+
+      expect not is_sound(changed, town())
+    }
+  }
+}
+
+test "it fails if a link is missing or slower at both ends" {
+  parts = parts_of(town())
+  is_missing = each(true, false)
+  for end in parts.tiles[0].ends {
+    var changed = copy parts
+    edit tile = changed.tiles[0]
+    for i in 0..tile.ends.size {
+      if tile.ends[i] / 2 != end / 2 { continue }
+      if is_missing { tile.targets[i] &= ~(leaves | arrives) } else { tile.seconds[i] += 1 }
+    }
+
+    expect not is_sound(changed, town())
+  }
+}
+
+test "it fails if a landmark overestimates by a second, or says that there's no way" {
+  text = "junction 1\njunction 2\nroad 1 1 2 10\nroad 2 1 2 20\nroad 3 1 2 30"
+  parts = parts_of(text)
+  wrong_time: u16 = each(11, far)
+  for at, time in parts.tiles[0].rows {
+    if time != 10 { continue }
+    var changed = copy parts
+    changed.tiles[0].rows[at] = wrong_time
+    expect not is_sound(changed, text)
+  }
+
+  var coarser = copy parts
+  coarser.contents.unit = each(2, -1)
+  expect is_sound(parts, text) and not is_sound(coarser, text)
 }

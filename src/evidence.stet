@@ -7,7 +7,8 @@ import ./network { JunctionIndex, RoadIndex, Turn }
 import ./places { PlaceIndex }
 import ./plan { Listing, Plan, Stop }
 import ./strands { Strand, StrandIndex, StrandPage, strand_in, strands_per_page }
-import ./tiles { Tile }
+import ./edges { has_its_edges }
+import ./tiles { Tile, are_sound }
 
 // All of an atlas, as it's saved.
 pub data Parts {
@@ -30,8 +31,9 @@ pub fn Parts.read(source: Source, take contents: Contents) -> Parts {
 
 pub data Evidence { parts: Parts, plan: Plan }
 
-// The atlas has the plan's junctions, roads and bans, and no others.
-pub spec fn Evidence.has_true_record(self) -> Bool {
+// The atlas has the plan's junctions, roads and bans, and no others. Its tiles have an edge for
+// each way that a link can be driven, and its landmarks overestimate none of them.
+pub spec fn Evidence.is_true(self) -> Bool {
   opaque
   contents = @parts.contents
   lists(contents.junctions, @parts.junction_pages, @plan.junctions)
@@ -39,6 +41,7 @@ pub spec fn Evidence.has_true_record(self) -> Bool {
     and (every index: StrandIndex {
       if @has_strand(index) { @is_true_strand(index) }
     })
+    and (u32.of(contents.unit) is some(unit) and are_sound(@parts.tiles, unit))
     and (every road in 0..@plan.roads.size { @is_in_a_strand(road) })
     and (every turn in @plan.banned_turns { @records_ban(turn) })
     and every k in 0..contents.closed_roads.size {
@@ -59,7 +62,9 @@ pub spec fn Evidence.strand(self, index: StrandIndex) -> Strand? {
 
 pub spec fn Evidence.is_true_strand(self, index: StrandIndex) -> Bool {
   opaque
-  @strand(index) is some(strand) and follows_stops(@plan, index, strand, @plan.stops_of(index))
+  @strand(index) is some(strand)
+    and follows_stops(@plan, index, strand, @plan.stops_of(index))
+    and has_its_edges(@parts.tiles, @plan, index, strand, @plan.stops_of(index))
 }
 
 pub spec fn follows_stops(plan: Plan, index: StrandIndex, strand: Strand, stops: [Stop]) -> Bool {
