@@ -58,30 +58,33 @@ pub fn save(path: Path, add_parts: fn(edit Writer) -> Contents fails io.Error) {
   })
 }
 
-// Makes `count` parts on every core, and adds them to the file.
-pub inline fn shelve(
+// Makes `count` parts on every core, and adds them to the file. Returns where they are, and each
+// as it will be read back.
+pub inline fn shelve<T: Bytes<bytes.Anywhere> + Copy + Owned>(
   edit writer: Writer,
   count: Size,
-  encode: concurrent fn(Int) -> List<u8>,
-) -> Shelf {
+  make: concurrent fn(Int) -> T,
+) -> (Shelf, List<T>) {
   start = Shelf { starts: [writer.position()], checksums: [] }
-  (used, shelf) = cores.fold(
+  (used, shelf, parts) = cores.fold(
     List.filled_by(count, k => k),
     :in_order,
-    (writer.take(), start),
+    (writer.take(), start, List<T>()),
     k => {
-      part = encode(k)
-      (crc.crc64(0, part), part)
+      encoded = bytes.encode(make(k))
+      part = bytes.try_decode<T>(encoded) else panic("what's encoded can be decoded")
+      (crc.crc64(0, encoded), encoded, part)
     },
     (edit so_far, take made) => {
       so_far.0.add(made.1)
       so_far.1.starts.push(so_far.0.position())
       so_far.1.checksums.push(made.0)
+      so_far.2.push(take made.2)
     },
   )
 
   writer = used
-  shelf
+  (shelf, parts)
 }
 
 // A landmarks file of either kind. One that's open stays as it is if `prepare` replaces it.

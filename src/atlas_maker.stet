@@ -1,15 +1,15 @@
 // Makes an atlas from the loader's network.
-import bytes
 import file_changes { Writer }
 import parallel
 import tasks
 import ./atlas_file { Contents, Index, IndexPage, Shelf, index_page_size, shelve }
+import ./audit
+import ./evidence { Evidence, Parts }
 import ./layout { Layout, blocks_of }
-import ./network { Turn }
 import ./plan { Listing, Plan }
 import ./skeleton { Skeleton }
 import ./skim { Skim }
-import ./strands { Pager, StrandIndex, strand_count, strands_per_page }
+import ./strands { Pager, StrandPage, strand_count, strands_per_page }
 import ./survey { Survey }
 import ./tiles { PlaceNumbers, Tiler, tile_size }
 
@@ -31,48 +31,90 @@ pub fn can_hold(layout: Layout) -> Bool {
 
 // Returns the numbers of the landmark junctions. `line_count` is the whole file's.
 pub fn save(path: Path, take layout: Layout, skim: Skim, line_count: Size) -> List<Int> {
-  var skeleton = Skeleton.of(layout)
-  skeleton.gather_neighbors()
-  numbers = PlaceNumbers.of(skeleton, layout.junctions.count, layout.banned_turns)
-
-  var closed_roads = skim.closed.sorted(), chosen = List<Int>()
-  closed_roads.dedup()
+  var chosen = List<Int>()
   var unsaved: Layout? = layout  // A closure can't give away what it captures, but can take this.
   atlas_file.save(path, (edit writer) => {
-    named = add_named_parts(
+    evidence = add_parts(
       edit writer,
       unsaved.take() else panic("a file is only filled once"),
-      skeleton,
-      numbers,
-      closed_roads,
+      skim,
+      line_count,
     )
-    (ends, survey) = while_syncing(edit writer, () => {
-      ends = skeleton.ends_by_crossing()
-      survey = Survey.of(skeleton, ends)
-      (ends, survey)
-    })
-
-    for crossing in survey.chosen { chosen.push_unique(named.crossing_numbers[crossing]) }
-    tiler = Tiler { skeleton, ends, numbers, banned_turns: named.banned_turns }
-    Contents {
-      fingerprint: skim.fingerprint(),
-      line_count: line_count - skim.left_out_lines,
-      chosen,
-      unit: survey.unit,
-      tiles: shelve(
-        edit writer,
-        numbers.count().ceil_div(tile_size),
-        k => bytes.encode(tiler.tile(survey, k)),
-      ),
-      strand_pages: named.strand_pages,
-      junctions: named.junctions,
-      roads: named.roads,
-      closed_roads,
-      closed_strands: named.closed_strands,
-    }
+    chosen = evidence.parts.contents.chosen
+    approve(edit writer, evidence)
   })
 
   chosen
+}
+
+// Only an atlas that has passed its audit gets the Contents that complete it.
+fn approve(edit writer: Writer, evidence: Evidence) -> Contents {
+  claim if succeeds {
+    evidence.is_true() and identical(result, evidence.parts.contents)
+  }
+
+  if not while_syncing(edit writer, () => audit.passes(evidence)) {
+    panic("the atlas that was made isn't true to the roads")
+  }
+
+  evidence.parts.contents
+}
+
+// The same roads always give the same skeleton, so an atlas can be audited again later.
+fn skeleton_of(layout: Layout) -> (Skeleton, PlaceNumbers) {
+  var skeleton = Skeleton.of(layout)
+  skeleton.gather_neighbors()
+  numbers = PlaceNumbers.of(skeleton, layout.junctions.count, layout.banned_turns)
+  (skeleton, numbers)
+}
+
+pub fn plan_for(layout: Layout) -> Plan {
+  (skeleton, numbers) = skeleton_of(layout)
+  Plan.of(layout, skeleton, numbers)
+}
+
+fn add_parts(edit writer: Writer, take layout: Layout, skim: Skim, line_count: Size) -> Evidence {
+  (skeleton, numbers) = skeleton_of(layout)
+
+  // The names come first, so that the layout's memory is free for the survey.
+  (strand_shelf, strand_pages) = add_strands(edit writer, layout, skeleton, numbers)
+  plan = Plan.of(layout, skeleton, numbers)
+  _ = take layout
+  (junctions, junction_pages) = add_index(edit writer, plan.junctions)
+  (roads, road_pages) = add_index(edit writer, plan.roads)
+
+  (ends, survey) = while_syncing(edit writer, () => {
+    ends = skeleton.ends_by_crossing()
+    survey = Survey.of(skeleton, ends)
+    (ends, survey)
+  })
+
+  tiler = Tiler { skeleton, ends, numbers, banned_turns: plan.banned_turns }
+  (tile_shelf, tiles) =
+    shelve(edit writer, numbers.count().ceil_div(tile_size), k => tiler.tile(survey, k))
+
+  var closed_roads = skim.closed.sorted(), chosen = List<Int>()
+  closed_roads.dedup()
+  for crossing in survey.chosen {
+    chosen.push_unique(plan.junctions[skeleton.crossings[crossing]].number)
+  }
+
+  contents = Contents {
+    fingerprint: skim.fingerprint(),
+    line_count: line_count - skim.left_out_lines,
+    chosen,
+    unit: survey.unit,
+    tiles: tile_shelf,
+    strand_pages: strand_shelf,
+    junctions,
+    roads,
+    closed_strands: parallel.map(closed_roads, number => {
+      plan.roads[plan.roads.partition_point(road => road.number < number)].strand
+    }),
+    closed_roads,
+  }
+
+  Evidence { parts: Parts { contents, tiles, strand_pages, junction_pages, road_pages }, plan }
 }
 
 // Has the disk take what's been written so far during the work, so that the last sync is short.
@@ -87,54 +129,26 @@ inline fn while_syncing<T: Owned>(edit writer: Writer, work: concurrent fn() -> 
   ).1
 }
 
-// The parts that have numbers and names, and the little that the tiles need from a Layout.
-data NamedParts {
-  strand_pages: Shelf,
-  junctions: Index,
-  roads: Index,
-  closed_strands: List<StrandIndex>,
-  crossing_numbers: List<Int>,
-  banned_turns: Set<Turn>,
-}
-
-// These come first, so that the layout's memory is free for the survey.
-fn add_named_parts(
+fn add_strands(
   edit writer: Writer,
-  take layout: Layout,
+  layout: Layout,
   skeleton: Skeleton,
   numbers: PlaceNumbers,
-  closed_roads: [Int],
-) -> NamedParts {
+) -> (Shelf, List<StrandPage>) {
   bans_after = layout.banned_turns.keys().group_by(turn => turn.from_road)
   pager = Pager { layout, skeleton, numbers, bans_after }
-  page_count = strand_count(skeleton).ceil_div(strands_per_page)
-  strand_pages = shelve(edit writer, page_count, k => bytes.encode(pager.page(k)))
-  plan = Plan.of(layout, skeleton, numbers)
-  NamedParts {
-    strand_pages,
-    junctions: add_index(edit writer, plan.junctions),
-    roads: add_index(edit writer, plan.roads),
-    closed_strands: parallel.map(
-      closed_roads,
-      number => plan.roads[layout.roads.position(number)].strand,
-    ),
-    crossing_numbers: parallel.map(
-      skeleton.crossings,
-      junction => layout.junctions.number(junction),
-    ),
-    banned_turns: layout.banned_turns,
-  }
+  shelve(edit writer, strand_count(skeleton).ceil_div(strands_per_page), k => pager.page(k))
 }
 
-fn add_index(edit writer: Writer, listings: [Listing]) -> Index {
+fn add_index(edit writer: Writer, listings: [Listing]) -> (Index, List<IndexPage>) {
   firsts = listings.chunks(index_page_size).map(page => page[0].number)
-  pages = shelve(edit writer, firsts.size, k => {
+  (shelf, pages) = shelve(edit writer, firsts.size, k => {
     page = listings.chunk_up_to(k, index_page_size)
-    bytes.encode(IndexPage {
+    IndexPage {
       offsets: page.map(listing => listing.number - firsts[k]),
       strands: page.map(listing => listing.strand),
-    })
+    }
   })
 
-  Index { firsts, pages }
+  (Index { firsts, pages: shelf }, pages)
 }

@@ -7,9 +7,8 @@ import ./layout { Layout }
 import ./messy
 import ./old_router { OldRouter }
 import ./rows { far }
-import ./skeleton { Skeleton }
 import ./skim { Skim }
-import ./tiles { PlaceNumbers, arrives, leaves }
+import ./tiles { arrives, leaves }
 
 with Fs, Disk, FileInfo, FileControl = FakeDisk.new()
 
@@ -21,15 +20,8 @@ fn parts_of(text: Str) -> Parts {
   Parts.read(source, source.read_contents() else panic("it's an atlas"))
 }
 
-fn plan_of(text: Str) -> Plan {
-  layout = Layout.fetch(OldRouter.load(text))
-  var skeleton = Skeleton.of(layout)
-  skeleton.gather_neighbors()
-  Plan.of(layout, skeleton, PlaceNumbers.of(skeleton, layout.junctions.count, layout.banned_turns))
-}
-
 fn is_sound(take parts: Parts, text: Str) -> Bool {
-  passes(Evidence { parts, plan: plan_of(text) })
+  passes(Evidence { parts, plan: atlas_maker.plan_for(Layout.fetch(OldRouter.load(text))) })
 }
 
 test "an atlas passes against its own roads" (seed: u64) {

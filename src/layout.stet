@@ -31,17 +31,6 @@ pub inline fn LabelBlocks.prefetch(self, index: u32) {
   words.prefetch(3 * (index % block_size) + 3)
 }
 
-// The number has to be there.
-pub fn LabelBlocks.position(self, number: Int) -> u32 {
-  var low: u32 = 0, high = u32(@count)
-  while high - low > 1 {
-    middle = (low + high) / 2
-    if @number(middle) <= number { low = middle } else { high = middle }
-  }
-
-  low
-}
-
 pub type Layout {
   pub readonly junctions: LabelBlocks,
   pub readonly roads: LabelBlocks,
