@@ -1,13 +1,19 @@
 // An atlas in memory, with today's closures. Its parts are read when they're needed, or all at
 // once.
 import bitset { BitSet }
-import ./atlas_file { Contents, Index, IndexPage, Source, index_page_size }
+import ./atlas_file { Contents, IndexPage, Source, index_page_size }
+import ./chart { Chart, numbers_ascend }
+import ./evidence { Parts }
+import ./lookup {
+  are_read_from, entry_is_listed, is_page_for, is_position_in, listing_is_found, lists, page_for,
+  position_in,
+}
 import ./network { JunctionIndex }
 import ./old_router { max_lines }
 import ./places { PlaceIndex }
 import ./skim { Skim }
 import ./strands { Strand, StrandIndex, StrandPage, strand_in, strands_per_page }
-import ./tiles { Tile, extends, is_read, may_be_restricted, tile_size }
+import ./tiles { Tile, are_from, extends, is_read, may_be_restricted, tile_size }
 
 // The part that has to be read before the work can go on.
 pub type Unread = tile(Int) | strand_page(Int) | junction_page(Int)
@@ -20,55 +26,143 @@ pub type Atlas {
   pub readonly closed_strands: BitSet,
   pub readonly strand_pages: List<StrandPage>,
   junction_pages: List<IndexPage>,
+  pub readonly road_pages: List<IndexPage>,
   parts_read: Size = 0,
+}
+  // Only a strand that has a closed road is closed.
+  claim are_closed_for(@closed_strands, @closed, @contents, @road_pages)
+
+spec fn are_closed_for(
+  strands: BitSet,
+  closed: Set<Int>,
+  contents: Contents,
+  road_pages: [IndexPage],
+) -> Bool {
+  opaque
+  every strand: StrandIndex {
+    if strands.has(strand) {
+      any number: Int {
+        closed.has(number) and is_said_to_have(contents, road_pages, strand, number)
+      }
+    }
+  }
+}
+
+// The atlas says that the strand has the road with this number.
+pub spec fn is_said_to_have(
+  contents: Contents,
+  road_pages: [IndexPage],
+  strand: StrandIndex,
+  number: Int,
+) -> Bool {
+  (any k in 0..contents.closed_roads.size {
+    contents.closed_roads[k] == number and contents.closed_strands.get(k) == strand
+  })
+    or any k in 0..min(road_pages.size, contents.roads.firsts.size) {
+      any at in 0..road_pages[k].offsets.size {
+        contents.roads.firsts[k] + road_pages[k].offsets[at] == number
+          and road_pages[k].strands.get(at) == strand
+      }
+    }
+}
+
+// Each part that has been read is one of these.
+pub spec fn Atlas.is_from(self, parts: Parts) -> Bool {
+  identical(@contents, parts.contents)
+    and are_from(@tiles, parts.tiles, @closed_strands)
+    and are_read_from(@junction_pages, parts.junction_pages)
+    and are_read_from(@road_pages, parts.road_pages)
+    and @strand_pages.size == parts.strand_pages.size
+    and every k in 0..@strand_pages.size {
+      @strand_pages[k].starts.size == 0 or identical(@strand_pages[k], parts.strand_pages[k])
+    }
 }
 
 // Returns none unless the skimmed file is the one that the atlas was made from, but for comments
 // and closures, and the loader would accept it.
 pub fn Atlas.for_roads(source: Source, take contents: Contents, skim: Skim) -> Atlas? {
-  claim if succeeds and result is some(atlas) { atlas.contents.fingerprint == skim.fingerprint() }
+  claim if succeeds and result is some(atlas) {
+    atlas.contents.fingerprint == skim.fingerprint()
+      and every number: Int { atlas.closed.has(number) == skim.closed.has(number) }
+  }
 
   if skim.fingerprint() != contents.fingerprint { return none }
-  if contents.line_count + skim.left_out_lines > max_lines { return none }
+  if contents.line_count > max_lines - skim.left_out_lines { return none }
+
+  closed = Set.of(skim.closed)
+  var road_pages = List.filled(contents.roads.pages.count(), IndexPage {})
+  for number in closed {
+    if strand_closed_before(contents, number) is not none { continue }
+    k = try page_for(contents.roads, number)
+    if road_pages[k].offsets.is_empty() {
+      road_pages[k] = source.read_part<IndexPage>(contents.roads.pages, k)
+    }
+  }
 
   Atlas {
-    closed: Set.of(skim.closed),
-    closed_strands: try find_closed_strands(source, contents, skim.closed),
+    closed_strands: try find_closed_strands(contents, road_pages, closed),
     tiles: List.filled(contents.tiles.count(), Tile {}),
     strand_pages: List.filled(contents.strand_pages.count(), StrandPage {}),
     junction_pages: List.filled(contents.junctions.pages.count(), IndexPage {}),
+    road_pages,
+    closed,
     contents,
   }
 }
 
+// A road's strand, if the road was already closed when the atlas was made.
+fn strand_closed_before(contents: Contents, number: Int) -> StrandIndex? {
+  k = contents.closed_roads.partition_point(other => other < number)
+  if contents.closed_roads.get(k) == number { contents.closed_strands[k] } else { none }
+}
+
 // Returns none if one of the roads isn't there.
-fn find_closed_strands(source: Source, contents: Contents, roads: [Int]) -> BitSet? {
-  var strands = BitSet.new(), page = IndexPage {}, page_read = -1
-  for number in roads.sorted() {
-    known = contents.closed_roads.partition_point(other => other < number)
-    if contents.closed_roads.get(known) == number {
-      strands.add(contents.closed_strands[known])
-      continue
-    }
+fn find_closed_strands(contents: Contents, road_pages: [IndexPage], closed: Set<Int>) -> BitSet? {
+  claim if result is some(strands) { are_closed_for(strands, closed, contents, road_pages) }
 
-    k = try page_for(contents.roads, number)
-    if k != page_read {
-      (page, page_read) = (source.read_part<IndexPage>(contents.roads.pages, k), k)
-    }
+  var strands = BitSet.new()
+  for number in closed {
+    invariant are_closed_for(strands, closed, contents, road_pages)
 
-    strands.add(page.strands[try position_in(page, number - contents.roads.firsts[k])])
+    strands.add(try find_strand(contents, road_pages, number))
   }
 
   strands
 }
 
-fn page_for(index: Index, number: Int) -> Size? {
-  Size.of(index.firsts.partition_point(first => first <= number) - 1)
+fn find_strand(contents: Contents, road_pages: [IndexPage], number: Int) -> StrandIndex? {
+  claim if result is some(strand) { is_said_to_have(contents, road_pages, strand, number) }
+
+  if strand_closed_before(contents, number) is some(strand) { return strand }
+  k = try page_for(contents.roads, number)
+  road_pages[k].strands[try position_in(road_pages[k], number - contents.roads.firsts[k])]
 }
 
-fn position_in(page: IndexPage, offset: Int) -> Size? {
-  at = page.offsets.partition_point(other => other < offset)
-  if page.offsets.get(at) == offset { at } else { none }
+// The search is only kept off a link that really has a closed road.
+pub proof fn closed_strand_has_closed_road(chart: Chart, atlas: Atlas, strand: StrandIndex) {
+  spec (parts, plan) = (chart.evidence.parts, chart.evidence.plan)
+
+  require chart.backs(atlas), atlas.closed_strands.has(strand)
+
+  claim any road in plan.roads { road.strand == strand and chart.closed.has(road.number) }
+
+  prove chart.evidence.is_true()
+  prove every number: Int {
+    if is_said_to_have(atlas.contents, atlas.road_pages, strand, number) {
+      any road in plan.roads { road.strand == strand and road.number == number }
+    }
+  } by {
+    prove every k in 0..atlas.road_pages.size {
+      every at in 0..atlas.road_pages[k].offsets.size {
+        any road in plan.roads {
+          atlas.road_pages[k].strands.get(at) == road.strand
+            and parts.contents.roads.firsts.get(k) == road.number - atlas.road_pages[k].offsets[at]
+        }
+      }
+    } by {
+      entry_is_listed(parts.contents.roads, parts.road_pages, plan.roads, k, at)
+    }
+  }
 }
 
 pub fn Atlas.read_all(edit self, source: Source) {
@@ -163,21 +257,86 @@ fn Atlas.page_of(self, strand: StrandIndex) -> read StrandPage {
   @strand_pages[k]
 }
 
-// The position is the same as the loader's.
 pub fn Atlas.find_junction(self, number: Int) -> JunctionIndex? {
-  k = try page_for(@contents.junctions, number)
-  at = try position_in(@junction_page(k), number - @contents.junctions.firsts[k])
+  // A junction's number finds that junction, and is only refused if there's no such junction.
+  claim every chart: Chart {
+    if succeeds and chart.backs(self) {
+      if result is some(index) {
+        chart.network.junctions.get(index)?.number == number
+      } else {
+        every junction in chart.network.junctions { junction.number != number }
+      }
+    }
+  }
+
+  k = page_for(@contents.junctions, number) else {
+    proof @is_in_no_junction(number, -1)
+    return none
+  }
+
+  at = position_in(@junction_page(k), number - @contents.junctions.firsts[k]) else {
+    proof @is_in_no_junction(number, k)
+    return none
+  }
+
+  proof @has_junction_at(k, at)
   u32(k * index_page_size + at)
 }
 
 // A junction's number and its strand.
 pub fn Atlas.junction(self, index: JunctionIndex) -> (Int, StrandIndex) {
+  claim every chart: Chart {
+    if succeeds and chart.backs(self) {
+      chart.evidence.plan.junctions.get(index) is some(listing)
+        and listing.number == result.0
+        and listing.strand == result.1
+    }
+  }
+
   (k, at) = (index / index_page_size, index % index_page_size)
   page = @junction_page(k)
-  (@contents.junctions.firsts[k] + page.offsets[at], page.strands[at])
+  number = @contents.junctions.firsts[k] + page.offsets[at]
+  proof @has_junction_at(k, at)
+  (number, page.strands[at])
 }
 
 fn Atlas.junction_page(self, k: Int) -> read IndexPage {
   if @junction_pages[k].offsets.is_empty() { fail Unread.junction_page(k) }
   @junction_pages[k]
+}
+
+proof fn Atlas.has_junction_at(self, k: Int, at: Int) {
+  require 0 <= k < @junction_pages.size, 0 <= at < @junction_pages[k].offsets.size
+  claim every chart: Chart {
+    if chart.backs(self) {
+      chart.evidence.plan.junctions.get(k * index_page_size + at) is some(listing)
+        and chart.network.junctions.get(k * index_page_size + at)?.number == listing.number
+        and @contents.junctions.firsts.get(k) == listing.number - @junction_pages[k].offsets[at]
+        and @junction_pages[k].strands.get(at) == listing.strand
+    }
+  } by {
+    spec (parts, plan) = (chart.evidence.parts, chart.evidence.plan)
+    prove chart.evidence.is_true()
+    entry_is_listed(@contents.junctions, parts.junction_pages, plan.junctions, k, at)
+  }
+}
+
+proof fn Atlas.is_in_no_junction(self, number: Int, k: Int) {
+  require is_page_for(@contents.junctions, number, k)
+  require k == -1
+    or (@junction_pages.get(k) is some(page)
+      and page.offsets.size > 0
+      and is_position_in(page, number - @contents.junctions.firsts[k], none))
+  claim every chart: Chart {
+    if chart.backs(self) {
+      every junction in chart.network.junctions { junction.number != number }
+    }
+  } by {
+    spec (parts, plan) = (chart.evidence.parts, chart.evidence.plan)
+    prove chart.evidence.is_true()
+    numbers_ascend(chart)
+    if plan.junctions.find_where(listing => listing.number == number) is some(i) {
+      listing_is_found(@contents.junctions, parts.junction_pages, plan.junctions, i, k, none)
+    }
+  }
 }
