@@ -1,10 +1,14 @@
 // What an atlas's answers are proved against: all of the atlas, and the network that the loader
 // would make of today's roads file. None of this is compiled.
 import ./atlas { Atlas }
-import ./evidence { Evidence }
+import ./edges { has_its_edges }
+import ./evidence { Evidence, follows_stops, is_true_leg }
+import ./itinerary { Leg, one_leg, time_between }
 import ./lookup { is_ascending }
 import ./network { Network }
-import ./plan { Plan }
+import ./plan { Plan, Stop }
+import ./route { Step, can_drive, step_time }
+import ./strands { Strand, StrandIndex }
 
 pub spec data Chart { evidence: Evidence, network: Network, closed: Set<Int> }
 
@@ -50,4 +54,81 @@ pub proof fn numbers_ascend(chart: Chart) {
   prove every j in 0..network.roads.size {
     every i in 0..j { network.roads[i].number < network.roads[j].number }
   }
+}
+
+pub spec fn Chart.stops(self, index: StrandIndex) -> [Stop] { @evidence.plan.stops_of(index) }
+
+pub spec fn Chart.legs(self, index: StrandIndex) -> [Leg] {
+  if @evidence.strand(index) is some(strand) { strand.legs } else { [] }
+}
+
+pub spec fn Chart.is_link(self, index: StrandIndex) -> Bool {
+  @evidence.strand(index) is some(strand) and strand.places is not none
+}
+
+pub spec fn Chart.is_dead_end(self, index: StrandIndex) -> Bool {
+  @evidence.strand(index) is some(strand) and strand.places is none
+}
+
+// The time along a strand between two positions today.
+pub spec fn Chart.time(self, index: StrandIndex, from: Int, to: Int) -> Int? {
+  time_between(@legs(index), @closed, from, to)
+}
+
+// What the audit found of one strand.
+pub proof fn strand_is_true(chart: Chart, index: StrandIndex) {
+  spec (parts, plan) = (chart.evidence.parts, chart.evidence.plan)
+
+  require chart.holds(), chart.evidence.strand(index) is not none
+
+  claim chart.evidence.strand(index) is some(strand)
+    and follows_stops(plan, index, strand, chart.stops(index))
+    and has_its_edges(parts.tiles, plan, index, strand, chart.stops(index))
+
+  prove chart.evidence.is_true() and chart.evidence.has_strand(index)
+  prove chart.evidence.is_true_strand(index)
+}
+
+// The step is one leg of a strand, from one position to the next.
+pub spec fn Chart.is_leg(self, step: Step, index: StrandIndex, from: Int, to: Int) -> Bool {
+  stops = @stops(index)
+  @evidence.strand(index) is not none
+    and (to == from + 1 or to == from - 1)
+    and 0 <= min(from, to)
+    and max(from, to) < stops.size
+    and stops[from].junction == step.from
+    and stops[to].junction == step.to
+    and stops[min(from, to)].road == step.road
+    and @time(index, from, to) == step_time(@network, step)
+}
+
+// The strand that a step is on, and the positions that it's from and to.
+pub spec fn Chart.leg_for(self, step: Step) -> (StrandIndex, Int, Int) {
+  opaque
+  road = @evidence.plan.roads.get(step.road) else return (0, 0, 0)
+  if @is_leg(step, road.strand, road.position, road.position + 1) {
+    (road.strand, road.position, road.position + 1)
+  } else {
+    (road.strand, road.position + 1, road.position)
+  }
+}
+
+// The atlas has every step that a driver can take.
+pub proof fn step_is_leg(chart: Chart, step: Step) {
+  spec leg = chart.leg_for(step)
+
+  require chart.holds(), can_drive(chart.network, step)
+
+  claim chart.is_leg(step, leg.0, leg.1, leg.2)
+
+  spec plan = chart.evidence.plan
+  prove is_plan_of(plan, chart.network, chart.closed) and chart.evidence.is_true()
+  prove chart.evidence.is_in_a_strand(step.road)
+
+  spec (strand, at) = (plan.roads[step.road].strand, plan.roads[step.road].position)
+  spec (legs, stops) = (chart.legs(strand), chart.stops(strand))
+  prove chart.evidence.is_true_strand(strand)
+  strand_is_true(chart, strand)
+  prove is_true_leg(plan, strand, at, legs[at], stops[at], stops[at + 1].junction)
+  one_leg(legs, chart.closed, at)
 }

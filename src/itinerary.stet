@@ -58,6 +58,12 @@ pub fn time_along(legs: [Leg], closed: Set<Int>, from: Size, to: Size) -> Int? {
   seconds
 }
 
+pub proof fn one_leg(legs: [Leg], closed: Set<Int>, at: Int) {
+  require 0 <= at < legs.size, not closed.has(legs[at].road.number)
+  claim if legs[at].goes_forward { time_between(legs, closed, at, at + 1) == legs[at].seconds }
+  claim if legs[at].goes_backward { time_between(legs, closed, at + 1, at) == legs[at].seconds }
+}
+
 pub spec fn is_legal(closed: Set<Int>, from: Int, to: Int, legs: [Leg]) -> Bool {
   if legs.size == 0 { return from == to }
   legs[0].from.number == from

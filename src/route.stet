@@ -39,6 +39,19 @@ pub spec fn travel_time(network: Network, steps: [Step]) -> Int {
   steps.sum(step => step_time(network, step))
 }
 
+// There's an answer, and it takes no longer than this.
+pub spec fn matches(answer: Int?, seconds: Int) -> Bool {
+  answer is some(known) and known <= seconds
+}
+
+// No legal route is quicker than the answer, and if that's none, there's no legal route.
+pub spec fn nothing_beats(network: Network, trip: Trip, answer: Int?) -> Bool {
+  opaque
+  every steps: List<Step> {
+    if is_legal(network, trip, steps) { matches(answer, travel_time(network, steps)) }
+  }
+}
+
 // The fields are read-only, so the only way to get a Route is to pass the check.
 pub type Route { pub readonly steps: List<Step>, pub readonly seconds: Int }
 

@@ -1,16 +1,22 @@
 // Finds where a trip's ends are in an atlas, and the way out of any dead ends that they're in.
+part spots_proof
+
 import ./atlas { Atlas }
+import ./chart { Chart, is_plan_of, numbers_ascend, step_is_leg, strand_is_true }
+import ./evidence { is_true_leg }
 import ./itinerary { Leg, time_along }
 import ./layout { Label }
-import ./network { JunctionIndex }
+import ./network { JunctionIndex, Network }
 import ./places { PlaceIndex }
-import ./strands { Strand, StrandIndex }
+import ./route { Step, Trip, can_drive, is_legal, matches, nothing_beats, travel_time }
+import ./strands { Strand, StrandIndex, strand_in }
 
 // Where a junction is: in which strand, and at what position there.
 pub data Spot { junction: JunctionIndex, index: StrandIndex, strand: Strand, position: Size }
 
 pub fn locate(atlas: Atlas, junction: JunctionIndex) -> Spot {
   from atlas
+  claim if succeeds { result.junction == junction and result.is_in(atlas) }
 
   (number, index) = atlas.junction(junction)
   strand = atlas.strand(index)
@@ -20,7 +26,14 @@ pub fn locate(atlas: Atlas, junction: JunctionIndex) -> Spot {
     1 + (strand.legs.find_where(leg => leg.to.number == number) else panic("it's in its strand"))
   }
 
-  Spot { junction, index, strand, position }
+  spot = Spot { junction, index, strand, position }
+  prove every chart: Chart {
+    if chart.backs(atlas) { spot.is_on(chart) }
+  } by {
+    found_by_number(chart, spot)
+  }
+
+  spot
 }
 
 pub fn Spot.label(self) -> Label { @strand.junction_at(@position) }
@@ -50,19 +63,23 @@ pub data Climb {
 
 pub fn Climb.of(atlas: Atlas, take start: Spot, take goal: Spot) -> Climb {
   from atlas, start, goal
+  spec trip = Trip { from: old start.junction, to: old goal.junction }
+  proved require start.is_in(atlas), goal.is_in(atlas)
+  claim if succeeds { result.is_for(atlas, trip) }
+  claim if succeeds and result.start.junction != result.goal.junction {
+    not result.start.is_in_dead_end() and not result.goal.is_in_dead_end()
+  }
 
   var climb = Climb { start, goal }
   while climb.start.junction != climb.goal.junction {
+    invariant climb.is_for(atlas, trip)
+
     // A dead end comes after the one that it leads out to, so the later can't have the other in it.
     if climb.start.is_in_dead_end()
-        and (not climb.goal.is_in_dead_end() or climb.start.index > climb.goal.index) {
-      climb.seconds = sum(climb.seconds, time_along(climb.start.strand.legs, atlas.closed, 1, 0))
-      add_legs(climb.start.strand, 1, 0, edit climb.first_legs)
-      climb.start = way_out(atlas, climb.start)
+        and (not climb.goal.is_in_dead_end() or climb.start.index >= climb.goal.index) {
+      climb.move_start(atlas, proof_only(trip))
     } else if climb.goal.is_in_dead_end() {
-      climb.seconds = sum(climb.seconds, time_along(climb.goal.strand.legs, atlas.closed, 0, 1))
-      add_legs(climb.goal.strand, 0, 1, edit climb.last_legs)
-      climb.goal = way_out(atlas, climb.goal)
+      climb.move_goal(atlas, proof_only(trip))
     } else {
       break
     }
@@ -71,13 +88,79 @@ pub fn Climb.of(atlas: Atlas, take start: Spot, take goal: Spot) -> Climb {
   climb
 }
 
-pub fn sum(first: Int?, second: Int?) -> Int? { (try first) + (try second) }
+fn Climb.move_start(edit self, atlas: Atlas, trip: ProofOnly<Trip>) {
+  from atlas
+  proved require @is_for(atlas, trip), @start.is_deeper_than(@goal)
+  claim if succeeds { @is_for(atlas, trip) }
+
+  next = way_out(atlas, @start)
+  @seconds = sum(@seconds, time_along(@start.strand.legs, atlas.closed, 1, 0))
+  add_legs(@start.strand, 1, 0, edit @first_legs)
+  @start = next
+  prove every chart: Chart {
+    if chart.backs(atlas) { leads_to(chart.network, trip, @trip(), @seconds) }
+  } by {
+    start_moves_out(chart, old @start, @goal)
+    leads_on(
+      chart.network,
+      trip,
+      (old self).trip(),
+      @trip(),
+      old @seconds,
+      chart.time(old @start.index, 1, 0),
+    )
+  }
+}
+
+fn Climb.move_goal(edit self, atlas: Atlas, trip: ProofOnly<Trip>) {
+  from atlas
+  proved require @is_for(atlas, trip), @goal.is_deeper_than(@start)
+  claim if succeeds { @is_for(atlas, trip) }
+
+  next = way_out(atlas, @goal)
+  @seconds = sum(@seconds, time_along(@goal.strand.legs, atlas.closed, 0, 1))
+  add_legs(@goal.strand, 0, 1, edit @last_legs)
+  @goal = next
+  prove every chart: Chart {
+    if chart.backs(atlas) { leads_to(chart.network, trip, @trip(), @seconds) }
+  } by {
+    goal_moves_out(chart, @start, old @goal)
+    leads_on(
+      chart.network,
+      trip,
+      (old self).trip(),
+      @trip(),
+      old @seconds,
+      chart.time(old @goal.index, 0, 1),
+    )
+  }
+}
+
+pub fn sum(first: Int?, second: Int?) -> Int? {
+  claim result == plus(first, second)
+
+  (try first) + (try second)
+}
 
 // The next junction out of a dead end.
 fn way_out(atlas: Atlas, spot: Spot) -> Spot {
   from atlas
+  proved require spot.is_in(atlas)
+  claim if succeeds { result.is_in(atlas) }
+  claim every chart: Chart {
+    if succeeds and chart.backs(atlas) {
+      chart.stops(spot.index).get(0)?.junction == result.junction
+    }
+  }
 
   next = atlas.find_junction(spot.strand.first.number) else panic("a road's ends are junctions")
+  prove every chart: Chart {
+    if chart.backs(atlas) { chart.stops(spot.index).get(0)?.junction == next }
+  } by {
+    strand_is_true(chart, spot.index)
+    same_number(chart, chart.stops(spot.index)[0].junction, next)
+  }
+
   locate(atlas, next)
 }
 

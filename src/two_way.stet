@@ -13,6 +13,7 @@ import ./atlas { Atlas }
 import ./bucket_queue { BucketQueue }
 import ./marks { Marks, Side, backward, forward, is_open, previous_in, seconds_in, unreached }
 import ./places { PlaceIndex }
+import ./route { matches }
 import ./rows {
   Row, add_goal, add_start, allow, is_cut_off, is_no_way_before, lower_bound, no_goal, no_start,
   row_size, takes_no_time, triangle,

@@ -5,11 +5,6 @@
 // And the best time is no slower than any place at which the two sides have met.
 part of two_way
 
-// There's an answer, and it takes no longer than this.
-pub spec fn matches(answer: Int?, seconds: Int) -> Bool {
-  answer is some(known) and known <= seconds
-}
-
 pub spec fn TwoWay.unit(self) -> u32 { @aim.unit }
 
 spec fn Aim.ahead(self, side: Side, row: [u16]) -> Int {
