@@ -31,6 +31,11 @@ pub fn Leg.is_open(self, closed: Set<Int>) -> Bool {
 // or one-way against the driver.
 pub spec fn time_between(legs: [Leg], closed: Set<Int>, from: Int, to: Int) -> Int? {
   opaque
+
+  claim if result is some(seconds) {
+    seconds >= 0 and 0 <= min(from, to) and max(from, to) <= legs.size
+  }
+
   (low, high) = (min(from, to), max(from, to))
   if low < 0 or high > legs.size { return none }
   is_clear = every i in low..high {
@@ -62,6 +67,28 @@ pub proof fn one_leg(legs: [Leg], closed: Set<Int>, at: Int) {
   require 0 <= at < legs.size, not closed.has(legs[at].road.number)
   claim if legs[at].goes_forward { time_between(legs, closed, at, at + 1) == legs[at].seconds }
   claim if legs[at].goes_backward { time_between(legs, closed, at + 1, at) == legs[at].seconds }
+}
+
+// Going by way of a third position is no quicker.
+pub proof fn no_quicker_by_way_of(legs: [Leg], closed: Set<Int>, from: Int, via: Int, to: Int) {
+  spec (first, second) =
+    (time_between(legs, closed, from, via), time_between(legs, closed, via, to))
+
+  require first is not none, second is not none
+
+  claim time_between(legs, closed, from, to) is some(direct)
+    and direct <= (first else 0) + (second else 0)
+
+  spec (a, b, c) = (time_to(legs, from), time_to(legs, via), time_to(legs, to))
+  prove first == max(a - b, b - a) and second == max(b - c, c - b)
+  prove time_between(legs, closed, from, to) is not none
+  prove time_between(legs, closed, from, to) == max(a - c, c - a)
+}
+
+spec fn time_to(legs: [Leg], position: Int) -> Int {
+  require 0 <= position <= legs.size
+
+  legs[..position].sum(leg => Int(leg.seconds))
 }
 
 pub spec fn is_legal(closed: Set<Int>, from: Int, to: Int, legs: [Leg]) -> Bool {

@@ -1,14 +1,26 @@
 // Answers trips from an atlas. A route leads out of any dead end that it starts in, along a link to
 // a crossing, from crossing to crossing, and then to its destination in the same way backward.
-import ./atlas { Atlas, Unread }
+part navigator_proof
+
+import ./atlas { Atlas, Unread, closed_strand_has_closed_road }
 import ./atlas_file { Source }
-import ./itinerary { Itinerary, Leg, is_legal, time_along }
+import ./chart { Chart, step_is_leg, strand_is_true }
+import ./edges { Way, has_way, is_banned_from, is_edge_for, stands_for }
+import ./evidence { is_true_leg }
+import ./itinerary { Itinerary, Leg, is_legal, no_quicker_by_way_of, time_along, time_between }
 import ./layout { Label }
+import ./network { JunctionIndex, RoadIndex, Turn }
 import ./places { PlaceIndex }
-import ./route { Trip }
-import ./spots { Climb, Spot, add_legs, locate, sum }
-import ./tiles { leaves, tile_size }
-import ./two_way { Gate, Task, TwoWay, goes_on_with_more }
+import ./route { Step, Trip, can_drive, matches, nothing_beats, step_time, travel_time }
+import ./spots {
+  Bound, Climb, Spot, add_legs, follow_lead, locate, parent, parent_of_stop, strand_of, sum,
+}
+import ./strands { StrandIndex }
+import ./tiles { Edge, has_edge, is_place_of, leaves, may_be_restricted, tile_size }
+import ./two_way {
+  Finished, Gate, Task, TwoWay, beats_task, goes_on_with_more, too_late_along_edge,
+  too_late_at_goal, too_late_at_start, too_late_later,
+}
 
 // `itinerary` is none if there's no route. `examined` counts the crossings that were searched, the
 // other junctions along the route, and both ends.
@@ -45,9 +57,17 @@ pub fn Navigator.answer(edit self, atlas: Atlas, trip: Trip) -> Directions {
     is_legal(atlas.closed, result.from.number, result.to.number, itinerary.legs)
   }
 
+  // No legal route in the loader's network is quicker, and "no route" means that there is none.
+  claim every chart: Chart {
+    if succeeds and chart.backs(atlas) {
+      nothing_beats(chart.network, trip, result.itinerary?.seconds)
+    }
+  }
+
   (start, goal) = (locate(atlas, trip.from), locate(atlas, trip.to))
   (from, to) = (start.label(), goal.label())
-  Found { legs, seconds, examined } = take @find(atlas, Climb.of(atlas, start, goal))
+  Found { legs, seconds, examined } =
+    take @find(atlas, Climb.of(atlas, start, goal), proof_only(trip))
   if seconds is none { return Directions { from, to, itinerary: none, examined } }
 
   itinerary = Itinerary.checked(atlas.closed, from.number, to.number, legs)
@@ -59,11 +79,17 @@ pub fn Navigator.answer(edit self, atlas: Atlas, trip: Trip) -> Directions {
 // `seconds` is none if there's no route.
 data Found { legs: List<Leg> = [], seconds: Int? = none, examined: Size }
 
-fn Navigator.find(edit self, atlas: Atlas, take climb: Climb) -> Found {
+fn Navigator.find(edit self, atlas: Atlas, take climb: Climb, trip: ProofOnly<Trip>) -> Found {
   from atlas, climb
-  proved require @suits(atlas)
+  proved require @suits(atlas), climb.is_for(atlas, trip)
+  proved require climb.start.junction == climb.goal.junction
+    or not (climb.start.is_in_dead_end() or climb.goal.is_in_dead_end())
   claim @suits(atlas)
+  claim every chart: Chart {
+    if succeeds and chart.backs(atlas) { nothing_beats(chart.network, trip, result.seconds) }
+  }
 
+  proof takes_the_climb(atlas, climb, trip)
   if climb.seconds is none { return Found { examined: 2 } }
 
   var legs = copy climb.first_legs
@@ -72,7 +98,9 @@ fn Navigator.find(edit self, atlas: Atlas, take climb: Climb) -> Found {
     return Found { examined: legs.size + 1, legs, seconds: climb.seconds }
   }
 
-  @search.run(atlas, task_for(atlas, climb.start, climb.goal))
+  task = task_for(atlas, climb.start, climb.goal)
+  @search.run(atlas, task)
+  proof takes_the_best(atlas, climb, trip, @search, task)
 
   // The search counts the crossings, which mustn't be counted twice.
   if @search.best is none {
@@ -95,18 +123,12 @@ fn ramp_time(atlas: Atlas, spot: Spot, end: Size, is_start: Bool) -> Int? {
 
 // The search for a route between two spots on links.
 fn task_for(atlas: Atlas, start: Spot, goal: Spot) -> Task {
-  var task = Task { starts: [], goals: [], to_beat: none }
-  for end in start.exits() {
-    seconds = ramp_time(atlas, start, end, is_start: true) else continue
-    task.starts.push(Gate { place: start.strand.place_at(end), seconds: u32(seconds) })
-  }
+  claim if succeeds { is_task_for(result, atlas, start, goal) }
 
-  for end in goal.exits() {
-    seconds = ramp_time(atlas, goal, end, is_start: false) else continue
-    own = goal.strand.place_at(end)
-    for place in own..atlas.last_place(own) + 1 {
-      task.goals.push(Gate { place: u32(place), seconds: u32(seconds) })
-    }
+  var task = Task {
+    starts: start_gates(atlas, start),
+    goals: goal_gates(atlas, goal),
+    to_beat: none,
   }
 
   // Two spots inside one link may be joined without passing any crossing.
@@ -115,6 +137,55 @@ fn task_for(atlas: Atlas, start: Spot, goal: Spot) -> Task {
   }
 
   task
+}
+
+fn start_gates(atlas: Atlas, start: Spot) -> List<Gate> {
+  claim every end: Size {
+    if is_exit(start, end) { has_start_gate(result, atlas, start, end) }
+  }
+
+  var gates = List<Gate>()
+  exits = start.exits()
+  for i, end in exits {
+    invariant every k in 0..i { has_start_gate(gates, atlas, start, exits[k]) }
+
+    seconds = ramp_time(atlas, start, end, is_start: true) else continue
+    gates.push(Gate { place: start.strand.place_at(end), seconds: u32(seconds) })
+  }
+
+  gates
+}
+
+fn goal_gates(atlas: Atlas, goal: Spot) -> List<Gate> {
+  claim every end: Size {
+    if succeeds and is_exit(goal, end) { has_goal_gates(result, atlas, goal, end) }
+  }
+
+  var gates = List<Gate>()
+  exits = goal.exits()
+  for i, end in exits {
+    invariant every k in 0..i { has_goal_gates(gates, atlas, goal, exits[k]) }
+
+    seconds = ramp_time(atlas, goal, end, is_start: false) else continue
+    gates.append(gates_at(atlas, goal.strand.place_at(end), u32(seconds)))
+  }
+
+  gates
+}
+
+// A gate for each of a crossing's places.
+fn gates_at(atlas: Atlas, own: PlaceIndex, seconds: u32) -> List<Gate> {
+  claim every place: PlaceIndex {
+    if succeeds and is_place_of(atlas.tiles, place, own) { has_gate(result, place, seconds) }
+  }
+
+  last = atlas.last_place(own)
+  gates = List.filled_by(last - own + 1, i => Gate { place: u32(own + i), seconds })
+  prove every place: PlaceIndex {
+    if is_place_of(atlas.tiles, place, own) { place <= last and gates[place - own].place == place }
+  }
+
+  gates
 }
 
 // Adds the legs between two spots on links, by way of these places. With none, they share a link.
