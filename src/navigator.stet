@@ -17,6 +17,7 @@ import ./spots {
 }
 import ./strands { StrandIndex }
 import ./tiles { Edge, has_edge, is_place_of, leaves, may_be_restricted, tile_size }
+import ./true_legs { are_recorded, is_route, legal_by_record }
 import ./two_way {
   Finished, Gate, Task, TwoWay, beats_task, goes_on_with_more, too_late_along_edge,
   too_late_at_goal, too_late_at_start, too_late_later,
@@ -57,6 +58,16 @@ pub fn Navigator.answer(edit self, atlas: Atlas, trip: Trip) -> Directions {
     is_legal(atlas.closed, result.from.number, result.to.number, itinerary.legs)
   }
 
+  // They're between the trip's junctions, are legal in the loader's network too, and have its
+  // times.
+  claim every chart: Chart {
+    if succeeds and chart.backs(atlas) {
+      chart.network.junctions.get(trip.from)?.number == result.from.number
+        and chart.network.junctions.get(trip.to)?.number == result.to.number
+        and if result.itinerary is some(itinerary) { is_route(chart.network, trip, itinerary) }
+    }
+  }
+
   // No legal route in the loader's network is quicker, and "no route" means that there is none.
   claim every chart: Chart {
     if succeeds and chart.backs(atlas) {
@@ -73,6 +84,12 @@ pub fn Navigator.answer(edit self, atlas: Atlas, trip: Trip) -> Directions {
   itinerary = Itinerary.checked(atlas.closed, from.number, to.number, legs)
     else panic("the search's route isn't legal")
   if itinerary.seconds != seconds { panic("the search's time isn't its route's") }
+  prove every chart: Chart {
+    if chart.backs(atlas) { is_route(chart.network, trip, itinerary) }
+  } by {
+    legal_by_record(chart, atlas, trip, itinerary)
+  }
+
   Directions { from, to, itinerary, examined }
 }
 
@@ -85,6 +102,7 @@ fn Navigator.find(edit self, atlas: Atlas, take climb: Climb, trip: ProofOnly<Tr
   proved require climb.start.junction == climb.goal.junction
     or not (climb.start.is_in_dead_end() or climb.goal.is_in_dead_end())
   claim @suits(atlas)
+  claim if succeeds { are_recorded(atlas.strand_pages, result.legs) }
   claim every chart: Chart {
     if succeeds and chart.backs(atlas) { nothing_beats(chart.network, trip, result.seconds) }
   }
@@ -197,6 +215,8 @@ fn add_middle(
   edit legs: List<Leg>,
 ) {
   from atlas
+  proved require start.is_in(atlas), goal.is_in(atlas), are_recorded(atlas.strand_pages, legs)
+  claim if succeeds { are_recorded(atlas.strand_pages, legs) }
 
   if places.is_empty() {
     return add_legs(start.strand, start.position, goal.position, edit legs)
@@ -224,6 +244,8 @@ fn exit_at(atlas: Atlas, spot: Spot, place: PlaceIndex, is_start: Bool) -> Size 
 // Adds the legs from each place to the next. Each loop lets the processor wait for many at once.
 fn add_links(atlas: Atlas, places: [PlaceIndex], edit legs: List<Leg>) {
   from atlas
+  proved require are_recorded(atlas.strand_pages, legs)
+  claim if succeeds { are_recorded(atlas.strand_pages, legs) }
 
   edges = List.filled_by(places.size - 1, i => quickest_edge(atlas, places[i], places[i + 1]))
   ends = List.filled_by(edges.size, i => atlas.tile_of(places[i]).ends[edges[i]])

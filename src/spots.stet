@@ -9,7 +9,8 @@ import ./layout { Label }
 import ./network { JunctionIndex, Network }
 import ./places { PlaceIndex }
 import ./route { Step, Trip, can_drive, is_legal, matches, nothing_beats, travel_time }
-import ./strands { Strand, StrandIndex, strand_in }
+import ./strands { Strand, StrandIndex, StrandPage, strand_in }
+import ./true_legs { are_recorded, is_recorded }
 
 // Where a junction is: in which strand, and at what position there.
 pub data Spot { junction: JunctionIndex, index: StrandIndex, strand: Strand, position: Size }
@@ -47,8 +48,30 @@ pub fn Spot.exits(self) -> List<Size> {
 
 // Adds a strand's legs from one position to another.
 pub inline fn add_legs(take strand: Strand, from: Size, to: Size, edit legs: List<Leg>) {
-  for i in from..to { legs.push(strand.legs[i]) }
-  for i in reverse to..from { legs.push(strand.legs[i].turned()) }
+  claim every pages: List<StrandPage> {
+    every index: StrandIndex {
+      if identical(strand_in(pages, index), some(old strand)) and are_recorded(pages, old legs) {
+        are_recorded(pages, legs)
+      }
+    }
+  }
+
+  for i in from..to {
+    invariant every leg in legs { is_old_or_in(leg, old legs, strand) }
+
+    legs.push(strand.legs[i])
+  }
+
+  for i in reverse to..from {
+    invariant every leg in legs { is_old_or_in(leg, old legs, strand) }
+
+    legs.push(strand.legs[i].turned())
+  }
+}
+
+spec fn is_old_or_in(leg: Leg, earlier: [Leg], strand: Strand) -> Bool {
+  (any other in earlier { identical(leg, other) })
+    or any other in strand.legs { identical(leg, other) or identical(leg, other.turned()) }
 }
 
 // The two ends of a trip, moved out of their dead ends until they meet or are both on links. Every

@@ -170,9 +170,13 @@ pub proof fn follow_lead(network: Network, outer: Trip, inner: Trip, seconds: In
 pub spec fn Climb.trip(self) -> Trip { Trip { from: @start.junction, to: @goal.junction } }
 
 pub spec fn Climb.is_for(self, atlas: Atlas, trip: Trip) -> Bool {
-  @start.is_in(atlas) and @goal.is_in(atlas) and every chart: Chart {
-    if chart.backs(atlas) { leads_to(chart.network, trip, @trip(), @seconds) }
-  }
+  @start.is_in(atlas)
+    and @goal.is_in(atlas)
+    and are_recorded(atlas.strand_pages, @first_legs)
+    and are_recorded(atlas.strand_pages, @last_legs)
+    and every chart: Chart {
+      if chart.backs(atlas) { leads_to(chart.network, trip, @trip(), @seconds) }
+    }
 }
 
 spec fn Spot.is_deeper_than(self, other: Spot) -> Bool {
