@@ -25,13 +25,15 @@ pub type Fingerprinter {
   digests: List<Digest> = [],
   tail: List<u8> = [],
   pub readonly size: Size = 0,
+  pub readonly text: ProofOnly<List<u8>> = proof_only([]),  // All the lines.
 }
-
-pub Fingerprinter is Equal
 
 pub fn Fingerprinter.new() -> Fingerprinter { Fingerprinter {} }
 
 pub fn Fingerprinter.add(edit self, lines: [u8]) {
+  claim @text == old @text + lines
+
+  @text = proof_only(@text + lines)
   @size += lines.size
   var rest = lines
   while end_of_marker(rest) is some(end) {
@@ -57,6 +59,7 @@ fn Fingerprinter.cut_after(edit self, text: [u8]) {
 
 // Adds the lines that come next.
 pub fn Fingerprinter.extend(edit self, later: Fingerprinter) {
+  @text = proof_only(@text + later.text)
   if later.head is some(head) { @cut_after(head) }
   @digests.extend(later.digests)
   @tail.extend(later.tail)

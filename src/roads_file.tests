@@ -1,10 +1,15 @@
 import random
 import system { FakeDisk }
+import ./fingerprint { Fingerprint }
 import ./messy
 import ./old_router { BadLine }
 import ./plain_loader
 
 with Fs, Disk, FileInfo, FileControl = FakeDisk.new()
+
+fn findings(skim: Skim) -> (Fingerprint, List<Int>, Size) {
+  (skim.fingerprint(), skim.closed, skim.left_out_lines)
+}
 
 fn expect_loaded_plainly(text: Str, piece_size: Size) {
   io.save("roads", text)
@@ -19,8 +24,8 @@ fn expect_loaded_plainly(text: Str, piece_size: Size) {
 
   loaded = load("roads", piece_size)
   expect loaded.old_router.network() == network
-  expect loaded.skim == Skim.of(text, is_file_start: true)
-  expect text.is_empty() or skim_file("roads", piece_size) == loaded.skim
+  expect findings(loaded.skim) == findings(Skim.of(text, is_file_start: true))
+  expect text.is_empty() or skim_file("roads", piece_size).map(findings) == findings(loaded.skim)
 }
 
 test "however a file is cut up, it has the same roads or the same mistake" (seed: u64) {

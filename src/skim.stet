@@ -1,4 +1,6 @@
 // Skims a roads file, to tell whether anything has changed in it but closures and comments.
+part skim_proof
+
 import masks
 import ./fingerprint { Fingerprint, Fingerprinter }
 
@@ -11,6 +13,7 @@ pub data Skim {
 }
 
 const blank = ascii_set(" \t")
+const blank_or_return = ascii_set(" \t\r")
 const byte_order_mark = "\u{feff}"
 
 pub fn Skim.fingerprint(self) -> Fingerprint { @kept.finish() }
@@ -23,20 +26,40 @@ pub fn Skim.of(lines: [u8], is_file_start: Bool) -> Skim {
 
 // Skims the next whole lines of a file.
 pub fn Skim.add_lines(edit self, lines: [u8], is_file_start: Bool) {
+  spec body = if is_file_start { lines.strip_prefix(byte_order_mark) else lines } else { lines }
+
+  // No closure is missed, and none is made up.
+  claim @closed == old @closed + closures_from(body, 0)
+
+  // Every line is fingerprinted unless it's a closure, a comment or blank.
+  claim @kept.text == old @kept.text + kept_from(body, 0)
+    or (not body.ends_with("\n") and @kept.text == old @kept.text + kept_from(body, 0) + "\n")
+
   text = if is_file_start { lines.strip_prefix(byte_order_mark) else lines } else { lines }
-  var kept_from = 0, at = 0
+  var start: Size = 0, at: Size = 0  // The lines from `start` up to `at` have yet to be added.
   while at < text.size {
+    invariant start <= at <= text.size
+    invariant @closed + closures_from(text, at) == old @closed + closures_from(text, 0)
+    invariant @kept.text + text[start..at] + kept_from(text, at)
+      == old @kept.text + kept_from(text, 0)
+
     end = at + text[at..].find_or_end('\n')
+    spec next = min(end + 1, text.size)
     if @leave_out(text[at..end]) {
-      @kept.add(text[kept_from..at])
-      kept_from = min(end + 1, text.size)
+      @kept.add(text[start..at])
+      start = min(end + 1, text.size)
     }
 
+    prove @closed + closures_from(text, next) == old @closed + closures_from(text, 0)
+    prove @kept.text + text[start..next] + kept_from(text, next)
+      == old @kept.text + kept_from(text, 0)
     at = next_unusual_line(text, end)
+    proof usual_lines_are_kept(text, next, at)
+    prove text[start..at] == text[start..next] + text[next..at]
   }
 
-  @kept.add(text[kept_from..])
-  if kept_from < text.size and not text.ends_with("\n") { @kept.add("\n") }
+  @kept.add(text[start..])
+  if start < text.size and not text.ends_with("\n") { @kept.add("\n") }
 }
 
 // Adds a skim of the lines that come next in the file.
@@ -48,7 +71,10 @@ pub fn Skim.extend(edit self, later: Skim) {
 
 // Returns true if the loader would take the line as a closure, a comment or a blank line.
 fn Skim.leave_out(edit self, line: [u8]) -> Bool {
-  words = line.trim_end_chars(ascii_set(" \t\r")).trim_start_chars(blank)
+  claim result == is_left_out(line) and identical(@kept, old @kept)
+  claim @closed == old @closed + closures_on(line)
+
+  words = line.trim_end_chars(blank_or_return).trim_start_chars(blank)
   if words.strip_prefix("closed") is some(rest) {
     digits = rest.trim_start_chars(blank)
     road = digits.parse_digits(10) else return false
@@ -63,6 +89,8 @@ fn Skim.leave_out(edit self, line: [u8]) -> Bool {
 }
 
 fn is_comment(words: [u8]) -> Bool {
+  claim result == is_a_comment(words)
+
   words.starts_with("#") and not words.has(0) and not words.has('\r') and words.utf8() is not none
 }
 
@@ -71,8 +99,18 @@ fn is_unusual_start(before: u8, byte: u8) -> Bool { (before == '\n') & (byte <= 
 
 // Where the next line that might be left out begins, or else the end of the text.
 simd fn next_unusual_line(text: [u8], from: Size) -> Size {
+  require from <= text.size
+  claim min(from + 1, text.size) <= result <= text.size
+  claim result == text.size or text[result - 1] == '\n'
+  claim every start in from + 1..result { not is_unusual_start(text[start - 1], text[start]) }
+
   var at = from
   while at + 65 <= text.size {
+    invariant from <= at <= text.size
+    invariant every start in from + 1..min(at + 1, text.size) {
+      not is_unusual_start(text[start - 1], text[start])
+    }
+
     found = masks.bitmask_x64(k => is_unusual_start(text[at + k], text[at + k + 1]))
     if found != 0 { return at + masks.first_set_bit(found) + 1 }
     at += 64
