@@ -1,21 +1,25 @@
 // Makes an atlas from the loader's network.
 import file_changes { Writer }
+import io
 import parallel
 import tasks
-import ./atlas_file { Contents, Index, IndexPage, Shelf, index_page_size, shelve }
+import ./atlas_file { Contents, Damaged, Index, IndexPage, Shelf, Source, index_page_size, shelve }
 import ./audit
 import ./evidence { Evidence, Parts }
 import ./layout { Layout, blocks_of }
 import ./plan { Listing, Plan }
+import ./roads_file { Loaded }
 import ./skeleton { Skeleton }
 import ./skim { Skim }
 import ./strands { Pager, StrandPage, strand_count, strands_per_page }
 import ./survey { Survey }
 import ./tiles { PlaceNumbers, Tiler, tile_size }
 
-// A small file is loaded in a few milliseconds, so it keeps the plain router, of which more is
-// proved. And a Layout counts bytes in 32 bits.
-pub fn suits(skim: Skim) -> Bool { 64 * 1024 <= skim.kept.size < 1 << 32 }
+// A small file is loaded in a few milliseconds, so it keeps the plain router, which takes nothing
+// on trust. And a Layout counts bytes in 32 bits.
+pub fn suits(loaded: Loaded) -> Bool {
+  64 * 1024 <= loaded.skim.kept.size < 1 << 32 and loaded.agrees_on_closures()
+}
 
 // A search counts seconds in 32 bits. A route may use each road in both directions, and the search
 // looks one link beyond it, so the roads have to take well under 2^32 seconds in all.
@@ -71,6 +75,29 @@ fn skeleton_of(layout: Layout) -> (Skeleton, PlaceNumbers) {
 pub fn plan_for(layout: Layout) -> Plan {
   (skeleton, numbers) = skeleton_of(layout)
   Plan.of(layout, skeleton, numbers)
+}
+
+// `something_else` is a file that isn't an atlas of these roads, or that can't be read.
+pub type Verdict = true_atlas | false_atlas | something_else
+
+// Audits a saved atlas again, whatever its checksums say.
+pub fn judge(source: Source, loaded: Loaded) -> Verdict {
+  {
+    contents = source.read_contents() else return :something_else
+    if contents.fingerprint != loaded.skim.fingerprint() or not suits(loaded) {
+      return :something_else
+    }
+
+    layout = Layout.fetch(loaded.old_router)
+    is_true = can_hold(layout)
+      and audit.passes(Evidence { parts: Parts.read(source, contents), plan: plan_for(layout) })
+    if is_true { Verdict.true_atlas } else { :false_atlas }
+  } catch e {
+    match e {
+      Damaged(_) => :false_atlas
+      io.Error(_) => :something_else
+    }
+  }
 }
 
 fn add_parts(edit writer: Writer, take layout: Layout, skim: Skim, line_count: Size) -> Evidence {

@@ -70,9 +70,10 @@ fn prepare(roads: cli.File, out: cli.File) {
 
 // Saves an atlas if the roads suit one, and otherwise plain landmarks. Returns their numbers.
 fn save_landmarks(take loaded: Loaded, out: Path) -> List<Int> {
+  suits_atlas = atlas_maker.suits(loaded)
   Loaded { old_router, skim } = take loaded
   is_device = (io.stat(out) catch _ { none }) is some(stat) and stat.kind is not :file
-  if atlas_maker.suits(skim) and not is_device {
+  if suits_atlas and not is_device {
     cores.use_huge_pages()
     layout = Layout.fetch(old_router)
     if atlas_maker.can_hold(layout) {
@@ -87,7 +88,7 @@ fn save_landmarks(take loaded: Loaded, out: Path) -> List<Int> {
   landmarks.chosen
 }
 
-// The landmarks file, or why it can't be opened.
+// The landmarks file, or why it can't be used.
 type Opened = source(Source) | unreadable(Text)
 
 fn open_landmarks(file: cli.File) -> Opened {
@@ -99,6 +100,8 @@ fn read_landmarks(source: Source) -> Landmarks {
   source.decode_whole<Landmarks>()
 }
 
+fn damage_to(file: cli.File) -> Text { "{file} is damaged, or isn't a landmarks file" }
+
 // Returns why the landmarks are no use, if they aren't.
 fn try_to_steer(edit router: Router, file: cli.File, opened: Opened) -> Text? {
   source = match opened {
@@ -109,7 +112,7 @@ fn try_to_steer(edit router: Router, file: cli.File, opened: Opened) -> Text? {
   router.steer_by(read_landmarks(source)) catch e {
     return match e {
       io.Error(error) => error.unquoted()
-      Damaged(_) => "{file} is damaged, or isn't a landmarks file"
+      Damaged(_) => damage_to(file)
       Distrust(distrust) => report.distrust_reason(distrust)
     }
   }
@@ -119,7 +122,12 @@ fn try_to_steer(edit router: Router, file: cli.File, opened: Opened) -> Text? {
 
 // An atlas holds what the loader made of the roads, so while they stand, they needn't be loaded.
 fn give_directions(roads: cli.File, request: Request, options: Routing) {
-  opened = options.landmarks.map(file => open_landmarks(file))
+  // A comparison only answers from an atlas that it has just audited.
+  claim before Job.run_by_atlas(_, _, _) {
+    not options.compare or last atlas_maker.judge returned :true_atlas
+  }
+
+  var opened = options.landmarks.map(file => open_landmarks(file))
   if opened is some(:source(source))
       and not options.compare
       and roads_file.skim_file(roads.path()) is some(skim)
@@ -129,7 +137,15 @@ fn give_directions(roads: cli.File, request: Request, options: Routing) {
 
   loaded = load_roads(roads)
   job = Job { request, second_opinion: if options.compare { loaded.old_router } else { none } }
-  if opened is some(:source(source)) and job.run_by_atlas(source, loaded.skim) { return }
+
+  // With the loader's network at hand, nothing in an atlas has to be taken on trust.
+  if options.landmarks is some(file) and opened is some(:source(source)) {
+    match atlas_maker.judge(source, loaded) {
+      :true_atlas => if job.run_by_atlas(source, loaded.skim) { return }
+      :false_atlas => opened = :unreadable(damage_to(file))
+      :something_else => {}
+    }
+  }
 
   var router = Router.new(loaded.old_router.network())
   requested = request.trips(number => router.network.find_junction(number))

@@ -3,6 +3,8 @@ import crc
 import server/scenarios {
   CommandResult, check_all_or_nothing, check_concurrent, read_file_bytes, run_command, write_file,
 }
+import ./evidence { Parts }
+import ./forger
 import ./old_router { OldAnswer, OldModule }
 
 const town: [u8] = embed "../examples/town.roads"
@@ -316,6 +318,46 @@ test "a damaged atlas still gets an answer" with scenarios {
       stdout: run_command(command, input: "1 4").stdout,
       stderr: warning("marks is damaged, or isn't a landmarks file"),
     }
+  })
+}
+
+fn forge_atlas(change: fn(edit Parts)) {
+  write_file(
+    "marks",
+    forger.forged(read_file_bytes("marks") else panic("prepare saved it"), change),
+  )
+}
+
+test "a comparison finds out an atlas that's false, though all its checksums match" with scenarios {
+  with_atlas(() => {
+    expected = run_command("route town 1 4 --compare").stdout
+    forge_atlas((edit _) => {})
+    expect run_command("route town 1 4 --compare --landmarks marks").stderr == ""
+
+    lie = each(0..4)
+    forge_atlas((edit parts) => match lie {
+      0 => for edit seconds in parts.tiles[0].seconds { seconds += 1 }
+      1 => parts.contents.unit = 1000
+      2 => parts.strand_pages[0].bans[0].to_road = 11
+      else => parts.junction_pages[0].offsets.swap(0, 1)
+    })
+
+    expect run_command("route town 1 4 --compare --landmarks marks") == CommandResult {
+      stdout: expected,
+      stderr: warning("marks is damaged, or isn't a landmarks file"),
+    }
+  })
+}
+
+test "no atlas is made or compared if the skim and the loader differ on closures" with scenarios {
+  with_atlas(() => {
+    OldModule.closed_roads.answer_next([15, 11])
+    expect run_command("route town 1 4 --compare --landmarks marks").stdout
+      .contains("Result: 145 s, 5 junctions examined")
+
+    OldModule.closed_roads.answer_next([15, 11])
+    expect run_command("prepare town --out marks").exit_code == 0
+    expect read_file_bytes("marks") is some(saved) and not saved.starts_with("directions atlas")
   })
 }
 

@@ -60,6 +60,14 @@ static TurnList old_router_OldRouter_banned_turns(OldRouter *self) {
   return list;
 }
 
+static IntList old_router_OldRouter_closed_roads(OldRouter *self) {
+  const struct road_map *map = map_of(self);
+  IntList list = {0};
+  for (size_t i = 0; i < map->road_count; i++)
+    if (map->roads[i].is_closed) stet_push(&list, map->roads[i].number);
+  return list;
+}
+
 static Counts old_router_OldRouter_counts(OldRouter *self) {
   const struct road_map *map = map_of(self);
   return (Counts){.junctions = map->junction_count, .roads = map->road_count, .lines = map->line_count};

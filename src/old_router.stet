@@ -29,6 +29,7 @@ pub port OldModule {
   OldRouter.junctions(self) readonly -> List<Junction>
   OldRouter.roads(self) readonly -> List<Road>
   OldRouter.banned_turns(self) readonly -> List<Turn>
+  OldRouter.closed_roads(self) readonly -> List<Int>  // Their numbers.
   OldRouter.counts(self) readonly -> Counts
 
   // These give the same as flat lists, which cross much faster. For each road, `road_courses` has

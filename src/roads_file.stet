@@ -87,6 +87,11 @@ pub fn skim_file(path: Path, piece_size: Size = usual_piece_size) -> Skim? {
 // The skim is of the very bytes that the loader was given.
 pub data Loaded { old_router: OldRouter, skim: Skim }
 
+// A closure that a skim missed would be in its fingerprint, and so would pass for part of the map.
+pub fn Loaded.agrees_on_closures(self) -> Bool {
+  Set.of(@skim.closed) == Set.of(@old_router.closed_roads())
+}
+
 fn read_in_pieces(path: Path, piece_size: Size) -> (Loader, Skim)? {
   pieces = try Pieces.open(path, piece_size)
   loader = Loader.begin(pieces.count())
