@@ -109,7 +109,7 @@ fn Source.size(self) -> Size {
 }
 
 fn Source.read_bytes(self, start: Int, end: Int) -> List<u8>? {
-  if not 0 <= start <= end { return none }
+  if not 0 <= start <= end <= @size() { return none }
   match self {
     :file(file) => file.read_exact(start, end - start)
     :contents(contents) => contents.slice(start, end).map(part => copy part)
@@ -148,7 +148,8 @@ pub fn Source.read_contents(self) -> Contents? {
 }
 
 pub fn Source.read_part<T: Bytes<bytes.Anywhere> + Owned>(self, shelf: Shelf, k: Int) -> T {
-  @read_checked<T>(shelf.starts[k], shelf.starts[k + 1], shelf.checksums[k])
+  (some(start), some(end)) = (shelf.starts.get(k), shelf.starts.get(k + 1)) else fail Damaged {}
+  @read_checked<T>(start, end, shelf.checksums[k])
 }
 
 pub fn Source.read_shelf<T: Bytes<bytes.Anywhere> + Copy + Owned>(self, shelf: Shelf) -> List<T> {

@@ -49,3 +49,9 @@ test "damage to any byte of an atlas is noticed, and so is cutting it short" {
 
 expect can_hold(layout_of("junction 1\nroad 1 1 1 1073741822\nroad 2 1 1 1"))
 expect not can_hold(layout_of("junction 1\nroad 1 1 1 1073741822\nroad 2 1 1 2"))
+
+test "a part that's said to be outside the file counts as damage" {
+  source: Source = :contents(saved_town())
+  shelf = Shelf { starts: each([], [19], [19, 1 << 60], [-1, 30], [30, 19]), checksums: [0] }
+  expect source.read_shelf<Tile>(shelf) fails Damaged {}
+}

@@ -3,11 +3,13 @@ import system { FakeDisk }
 import ./atlas_file { Source }
 import ./atlas_maker
 import ./evidence { Parts }
+import ./forger
 import ./layout { Layout }
 import ./messy
 import ./old_router { OldRouter }
 import ./rows { far }
 import ./skim { Skim }
+import ./strands { StrandPage }
 import ./tiles { arrives, leaves }
 
 with Fs, Disk, FileInfo, FileControl = FakeDisk.new()
@@ -116,4 +118,33 @@ test "it fails if a landmark overestimates by a second, or says that there's no 
   var coarser = copy parts
   coarser.contents.unit = each(2, -1)
   expect is_sound(parts, text) and not is_sound(coarser, text)
+}
+
+test "whatever is garbled, it comes to a verdict, and junctions and legs that pass are the same" (
+  seed: u64,
+) {
+  var rng = random.new(seed)
+  text = messy.streets_text(edit rng, 2 + rng.below(20))
+  parts = parts_of(text)
+  for _ in 0..20 {
+    var garbled = copy parts
+    forger.garble(edit rng, edit garbled)
+    if not is_sound(garbled, text) { continue }
+    expect garbled.junction_pages == parts.junction_pages
+    expect legs_in(garbled.strand_pages[0]) == legs_in(parts.strand_pages[0])
+  }
+}
+
+// Each leg's road, junctions, time and directions.
+fn legs_in(page: StrandPage) -> List<Text> {
+  var legs = List<Text>()
+  for k in 0..page.starts.size - 1 {
+    strand = page.strand(k) else panic("it has passed")
+    for leg in strand.legs {
+      numbers = [leg.road.number, leg.from.number, leg.to.number]
+      legs.push("{numbers} {leg.seconds} {leg.goes_forward} {leg.goes_backward}")
+    }
+  }
+
+  legs
 }

@@ -6,8 +6,8 @@ import ./plan { Plan, Stop }
 import ./rows { is_cut_off, lower_bound, row_size }
 import ./strands { Strand, StrandIndex }
 import ./tiles {
-  Edge, Tile, are_sound, arrives, has_edge, is_place_of, is_sound_edge, leaves, may_be_restricted,
-  row_at, tile_size,
+  Edge, Tile, are_sound, arrives, find_row, has_edge, is_place_of, is_sound_edge, leaves,
+  may_be_restricted, row_at, tile_size,
 }
 
 // A link in one direction, from one crossing's own place to another's.
@@ -277,13 +277,4 @@ inline fn check_place(tiles: [Tile], unit: u32, place: PlaceIndex) -> Bool {
   }
 
   true
-}
-
-inline fn find_row(tiles: [Tile], place: PlaceIndex) -> [u16]? {
-  claim if result is some(row) {
-    row.size == row_size and identical(row, row_at(tiles, place))
-  }
-
-  start = Int(place % tile_size) * row_size
-  (try tiles.get(place / tile_size)).rows.slice(start, start + row_size)
 }

@@ -1,6 +1,7 @@
 // Changes what an atlas says, and gives it checksums to match.
 import bytes { Bytes }
 import crc
+import random
 import ./atlas_file { Shelf, Source }
 import ./evidence { Parts }
 
@@ -28,4 +29,32 @@ fn shelved<T: Bytes<bytes.Anywhere>>(edit file: List<u8>, parts: [T]) -> Shelf {
   }
 
   shelf
+}
+
+// Changes one number in the first parts, or cuts one of their lists short.
+pub fn garble(edit rng: random.Rng, edit parts: Parts) {
+  huge = [0, -1, 1 << 40, Int.max_value()][rng.below(4)]
+  small = u32(rng.below(1 << rng.below(32)))
+  match rng.below(16) {
+    0 => parts.contents.unit = huge
+    1 => change_one(edit rng, edit parts.contents.junctions.firsts, huge)
+    2 => change_one(edit rng, edit parts.junction_pages[0].offsets, huge)
+    3 => change_one(edit rng, edit parts.junction_pages[0].strands, small)
+    4 => parts.road_pages.clear()
+    5 => change_one(edit rng, edit parts.strand_pages[0].starts, small)
+    6 => change_one(edit rng, edit parts.strand_pages[0].name_starts, small)
+    7 => change_one(edit rng, edit parts.tiles[0].starts, small)
+    8 => change_one(edit rng, edit parts.tiles[0].targets, small)
+    9 => change_one(edit rng, edit parts.tiles[0].seconds, small)
+    10 => change_one(edit rng, edit parts.tiles[0].ends, small)
+    11 => change_one(edit rng, edit parts.tiles[0].rows, u16.wrap(small))
+    12 => parts.tiles[0].restricted[0] ^= u64(1) << rng.below(20)
+    else => change_one(edit rng, edit parts.strand_pages[0].records, u8.wrap(small))
+  }
+}
+
+fn change_one<T: Plain>(edit rng: random.Rng, edit list: List<T>, value: T) {
+  if list.is_empty() { return }
+  at = rng.below(list.size)
+  if rng.below(5) == 0 { list.truncate(at) } else { list[at] = value }
 }

@@ -7,6 +7,7 @@ import system
 import ./atlas_file { Damaged, Source }
 import ./atlas_maker
 import ./dispatch { Job }
+import ./evidence { Parts }
 import ./guide { Distrust }
 import ./landmarks { Landmarks }
 import ./layout { Layout }
@@ -96,7 +97,10 @@ fn open_landmarks(file: cli.File) -> Opened {
 }
 
 fn read_landmarks(source: Source) -> Landmarks {
-  if source.read_contents() is some(contents) { return recall.landmarks_in(source, contents) }
+  if source.read_contents() is some(contents) {
+    return recall.landmarks_in(Parts.read(source, contents))
+  }
+
   source.decode_whole<Landmarks>()
 }
 

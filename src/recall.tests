@@ -1,10 +1,15 @@
+import io
 import random
 import system { FakeDisk }
+import ./atlas_file { Source }
 import ./atlas_maker
-import ./guide { Guide }
+import ./forger
+import ./guide { Distrust, Guide }
 import ./layout { Layout }
 import ./messy
 import ./old_router { OldRouter }
+import ./route { Trip }
+import ./router { Router }
 import ./skim { Skim }
 
 with Fs, Disk, FileInfo, FileControl = FakeDisk.new()
@@ -14,7 +19,7 @@ fn recalled(text: Str) -> Landmarks {
   skim = Skim.of(text, is_file_start: true)
   _ = atlas_maker.save("atlas", Layout.fetch(old_router), skim, old_router.counts().lines)
   source = Source.open("atlas")
-  landmarks_in(source, source.read_contents() else panic("it's an atlas"))
+  landmarks_in(Parts.read(source, source.read_contents() else panic("it's an atlas")))
 }
 
 // A two-way road may be recorded from either end.
@@ -43,5 +48,25 @@ test "every junction's times are the old router's with every turn allowed" (seed
       == (open.search(u32(i), landmark).seconds else landmarks.far)
     expect junction.distances.from_landmark[0]
       == (open.search(landmark, u32(i)).seconds else landmarks.far)
+  }
+}
+
+test "whatever an atlas is forged to say, the plain router's times are right" (seed: u64) {
+  var rng = random.new(seed)
+  text = messy.streets_text(edit rng, 2 + rng.below(20))
+  _ = recalled(text)
+  saved = io.read("atlas")
+  blind = Router.new(OldRouter.load(text).network())
+  for _ in 0..20 {
+    source: Source =
+      :contents(forger.forged(saved, (edit parts) => forger.garble(edit rng, edit parts)))
+    parts = Parts.read(source, source.read_contents() else panic("it's an atlas"))
+    var router = copy blind, search = blind.new_search()
+    router.steer_by(landmarks_in(parts)) catch _ { continue }
+    for to in 0..blind.network.junctions.size {
+      trip = Trip { from: 0, to: u32(to) }
+      expect router.answer(trip, edit search).route?.seconds
+        == blind.answer(trip, edit search).route?.seconds
+    }
   }
 }

@@ -110,6 +110,16 @@ pub inline fn row_of(tiles: [Tile], place: PlaceIndex) -> [u16] {
   tiles[place / tile_size].rows[start..start + row_size]
 }
 
+// Returns none if the tiles have no row for the place.
+pub inline fn find_row(tiles: [Tile], place: PlaceIndex) -> [u16]? {
+  claim if result is some(row) {
+    row.size == row_size and identical(row, row_at(tiles, place))
+  }
+
+  start = Int(place % tile_size) * row_size
+  (try tiles.get(place / tile_size)).rows.slice(start, start + row_size)
+}
+
 // Each edge is known at both of its ends, and the landmarks don't overestimate it.
 pub spec fn are_sound(tiles: [Tile], unit: u32) -> Bool {
   every place: PlaceIndex {
