@@ -30,6 +30,25 @@ pub spec fn has_every_move(network: Network, places: [Place], place: Place) -> B
   }
 }
 
+// Every move is a step that a driver may take, to a place that has the bans for arriving that way.
+pub spec fn has_only_legal_moves(network: Network, places: [Place]) -> Bool {
+  every place in places {
+    every move in place.moves { is_legal_move(network, places, place, move) }
+  }
+}
+
+pub spec fn is_legal_move(network: Network, places: [Place], place: Place, move: Move) -> Bool {
+  next = places.get(move.to) else return false
+  step = Step { road: move.road, from: place.junction, to: next.junction }
+  may_take(network, place, step)
+    and move.seconds == step_time(network, step)
+    and (next.arrived_by == move.road or has_no_bans(network, move.road, next.junction))
+}
+
+pub spec fn has_no_bans(network: Network, road: RoadIndex, junction: JunctionIndex) -> Bool {
+  every turn in network.banned_turns { turn.from_road != road or turn.via != junction }
+}
+
 pub spec fn may_take(network: Network, place: Place, step: Step) -> Bool {
   step.from == place.junction
     and can_drive(network, step)
@@ -54,7 +73,7 @@ pub spec fn stands_for(places: [Place], at: Int, road: RoadIndex, junction: Junc
 type Restricted = Map<(RoadIndex, JunctionIndex), PlaceIndex>
 
 pub fn places_of(network: Network) -> List<Place> {
-  claim covers(network, result)
+  claim covers(network, result) and has_only_legal_moves(network, result)
 
   var places = List.filled_by(network.junctions.size, i => Place {
     junction: u32(i),
@@ -83,7 +102,10 @@ spec fn is_laid_out(network: Network, places: [Place], restricted: Restricted) -
     and (every i in network.junctions.size..places.size {
       places[i].junction < network.junctions.size and places[i].arrived_by is not none
     })
-    and every (road, junction), at in restricted { stands_for(places, at, road, junction) }
+    and (every turn in network.banned_turns { restricted.has((turn.from_road, turn.via)) })
+    and every (road, junction), at in restricted {
+      stands_for(places, at, road, junction) and places[at].arrived_by == road
+    }
 }
 
 spec fn differ_only_in_moves(a: [Place], b: [Place]) -> Bool {
@@ -95,11 +117,12 @@ spec fn differ_only_in_moves(a: [Place], b: [Place]) -> Bool {
 // Gives each junction a move along every open road that leaves it.
 fn add_roads(network: Network, edit places: List<Place>, restricted: Restricted) {
   proved require is_laid_out(network, places, restricted)
-  claim differ_only_in_moves(places, old places)
+  proved require every place in places { place.moves.size == 0 }
+  claim differ_only_in_moves(places, old places) and has_only_legal_moves(network, places)
   claim every j in 0..network.junctions.size { has_every_move(network, places, places[j]) }
 
   for i, road in network.roads {
-    invariant differ_only_in_moves(places, old places)
+    invariant differ_only_in_moves(places, old places) and has_only_legal_moves(network, places)
     invariant every k in 0..i {
       k < 1 << 32 and has_road(places, u32(k), network.roads[k], restricted)
         or network.roads[k].is_closed
@@ -138,10 +161,11 @@ fn add_allowed_turns(network: Network, edit places: List<Place>) {
     places[i].junction < network.junctions.size and places[i].arrived_by is not none
   }
 
-  claim covers(network, places)
+  proved require has_only_legal_moves(network, places)
+  claim covers(network, places) and has_only_legal_moves(network, places)
 
   for i in network.junctions.size..places.size {
-    invariant differ_only_in_moves(places, old places)
+    invariant differ_only_in_moves(places, old places) and has_only_legal_moves(network, places)
 
     from_road = places[i].arrived_by else panic("only the junctions' places are unrestricted")
     via = places[i].junction

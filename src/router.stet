@@ -2,12 +2,12 @@
 import ./guide { Guide, is_no_faster }
 import ./landmarks { Landmarks }
 import ./network { Network }
-import ./places { Place, covers, places_of }
+import ./places { Place, covers, has_only_legal_moves, places_of }
 import ./route { Route, Step, Trip, is_legal, travel_time }
-import ./search { Search, nothing_is_quicker }
+import ./search { Found, Search, nothing_is_quicker }
 
 pub type Router { pub readonly network: Network, places: List<Place>, guide: Guide }
-  claim covers(@network, @places), @guide.fits(@network)
+  claim covers(@network, @places), has_only_legal_moves(@network, @places), @guide.fits(@network)
 
 // `route` is none if there's no route, and `examined` counts the junctions that were searched.
 pub data Answer { route: Route?, examined: Size }
@@ -48,11 +48,24 @@ pub fn Router.answer(self, trip: Trip, edit search: Search) -> Answer {
     }
   }
 
+  claim terminates
+
   outcome = search.run(@places, trip, @guide)
   proof nothing_is_quicker(search, @network, @places, trip, @guide, outcome?.seconds)
 
   found = outcome else return Answer { route: none, examined: search.examined }
-  route = Route.checked(@network, trip, found.steps) else panic("the search's route isn't legal")
+  Answer { route: route_for(@network, trip, found), examined: search.examined }
+}
+
+// What a search finds is proved to pass the check, so that never stops the program.
+fn route_for(network: Network, trip: Trip, take found: Found) -> Route {
+  proved require is_legal(network, trip, found.steps)
+  proved require travel_time(network, found.steps) == found.seconds
+  claim result.steps == old found.steps and result.seconds == old found.seconds
+  claim never panics except [Route.checked]
+
+  route =
+    Route.checked(network, trip, take found.steps) else panic("the search's route isn't legal")
   if route.seconds != found.seconds { panic("the search's time isn't its route's") }
-  Answer { route, examined: search.examined }
+  route
 }

@@ -4,8 +4,8 @@ part search_proof
 
 import ./guide { Guide, never_overestimates }
 import ./network { JunctionIndex, Network, RoadIndex }
-import ./places { Place, PlaceIndex, covers, may_take, takes }
-import ./route { Step, Trip, is_legal, travel_time }
+import ./places { Place, PlaceIndex, covers, has_only_legal_moves, is_legal_move, may_take, takes }
+import ./route { Step, Trip, is_legal, step_time, travel_time }
 
 // The quickest way to a place that one search has found so far.
 data Label {
@@ -14,6 +14,7 @@ data Label {
   estimate: u32 = 0,
   previous: PlaceIndex = 0,
   road: RoadIndex = 0,
+  depth: ProofOnly<Depth> = proof_only(Depth { steps: 0 }),
 }
 
 // `total` is the place's seconds plus its estimate, as they were when it was queued.
@@ -44,6 +45,17 @@ pub fn Search.new(place_count: Size) -> Search {
 pub fn Search.run(edit self, places: [Place], trip: Trip, guide: Guide) -> Found? {
   require @labels.size == places.size
   claim @is_finished(places, trip, guide, result?.seconds)
+  claim terminates
+
+  // What's found is a legal route, and takes no longer than is said.
+  claim every network: Network {
+    if result is some(found)
+        and covers(network, places)
+        and has_only_legal_moves(network, places)
+        and trip.from < network.junctions.size {
+      is_legal(network, trip, found.steps) and travel_time(network, found.steps) <= found.seconds
+    }
+  }
 
   @number += 1
   @examined = 0
@@ -54,6 +66,8 @@ pub fn Search.run(edit self, places: [Place], trip: Trip, guide: Guide) -> Found
   loop {
     invariant @is_sound(places, trip, guide)
     invariant every at in 0..places.size { @is_waiting_or_done(places, trip, at) }
+    invariant @leads_back(places, trip) and @queues_only_reached()
+    decreases (@count_unreached(), @total_seconds(), @queue.size)
 
     entry = @queue.pop(is_before) else return none
 
@@ -79,13 +93,16 @@ fn Search.leave(edit self, places: [Place], trip: Trip, guide: Guide, from: Plac
     from < places.size,
     places[from].junction != trip.to
   proved require every at in 0..places.size { at == from or @is_waiting_or_done(places, trip, at) }
+  proved require @leads_back(places, trip), @queues_only_reached(), @has_reached(from)
   claim @is_sound(places, trip, guide)
   claim every at in 0..places.size { @is_waiting_or_done(places, trip, at) }
+  claim @leads_back(places, trip) and @queues_only_reached() and @is_no_worse_than(old self)
 
   seconds = @labels[from].seconds
   for i, move in places[from].moves {
     invariant every at in 0..places.size { at == from or @is_waiting_or_done(places, trip, at) }
-    invariant @is_waiting(from) or not @has_reached(from) or @labels[from].seconds == seconds
+    invariant @has_reached(from) and @labels[from].seconds == seconds
+    invariant @leads_back(places, trip) and @queues_only_reached() and @is_no_worse_than(old self)
     invariant every k in 0..i {
       @reaches_within(places[from].moves[k].to, seconds + places[from].moves[k].seconds)
     }
@@ -103,15 +120,17 @@ fn Search.leave(edit self, places: [Place], trip: Trip, guide: Guide, from: Plac
       },
       previous: from,
       road: move.road,
+      depth: proof_only(Depth { steps: @labels[from].depth.steps + 1 }),
     })
   }
 }
 
 fn Search.enqueue(edit self, place: PlaceIndex, label: Label) {
   proved require label.search_number == @number, is_heap(@queue.items(), is_before)
-  claim @number == old @number and @labels == (old @labels).with_item_at(place, label)
+  claim @number == old @number and identical(@labels, (old @labels).with_item_at(place, label))
   claim is_heap(@queue.items(), is_before) and @is_waiting(place)
   claim every entry in old @queue.items() { @queue.items().has(entry) }
+  claim every entry in @queue.items() { entry.place == place or (old @queue).items().has(entry) }
 
   @labels[place] = label
   @queue.push(
@@ -126,14 +145,39 @@ fn Search.count_examined(edit self, junction: JunctionIndex) {
 }
 
 fn Search.steps_to(self, places: [Place], trip: Trip, end: PlaceIndex) -> List<Step> {
+  proved require @leads_back(places, trip), @has_reached(end)
+  claim terminates
+  claim every network: Network {
+    if has_only_legal_moves(network, places) { @is_way_on(network, places, trip.from, result, end) }
+  }
+
   var steps = List<Step>(), at = end
   while at != trip.from {
+    invariant @has_reached(at)
+    invariant every network: Network {
+      if has_only_legal_moves(network, places) {
+        @is_way_on(network, places, at, steps.reversed(), end)
+      }
+    }
+
+    decreases (@labels[at].seconds, @labels[at].depth.steps)
+
+    spec rest = steps.reversed()
     label = @labels[at]
     steps.push(Step {
       road: label.road,
       from: places[label.previous].junction,
       to: places[at].junction,
     })
+
+    prove every network: Network {
+      if has_only_legal_moves(network, places) {
+        @is_way_on(network, places, label.previous, steps.reversed(), end)
+      }
+    } by {
+      step_back(self, network, places, trip, at, rest, end)
+      prove steps.reversed() == [steps[steps.size - 1]] + rest
+    }
 
     at = label.previous
   }

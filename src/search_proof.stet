@@ -111,3 +111,95 @@ proof fn follow(
     never_overestimates(guide, network, remaining, rest)
   }
 }
+
+// How many steps a label is from the start. It orders the labels along roads that take no time.
+spec data Depth { steps: Int }
+
+spec fn Search.queues_only_reached(self) -> Bool {
+  every entry in @queue.items() { @has_reached(entry.place) }
+}
+
+// Each label but the start's comes by a move from an earlier one.
+spec fn Search.leads_back(self, places: [Place], trip: Trip) -> Bool {
+  @labels.size == places.size and every at in 0..places.size {
+    if @has_reached(at) {
+      @labels[at].seconds >= 0
+        and @labels[at].depth.steps >= 0
+        and (at == trip.from or @comes_by_a_move(places, at))
+    }
+  }
+}
+
+spec fn Search.comes_by_a_move(self, places: [Place], at: Int) -> Bool {
+  require 0 <= at < @labels.size, @labels.size == places.size
+
+  label = @labels[at]
+  if not @has_reached(label.previous) { return false }
+  before = @labels[label.previous]
+  (before.seconds < label.seconds or before.depth.steps < label.depth.steps)
+    and any move in places[label.previous].moves {
+      move.to == at and move.road == label.road and before.seconds + move.seconds <= label.seconds
+    }
+}
+
+// The steps are a legal way on from one place to another, in the time between their labels.
+spec fn Search.is_way_on(
+  self,
+  network: Network,
+  places: [Place],
+  from: Int,
+  steps: [Step],
+  end: Int,
+) -> Bool {
+  @labels.size == places.size
+    and @has_reached(from)
+    and @has_reached(end)
+    and is_legal(network, Trip { from: places[from].junction, to: places[end].junction }, steps)
+    and (steps.size == 0 or may_take(network, places[from], steps[0]))
+    and @labels[from].seconds + travel_time(network, steps) <= @labels[end].seconds
+}
+
+proof fn step_back(
+  search: Search,
+  network: Network,
+  places: [Place],
+  trip: Trip,
+  at: Int,
+  rest: [Step],
+  end: Int,
+) {
+  require has_only_legal_moves(network, places), search.leads_back(places, trip), at != trip.from
+  require search.is_way_on(network, places, at, rest, end)
+  claim search.is_way_on(
+    network,
+    places,
+    search.labels[at].previous,
+    [
+      Step {
+        road: search.labels[at].road,
+        from: places[search.labels[at].previous].junction,
+        to: places[at].junction,
+      },
+    ] + rest,
+    end,
+  )
+
+  prove search.comes_by_a_move(places, at)
+  prove every move in places[search.labels[at].previous].moves {
+    is_legal_move(network, places, places[search.labels[at].previous], move)
+  }
+}
+
+// The search ends, since each place that it queues is new, or is reached sooner than before.
+spec fn Search.count_unreached(self) -> Int {
+  @labels.count(label => label.search_number != @number)
+}
+
+spec fn Search.total_seconds(self) -> Int { @labels.sum(label => max(label.seconds, 0)) }
+
+spec fn Search.is_no_worse_than(self, earlier: Search) -> Bool {
+  @count_unreached() < earlier.count_unreached()
+    or (@count_unreached() == earlier.count_unreached()
+      and (@total_seconds() < earlier.total_seconds()
+        or (@total_seconds() == earlier.total_seconds() and @queue.size == earlier.queue.size)))
+}
