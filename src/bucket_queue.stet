@@ -86,13 +86,19 @@ pub inline fn BucketQueue.advance(edit self) {
       }
     }
 
+    decreases (@later.size, @keys_to_go())
+
     @step()
   }
 }
 
+spec fn BucketQueue.keys_to_go(self) -> Int { (@near.some_bucket() - @key).floor_mod(window) }
+
 // Leaves a key that has no items.
 inline fn BucketQueue.step(edit self) {
-  proved require not @has_more_at_key()
+  proved require not @has_more_at_key(), @count() > 0
+  claim @later.size < old @later.size
+    or (@later.size == old @later.size and @keys_to_go() < (old self).keys_to_go())
   claim @key > old @key and @count() == (old self).count()
   claim every key: Int {
     every item: u32 {
@@ -111,6 +117,7 @@ fn admit(lowest: Int, edit near: Buckets, edit later: Heap<Waiting>) {
   claim is_heap(later.items(), is_before)
     and near.size + later.size == old near.size + old later.size
   claim every waiting in later.items() { waiting.key >= lowest + window }
+  claim later.size < old later.size or (identical(near, old near) and identical(later, old later))
   claim every key: Int {
     every item: u32 {
       if is_queued(lowest, old near, old later, key, item) {
@@ -121,6 +128,8 @@ fn admit(lowest: Int, edit near: Buckets, edit later: Heap<Waiting>) {
 
   while later.peek() is some(first) and first.key - lowest < window {
     invariant is_heap(later.items(), is_before)
+    invariant later.size < old later.size
+      or (identical(near, old near) and identical(later, old later))
     invariant near.size + later.size == old near.size + old later.size
     invariant every waiting in later.items() { waiting.key >= lowest }
     invariant every key: Int {

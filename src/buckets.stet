@@ -40,6 +40,19 @@ pub spec fn Buckets.has(self, bucket: Int, item: u32) -> Bool {
   0 <= bucket and any at in 0..@owners.size { @owners[at] == bucket and @entries[at].item == item }
 }
 
+// One that isn't empty, if there are any items.
+pub spec fn Buckets.some_bucket(self) -> Int {
+  opaque
+
+  claim if @size > 0 {
+    0 <= result < bucket_count and any item: u32 { @has(result, item) }
+  }
+
+  at = @owners.find_where(owner => owner != taken) else return 0
+  prove @has(@owners[at], @entries[at].item)
+  @owners[at]
+}
+
 pub fn Buckets.new() -> Buckets {
   claim result.size == 0
 

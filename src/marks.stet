@@ -21,13 +21,15 @@ pub fn is_open(mark: Mark) -> Bool { mark & open_flag != 0 }
 pub fn previous_in(mark: Mark) -> PlaceIndex { u32(mark % open_flag) }
 
 inline fn open_mark(seconds: u32, previous: PlaceIndex) -> Mark {
-  claim seconds_in(result) == seconds and is_open(result)
+  require previous < open_flag
+  claim seconds_in(result) == seconds and is_open(result) and previous_in(result) == previous
 
   (u64(seconds) << 32) | open_flag | u64(previous)
 }
 
 inline fn closed_mark(mark: Mark) -> Mark {
   claim seconds_in(result) == seconds_in(mark) and not is_open(result)
+  claim previous_in(result) == previous_in(mark)
 
   mark & ~open_flag
 }
@@ -69,6 +71,48 @@ pub spec fn Marks.seconds(self, side: Side, place: PlaceIndex) -> Int {
 
 pub spec fn Marks.reach_within(self, side: Side, place: PlaceIndex, seconds: Int) -> Bool {
   @seconds(side, place) != unreached and @seconds(side, place) <= seconds
+}
+
+// Every mark's seconds added up, which falls whenever one is improved.
+pub spec fn Marks.total(self) -> Int {
+  opaque
+
+  claim result >= 0
+
+  range_list(0, 1 << 32).sum(place => @both_seconds(place))
+}
+
+spec fn Marks.both_seconds(self, place: Int) -> Int {
+  claim result >= 0
+
+  if not 0 <= place < 1 << 32 { return 0 }
+  @seconds(forward, u32(place)) + @seconds(backward, u32(place))
+}
+
+pub spec fn are_no_later(marks: Marks, earlier: Marks) -> Bool {
+  every side: Side {
+    every place: PlaceIndex { marks.seconds(side, place) <= earlier.seconds(side, place) }
+  }
+}
+
+pub proof fn total_falls(marks: Marks, earlier: Marks, side: Side, place: PlaceIndex) {
+  require are_no_later(marks, earlier)
+  claim marks.total() + earlier.seconds(side, place) - marks.seconds(side, place) <= earlier.total()
+
+  falls_up_to(marks, earlier, place, 1 << 32)
+}
+
+proof fn falls_up_to(marks: Marks, earlier: Marks, place: Int, end: Int) {
+  spec gain = if place < end { earlier.both_seconds(place) - marks.both_seconds(place) } else { 0 }
+
+  require are_no_later(marks, earlier), place >= 0, end >= 0
+
+  claim range_list(0, end).sum(other => marks.both_seconds(other)) + gain
+    <= range_list(0, end).sum(other => earlier.both_seconds(other))
+
+  decreases end
+
+  if end > 0 { falls_up_to(marks, earlier, place, end - 1) }
 }
 
 pub fn Marks.new(place_count: Size) -> Marks {

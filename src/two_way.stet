@@ -11,7 +11,10 @@ import bitset { BitSet }
 import masks
 import ./atlas { Atlas }
 import ./bucket_queue { BucketQueue }
-import ./marks { Marks, Side, backward, forward, is_open, previous_in, seconds_in, unreached }
+import ./marks {
+  Marks, Side, are_no_later, backward, forward, is_open, previous_in, seconds_in, total_falls,
+  unreached,
+}
 import ./places { PlaceIndex }
 import ./route { matches }
 import ./rows {
@@ -70,6 +73,8 @@ pub fn TwoWay.run(edit self, atlas: Atlas, task: Task) {
   claim if succeeds {
     @has_finished(atlas.tiles, task) and @unit() == atlas.contents.unit
   }
+
+  claim terminates
 
   if @task != task or @aim.unit != atlas.contents.unit { @begin(atlas, task) }
   @finish(atlas, task)
@@ -173,9 +178,11 @@ simd fn TwoWay.finish(edit self, atlas: Atlas, task: Task) {
   proved require @is_sound(atlas.tiles), @is_set_for(atlas.tiles, task)
   claim @is_sound(atlas.tiles) and @follows(old self)
   claim if succeeds { @can_stop() }
+  claim terminates
 
   loop {
     invariant @is_sound(atlas.tiles) and @follows(old self)
+    decreases (@marks.total(), @backlog())
 
     @queue_improved(atlas)
     if @queues[forward].size() == 0 or @queues[backward].size() == 0 { return }
@@ -191,6 +198,7 @@ simd fn TwoWay.finish(edit self, atlas: Atlas, task: Task) {
 inline fn TwoWay.take_turn(edit self, _tiles: [Tile]) {
   proved require @is_sound(_tiles), @improved_count == 0
   claim @is_sound(_tiles) and @follows(old self) and @improved_count == 0
+  claim @has_more_at_key() and @backlog() == (old self).backlog() and identical(@marks, old @marks)
 
   @side = if @queues[backward].size() < @queues[forward].size() { backward } else { forward }
   @queues[@side].advance()
@@ -202,8 +210,12 @@ data Departure { place: PlaceIndex = 0, seconds: u32 = 0, first_edge: u32 = 0, e
 // Tries the edges of a handful of places from the queue. It's only given the tiles, so that it
 // can't fail for want of one and lose those places. A queued place's own tile has been read.
 inline fn TwoWay.leave_handful(edit self, tiles: [Tile]) {
-  proved require @is_sound(tiles), @improved_count == 0
+  proved require @is_sound(tiles), @improved_count == 0, @has_more_at_key()
   claim @is_sound(tiles) and @follows(old self)
+
+  // It reaches some place sooner than before, or else has less left to do.
+  claim @marks.total() <= (old @marks).total()
+  claim @marks.total() < (old @marks).total() or @backlog() < (old self).backlog()
 
   var departures = [Departure {}; handful]
   (count, edge_count) = @take_handful(tiles, edit departures)
@@ -211,6 +223,7 @@ inline fn TwoWay.leave_handful(edit self, tiles: [Tile]) {
   if @improved.size < edge_count { @improved.grow_to(edge_count, 0) }
   @marks.make_room(edge_count)
   @improved_count = try_edges(tiles, @side, departures[..count], edit @marks, edit @improved)
+  proof total_falls(@marks, old @marks, @side, @improved.first() else 0)
 }
 
 // Closes some open places, and returns how many, and how many edges they may have.
@@ -222,12 +235,15 @@ inline fn TwoWay.take_handful(
   proved require @is_sound(tiles), @improved_count == 0
   claim result.0 <= handful and @is_sound_but_for(tiles, departures[..result.0])
   claim @follows(old self) and @improved_count == 0
+  claim if (old self).has_more_at_key() { @backlog() < (old self).backlog() }
 
   side = @side
   var count: Size = 0, edge_count: Size = 0
   while count < handful and @queues[side].has_more_at_key() {
     invariant count <= handful and @is_sound_but_for(tiles, departures[..count])
     invariant @follows(old self) and @improved_count == 0
+    invariant @backlog() < (old self).backlog() or (count == 0 and identical(self, old self))
+    decreases @backlog()
 
     place = @queues[side].pop()
     mark = @marks.close(side, place)
@@ -294,7 +310,8 @@ fn try_edges(
 inline fn TwoWay.queue_improved(edit self, atlas: Atlas) {
   proved require @is_sound(atlas.tiles)
   claim @is_sound(atlas.tiles) and @follows(old self)
-  claim if succeeds { @improved_count == 0 }
+  claim if succeeds { @improved_count == 0 and @backlog() <= (old self).backlog() }
+  claim identical(@marks, old @marks)
 
   for i in 0..@improved_count {
     invariant every k in 0..i { k < @improved.size and is_read(atlas.tiles, @improved[k]) }
@@ -307,7 +324,7 @@ inline fn TwoWay.queue_improved(edit self, atlas: Atlas) {
   }
 
   for i in 0..@improved_count {
-    invariant @only_queues_more_than(old self)
+    invariant @only_queues_more_than(old self) and @backlog() <= (old self).backlog() + i
     invariant every k in 0..i { @is_queued(atlas.tiles, @side, @improved[k]) }
 
     @queue(atlas.tiles, @side, @improved[i])
@@ -320,6 +337,7 @@ inline fn TwoWay.queue_improved(edit self, atlas: Atlas) {
 inline fn TwoWay.queue(edit self, tiles: [Tile], side: Side, place: PlaceIndex) {
   proved require is_read(tiles, place)
   claim @only_queues_more_than(old self) and @is_queued(tiles, side, place)
+  claim @backlog() <= (old self).backlog() + 1
   claim identical(@queues[1 - side], (old @queues)[1 - side])
 
   seconds = seconds_in(@marks.get(side, place))

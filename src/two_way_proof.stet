@@ -116,12 +116,6 @@ spec fn TwoWay.is_sound_but_for(self, tiles: [Tile], departures: [Departure]) ->
     }
 }
 
-spec fn are_no_later(marks: Marks, earlier: Marks) -> Bool {
-  every side: Side {
-    every place: PlaceIndex { marks.seconds(side, place) <= earlier.seconds(side, place) }
-  }
-}
-
 // Each mark that has changed is one side's, is open at an earlier time, and has been listed.
 spec fn only_improves(
   marks: Marks,
@@ -130,15 +124,18 @@ spec fn only_improves(
   improved: [PlaceIndex],
   count: Int,
 ) -> Bool {
-  every s: Side {
-    every place: PlaceIndex {
-      marks.at(s, place) == earlier.at(s, place)
-        or (s == side
-          and marks.seconds(s, place) < earlier.seconds(s, place)
-          and is_open(marks.at(s, place))
-          and is_listed(improved, count, place))
+  (count == 0
+      or (improved.first() is some(first)
+        and marks.seconds(side, first) < earlier.seconds(side, first)))
+    and every s: Side {
+      every place: PlaceIndex {
+        marks.at(s, place) == earlier.at(s, place)
+          or (s == side
+            and marks.seconds(s, place) < earlier.seconds(s, place)
+            and is_open(marks.at(s, place))
+            and is_listed(improved, count, place))
+      }
     }
-  }
 }
 
 // It's the same search, further on.
@@ -160,6 +157,13 @@ spec fn TwoWay.only_queues_more_than(self, earlier: TwoWay) -> Bool {
       }
     }
 }
+
+// The places that are in a queue, or are about to be.
+spec fn TwoWay.backlog(self) -> Int {
+  @queues[forward].count() + @queues[backward].count() + @improved_count
+}
+
+spec fn TwoWay.has_more_at_key(self) -> Bool { @queues[@side].has_more_at_key() }
 
 // Nothing that's waiting on one side can meet anything on the other in less than the best time.
 spec fn TwoWay.can_stop(self) -> Bool {
