@@ -1,7 +1,7 @@
 // An atlas in memory, with today's closures. Its parts are read when they're needed, or all at
 // once.
 import bitset { BitSet }
-import ./atlas_file { Contents, IndexPage, Source, index_page_size }
+import ./atlas_file { Contents, Damaged, IndexPage, Source, index_page_size }
 import ./chart { Chart, numbers_ascend }
 import ./evidence { Parts }
 import ./lookup {
@@ -199,6 +199,7 @@ pub fn Atlas.read(edit self, source: Source, part: Unread) {
   claim extends(@tiles, old @tiles)
 
   @parts_read += 1
+  if @parts_read > most_single_parts + 1 { fail Damaged {} }  // A saved part must be empty.
   if @parts_read > most_single_parts { return @read_all(source) }
   match part {
     :tile(k) => if @tiles[k].starts.is_empty() {

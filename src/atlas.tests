@@ -1,6 +1,8 @@
+import io
 import random
 import system { FakeDisk }
 import ./atlas_maker
+import ./forger
 import ./layout { Layout }
 import ./messy
 import ./old_router { OldRouter }
@@ -61,4 +63,13 @@ test "closures can't take a file past the loader's limit on lines" {
   nearly_full = Contents { ..contents, line_count: max_lines - 1 }
   expect Atlas.for_roads(source, nearly_full, Skim.of("{town}closed 7", true)) is not none
   expect Atlas.for_roads(source, nearly_full, Skim.of("{town}closed 7\nclosed 9", true)) is none
+}
+
+test "a part that's saved empty counts as damage, and isn't asked for forever" {
+  _ = opened(town, town)
+  source: Source =
+    :contents(forger.forged(io.read("atlas"), (edit parts) => parts.tiles[0] = Tile {}))
+  contents = source.read_contents() else panic("it's an atlas")
+  var atlas = Atlas.for_roads(source, contents, Skim.of(town, true)) else panic("it's the town's")
+  expect atlas.reading_as_needed(source, partial => partial.own_place(0)) fails Damaged {}
 }

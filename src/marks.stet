@@ -18,7 +18,7 @@ const open_flag: Mark = 1 << 31
 
 pub fn seconds_in(mark: Mark) -> u32 { u32(mark >> 32) }
 pub fn is_open(mark: Mark) -> Bool { mark & open_flag != 0 }
-pub fn previous_in(mark: Mark) -> PlaceIndex { u32(mark % open_flag) }
+fn previous_in(mark: Mark) -> PlaceIndex { u32(mark % open_flag) }
 
 inline fn open_mark(seconds: u32, previous: PlaceIndex) -> Mark {
   require previous < open_flag
@@ -47,6 +47,7 @@ pub type Marks {
   block_starts: List<u32>,  // For each block, where it is in `marks`, or `unreached`.
   marks: List<Mark> = [],   // One for each side. Those from `used` on are blank.
   used: Size = 0,
+  depths: ProofOnly<SpecMap<(Int, Int), Depth>> = proof_only(SpecMap<(Int, Int), Depth>()),
 }
   claim @used % marks_per_block == 0, every at in @used..@marks.size { @marks[at] == no_mark }
   claim every start in @block_starts {
@@ -57,6 +58,24 @@ pub type Marks {
       @block_starts[block] == unreached or @block_starts[block] != @block_starts[other]
     }
   }
+  claim every side: Side {
+    every place: PlaceIndex { @comes_after_previous(side, place) }
+  }
+
+// How many places come before one. It orders the places along links that take no time.
+spec data Depth { count: Int }
+
+spec fn Marks.depth(self, side: Side, place: PlaceIndex) -> Int {
+  max(@depths.get((side, place))?.count else 0, 0)
+}
+
+spec fn Marks.comes_after_previous(self, side: Side, place: PlaceIndex) -> Bool {
+  (seconds, previous) = (@seconds(side, place), previous_in(@at(side, place)))
+  seconds == unreached
+    or previous == place
+    or @seconds(side, previous) < seconds
+    or (@seconds(side, previous) == seconds and @depth(side, previous) < @depth(side, place))
+}
 
 pub spec fn Marks.at(self, side: Side, place: PlaceIndex) -> Mark {
   opaque
@@ -173,6 +192,7 @@ pub inline fn Marks.reach(
   previous: PlaceIndex,
   is_allowed: Bool,
 ) -> Bool {
+  proved require previous == place or @seconds(side, previous) <= seconds
   claim result == (is_allowed and seconds < (old self).seconds(side, place))
   claim if is_allowed { @reach_within(side, place, seconds) }
   claim if result {
@@ -188,6 +208,8 @@ pub inline fn Marks.reach(
   if seconds == unreached { panic("an atlas's roads take far less time in all") }
   at = @position(place) + side
   is_better = is_allowed & (seconds < seconds_in(@marks[at]))
+  spec depth = Depth { count: @depth(side, previous) + 1 }
+  @depths = proof_only(if is_better { @depths.with_entry((side, place), depth) } else { @depths })
   @marks[at] = choose(is_better, open_mark(seconds, previous), @marks[at])
   is_better
 }
@@ -206,4 +228,21 @@ pub inline fn Marks.close(edit self, side: Side, place: PlaceIndex) -> Mark {
   mark = @marks[at]
   @marks[at] = closed_mark(mark)
   mark
+}
+
+// Adds the places before this one, back to the gate that the side came from.
+pub fn Marks.add_way_back(self, side: Side, place: PlaceIndex, edit places: List<PlaceIndex>) {
+  claim terminates
+
+  var at = place
+  loop {
+    decreases (@seconds(side, at), @depth(side, at))
+
+    prove @comes_after_previous(side, at)
+    mark = @get(side, at)
+    if seconds_in(mark) == unreached { panic("the side has been this way") }
+    if previous_in(mark) == at { return }
+    at = previous_in(mark)
+    places.push(at)
+  }
 }

@@ -52,6 +52,7 @@ pub fn Navigator.answer(edit self, atlas: Atlas, trip: Trip) -> Directions {
   from atlas
   proved require @suits(atlas)
   claim @suits(atlas)
+  claim terminates
 
   // The directions are legal, by what the atlas says of each road and by today's closures.
   claim if succeeds and result.itinerary is some(itinerary) {

@@ -96,6 +96,7 @@ pub fn Climb.of(atlas: Atlas, take start: Spot, take goal: Spot) -> Climb {
   var climb = Climb { start, goal }
   while climb.start.junction != climb.goal.junction {
     invariant climb.is_for(atlas, trip)
+    decreases climb.depth()
 
     // A dead end comes after the one that it leads out to, so the later can't have the other in it.
     if climb.start.is_in_dead_end()
@@ -114,7 +115,7 @@ pub fn Climb.of(atlas: Atlas, take start: Spot, take goal: Spot) -> Climb {
 fn Climb.move_start(edit self, atlas: Atlas, trip: ProofOnly<Trip>) {
   from atlas
   proved require @is_for(atlas, trip), @start.is_deeper_than(@goal)
-  claim if succeeds { @is_for(atlas, trip) }
+  claim if succeeds { @is_for(atlas, trip) and @depth() < (old self).depth() }
 
   next = way_out(atlas, @start)
   @seconds = sum(@seconds, time_along(@start.strand.legs, atlas.closed, 1, 0))
@@ -138,7 +139,7 @@ fn Climb.move_start(edit self, atlas: Atlas, trip: ProofOnly<Trip>) {
 fn Climb.move_goal(edit self, atlas: Atlas, trip: ProofOnly<Trip>) {
   from atlas
   proved require @is_for(atlas, trip), @goal.is_deeper_than(@start)
-  claim if succeeds { @is_for(atlas, trip) }
+  claim if succeeds { @is_for(atlas, trip) and @depth() < (old self).depth() }
 
   next = way_out(atlas, @goal)
   @seconds = sum(@seconds, time_along(@goal.strand.legs, atlas.closed, 0, 1))
@@ -169,7 +170,7 @@ pub fn sum(first: Int?, second: Int?) -> Int? {
 fn way_out(atlas: Atlas, spot: Spot) -> Spot {
   from atlas
   proved require spot.is_in(atlas)
-  claim if succeeds { result.is_in(atlas) }
+  claim if succeeds { result.is_in(atlas) and result.index < spot.index }
   claim every chart: Chart {
     if succeeds and chart.backs(atlas) {
       chart.stops(spot.index).get(0)?.junction == result.junction
@@ -184,7 +185,12 @@ fn way_out(atlas: Atlas, spot: Spot) -> Spot {
     same_number(chart, chart.stops(spot.index)[0].junction, next)
   }
 
-  locate(atlas, next)
+  outer = locate(atlas, next)
+  if outer.index >= spot.index {
+    panic("a dead end comes after the strand that it leads out to")
+  }
+
+  outer
 }
 
 // The own places of whichever of the trip's ends are crossings themselves.

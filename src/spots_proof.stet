@@ -169,6 +169,8 @@ pub proof fn follow_lead(network: Network, outer: Trip, inner: Trip, seconds: In
 
 pub spec fn Climb.trip(self) -> Trip { Trip { from: @start.junction, to: @goal.junction } }
 
+spec fn Climb.depth(self) -> Int { @start.index + @goal.index }
+
 pub spec fn Climb.is_for(self, atlas: Atlas, trip: Trip) -> Bool {
   @start.is_in(atlas)
     and @goal.is_in(atlas)

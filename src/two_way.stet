@@ -12,8 +12,7 @@ import masks
 import ./atlas { Atlas }
 import ./bucket_queue { BucketQueue }
 import ./marks {
-  Marks, Side, are_no_later, backward, forward, is_open, previous_in, seconds_in, total_falls,
-  unreached,
+  Marks, Side, are_no_later, backward, forward, is_open, seconds_in, total_falls, unreached,
 }
 import ./places { PlaceIndex }
 import ./route { matches }
@@ -270,7 +269,7 @@ fn try_edges(
   edit marks: Marks,
   edit improved: [PlaceIndex],
 ) -> Size {
-  proved require every departure in departures { departure.fits(tiles) }
+  proved require every departure in departures { departure.fits(tiles, marks, side) }
   claim only_improves(marks, old marks, side, improved, result)
   claim every departure in departures {
     has_tried(marks, tiles, side, departure.place, departure.seconds)
@@ -365,16 +364,8 @@ inline fn is_no_slower(best: Int?, seconds: Int) -> Bool {
 pub fn TwoWay.passage(self) -> List<PlaceIndex>? {
   meeting = try @meeting
   var places: List<PlaceIndex> = [meeting]
-  @add_way_back(edit places, forward, meeting)
+  @marks.add_way_back(forward, meeting, edit places)
   places.reverse()
-  @add_way_back(edit places, backward, meeting)
+  @marks.add_way_back(backward, meeting, edit places)
   places
-}
-
-fn TwoWay.add_way_back(self, edit places: List<PlaceIndex>, side: Side, meeting: PlaceIndex) {
-  var at = meeting
-  while previous_in(@marks.get(side, at)) != at {
-    at = previous_in(@marks.get(side, at))
-    places.push(at)
-  }
 }

@@ -94,15 +94,16 @@ spec fn TwoWay.is_sound(self, tiles: [Tile]) -> Bool {
     }
 }
 
-spec fn Departure.fits(self, tiles: [Tile]) -> Bool {
+spec fn Departure.fits(self, tiles: [Tile], marks: Marks, side: Side) -> Bool {
   tile = tiles.get(@place / tile_size) else return false
   tile.starts.get(@place % tile_size) == @first_edge
     and tile.starts.get(@place % tile_size + 1) == @end_edge
+    and marks.seconds(side, @place) <= @seconds
 }
 
 // The departures have been closed, but their edges have yet to be tried.
 spec fn TwoWay.is_sound_but_for(self, tiles: [Tile], departures: [Departure]) -> Bool {
-  (every departure in departures { departure.fits(tiles) })
+  (every departure in departures { departure.fits(tiles, @marks, @side) })
     and (every place: PlaceIndex { @has_noted(place) })
     and every side: Side {
       every place: PlaceIndex {
