@@ -13,6 +13,7 @@ import ./tiles {
 // A link in one direction, from one crossing's own place to another's.
 pub data Way {
   link: StrandIndex,
+  is_forward: Bool,
   from: PlaceIndex,
   to: PlaceIndex,
   first_junction: JunctionIndex,
@@ -26,6 +27,7 @@ pub inline fn Way.along(link: StrandIndex, strand: Strand, stops: [Stop], is_for
   end = stops.size - 1
   Way {
     link,
+    is_forward,
     from: strand.place_at(if is_forward { 0 } else { end }),
     to: strand.place_at(if is_forward { end } else { 0 }),
     first_junction: stops[if is_forward { 0 } else { end }].junction,
@@ -137,6 +139,7 @@ inline fn is_last_place(tiles: [Tile], place: PlaceIndex) -> Bool {
 fn check_way(tiles: [Tile], plan: Plan, way: Way, seconds: Int) -> Bool {
   claim if result { has_way(tiles, plan, way, seconds) }
 
+  end = 2 * Int(way.link) + Int(not way.is_forward)
   var place = way.from
   loop {
     invariant place >= way.from
@@ -157,13 +160,7 @@ fn check_way(tiles: [Tile], plan: Plan, way: Way, seconds: Int) -> Bool {
       })
 
     if not is_banned {
-      edge = find_edge(
-        tiles,
-        place,
-        leaves,
-        way.link,
-        edge => ends_way(tiles, plan, edge.other, way),
-      ) else return false
+      edge = find_edge(tiles, place, leaves, end, way.to) else return false
       if edge.seconds > seconds or not ends_way(tiles, plan, edge.other, way) { return false }
     }
 
@@ -186,28 +183,37 @@ inline fn ends_way(tiles: [Tile], plan: Plan, place: PlaceIndex, way: Way) -> Bo
   true
 }
 
-// A place's edges are in the order of their links, so a busy crossing's needn't all be looked at.
+// The first edge that goes that way by this end of a link, to or from a place that's at least
+// `least`. A place's edges are in that order, so a busy crossing's needn't all be looked at.
 inline fn find_edge(
   tiles: [Tile],
   place: PlaceIndex,
   way: u32,
-  link: StrandIndex,
-  is_wanted: fn(Edge) -> Bool,
+  end: Int,
+  least: PlaceIndex,
 ) -> Edge? {
-  claim if result is some(edge) { has_edge(tiles, place, way, edge) and edge.link == link }
+  claim if result is some(edge) { has_edge(tiles, place, way, edge) and edge.link == end / 2 }
 
   tile = try tiles.get(place / tile_size)
-  (start, end) =
-    (try tile.starts.get(place % tile_size), try tile.starts.get(place % tile_size + 1))
-  ends = try tile.ends.slice(start, end)
-  skipped = if ends.size > 8 { ends.partition_point(other => other / 2 < link) } else { 0 }
-  for i in start + skipped..end {
-    if tile.ends[i] / 2 > link { break }
-    target = try tile.targets.get(i)
-    if tile.ends[i] / 2 < link or target & way == 0 { continue }
-    edge = Edge { other: target / 4, seconds: try tile.seconds.get(i), link }
-    prove tile.is_edge(i, way, edge)
-    if is_wanted(edge) { return edge }
+  start = try tile.starts.get(place % tile_size)
+  ends = try tile.ends.slice(start, try tile.starts.get(place % tile_size + 1))
+  targets = try tile.targets.slice(start, start + ends.size)
+  skipped = if ends.size <= 8 {
+    0
+  } else {
+    ends.size.partition_point(i => (Int(ends[i]), targets[i] / 4) < (end, least))
+  }
+
+  for i in skipped..ends.size {
+    if ends[i] != end or targets[i] / 4 < least or targets[i] & way == 0 { continue }
+    edge = Edge {
+      other: targets[i] / 4,
+      seconds: try tile.seconds.get(start + i),
+      link: ends[i] / 2,
+    }
+
+    prove tile.is_edge(start + i, way, edge)
+    return edge
   }
 
   none
@@ -269,7 +275,7 @@ inline fn check_place(tiles: [Tile], unit: u32, place: PlaceIndex) -> Bool {
 
     if tile.targets[i] & leaves == 0 { continue }
     (other, seconds, link) = (tile.targets[i] / 4, tile.seconds[i], tile.ends[i] / 2)
-    back = find_edge(tiles, other, arrives, link, edge => edge.other == place)
+    back = find_edge(tiles, other, arrives, tile.ends[i] ^ 1, place)
     if back != Edge { other: place, seconds, link } { return false }
 
     other_row = find_row(tiles, other) else return false

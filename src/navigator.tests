@@ -77,6 +77,28 @@ test "so it is across many tiles and pages" {
   expect_plain_answers(edit rng, messy.streets_text(edit rng, 2500), 40)
 }
 
+test "so it is at busy crossings, whose places run from one tile into the next" (seed: u64) {
+  var rng = random.new(seed)
+  var text = List.filled_by(100, at => "junction {at}\n").join("")
+  var roads_at = List.filled(100, List<Int>())
+  for road in 0..330 {
+    (from, to) = (rng.below(100), rng.below(if road < 60 { 3 } else { 100 }))
+    text.add("road {road} {from} {to} {rng.below(20)}\n")
+    roads_at[from].push(road)
+    roads_at[to].push(road)
+  }
+
+  for via, roads in roads_at {
+    for road in roads {
+      if rng.below(4) > 0 {
+        text.add("noturn {road} {via} {roads[rng.below(roads.size)]}\n")
+      }
+    }
+  }
+
+  expect_plain_answers(edit rng, text, 30)
+}
+
 // It has 100 x 100 junctions, and every road takes the same time.
 fn grid() -> Text {
   var text = ""

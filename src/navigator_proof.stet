@@ -150,6 +150,7 @@ spec fn way_from(chart: Chart, index: StrandIndex, end: Int) -> Way {
   (stops, last) = (chart.stops(index), chart.legs(index).size)
   Way {
     link: index,
+    is_forward: end == 0,
     from: own_at(chart, index, end),
     to: own_at(chart, index, last - end),
     first_junction: stops.get(end)?.junction else 0,
