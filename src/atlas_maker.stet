@@ -35,6 +35,8 @@ pub fn can_hold(layout: Layout) -> Bool {
 
 // Returns the numbers of the landmark junctions. `line_count` is the whole file's.
 pub fn save(path: Path, take layout: Layout, skim: Skim, line_count: Size) -> List<Int> {
+  claim if succeeds { approve returned _ }
+
   var chosen = List<Int>()
   var unsaved: Layout? = layout  // A closure can't give away what it captures, but can take this.
   atlas_file.save(path, (edit writer) => {

@@ -308,6 +308,19 @@ test "a faster road is noticed, though a name is respelled to keep the file's CR
   })
 }
 
+// The release whose fingerprint was a CRC-64 prepared this from the test's roads.
+const crc_only_atlas: [u8] = embed "../test/samples/crc_only.atlas"
+
+test "an atlas from before the audit only steers the plain router" with scenarios {
+  in_town(() => {
+    write_file("town", concat([town, "junction 99{" ".repeat(64 * 1024)}\n"]))
+    write_file("marks", crc_only_atlas)
+    expect run_command("route town 1 4 --landmarks marks")
+      == CommandResult { stdout: "{to_hospital}\nResult: 145 s, 5 junctions examined\n" }
+    expect OldModule.finish.calls.size == 1
+  })
+}
+
 test "a damaged atlas still gets an answer" with scenarios {
   with_atlas(() => {
     var saved = read_file_bytes("marks") else panic("prepare saved it")
