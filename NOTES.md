@@ -5,7 +5,10 @@ SPEC.md is a short brief. These are the choices that its owner is likeliest to w
 
 - **Does "keeps the loader" mean that every run has to call it?** No. It's still the only code that
   makes a network from a roads file, but `prepare` saves what it made in the atlas. That's used in
-  its place while the file's checksum, without closures and comments, is the same.
+  its place while the file's SHA-256 fingerprint, without closures and comments, is the same.
+- **Does rule 6 cover an atlas that's forged on purpose, with checksums to match?** Only on a run
+  that loads the roads, such as one with `--compare`. Covering every run would mean loading and
+  auditing each time, about 0.9 s for a route in place of 0.035 s, or signing atlases with a secret.
 - **May the old C module be changed?** Its loader has been made faster, and reads the same files
   with the same messages. Its search is as it was.
 - **What does the command fall back to?** To its own search with no landmarks, which spreads in all
@@ -51,7 +54,10 @@ SPEC.md is a short brief. These are the choices that its owner is likeliest to w
   next to one. A few others count too, to keep the stretches between them short.
 - `prepare` saves plain landmarks and no atlas if the junction, road and ban lines come to under 64 KiB
   or to 4 GiB or more, or if the roads take 2^30 seconds or more in all.
-- Damage to an atlas is only reported if it's in a part that the run reads.
+- Damage to an atlas is only reported if it's in a part that the run reads. A run that loads the
+  roads, for `--compare` or from a pipe, reads and audits all of it, and calls one that fails damaged.
+- An atlas from before the audit gives no warning, but is as slow as after an edit until `prepare` is
+  run again.
 - A batch reads all its trips and then the roads, and doesn't see later edits. A mistake on any line
   refuses the batch before anything is printed. Blank lines and # comments are skipped.
 - A batch goes on after a disagreement, and exits with 1 at the end.

@@ -48,51 +48,72 @@ still right. Run `prepare` again to get the speed back.
 
 ## Speed
 For a roads file of 64 KB or more, `prepare` saves an *atlas*: the landmarks, along with the network
-that the loader made, ready to search. Later runs read the whole roads file, but only to find its
+that the loader made, ready to search. It *audits* all of that against the loader's network before
+it completes the file. Later runs read the whole roads file, but only to find its
 closures and to check that nothing else has changed but comments and blank lines. They then search
 the atlas from both ends of each trip, passing over dead ends and junctions that just join two roads.
 
 After any other edit, the roads are loaded again and the *plain router* answers, steered by the
 atlas's landmarks if they're still good. That's slower, so run `prepare` again even after a harmless
-edit. The plain router also answers for a small file, and for older landmarks files.
+edit. The plain router also answers for a small file, and for older landmarks files, including an
+atlas from before the audit.
 
 slow/day.sh times a dispatch day on a made-up region of 1.2 million junctions (test/region.awk). On
 four cores of a machine whose speed varies by about a third:
 
 | | Before tuning | Now | Memory before | Memory now |
 |-|-:|-:|-:|-:|
-| `prepare`, which saves 110 MB | 13.7 s | 0.65 s | 810 MB | 190 MB |
-| `batch` of 5,000 trips | 88 s | 0.42 s | 880 MB | 160 MB |
-| One `route` | 4.5 s | 0.014 s | 880 MB | 15 MB |
-| One `route` after a road is slowed | 4.8 s | 2.0 s | 880 MB | 700 MB |
+| `prepare`, which saves 110 MB | 13.7 s | 1.1 s | 810 MB | 370 MB |
+| `batch` of 5,000 trips | 88 s | 0.59 s | 880 MB | 160 MB |
+| One `route` | 4.5 s | 0.035 s | 880 MB | 15 MB |
+| One `route` after a road is slowed | 4.8 s | 2.3 s | 880 MB | 700 MB |
+
+The audit is about 0.2 s and 185 MB of `prepare`, and adds 0.5 s to a run with `--compare`. Hashing
+the roads file is about 0.02 s of every run, and more on a processor without AVX-512.
 
 Memory includes the C module's. A trip there examines about 190,000 junctions by the old router,
 29,000 by the plain router with landmarks, and 2,300 by the atlas.
 
 ## How sure it is
-**Proved of the plain router,** for the network that the loader hands over and any search that returns:
-- No legal route is quicker than the answer, and "no route" means that there is none. That holds
-  with no landmarks, and whatever a landmarks file holds.
-- Landmarks are never trusted if any road is faster than they recorded, wasn't recorded, or goes a
-  way that it didn't.
+**Proved of both routers,** for the network that the loader hands over and any search that returns:
+- No legal route is quicker than the answer, and "no route" means that there is none.
+- The directions lead from the start to the destination, use no closed road or banned turn, obey
+  one-way roads, and their roads add up to their time.
 - A junction's number finds that junction, and is only refused if there's no such junction.
+- Finding a route always comes to an end. That says nothing of how soon, or that it doesn't panic.
 
-**Those three are only tested of the search through an atlas,** against the plain router and the old
-one. An atlas is also trusted by 64-bit checksums: one says that the roads file hasn't changed, and
-each part has one that says that it isn't damaged. They catch accidents, but someone who forged an
-atlas or an edit to match them could cause a wrong answer.
+**For the plain router,** that holds with no landmarks, and whatever a landmarks file holds. Its
+route is proved to pass the check that it's given before it's printed. Landmarks are never trusted
+if any road is faster than they recorded, wasn't recorded, or goes a way that it didn't. The roads
+that are recalled for that from an audited atlas are proved to be the ones that it was audited against.
 
-**Checked on every route,** by a check that's proved right: it leads from the start to the
-destination, uses no closed road or banned turn, obeys one-way roads, and its roads add up to its
-time. A route that failed would stop the program, and wouldn't be printed. A route from an atlas is
-checked against the atlas's record of its roads and the closures that were found in the roads file.
-That those are right is only tested.
+**For an atlas,** it holds if the atlas would pass the audit against today's network, the parts that
+were read are that atlas's, and the closures that were found are today's. See `Chart.backs` in
+src/chart.stet, and the claims on `Navigator.answer`. Those conditions rest on the following:
+- *The audit is checked at run time,* by `prepare` and again by any run that loads the roads anyway,
+  as `--compare` does. Passing it is proved to be enough for the rules above, so the code that makes
+  an atlas isn't trusted. It covers every junction, road, ban and link, and that the landmarks
+  overestimate no link. It doesn't cover names.
+- *Any other run believes an atlas whose checksums match.* Each part has a CRC-64, which catches
+  accidents. An atlas that's forged on purpose could give a wrong answer there, so keep it where
+  only those who may edit the roads can write. With `--compare`, the worst that it can do is show
+  wrong names, stop the program, or count lines wrongly against the loader's limit.
+- *That the roads haven't changed rests on SHA-256,* so a road that gets faster is noticed unless
+  someone finds a collision. The code that hashes is only tested, against the standard library's.
+- *A skim is proved to find each closure in the lines that it's given,* to make none up, and to hash
+  every other line but comments and blank ones. That the loader reads closures the same way is
+  tested, and is checked whenever an atlas is audited.
+
+An atlas's directions are legal because each route is checked at run time, by a check that's proved
+right. One that failed would stop the program, and wouldn't be printed. That none fails is only tested.
 
 **Also only tested:**
-- All of the C code, which runs in a sandbox. The loader is compared with a plain one. That both
-  routers give the same time is tested, on generated maps against a third, slow router and on a large
-  city and region, and is checked by `--compare`.
-- That a search ends and its route passes the check.
-- That `prepare` records the roads as they are, and that its landmarks are accepted, stay accepted
-  after harmless edits and make searches shorter.
+- All of the C code, which runs in a sandbox, and copying its network for the audit. The loader is
+  compared with a plain one. That both routers give the same time is tested, on generated maps against
+  a third, slow router and on a large city and region, and is checked by `--compare`.
+- Cutting the roads file into pieces for the skim, and saving an atlas and reading its parts back.
+- That `prepare` makes an atlas that passes the audit. If one didn't, it would stop and save nothing.
+- That plain landmarks record the roads as they are, and that landmarks of either kind are accepted,
+  stay accepted after harmless edits and make searches shorter.
+- That no input makes the program panic.
 - Reading trips, the printed words, and the counts of junctions examined.

@@ -2,7 +2,7 @@
 // so that one trip only reads those along its way.
 //
 // The file is `magic`, the parts, the Contents, and then the size and checksum of the Contents.
-// Those hold each part's checksum, so nothing that's been damaged is used.
+// Those hold each part's checksum, so nothing that's been damaged by accident is used.
 import bytes { Bytes }
 import cores
 import crc
