@@ -66,7 +66,7 @@ four cores of a machine whose speed varies by about a third:
 | `prepare`, which saves 110 MB | 13.7 s | 1.1 s | 810 MB | 370 MB |
 | `batch` of 5,000 trips | 88 s | 0.59 s | 880 MB | 160 MB |
 | One `route` | 4.5 s | 0.035 s | 880 MB | 15 MB |
-| One `route` after a road is slowed | 4.8 s | 2.3 s | 880 MB | 700 MB |
+| One `route` after a road is slowed | 4.8 s | 2.3 s | 880 MB | 810 MB |
 
 The audit is about 0.2 s and 185 MB of `prepare`, and adds 0.5 s to a run with `--compare`. Hashing
 the roads file is about 0.02 s of every run, and more on a processor without AVX-512.
@@ -80,7 +80,7 @@ Memory includes the C module's. A trip there examines about 190,000 junctions by
 - The directions lead from the start to the destination, use no closed road or banned turn, obey
   one-way roads, and their roads add up to their time.
 - A junction's number finds that junction, and is only refused if there's no such junction.
-- Finding a route always comes to an end. That says nothing of how soon, or that it doesn't panic.
+- A search for a route always comes to an end. That says nothing of how soon, or that it doesn't panic.
 
 **For the plain router,** that holds with no landmarks, and whatever a landmarks file holds. Its
 route is proved to pass the check that it's given before it's printed. Landmarks are never trusted
@@ -97,7 +97,7 @@ src/chart.stet, and the claims on `Navigator.answer`. Those conditions rest on t
 - *Any other run believes an atlas whose checksums match.* Each part has a CRC-64, which catches
   accidents. An atlas that's forged on purpose could give a wrong answer there, so keep it where
   only those who may edit the roads can write. With `--compare`, the worst that it can do is show
-  wrong names, stop the program, or count lines wrongly against the loader's limit.
+  wrong names, or stop the program.
 - *That the roads haven't changed rests on SHA-256,* so a road that gets faster is noticed unless
   someone finds a collision. The code that hashes is only tested, against the standard library's.
 - *A skim is proved to find each closure in the lines that it's given,* to make none up, and to hash
@@ -111,7 +111,8 @@ right. One that failed would stop the program, and wouldn't be printed. That non
 - All of the C code, which runs in a sandbox, and copying its network for the audit. The loader is
   compared with a plain one. That both routers give the same time is tested, on generated maps against
   a third, slow router and on a large city and region, and is checked by `--compare`.
-- Cutting the roads file into pieces for the skim, and saving an atlas and reading its parts back.
+- Cutting the roads file into pieces for the skim, saving an atlas, and reading its parts back as a
+  search asks for them.
 - That `prepare` makes an atlas that passes the audit. If one didn't, it would stop and save nothing.
 - That plain landmarks record the roads as they are, and that landmarks of either kind are accepted,
   stay accepted after harmless edits and make searches shorter.

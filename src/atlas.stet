@@ -5,7 +5,7 @@ import ./atlas_file { Contents, Damaged, IndexPage, Source, index_page_size }
 import ./chart { Chart, numbers_ascend }
 import ./evidence { Parts }
 import ./lookup {
-  are_read_from, entry_is_listed, is_page_for, is_position_in, listing_is_found, lists, page_for,
+  are_read_from, entry_is_listed, is_page_for, is_position_in, listing_is_found, page_for,
   position_in,
 }
 import ./network { JunctionIndex }
@@ -121,11 +121,7 @@ fn find_closed_strands(contents: Contents, road_pages: [IndexPage], closed: Set<
   claim if result is some(strands) { are_closed_for(strands, closed, contents, road_pages) }
 
   var strands = BitSet.new()
-  for number in closed {
-    invariant are_closed_for(strands, closed, contents, road_pages)
-
-    strands.add(try find_strand(contents, road_pages, number))
-  }
+  for number in closed { strands.add(try find_strand(contents, road_pages, number)) }
 
   strands
 }
@@ -146,7 +142,6 @@ pub proof fn closed_strand_has_closed_road(chart: Chart, atlas: Atlas, strand: S
 
   claim any road in plan.roads { road.strand == strand and chart.closed.has(road.number) }
 
-  prove chart.evidence.is_true()
   prove every number: Int {
     if is_said_to_have(atlas.contents, atlas.road_pages, strand, number) {
       any road in plan.roads { road.strand == strand and road.number == number }
@@ -270,17 +265,12 @@ pub fn Atlas.find_junction(self, number: Int) -> JunctionIndex? {
     }
   }
 
-  k = page_for(@contents.junctions, number) else {
-    proof @is_in_no_junction(number, -1)
-    return none
-  }
-
+  k = try page_for(@contents.junctions, number)
   at = position_in(@junction_page(k), number - @contents.junctions.firsts[k]) else {
     proof @is_in_no_junction(number, k)
     return none
   }
 
-  proof @has_junction_at(k, at)
   u32(k * index_page_size + at)
 }
 
@@ -296,30 +286,12 @@ pub fn Atlas.junction(self, index: JunctionIndex) -> (Int, StrandIndex) {
 
   (k, at) = (index / index_page_size, index % index_page_size)
   page = @junction_page(k)
-  number = @contents.junctions.firsts[k] + page.offsets[at]
-  proof @has_junction_at(k, at)
-  (number, page.strands[at])
+  (@contents.junctions.firsts[k] + page.offsets[at], page.strands[at])
 }
 
 fn Atlas.junction_page(self, k: Int) -> read IndexPage {
   if @junction_pages[k].offsets.is_empty() { fail Unread.junction_page(k) }
   @junction_pages[k]
-}
-
-proof fn Atlas.has_junction_at(self, k: Int, at: Int) {
-  require 0 <= k < @junction_pages.size, 0 <= at < @junction_pages[k].offsets.size
-  claim every chart: Chart {
-    if chart.backs(self) {
-      chart.evidence.plan.junctions.get(k * index_page_size + at) is some(listing)
-        and chart.network.junctions.get(k * index_page_size + at)?.number == listing.number
-        and @contents.junctions.firsts.get(k) == listing.number - @junction_pages[k].offsets[at]
-        and @junction_pages[k].strands.get(at) == listing.strand
-    }
-  } by {
-    spec (parts, plan) = (chart.evidence.parts, chart.evidence.plan)
-    prove chart.evidence.is_true()
-    entry_is_listed(@contents.junctions, parts.junction_pages, plan.junctions, k, at)
-  }
 }
 
 proof fn Atlas.is_in_no_junction(self, number: Int, k: Int) {
@@ -334,7 +306,6 @@ proof fn Atlas.is_in_no_junction(self, number: Int, k: Int) {
     }
   } by {
     spec (parts, plan) = (chart.evidence.parts, chart.evidence.plan)
-    prove chart.evidence.is_true()
     numbers_ascend(chart)
     if plan.junctions.find_where(listing => listing.number == number) is some(i) {
       listing_is_found(@contents.junctions, parts.junction_pages, plan.junctions, i, k, none)

@@ -6,7 +6,7 @@ import ./evidence { Evidence, follows_stops, is_true_leg }
 import ./itinerary { Ban, Leg }
 import ./lookup { check_index }
 import ./network { JunctionIndex, Turn }
-import ./plan { Listing, Plan, Stop }
+import ./plan { Plan, Stop }
 import ./strands { Strand, StrandIndex, strands_per_page }
 
 pub fn passes(evidence: Evidence) -> Bool {
@@ -52,12 +52,6 @@ fn check_page(evidence: Evidence, page_number: Int) -> Bool {
   (page, plan) = (evidence.parts.strand_pages[page_number], evidence.plan)
   prefetch_stops(plan, page_number)
   for k in 0..min(page.starts.size - 1, strands_per_page) {
-    invariant every index: StrandIndex {
-      if index / strands_per_page == page_number and index % strands_per_page < k {
-        evidence.is_true_strand(index)
-      }
-    }
-
     index = u32.of(page_number * strands_per_page + k) else return false
     strand = page.strand(k) else return false
     stops = plan.stops_of(index)
@@ -88,10 +82,6 @@ fn check_strand(plan: Plan, index: StrandIndex, strand: Strand, stops: [Stop]) -
   end = plan.junctions.get(stops[last].junction) else return false
   if start.number != strand.first.number { return false }
   for i, leg in strand.legs {
-    invariant every k in 0..i {
-      is_true_leg(plan, index, k, strand.legs[k], stops[k], stops[k + 1].junction)
-    }
-
     if not check_leg(plan, index, i, leg, stops[i], stops[i + 1].junction) { return false }
     listing = plan.junctions[stops[i].junction]
     if i > 0 and (listing.strand != index or listing.position != i) { return false }

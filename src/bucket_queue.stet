@@ -79,13 +79,6 @@ pub inline fn BucketQueue.advance(edit self) {
   }
 
   while not @has_more_at_key() {
-    invariant @count() == (old self).count()
-    invariant every key: Int {
-      every item: u32 {
-        if (old self).has(key, item) { @has(key, item) }
-      }
-    }
-
     decreases (@later.size, @keys_to_go())
 
     @step()
@@ -128,17 +121,6 @@ fn admit(lowest: Int, edit near: Buckets, edit later: Heap<Waiting>) {
 
   while later.peek() is some(first) and first.key - lowest < window {
     invariant is_heap(later.items(), is_before)
-    invariant later.size < old later.size
-      or (identical(near, old near) and identical(later, old later))
-    invariant near.size + later.size == old near.size + old later.size
-    invariant every waiting in later.items() { waiting.key >= lowest }
-    invariant every key: Int {
-      every item: u32 {
-        if is_queued(lowest, old near, old later, key, item) {
-          is_queued(lowest, near, later, key, item)
-        }
-      }
-    }
 
     near.push(bucket_for(first.key), first.item)
     later.pop(is_before)

@@ -88,7 +88,6 @@ pub inline fn Buckets.push(edit self, bucket: Bucket, item: u32) {
   @tops[bucket] = at
   @size += 1
   @owners = proof_only(@owners + [bucket])
-  prove @owners[at] == bucket and @entries[at].item == item
 }
 
 // Takes the bucket's newest item.

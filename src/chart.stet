@@ -8,7 +8,7 @@ import ./lookup { is_ascending }
 import ./network { Network }
 import ./plan { Plan, Stop }
 import ./route { Step, can_drive, step_time }
-import ./strands { Strand, StrandIndex }
+import ./strands { StrandIndex }
 
 pub spec data Chart { evidence: Evidence, network: Network, closed: Set<Int> }
 
@@ -45,15 +45,6 @@ pub spec fn is_plan_of(plan: Plan, network: Network, closed: Set<Int>) -> Bool {
 pub proof fn numbers_ascend(chart: Chart) {
   require chart.holds()
   claim is_ascending(chart.evidence.plan.junctions) and is_ascending(chart.evidence.plan.roads)
-
-  spec network = chart.network
-  prove every j in 0..network.junctions.size {
-    every i in 0..j { network.junctions[i].number < network.junctions[j].number }
-  }
-
-  prove every j in 0..network.roads.size {
-    every i in 0..j { network.roads[i].number < network.roads[j].number }
-  }
 }
 
 pub spec fn Chart.stops(self, index: StrandIndex) -> [Stop] { @evidence.plan.stops_of(index) }
@@ -84,9 +75,6 @@ pub proof fn strand_is_true(chart: Chart, index: StrandIndex) {
   claim chart.evidence.strand(index) is some(strand)
     and follows_stops(plan, index, strand, chart.stops(index))
     and has_its_edges(parts.tiles, plan, index, strand, chart.stops(index))
-
-  prove chart.evidence.is_true() and chart.evidence.has_strand(index)
-  prove chart.evidence.is_true_strand(index)
 }
 
 // The step is one leg of a strand, from one position to the next.
@@ -123,12 +111,10 @@ pub proof fn step_is_leg(chart: Chart, step: Step) {
 
   spec plan = chart.evidence.plan
   prove is_plan_of(plan, chart.network, chart.closed) and chart.evidence.is_true()
-  prove chart.evidence.is_in_a_strand(step.road)
 
   spec (strand, at) = (plan.roads[step.road].strand, plan.roads[step.road].position)
   spec (legs, stops) = (chart.legs(strand), chart.stops(strand))
   prove chart.evidence.is_true_strand(strand)
-  strand_is_true(chart, strand)
   prove is_true_leg(plan, strand, at, legs[at], stops[at], stops[at + 1].junction)
   one_leg(legs, chart.closed, at)
 }

@@ -3,11 +3,11 @@ import parallel
 import ./network { JunctionIndex, RoadIndex, Turn }
 import ./places { PlaceIndex }
 import ./plan { Plan, Stop }
-import ./rows { is_cut_off, lower_bound, row_size }
+import ./rows { is_cut_off, lower_bound }
 import ./strands { Strand, StrandIndex }
 import ./tiles {
   Edge, Tile, are_sound, arrives, find_row, has_edge, is_place_of, is_sound_edge, leaves,
-  may_be_restricted, row_at, tile_size,
+  may_be_restricted, tile_size,
 }
 
 // A link in one direction, from one crossing's own place to another's.
@@ -143,13 +143,6 @@ fn check_way(tiles: [Tile], plan: Plan, way: Way, seconds: Int) -> Bool {
   var place = way.from
   loop {
     invariant place >= way.from
-    invariant every done: PlaceIndex {
-      if way.from <= done < place and not is_banned_from(plan, done, way) {
-        any edge: Edge {
-          has_edge(tiles, done, leaves, edge) and is_edge_for(tiles, plan, edge, way, seconds)
-        }
-      }
-    }
 
     is_banned = place != way.from
       and plan.arrivals.get(place) is some(from_road)
@@ -175,8 +168,6 @@ inline fn ends_way(tiles: [Tile], plan: Plan, place: PlaceIndex, way: Way) -> Bo
   if place <= way.to { return place == way.to }
   if plan.arrivals.get(place) != way.last_road { return false }
   for before in way.to..place {
-    invariant every other in way.to + 1..before + 1 { may_be_restricted(tiles, other) }
-
     if is_last_place(tiles, u32(before)) { return false }
   }
 
@@ -212,7 +203,6 @@ inline fn find_edge(
       link: ends[i] / 2,
     }
 
-    prove tile.is_edge(start + i, way, edge)
     return edge
   }
 
@@ -246,10 +236,6 @@ simd fn check_tile(tiles: [Tile], unit: u32, index: Int) -> Bool {
   // An empty one would be taken for a tile that has yet to be read.
   if tiles[index].starts.is_empty() { return false }
   for k in 0..min(tiles[index].starts.size - 1, tile_size) {
-    invariant every place: PlaceIndex {
-      if place / tile_size == index and place % tile_size < k { is_sound_place(tiles, unit, place) }
-    }
-
     place = u32.of(index * tile_size + k) else return false
     if not check_place(tiles, unit, place) { return false }
   }

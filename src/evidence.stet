@@ -3,9 +3,9 @@
 import ./atlas_file { Contents, IndexPage, Source }
 import ./itinerary { Ban, Leg }
 import ./lookup { lists }
-import ./network { JunctionIndex, RoadIndex, Turn }
+import ./network { JunctionIndex, Turn }
 import ./places { PlaceIndex }
-import ./plan { Listing, Plan, Stop }
+import ./plan { Plan, Stop }
 import ./strands { Strand, StrandIndex, StrandPage, strand_in, strands_per_page }
 import ./edges { has_its_edges }
 import ./tiles { Tile, are_sound }

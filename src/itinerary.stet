@@ -52,8 +52,6 @@ pub fn time_along(legs: [Leg], closed: Set<Int>, from: Size, to: Size) -> Int? {
 
   var seconds = 0
   for i in min(from, to)..max(from, to) {
-    invariant seconds == legs[min(from, to)..i].sum(leg => Int(leg.seconds))
-
     leg = legs[i]
     may_drive = if from < to { leg.goes_forward } else { leg.goes_backward }
     if not may_drive or closed.has(leg.road.number) { return none }
@@ -78,17 +76,6 @@ pub proof fn no_quicker_by_way_of(legs: [Leg], closed: Set<Int>, from: Int, via:
 
   claim time_between(legs, closed, from, to) is some(direct)
     and direct <= (first else 0) + (second else 0)
-
-  spec (a, b, c) = (time_to(legs, from), time_to(legs, via), time_to(legs, to))
-  prove first == max(a - b, b - a) and second == max(b - c, c - b)
-  prove time_between(legs, closed, from, to) is not none
-  prove time_between(legs, closed, from, to) == max(a - c, c - a)
-}
-
-spec fn time_to(legs: [Leg], position: Int) -> Int {
-  require 0 <= position <= legs.size
-
-  legs[..position].sum(leg => Int(leg.seconds))
 }
 
 pub spec fn is_legal(closed: Set<Int>, from: Int, to: Int, legs: [Leg]) -> Bool {

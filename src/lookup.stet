@@ -108,8 +108,6 @@ pub proof fn entry_is_listed(
   claim listings.get(k * index_page_size + at) is some(listing)
     and listing.number == index.firsts[k] + pages[k].offsets[at]
     and listing.strand == pages[k].strands[at]
-
-  prove page_lists(index.firsts[k], pages[k], listings, k)
 }
 
 // Looking up a number that's listed gives its page, and then a position there.
@@ -127,12 +125,4 @@ pub proof fn listing_is_found(
   claim if is_position_in(pages[k], listings[i].number - index.firsts[k], position) {
     position is not none
   }
-
-  if k >= 0 { prove page_lists(index.firsts[k], pages[k], listings, k) }
-  if k + 1 < pages.size {
-    prove page_lists(index.firsts[k + 1], pages[k + 1], listings, k + 1)
-  }
-
-  prove k == i / index_page_size
-  prove pages[k].offsets[i % index_page_size] == listings[i].number - index.firsts[k]
 }

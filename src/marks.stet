@@ -238,7 +238,6 @@ pub fn Marks.add_way_back(self, side: Side, place: PlaceIndex, edit places: List
   loop {
     decreases (@seconds(side, at), @depth(side, at))
 
-    prove @comes_after_previous(side, at)
     mark = @get(side, at)
     if seconds_in(mark) == unreached { panic("the side has been this way") }
     if previous_in(mark) == at { return }

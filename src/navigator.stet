@@ -12,15 +12,13 @@ import ./layout { Label }
 import ./network { JunctionIndex, RoadIndex, Turn }
 import ./places { PlaceIndex }
 import ./route { Step, Trip, can_drive, matches, nothing_beats, step_time, travel_time }
-import ./spots {
-  Bound, Climb, Spot, add_legs, follow_lead, locate, parent, parent_of_stop, strand_of, sum,
-}
+import ./spots { Climb, Spot, add_legs, locate, parent, parent_of_stop, strand_of, sum }
 import ./strands { StrandIndex }
 import ./tiles { Edge, has_edge, is_place_of, leaves, may_be_restricted, tile_size }
 import ./true_legs { are_recorded, is_route, legal_by_record }
 import ./two_way {
-  Finished, Gate, Task, TwoWay, beats_task, goes_on_with_more, too_late_along_edge,
-  too_late_at_goal, too_late_at_start, too_late_later,
+  Finished, Gate, Task, TwoWay, goes_on_with_more, too_late_along_edge, too_late_at_goal,
+  too_late_at_start,
 }
 
 // `itinerary` is none if there's no route. `examined` counts the crossings that were searched, the

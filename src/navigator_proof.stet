@@ -132,17 +132,6 @@ proof fn late_later(
   decreases strand_of(race.chart, junction)
 
   if parent(race.chart, junction) is some(next) { late_later(race, next, none, seconds, later) }
-  prove every place: PlaceIndex {
-    every spent: Bound {
-      if spent.seconds is some(time) and race.run.is_too_late(place, seconds - time) {
-        race.run.is_too_late(place, later - time)
-      }
-    }
-  } by {
-    if spent.seconds is some(gone) {
-      too_late_later(race.run, place, seconds - gone, later - gone)
-    }
-  }
 }
 
 // The way along a whole link, from one of its ends.
@@ -214,7 +203,6 @@ proof fn drive_link(
     }
   } by {
     too_late_along_edge(race.run, place, seconds, edge)
-    too_late_later(race.run, edge.other, seconds + edge.seconds, seconds + time)
   }
 }
 
@@ -234,12 +222,6 @@ proof fn move_from_end(
 
   if race.is_late_from(index, end, from, seconds) {
     no_quicker_by_way_of(race.chart.legs(index), race.chart.closed, end, from, to)
-    too_late_later(
-      race.run,
-      own_at(race.chart, index, end),
-      seconds - (race.chart.time(index, end, from) else 0),
-      seconds + time - (race.chart.time(index, end, to) else 0),
-    )
   }
 }
 
@@ -252,14 +234,6 @@ proof fn move_inside(race: Race, index: StrandIndex, from: Int, to: Int, seconds
   if race.chart.time(index, race.start.position, from) is not none {
     no_quicker_by_way_of(race.chart.legs(index), race.chart.closed, race.start.position, from, to)
   }
-}
-
-proof fn late_at_own(race: Race, own: PlaceIndex, road: RoadIndex?, seconds: Int, later: Int) {
-  require race.run.is_too_late(own, seconds), seconds <= later
-  claim race.is_late_at(own, road, later)
-
-  too_late_later(race.run, own, seconds, later)
-  prove stands_for(race.run.saved, race.chart.evidence.plan, own, own, road)
 }
 
 proof fn reach_start_gate(race: Race, end: Size, seconds: Int) {
@@ -282,16 +256,13 @@ proof fn leave_link(race: Race, index: StrandIndex, end: Int, seconds: Int) {
 
   claim race.is_late_at(own_at(chart, index, end), road, seconds)
 
-  spec own = own_at(chart, index, end)
-  if race.is_late_from(index, end, end, seconds) {
-    late_at_own(race, own, road, seconds - (chart.time(index, end, end) else 0), seconds)
-  } else if race.is_late_from(index, far_end, end, seconds) {
+  // The driver has come along the whole link, or from the start, or has turned around inside it.
+  if race.is_late_from(index, far_end, end, seconds) {
     spec time = chart.time(index, far_end, end) else 0
     drive_link(race, index, far_end, own_at(chart, index, far_end), seconds - time, time)
-  } else {
+  } else if not race.is_late_from(index, end, end, seconds) {
     spec time = chart.time(index, race.start.position, end) else 0
     reach_start_gate(race, end, time)
-    late_at_own(race, own, road, time, seconds)
   }
 }
 
@@ -374,7 +345,6 @@ proof fn take_step(race: Race, road: RoadIndex?, seconds: Int, step: Step) {
   if race.chart.is_link(index) {
     late_on_link(race, index, from, road, seconds)
     step_on_link(race, road, seconds, step, index, from, to)
-    late_on_link(race, index, to, step.road, seconds + step_time(race.chart.network, step))
   } else {
     step_in_dead_end(race, road, seconds, step, index, from, to)
   }
@@ -388,10 +358,7 @@ proof fn late_at_start(race: Race) {
   strand_is_true(race.chart, index)
   late_on_link(race, index, at, none, 0)
   prove race.chart.time(index, at, at) == 0
-  if race.start.is_at_end() {
-    reach_start_gate(race, at, 0)
-    late_at_own(race, own_at(race.chart, index, at), none, 0, 0)
-  }
+  if race.start.is_at_end() { reach_start_gate(race, at, 0) }
 }
 
 proof fn reach_goal_gate(race: Race, end: Size, place: PlaceIndex, seconds: Int, time: Int) {
@@ -430,10 +397,8 @@ proof fn late_at_goal(race: Race, road: RoadIndex?, seconds: Int) {
   claim matches(race.run.search.best, seconds)
 
   spec (index, at) = (race.goal.index, race.goal.position)
-  strand_is_true(race.chart, index)
   late_on_link(race, index, at, road, seconds)
   if race.goal.is_at_end() {
-    prove race.chart.time(index, at, at) == 0
     prove every place: PlaceIndex {
       if is_place_of(race.run.saved, place, own_at(race.chart, index, at))
           and race.run.is_too_late(place, seconds) {
@@ -443,9 +408,9 @@ proof fn late_at_goal(race: Race, road: RoadIndex?, seconds: Int) {
       reach_goal_gate(race, at, place, seconds, 0)
     }
   } else {
+    // The driver has come in at one end of the link, or else has never left it.
     reach_goal_from(race, 0, seconds)
     reach_goal_from(race, race.goal.strand.legs.size, seconds)
-    beats_task(race.run)
   }
 }
 
@@ -492,7 +457,6 @@ proof fn takes_the_climb(atlas: Atlas, climb: Climb, trip: Trip) {
     if chart.backs(atlas) { nothing_beats(chart.network, trip, climb.seconds) }
   } by {
     prove nothing_beats(chart.network, climb.trip(), 0)
-    follow_lead(chart.network, trip, climb.trip(), climb.seconds, Bound { seconds: 0 })
   }
 }
 
@@ -507,8 +471,6 @@ proof fn takes_the_best(atlas: Atlas, climb: Climb, trip: Trip, search: TwoWay, 
   } by {
     spec saved = chart.evidence.parts.tiles
     spec run = Finished { search, task, read: atlas.tiles, saved, closed: atlas.closed_strands }
-    prove chart.evidence.is_true() and run.holds()
     wins(Race { chart, atlas, run, start: climb.start, goal: climb.goal })
-    follow_lead(chart.network, trip, climb.trip(), climb.seconds, Bound { seconds: search.best })
   }
 }

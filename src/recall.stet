@@ -1,7 +1,7 @@
 // Gets plain landmarks back out of an atlas, for a roads file that's been edited since it was made.
 // They're then checked against today's roads like any others.
 import ./atlas_file { Damaged }
-import ./chart { Chart, is_plan_of, strand_is_true }
+import ./chart { Chart, strand_is_true }
 import ./evidence { Parts, is_true_leg }
 import ./itinerary { Leg }
 import ./landmarks { Distances, Landmarks, MeasuredJunction, MeasuredRoad, landmark_count }
@@ -42,8 +42,6 @@ pub fn landmarks_in(parts: Parts) -> Landmarks {
   // strand, since a dead end comes after the strand that it leads out to.
   var times = Times.unknown(parts), roads = List<MeasuredRoad>()
   for index in 0..strand_count(parts.strand_pages) {
-    invariant are_true(parts, roads)
-
     page = parts.strand_pages[index / strands_per_page]
     strand = page.strand(index % strands_per_page) else fail Damaged {}
     times.work_out(parts, strand)
@@ -92,9 +90,7 @@ proof fn leg_is_road(chart: Chart, index: StrandIndex, at: Int) {
   claim is_road_of(chart.network, measured_road(legs[at]))
 
   strand_is_true(chart, index)
-  prove is_plan_of(chart.evidence.plan, chart.network, chart.closed)
   prove is_true_leg(chart.evidence.plan, index, at, legs[at], stops[at], stops[at + 1].junction)
-  prove chart.network.roads[stops[at].road].number == legs[at].road.number
 }
 
 // Every junction's distances, and where each is by its number.

@@ -41,8 +41,6 @@ pub inline fn is_cut_off(start: [u16], end: [u16]) -> Bool {
 
   var count: u16 = 0
   for k in 0..landmark_count {
-    invariant count <= k and (count > 0) == any j in 0..k { is_cut_off_by(start, end, j) }
-
     by_time_to = (start[k] == far) & (end[k] < far)
     by_time_from = (start[landmark_count + k] < far) & (end[landmark_count + k] == far)
     count += u16(by_time_to | by_time_from)
@@ -115,6 +113,4 @@ pub proof fn triangle(a: [u16], b: [u16], c: [u16], unit: u32) {
   require a.size == row_size, b.size == row_size, c.size == row_size
   claim lower_bound(a, c) * unit <= lower_bound(a, b) * unit + lower_bound(b, c) * unit
   claim if is_cut_off(a, c) { is_cut_off(a, b) or is_cut_off(b, c) }
-
-  prove lower_bound(a, c) <= lower_bound(a, b) + lower_bound(b, c)
 }

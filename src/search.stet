@@ -4,8 +4,8 @@ part search_proof
 
 import ./guide { Guide, never_overestimates }
 import ./network { JunctionIndex, Network, RoadIndex }
-import ./places { Place, PlaceIndex, covers, has_only_legal_moves, is_legal_move, may_take, takes }
-import ./route { Step, Trip, is_legal, step_time, travel_time }
+import ./places { Place, PlaceIndex, covers, has_only_legal_moves, may_take, takes }
+import ./route { Step, Trip, is_legal, travel_time }
 
 // The quickest way to a place that one search has found so far.
 data Label {
@@ -102,7 +102,6 @@ fn Search.leave(edit self, places: [Place], trip: Trip, guide: Guide, from: Plac
   for i, move in places[from].moves {
     invariant every at in 0..places.size { at == from or @is_waiting_or_done(places, trip, at) }
     invariant @has_reached(from) and @labels[from].seconds == seconds
-    invariant @leads_back(places, trip) and @queues_only_reached() and @is_no_worse_than(old self)
     invariant every k in 0..i {
       @reaches_within(places[from].moves[k].to, seconds + places[from].moves[k].seconds)
     }
@@ -153,7 +152,6 @@ fn Search.steps_to(self, places: [Place], trip: Trip, end: PlaceIndex) -> List<S
 
   var steps = List<Step>(), at = end
   while at != trip.from {
-    invariant @has_reached(at)
     invariant every network: Network {
       if has_only_legal_moves(network, places) {
         @is_way_on(network, places, at, steps.reversed(), end)

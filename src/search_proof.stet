@@ -183,11 +183,6 @@ proof fn step_back(
     ] + rest,
     end,
   )
-
-  prove search.comes_by_a_move(places, at)
-  prove every move in places[search.labels[at].previous].moves {
-    is_legal_move(network, places, places[search.labels[at].previous], move)
-  }
 }
 
 // The search ends, since each place that it queues is new, or is reached sooner than before.

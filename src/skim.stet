@@ -38,7 +38,6 @@ pub fn Skim.add_lines(edit self, lines: [u8], is_file_start: Bool) {
   text = if is_file_start { lines.strip_prefix(byte_order_mark) else lines } else { lines }
   var start: Size = 0, at: Size = 0  // The lines from `start` up to `at` have yet to be added.
   while at < text.size {
-    invariant start <= at <= text.size
     invariant @closed + closures_from(text, at) == old @closed + closures_from(text, 0)
     invariant @kept.text + text[start..at] + kept_from(text, at)
       == old @kept.text + kept_from(text, 0)
@@ -50,12 +49,8 @@ pub fn Skim.add_lines(edit self, lines: [u8], is_file_start: Bool) {
       start = min(end + 1, text.size)
     }
 
-    prove @closed + closures_from(text, next) == old @closed + closures_from(text, 0)
-    prove @kept.text + text[start..next] + kept_from(text, next)
-      == old @kept.text + kept_from(text, 0)
     at = next_unusual_line(text, end)
     proof usual_lines_are_kept(text, next, at)
-    prove text[start..at] == text[start..next] + text[next..at]
   }
 
   @kept.add(text[start..])
@@ -106,11 +101,6 @@ simd fn next_unusual_line(text: [u8], from: Size) -> Size {
 
   var at = from
   while at + 65 <= text.size {
-    invariant from <= at <= text.size
-    invariant every start in from + 1..min(at + 1, text.size) {
-      not is_unusual_start(text[start - 1], text[start])
-    }
-
     found = masks.bitmask_x64(k => is_unusual_start(text[at + k], text[at + k + 1]))
     if found != 0 { return at + masks.first_set_bit(found) + 1 }
     at += 64

@@ -43,13 +43,6 @@ spec fn kept_from(text: [u8], at: Int) -> [u8] {
   }
 }
 
-proof fn usual_line_is_kept(line: [u8]) {
-  require line.size > 0, line[0] > 'c'
-  claim not is_left_out(line) and closures_on(line) == []
-
-  prove words_of(line).size > 0 and words_of(line)[0] == line[0]
-}
-
 // So the skim may pass over a run of lines that all begin in the usual way.
 proof fn usual_lines_are_kept(text: [u8], from: Int, to: Int) {
   require 0 <= from <= to <= text.size
@@ -63,9 +56,6 @@ proof fn usual_lines_are_kept(text: [u8], from: Int, to: Int) {
   if from < to {
     spec end = from + text[from..].find_or_end('\n')
     spec next = min(end + 1, text.size)
-    prove text[from] > 'c' and from < end and next <= to
-    usual_line_is_kept(text[from..end])
     usual_lines_are_kept(text, next, to)
-    prove text[from..to] == text[from..next] + text[next..to]
   }
 }

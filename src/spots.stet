@@ -2,15 +2,14 @@
 part spots_proof
 
 import ./atlas { Atlas }
-import ./chart { Chart, is_plan_of, numbers_ascend, step_is_leg, strand_is_true }
-import ./evidence { is_true_leg }
+import ./chart { Chart, step_is_leg, strand_is_true }
 import ./itinerary { Leg, time_along }
 import ./layout { Label }
 import ./network { JunctionIndex, Network }
 import ./places { PlaceIndex }
 import ./route { Step, Trip, can_drive, is_legal, matches, nothing_beats, travel_time }
 import ./strands { Strand, StrandIndex, StrandPage, strand_in }
-import ./true_legs { are_recorded, is_recorded }
+import ./true_legs { are_recorded }
 
 // Where a junction is: in which strand, and at what position there.
 pub data Spot { junction: JunctionIndex, index: StrandIndex, strand: Strand, position: Size }
@@ -56,22 +55,8 @@ pub inline fn add_legs(take strand: Strand, from: Size, to: Size, edit legs: Lis
     }
   }
 
-  for i in from..to {
-    invariant every leg in legs { is_old_or_in(leg, old legs, strand) }
-
-    legs.push(strand.legs[i])
-  }
-
-  for i in reverse to..from {
-    invariant every leg in legs { is_old_or_in(leg, old legs, strand) }
-
-    legs.push(strand.legs[i].turned())
-  }
-}
-
-spec fn is_old_or_in(leg: Leg, earlier: [Leg], strand: Strand) -> Bool {
-  (any other in earlier { identical(leg, other) })
-    or any other in strand.legs { identical(leg, other) or identical(leg, other.turned()) }
+  for i in from..to { legs.push(strand.legs[i]) }
+  for i in reverse to..from { legs.push(strand.legs[i].turned()) }
 }
 
 // The two ends of a trip, moved out of their dead ends until they meet or are both on links. Every
@@ -95,7 +80,6 @@ pub fn Climb.of(atlas: Atlas, take start: Spot, take goal: Spot) -> Climb {
 
   var climb = Climb { start, goal }
   while climb.start.junction != climb.goal.junction {
-    invariant climb.is_for(atlas, trip)
     decreases climb.depth()
 
     // A dead end comes after the one that it leads out to, so the later can't have the other in it.
@@ -125,14 +109,6 @@ fn Climb.move_start(edit self, atlas: Atlas, trip: ProofOnly<Trip>) {
     if chart.backs(atlas) { leads_to(chart.network, trip, @trip(), @seconds) }
   } by {
     start_moves_out(chart, old @start, @goal)
-    leads_on(
-      chart.network,
-      trip,
-      (old self).trip(),
-      @trip(),
-      old @seconds,
-      chart.time(old @start.index, 1, 0),
-    )
   }
 }
 
@@ -149,14 +125,6 @@ fn Climb.move_goal(edit self, atlas: Atlas, trip: ProofOnly<Trip>) {
     if chart.backs(atlas) { leads_to(chart.network, trip, @trip(), @seconds) }
   } by {
     goal_moves_out(chart, @start, old @goal)
-    leads_on(
-      chart.network,
-      trip,
-      (old self).trip(),
-      @trip(),
-      old @seconds,
-      chart.time(old @goal.index, 0, 1),
-    )
   }
 }
 
@@ -181,7 +149,6 @@ fn way_out(atlas: Atlas, spot: Spot) -> Spot {
   prove every chart: Chart {
     if chart.backs(atlas) { chart.stops(spot.index).get(0)?.junction == next }
   } by {
-    strand_is_true(chart, spot.index)
     same_number(chart, chart.stops(spot.index)[0].junction, next)
   }
 

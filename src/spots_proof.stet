@@ -34,9 +34,6 @@ proof fn same_number(chart: Chart, a: JunctionIndex, b: JunctionIndex) {
   require chart.network.junctions.get(b)?.number == junctions[a].number
 
   claim a == b
-
-  numbers_ascend(chart)
-  prove is_plan_of(chart.evidence.plan, chart.network, chart.closed)
 }
 
 proof fn found_by_number(chart: Chart, spot: Spot) {
@@ -51,18 +48,7 @@ proof fn found_by_number(chart: Chart, spot: Spot) {
   claim spot.is_on(chart)
 
   spec (at, stops) = (spot.position, chart.stops(spot.index))
-  prove is_plan_of(plan, chart.network, chart.closed)
   strand_is_true(chart, spot.index)
-  if at > 0 {
-    prove is_true_leg(
-      plan,
-      spot.index,
-      at - 1,
-      spot.strand.legs[at - 1],
-      stops[at - 1],
-      stops[at].junction,
-    )
-  }
 
   same_number(chart, stops[at].junction, spot.junction)
 }
@@ -137,7 +123,7 @@ pub spec fn plus(first: Int?, second: Int?) -> Int? {
 }
 
 // A spec type, so that its seconds have no limit.
-pub spec data Bound { seconds: Int? }
+spec data Bound { seconds: Int? }
 
 // Every route for the outer trip takes at least this much longer than the best for the inner one.
 pub spec fn leads_to(network: Network, outer: Trip, inner: Trip, seconds: Int?) -> Bool {
@@ -146,25 +132,6 @@ pub spec fn leads_to(network: Network, outer: Trip, inner: Trip, seconds: Int?) 
       nothing_beats(network, outer, plus(seconds, bound.seconds))
     }
   }
-}
-
-proof fn leads_on(network: Network, a: Trip, b: Trip, c: Trip, first: Int?, second: Int?) {
-  require leads_to(network, a, b, first), leads_to(network, b, c, second)
-  claim leads_to(network, a, c, plus(first, second))
-
-  prove every bound: Bound {
-    if nothing_beats(network, c, bound.seconds) {
-      nothing_beats(network, a, plus(plus(first, second), bound.seconds))
-    }
-  } by {
-    follow_lead(network, b, c, second, Bound { seconds: bound.seconds })
-    follow_lead(network, a, b, first, Bound { seconds: plus(second, bound.seconds) })
-  }
-}
-
-pub proof fn follow_lead(network: Network, outer: Trip, inner: Trip, seconds: Int?, bound: Bound) {
-  require leads_to(network, outer, inner, seconds), nothing_beats(network, inner, bound.seconds)
-  claim nothing_beats(network, outer, plus(seconds, bound.seconds))
 }
 
 pub spec fn Climb.trip(self) -> Trip { Trip { from: @start.junction, to: @goal.junction } }
@@ -194,7 +161,6 @@ proof fn is_not_beyond(chart: Chart, deep: Spot, other: Spot) {
   claim not is_beyond(chart, other.junction, deep.index)
 
   parent_of_stop(chart, deep.index, deep.position)
-  parent_of_stop(chart, other.index, other.position)
 }
 
 proof fn start_moves_out(chart: Chart, start: Spot, goal: Spot) {
@@ -239,7 +205,6 @@ proof fn drive_out(chart: Chart, index: StrandIndex, trip: Trip, steps: List<Ste
   decreases steps.size
 
   spec rest = Trip { from: steps[0].to, to: trip.to }
-  prove is_legal(network, rest, steps[1..])
   if is_beyond(chart, steps[0].to, index) {
     drive_out(chart, index, rest, steps[1..], bound)
   } else {
@@ -299,6 +264,5 @@ proof fn drive_in(chart: Chart, index: StrandIndex, trip: Trip, steps: List<Step
     drive_in(chart, index, Trip { from: trip.from, to: last.from }, before, bound)
   } else {
     only_way_through(chart, index, last)
-    prove matches(bound, travel_time(network, before))
   }
 }

@@ -77,8 +77,6 @@ pub fn StrandPage.strand(self, k: Size) -> Strand? {
   first = try @read_label(record, edit at)
   var legs = List<Leg>(), junction = first
   while at < record.size {
-    invariant legs.size <= at
-
     road = try @read_label(record, edit at)
     flags = try leb128.read(record, edit at)
     bans_start = if flags & bans_flag == 0 { 0 } else { try read_number(record, edit at) }

@@ -1,10 +1,10 @@
 // Why directions that are legal by an audited atlas's record are legal in the loader's network.
 // None of this is compiled.
 import ./atlas { Atlas }
-import ./chart { Chart, is_plan_of, numbers_ascend, strand_is_true }
+import ./chart { Chart, is_plan_of, strand_is_true }
 import ./evidence { is_true_leg }
 import ./itinerary { Ban, Itinerary, Leg }
-import ./network { Network, Turn }
+import ./network { Network }
 import ./route { Step, Trip, can_drive, can_follow, is_legal, step_time, travel_time }
 import ./strands { StrandIndex, StrandPage, strand_in }
 
@@ -156,11 +156,7 @@ pub proof fn legal_by_record(chart: Chart, atlas: Atlas, trip: Trip, found: Itin
   }
 
   numbers_differ(chart)
-  prove every i in 1..steps.size { can_follow(network, steps[i - 1], steps[i]) } by {
-    prove is_real(chart, found.legs[i - 1], steps[i - 1])
-      and is_real(chart, found.legs[i], steps[i])
-  }
+  prove every i in 1..steps.size { can_follow(network, steps[i - 1], steps[i]) }
 
-  prove is_legal(network, trip, steps)
   times_add_up(network, found.legs, steps)
 }

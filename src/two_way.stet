@@ -136,10 +136,8 @@ fn TwoWay.open_gates(edit self, tiles: [Tile], side: Side, gates: [Gate]) {
   keys = gates.map(gate => @aim.rank(side, row_of(tiles, gate.place), gate.seconds).1)
   @queues[side].restart(keys.min() else return)
   @marks.make_room(gates.size)
-  for i, gate in gates {
+  for gate in gates {
     invariant @is_sound(tiles) and @follows(old self) and @improved_count == 0
-    invariant identical(@queues[1 - side], (old @queues)[1 - side])
-    invariant every k in 0..i { @marks.reach_within(side, gates[k].place, gates[k].seconds) }
 
     _ = @marks.reach(side, gate.place, gate.seconds, gate.place, is_allowed: true)
     @queue(tiles, side, gate.place)
@@ -180,6 +178,7 @@ simd fn TwoWay.finish(edit self, atlas: Atlas, task: Task) {
   claim terminates
 
   loop {
+    // Each place that has been reached is accounted for, even if a missing tile ends the loop.
     invariant @is_sound(atlas.tiles) and @follows(old self)
     decreases (@marks.total(), @backlog())
 
@@ -240,7 +239,6 @@ inline fn TwoWay.take_handful(
   var count: Size = 0, edge_count: Size = 0
   while count < handful and @queues[side].has_more_at_key() {
     invariant count <= handful and @is_sound_but_for(tiles, departures[..count])
-    invariant @follows(old self) and @improved_count == 0
     invariant @backlog() < (old self).backlog() or (count == 0 and identical(self, old self))
     decreases @backlog()
 
@@ -277,11 +275,8 @@ fn try_edges(
 
   way = if side == forward { leaves } else { arrives }
   var count: Size = 0
-  for done, departure in departures {
+  for departure in departures {
     invariant only_improves(marks, old marks, side, improved, count)
-    invariant every k in 0..done {
-      has_tried(marks, tiles, side, departures[k].place, departures[k].seconds)
-    }
 
     spec before = marks
     tile = tiles[departure.place / tile_size]

@@ -72,8 +72,6 @@ proof fn tried_edge(run: Finished, side: Side, place: PlaceIndex, seconds: Int, 
   require has_edge(run.saved, place, way, edge), not run.closed.has(edge.link)
 
   claim run.search.marks.reach_within(side, edge.other, seconds + edge.seconds)
-
-  prove has_edge(run.read, place, way, edge)
 }
 
 // Along a way that the rows allow, the estimates change by no more than its time.
@@ -84,7 +82,10 @@ proof fn estimates_follow(aim: Aim, from: [u16], to: [u16], seconds: Int) {
   claim if is_cut_off(from, aim.goal_row) { is_cut_off(to, aim.goal_row) }
   claim if is_cut_off(aim.start_row, to) { is_cut_off(aim.start_row, from) }
 
+  // Each estimate is no more than going by way of the other row.
   triangle(from, to, aim.goal_row, aim.unit)
+
+  // The same, from the start.
   triangle(aim.start_row, from, to, aim.unit)
 }
 
@@ -92,15 +93,8 @@ pub proof fn too_late_at_start(run: Finished, gate: Gate) {
   require run.holds(), run.task.starts.has(gate)
   claim run.is_too_late(gate.place, gate.seconds)
 
-  spec aim = run.search.aim
-  read_place(run, gate.place)
-  takes_no_time(aim.start_row, row_at(run.saved, gate.place), aim.unit)
-  triangle(aim.start_row, row_at(run.saved, gate.place), aim.goal_row, aim.unit)
-}
-
-pub proof fn too_late_later(run: Finished, place: PlaceIndex, seconds: Int, later: Int) {
-  require run.is_too_late(place, seconds), seconds <= later
-  claim run.is_too_late(place, later)
+  // The start's row stands for every gate, so no time is estimated between it and this one.
+  takes_no_time(run.search.aim.start_row, row_at(run.saved, gate.place), run.search.aim.unit)
 }
 
 pub proof fn too_late_along_edge(run: Finished, place: PlaceIndex, seconds: Int, edge: Edge) {
@@ -110,7 +104,6 @@ pub proof fn too_late_along_edge(run: Finished, place: PlaceIndex, seconds: Int,
 
   spec search = run.search
   spec row = row_at(run.saved, place)
-  prove is_sound_edge(run.saved, search.unit(), place, edge)
   estimates_follow(search.aim, row, row_at(run.saved, edge.other), edge.seconds)
   if not is_cut_off(search.aim.start_row, search.aim.goal_row) {
     spec there = search.marks.seconds(forward, place)
@@ -119,7 +112,7 @@ pub proof fn too_late_along_edge(run: Finished, place: PlaceIndex, seconds: Int,
       if has_tried(search.marks, run.read, forward, place, there) {
         tried_edge(run, forward, place, there, edge)
       } else {
-        prove search.can_stop()
+        // The place was too far out of the way, or was still waiting when the search could stop.
         prove matches(search.best, seconds + search.aim.ahead(forward, row))
           or run.is_past_forward_side(place, seconds)
       }
@@ -144,25 +137,10 @@ proof fn still_past(run: Finished, place: PlaceIndex, seconds: Int, edge: Edge) 
     row_at(run.saved, edge.other),
     edge.seconds,
   )
-  if back != unreached {
-    reached_place(run, backward, edge.other)
-    if has_tried(search.marks, run.read, backward, edge.other, back) {
-      tried_edge(run, backward, edge.other, back, Edge { ..edge, other: place })
-    }
-  }
+  if back != unreached { reached_place(run, backward, edge.other) }
 }
 
 pub proof fn too_late_at_goal(run: Finished, gate: Gate, seconds: Int) {
   require run.holds(), run.task.goals.has(gate), run.is_too_late(gate.place, seconds)
   claim matches(run.search.best, seconds + gate.seconds)
-
-  spec aim = run.search.aim
-  read_place(run, gate.place)
-  takes_no_time(row_at(run.saved, gate.place), aim.goal_row, aim.unit)
-  prove run.search.has_noted(gate.place)
-}
-
-pub proof fn beats_task(run: Finished) {
-  require run.holds()
-  claim if run.task.to_beat is some(seconds) { matches(run.search.best, seconds) }
 }

@@ -187,10 +187,4 @@ pub spec fn TwoWay.has_finished(self, tiles: [Tile], task: Task) -> Bool {
 pub proof fn goes_on_with_more(search: TwoWay, tiles: [Tile], more: [Tile]) {
   require search.can_go_on(tiles), extends(more, tiles)
   claim search.can_go_on(more)
-
-  prove every place: PlaceIndex {
-    if is_read(tiles, place) {
-      is_read(more, place) and identical(row_at(more, place), row_at(tiles, place))
-    }
-  }
 }
