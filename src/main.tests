@@ -115,6 +115,13 @@ test "a batch with a mistake in it isn't begun" with scenarios {
   })
 }
 
+test "a comment that ends in a carriage return doesn't swallow the trips after it" with scenarios {
+  in_town(() => {
+    expect run_command("batch town -", input: "8 1\n# Monday\r1 4\r7 3\r")
+      == refusal("line 2 of the trips: the line has a carriage return in it")
+  })
+}
+
 test "a batch goes on after a disagreement, and counts it" with scenarios {
   in_town(() => {
     OldModule.search.answer_next(OldAnswer { seconds: 1, examined: 1000 })
