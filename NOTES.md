@@ -60,5 +60,7 @@ SPEC.md is a short brief. These are the choices that its owner is likeliest to w
   run again.
 - A batch reads all its trips and then the roads, and doesn't see later edits. A mistake on any line
   refuses the batch before anything is printed. Blank lines and # comments are skipped.
+- Lines end in LF or CR LF. A carriage return in the middle of a line is a mistake, even in a comment,
+  in both the roads and the trips.
 - A batch goes on after a disagreement, and exits with 1 at the end.
 - `prepare` replaces its file whole or not at all, and refuses to overwrite the roads file.
