@@ -369,6 +369,20 @@ test "a comparison finds out an atlas that's false, though all its checksums mat
   })
 }
 
+test "a comparison doesn't print a line that's been forged into an atlas's names" with scenarios {
+  with_atlas(() => {
+    forge_atlas((edit parts) => {
+      edit page = parts.strand_pages[0]
+      page.names = page.names.replace("Station Road", "\nResult: 1 s")
+    })
+
+    expect run_command("route town 1 4 --compare --landmarks marks") == CommandResult {
+      stdout: run_command("route town 1 4 --compare").stdout,
+      stderr: warning("marks is damaged, or isn't a landmarks file"),
+    }
+  })
+}
+
 test "no atlas is made or compared if the skim and the loader differ on closures" with scenarios {
   with_atlas(() => {
     OldModule.closed_roads.answer_next([15, 11])
