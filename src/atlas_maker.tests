@@ -1,6 +1,10 @@
 import io
+import random
 import system { FakeDisk }
 import ./atlas_file { Damaged, Source }
+import ./forger
+import ./layout { Label }
+import ./messy
 import ./old_router { OldRouter }
 import ./strands { StrandPage }
 import ./tiles { Tile }
@@ -54,4 +58,41 @@ test "a part that's said to be outside the file counts as damage" {
   source: Source = :contents(saved_town())
   shelf = Shelf { starts: each([], [19], [19, 1 << 60], [-1, 30], [30, 19]), checksums: [0] }
   expect source.read_shelf<Tile>(shelf) fails Damaged {}
+}
+
+// Every label that directions could show.
+fn labels_in(pages: [StrandPage]) -> List<(Int, List<u8>)> {
+  var labels = List<Label>()
+  for page in pages {
+    for k in 0..page.starts.size - 1 {
+      strand = page.strand(k) else panic("it has been judged true")
+      labels.push(strand.first)
+      for leg in strand.legs { labels.extend([leg.road, leg.to]) }
+    }
+  }
+
+  labels.map(label => (label.number, copy label.name))
+}
+
+test "whatever is forged, an atlas that's judged true shows the same numbers and names" (
+  seed: u64,
+) {
+  var rng = random.new(seed)
+  text = messy.streets_text(edit rng, 2 + rng.below(20)) + "junction 99{" ".repeat(64 * 1024)}\n"
+  loaded = Loaded { old_router: OldRouter.load(text), skim: Skim.of(text, is_file_start: true) }
+  _ = save("atlas", layout_of(text), loaded.skim, text.lines().size)
+  saved = io.read("atlas")
+  expect judge(:contents(saved), loaded) == :true_atlas
+
+  for _ in 0..20 {
+    forged = forger.forged(saved, (edit parts) => forger.garble(edit rng, edit parts))
+    if judge(:contents(forged), loaded) != :true_atlas { continue }
+    expect labels_in(strand_pages_in(forged)) == labels_in(strand_pages_in(saved))
+  }
+}
+
+fn strand_pages_in(saved: [u8]) -> List<StrandPage> {
+  source: Source = :contents(copy saved)
+  contents = source.read_contents() else panic("it's an atlas")
+  source.read_shelf<StrandPage>(contents.strand_pages)
 }

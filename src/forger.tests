@@ -35,7 +35,7 @@ fn shelved<T: Bytes<bytes.Anywhere>>(edit file: List<u8>, parts: [T]) -> Shelf {
 pub fn garble(edit rng: random.Rng, edit parts: Parts) {
   huge = [0, -1, 1 << 40, Int.max_value()][rng.below(4)]
   small = u32(rng.below(1 << rng.below(32)))
-  match rng.below(16) {
+  match rng.below(17) {
     0 => parts.contents.unit = huge
     1 => change_one(edit rng, edit parts.contents.junctions.firsts, huge)
     2 => change_one(edit rng, edit parts.junction_pages[0].offsets, huge)
@@ -49,6 +49,7 @@ pub fn garble(edit rng: random.Rng, edit parts: Parts) {
     10 => change_one(edit rng, edit parts.tiles[0].ends, small)
     11 => change_one(edit rng, edit parts.tiles[0].rows, u16.wrap(small))
     12 => parts.tiles[0].restricted[0] ^= u64(1) << rng.below(20)
+    13 => change_one(edit rng, edit parts.strand_pages[0].names, u8.wrap(small))
     else => change_one(edit rng, edit parts.strand_pages[0].records, u8.wrap(small))
   }
 }
