@@ -68,7 +68,7 @@ four cores of a machine whose speed varies by about a third:
 | One `route` | 4.5 s | 0.035 s | 880 MB | 15 MB |
 | One `route` after a road is slowed | 4.8 s | 2.3 s | 880 MB | 810 MB |
 
-The audit is about 0.2 s and 185 MB of `prepare`, and adds 0.5 s to a run with `--compare`. Hashing
+The audit is about 0.2 s and 185 MB of `prepare`, and adds 0.7 s to a run with `--compare`. Hashing
 the roads file is about 0.02 s of every run, and more on a processor without AVX-512.
 
 Memory includes the C module's. A trip there examines about 190,000 junctions by the old router,
@@ -93,11 +93,11 @@ src/chart.stet, and the claims on `Navigator.answer`. Those conditions rest on t
 - *The audit is checked at run time,* by `prepare` and again by any run that loads the roads anyway,
   as `--compare` does. Passing it is proved to be enough for the rules above, so the code that makes
   an atlas isn't trusted. It covers every junction, road, ban and link, and that the landmarks
-  overestimate no link. It doesn't cover names.
+  overestimate no link. A later audit compares the names too, by code that's only tested.
 - *Any other run believes an atlas whose checksums match.* Each part has a CRC-64, which catches
   accidents. An atlas that's forged on purpose could give a wrong answer there, so keep it where
-  only those who may edit the roads can write. With `--compare`, the worst that it can do is show
-  wrong names, or stop the program.
+  only those who may edit the roads can write. With `--compare`, the worst that it can do is stop
+  the program.
 - *That the roads haven't changed rests on SHA-256,* so a road that gets faster is noticed unless
   someone finds a collision. The code that hashes is only tested, against the standard library's.
 - *A skim is proved to find each closure in the lines that it's given,* to make none up, and to hash

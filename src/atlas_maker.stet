@@ -82,7 +82,7 @@ pub fn plan_for(layout: Layout) -> Plan {
 // `something_else` is a file that isn't an atlas of these roads, or that can't be read.
 pub type Verdict = true_atlas | false_atlas | something_else
 
-// Audits a saved atlas again, whatever its checksums say.
+// Audits a saved atlas again, names included, whatever its checksums say.
 pub fn judge(source: Source, loaded: Loaded) -> Verdict {
   {
     contents = source.read_contents() else return :something_else
@@ -91,8 +91,10 @@ pub fn judge(source: Source, loaded: Loaded) -> Verdict {
     }
 
     layout = Layout.fetch(loaded.old_router)
-    is_true = can_hold(layout)
-      and audit.passes(Evidence { parts: Parts.read(source, contents), plan: plan_for(layout) })
+    if not can_hold(layout) { return :false_atlas }
+
+    evidence = Evidence { parts: Parts.read(source, contents), plan: plan_for(layout) }
+    is_true = audit.passes(evidence) and audit.has_true_names(evidence, layout)
     if is_true { Verdict.true_atlas } else { :false_atlas }
   } catch e {
     match e {

@@ -4,10 +4,11 @@ import parallel
 import ./edges { check_edges, check_tiles }
 import ./evidence { Evidence, follows_stops, is_true_leg }
 import ./itinerary { Ban, Leg }
+import ./layout { Label, Layout }
 import ./lookup { check_index }
 import ./network { JunctionIndex, Turn }
 import ./plan { Plan, Stop }
-import ./strands { Strand, StrandIndex, strands_per_page }
+import ./strands { Strand, StrandIndex, printable, strands_per_page }
 
 pub fn passes(evidence: Evidence) -> Bool {
   claim if result { evidence.is_true() }
@@ -174,3 +175,34 @@ fn check_closed_strands(evidence: Evidence) -> Bool {
 
   true
 }
+
+// An atlas's names are printed as they are, so a false one could pass for a line of directions.
+// The evidence has to have passed already.
+pub fn has_true_names(evidence: Evidence, layout: Layout) -> Bool {
+  verdicts =
+    parallel.filled_by(evidence.plan.stops.size, page => { check_names(evidence, layout, page) })
+
+  verdicts.all(is_true => is_true)
+}
+
+fn check_names(evidence: Evidence, layout: Layout, page_number: Int) -> Bool {
+  page = evidence.parts.strand_pages.get(page_number) else return false
+  stops = evidence.plan.stops[page_number]
+  for k in 0..stops.count() {
+    strand = page.strand(k) else return false
+    for at, stop in stops.group(k) {
+      if not has_name_of(strand.junction_at(at), layout.junctions.label(stop.junction)) {
+        return false
+      }
+
+      if strand.legs.get(at) is some(leg)
+          and not has_name_of(leg.road, layout.roads.label(stop.road)) {
+        return false
+      }
+    }
+  }
+
+  true
+}
+
+fn has_name_of(saved: Label, loaded: Label) -> Bool { saved.name == printable(loaded.name) }

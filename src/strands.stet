@@ -243,12 +243,13 @@ fn PageWriter.position_of(edit self, name: [u8]) -> u32 {
   position = @name_positions.get_or_insert(name, unused)
   if position != unused { return position }
 
-  if name.all(byte => ' ' <= byte <= '~') {
-    @page.names.extend(name)
-  } else {
-    @page.names.extend(printf.replace_control_chars(name.utf8() else panic("the file is UTF-8")))
-  }
-
+  @page.names.extend(printable(name))
   @page.name_starts.push(u32(@page.names.size))
   position
+}
+
+// A name from the roads file, as a page holds it.
+pub fn printable(name: [u8]) -> List<u8> {
+  if name.all(byte => ' ' <= byte <= '~') { return copy name }
+  printf.replace_control_chars(name.utf8() else panic("the file is UTF-8")).into_bytes()
 }
