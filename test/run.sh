@@ -24,3 +24,8 @@ expect_text out 'Roads: 9 (1 closed)'
 
 expect_exit 2 check missing
 expect_text err 'no such file or folder'
+
+# Landmarks can be piped from one run into another.
+"$PROGRAM" prepare town.roads --out /dev/stdout |
+  expect_exit 0 route town.roads 1 4 --landmarks /dev/stdin
+test ! -s err || { echo "piped landmarks: $(cat err)"; exit 1; }
