@@ -64,3 +64,5 @@ SPEC.md is a short brief. These are the choices that its owner is likeliest to w
   in both the roads and the trips.
 - A batch goes on after a disagreement, and exits with 1 at the end.
 - `prepare` replaces its file whole or not at all, and refuses to overwrite the roads file.
+- With `--out /dev/stdout`, `prepare` prints only the landmarks. A pipe gets plain ones, whatever the
+  size of the roads. An atlas has to be saved by its file's name, so with `> FILE` that exits with 3.

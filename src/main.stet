@@ -62,10 +62,12 @@ fn prepare(roads: cli.File, out: cli.File) {
   is_input = io.is_same_file(roads.path(), out.path()) catch e { fail bad_input(e.unquoted()) }
   if is_input { fail bad_input("--out is the roads file") }
 
+  is_stdout = io.is_same_file(out.path(), "/dev/stdout") catch e { fail bad_input(e.unquoted()) }
   chosen = save_landmarks(load_roads(roads), out.path()) catch io.Error(e) {
     fail Failure { trouble: :lost_output, message: "the landmarks weren't saved: {e.unquoted()}" }
   }
 
+  if is_stdout { return }  // Anything printed now would end up in the landmarks.
   print("Landmark junctions: {chosen.map(number => "{number}").join(", ")}\n")
 }
 
