@@ -9,6 +9,14 @@ SPEC.md is a short brief. These are the choices that its owner is likeliest to w
 - **Does rule 6 cover an atlas that's forged on purpose, with checksums to match?** Only on a run
   that loads the roads, such as one with `--compare`. Covering every run would mean loading and
   auditing each time, about 0.9 s for a route in place of 0.035 s, or signing atlases with a secret.
+- **Should a roads file have to end with a line feed, or with a line that says so?** It needn't. So a
+  file that's cut short, or read halfway through being rewritten, is believed if what's left makes
+  sense, and its missing closures are driven through. And a `closed` line that's appended to a file
+  with no final line feed becomes part of the name or comment before it. Requiring either would
+  refuse some files that load today.
+- **Should a run say when its atlas is out of date, but its landmarks are still good?** It doesn't.
+  After a road is slowed or renamed, the made-up region's batch takes about 35 s in place of 0.6 s,
+  with no hint to run `prepare`. A warning would be printed on every run until someone did.
 - **May the old C module be changed?** Its loader has been made faster, and reads the same files
   with the same messages. Its search is as it was.
 - **What does the command fall back to?** To its own search with no landmarks, which spreads in all
@@ -56,6 +64,8 @@ SPEC.md is a short brief. These are the choices that its owner is likeliest to w
   or to 4 GiB or more, or if the roads take 2^30 seconds or more in all.
 - Damage to an atlas is only reported if it's in a part that the run reads. A run that loads the
   roads, for `--compare` or from a pipe, reads and audits all of it, and calls one that fails damaged.
+- Plain landmarks have no checksum. Damage to them is only reported if it makes them unreadable or
+  unsafe to use.
 - An atlas from before the audit gives no warning, but is as slow as after an edit until `prepare` is
   run again.
 - A batch reads all its trips and then the roads, and doesn't see later edits. A mistake on any line

@@ -93,16 +93,17 @@ src/chart.stet, and the claims on `Navigator.answer`. Those conditions rest on t
 - *The audit is checked at run time,* by `prepare` and again by any run that loads the roads anyway,
   as `--compare` does. Passing it is proved to be enough for the rules above, so the code that makes
   an atlas isn't trusted. It covers every junction, road, ban and link, and that the landmarks
-  overestimate no link. A later audit compares the names too, by code that's only tested.
+  overestimate no link. Names are only compared when a saved atlas is audited again, and that
+  comparison is only tested.
 - *Any other run believes an atlas whose checksums match.* Each part has a CRC-64, which catches
   accidents. An atlas that's forged on purpose could give a wrong answer there, so keep it where
   only those who may edit the roads can write. With `--compare`, the worst that it can do is stop
   the program.
 - *That the roads haven't changed rests on SHA-256,* so a road that gets faster is noticed unless
   someone finds a collision. The code that hashes is only tested, against the standard library's.
-- *A skim is proved to find each closure in the lines that it's given,* to make none up, and to hash
-  every other line but comments and blank ones. That the loader reads closures the same way is
-  tested, and is checked whenever an atlas is audited.
+- *A skim is proved to find each closure in the lines that it's given,* to make none up, and to hand
+  every other line but comments and blank ones to the code that hashes. That the loader reads
+  closures the same way is tested, and is checked whenever an atlas is audited.
 
 An atlas's directions are legal because each route is checked at run time, by a check that's proved
 right. One that failed would stop the program, and wouldn't be printed. That none fails is only tested.
@@ -111,10 +112,11 @@ right. One that failed would stop the program, and wouldn't be printed. That non
 - All of the C code, which runs in a sandbox, and copying its network for the audit. The loader is
   compared with a plain one. That both routers give the same time is tested, on generated maps against
   a third, slow router and on a large city and region, and is checked by `--compare`.
-- Cutting the roads file into pieces for the skim, saving an atlas, and reading its parts back as a
-  search asks for them.
+- Cutting the roads file into pieces for the skim, and putting together the closures and hashes that
+  the pieces give.
+- Saving an atlas, and reading its parts back as a search asks for them.
 - That `prepare` makes an atlas that passes the audit. If one didn't, it would stop and save nothing.
 - That plain landmarks record the roads as they are, and that landmarks of either kind are accepted,
   stay accepted after harmless edits and make searches shorter.
 - That no input makes the program panic.
-- Reading trips, the printed words, and the counts of junctions examined.
+- Reading trips, handing each to a router, the printed words, and the counts of junctions examined.
