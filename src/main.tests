@@ -28,6 +28,53 @@ test "check counts what's in a roads file, or says what's wrong with it" with sc
   })
 }
 
+fn cut_short(file: Str, line_number: Int) -> CommandResult {
+  refusal(
+    "{file}: line {line_number}: the last line has no line feed, so the file may be cut short"
+  )
+}
+
+const two_ways =
+  "junction 1 Depot\njunction 2 Hospital\nroad 1 1 2 210 Ring Road\nroad 14 1 2 65 River Bridge\n"
+
+const bridge_closed = "{two_ways}# The bridge is being repaired.\nclosed 14\n"
+
+test "a roads file that's cut short doesn't send a driver over the closed bridge" with scenarios {
+  in_town(() => {
+    write_file("city", "{two_ways}# The bridge is being rep")
+    expect run_command("route city 1 2") == cut_short("city", 5)
+
+    write_file("city", bridge_closed.trim_suffix("4\n"))
+    expect run_command("batch city - --compare", input: "1 2\n") == cut_short("city", 6)
+
+    write_file("city", bridge_closed.replace("\n", "\r\n").trim_suffix("\n"))
+    expect run_command("check city") == cut_short("city", 6)
+
+    write_file("city", "junction 1 Depot\njunction 2 Hospital\nroad 1 1 2 21")
+    expect run_command("prepare city --out marks") == cut_short("city", 3)
+    expect read_file_bytes("marks") is none
+  })
+}
+
+test "trips need no final line feed, and nor does an empty roads file" with scenarios {
+  in_town(() => {
+    write_file("city", bridge_closed.replace("\n", "\r\n"))
+    expected = """
+      From Depot (junction 1) to Hospital (junction 2)
+        1. Take Ring Road (road 1) to Hospital (junction 2), 210 s
+      Result: 210 s, 2 junctions examined
+
+      Total: 1 trip, 2 junctions examined
+
+      """
+    expect run_command("batch city -", input: "1 2") == CommandResult { stdout: expected }
+
+    write_file("city", "")
+    expect run_command("check city")
+      == CommandResult { stdout: "Junctions: 0\nRoads: 0 (0 closed)\nBanned turns: 0\n" }
+  })
+}
+
 const to_hospital = """
   From Depot (junction 1) to Hospital (junction 4)
     1. Take High Street (road 10) to Market Square (junction 2), 60 s
