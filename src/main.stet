@@ -11,13 +11,19 @@ import ./evidence { Parts }
 import ./guide { Distrust }
 import ./landmarks { Landmarks }
 import ./layout { Layout }
-import ./old_router { BadLine }
+import ./old_router { BadLine, OldModule }
 import ./recall
 import ./report
 import ./roads_file { Loaded }
 import ./router { Router }
+import ./skim { Skim }
 import ./trips { BadRequest, Request }
 import ./trouble { Failure, bad_input, print }
+
+// All that's known of the roads comes from the loader or a skim, and neither is ever given part of
+// a line.
+claim before OldModule.read_piece(_, _, text) { text.is_empty() or text.ends_with("\n") }
+claim before Skim.add_lines(_, lines, _) { lines.is_empty() or lines.ends_with("\n") }
 
 // Gives the quickest driving directions across a road network.
 data Options { command: Command }

@@ -327,6 +327,35 @@ test "with an atlas, a closure doesn't need the roads to be loaded again" with s
   })
 }
 
+test "wherever a line is cut, every command refuses the roads, though its atlas matches the rest"
+    with scenarios {
+  set_time_limit(120s)
+  with_atlas(() => {
+    saved = read_file_bytes("marks")
+    lines = each(" \t\r\n# Été\nclosed 11\r\n", "junction 98\n")
+    for end in 1..lines.size {
+      if lines[end - 1] == '\n' { continue }
+      expect_cut_short(concat([large_town(), lines.bytes[..end]]))
+    }
+
+    expect_cut_short(large_town().trim_end())
+    expect_cut_short(town.trim_end())
+    expect_cut_short("\u{feff}")
+    expect read_file_bytes("marks") == saved
+  })
+}
+
+fn expect_cut_short(roads: [u8]) {
+  write_file("town", roads)
+  expected = cut_short("town", roads.split('\n').count())
+  expect run_command("check town") == expected
+  expect run_command("prepare town --out marks") == expected
+  for options in ["", "--compare", "--landmarks marks", "--landmarks marks --compare"] {
+    expect run_command("route town 1 4 {options}") == expected
+    expect run_command("batch town - {options}", input: "1 4\n") == expected
+  }
+}
+
 test "an atlas still steers after harmless edits, and not after others" with scenarios {
   with_atlas(() => {
     edit_large_town("noturn 10 2 12", "")

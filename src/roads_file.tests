@@ -11,6 +11,13 @@ fn findings(skim: Skim) -> (Fingerprint, List<Int>, Size) {
   (skim.fingerprint(), skim.closed, skim.left_out_lines)
 }
 
+fn cut_short(contents: [u8]) -> BadLine {
+  BadLine {
+    line_number: contents.split('\n').count(),
+    problem: "the last line has no line feed, so the file may be cut short",
+  }
+}
+
 fn expect_loaded_plainly(text: Str, piece_size: Size) {
   io.save("roads", text)
   network = plain_loader.load(text) catch mistake {
@@ -34,6 +41,23 @@ test "however a file is cut up, it has the same roads or the same mistake" (seed
   piece_size = 4 + rng.below(1 << rng.below(11))
   expect_loaded_plainly(text, piece_size)
   expect_loaded_plainly(messy.spoiled(edit rng, text), piece_size)
+}
+
+test "a file that stops in the middle of a line is neither loaded nor skimmed" (seed: u64) {
+  var rng = random.new(seed)
+  text = messy.roads_text(edit rng, 1 + rng.below(20))
+  piece_size = 1 + rng.below(1 << rng.below(11))
+  cut = text.bytes[..1 + rng.below(text.size)].trim_end_chars("\n")
+  if cut.is_empty() { return }
+
+  io.save("roads", cut)
+  expect skim_file("roads", piece_size) is none
+  _ = load("roads", piece_size) catch BadLine(e) {
+    expect e == cut_short(cut)
+    return
+  }
+
+  panic("it was loaded")
 }
 
 test "a byte-order mark is only skipped at the start of the file" {

@@ -39,6 +39,18 @@ cat landmarks | "$PROGRAM" batch roadworks day --landmarks /dev/stdin | cmp - ex
 awk '$1 == "road" && NR % 10 == 0 { $5 += 30 } { print }' region > slower
 expect_agreement slower
 
+# Roads that are cut short in a comment are refused, from a pipe too, though the atlas matches them.
+{ cat region; printf '# The bridge is being rep'; } > cut
+line=$(($(wc -l < cut) + 1))
+for roads in cut /dev/stdin; do
+  code=0
+  cat cut | "$PROGRAM" batch "$roads" day --landmarks landmarks > out 2> err || code=$?
+  test "$code" = 2
+  test ! -s out
+  echo "directions: $roads: line $line: the last line has no line feed, so the file may be cut short" |
+    cmp - err
+done
+
 # A mistake near the end of the file is still found, and so is output that can't be written.
 { cat region; echo 'closed 1'; } > mistaken
 code=0
