@@ -9,11 +9,6 @@ SPEC.md is a short brief. These are the choices that its owner is likeliest to w
 - **Does rule 6 cover an atlas that's forged on purpose, with checksums to match?** Only on a run
   that loads the roads, such as one with `--compare`. Covering every run would mean loading and
   auditing each time, about 0.9 s for a route in place of 0.035 s, or signing atlases with a secret.
-- **Should a roads file have to end with a line feed, or with a line that says so?** It needn't. So a
-  file that's cut short, or read halfway through being rewritten, is believed if what's left makes
-  sense, and its missing closures are driven through. And a `closed` line that's appended to a file
-  with no final line feed becomes part of the name or comment before it. Requiring either would
-  refuse some files that load today.
 - **Should a run say when its atlas is out of date, but its landmarks are still good?** It doesn't.
   After a road is slowed or renamed, the made-up region's batch takes about 35 s in place of 0.6 s,
   with no hint to run `prepare`. A warning would be printed on every run until someone did.
@@ -38,6 +33,7 @@ SPEC.md is a short brief. These are the choices that its owner is likeliest to w
 4. Directions lead from my start to my destination with no gaps, and their times add up to the total.
 5. Landmarks are never trusted after a road gets faster.
 6. Landmarks that are stale, damaged or missing can make an answer slow, but never wrong.
+7. I never get directions from a roads file that stops in the middle of a line.
 
 ## Other rules that a user would notice
 - "Faster" means faster than when `prepare` last ran. A road that's slowed and then put back doesn't
@@ -48,6 +44,8 @@ SPEC.md is a short brief. These are the choices that its owner is likeliest to w
   roads file has at most 500 million lines.
 - A roads file is refused whole, with a line number, if it repeats a number, names a junction or a
   road that isn't there, or bans a turn that nobody could make.
+- A roads file with no final line feed is refused as cut short, whatever other mistakes it has. One
+  that holds only a byte-order mark isn't empty, so it's refused too.
 - A ban is for one direction. `noturn 10 2 10` bans turning around on road 10 at junction 2.
 - A trip starts at a junction and not on a road, so no ban applies to its first step.
 - A trip from a junction to itself takes 0 seconds, and has no steps.

@@ -41,6 +41,13 @@ It's UTF-8 text, with lines in any order. Names are optional, and a line that be
 | `noturn ROAD JUNCTION ROAD` | No turn from the first road into the second, at that junction |
 | `closed ROAD` | The road is closed in both directions, until this line is removed |
 
+Unless it's empty, the file has to end with a line feed. Otherwise it may have been cut short, and
+every command refuses it with exit code 2. Trips need no final line feed.
+
+That doesn't catch every cut. A file that's cut exactly at the end of a line is still believed, and so
+is one where a line was appended to an unfinished one. Either can lose a closure. So to change the
+roads, write a new file, and rename it into place once it's complete.
+
 Landmarks stay good when roads get slower, close, reopen or are removed, and when bans change. If a
 road gets faster, is added or gains a direction, or the landmarks file is missing or damaged, the
 command says why on standard error and falls back to searching in all directions. The times are
@@ -107,6 +114,9 @@ src/chart.stet, and the claims on `Navigator.answer`. Those conditions rest on t
 
 An atlas's directions are legal because each route is checked at run time, by a check that's proved
 right. One that failed would stop the program, and wouldn't be printed. That none fails is only tested.
+
+**Proved of reading the roads:** all the text that's given to the loader or to a skim ends with a line
+feed, or is empty. That a file that's cut short is then refused, with its line's number, is only tested.
 
 **Also only tested:**
 - All of the C code, which runs in a sandbox, and copying its network for the audit. The loader is

@@ -106,7 +106,7 @@ test "a trip may have no route, no steps or an unknown junction" with scenarios 
 
 test "a name may be missing, and can't control the terminal" with scenarios {
   in_town(() => {
-    write_file("city", "junction 1\njunction 2 \u{1b}[2J\nroad 3 1 2 9")
+    write_file("city", "junction 1\njunction 2 \u{1b}[2J\nroad 3 1 2 9\n")
     expect run_command("route city 1 2").stdout
       .contains("Take road 3 to \u{fffd}[2J (junction 2), 9 s")
   })

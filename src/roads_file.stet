@@ -1,7 +1,7 @@
 // Reads the roads file, a piece at a time on every core, so that it's never all in memory.
 import cores
 import io
-import ./old_router { Loader, OldRouter }
+import ./old_router { BadLine, Loader, OldRouter }
 import ./skim { Skim }
 
 // A piece stays in a core's cache from when it's read until it's been used.
@@ -49,10 +49,13 @@ fn Pieces.read(self, index: Int, edit buffer: List<u8>) -> (Int, Int) {
   }
 }
 
+fn is_cut_short(lines: [u8]) -> Bool { not lines.is_empty() and not lines.ends_with("\n") }
+
 // A core takes a run of pieces at a time, for which it needs one buffer and one Skim.
 const most_runs = 32
 
-// Also passes each piece's index and lines to `visit`. Fails if the file changes meanwhile.
+// Also passes each piece's index and lines to `visit`. Fails if the file changes meanwhile, or is
+// cut short.
 inline fn Pieces.skim(self, visit: concurrent fn(Size, [u8]) fails io.Error) -> Skim {
   run_size = @count().ceil_div(most_runs)
   skims = @file.fail_if_changed(() => {
@@ -61,8 +64,10 @@ inline fn Pieces.skim(self, visit: concurrent fn(Size, [u8]) fails io.Error) -> 
       var buffer = List<u8>(), skim = Skim {}
       for index in first..min(first + run_size, @count()) {
         (start, end) = @read(index, edit buffer)
-        visit(index, buffer[start..end])
-        skim.add_lines(buffer[start..end], is_file_start: index == 0)
+        lines = buffer[start..end]
+        if is_cut_short(lines) { fail @file.error(:invalid) }
+        visit(index, lines)
+        skim.add_lines(lines, is_file_start: index == 0)
       }
 
       skim
@@ -74,7 +79,7 @@ inline fn Pieces.skim(self, visit: concurrent fn(Size, [u8]) fails io.Error) -> 
   whole
 }
 
-// Returns none if the file has to be loaded, since it can't be read twice or can't be read at all.
+// Returns none if the file has to be loaded, since it can't be read twice or has to be refused.
 pub fn skim_file(path: Path, piece_size: Size = usual_piece_size) -> Skim? {
   {
     pieces = try Pieces.open(path, piece_size)
@@ -109,6 +114,14 @@ pub fn load(path: Path, piece_size: Size = usual_piece_size) -> Loaded {
   }
 
   // Reading it whole tries again if the file was being edited, and words any other trouble.
-  text = io.read_text(path)
+  contents = io.read(path)
+  if is_cut_short(contents) {  // This comes first, since the cut may be inside a character.
+    fail BadLine {
+      line_number: contents.count(byte => byte == '\n') + 1,
+      problem: "the last line has no line feed, so the file may be cut short",
+    }
+  }
+
+  text = contents.utf8() else fail io.error(path, :not_utf8)
   Loaded { old_router: OldRouter.load(text), skim: Skim.of(text, is_file_start: true) }
 }

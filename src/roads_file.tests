@@ -11,14 +11,24 @@ fn findings(skim: Skim) -> (Fingerprint, List<Int>, Size) {
   (skim.fingerprint(), skim.closed, skim.left_out_lines)
 }
 
-fn cut_short(contents: [u8]) -> BadLine {
-  BadLine {
-    line_number: contents.split('\n').count(),
-    problem: "the last line has no line feed, so the file may be cut short",
+fn expect_cut_short(contents: [u8], piece_size: Size) {
+  io.save("roads", contents)
+  expect skim_file("roads", piece_size) is none
+  _ = load("roads", piece_size) catch BadLine(e) {
+    expect e.line_number == contents.split('\n').count()
+    expect e.problem == "the last line has no line feed, so the file may be cut short"
+    return
   }
+
+  panic("it was loaded")
 }
 
 fn expect_loaded_plainly(text: Str, piece_size: Size) {
+  if not text.is_empty() and not text.ends_with("\n") {
+    expect_cut_short(text, piece_size)
+    return expect_loaded_plainly("{text}\n", piece_size)
+  }
+
   io.save("roads", text)
   network = plain_loader.load(text) catch mistake {
     _ = load("roads", piece_size) catch BadLine(e) {
@@ -48,16 +58,7 @@ test "a file that stops in the middle of a line is neither loaded nor skimmed" (
   text = messy.roads_text(edit rng, 1 + rng.below(20))
   piece_size = 1 + rng.below(1 << rng.below(11))
   cut = text.bytes[..1 + rng.below(text.size)].trim_end_chars("\n")
-  if cut.is_empty() { return }
-
-  io.save("roads", cut)
-  expect skim_file("roads", piece_size) is none
-  _ = load("roads", piece_size) catch BadLine(e) {
-    expect e == cut_short(cut)
-    return
-  }
-
-  panic("it was loaded")
+  if not cut.is_empty() { expect_cut_short(cut, piece_size) }
 }
 
 test "a byte-order mark is only skipped at the start of the file" {
@@ -65,6 +66,6 @@ test "a byte-order mark is only skipped at the start of the file" {
 }
 
 test "a file that isn't UTF-8 is refused as that, even after another mistake" {
-  io.save("roads", concat(["street 1\njunction 1 ", [u8(0xff)]]))
+  io.save("roads", concat(["street 1\njunction 1 ", [u8(0xff)], "\n"]))
   expect load("roads", each(4, 1000)) fails io.Error { reason: :not_utf8, .. }
 }

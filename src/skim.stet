@@ -33,7 +33,6 @@ pub fn Skim.add_lines(edit self, lines: [u8], is_file_start: Bool) {
 
   // Every line is fingerprinted unless it's a closure, a comment or blank.
   claim @kept.text == old @kept.text + kept_from(body, 0)
-    or (not body.ends_with("\n") and @kept.text == old @kept.text + kept_from(body, 0) + "\n")
 
   text = if is_file_start { lines.strip_prefix(byte_order_mark) else lines } else { lines }
   var start: Size = 0, at: Size = 0  // The lines from `start` up to `at` have yet to be added.
@@ -54,7 +53,6 @@ pub fn Skim.add_lines(edit self, lines: [u8], is_file_start: Bool) {
   }
 
   @kept.add(text[start..])
-  if start < text.size and not text.ends_with("\n") { @kept.add("\n") }
 }
 
 // Adds a skim of the lines that come next in the file.

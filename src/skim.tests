@@ -15,7 +15,8 @@ fn closures_in(text: Str) -> List<Int>? {
 test closures_in {
   "{town}closed 7"                              => [7]
   "\u{feff}closed 8\n{town}\t closed\t007 \r\n" => [8, 7]
-  "# Été\n\n \r\n{town.trim()}"                 => []
+  "# Été\n\n \r\n{town}"                        => []
+  town.trim()                                   => none
   "closed 7\n\u{feff}{town}"                    => none
   "{town.trim()}closed 7"                       => none
   "{town}closed7"                               => none
@@ -34,7 +35,7 @@ test "a skim finds the loader's closures, and fingerprints the lines that lay ou
   seed: u64,
 ) {
   var rng = random.new(seed)
-  text = messy.roads_text(edit rng, 1 + rng.below(40))
+  text = messy.roads_text(edit rng, 1 + rng.below(40)).trim_suffix("\n") + "\n"
   lines = text.trim_prefix("\u{feff}").split('\n').list()
   layout = lines
     .filter(line => line.words().first() is some(word) and word != "closed" and word != "#")
