@@ -374,6 +374,31 @@ test "an atlas still steers after harmless edits, and not after others" with sce
   })
 }
 
+const slow_warning = "directions: searching slowly until prepare is run again\n"
+
+test "a slower road costs the atlas's speed, and the command says so until prepare is run"
+    with scenarios {
+  in_town(() => {
+    roads = "{two_ways}road 2 2 3 10 Car Park\njunction 3 {"x".repeat(66_000)}\n"
+    write_file("then", roads)
+    write_file("now", roads.replace("65 River", "300 River"))
+    expect run_command("prepare then --out marks")
+      == CommandResult { stdout: "Landmark junctions: 1\n" }
+
+    stdout = """
+      From Depot (junction 1) to Hospital (junction 2)
+        1. Take Ring Road (road 1) to Hospital (junction 2), 210 s
+      Result: 210 s, 2 junctions examined
+
+      """
+    expect run_command("route now 1 2 --landmarks marks")
+      == CommandResult { stdout, stderr: slow_warning }
+
+    expect run_command("prepare now --out marks").exit_code == 0
+    expect run_command("route now 1 2 --landmarks marks") == CommandResult { stdout }
+  })
+}
+
 test "a faster road is noticed, though a name is respelled to keep the file's CRC" with scenarios {
   roads = "junction 1\njunction 2\nroad 7 1 2 60\nroad 9 1 2"
   padding = "junction 4 {"x".repeat(64 * 1024)}\n"
