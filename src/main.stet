@@ -139,6 +139,16 @@ fn give_directions(roads: cli.File, request: Request, options: Routing) {
     not options.compare or last atlas_maker.judge returned :true_atlas
   }
 
+  // Given landmarks, the plain router only answers without a warning if the roads suit no atlas.
+  claim before Job.run_by_router(_, _, _) {
+    options.landmarks is none
+      or Log.line called
+      or last atlas_maker.suits returned false
+      or last atlas_maker.can_hold returned false
+  }
+
+  claim Log.line.calls.size <= 1
+
   var opened = options.landmarks.map(file => open_landmarks(file))
   if opened is some(:source(source))
       and not options.compare

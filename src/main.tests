@@ -1,10 +1,12 @@
 // These tests run the real main, and the real C code, on a simulated machine.
 import crc
+import random
 import server/scenarios {
   CommandResult, check_all_or_nothing, check_concurrent, read_file_bytes, run_command, write_file,
 }
 import ./evidence { Parts }
 import ./forger
+import ./messy
 import ./old_router { OldAnswer, OldModule }
 
 const town: [u8] = embed "../examples/town.roads"
@@ -396,6 +398,79 @@ test "a slower road costs the atlas's speed, and the command says so until prepa
 
     expect run_command("prepare now --out marks").exit_code == 0
     expect run_command("route now 1 2 --landmarks marks") == CommandResult { stdout }
+  })
+}
+
+// Both commands say just this, with or without a comparison.
+fn expect_warning(stderr: Str, trip: Str = "1 4") {
+  for command in ["route town {trip}", "batch town -"] {
+    for options in ["--landmarks marks", "--landmarks marks --compare"] {
+      outcome = run_command("{command} {options}", input: "{trip}\n{trip}\n")
+      expect outcome.exit_code == 0 and outcome.stderr == stderr
+    }
+  }
+}
+
+test "each kind of edit gets the right warning or none, and prepare ends it" with scenarios {
+  set_time_limit(120s)
+  with_atlas(() => {
+    edits: List<(Str, Str, Text)> = [
+      ("3 4 40", "3 4 41", slow_warning),
+      ("Goods Yard", "Goods Road", slow_warning),
+      ("road 18 5 7 70\n", "", slow_warning),
+      ("road 18", "oneway 18", slow_warning),
+      ("noturn 10 2 12", "", slow_warning),
+      ("closed 15", "noturn 10 2 11", slow_warning),
+      ("closed 15", "junction 9", slow_warning),
+      ("closed 15", "closed 14\n\n# Repairs", ""),
+      ("5 7 70", "5 7 1073741824", ""),  // The roads are now too long for an atlas,
+      ("xx", "x", ""),                   // or too small.
+      ("6 4 120", "6 4 119", warning("road 17 has got faster")),
+    ]
+    (before, after, stderr) = edits[each(0..edits.size)]
+    edit_large_town(before, after)
+    expect_warning(stderr)
+    expect run_command("route town 1 4").stderr == ""
+
+    expect run_command("prepare town --out marks").exit_code == 0
+    expect_warning("")
+  })
+}
+
+// Returns true if it saved an atlas.
+fn prepare_town() -> Bool {
+  expect run_command("prepare town --out marks").exit_code == 0
+  read_file_bytes("marks") is some(saved) and saved.starts_with("directions atlas")
+}
+
+// These roads are about as large as an atlas needs, and about as long as it can hold.
+fn borderline_roads(edit rng: random.Rng, streets: Str, seconds: Int) -> Text {
+  roads = "{streets}road 999 0 0 {seconds}\njunction 999 "
+  "{roads}{"x".repeat(64 * 1024 - roads.size - 2 + rng.below(4))}\n"
+}
+
+test "on any map, a run is told to prepare just when that would give it an atlas" (seed: u64)
+    with scenarios {
+  set_time_limit(120s)
+  var rng = random.new(seed)
+  junction_count = 1 + rng.below(20)
+  streets = messy.streets_text(edit rng, junction_count)
+  trip = "{rng.below(junction_count)} {[999, rng.below(junction_count)][rng.below(2)]}"
+  seconds = (1 << 30) - 1 - rng.below(500)
+  before = borderline_roads(edit rng, streets, seconds)
+  after = borderline_roads(edit rng, streets, seconds + 1 + rng.below(100))
+  in_town(() => {
+    write_file("town", before)
+    _ = prepare_town()
+    write_file("town", "# Repairs\nclosed 999\n\n{before}")
+    expect_warning("", trip)
+
+    stale = read_file_bytes("marks") else panic("prepare saved it")
+    write_file("town", after)
+    would_help = prepare_town()
+    expect_warning("", trip)
+    write_file("marks", stale)
+    expect_warning(if would_help { slow_warning } else { "" }, trip)
   })
 }
 
