@@ -9,9 +9,6 @@ SPEC.md is a short brief. These are the choices that its owner is likeliest to w
 - **Does rule 6 cover an atlas that's forged on purpose, with checksums to match?** Only on a run
   that loads the roads, such as one with `--compare`. Covering every run would mean loading and
   auditing each time, about 0.9 s for a route in place of 0.035 s, or signing atlases with a secret.
-- **Should a run say when its atlas is out of date, but its landmarks are still good?** It doesn't.
-  After a road is slowed or renamed, the made-up region's batch takes about 35 s in place of 0.6 s,
-  with no hint to run `prepare`. A warning would be printed on every run until someone did.
 - **May the old C module be changed?** Its loader has been made faster, and reads the same files
   with the same messages. Its search is as it was.
 - **What does the command fall back to?** To its own search with no landmarks, which spreads in all
@@ -34,6 +31,8 @@ SPEC.md is a short brief. These are the choices that its owner is likeliest to w
 5. Landmarks are never trusted after a road gets faster.
 6. Landmarks that are stale, damaged or missing can make an answer slow, but never wrong.
 7. I never get directions from a roads file that stops in the middle of a line.
+8. If I give landmarks and an edit has cost me the atlas's speed, I'm told to run `prepare`, and doing
+   so ends the warning. The exception is roads for which `prepare` would now save no atlas anyway.
 
 ## Other rules that a user would notice
 - "Faster" means faster than when `prepare` last ran. A road that's slowed and then put back doesn't
@@ -64,8 +63,9 @@ SPEC.md is a short brief. These are the choices that its owner is likeliest to w
   roads, for `--compare` or from a pipe, reads and audits all of it, and calls one that fails damaged.
 - Plain landmarks have no checksum. Damage to them is only reported if it makes them unreadable or
   unsafe to use.
-- An atlas from before the audit gives no warning, but is as slow as after an edit until `prepare` is
-  run again.
+- Plain landmarks that `prepare` sent down a pipe get the "searching slowly" warning if the roads suit
+  an atlas. Only a `prepare` that saves to a file ends it.
+- A run that's refused for a mistake in its input gives no warning about its landmarks.
 - A batch reads all its trips and then the roads, and doesn't see later edits. A mistake on any line
   refuses the batch before anything is printed. Blank lines and # comments are skipped.
 - Lines end in LF or CR LF. A carriage return in the middle of a line is a mistake, even in a comment,

@@ -61,9 +61,11 @@ closures and to check that nothing else has changed but comments and blank lines
 the atlas from both ends of each trip, passing over dead ends and junctions that just join two roads.
 
 After any other edit, the roads are loaded again and the *plain router* answers, steered by the
-atlas's landmarks if they're still good. That's slower, so run `prepare` again even after a harmless
-edit. The plain router also answers for a small file, and for older landmarks files, including an
-atlas from before the audit.
+atlas's landmarks if they're still good. It also answers for a small file, for plain landmarks, and
+for an atlas from before the audit. That's slower, so if the landmarks are good and `prepare` would
+now save an atlas, `route` and `batch` say this once on standard error:
+
+    directions: searching slowly until prepare is run again
 
 slow/day.sh times a dispatch day on a made-up region of 1.2 million junctions (test/region.awk). On
 four cores of a machine whose speed varies by about a third:
@@ -117,6 +119,10 @@ right. One that failed would stop the program, and wouldn't be printed. That non
 
 **Proved of reading the roads:** all the text that's given to the loader or to a skim ends with a line
 feed, or is empty. That a file that's cut short is then refused, with its line's number, is only tested.
+
+**Proved of the warnings:** a run gives at most one. If it's given landmarks, the plain router only
+answers without a warning when the roads have been found not to suit an atlas. Which warning it is,
+that there's none when none is due, and that `prepare` ends it, are only tested.
 
 **Also only tested:**
 - All of the C code, which runs in a sandbox, and copying its network for the audit. The loader is

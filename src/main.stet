@@ -173,12 +173,14 @@ fn give_directions(roads: cli.File, request: Request, options: Routing) {
   requested = request.trips(number => router.network.find_junction(number))
 
   // Dispatch still needs its routes if the landmarks are no use, so that's only a warning.
-  if options.landmarks is some(file)
-      and opened is some(landmarks)
-      and try_to_steer(edit router, file, landmarks) is some(reason) {
-    Log.line(
-      "directions: searching without landmarks until prepare is run again: {system.unquoted_line(reason)}"
-    )
+  if options.landmarks is some(file) and opened is some(landmarks) {
+    if try_to_steer(edit router, file, landmarks) is some(reason) {
+      Log.line(
+        "directions: searching without landmarks until prepare is run again: {system.unquoted_line(reason)}"
+      )
+    } else if atlas_maker.suits(loaded) and atlas_maker.can_hold(Layout.fetch(loaded.old_router)) {
+      Log.line("directions: searching slowly until prepare is run again")
+    }
   }
 
   job.run_by_router(router, requested)

@@ -366,7 +366,8 @@ test "an atlas still steers after harmless edits, and not after others" with sce
 
     edit_large_town("3 4 40", "3 4 41")
     outcome = run_command("route town 1 4 --landmarks marks")
-    expect outcome.stderr == "" and outcome.stdout.ends_with("146 s, 5 junctions examined\n")
+    expect outcome.stderr == slow_warning
+      and outcome.stdout.ends_with("146 s, 5 junctions examined\n")
 
     edit_large_town("6 4 120", "6 4 019")
     expect run_command("route town 1 4 --landmarks marks") == CommandResult {
@@ -498,8 +499,11 @@ test "an atlas from before the audit only steers the plain router" with scenario
   in_town(() => {
     write_file("town", concat([town, "junction 99{" ".repeat(64 * 1024)}\n"]))
     write_file("marks", crc_only_atlas)
-    expect run_command("route town 1 4 --landmarks marks")
-      == CommandResult { stdout: "{to_hospital}\nResult: 145 s, 5 junctions examined\n" }
+    expect run_command("route town 1 4 --landmarks marks") == CommandResult {
+      stdout: "{to_hospital}\nResult: 145 s, 5 junctions examined\n",
+      stderr: slow_warning,
+    }
+
     expect OldModule.finish.calls.size == 1
   })
 }

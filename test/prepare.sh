@@ -13,12 +13,12 @@ prepare() {
   echo "$code" > code
 }
 
-# Runs a command line that should leave landmarks in `marks`.
+# Runs a command line that should leave landmarks in `marks`. Using them prints just $2.
 expect_landmarks() {
   rm -f marks
   eval "$1" > printed
   "$PROGRAM" batch "$roads" /dev/null --landmarks marks > out 2> err
-  if [ "$(cat code)" != 0 ] || [ -s err ]; then
+  if [ "$(cat code)" != 0 ] || ! printf "${2-}" | cmp -s - err; then
     echo "$roads: $1: exit code $(cat code), and then: $(cat err)"
     exit 1
   fi
@@ -28,10 +28,14 @@ for roads in town region; do
   expect_landmarks 'prepare marks'
   grep -q '^Landmark junctions: ' printed
   expect_landmarks 'prepare link'
-  expect_landmarks 'prepare /dev/stderr 2>&1 > /dev/null | cat > marks'
-  expect_landmarks 'prepare /dev/stdout | cat > marks'
-  expect_landmarks 'prepare /dev/fd/1 | cat > marks'
-  expect_landmarks 'prepare /dev/stderr 2>&1 | cat > marks'
+
+  # A pipe gets plain landmarks, which are slow for the region.
+  warning=
+  if [ "$roads" = region ]; then warning='directions: searching slowly until prepare is run again\n'; fi
+  expect_landmarks 'prepare /dev/stderr 2>&1 > /dev/null | cat > marks' "$warning"
+  expect_landmarks 'prepare /dev/stdout | cat > marks' "$warning"
+  expect_landmarks 'prepare /dev/fd/1 | cat > marks' "$warning"
+  expect_landmarks 'prepare /dev/stderr 2>&1 | cat > marks' "$warning"
 done
 
 roads=town

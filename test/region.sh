@@ -5,11 +5,11 @@ set -eu
 awk -v side=130 -v trips=day -v trip_count=600 -f "$(dirname "$0")/region.awk" > region
 "$PROGRAM" prepare region --out landmarks > out
 
-# The routers agree, and the landmarks are used with no warning.
+# The routers agree, and the landmarks are used with no warning, or with just the one in $2.
 expect_agreement() {
   "$PROGRAM" batch "$1" day --landmarks landmarks --compare > compared 2> err
   grep -q '^Old router: 0 disagreements' compared
-  test ! -s err
+  printf "${2-}" | cmp - err
 }
 
 expect_agreement region
@@ -35,9 +35,9 @@ head -n "$(wc -l < routes)" expected | cmp - routes
 cat roadworks | "$PROGRAM" batch /dev/stdin day --landmarks landmarks | cmp - expected
 cat landmarks | "$PROGRAM" batch roadworks day --landmarks /dev/stdin | cmp - expected
 
-# Slower roads don't spoil the landmarks.
+# Slower roads don't spoil the landmarks, but they do cost the atlas's speed.
 awk '$1 == "road" && NR % 10 == 0 { $5 += 30 } { print }' region > slower
-expect_agreement slower
+expect_agreement slower 'directions: searching slowly until prepare is run again\n'
 
 # Roads that are cut short in a comment are refused, from a pipe too, though the atlas matches them.
 { cat region; printf '# The bridge is being rep'; } > cut
