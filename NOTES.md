@@ -1,25 +1,7 @@
 # Notes
 
 ## Open questions
-SPEC.md is a short brief. These are the choices that its owner is likeliest to want changed.
-
-- **Does "keeps the loader" mean that every run has to call it?** No. It's still the only code that
-  makes a network from a roads file, but `prepare` saves what it made in the atlas. That's used in
-  its place while the file's SHA-256 fingerprint, without closures and comments, is the same.
-- **Does rule 6 cover an atlas that's forged on purpose, with checksums to match?** Only on a run
-  that loads the roads, such as one with `--compare`. Covering every run would mean loading and
-  auditing each time, about 0.9 s for a route in place of 0.035 s, or signing atlases with a secret.
-- **May the old C module be changed?** Its loader has been made faster, and reads the same files
-  with the same messages. Its search is as it was.
-- **What does the command fall back to?** To its own search with no landmarks, which spreads in all
-  directions as the old router does. The old router stays a second opinion, so a comparison still
-  means something after a fallback.
-- **Is reopening a closed road "getting faster"?** No. Landmarks are measured with every road open
-  and every turn allowed, so closures and bans can come and go. A new road does count as faster,
-  and so does a one-way road that's made two-way.
-- **How long does a closure last?** Until its line is taken out of the roads file. There are no
-  times of day.
-- **May a driver turn around at a junction?** Yes, unless that turn is banned like any other.
+None.
 
 ## Rules that must always hold
 1. The new router gives exactly the old router's travel time, in whole seconds, or both say that
@@ -29,12 +11,31 @@ SPEC.md is a short brief. These are the choices that its owner is likeliest to w
 3. Directions never use a closed road or a banned turn, or go the wrong way along a one-way road.
 4. Directions lead from my start to my destination with no gaps, and their times add up to the total.
 5. Landmarks are never trusted after a road gets faster.
-6. Landmarks that are stale, damaged or missing can make an answer slow, but never wrong.
+6. Landmarks that are stale, damaged or missing can make an answer slow, but never wrong. An atlas
+   that's forged on purpose may be believed on a run that doesn't load the roads, so long as README.md
+   says so, accidents are caught, and `--compare` audits it.
 7. I never get directions from a roads file that stops in the middle of a line.
 8. If I give landmarks and an edit has cost me the atlas's speed, I'm told to run `prepare`, and doing
    so ends the warning. The exception is roads for which `prepare` would now save no atlas anyway.
 
 ## Other rules that a user would notice
+### Settled by the owner
+- "Keeps the loader" doesn't mean that every run calls it. It's the only code that makes a network from
+  a roads file, but `prepare` saves what it made in the atlas. That's used in its place while the
+  file's SHA-256 fingerprint, without closures and comments, is the same.
+- The old C module may be changed. Its loader has been made faster, and reads the same files with the
+  same messages. Its search is as it was.
+- The command falls back to its own search with no landmarks, which spreads in all directions as the
+  old router does. The old router stays a second opinion, so a comparison still means something then.
+- Reopening a closed road isn't "getting faster". Landmarks are measured with every road open and every
+  turn allowed, so closures and bans can come and go. A new road does count as faster, and so does a
+  one-way road that's made two-way.
+- A closure lasts until its line is taken out of the roads file. There are no times of day.
+- A driver may turn around at a junction, unless that turn is banned like any other.
+- Two kinds of map may stay slow: an unbranched chain of a million junctions, where one `route` takes
+  about 7 s, and one where most roads take 0 s, so that the landmarks hardly steer.
+
+### The rest
 - "Faster" means faster than when `prepare` last ran. A road that's slowed and then put back doesn't
   spoil the landmarks, and one that's made faster does, even while it's closed.
 - A road is known by its number, so one that's renumbered counts as new.
