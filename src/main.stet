@@ -147,8 +147,6 @@ fn give_directions(roads: cli.File, request: Request, options: Routing) {
       or last atlas_maker.can_hold returned false
   }
 
-  claim Log.line.calls.size <= 1
-
   var opened = options.landmarks.map(file => open_landmarks(file))
   if opened is some(:source(source))
       and not options.compare
@@ -197,6 +195,9 @@ fn route_batch(roads: cli.File, trips_file: cli.FileOrDash, options: Routing) {
 }
 
 fn run(command: Command) {
+  // A run gives at most one warning.
+  claim Log.line.calls.size <= 1
+
   {
     match command {
       :check(roads) => check(roads)
