@@ -17,6 +17,10 @@ None.
 7. I never get directions from a roads file that stops in the middle of a line.
 8. If I give landmarks and an edit has cost me the atlas's speed, I'm told to run `prepare`, and doing
    so ends the warning. The exception is roads for which `prepare` would now save no atlas anyway.
+9. No vehicle is sent to two calls, or to a call for another kind.
+10. No candidate could legally arrive sooner than the one sent, and a call is only left unserved if
+    none could arrive in time. Landmarks never change who is sent.
+11. A moving vehicle is never told to begin with a banned turn.
 
 ## Other rules that a user would notice
 ### Settled by the owner
@@ -24,7 +28,7 @@ None.
   a roads file, but `prepare` saves what it made in the atlas. That's used in its place while the
   file's SHA-256 fingerprint, without closures and comments, is the same.
 - The old C module may be changed. Its loader has been made faster, and reads the same files with the
-  same messages. Its search is as it was.
+  same messages. Its search is as it was, but that it can be told which road a vehicle arrives by.
 - The command falls back to its own search with no landmarks, which spreads in all directions as the
   old router does. The old router stays a second opinion, so a comparison still means something then.
 - Reopening a closed road isn't "getting faster". Landmarks are measured with every road open and every
@@ -47,7 +51,8 @@ None.
 - A roads file with no final line feed is refused as cut short, whatever other mistakes it has. One
   that holds only a byte-order mark isn't empty, so it's refused too.
 - A ban is for one direction. `noturn 10 2 10` bans turning around on road 10 at junction 2.
-- A trip starts at a junction and not on a road, so no ban applies to its first step.
+- A trip of `route` or `batch` starts at a junction and not on a road, so no ban applies to its first
+  step. The same goes for a vehicle with no `by`.
 - A trip from a junction to itself takes 0 seconds, and has no steps.
 - Of several equally quick routes, any may be given, and landmarks may change which.
 - Directions have a line for each road, with its number, even where the name stays the same.
@@ -70,8 +75,14 @@ None.
 - A batch reads all its trips and then the roads, and doesn't see later edits. A mistake on any line
   refuses the batch before anything is printed. Blank lines and # comments are skipped.
 - Lines end in LF or CR LF. A carriage return in the middle of a line is a mistake, even in a comment,
-  in both the roads and the trips.
+  in the roads, the trips, the fleet and the calls.
 - A batch goes on after a disagreement, and exits with 1 at the end.
+- `assign` reports one mistake: the roads file's if it has one, or else the fleet's first, or else the
+  calls' first. A line that has `by`, `free` or `within` twice is malformed.
+- `any` is only special in a call. A vehicle of kind `any` is only sent to calls of kind `any`.
+- Names and kinds are compared byte for byte, and needn't be UTF-8. A vehicle and a call may share a
+  name. Control characters and invalid bytes in a name are printed as U+FFFD.
+- A vehicle that's already at the call's junction still waits until it's free.
 - `prepare` replaces its file whole or not at all, and refuses to overwrite the roads file.
 - With `--out /dev/stdout`, `prepare` prints only the landmarks. A pipe gets plain ones, whatever the
   size of the roads. An atlas has to be saved by its file's name, so with `> FILE` that exits with 3.
