@@ -59,10 +59,12 @@ void roads_abandon(struct loader *loader);
 void roads_free(struct road_map *map);
 
 #define NO_ROUTE (-1)
+#define NO_ROAD (-1)
 
 /* Returns the quickest travel time between the junctions at two positions, or NO_ROUTE. Sets
- * *examined to the number of different junctions that the search stood at. */
-int64_t roads_search(struct road_map *map, size_t from, size_t to, size_t *examined);
+ * *examined to the number of different junctions that the search stood at. `from_road` is the
+ * position of the road that the driver is arriving by, or NO_ROAD. */
+int64_t roads_search(struct road_map *map, int64_t from_road, size_t from, size_t to, size_t *examined);
 
 int roads_compare_bans(const void *a, const void *b);
 

@@ -35,7 +35,7 @@ static struct arrival pop(struct search *search) {
   return first;
 }
 
-/* Queues the arcs that may be driven from a junction. `from_road` is -1 at the start of the trip.
+/* Queues the arcs that may be driven from a junction. `from_road` is NO_ROAD for a standing start.
  * Arrivals are handled in order of time, so the first one that may enter an arc is its best. */
 static void leave(struct search *search, int64_t from_road, size_t junction, int64_t seconds) {
   const struct road_map *map = search->map;
@@ -66,10 +66,10 @@ static void index_arcs(struct road_map *map) {
   }
 }
 
-int64_t roads_search(struct road_map *map, size_t from, size_t to, size_t *examined) {
+int64_t roads_search(struct road_map *map, int64_t from_road, size_t from, size_t to, size_t *examined) {
   struct search search = {.map = map};
   char *is_examined = roads_allocate(map->junction_count, 1);
-  int64_t seconds = 0, from_road = -1;
+  int64_t seconds = 0;
   size_t junction = from;
 
   pthread_mutex_lock(&map->arcs_lock);

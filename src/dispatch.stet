@@ -23,7 +23,7 @@ fn Job.end_trip(self, edit sheet: Sheet, trip: Trip, seconds: Int?, examined: Si
   sheet.totals.trips += 1
   sheet.totals.examined += examined
   if @second_opinion is some(old_router) {
-    old_answer = old_router.search(trip.from, trip.to)
+    old_answer = old_router.search(trip)
     sheet.text.extend(report.comparison(seconds, old_answer))
     sheet.totals.old_examined += old_answer.examined
     sheet.totals.disagreements += Int(not report.agrees(seconds, old_answer))

@@ -50,6 +50,14 @@ pub fn Sketch.ways(self) -> List<(Int, Int, Int)> {
   ways
 }
 
+// Each junction, for a driver who's standing there, and for one who's arriving by each road.
+pub fn Sketch.starts(self) -> List<(Int, Int?)> {
+  var starts = List<(Int, Int?)>()
+  for junction in 0..junction_count { starts.push((junction, none)) }
+  for (road, _, to) in @ways() { starts.push((to, road)) }
+  starts
+}
+
 pub fn Sketch.file_text(self) -> Text {
   var text = ""
   for number in 0..junction_count { text.add("junction {number}\n") }
@@ -64,9 +72,11 @@ pub fn Sketch.file_text(self) -> Text {
 }
 
 // The quickest time to each junction. It extends every known trip until none gets any quicker.
-pub fn Sketch.times_from(self, start: Int) -> List<Int?> {
+pub fn Sketch.times_from(self, start: Int, arrived_by: Int? = none) -> List<Int?> {
   ways = @ways()
-  var best = Map.of_pairs([((-1, start), 0)])  // By the last road driven and the junction reached.
+
+  // By the last road driven and the junction reached.
+  var best = Map.of_pairs([((arrived_by else -1, start), 0)])
   loop {
     before = copy best
     for (last_road, junction), seconds in before {

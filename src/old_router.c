@@ -118,11 +118,12 @@ static U32List old_router_OldRouter_road_courses(OldRouter *self, uint32_t start
   return list;
 }
 
-static OldAnswer old_router_OldRouter_search(OldRouter *self, uint32_t from, uint32_t to) {
+static OldAnswer old_router_OldRouter_search(OldRouter *self, Trip trip) {
   struct road_map *map = map_of(self);
-  if (from >= map->junction_count || to >= map->junction_count) abort();  // The caller has a bug.
+  if (trip.from >= map->junction_count || trip.to >= map->junction_count) abort();  // The caller has a bug.
 
   size_t examined;
-  int64_t seconds = roads_search(map, from, to, &examined);
+  int64_t from_road = trip.arrived_by.is_some ? (int64_t)trip.arrived_by.value : NO_ROAD;
+  int64_t seconds = roads_search(map, from_road, trip.from, trip.to, &examined);
   return (OldAnswer){.seconds = {.is_some = seconds != NO_ROUTE, .value = seconds}, .examined = examined};
 }

@@ -1,5 +1,6 @@
 // The old C module in legacy/, which runs in a sandbox. old_router.c answers the port.
-import ./network { Junction, JunctionIndex, Network, Road, Turn }
+import ./network { Junction, Network, Road, Turn }
+import ./route { Trip }
 
 // The loader refuses a longer file.
 pub const max_lines = 500_000_000
@@ -38,7 +39,7 @@ pub port OldModule {
   OldRouter.road_labels(self, start: u32, end: u32) readonly -> Labels
   OldRouter.road_courses(self, start: u32, end: u32) readonly -> List<u32>
 
-  OldRouter.search(self, from: JunctionIndex, to: JunctionIndex) readonly -> OldAnswer
+  OldRouter.search(self, trip: Trip) readonly -> OldAnswer
 }
 
 pub fn OldRouter.load(text: Str) -> OldRouter {

@@ -120,9 +120,9 @@ test "a banned turn sends the search round the block, through one junction twice
     noturn 0 1 1
     """)
 
-  expect router.search(0, 2) == OldAnswer { seconds: 22, examined: 4 }
-  expect router.search(0, 4) == OldAnswer { seconds: none, examined: 4 }
-  expect router.search(4, 4) == OldAnswer { seconds: 0, examined: 1 }
+  expect router.search(Trip { from: 0, to: 2 }) == OldAnswer { seconds: 22, examined: 4 }
+  expect router.search(Trip { from: 0, to: 4 }) == OldAnswer { seconds: none, examined: 4 }
+  expect router.search(Trip { from: 4, to: 4 }) == OldAnswer { seconds: 0, examined: 1 }
 }
 
 test "the old router's times are the model's" (seed: u64) {
@@ -131,7 +131,7 @@ test "the old router's times are the model's" (seed: u64) {
   router = OldRouter.load(sketch.file_text())
   for from in 0..junction_count {
     for to, seconds in sketch.times_from(from) {
-      expect router.search(u32(from), u32(to)).seconds == seconds
+      expect router.search(Trip { from: u32(from), to: u32(to) }).seconds == seconds
     }
   }
 }

@@ -4,7 +4,7 @@
 // at the same position. Arriving by a road that has a banned turn there is a place of its own,
 // with fewer moves. So a search needn't tell every arrival apart, as the old router does.
 import ./network { JunctionIndex, Network, Road, RoadIndex, Turn }
-import ./route { Step, can_drive, step_time }
+import ./route { Step, Trip, can_drive, is_legal, step_time }
 
 pub type PlaceIndex = u32
 
@@ -56,6 +56,18 @@ pub spec fn may_take(network: Network, place: Place, step: Step) -> Bool {
       and network.banned_turns.has(Turn { from_road, via: step.from, to_road: step.road }))
 }
 
+// The steps are a legal route to the junction, for a driver who's at this place.
+pub spec fn is_legal_from(
+  network: Network,
+  places: [Place],
+  at: Int,
+  to: JunctionIndex,
+  steps: [Step],
+) -> Bool {
+  place = places.get(at) else return false
+  is_legal(network, Trip { from: place.junction, to, arrived_by: place.arrived_by }, steps)
+}
+
 pub spec fn takes(network: Network, places: [Place], move: Move, step: Step) -> Bool {
   move.road == step.road
     and move.seconds == step_time(network, step)
@@ -70,10 +82,11 @@ pub spec fn stands_for(places: [Place], at: Int, road: RoadIndex, junction: Junc
 }
 
 // The place of each arrival that has a banned turn, by its road and its junction.
-type Restricted = Map<(RoadIndex, JunctionIndex), PlaceIndex>
+pub type Restricted = Map<(RoadIndex, JunctionIndex), PlaceIndex>
 
-pub fn places_of(network: Network) -> List<Place> {
-  claim covers(network, result) and has_only_legal_moves(network, result)
+pub fn places_of(network: Network) -> (List<Place>, Restricted) {
+  claim covers(network, result.0) and has_only_legal_moves(network, result.0)
+  claim is_laid_out(network, result.0, result.1)
 
   var places = List.filled_by(network.junctions.size, i => Place {
     junction: u32(i),
@@ -90,11 +103,17 @@ pub fn places_of(network: Network) -> List<Place> {
 
   add_roads(network, edit places, restricted)
   add_allowed_turns(network, edit places)
-  places
+  (places, restricted)
+}
+
+// The place that a trip starts at.
+pub fn start_of(trip: Trip, restricted: Restricted) -> PlaceIndex {
+  road = trip.arrived_by else return trip.from
+  restricted.get((road, trip.from)) else trip.from
 }
 
 // The junctions come first, and then the restricted arrivals.
-spec fn is_laid_out(network: Network, places: [Place], restricted: Restricted) -> Bool {
+pub spec fn is_laid_out(network: Network, places: [Place], restricted: Restricted) -> Bool {
   places.size >= network.junctions.size
     and (every j in 0..network.junctions.size {
       places[j].junction == j and places[j].arrived_by is none

@@ -45,9 +45,9 @@ test "every junction's times are the old router's with every turn allowed" (seed
   landmark = u32(from_atlas.chosen[0])
   for i, junction in from_atlas.junctions {
     expect junction.distances.to_landmark[0]
-      == (open.search(u32(i), landmark).seconds else landmarks.far)
+      == (open.search(Trip { from: u32(i), to: landmark }).seconds else landmarks.far)
     expect junction.distances.from_landmark[0]
-      == (open.search(landmark, u32(i)).seconds else landmarks.far)
+      == (open.search(Trip { from: landmark, to: u32(i) }).seconds else landmarks.far)
   }
 }
 

@@ -1,7 +1,8 @@
 // What makes a route legal, and the check that every route passes before it's shown.
 import ./network { JunctionIndex, Network, RoadIndex, Turn }
 
-pub data Trip { from: JunctionIndex, to: JunctionIndex }
+// A driver who's already moving has `arrived_by` a road, whose bans apply to the first step.
+pub data Trip { from: JunctionIndex, to: JunctionIndex, arrived_by: RoadIndex? = none }
 
 // One road, driven from one of its ends to the other.
 pub data Step { road: RoadIndex, from: JunctionIndex, to: JunctionIndex }
@@ -23,9 +24,16 @@ pub spec fn can_follow(network: Network, first: Step, second: Step) -> Bool {
   })
 }
 
+// The step may follow that road.
+pub spec fn may_turn(network: Network, road: RoadIndex?, step: Step) -> Bool {
+  not (road is some(from_road)
+    and network.banned_turns.has(Turn { from_road, via: step.from, to_road: step.road }))
+}
+
 pub spec fn is_legal(network: Network, trip: Trip, steps: [Step]) -> Bool {
   if steps.size == 0 { return trip.from == trip.to }
   steps[0].from == trip.from
+    and may_turn(network, trip.arrived_by, steps[0])
     and steps[steps.size - 1].to == trip.to
     and (every i in 0..steps.size { can_drive(network, steps[i]) })
     and (every i in 1..steps.size { can_follow(network, steps[i - 1], steps[i]) })
@@ -64,7 +72,8 @@ pub fn Route.checked(network: Network, trip: Trip, take steps: List<Step>) -> Ro
   var at = trip.from, seconds = 0
   for i, step in steps {
     invariant at == if i == 0 { trip.from } else { steps[i - 1].to }
-    invariant i == 0 or steps[0].from == trip.from
+    invariant i == 0
+      or (steps[0].from == trip.from and may_turn(network, trip.arrived_by, steps[0]))
 
     road = try network.roads.get(step.road)
     if road.is_closed or step.from != at { return none }
@@ -74,11 +83,9 @@ pub fn Route.checked(network: Network, trip: Trip, take steps: List<Step>) -> Ro
       return none
     }
 
-    if i > 0 and network.banned_turns.has(Turn {
-      from_road: steps[i - 1].road,
-      via: at,
-      to_road: step.road,
-    }) {
+    arrived_by = if i == 0 { trip.arrived_by } else { some(steps[i - 1].road) }
+    if arrived_by is some(from_road)
+        and network.banned_turns.has(Turn { from_road, via: at, to_road: step.road }) {
       return none
     }
 

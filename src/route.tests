@@ -13,10 +13,10 @@ const triangle = """
   """
 
 // Each step is a road, where it starts and where it ends.
-fn checked_time(from: u32, to: u32, steps: List<(u32, u32, u32)>) -> Int? {
+fn checked_time(from: u32, to: u32, steps: List<(u32, u32, u32)>, arrived_by: u32? = none) -> Int? {
   network = OldRouter.load(triangle).network()
   proposed = steps.map(step => Step { road: step.0, from: step.1, to: step.2 })
-  Route.checked(network, Trip { from, to }, proposed)?.seconds
+  Route.checked(network, Trip { from, to, arrived_by }, proposed)?.seconds
 }
 
 test "a legal route passes the check, with its time" {
@@ -29,6 +29,13 @@ test "a closed road, a banned turn and the wrong way are each refused" {
   expect checked_time(0, 2, [(3, 0, 2)]) is none
   expect checked_time(0, 2, [(0, 0, 1), (2, 1, 2)]) is none
   expect checked_time(2, 1, [(1, 2, 1)]) is none
+}
+
+test "a moving driver's first turn is checked too" {
+  expect checked_time(1, 2, [(2, 1, 2)]) == 40
+  expect checked_time(1, 2, [(2, 1, 2)], arrived_by: 0) is none
+  expect checked_time(1, 2, [(1, 1, 2)], arrived_by: 0) == 20
+  expect checked_time(1, 1, [], arrived_by: 0) == 0
 }
 
 test "a route with a gap, a wrong end or a made-up road is refused" {

@@ -2,12 +2,20 @@
 import ./guide { Guide, is_no_faster }
 import ./landmarks { Landmarks }
 import ./network { Network }
-import ./places { Place, covers, has_only_legal_moves, places_of }
+import ./places {
+  Place, Restricted, covers, has_only_legal_moves, is_laid_out, places_of, start_of,
+}
 import ./route { Route, Step, Trip, is_legal, travel_time }
-import ./search { Found, Search, nothing_is_quicker }
+import ./search { Found, Search, Task, nothing_is_quicker }
 
-pub type Router { pub readonly network: Network, places: List<Place>, guide: Guide }
+pub type Router {
+  pub readonly network: Network,
+  places: List<Place>,
+  restricted: Restricted,
+  guide: Guide,
+}
   claim covers(@network, @places), has_only_legal_moves(@network, @places), @guide.fits(@network)
+  claim is_laid_out(@network, @places, @restricted)
 
 // `route` is none if there's no route, and `examined` counts the junctions that were searched.
 pub data Answer { route: Route?, examined: Size }
@@ -16,7 +24,8 @@ pub data Answer { route: Route?, examined: Size }
 pub fn Router.new(take network: Network) -> Router {
   claim identical(result.network, old network)
 
-  Router { places: places_of(network), network, guide: Guide.blind() }
+  (places, restricted) = places_of(network)
+  Router { network, places, restricted, guide: Guide.blind() }
 }
 
 // Steers later searches by these landmarks, or fails with the reason that they can't be trusted.
@@ -50,8 +59,9 @@ pub fn Router.answer(self, trip: Trip, edit search: Search) -> Answer {
 
   claim terminates
 
-  outcome = search.run(@places, trip, @guide)
-  proof nothing_is_quicker(search, @network, @places, trip, @guide, outcome?.seconds)
+  task = Task { from: start_of(trip, @restricted), to: trip.to }
+  outcome = search.run(@places, task, @guide)
+  proof nothing_is_quicker(search, @network, @places, task, @guide, outcome?.seconds)
 
   found = outcome else return Answer { route: none, examined: search.examined }
   Answer { route: route_for(@network, trip, found), examined: search.examined }

@@ -4,7 +4,7 @@ import ./old_router { OldRouter }
 
 // Follows the directions on the sketch itself, and returns how long that takes.
 fn drive(sketch: Sketch, trip: Trip, route: Route) -> Int {
-  var at = Int(trip.from), last_road = -1, seconds = 0
+  var at = Int(trip.from), last_road = trip.arrived_by.map(road => Int(road)) else -1, seconds = 0
   for step in route.steps {
     road = Int(step.road)
     expect sketch.ways().has((road, at, Int(step.to)))
@@ -21,12 +21,12 @@ fn drive(sketch: Sketch, trip: Trip, route: Route) -> Int {
 fn expect_right_answers(sketch: Sketch, router: Router) {
   old_router = OldRouter.load(sketch.file_text())
   var search = router.new_search()
-  for from in 0..junction_count {
-    for to, seconds in sketch.times_from(from) {
-      trip = Trip { from: u32(from), to: u32(to) }
+  for (from, arrived_by) in sketch.starts() {
+    for to, seconds in sketch.times_from(from, arrived_by) {
+      trip = Trip { from: u32(from), to: u32(to), arrived_by: arrived_by.map(road => u32(road)) }
       answer = router.answer(trip, edit search)
       expect answer.route?.seconds == seconds
-      expect old_router.search(trip.from, trip.to).seconds == seconds
+      expect old_router.search(trip).seconds == seconds
       expect answer.route.map(route => drive(sketch, trip, route)) == seconds
       expect 1 <= answer.examined <= junction_count
     }

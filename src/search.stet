@@ -4,8 +4,11 @@ part search_proof
 
 import ./guide { Guide, never_overestimates }
 import ./network { JunctionIndex, Network, RoadIndex }
-import ./places { Place, PlaceIndex, covers, has_only_legal_moves, may_take, takes }
+import ./places { Place, PlaceIndex, covers, has_only_legal_moves, is_legal_from, may_take, takes }
 import ./route { Step, Trip, is_legal, travel_time }
+
+// A search is for the quickest way from a place to a junction.
+pub data Task { from: PlaceIndex, to: JunctionIndex }
 
 // The quickest way to a place that one search has found so far.
 data Label {
@@ -42,31 +45,29 @@ pub fn Search.new(place_count: Size) -> Search {
   Search { labels: List.filled(place_count, Label {}), examined_in: List.filled(place_count, 0) }
 }
 
-pub fn Search.run(edit self, places: [Place], trip: Trip, guide: Guide) -> Found? {
+pub fn Search.run(edit self, places: [Place], task: Task, guide: Guide) -> Found? {
   require @labels.size == places.size
-  claim @is_finished(places, trip, guide, result?.seconds)
+  claim @is_finished(places, task, guide, result?.seconds)
   claim terminates
 
   // What's found is a legal route, and takes no longer than is said.
   claim every network: Network {
-    if result is some(found)
-        and covers(network, places)
-        and has_only_legal_moves(network, places)
-        and trip.from < network.junctions.size {
-      is_legal(network, trip, found.steps) and travel_time(network, found.steps) <= found.seconds
+    if result is some(found) and has_only_legal_moves(network, places) {
+      is_legal_from(network, places, task.from, task.to, found.steps)
+        and travel_time(network, found.steps) <= found.seconds
     }
   }
 
   @number += 1
   @examined = 0
   @queue.clear()
-  estimate = guide.estimate(places[trip.from].junction, trip.to)
-  @enqueue(trip.from, Label { search_number: @number, estimate })
+  estimate = guide.estimate(places[task.from].junction, task.to)
+  @enqueue(task.from, Label { search_number: @number, estimate })
 
   loop {
-    invariant @is_sound(places, trip, guide)
-    invariant every at in 0..places.size { @is_waiting_or_done(places, trip, at) }
-    invariant @leads_back(places, trip) and @queues_only_reached()
+    invariant @is_sound(places, task, guide)
+    invariant every at in 0..places.size { @is_waiting_or_done(places, task, at) }
+    invariant @leads_back(places, task) and @queues_only_reached()
     decreases (@count_unreached(), @total_seconds(), @queue.size)
 
     entry = @queue.pop(is_before) else return none
@@ -79,28 +80,28 @@ pub fn Search.run(edit self, places: [Place], trip: Trip, guide: Guide) -> Found
 
     junction = places[entry.place].junction
     @count_examined(junction)
-    if junction == trip.to {
-      return Found { steps: @steps_to(places, trip, entry.place), seconds }
+    if junction == task.to {
+      return Found { steps: @steps_to(places, task, entry.place), seconds }
     }
 
-    @leave(places, trip, guide, entry.place)
+    @leave(places, task, guide, entry.place)
   }
 }
 
 // Tries each move from a place.
-fn Search.leave(edit self, places: [Place], trip: Trip, guide: Guide, from: PlaceIndex) {
-  proved require @is_sound(places, trip, guide),
+fn Search.leave(edit self, places: [Place], task: Task, guide: Guide, from: PlaceIndex) {
+  proved require @is_sound(places, task, guide),
     from < places.size,
-    places[from].junction != trip.to
-  proved require every at in 0..places.size { at == from or @is_waiting_or_done(places, trip, at) }
-  proved require @leads_back(places, trip), @queues_only_reached(), @has_reached(from)
-  claim @is_sound(places, trip, guide)
-  claim every at in 0..places.size { @is_waiting_or_done(places, trip, at) }
-  claim @leads_back(places, trip) and @queues_only_reached() and @is_no_worse_than(old self)
+    places[from].junction != task.to
+  proved require every at in 0..places.size { at == from or @is_waiting_or_done(places, task, at) }
+  proved require @leads_back(places, task), @queues_only_reached(), @has_reached(from)
+  claim @is_sound(places, task, guide)
+  claim every at in 0..places.size { @is_waiting_or_done(places, task, at) }
+  claim @leads_back(places, task) and @queues_only_reached() and @is_no_worse_than(old self)
 
   seconds = @labels[from].seconds
   for i, move in places[from].moves {
-    invariant every at in 0..places.size { at == from or @is_waiting_or_done(places, trip, at) }
+    invariant every at in 0..places.size { at == from or @is_waiting_or_done(places, task, at) }
     invariant @has_reached(from) and @labels[from].seconds == seconds
     invariant every k in 0..i {
       @reaches_within(places[from].moves[k].to, seconds + places[from].moves[k].seconds)
@@ -115,7 +116,7 @@ fn Search.leave(edit self, places: [Place], trip: Trip, guide: Guide, from: Plac
       estimate: if is_reached {
         known.estimate
       } else {
-        guide.estimate(places[move.to].junction, trip.to)
+        guide.estimate(places[move.to].junction, task.to)
       },
       previous: from,
       road: move.road,
@@ -143,15 +144,15 @@ fn Search.count_examined(edit self, junction: JunctionIndex) {
   @examined_in[junction] = @number
 }
 
-fn Search.steps_to(self, places: [Place], trip: Trip, end: PlaceIndex) -> List<Step> {
-  proved require @leads_back(places, trip), @has_reached(end)
+fn Search.steps_to(self, places: [Place], task: Task, end: PlaceIndex) -> List<Step> {
+  proved require @leads_back(places, task), @has_reached(end)
   claim terminates
   claim every network: Network {
-    if has_only_legal_moves(network, places) { @is_way_on(network, places, trip.from, result, end) }
+    if has_only_legal_moves(network, places) { @is_way_on(network, places, task.from, result, end) }
   }
 
   var steps = List<Step>(), at = end
-  while at != trip.from {
+  while at != task.from {
     invariant every network: Network {
       if has_only_legal_moves(network, places) {
         @is_way_on(network, places, at, steps.reversed(), end)
@@ -173,7 +174,7 @@ fn Search.steps_to(self, places: [Place], trip: Trip, end: PlaceIndex) -> List<S
         @is_way_on(network, places, label.previous, steps.reversed(), end)
       }
     } by {
-      step_back(self, network, places, trip, at, rest, end)
+      step_back(self, network, places, task, at, rest, end)
       prove steps.reversed() == [steps[steps.size - 1]] + rest
     }
 

@@ -23,27 +23,27 @@ spec fn Search.is_waiting(self, at: Int) -> Bool {
 }
 
 // The search stops at the destination, so a place there is never done.
-spec fn Search.is_done(self, places: [Place], trip: Trip, at: Int) -> Bool {
+spec fn Search.is_done(self, places: [Place], task: Task, at: Int) -> Bool {
   @has_reached(at)
     and at < places.size
-    and places[at].junction != trip.to
+    and places[at].junction != task.to
     and every move in places[at].moves {
       @reaches_within(move.to, @labels[at].seconds + move.seconds)
     }
 }
 
-spec fn Search.is_waiting_or_done(self, places: [Place], trip: Trip, at: Int) -> Bool {
-  not @has_reached(at) or @is_waiting(at) or @is_done(places, trip, at)
+spec fn Search.is_waiting_or_done(self, places: [Place], task: Task, at: Int) -> Bool {
+  not @has_reached(at) or @is_waiting(at) or @is_done(places, task, at)
 }
 
 // The start is reached, the queue is in order, and each saved estimate is the guide's.
-spec fn Search.is_sound(self, places: [Place], trip: Trip, guide: Guide) -> Bool {
+spec fn Search.is_sound(self, places: [Place], task: Task, guide: Guide) -> Bool {
   @labels.size == places.size
-    and @reaches_within(trip.from, 0)
+    and @reaches_within(task.from, 0)
     and is_heap(@queue.items(), is_before)
     and every at in 0..places.size {
       if @has_reached(at) {
-        @labels[at].estimate == guide.bound(places[at].junction, trip.to)
+        @labels[at].estimate == guide.bound(places[at].junction, task.to)
       }
     }
 }
@@ -52,15 +52,15 @@ spec fn Search.is_sound(self, places: [Place], trip: Trip, guide: Guide) -> Bool
 pub spec fn Search.is_finished(
   self,
   places: [Place],
-  trip: Trip,
+  task: Task,
   guide: Guide,
   answer: Int?,
 ) -> Bool {
-  @labels.size == places.size and @reaches_within(trip.from, 0) and every at in 0..places.size {
+  @labels.size == places.size and @reaches_within(task.from, 0) and every at in 0..places.size {
     not @has_reached(at)
-      or @is_done(places, trip, at)
+      or @is_done(places, task, at)
       or (answer is some(seconds)
-        and seconds <= @labels[at].seconds + guide.bound(places[at].junction, trip.to))
+        and seconds <= @labels[at].seconds + guide.bound(places[at].junction, task.to))
   }
 }
 
@@ -68,18 +68,18 @@ pub proof fn nothing_is_quicker(
   search: Search,
   network: Network,
   places: [Place],
-  trip: Trip,
+  task: Task,
   guide: Guide,
   answer: Int?,
 ) {
-  require covers(network, places), guide.fits(network), trip.from < network.junctions.size
-  require search.is_finished(places, trip, guide, answer)
+  require covers(network, places), guide.fits(network)
+  require search.is_finished(places, task, guide, answer)
   claim every steps: List<Step> {
-    if is_legal(network, trip, steps) {
+    if is_legal_from(network, places, task.from, task.to, steps) {
       answer is some(seconds) and seconds <= travel_time(network, steps)
     }
   } by {
-    follow(search, network, places, trip, guide, answer, trip.from, steps)
+    follow(search, network, places, task, guide, answer, task.from, steps)
   }
 }
 
@@ -88,24 +88,24 @@ proof fn follow(
   search: Search,
   network: Network,
   places: [Place],
-  trip: Trip,
+  task: Task,
   guide: Guide,
   answer: Int?,
   at: PlaceIndex,
   rest: [Step],
 ) {
   require covers(network, places), guide.fits(network)
-  require search.is_finished(places, trip, guide, answer), search.has_reached(at)
-  require is_legal(network, Trip { from: places[at].junction, to: trip.to }, rest)
+  require search.is_finished(places, task, guide, answer), search.has_reached(at)
+  require is_legal(network, Trip { from: places[at].junction, to: task.to }, rest)
   require rest.size == 0 or may_take(network, places[at], rest[0])
   claim answer is some(seconds)
     and seconds <= search.labels[at].seconds + travel_time(network, rest)
   decreases rest.size
 
-  remaining = Trip { from: places[at].junction, to: trip.to }
-  if search.is_done(places, trip, at) {
+  remaining = Trip { from: places[at].junction, to: task.to }
+  if search.is_done(places, task, at) {
     if places[at].moves.first_where(move => takes(network, places, move, rest[0])) is some(move) {
-      follow(search, network, places, trip, guide, answer, move.to, rest[1..])
+      follow(search, network, places, task, guide, answer, move.to, rest[1..])
     }
   } else {
     never_overestimates(guide, network, remaining, rest)
@@ -120,12 +120,12 @@ spec fn Search.queues_only_reached(self) -> Bool {
 }
 
 // Each label but the start's comes by a move from an earlier one.
-spec fn Search.leads_back(self, places: [Place], trip: Trip) -> Bool {
+spec fn Search.leads_back(self, places: [Place], task: Task) -> Bool {
   @labels.size == places.size and every at in 0..places.size {
     if @has_reached(at) {
       @labels[at].seconds >= 0
         and @labels[at].depth.steps >= 0
-        and (at == trip.from or @comes_by_a_move(places, at))
+        and (at == task.from or @comes_by_a_move(places, at))
     }
   }
 }
@@ -163,12 +163,12 @@ proof fn step_back(
   search: Search,
   network: Network,
   places: [Place],
-  trip: Trip,
+  task: Task,
   at: Int,
   rest: [Step],
   end: Int,
 ) {
-  require has_only_legal_moves(network, places), search.leads_back(places, trip), at != trip.from
+  require has_only_legal_moves(network, places), search.leads_back(places, task), at != task.from
   require search.is_way_on(network, places, at, rest, end)
   claim search.is_way_on(
     network,

@@ -2,6 +2,7 @@ import random
 import ./layout { Layout }
 import ./messy
 import ./old_router { OldRouter }
+import ./route { Trip }
 
 fn surveyed(text: Str) -> (Skeleton, Survey) {
   var skeleton = Skeleton.of(Layout.fetch(OldRouter.load(text)))
@@ -20,9 +21,10 @@ test "times are the old router's with every turn allowed" (seed: u64) {
   k = rng.below(landmark_count)
   landmark = skeleton.crossings[survey.chosen[k]]
   for i, row in survey.rows(0, skeleton.crossings.size) {
-    expect row[k] == (open.search(skeleton.crossings[i], landmark).seconds else far)
+    expect row[k]
+      == (open.search(Trip { from: skeleton.crossings[i], to: landmark }).seconds else far)
     expect row[landmark_count + k]
-      == (open.search(landmark, skeleton.crossings[i]).seconds else far)
+      == (open.search(Trip { from: landmark, to: skeleton.crossings[i] }).seconds else far)
   }
 }
 
