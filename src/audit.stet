@@ -2,12 +2,12 @@
 // has to be trusted.
 import parallel
 import ./edges { check_edges, check_tiles }
-import ./evidence { Evidence, follows_stops, is_true_leg }
+import ./evidence { Evidence, follows_stops, is_true_ban, is_true_leg }
 import ./itinerary { Ban, Leg }
 import ./layout { Label, Layout }
 import ./lookup { check_index }
-import ./network { JunctionIndex, Turn }
-import ./plan { Plan, Stop }
+import ./network { JunctionIndex, RoadIndex, Turn }
+import ./plan { Listing, Plan, Stop }
 import ./strands { Strand, StrandIndex, printable, strands_per_page }
 
 pub fn passes(evidence: Evidence) -> Bool {
@@ -110,6 +110,8 @@ inline fn check_leg(
   course = plan.courses.get(stop.road) else return false
   from = plan.junctions.get(stop.junction) else return false
   to = plan.junctions.get(next) else return false
+  if not leg.bans.all(ban => check_recorded_ban(plan, stop.road, ban)) { return false }
+
   is_along = (course.from == stop.junction) & (course.to == next)
   is_against = (course.from == next) & (course.to == stop.junction)
   (is_along | is_against)
@@ -121,6 +123,20 @@ inline fn check_leg(
     & (course.seconds == leg.seconds)
     & (leg.goes_forward == (is_along | (not course.is_one_way)))
     & (leg.goes_backward == ((not is_along) | (not course.is_one_way)))
+}
+
+// A made-up ban would keep a moving driver from a legal first turn.
+fn check_recorded_ban(plan: Plan, from_road: RoadIndex, ban: Ban) -> Bool {
+  claim if result { is_true_ban(plan, from_road, ban) }
+
+  via = find_listing(plan.junctions, ban.via) else return false
+  to_road = find_listing(plan.roads, ban.to_road) else return false
+  plan.banned_turns.has(Turn { from_road, via, to_road })
+}
+
+fn find_listing(listings: [Listing], number: Int) -> u32? {
+  at = listings.partition_point(listing => listing.number < number)
+  if listings.get(at)?.number == number { u32.of(at) } else { none }
 }
 
 // No road has been left out.

@@ -60,6 +60,12 @@ test "it fails against roads that differ in any way but their names and closures
   }
 }
 
+test "it fails if a road has a ban that the roads don't" {
+  var parts = parts_of(town())
+  parts.strand_pages = parts_of("{town()}noturn 10 2 11\n").strand_pages
+  expect not is_sound(parts, town())
+}
+
 test "it fails if a road or a junction is listed in the wrong strand" {
   var parts = parts_of(town())
   match each(0..3) {

@@ -3,7 +3,7 @@
 import ./atlas_file { Contents, IndexPage, Source }
 import ./itinerary { Ban, Leg }
 import ./lookup { lists }
-import ./network { JunctionIndex, Turn }
+import ./network { JunctionIndex, RoadIndex, Turn }
 import ./places { PlaceIndex }
 import ./plan { Plan, Stop }
 import ./strands { Strand, StrandIndex, StrandPage, strand_in, strands_per_page }
@@ -106,6 +106,18 @@ pub spec fn is_true_leg(
     and leg.seconds == course.seconds
     and leg.goes_forward == (is_along or not course.is_one_way)
     and leg.goes_backward == (not is_along or not course.is_one_way)
+    and every ban in leg.bans { is_true_ban(plan, stop.road, ban) }
+}
+
+// The turn really is banned after that road.
+pub spec fn is_true_ban(plan: Plan, from_road: RoadIndex, ban: Ban) -> Bool {
+  opaque
+  any turn: Turn {
+    plan.banned_turns.has(turn)
+      and turn.from_road == from_road
+      and plan.junctions.get(turn.via)?.number == ban.via
+      and plan.roads.get(turn.to_road)?.number == ban.to_road
+  }
 }
 
 pub spec fn is_crossing(plan: Plan, junction: JunctionIndex, own: PlaceIndex) -> Bool {
