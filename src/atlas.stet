@@ -4,11 +4,12 @@ import bitset { BitSet }
 import ./atlas_file { Contents, Damaged, IndexPage, Source, index_page_size }
 import ./chart { Chart, numbers_ascend }
 import ./evidence { Parts }
+import ./itinerary { Leg }
 import ./lookup {
   are_read_from, entry_is_listed, is_page_for, is_position_in, listing_is_found, page_for,
   position_in,
 }
-import ./network { JunctionIndex }
+import ./network { JunctionIndex, RoadIndex }
 import ./old_router { max_lines }
 import ./places { PlaceIndex }
 import ./skim { Skim }
@@ -173,6 +174,14 @@ pub fn Atlas.read_all(edit self, source: Source) {
   @junction_pages = source.read_shelf<IndexPage>(@contents.junctions.pages)
 }
 
+// Only a trip that begins on the move needs these, so `read_all` leaves them out.
+pub fn Atlas.read_road_pages(edit self, source: Source) {
+  var pages = source.read_shelf<IndexPage>(@contents.roads.pages)
+  for k in 0..@road_pages.size {
+    if @road_pages[k].offsets.is_empty() { swap(edit @road_pages[k], edit pages[k]) }
+  }
+}
+
 // Some work is done again after each part, so a trip that needs very many gets them all.
 const most_single_parts = 500
 
@@ -292,6 +301,30 @@ pub fn Atlas.junction(self, index: JunctionIndex) -> (Int, StrandIndex) {
 fn Atlas.junction_page(self, k: Int) -> read IndexPage {
   if @junction_pages[k].offsets.is_empty() { fail Unread.junction_page(k) }
   @junction_pages[k]
+}
+
+pub fn Atlas.find_road(self, number: Int) -> RoadIndex? {
+  k = try page_for(@contents.roads, number)
+  at = try position_in(@road_page(k), number - @contents.roads.firsts[k])
+  u32(k * index_page_size + at)
+}
+
+// A road as its strand has it, which may be either way round.
+pub fn Atlas.leg_of(self, road: RoadIndex) -> Leg {
+  from self
+
+  (k, at) = (road / index_page_size, road % index_page_size)
+  page = @road_page(k)
+  number = @contents.roads.firsts[k] + page.offsets[at]
+  strand = @strand(page.strands[at])
+  strand.legs[
+    strand.legs.find_where(leg => leg.road.number == number) else panic("it's in its strand")
+  ]
+}
+
+fn Atlas.road_page(self, k: Int) -> read IndexPage {
+  if @road_pages[k].offsets.is_empty() { panic("read_road_pages has been called") }
+  @road_pages[k]
 }
 
 proof fn Atlas.is_in_no_junction(self, number: Int, k: Int) {

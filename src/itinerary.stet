@@ -27,6 +27,11 @@ pub fn Leg.is_open(self, closed: Set<Int>) -> Bool {
   @goes_forward and not closed.has(@road.number)
 }
 
+// Whether a driver who has come by this road mustn't turn into the next.
+pub fn Leg.bans_turn_into(self, next: Leg) -> Bool {
+  @bans.has(Ban { via: next.from.number, to_road: next.road.number })
+}
+
 // The time along some legs, between the junctions at two positions. It's none if the way is closed
 // or one-way against the driver.
 pub spec fn time_between(legs: [Leg], closed: Set<Int>, from: Int, to: Int) -> Int? {

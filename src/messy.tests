@@ -1,5 +1,7 @@
 // Generated roads files with every kind of number, spacing and mistake.
 import random
+import ./network { Network }
+import ./route { Trip }
 
 fn pick<T: Copy>(edit rng: random.Rng, choices: [T]) -> T { choices[rng.below(choices.size)] }
 
@@ -99,4 +101,19 @@ pub fn streets_text(edit rng: random.Rng, junction_count: Int, longest: Int = 10
   }
 
   text
+}
+
+// A trip that begins at the end of a road, if there are any. Half the time, that road has a ban.
+pub fn moving_trip(edit rng: random.Rng, network: Network) -> Trip {
+  to = u32(rng.below(network.junctions.size))
+  if network.roads.is_empty() { return Trip { from: 0, to } }
+  if network.banned_turns.size > 0 and rng.below(2) == 0 {
+    turn = pick(edit rng, network.banned_turns.keys())
+    return Trip { from: turn.via, to, arrived_by: turn.from_road }
+  }
+
+  index = rng.below(network.roads.size)
+  road = network.roads[index]
+  from = if road.is_one_way { road.to } else { pick(edit rng, [road.from, road.to]) }
+  Trip { from, to, arrived_by: u32(index) }
 }

@@ -7,6 +7,7 @@ import ./atlas_file { Source }
 import ./chart { Chart, step_is_leg, strand_is_true }
 import ./edges { Way, has_way, is_banned_from, is_edge_for, stands_for }
 import ./evidence { is_true_leg }
+import ./first_turns { first_turns }
 import ./itinerary { Itinerary, Leg, is_legal, no_quicker_by_way_of, time_along, time_between }
 import ./layout { Label }
 import ./network { JunctionIndex, RoadIndex, Turn }
@@ -22,7 +23,7 @@ import ./two_way {
 }
 
 // `itinerary` is none if there's no route. `examined` counts the crossings that were searched, the
-// other junctions along the route, and both ends.
+// other junctions along the route, and both ends. A moving driver's start may be counted twice.
 pub data Directions { from: Label, to: Label, itinerary: Itinerary?, examined: Size }
 
 pub type Navigator { search: TwoWay }
@@ -77,12 +78,18 @@ pub fn Navigator.answer(edit self, atlas: Atlas, trip: Trip) -> Directions {
   (start, goal) = (locate(atlas, trip.from), locate(atlas, trip.to))
   (from, to) = (start.label(), goal.label())
   Found { legs, seconds, examined } =
-    take @find(atlas, Climb.of(atlas, start, goal), proof_only(trip))
+    take @find(atlas, Climb.of(atlas, start, goal, trip.arrived_by), proof_only(trip))
   if seconds is none { return Directions { from, to, itinerary: none, examined } }
 
   itinerary = Itinerary.checked(atlas.closed, from.number, to.number, legs)
     else panic("the search's route isn't legal")
   if itinerary.seconds != seconds { panic("the search's time isn't its route's") }
+  if trip.arrived_by is some(road)
+      and itinerary.legs.first() is some(first)
+      and atlas.leg_of(road).bans_turn_into(first) {
+    panic("the search's first turn is banned")
+  }
+
   prove every chart: Chart {
     if chart.backs(atlas) { is_route(chart.network, trip, itinerary) }
   } by {
@@ -115,7 +122,7 @@ fn Navigator.find(edit self, atlas: Atlas, take climb: Climb, trip: ProofOnly<Tr
     return Found { examined: legs.size + 1, legs, seconds: climb.seconds }
   }
 
-  task = task_for(atlas, climb.start, climb.goal)
+  task = task_for(atlas, climb.start, climb.goal, climb.arrived_by)
   @search.run(atlas, task)
   proof takes_the_best(atlas, climb, trip, @search, task)
 
@@ -126,7 +133,7 @@ fn Navigator.find(edit self, atlas: Atlas, take climb: Climb, trip: ProofOnly<Tr
   }
 
   places = @search.passage() else []
-  add_middle(atlas, climb.start, climb.goal, places, edit legs)
+  add_middle(atlas, climb.start, climb.goal, climb.arrived_by, places, edit legs)
   legs.extend(climb.last_legs.reversed())
   examined = @search.count_examined(atlas, places) + legs.size + 1 - places.size
   Found { legs, seconds: sum(climb.seconds, @search.best), examined }
@@ -139,11 +146,15 @@ fn ramp_time(atlas: Atlas, spot: Spot, end: Size, is_start: Bool) -> Int? {
 }
 
 // The search for a route between two spots on links.
-fn task_for(atlas: Atlas, start: Spot, goal: Spot) -> Task {
+fn task_for(atlas: Atlas, start: Spot, goal: Spot, arrived_by: RoadIndex?) -> Task {
   claim if succeeds { is_task_for(result, atlas, start, goal) }
 
   var task = Task {
-    starts: start_gates(atlas, start),
+    starts: if first_turns(atlas, start, arrived_by) is some(turns) {
+      turns.map(turn => turn.gate)
+    } else {
+      start_gates(atlas, start)
+    },
     goals: goal_gates(atlas, goal),
     to_beat: none,
   }
@@ -210,6 +221,7 @@ fn add_middle(
   atlas: Atlas,
   take start: Spot,
   take goal: Spot,
+  arrived_by: RoadIndex?,
   places: [PlaceIndex],
   edit legs: List<Leg>,
 ) {
@@ -221,9 +233,16 @@ fn add_middle(
     return add_legs(start.strand, start.position, goal.position, edit legs)
   }
 
-  on_ramp = exit_at(atlas, start, places[0], is_start: true)
+  if first_turns(atlas, start, arrived_by) is some(turns) {
+    to_gate = turns.filter(turn => turn.gate.place == places[0])
+    quickest = to_gate.min_by(turn => turn.gate.seconds) else panic("the search starts at a gate")
+    legs.push(quickest.leg)
+  } else {
+    on_ramp = exit_at(atlas, start, places[0], is_start: true)
+    add_legs(start.strand, start.position, on_ramp, edit legs)
+  }
+
   off_ramp = exit_at(atlas, goal, places[places.size - 1], is_start: false)
-  add_legs(start.strand, start.position, on_ramp, edit legs)
   add_links(atlas, places, edit legs)
   add_legs(goal.strand, off_ramp, goal.position, edit legs)
 }

@@ -33,7 +33,8 @@ fn with_closures(edit rng: random.Rng, text: Str) -> Text {
 // The route has to pass the plain router's check, on the loader's own network. Returns its time.
 fn checked_time(network: Network, trip: Trip, directions: Directions) -> Int? {
   expect directions.from.number == trip.from and directions.to.number == trip.to
-  expect 1 + Int(trip.from != trip.to) <= directions.examined <= network.junctions.size
+  most_examined = network.junctions.size + Int(trip.arrived_by is not none)
+  expect 1 + Int(trip.from != trip.to) <= directions.examined <= most_examined
 
   itinerary = try directions.itinerary
   steps = itinerary.legs.map(leg => Step {
@@ -62,6 +63,14 @@ fn expect_plain_answers(edit rng: random.Rng, text: Str, trip_count: Int) {
     })
 
     expect seconds == router.answer(trip, edit search).route?.seconds
+  }
+
+  atlas.read_all(source)
+  atlas.read_road_pages(source)
+  for _ in 0..trip_count {
+    trip = messy.moving_trip(edit rng, router.network)
+    expect checked_time(router.network, trip, navigator.answer(atlas, trip))
+      == router.answer(trip, edit search).route?.seconds
   }
 }
 

@@ -5,7 +5,7 @@ import ./atlas { Atlas }
 import ./chart { Chart, step_is_leg, strand_is_true }
 import ./itinerary { Leg, time_along }
 import ./layout { Label }
-import ./network { JunctionIndex, Network }
+import ./network { JunctionIndex, Network, RoadIndex }
 import ./places { PlaceIndex }
 import ./route { Step, Trip, can_drive, is_legal, matches, nothing_beats, travel_time }
 import ./strands { Strand, StrandIndex, StrandPage, strand_in }
@@ -64,21 +64,22 @@ pub inline fn add_legs(take strand: Strand, from: Size, to: Size, edit legs: Lis
 pub data Climb {
   start: Spot,
   goal: Spot,
+  arrived_by: RoadIndex?,  // None once the start has moved, as no ban is next to a dead end.
   first_legs: List<Leg> = [],
   last_legs: List<Leg> = [],  // The very last comes first.
   seconds: Int? = 0,
 }
 
-pub fn Climb.of(atlas: Atlas, take start: Spot, take goal: Spot) -> Climb {
+pub fn Climb.of(atlas: Atlas, take start: Spot, take goal: Spot, arrived_by: RoadIndex?) -> Climb {
   from atlas, start, goal
-  spec trip = Trip { from: old start.junction, to: old goal.junction }
+  spec trip = Trip { from: old start.junction, to: old goal.junction, arrived_by }
   proved require start.is_in(atlas), goal.is_in(atlas)
   claim if succeeds { result.is_for(atlas, trip) }
   claim if succeeds and result.start.junction != result.goal.junction {
     not result.start.is_in_dead_end() and not result.goal.is_in_dead_end()
   }
 
-  var climb = Climb { start, goal }
+  var climb = Climb { start, goal, arrived_by }
   while climb.start.junction != climb.goal.junction {
     decreases climb.depth()
 
@@ -105,6 +106,7 @@ fn Climb.move_start(edit self, atlas: Atlas, trip: ProofOnly<Trip>) {
   @seconds = sum(@seconds, time_along(@start.strand.legs, atlas.closed, 1, 0))
   add_legs(@start.strand, 1, 0, edit @first_legs)
   @start = next
+  @arrived_by = none
   prove every chart: Chart {
     if chart.backs(atlas) { leads_to(chart.network, trip, @trip(), @seconds) }
   } by {

@@ -134,7 +134,9 @@ pub spec fn leads_to(network: Network, outer: Trip, inner: Trip, seconds: Int?) 
   }
 }
 
-pub spec fn Climb.trip(self) -> Trip { Trip { from: @start.junction, to: @goal.junction } }
+pub spec fn Climb.trip(self) -> Trip {
+  Trip { from: @start.junction, to: @goal.junction, arrived_by: @arrived_by }
+}
 
 spec fn Climb.depth(self) -> Int { @start.index + @goal.index }
 
