@@ -1,5 +1,6 @@
 // Generated roads files with every kind of number, spacing and mistake.
 import random
+import ./drivers { Driver }
 import ./network { Network }
 import ./route { Trip }
 
@@ -116,4 +117,15 @@ pub fn moving_trip(edit rng: random.Rng, network: Network) -> Trip {
   road = network.roads[index]
   from = if road.is_one_way { road.to } else { pick(edit rng, [road.from, road.to]) }
   Trip { from, to, arrived_by: u32(index) }
+}
+
+// Some are moving. Their waits are short, or close to a multiple of 2^30, or as long as can be.
+pub fn some_drivers(edit rng: random.Rng, network: Network) -> List<Driver> {
+  long_wait = pick(edit rng, [0, 0, (1 << 30) - 5, (3 << 30) - 5, (1 << 32) - 10])
+  List.filled_by(rng.below(9), _ => {
+    trip = moving_trip(edit rng, network)
+    wait = u32(rng.below(10) + if rng.below(8) == 0 { 0 } else { long_wait })
+    if rng.below(2) == 0 { return Driver { from: trip.to, wait } }
+    Driver { from: trip.from, arrived_by: trip.arrived_by, wait }
+  })
 }

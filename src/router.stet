@@ -1,12 +1,13 @@
 // The new router, which answers any number of trips on one network.
+import ./drivers { Arrival, Driver }
 import ./guide { Guide, is_no_faster }
 import ./landmarks { Landmarks }
-import ./network { Network }
+import ./network { JunctionIndex, Network }
 import ./places {
   Place, Restricted, covers, has_only_legal_moves, is_laid_out, places_of, start_of,
 }
 import ./route { Route, Step, Trip, is_legal, travel_time }
-import ./search { Found, Search, Task, nothing_is_quicker }
+import ./search { Found, Search, Start, Task, nothing_is_quicker }
 
 pub type Router {
   pub readonly network: Network,
@@ -59,12 +60,29 @@ pub fn Router.answer(self, trip: Trip, edit search: Search) -> Answer {
 
   claim terminates
 
-  task = Task { from: start_of(trip, @restricted), to: trip.to }
+  start = Start { place: start_of(trip, @restricted), seconds: 0 }
+  task = Task { starts: [start], to: trip.to }
   outcome = search.run(@places, task, @guide)
-  proof nothing_is_quicker(search, @network, @places, task, @guide, outcome?.seconds)
+  proof nothing_is_quicker(search, @network, @places, task, @guide, outcome?.seconds, start)
 
   found = outcome else return Answer { route: none, examined: search.examined }
   Answer { route: route_for(@network, trip, found), examined: search.examined }
+}
+
+// Finds the driver who can get to a junction soonest, by one search. Of equals, it may be any.
+pub fn Router.soonest(self, drivers: [Driver], to: JunctionIndex, edit search: Search) -> Arrival? {
+  claim every driver in drivers { driver.is_no_sooner(@network, to, result?.seconds) }
+
+  starts = drivers.map(driver => Start {
+    place: start_of(driver.trip_to(to), @restricted),
+    seconds: driver.wait,
+  })
+
+  task = Task { starts, to }
+  outcome = search.run(@places, task, @guide)
+  found = try outcome
+  who = task.starts.find(found.start) else panic("a search sets off from one of its starts")
+  Arrival { who, seconds: found.seconds }
 }
 
 // What a search finds is proved to pass the check, so that never stops the program.

@@ -1,4 +1,5 @@
 import random
+import ./messy
 import ./model { Sketch, junction_count, random_road }
 import ./old_router { OldRouter }
 
@@ -39,6 +40,24 @@ test "every answer is the model's and the old router's, and can be driven" (seed
   var rng = random.new(seed)
   sketch = Sketch.random(edit rng)
   expect_right_answers(sketch, Router.new(network_of(sketch)))
+}
+
+test "the soonest of several drivers is the model's, with or without landmarks" (seed: u64) {
+  var rng = random.new(seed)
+  sketch = Sketch.random(edit rng)
+  var router = Router.new(network_of(sketch))
+  if rng.below(2) == 0 { router.steer_by(Landmarks.measure(router.network)) }
+
+  drivers = messy.some_drivers(edit rng, router.network)
+  times =
+    drivers.map(driver => sketch.times_from(driver.from, driver.arrived_by.map(road => Int(road))))
+  var search = router.new_search()
+  for to in 0..junction_count {
+    arrivals = List.filled_by(drivers.size, i => times[i][to].map(drive => drive + drivers[i].wait))
+    soonest = router.soonest(drivers, u32(to), edit search)
+    expect soonest?.seconds == arrivals.filter_map(seconds => seconds).min()
+    if soonest is some(arrival) { expect arrivals[arrival.who] == arrival.seconds }
+  }
 }
 
 test "a junction that's passed twice is examined once" {

@@ -7,10 +7,14 @@ import ./network { JunctionIndex, Network, RoadIndex }
 import ./places { Place, PlaceIndex, covers, has_only_legal_moves, is_legal_from, may_take, takes }
 import ./route { Step, Trip, is_legal, travel_time }
 
-// A search is for the quickest way from a place to a junction.
-pub data Task { from: PlaceIndex, to: JunctionIndex }
+// A place to set off from, after this long.
+pub data Start { place: PlaceIndex, seconds: u32 }
 
-// The quickest way to a place that one search has found so far.
+// A search is for the soonest arrival at a junction, from any of the starts.
+pub data Task { starts: List<Start>, to: JunctionIndex }
+
+// The quickest way to a place that one search has found so far. At a start, `previous` is the
+// place itself.
 data Label {
   search_number: Int = 0,
   seconds: Int = 0,
@@ -39,7 +43,8 @@ pub type Search {
 }
   claim every label in @labels { label.search_number <= @number }
 
-pub data Found { steps: List<Step>, seconds: Int }
+// `seconds` includes the start's.
+pub data Found { start: Start, steps: List<Step>, seconds: Int }
 
 pub fn Search.new(place_count: Size) -> Search {
   Search { labels: List.filled(place_count, Label {}), examined_in: List.filled(place_count, 0) }
@@ -53,16 +58,16 @@ pub fn Search.run(edit self, places: [Place], task: Task, guide: Guide) -> Found
   // What's found is a legal route, and takes no longer than is said.
   claim every network: Network {
     if result is some(found) and has_only_legal_moves(network, places) {
-      is_legal_from(network, places, task.from, task.to, found.steps)
-        and travel_time(network, found.steps) <= found.seconds
+      task.starts.has(found.start)
+        and is_legal_from(network, places, found.start.place, task.to, found.steps)
+        and found.start.seconds + travel_time(network, found.steps) <= found.seconds
     }
   }
 
   @number += 1
   @examined = 0
   @queue.clear()
-  estimate = guide.estimate(places[task.from].junction, task.to)
-  @enqueue(task.from, Label { search_number: @number, estimate })
+  @queue_starts(places, task, guide)
 
   loop {
     invariant @is_sound(places, task, guide)
@@ -80,11 +85,22 @@ pub fn Search.run(edit self, places: [Place], task: Task, guide: Guide) -> Found
 
     junction = places[entry.place].junction
     @count_examined(junction)
-    if junction == task.to {
-      return Found { steps: @steps_to(places, task, entry.place), seconds }
-    }
+    if junction == task.to { return @way_to(places, task, entry.place) }
 
     @leave(places, task, guide, entry.place)
+  }
+}
+
+fn Search.queue_starts(edit self, places: [Place], task: Task, guide: Guide) {
+  for start in task.starts {
+    known = @labels[start.place]
+    if known.search_number == @number and known.seconds <= start.seconds { continue }
+    @enqueue(start.place, Label {
+      search_number: @number,
+      seconds: start.seconds,
+      estimate: guide.estimate(places[start.place].junction, task.to),
+      previous: start.place,
+    })
   }
 }
 
@@ -144,15 +160,17 @@ fn Search.count_examined(edit self, junction: JunctionIndex) {
   @examined_in[junction] = @number
 }
 
-fn Search.steps_to(self, places: [Place], task: Task, end: PlaceIndex) -> List<Step> {
+fn Search.way_to(self, places: [Place], task: Task, end: PlaceIndex) -> Found {
   proved require @leads_back(places, task), @has_reached(end)
   claim terminates
   claim every network: Network {
-    if has_only_legal_moves(network, places) { @is_way_on(network, places, task.from, result, end) }
+    if has_only_legal_moves(network, places) {
+      @is_way_on(network, places, result.start.place, result.steps, end)
+    }
   }
 
   var steps = List<Step>(), at = end
-  while at != task.from {
+  while @labels[at].previous != at {
     invariant every network: Network {
       if has_only_legal_moves(network, places) {
         @is_way_on(network, places, at, steps.reversed(), end)
@@ -182,5 +200,6 @@ fn Search.steps_to(self, places: [Place], task: Task, end: PlaceIndex) -> List<S
   }
 
   steps.reverse()
-  steps
+  start = Start { place: at, seconds: u32(@labels[at].seconds) }
+  Found { start, steps, seconds: @labels[end].seconds }
 }

@@ -14,6 +14,10 @@ spec fn Search.reaches_within(self, at: Int, seconds: Int) -> Bool {
   @has_reached(at) and @labels[at].seconds <= seconds
 }
 
+spec fn Search.reaches_starts(self, task: Task) -> Bool {
+  every start in task.starts { @reaches_within(start.place, start.seconds) }
+}
+
 spec fn Search.is_waiting(self, at: Int) -> Bool {
   @has_reached(at) and any entry in @queue.items() {
     entry.place == at
@@ -36,10 +40,10 @@ spec fn Search.is_waiting_or_done(self, places: [Place], task: Task, at: Int) ->
   not @has_reached(at) or @is_waiting(at) or @is_done(places, task, at)
 }
 
-// The start is reached, the queue is in order, and each saved estimate is the guide's.
+// The starts are reached, the queue is in order, and each saved estimate is the guide's.
 spec fn Search.is_sound(self, places: [Place], task: Task, guide: Guide) -> Bool {
   @labels.size == places.size
-    and @reaches_within(task.from, 0)
+    and @reaches_starts(task)
     and is_heap(@queue.items(), is_before)
     and every at in 0..places.size {
       if @has_reached(at) {
@@ -56,7 +60,7 @@ pub spec fn Search.is_finished(
   guide: Guide,
   answer: Int?,
 ) -> Bool {
-  @labels.size == places.size and @reaches_within(task.from, 0) and every at in 0..places.size {
+  @labels.size == places.size and @reaches_starts(task) and every at in 0..places.size {
     not @has_reached(at)
       or @is_done(places, task, at)
       or (answer is some(seconds)
@@ -71,15 +75,16 @@ pub proof fn nothing_is_quicker(
   task: Task,
   guide: Guide,
   answer: Int?,
+  start: Start,
 ) {
   require covers(network, places), guide.fits(network)
-  require search.is_finished(places, task, guide, answer)
+  require search.is_finished(places, task, guide, answer), task.starts.has(start)
   claim every steps: List<Step> {
-    if is_legal_from(network, places, task.from, task.to, steps) {
-      answer is some(seconds) and seconds <= travel_time(network, steps)
+    if is_legal_from(network, places, start.place, task.to, steps) {
+      answer is some(seconds) and seconds <= start.seconds + travel_time(network, steps)
     }
   } by {
-    follow(search, network, places, task, guide, answer, task.from, steps)
+    follow(search, network, places, task, guide, answer, start.place, steps)
   }
 }
 
@@ -119,13 +124,17 @@ spec fn Search.queues_only_reached(self) -> Bool {
   every entry in @queue.items() { @has_reached(entry.place) }
 }
 
-// Each label but the start's comes by a move from an earlier one.
+// Each label but a start's comes by a move from an earlier one.
 spec fn Search.leads_back(self, places: [Place], task: Task) -> Bool {
   @labels.size == places.size and every at in 0..places.size {
     if @has_reached(at) {
       @labels[at].seconds >= 0
         and @labels[at].depth.steps >= 0
-        and (at == task.from or @comes_by_a_move(places, at))
+        and if @labels[at].previous == at {
+          any start in task.starts { start.place == at and start.seconds == @labels[at].seconds }
+        } else {
+          @comes_by_a_move(places, at)
+        }
     }
   }
 }
@@ -168,8 +177,8 @@ proof fn step_back(
   rest: [Step],
   end: Int,
 ) {
-  require has_only_legal_moves(network, places), search.leads_back(places, task), at != task.from
-  require search.is_way_on(network, places, at, rest, end)
+  require has_only_legal_moves(network, places), search.leads_back(places, task)
+  require search.is_way_on(network, places, at, rest, end), search.labels[at].previous != at
   claim search.is_way_on(
     network,
     places,
