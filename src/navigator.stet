@@ -1,10 +1,11 @@
 // Answers trips from an atlas. A route leads out of any dead end that it starts in, along a link to
 // a crossing, from crossing to crossing, and then to its destination in the same way backward.
-part navigator_proof
+part navigator_soonest, navigator_proof
 
 import ./atlas { Atlas, Unread, closed_strand_has_closed_road }
 import ./atlas_file { Source }
 import ./chart { Chart, step_is_leg, strand_is_true }
+import ./drivers { Arrival, Driver }
 import ./edges { Way, has_way, is_banned_from, is_edge_for, stands_for }
 import ./evidence { is_true_leg }
 import ./first_turns { first_turns }

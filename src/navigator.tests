@@ -72,6 +72,15 @@ fn expect_plain_answers(edit rng: random.Rng, text: Str, trip_count: Int) {
     expect checked_time(router.network, trip, navigator.answer(atlas, trip))
       == router.answer(trip, edit search).route?.seconds
   }
+
+  for _ in 0..trip_count / 2 {
+    (drivers, to) = (messy.some_drivers(edit rng, router.network), u32(rng.below(count)))
+    soonest = navigator.soonest(atlas, drivers, to)
+    expect soonest?.seconds == router.soonest(drivers, to, edit search)?.seconds
+    if soonest is some(arrival) {
+      expect router.soonest([drivers[arrival.who]], to, edit search)?.seconds == arrival.seconds
+    }
+  }
 }
 
 test "every time is the plain router's, by a route that passes its check" (seed: u64) {

@@ -1,0 +1,87 @@
+// Finds which of several drivers can get to a junction soonest, by a search from all their gates.
+part of navigator
+
+// A search counts seconds in 32 bits, and the roads may need three quarters of that, as
+// `atlas_maker.can_hold` explains. So drivers only share a search, a *heat*, if their waits are in
+// the same quarter.
+const heat_count = 4
+const heat_seconds = 1 << 30
+
+// Of equals, it may be any.
+pub fn Navigator.soonest(
+  edit self,
+  atlas: Atlas,
+  drivers: [Driver],
+  to: JunctionIndex,
+) -> Arrival? {
+  proved require @suits(atlas)
+  claim @suits(atlas)
+
+  var soonest: Arrival? = none
+  for k in 0..heat_count {
+    winner = @run_heat(atlas, drivers, to, k * heat_seconds) else continue
+    if soonest is some(best) and best.seconds <= winner.seconds { continue }
+    soonest = winner
+  }
+
+  soonest
+}
+
+// The task's time to beat is `leader`'s, who needn't pass any crossing. `owners` has the driver for
+// each of its starts.
+data Heat {
+  task: Task = Task { starts: [], goals: [], to_beat: none },
+  owners: List<Size> = [],
+  leader: Size = 0,
+}
+
+// The search's clock starts at `begins`.
+fn Navigator.run_heat(
+  edit self,
+  atlas: Atlas,
+  drivers: [Driver],
+  to: JunctionIndex,
+  begins: Int,
+) -> Arrival? {
+  proved require @suits(atlas)
+  claim @suits(atlas)
+
+  goal = locate(atlas, to)
+  var heat = Heat {}
+  for who, driver in drivers {
+    if not begins <= driver.wait < begins + heat_seconds { continue }
+    climb = Climb.of(atlas, locate(atlas, driver.from), goal, driver.arrived_by)
+    heat.enter(atlas, who, climb, driver.wait - begins)
+  }
+
+  @search.run(atlas, heat.task)
+  seconds = try @search.best
+  who = if @search.passage() is some(places) { heat.first_at(places[0]) } else { heat.leader }
+  Arrival { who, seconds: begins + seconds }
+}
+
+fn Heat.enter(edit self, atlas: Atlas, who: Size, climb: Climb, wait: Int) {
+  delay = wait + (climb.seconds else return)
+  if climb.start.junction == climb.goal.junction { return @offer(who, delay) }
+
+  own = task_for(atlas, climb.start, climb.goal, climb.arrived_by)
+  if own.to_beat is some(seconds) { @offer(who, delay + seconds) }
+  for gate in own.starts {
+    @task.starts.push(Gate { place: gate.place, seconds: u32(delay + gate.seconds) })
+    @owners.push(who)
+  }
+
+  // Everyone's goals are the same, so only the first driver adds them.
+  if @task.goals != own.goals { @task.goals.extend(own.goals) }
+}
+
+fn Heat.offer(edit self, who: Size, seconds: Int) {
+  if @task.to_beat is some(best) and best <= seconds { return }
+  (@task.to_beat, @leader) = (seconds, who)
+}
+
+// The driver who gets to a start gate's place first.
+fn Heat.first_at(self, place: PlaceIndex) -> Size {
+  first = @task.starts.find_min_by(gate => (gate.place != place, gate.seconds))
+  @owners[first else panic("the search starts at a gate")]
+}
