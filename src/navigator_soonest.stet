@@ -50,7 +50,7 @@ fn Navigator.run_heat(
   var heat = Heat {}
   for who, driver in drivers {
     if not begins <= driver.wait < begins + heat_seconds { continue }
-    climb = Climb.of(atlas, locate(atlas, driver.from), goal, driver.arrived_by)
+    climb = Climb.of(atlas, locate(atlas, driver.from), copy goal, driver.arrived_by)
     heat.enter(atlas, who, climb, driver.wait - begins)
   }
 
