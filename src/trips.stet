@@ -23,19 +23,24 @@ fn between<E>(from: Int, to: Int, context: Str, find: fn(Int) -> JunctionIndex? 
   }
 }
 
-// Each line has the numbers of two junctions, or is blank, or is a comment that begins with #.
+// Returns false for a blank line, and for a comment that begins with #.
+pub fn has_entry(line: Str, context: Str) -> Bool {
+  if line.is_blank() { return false }
+
+  // Otherwise a comment would swallow the entries after it.
+  if line.trim().has('\r') {
+    fail BadRequest { message: "{context}the line has a carriage return in it" }
+  }
+
+  not line.trim().starts_with("#")
+}
+
+// Each entry has the numbers of two junctions.
 fn parse<E>(text: Str, find: fn(Int) -> JunctionIndex? fails E) -> List<Trip> {
   var trips = List<Trip>()
   for index, line in text.trim_prefix("\u{feff}").lines() {
-    if line.is_blank() { continue }
     context = "line {index + 1} of the trips: "
-
-    // Otherwise a comment would swallow the trips after it.
-    if line.trim().has('\r') {
-      fail BadRequest { message: "{context}the line has a carriage return in it" }
-    }
-
-    if line.trim().starts_with("#") { continue }
+    if not has_entry(line, context) { continue }
     [some(from), some(to)] = line.words().map(word => word.to_int())
       else fail BadRequest { message: "{context}expected the numbers of two junctions" }
     trips.push(between(from, to, context, find))

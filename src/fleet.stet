@@ -1,0 +1,106 @@
+// Reads the fleet, and the calls that it's to answer.
+import ./drivers { Driver }
+import ./network { JunctionIndex, RoadIndex }
+import ./trips { BadRequest, has_entry }
+
+// Names and kinds are bytes, since decoding could make two that differ the same.
+pub data Vehicle { name: List<u8>, kind: List<u8>, driver: Driver }
+pub data Call { name: List<u8>, kind: List<u8>, junction: JunctionIndex, time_limit: u32? }
+
+// A road, and whether it runs into the junction that was asked about.
+pub data Approach { road: RoadIndex, leads_there: Bool }
+
+// `find_junction` and `find_approach` look up a junction and a road by their numbers.
+pub fn parse_fleet<E>(
+  text: [u8],
+  find_junction: fn(Int) -> JunctionIndex? fails E,
+  find_approach: fn(Int, JunctionIndex) -> Approach? fails E,
+) -> List<Vehicle> {
+  var fleet = List<Vehicle>()
+  each_entry(text, :fleet, entry => {
+    from = entry.locate(find_junction)
+    var driver = Driver { from, wait: entry.wait else 0 }
+    if entry.road is some(number) {
+      approach = find_approach(number, from) else fail entry.mistake("there's no road {number}")
+      if not approach.leads_there {
+        fail entry.mistake("road {number} doesn't lead into junction {entry.junction}")
+      }
+
+      driver.arrived_by = approach.road
+    }
+
+    fleet.push(Vehicle { name: entry.name, kind: entry.kind, driver })
+  })
+
+  fleet
+}
+
+pub fn parse_calls<E>(text: [u8], find_junction: fn(Int) -> JunctionIndex? fails E) -> List<Call> {
+  var calls = List<Call>()
+  each_entry(text, :calls, entry => {
+    junction = entry.locate(find_junction)
+    calls.push(Call { name: entry.name, kind: entry.kind, junction, time_limit: entry.time_limit })
+  })
+
+  calls
+}
+
+table ListKind | options: Str {
+  fleet        | "by ROAD and free SECONDS"
+  calls        | "within SECONDS"
+}
+
+// A line of either list, with its numbers as they were written. `context` says which line it is.
+data Entry {
+  context: Str,
+  name: [u8],
+  kind: [u8],
+  junction: Int,
+  road: Int? = none,
+  wait: u32? = none,
+  time_limit: u32? = none,
+}
+
+fn Entry.mistake(self, problem: Str) -> BadRequest { BadRequest { message: "{@context}{problem}" } }
+
+fn Entry.locate<E>(self, find: fn(Int) -> JunctionIndex? fails E) -> JunctionIndex {
+  find(@junction) else fail @mistake("there's no junction {@junction}")
+}
+
+fn each_entry<E>(text: [u8], list: ListKind, handle: fn(Entry) fails E) {
+  var names = Set<List<u8>>()
+  for index, line in (text.strip_prefix("\u{feff}") else text).split('\n').list() {
+    context = "line {index + 1} of the {list.name}: "
+    if not has_entry(line.utf8_lossy(), context) { continue }
+    entry = parse_entry(line, list, context) else fail BadRequest {
+      message: "{context}expected NAME KIND JUNCTION, and perhaps {list.options}",
+    }
+
+    if names.has(entry.name) {
+      fail entry.mistake("the name {entry.name.utf8_lossy()} is repeated")
+    }
+
+    names.add(entry.name)
+    handle(entry)
+  }
+}
+
+fn parse_entry(line: [u8], list: ListKind, context: Str) -> Entry? {
+  from line, context
+
+  words = line.words().list()
+  [name, kind, junction, ..] = words else return none
+  var entry = Entry { context, name, kind, junction: try junction.to_int() }
+  for option in words[3..].chunks(2) {
+    [keyword, value] = option else return none
+    number = try value.to_int()
+    match (list, try keyword.utf8()) {
+      (:fleet, "by") if entry.road is none => entry.road = number
+      (:fleet, "free") if entry.wait is none => entry.wait = try u32.of(number)
+      (:calls, "within") if entry.time_limit is none => entry.time_limit = try u32.of(number)
+      else => return none
+    }
+  }
+
+  entry
+}
