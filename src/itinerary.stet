@@ -27,6 +27,11 @@ pub fn Leg.is_open(self, closed: Set<Int>) -> Bool {
   @goes_forward and not closed.has(@road.number)
 }
 
+// `junction` is a number, and not a position.
+pub fn Leg.leads_into(self, junction: Int) -> Bool {
+  (@goes_forward and @to.number == junction) or (@goes_backward and @from.number == junction)
+}
+
 // Whether a driver who has come by this road mustn't turn into the next.
 pub fn Leg.bans_turn_into(self, next: Leg) -> Bool {
   @bans.has(Ban { via: next.from.number, to_road: next.road.number })

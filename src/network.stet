@@ -16,6 +16,10 @@ pub data Road {
   is_closed: Bool,
 }
 
+pub fn Road.leads_into(self, junction: JunctionIndex) -> Bool {
+  @to == junction or (@from == junction and not @is_one_way)
+}
+
 pub data Turn { from_road: RoadIndex, via: JunctionIndex, to_road: RoadIndex }
 
 // Nothing is proved about the C code that fills these lists, so their rules are tested once, here.
@@ -36,4 +40,9 @@ pub fn Network.find_junction(self, number: Int) -> JunctionIndex? {
 
   at = @junctions.partition_point(junction => junction.number < number)
   if @junctions.get(at)?.number == number { u32(at) } else { none }
+}
+
+pub fn Network.find_road(self, number: Int) -> RoadIndex? {
+  at = @roads.partition_point(road => road.number < number)
+  if @roads.get(at)?.number == number { u32(at) } else { none }
 }
