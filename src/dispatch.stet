@@ -1,8 +1,10 @@
 // Answers a request by either router, and prints the directions in order.
 import cores
 import io
+import ./assign { Lists, Shift }
 import ./atlas { Atlas, Unread }
 import ./atlas_file { Damaged, Source }
+import ./finder { Finder }
 import ./navigator { Navigator }
 import ./old_router { OldRouter }
 import ./report { Totals }
@@ -12,8 +14,21 @@ import ./skim { Skim }
 import ./trips { Request }
 import ./trouble { Failure, print }
 
+// What a command was asked for.
+pub type Order = trips(Request) | calls(Lists)
+
+// The same, once its junctions and roads have been looked up.
+pub type Work = trips(List<Trip>) | calls(Shift)
+
+pub fn Order.look_up(self, router: Router) -> Work {
+  match self {
+    :trips(request) => :trips(request.trips(number => router.network.find_junction(number)))
+    :calls(lists) => :calls(lists.parse(Finder.of(router)))
+  }
+}
+
 // `second_opinion` is the old router, if the travel times are to be compared with its.
-pub data Job { request: read Request, second_opinion: read OldRouter? }
+pub data Job { order: read Order, second_opinion: read OldRouter? }
 
 // What's to be printed for some trips.
 data Sheet { text: List<u8> = [], totals: Totals = Totals {} }
@@ -29,7 +44,7 @@ fn Job.end_trip(self, edit sheet: Sheet, trip: Trip, seconds: Int?, examined: Si
     sheet.totals.disagreements += Int(not report.agrees(seconds, old_answer))
   }
 
-  if @request is :batch(_) { sheet.text.push('\n') }
+  if @order is :trips(:batch(_)) { sheet.text.push('\n') }
 }
 
 // Shares the trips among the cores, a sheet at a time.
@@ -51,15 +66,27 @@ inline fn print_sheets(
 }
 
 fn Job.finish(self, totals: Totals) {
-  if @request is :batch(_) { print(report.summary(totals, @second_opinion is not none)) }
+  if @order is :trips(:batch(_)) { print(report.summary(totals, @second_opinion is not none)) }
   if totals.disagreements > 0 {
     fail Failure { trouble: :disagreement, message: "the two routers disagree" }
   }
 }
 
+pub fn Job.run_by_router(self, router: Router, work: Work) {
+  @finish(match work {
+    :trips(requested) => @print_trips(router, requested)
+    :calls(shift) => @print_calls(Finder.of(router), shift)
+  })
+}
+
+fn Job.print_calls(self, take finder: Finder, shift: Shift) -> Totals {
+  shift.run(finder)
+  Totals {}
+}
+
 // A Search takes a while to make, so each is used for many trips.
-pub fn Job.run_by_router(self, router: Router, requested: [Trip]) {
-  @finish(print_sheets(requested, 64, trips => {
+fn Job.print_trips(self, router: Router, requested: [Trip]) -> Totals {
+  print_sheets(requested, 64, trips => {
     var search = router.new_search(), sheet = Sheet {}
     for trip in trips {
       answer = router.answer(trip, edit search)
@@ -68,7 +95,7 @@ pub fn Job.run_by_router(self, router: Router, requested: [Trip]) {
     }
 
     sheet
-  }))
+  })
 }
 
 // Returns false, having printed nothing, unless the source is a sound atlas of the skimmed roads.
@@ -76,10 +103,14 @@ pub fn Job.run_by_atlas(self, source: Source, skim: Skim) -> Bool {
   totals = {
     contents = source.read_contents() else return false
     var atlas = Atlas.for_roads(source, contents, skim) else return false
-    if @request is :batch(_) {
-      @print_batch(edit atlas, source)
-    } else {
-      @print_one(edit atlas, source)
+    match @order {
+      :trips(request) if request is :batch(_) => @print_batch(edit atlas, source, request)
+      :trips(request) => @print_one(edit atlas, source, request)
+      :calls(lists) => {
+        atlas.read_all(source)
+        atlas.read_road_pages(source)
+        @print_calls(:atlas(atlas), lists.parse(:atlas(atlas)))
+      }
     }
   } catch e {
     match e {
@@ -92,8 +123,8 @@ pub fn Job.run_by_atlas(self, source: Source, skim: Skim) -> Bool {
   true
 }
 
-fn Job.print_one(self, edit atlas: Atlas, source: Source) -> Totals {
-  requested = @request.trips(number => {
+fn Job.print_one(self, edit atlas: Atlas, source: Source, request: Request) -> Totals {
+  requested = request.trips(number => {
     atlas.reading_as_needed(source, partial => partial.find_junction(number))
   })
 
@@ -109,10 +140,10 @@ fn Job.print_one(self, edit atlas: Atlas, source: Source) -> Totals {
   }
 }
 
-fn Job.print_batch(self, edit atlas: Atlas, source: Source) -> Totals {
+fn Job.print_batch(self, edit atlas: Atlas, source: Source, request: Request) -> Totals {
   atlas.read_all(source)
   requested =
-    @request.trips(number => atlas.find_junction(number) catch _ { panic("it's all been read") })
+    request.trips(number => atlas.find_junction(number) catch _ { panic("it's all been read") })
   print_sheets(requested, 16, trips => {
     var navigator = Navigator.new(atlas)
     @navigate(atlas, edit navigator, trips) catch _ { panic("it's all been read") }

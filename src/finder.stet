@@ -4,11 +4,15 @@ import ./drivers { Arrival, Driver }
 import ./fleet { Approach }
 import ./navigator { Navigator }
 import ./network { JunctionIndex }
+import ./report
+import ./route { Trip }
 import ./router { Router }
 import ./search { Search }
 
 // An atlas has to have been read whole, with its road pages.
 pub type Finder = plain(read Router, Search) | atlas(read Atlas)
+
+pub fn Finder.of(router: Router) -> Finder { :plain(router, router.new_search()) }
 
 inline fn from_whole_atlas<T>(work: fn() -> T fails Unread) -> T {
   work() catch _ { panic("it's all been read") }
@@ -45,5 +49,22 @@ pub fn Finder.soonest(edit self, drivers: [Driver], to: JunctionIndex) -> Arriva
       var navigator = Navigator.new(atlas)
       from_whole_atlas(() => navigator.soonest(atlas, drivers, to))
     }
+  }
+}
+
+// Adds a trip's From line and the steps of its quickest route, and returns how long they take.
+pub fn Finder.add_steps(edit self, edit out: List<u8>, trip: Trip) -> Int? {
+  match edit self {
+    :plain(router, search) => {
+      answer = router.answer(trip, edit search)
+      out.extend(report.steps(router.network, trip, answer))
+      answer.route?.seconds
+    }
+    :atlas(atlas) => from_whole_atlas(() => {
+      var navigator = Navigator.new(atlas)
+      found = navigator.answer(atlas, trip)
+      report.add_steps(edit out, found)
+      found.itinerary?.seconds
+    })
   }
 }

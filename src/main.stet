@@ -4,9 +4,10 @@ import cli
 import cores
 import io
 import system
+import ./assign { Lists }
 import ./atlas_file { Damaged, Source }
 import ./atlas_maker
-import ./dispatch { Job }
+import ./dispatch { Job, Order }
 import ./evidence { Parts }
 import ./guide { Distrust }
 import ./landmarks { Landmarks }
@@ -17,7 +18,7 @@ import ./report
 import ./roads_file { Loaded }
 import ./router { Router }
 import ./skim { Skim }
-import ./trips { BadRequest, Request }
+import ./trips { BadRequest }
 import ./trouble { Failure, bad_input, print }
 
 // All that's known of the roads comes from the loader or a skim, and neither is ever given part of
@@ -34,6 +35,8 @@ type Command =
   | route(roads: cli.File, from: Int, to: Int, Routing)  // give directions between two junctions
   // give directions for each line of a file
   | batch(roads: cli.File, trips: cli.FileOrDash, Routing)
+  // send each call the vehicle that can get there soonest
+  | assign(roads: cli.File, fleet: cli.File, calls: cli.FileOrDash, Routing)
 
 data Preparing {
   out: cli.File,  // where to save the landmarks
@@ -133,7 +136,7 @@ fn try_to_steer(edit router: Router, file: cli.File, opened: Opened) -> Text? {
 }
 
 // An atlas holds what the loader made of the roads, so while they stand, they needn't be loaded.
-fn give_directions(roads: cli.File, request: Request, options: Routing) {
+fn give_directions(roads: cli.File, order: Order, options: Routing) {
   // A comparison only answers from an atlas that it has just audited.
   claim before Job.run_by_atlas(_, _, _) {
     not options.compare or last atlas_maker.judge returned :true_atlas
@@ -151,12 +154,12 @@ fn give_directions(roads: cli.File, request: Request, options: Routing) {
   if opened is some(:source(source))
       and not options.compare
       and roads_file.skim_file(roads.path()) is some(skim)
-      and Job { request, second_opinion: none }.run_by_atlas(source, skim) {
+      and Job { order, second_opinion: none }.run_by_atlas(source, skim) {
     return
   }
 
   loaded = load_roads(roads)
-  job = Job { request, second_opinion: if options.compare { loaded.old_router } else { none } }
+  job = Job { order, second_opinion: if options.compare { loaded.old_router } else { none } }
 
   // With the loader's network at hand, nothing in an atlas has to be taken on trust.
   if options.landmarks is some(file) and opened is some(:source(source)) {
@@ -168,7 +171,7 @@ fn give_directions(roads: cli.File, request: Request, options: Routing) {
   }
 
   var router = Router.new(loaded.old_router.network())
-  requested = request.trips(number => router.network.find_junction(number))
+  work = order.look_up(router)
 
   // Dispatch still needs its routes if the landmarks are no use, so that's only a warning.
   if options.landmarks is some(file) and opened is some(landmarks) {
@@ -181,17 +184,25 @@ fn give_directions(roads: cli.File, request: Request, options: Routing) {
     }
   }
 
-  job.run_by_router(router, requested)
+  job.run_by_router(router, work)
+}
+
+// Reads standard input if there's no path.
+fn read_list(path: Path?) -> List<u8> {
+  io.reader_or_stdin(path).read_all() catch e { fail bad_input(e.unquoted()) }
 }
 
 fn route_batch(roads: cli.File, trips_file: cli.FileOrDash, options: Routing) {
   // The trips are read first, so that a road that's closed while they're being typed is avoided.
-  contents = io.reader_or_stdin(trips_file.path()).read_all() catch e {
-    fail bad_input(e.unquoted())
-  }
-
+  contents = read_list(trips_file.path())
   cores.use_huge_pages()
-  give_directions(roads, :batch(contents.utf8_lossy()), options)
+  give_directions(roads, :trips(:batch(contents.utf8_lossy())), options)
+}
+
+fn assign_calls(roads: cli.File, fleet: cli.File, calls: cli.FileOrDash, options: Routing) {
+  lists = Lists { fleet: read_list(fleet.path()), calls: read_list(calls.path()) }
+  cores.use_huge_pages()
+  give_directions(roads, :calls(lists), options)
 }
 
 fn run(command: Command) {
@@ -202,8 +213,9 @@ fn run(command: Command) {
     match command {
       :check(roads) => check(roads)
       :prepare(roads, options) => prepare(roads, options.out)
-      :route(roads, from, to, options) => give_directions(roads, :one(from, to), options)
+      :route(roads, from, to, options) => give_directions(roads, :trips(:one(from, to)), options)
       :batch(roads, trips_file, options) => route_batch(roads, trips_file, options)
+      :assign(roads, fleet, calls, options) => assign_calls(roads, fleet, calls, options)
     }
   } catch BadRequest(bad) {
     fail bad_input(bad.message)

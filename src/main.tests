@@ -355,6 +355,7 @@ fn expect_cut_short(roads: [u8]) {
   for options in ["", "--compare", "--landmarks marks", "--landmarks marks --compare"] {
     expect run_command("route town 1 4 {options}") == expected
     expect run_command("batch town - {options}", input: "1 4\n") == expected
+    expect run_assign("A1 van 1\n", "C1 van 4\n", options) == expected
   }
 }
 
@@ -402,9 +403,12 @@ test "a slower road costs the atlas's speed, and the command says so until prepa
   })
 }
 
-// Both commands say just this, with or without a comparison.
+// Each command says just this, with or without a comparison.
 fn expect_warning(stderr: Str, trip: Str = "1 4") {
-  for command in ["route town {trip}", "batch town -"] {
+  ends = trip.words().list()
+  write_file("fleet", "A1 van {ends[0]}")
+  write_file("calls", "C1 van {ends[1]}")
+  for command in ["route town {trip}", "batch town -", "assign town fleet calls"] {
     for options in ["--landmarks marks", "--landmarks marks --compare"] {
       outcome = run_command("{command} {options}", input: "{trip}\n{trip}\n")
       expect outcome.exit_code == 0 and outcome.stderr == stderr
@@ -513,7 +517,9 @@ test "a damaged atlas still gets an answer" with scenarios {
     var saved = read_file_bytes("marks") else panic("prepare saved it")
     saved[each(0, 30, saved.size / 2, saved.size - 1)] ^= 1
     write_file("marks", saved)
-    command = each("route town 1 4", "batch town -")
+    write_file("fleet", "A1 van 2 by 10")
+    write_file("calls", "C1 van 4")
+    command = each("route town 1 4", "batch town -", "assign town fleet calls")
     expect run_command("{command} --landmarks marks", input: "1 4") == CommandResult {
       stdout: run_command(command, input: "1 4").stdout,
       stderr: warning("marks is damaged, or isn't a landmarks file"),
@@ -600,5 +606,140 @@ test "a command that runs during prepare sees the old atlas or the new one" with
       "prepare town --out marks",
       each("prepare town --out marks", "route town 1 4 --landmarks marks"),
     )
+  })
+}
+
+fn run_assign(fleet: Str, calls: Str, options: Str = "") -> CommandResult {
+  write_file("fleet", fleet)
+  run_command("assign town fleet - {options}", input: calls)
+}
+
+test "each call gets the soonest vehicle of its kind that's left" with scenarios {
+  in_town(() => {
+    stdout = """
+      Call C1: send A2
+      From School (junction 6) to Hospital (junction 4)
+        1. Take Ring Road (road 17) to Hospital (junction 4), 120 s
+      Result: arrives in 120 s, 120 s driving
+
+      Call C2: send A1
+      From Depot (junction 1) to School (junction 6)
+        1. Take Ring Road (road 16) to School (junction 6), 90 s
+      Result: arrives in 90 s, 90 s driving
+
+      Call C3: no vehicle left
+
+      Call C4: send T1
+      From Station (junction 3) to Market Square (junction 2)
+        1. Take Station Road (road 11) to Market Square (junction 2), 45 s
+      Result: arrives in 45 s, 45 s driving
+
+      Total: 4 calls, 3 sent
+
+      """
+    fleet = "A1 ambulance 1\nA2 ambulance 6\nT1 tow 3\n"
+    calls = "C1 ambulance 4\nC2 ambulance 6\nC3 ambulance 2\nC4 any 2\n"
+    expect run_assign(fleet, calls) == CommandResult { stdout }
+  })
+}
+
+test "a vehicle may arrive by a closed road, and a tie goes to the first in the fleet"
+    with scenarios {
+  in_town(() => {
+    stdout = """
+      Call C1: send Z9
+      From Old Mill (junction 5) to Depot (junction 1)
+        1. Take Mill Lane (road 14) to Depot (junction 1), 30 s
+      Result: arrives in 40 s, 30 s driving
+
+      Call C2: send B1
+      From Depot (junction 1) to Depot (junction 1)
+      Result: arrives in 40 s, 0 s driving
+
+      Total: 2 calls, 2 sent
+
+      """
+    fleet =
+      "# Z9 is just off the closed bridge.\r\nZ9 van 5 free 10 by 15\r\n\r\nB1 van 1 free 40\r\n"
+    calls = "C1 van 1\nC2 van 1"
+    expect run_assign(fleet, calls) == CommandResult { stdout }
+  })
+}
+
+test "vehicles are sent by an atlas after the bridge reopens, however long they wait"
+    with scenarios {
+  with_atlas(() => {
+    stdout = """
+      Call C1: send A4
+      From Farm (junction 7) to Hospital (junction 4)
+        1. Take road 18 to Old Mill (junction 5), 70 s
+        2. Take River Bridge (road 15) to Hospital (junction 4), 35 s
+      Result: arrives in 105 s, 105 s driving
+
+      Call C2: send A2
+      From School (junction 6) to Hospital (junction 4)
+        1. Take Ring Road (road 17) to Hospital (junction 4), 120 s
+      Result: arrives in 120 s, 120 s driving
+
+      Call C3: send A1
+      From Market Square (junction 2) to Hospital (junction 4)
+        1. Take High Street (road 10) to Depot (junction 1), 60 s
+        2. Take Mill Lane (road 14) to Old Mill (junction 5), 30 s
+        3. Take River Bridge (road 15) to Hospital (junction 4), 35 s
+      Result: arrives in 125 s, 125 s driving
+
+      Call C4: send A3
+      From Station (junction 3) to Hospital (junction 4)
+        1. Take Goods Yard (road 13) to Hospital (junction 4), 40 s
+      Result: arrives in 4294967335 s, 40 s driving
+
+      Total: 4 calls, 4 sent
+
+      """
+    edit_large_town("closed 15", "closed 11")
+    write_file(
+      "fleet",
+      "A1 ambulance 2 by 10\nA2 ambulance 6\nA3 ambulance 3 free 4294967295\nA4 ambulance 7 by 18\n",
+    )
+    write_file("calls", "C1 ambulance 4\nC2 ambulance 4\nC3 ambulance 4\nC4 ambulance 4\n")
+    expect run_command("assign town fleet calls --landmarks marks") == CommandResult { stdout }
+    expect OldModule.finish.calls.size == 1
+  })
+}
+
+test "a mistake in the fleet or the calls refuses the run, with no warning" with scenarios {
+  with_atlas(() => {
+    options = each("", "--landmarks marks", "--landmarks lost")
+    for (line, problem) in [
+      ("T1 tow 3 by 13", "road 13 doesn't lead into junction 3"),
+      ("T1 tow 3 by 10", "road 10 doesn't lead into junction 3"),
+      ("T1 tow 3 by 9", "there's no road 9"),
+      ("T1 tow 3 by 19", "there's no road 19"),
+      ("T1 tow 3 by -9223372036854775808", "there's no road -9223372036854775808"),
+      ("T1 tow 9", "there's no junction 9"),
+    ] {
+      expect run_assign("A1 ambulance 1\n{line}\n", "C1 ambulance 4\n", options)
+        == refusal("line 2 of the fleet: {problem}")
+    }
+
+    expect run_assign(
+      "A1 ambulance 1\nA2 ambulance 6\n",
+      "C1 ambulance 4\nC1 ambulance 2\n",
+      options,
+    ) == refusal("line 2 of the calls: the name C1 is repeated")
+    expect run_command("assign nowhere fleet calls {options}")
+      == refusal("calls: no such file or folder")
+  })
+}
+
+test "either list may be empty or long, and a name can't control the terminal" with scenarios {
+  in_town(() => {
+    expect run_assign("", "").stdout == "Total: 0 calls, 0 sent\n"
+    expect run_assign("", "\u{1b}[2J any 1").stdout
+      == "Call \u{fffd}[2J: no vehicle left\n\nTotal: 1 call, 0 sent\n"
+
+    lines = List.filled_by(1001, i => "N{i} van 1\n")
+    expect run_assign(lines[1..].join(""), lines.join("")).stdout
+      .ends_with("\nTotal: 1,001 calls, 1,000 sent\n")
   })
 }

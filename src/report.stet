@@ -1,10 +1,12 @@
 // The words that the command prints.
 import printf
+import ./fleet { Call, Vehicle }
 import ./guide { Distrust }
 import ./layout { Label }
 import ./navigator { Directions }
 import ./network { JunctionIndex, Network }
 import ./old_router { OldAnswer }
+import ./roster { Outcome }
 import ./route { Trip }
 import ./router { Answer }
 
@@ -27,6 +29,13 @@ fn outcome(seconds: Int?, examined: Int) -> Text {
 }
 
 pub fn directions(network: Network, trip: Trip, answer: Answer) -> Text {
+  var text = steps(network, trip, answer)
+  text.add("Result: {outcome(answer.route?.seconds, answer.examined)}\n")
+  text
+}
+
+// The From line, and a line for each step.
+pub fn steps(network: Network, trip: Trip, answer: Answer) -> Text {
   var text = "From {junction_label(network, trip.from)} to {junction_label(network, trip.to)}\n"
   if answer.route is some(route) {
     for i, step in route.steps {
@@ -38,12 +47,16 @@ pub fn directions(network: Network, trip: Trip, answer: Answer) -> Text {
     }
   }
 
-  text.add("Result: {outcome(answer.route?.seconds, answer.examined)}\n")
   text
 }
 
 // The same words as `directions`, for a route from an atlas.
 pub fn add_directions(edit out: List<u8>, found: Directions) {
+  add_steps(edit out, found)
+  out.extend("Result: {outcome(found.itinerary?.seconds, found.examined)}\n")
+}
+
+pub fn add_steps(edit out: List<u8>, found: Directions) {
   out.extend("From ")
   add_label(edit out, "junction ", found.from)
   out.extend(" to ")
@@ -62,8 +75,6 @@ pub fn add_directions(edit out: List<u8>, found: Directions) {
       out.extend(" s\n")
     }
   }
-
-  out.extend("Result: {outcome(found.itinerary?.seconds, found.examined)}\n")
 }
 
 // An atlas's names are already safe to print.
@@ -101,6 +112,28 @@ pub fn summary(totals: Totals, was_compared: Bool) -> Text {
 
   disagreements = totals.disagreements.with_noun("disagreement", "disagreements")
   "{text}Old router: {disagreements}, {examined_text(totals.old_examined)}\n"
+}
+
+fn name_text(name: [u8]) -> Text { printf.replace_control_chars(name.utf8_lossy()) }
+
+pub fn decision(fleet: [Vehicle], call: Call, decided: Outcome) -> Text {
+  words = match decided {
+    :send(arrival) => "send {name_text(fleet[arrival.who].name)}"
+    :no_vehicle_left => "no vehicle left"
+    :no_route => "no route"
+    :none_in_time(arrival) =>
+      "none in time, the soonest is {name_text(fleet[arrival.who].name)} in {arrival.seconds} s"
+  }
+
+  "Call {name_text(call.name)}: {words}\n"
+}
+
+pub fn arrival_time(seconds: Int, driving: Int) -> Text {
+  "Result: arrives in {seconds} s, {driving} s driving\n"
+}
+
+pub fn calls_summary(calls: Int, sent: Int) -> Text {
+  "Total: {calls.with_noun("call", "calls")}, {sent.with_commas()} sent\n"
 }
 
 pub fn distrust_reason(distrust: Distrust) -> Text {

@@ -17,7 +17,7 @@ fn call_for(kind: Str, time_limit: u32? = none) -> Call {
 
 fn outcomes(fleet: List<Vehicle>, calls: List<Call>) -> List<Outcome> {
   router = star()
-  var roster = Roster.new(fleet), finder = Finder.plain(router, router.new_search())
+  var roster = Roster.new(fleet), finder = Finder.of(router)
   var served = List<Outcome>()
   for call in calls { served.push(roster.serve(call, edit finder)) }
   served
