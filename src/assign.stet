@@ -1,6 +1,9 @@
 // Serves a list of calls in order, and prints who is sent to each.
+import cores
+import ./drivers { Arrival }
 import ./finder { Finder }
 import ./fleet { Call, Vehicle, parse_calls, parse_fleet }
+import ./old_router { OldRouter }
 import ./report
 import ./roster { Roster }
 import ./trouble { print }
@@ -21,9 +24,11 @@ pub fn Lists.parse(self, finder: Finder) -> Shift {
   }
 }
 
-pub fn Shift.run(self, take finder: Finder) {
-  var roster = Roster.new(@fleet), sent = 0
+// Returns the number of calls on which the old router disagrees, if it's asked.
+pub fn Shift.run(self, take finder: Finder, second_opinion: read OldRouter?) -> Int {
+  var roster = Roster.new(@fleet), sent = 0, disagreements = 0
   for call in @calls {
+    candidates = roster.candidates(call)
     outcome = roster.serve(call, edit finder)
     var text = report.decision(@fleet, call, outcome).into_bytes()
     if outcome is :send(arrival) {
@@ -37,9 +42,27 @@ pub fn Shift.run(self, take finder: Finder) {
       sent += 1
     }
 
+    if second_opinion is some(old_router) {
+      agrees = @old_choice(old_router, call, candidates) == outcome.soonest()
+      text.extend("{report.verdict(agrees)}\n")
+      disagreements += Int(not agrees)
+    }
+
     text.push('\n')
     print(text)
   }
 
   print(report.calls_summary(@calls.size, sent))
+  disagreements
+}
+
+// The old router times each candidate by a search of its own.
+fn Shift.old_choice(self, old_router: OldRouter, call: Call, candidates: [Size]) -> Arrival? {
+  arrivals = cores.map(candidates, who => {
+    driver = @fleet[who].driver
+    driving = old_router.search(driver.trip_to(call.junction)).seconds
+    driving.map(seconds => Arrival { who, seconds: driver.wait + seconds })
+  })
+
+  arrivals.filter_map(arrival => arrival).min_by(arrival => (arrival.seconds, arrival.who))
 }

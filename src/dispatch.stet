@@ -80,8 +80,7 @@ pub fn Job.run_by_router(self, router: Router, work: Work) {
 }
 
 fn Job.print_calls(self, take finder: Finder, shift: Shift) -> Totals {
-  shift.run(finder)
-  Totals {}
+  Totals { disagreements: shift.run(finder, @second_opinion) }
 }
 
 // A Search takes a while to make, so each is used for many trips.

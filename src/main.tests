@@ -743,3 +743,74 @@ test "either list may be empty or long, and a name can't control the terminal" w
       .ends_with("\nTotal: 1,001 calls, 1,000 sent\n")
   })
 }
+
+test "a moving vehicle obeys its ban, as the old router's does" with scenarios {
+  in_town(() => {
+    stdout = """
+      Call C1: send A2
+      From Market Square (junction 2) to Hospital (junction 4)
+        1. Take Church Lane (road 12) to Hospital (junction 4), 50 s
+      Result: arrives in 80 s, 50 s driving
+      Old router agrees
+
+      Call C2: send A1
+      From Market Square (junction 2) to Hospital (junction 4)
+        1. Take Station Road (road 11) to Station (junction 3), 45 s
+        2. Take Goods Yard (road 13) to Hospital (junction 4), 40 s
+      Result: arrives in 85 s, 85 s driving
+      Old router agrees
+
+      Total: 2 calls, 2 sent
+
+      """
+    fleet = "A1 ambulance 2 by 10\nA2 ambulance 2 free 30\n"
+    calls = "C1 ambulance 4\nC2 ambulance 4\n"
+    expect run_assign(fleet, calls, "--compare") == CommandResult { stdout }
+  })
+}
+
+test "a call that isn't served says why, and the old router agrees" with scenarios {
+  in_town(() => {
+    stdout = """
+      Call C1: no route
+      Old router agrees
+
+      Call C2: none in time, the soonest is A1 in 150 s
+      Old router agrees
+
+      Call C3: send A1
+      From Depot (junction 1) to Hospital (junction 4)
+        1. Take High Street (road 10) to Market Square (junction 2), 60 s
+        2. Take Station Road (road 11) to Station (junction 3), 45 s
+        3. Take Goods Yard (road 13) to Hospital (junction 4), 40 s
+      Result: arrives in 150 s, 145 s driving
+      Old router agrees
+
+      Call C4: no vehicle left
+      Old router agrees
+
+      Total: 4 calls, 1 sent
+
+      """
+    fleet = "A1 ambulance 1 free 5\n"
+    calls =
+      "C1 ambulance 8 within 600\nC2 ambulance 4 within 149\nC3 ambulance 4 within 150\nC4 any 8\n"
+    expect run_assign(fleet, calls, "--compare") == CommandResult { stdout }
+  })
+}
+
+test "assign goes on after a disagreement about the time, the vehicle or there being a route"
+    with scenarios {
+  in_town(() => {
+    (first, second): (Int?, Int?) = each((some(59), none), (none, some(60)), (none, none))
+    OldModule.search.answer_next(OldAnswer { seconds: first, examined: 1 })
+    OldModule.search.answer_next(OldAnswer { seconds: second, examined: 1 })
+    late = "none in time, the soonest is A1 in 60 s\nOld router"
+    expect run_assign("A1 van 1\nA2 van 1", "C1 van 2 within 9\nC2 van 2 within 9", "--compare")
+      == CommandResult {
+        exit_code: 1,
+        stdout: "Call C1: {late} DISAGREES\n\nCall C2: {late} agrees\n\nTotal: 2 calls, 0 sent\n",
+        stderr: "directions: the two routers disagree\n",
+      }
+  })
+}

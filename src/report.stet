@@ -91,9 +91,12 @@ inline fn add_label(edit out: List<u8>, kind: Str, labeled: Label) {
 
 pub fn agrees(seconds: Int?, old_answer: OldAnswer) -> Bool { seconds == old_answer.seconds }
 
+pub fn verdict(is_agreed: Bool) -> Str {
+  if is_agreed { "Old router agrees" } else { "Old router DISAGREES" }
+}
+
 pub fn comparison(seconds: Int?, old_answer: OldAnswer) -> Text {
-  verdict = if agrees(seconds, old_answer) { "agrees" } else { "DISAGREES" }
-  "Old router {verdict}: {outcome(old_answer.seconds, old_answer.examined)}\n"
+  "{verdict(agrees(seconds, old_answer))}: {outcome(old_answer.seconds, old_answer.examined)}\n"
 }
 
 // What a run has done so far. The old router's counts stay at zero unless it's asked.
