@@ -7,6 +7,7 @@ import server/scenarios {
 import ./evidence { Parts }
 import ./forger
 import ./messy
+import ./model { Sketch, SketchShift }
 import ./old_router { OldAnswer, OldModule }
 
 const town: [u8] = embed "../examples/town.roads"
@@ -812,5 +813,30 @@ test "assign goes on after a disagreement about the time, the vehicle or there b
         stdout: "Call C1: {late} DISAGREES\n\nCall C2: {late} agrees\n\nTotal: 2 calls, 0 sent\n",
         stderr: "directions: the two routers disagree\n",
       }
+  })
+}
+
+test "the model's vehicles are sent, with no landmarks, plain ones or an atlas" (seed: u64)
+    with scenarios {
+  set_time_limit(120s)
+  var rng = random.new(seed)
+  var sketch = Sketch.random(edit rng), padding = ""
+  has_atlas = rng.below(3) > 0
+  if has_atlas {
+    for edit road in sketch.roads { road.seconds = min(road.seconds, (1 << 30) / 31) }
+    padding = "junction 99 {"x".repeat(64 * 1024)}\n"
+  }
+
+  shift = SketchShift.random(edit rng, sketch)
+  in_town(() => {
+    write_file("town", sketch.file_text() + padding)
+    expect prepare_town() == has_atlas
+    for options in ["", "--landmarks marks", "--landmarks marks --compare"] {
+      outcome = run_assign(shift.fleet_text(), shift.calls_text(), options)
+      expect outcome.exit_code == 0 and outcome.stderr == ""
+      lines = outcome.stdout.lines()
+        .filter(line => line.starts_with("Call") or line.starts_with("Result"))
+      expect lines.join("\n") == shift.decisions(sketch).join("\n")
+    }
   })
 }

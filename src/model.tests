@@ -99,3 +99,71 @@ pub fn Sketch.times_from(self, start: Int, arrived_by: Int? = none) -> List<Int?
       .min()
   })
 }
+
+// Vehicle i is named Vi, and call i is Ci.
+data SketchVehicle { kind: Text, junction: Int, road: Int?, wait: Int }
+data SketchCall { kind: Text, junction: Int, limit: Int? }
+pub type SketchShift { fleet: List<SketchVehicle>, calls: List<SketchCall> }
+
+pub fn SketchShift.random(edit rng: random.Rng, sketch: Sketch) -> SketchShift {
+  (starts, kinds) = (sketch.starts(), ["van", "van", "Van", "any"])
+  fleet = List.filled_by(rng.below(14), _ => {
+    (junction, road) = starts[rng.below(starts.size)]
+    wait = [0, 0, rng.below(10), 4294967295 - rng.below(10)][rng.below(4)]
+    SketchVehicle { kind: kinds[rng.below(4)], junction, road, wait }
+  })
+
+  calls = List.filled_by(rng.below(14), _ => SketchCall {
+    kind: kinds[rng.below(4)],
+    junction: rng.below(junction_count),
+    limit: if rng.below(3) == 0 { rng.below(15) } else { none },
+  })
+
+  SketchShift { fleet, calls }
+}
+
+pub fn SketchShift.fleet_text(self) -> Text {
+  var text = ""
+  for i, vehicle in @fleet {
+    text.add("\nV{i} {vehicle.kind} {vehicle.junction}")
+    if vehicle.road is some(road) { text.add(" by {road}") }
+    if vehicle.wait > 0 { text.add(" free {vehicle.wait}") }
+  }
+
+  text
+}
+
+pub fn SketchShift.calls_text(self) -> Text {
+  var text = ""
+  for i, call in @calls {
+    text.add("\nC{i} {call.kind} {call.junction}")
+    if call.limit is some(limit) { text.add(" within {limit}") }
+  }
+
+  text
+}
+
+// The Call and Result lines that `assign` should print, from timing every candidate.
+pub fn SketchShift.decisions(self, sketch: Sketch) -> List<Text> {
+  times = @fleet.map(vehicle => sketch.times_from(vehicle.junction, vehicle.road))
+  var lines = List<Text>(), left = List.filled_by(@fleet.size, i => i)
+  for k, call in @calls {
+    candidates = left.filter(i => call.kind == "any" or call.kind == @fleet[i].kind)
+    arrivals =
+      candidates.filter_map(i => times[i][call.junction].map(drive => (@fleet[i].wait + drive, i)))
+    (seconds, who) = arrivals.min() else {
+      lines.push("Call C{k}: {if candidates.is_empty() { "no vehicle left" } else { "no route" }}")
+      continue
+    }
+
+    if seconds <= (call.limit else seconds) {
+      lines.push("Call C{k}: send V{who}")
+      lines.push("Result: arrives in {seconds} s, {seconds - @fleet[who].wait} s driving")
+      left.retain(i => i != who)
+    } else {
+      lines.push("Call C{k}: none in time, the soonest is V{who} in {seconds} s")
+    }
+  }
+
+  lines
+}

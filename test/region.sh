@@ -39,6 +39,16 @@ cat landmarks | "$PROGRAM" batch roadworks day --landmarks /dev/stdin | cmp - ex
 awk '$1 == "road" && NR % 10 == 0 { $5 += 30 } { print }' region > slower
 expect_agreement slower 'directions: searching slowly until prepare is run again\n'
 
+# The same vehicles are sent by the atlas, by the plain router and by the old one.
+awk -v vehicle_count=60 -v call_count=80 -f "$(dirname "$0")/shift.awk" region
+"$PROGRAM" assign roadworks fleet calls --landmarks landmarks --compare > compared 2> err
+test ! -s err
+test "$(grep -c '^Old router agrees$' compared)" = 80
+grep -v '^Old router' compared > expected
+cat calls | "$PROGRAM" assign roadworks fleet - --landmarks landmarks | cmp - expected
+grep -v '^  ' expected > decisions
+"$PROGRAM" assign roadworks fleet calls | grep -v '^  ' | cmp - decisions
+
 # Roads that are cut short in a comment are refused, from a pipe too, though the atlas matches them.
 { cat region; printf '# The bridge is being rep'; } > cut
 line=$(($(wc -l < cut) + 1))
