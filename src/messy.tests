@@ -119,9 +119,10 @@ pub fn moving_trip(edit rng: random.Rng, network: Network) -> Trip {
   Trip { from, to, arrived_by: u32(index) }
 }
 
-// Some are moving. Their waits are short, or close to a multiple of 2^30, or as long as can be.
+// Some are moving. Their waits are short, or on both sides of the end of a heat, or as long as can
+// be.
 pub fn some_drivers(edit rng: random.Rng, network: Network) -> List<Driver> {
-  long_wait = pick(edit rng, [0, 0, (1 << 30) - 5, (3 << 30) - 5, (1 << 32) - 10])
+  long_wait = pick(edit rng, [0, 0, 1019, (1 << 30) - 5, (3 << 30) - 5, (1 << 32) - 10])
   List.filled_by(rng.below(9), _ => {
     trip = moving_trip(edit rng, network)
     wait = u32(rng.below(10) + if rng.below(8) == 0 { 0 } else { long_wait })

@@ -146,3 +146,22 @@ test "a destination behind closed roads is given up at once" {
   expect examined("{grid()}closed 9998\nclosed 9999\nclosed 19998", Trip { from: 101, to: 9998 })
     <= 3
 }
+
+test "the longest roads and the longest waits that an atlas allows don't overflow a search" {
+  junctions = List.filled_by(5, at => "junction {at}\n").join("")
+  roads = "oneway 0 0 1 0\noneway 1 1 2 0\nroad 2 1 3 {(1 << 30) - 1}\nroad 3 3 4 0\n"
+  text = "{junctions}{roads}noturn 0 1 1\nnoturn 2 3 3\n"
+  (source, unread) = opened(text, text)
+  var atlas = unread
+  atlas.read_all(source)
+  var navigator = Navigator.new(atlas)
+  wait = u32.max_value()
+  for from in 0..5 {
+    for to in 0..5 {
+      driver = Driver { from: u32(from), wait }
+      driving = navigator.answer(atlas, driver.trip_to(u32(to))).itinerary?.seconds
+      expect navigator.soonest(atlas, [driver], u32(to))?.seconds
+        == driving.map(seconds => seconds + wait)
+    }
+  }
+}

@@ -1,11 +1,11 @@
 // Finds which of several drivers can get to a junction soonest, by a search from all their gates.
 part of navigator
 
-// A search counts seconds in 32 bits, and the roads may need three quarters of that, as
-// `atlas_maker.can_hold` explains. So drivers only share a search, a *heat*, if their waits are in
-// the same quarter.
-const heat_count = 4
-const heat_seconds = 1 << 30
+// Drivers only share a search, a *heat*, if their waits are alike, since one who can't win still
+// blunts its aim. Each heat covers as many seconds as all those before it, up to a limit: a search
+// counts in 32 bits, and by `atlas_maker.can_hold` the roads may need three quarters of that.
+const shortest_heat = 1 << 10
+const longest_heat = 1 << 30
 
 // Of equals, it may be any.
 pub fn Navigator.soonest(
@@ -17,15 +17,21 @@ pub fn Navigator.soonest(
   proved require @suits(atlas)
   claim @suits(atlas)
 
-  var soonest: Arrival? = none
-  for k in 0..heat_count {
-    winner = @run_heat(atlas, drivers, to, k * heat_seconds) else continue
-    if soonest is some(best) and best.seconds <= winner.seconds { continue }
-    soonest = winner
+  var soonest: Arrival? = none, begins = 0
+  while begins <= u32.max_value() and is_sooner(begins, soonest?.seconds) {
+    ends = begins + begins.clamp(shortest_heat, longest_heat)
+    if @run_heat(atlas, drivers, to, begins, ends) is some(winner)
+        and is_sooner(winner.seconds, soonest?.seconds) {
+      soonest = winner
+    }
+
+    begins = ends
   }
 
   soonest
 }
+
+fn is_sooner(seconds: Int, best: Int?) -> Bool { not (best is some(known) and known <= seconds) }
 
 // The task's time to beat is `leader`'s, who needn't pass any crossing. `owners` has the driver for
 // each of its starts.
@@ -35,13 +41,14 @@ data Heat {
   leader: Size = 0,
 }
 
-// The search's clock starts at `begins`.
+// It's for the drivers who set off from `begins` up to `ends`, and its clock starts at `begins`.
 fn Navigator.run_heat(
   edit self,
   atlas: Atlas,
   drivers: [Driver],
   to: JunctionIndex,
   begins: Int,
+  ends: Int,
 ) -> Arrival? {
   proved require @suits(atlas)
   claim @suits(atlas)
@@ -49,7 +56,7 @@ fn Navigator.run_heat(
   goal = locate(atlas, to)
   var heat = Heat {}
   for who, driver in drivers {
-    if not begins <= driver.wait < begins + heat_seconds { continue }
+    if not begins <= driver.wait < ends { continue }
     climb = Climb.of(atlas, locate(atlas, driver.from), copy goal, driver.arrived_by)
     heat.enter(atlas, who, climb, driver.wait - begins)
   }
@@ -76,8 +83,7 @@ fn Heat.enter(edit self, atlas: Atlas, who: Size, climb: Climb, wait: Int) {
 }
 
 fn Heat.offer(edit self, who: Size, seconds: Int) {
-  if @task.to_beat is some(best) and best <= seconds { return }
-  (@task.to_beat, @leader) = (seconds, who)
+  if is_sooner(seconds, @task.to_beat) { (@task.to_beat, @leader) = (seconds, who) }
 }
 
 // The driver who gets to a start gate's place first.
