@@ -2,7 +2,7 @@
 // once.
 import bitset { BitSet }
 import ./atlas_file { Contents, Damaged, IndexPage, Source, index_page_size }
-import ./chart { Chart, numbers_ascend }
+import ./chart { Chart, leg_is_found_by_number, numbers_ascend }
 import ./evidence { Parts }
 import ./itinerary { Leg }
 import ./lookup {
@@ -14,7 +14,7 @@ import ./old_router { max_lines }
 import ./places { PlaceIndex }
 import ./skim { Skim }
 import ./strands { Strand, StrandIndex, StrandPage, strand_in, strands_per_page }
-import ./tiles { Tile, are_from, extends, is_read, may_be_restricted, tile_size }
+import ./tiles { Tile, are_from, extends, has_bans, is_read, may_be_restricted, tile_size }
 
 // The part that has to be read before the work can go on.
 pub type Unread = tile(Int) | strand_page(Int) | junction_page(Int)
@@ -236,6 +236,7 @@ pub inline fn Atlas.own_place(self, place: PlaceIndex) -> PlaceIndex {
 // The last of them. A trip may end at any, whatever is banned from there.
 pub fn Atlas.last_place(self, own: PlaceIndex) -> PlaceIndex {
   claim if succeeds { result >= own and not may_be_restricted(@tiles, result + 1) }
+  claim if succeeds and result != own { has_bans(@tiles, own) }
 
   var next = own + 1
   while next / tile_size < @tiles.size and @tile_of(next).is_restricted(next % tile_size) {
@@ -312,14 +313,31 @@ pub fn Atlas.find_road(self, number: Int) -> RoadIndex? {
 // A road as its strand has it, which may be either way round.
 pub fn Atlas.leg_of(self, road: RoadIndex) -> Leg {
   from self
+  claim every chart: Chart {
+    if succeeds and chart.backs(self) { chart.has_leg(road, result) }
+  }
 
-  (k, at) = (road / index_page_size, road % index_page_size)
+  (number, index) = @road(road)
+  strand = @strand(index)
+  at = strand.legs.find_where(leg => leg.road.number == number) else panic("it's in its strand")
+  prove every chart: Chart {
+    if chart.backs(self) { chart.has_leg(road, strand.legs[at]) }
+  } by {
+    leg_is_found_by_number(chart, road, index, at)
+  }
+
+  strand.legs[at]
+}
+
+// A road's number and its strand.
+fn Atlas.road(self, index: RoadIndex) -> (Int, StrandIndex) {
+  claim every chart: Chart {
+    if chart.backs(self) { chart.evidence.plan.roads.get(index)?.number == result.0 }
+  }
+
+  (k, at) = (index / index_page_size, index % index_page_size)
   page = @road_page(k)
-  number = @contents.roads.firsts[k] + page.offsets[at]
-  strand = @strand(page.strands[at])
-  strand.legs[
-    strand.legs.find_where(leg => leg.road.number == number) else panic("it's in its strand")
-  ]
+  (@contents.roads.firsts[k] + page.offsets[at], page.strands[at])
 }
 
 fn Atlas.road_page(self, k: Int) -> read IndexPage {

@@ -5,7 +5,7 @@ import ./edges { has_its_edges }
 import ./evidence { Evidence, follows_stops, is_true_leg }
 import ./itinerary { Leg, one_leg, time_between }
 import ./lookup { is_ascending }
-import ./network { Network }
+import ./network { Network, RoadIndex }
 import ./plan { Plan, Stop }
 import ./route { Step, can_drive, step_time }
 import ./strands { StrandIndex }
@@ -59,6 +59,25 @@ pub spec fn Chart.is_link(self, index: StrandIndex) -> Bool {
 
 pub spec fn Chart.is_dead_end(self, index: StrandIndex) -> Bool {
   @evidence.strand(index) is some(strand) and strand.places is none
+}
+
+// The leg is the road's, as its strand has it.
+pub spec fn Chart.has_leg(self, road: RoadIndex, leg: Leg) -> Bool {
+  listing = @evidence.plan.roads.get(road) else return false
+  identical(@legs(listing.strand).get(listing.position), some(leg))
+}
+
+pub proof fn leg_is_found_by_number(chart: Chart, road: RoadIndex, index: StrandIndex, at: Int) {
+  spec (plan, legs, stops) = (chart.evidence.plan, chart.legs(index), chart.stops(index))
+
+  require chart.holds(), 0 <= at < legs.size, plan.roads.get(road)?.number == legs[at].road.number
+
+  claim chart.has_leg(road, legs[at])
+
+  strand_is_true(chart, index)
+  numbers_ascend(chart)
+  prove is_true_leg(plan, index, at, legs[at], stops[at], stops[at + 1].junction)
+  prove stops[at].road == road
 }
 
 // The time along a strand between two positions today.

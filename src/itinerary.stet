@@ -32,9 +32,9 @@ pub fn Leg.leads_into(self, junction: Int) -> Bool {
   (@goes_forward and @to.number == junction) or (@goes_backward and @from.number == junction)
 }
 
-// Whether a driver who has come by this road mustn't turn into the next.
-pub fn Leg.bans_turn_into(self, next: Leg) -> Bool {
-  @bans.has(Ban { via: next.from.number, to_road: next.road.number })
+// Whether a driver who has come by this road mustn't turn into the next at that junction.
+pub fn Leg.bans_turn(self, via: Label, next: Leg) -> Bool {
+  @bans.has(Ban { via: via.number, to_road: next.road.number })
 }
 
 // The time along some legs, between the junctions at two positions. It's none if the way is closed

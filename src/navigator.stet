@@ -1,23 +1,24 @@
 // Answers trips from an atlas. A route leads out of any dead end that it starts in, along a link to
 // a crossing, from crossing to crossing, and then to its destination in the same way backward.
-part navigator_soonest, navigator_proof
+part first_turns, navigator_soonest, first_turns_proof, navigator_proof
 
 import ./atlas { Atlas, Unread, closed_strand_has_closed_road }
 import ./atlas_file { Source }
-import ./chart { Chart, step_is_leg, strand_is_true }
+import ./chart { Chart, is_plan_of, step_is_leg, strand_is_true }
 import ./drivers { Arrival, Driver }
 import ./edges { Way, has_way, is_banned_from, is_edge_for, stands_for }
 import ./evidence { is_true_leg }
-import ./first_turns { first_turns }
-import ./itinerary { Itinerary, Leg, is_legal, no_quicker_by_way_of, time_along, time_between }
+import ./itinerary { Ban, Itinerary, Leg, is_legal, no_quicker_by_way_of, time_along, time_between }
 import ./layout { Label }
 import ./network { JunctionIndex, RoadIndex, Turn }
 import ./places { PlaceIndex }
-import ./route { Step, Trip, can_drive, matches, nothing_beats, step_time, travel_time }
+import ./route { Step, Trip, can_drive, matches, may_turn, nothing_beats, step_time, travel_time }
 import ./spots { Climb, Spot, add_legs, locate, parent, parent_of_stop, strand_of, sum }
-import ./strands { StrandIndex }
-import ./tiles { Edge, has_edge, is_place_of, leaves, may_be_restricted, tile_size }
-import ./true_legs { are_recorded, is_route, legal_by_record }
+import ./strands { StrandIndex, strand_in }
+import ./tiles {
+  Edge, has_bans, has_edge, is_place_of, is_read, leaves, may_be_restricted, tile_size,
+}
+import ./true_legs { are_recorded, bans_are_true, is_recorded, is_route, legal_by_record }
 import ./two_way {
   Finished, Gate, Task, TwoWay, goes_on_with_more, too_late_along_edge, too_late_at_goal,
   too_late_at_start,
@@ -85,16 +86,15 @@ pub fn Navigator.answer(edit self, atlas: Atlas, trip: Trip) -> Directions {
   itinerary = Itinerary.checked(atlas.closed, from.number, to.number, legs)
     else panic("the search's route isn't legal")
   if itinerary.seconds != seconds { panic("the search's time isn't its route's") }
-  if trip.arrived_by is some(road)
-      and itinerary.legs.first() is some(first)
-      and atlas.leg_of(road).bans_turn_into(first) {
+  arrival = trip.arrived_by.map(road => atlas.leg_of(road))
+  if arrival is some(leg) and itinerary.legs.first() is some(first) and leg.bans_turn(from, first) {
     panic("the search's first turn is banned")
   }
 
   prove every chart: Chart {
     if chart.backs(atlas) { is_route(chart.network, trip, itinerary) }
   } by {
-    legal_by_record(chart, atlas, trip, itinerary)
+    legal_by_record(chart, atlas, trip, arrival, itinerary)
   }
 
   Directions { from, to, itinerary, examined }
@@ -125,7 +125,7 @@ fn Navigator.find(edit self, atlas: Atlas, take climb: Climb, trip: ProofOnly<Tr
 
   task = task_for(atlas, climb.start, climb.goal, climb.arrived_by)
   @search.run(atlas, task)
-  proof takes_the_best(atlas, climb, trip, @search, task)
+  proof takes_the_best(atlas, climb, trip, @search, task, task, 0)
 
   // The search counts the crossings, which mustn't be counted twice.
   if @search.best is none {
@@ -148,7 +148,8 @@ fn ramp_time(atlas: Atlas, spot: Spot, end: Size, is_start: Bool) -> Int? {
 
 // The search for a route between two spots on links.
 fn task_for(atlas: Atlas, start: Spot, goal: Spot, arrived_by: RoadIndex?) -> Task {
-  claim if succeeds { is_task_for(result, atlas, start, goal) }
+  proved require start.is_in(atlas), not start.is_in_dead_end()
+  claim if succeeds { is_task_for(result, atlas, start, goal, arrived_by) }
 
   var task = Task {
     starts: if first_turns(atlas, start, arrived_by) is some(turns) {
@@ -228,6 +229,7 @@ fn add_middle(
 ) {
   from atlas
   proved require start.is_in(atlas), goal.is_in(atlas), are_recorded(atlas.strand_pages, legs)
+  proved require not start.is_in_dead_end()
   claim if succeeds { are_recorded(atlas.strand_pages, legs) }
 
   if places.is_empty() {

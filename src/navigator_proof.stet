@@ -29,10 +29,25 @@ spec fn has_goal_gates(gates: [Gate], atlas: Atlas, goal: Spot, end: Size) -> Bo
   }
 }
 
-spec fn is_task_for(task: Task, atlas: Atlas, start: Spot, goal: Spot) -> Bool {
-  (every end: Size {
-    if is_exit(start, end) { has_start_gate(task.starts, atlas, start, end) }
-  })
+spec fn has_start_gates(gates: [Gate], atlas: Atlas, start: Spot) -> Bool {
+  every end: Size {
+    if is_exit(start, end) { has_start_gate(gates, atlas, start, end) }
+  }
+}
+
+spec fn is_task_for(
+  task: Task,
+  atlas: Atlas,
+  start: Spot,
+  goal: Spot,
+  arrived_by: RoadIndex?,
+) -> Bool {
+  (has_start_gates(task.starts, atlas, start)
+      or (start.is_at_end() and every chart: Chart {
+        if chart.backs(atlas) {
+          has_turn_gates(task.starts, chart, start.junction, arrived_by)
+        }
+      }))
     and (every end: Size {
       if is_exit(goal, end) { has_goal_gates(task.goals, atlas, goal, end) }
     })
@@ -41,8 +56,24 @@ spec fn is_task_for(task: Task, atlas: Atlas, start: Spot, goal: Spot) -> Bool {
     }
 }
 
-// A finished search between two spots on links.
-spec data Race { chart: Chart, atlas: Atlas, run: Finished, start: Spot, goal: Spot }
+// A task that may be for several drivers has all of one driver's, who sets off after `delay`.
+spec fn includes(whole: Task, own: Task, delay: Int) -> Bool {
+  (every gate in own.starts { has_gate(whole.starts, gate.place, delay + gate.seconds) })
+    and (every gate in own.goals { has_gate(whole.goals, gate.place, gate.seconds) })
+    and if own.to_beat is some(seconds) { matches(whole.to_beat, delay + seconds) }
+}
+
+// A finished search, and one driver's part in it, between two spots on links.
+spec data Race {
+  chart: Chart,
+  atlas: Atlas,
+  run: Finished,
+  start: Spot,
+  goal: Spot,
+  arrived_by: RoadIndex?,
+  task: Task,
+  delay: Int,
+}
 
 spec fn Race.holds(self) -> Bool {
   opaque
@@ -52,7 +83,8 @@ spec fn Race.holds(self) -> Bool {
     and identical(@run.closed, @atlas.closed_strands)
     and (@start.is_on(@chart) and @chart.is_link(@start.index))
     and (@goal.is_on(@chart) and @chart.is_link(@goal.index))
-    and is_task_for(@run.task, @atlas, @start, @goal)
+    and is_task_for(@task, @atlas, @start, @goal, @arrived_by)
+    and includes(@run.task, @task, @delay)
 }
 
 // The own place at one end of a link.
@@ -87,7 +119,7 @@ spec fn Race.is_late_inside(self, index: StrandIndex, at: Int, seconds: Int) -> 
     or @is_late_from(index, @chart.legs(index).size, at, seconds)
     or (index == @start.index
       and not @start.is_at_end()
-      and matches(@chart.time(index, @start.position, at), seconds))
+      and matches(@chart.time(index, @start.position, at), seconds - @delay))
 }
 
 spec fn Race.is_late_on(self, index: StrandIndex, at: Int, road: RoadIndex?, seconds: Int) -> Bool {
@@ -238,10 +270,11 @@ proof fn move_inside(race: Race, index: StrandIndex, from: Int, to: Int, seconds
 
 proof fn reach_start_gate(race: Race, end: Size, seconds: Int) {
   require race.holds(), is_exit(race.start, end)
+  require has_start_gates(race.task.starts, race.atlas, race.start)
   require race.chart.time(race.start.index, race.start.position, end) == seconds
-  claim race.run.is_too_late(own_at(race.chart, race.start.index, end), seconds)
+  claim race.run.is_too_late(own_at(race.chart, race.start.index, end), race.delay + seconds)
 
-  prove has_start_gate(race.run.task.starts, race.atlas, race.start, end)
+  prove has_start_gate(race.task.starts, race.atlas, race.start, end)
   prove every gate in race.run.task.starts { race.run.is_too_late(gate.place, gate.seconds) } by {
     too_late_at_start(race.run, gate)
   }
@@ -266,12 +299,6 @@ proof fn leave_link(race: Race, index: StrandIndex, end: Int, seconds: Int) {
   }
 }
 
-// The step may follow that road.
-spec fn may_turn(chart: Chart, road: RoadIndex?, step: Step) -> Bool {
-  not (road is some(from_road)
-    and chart.network.banned_turns.has(Turn { from_road, via: step.from, to_road: step.road }))
-}
-
 proof fn step_on_link(
   race: Race,
   road: RoadIndex?,
@@ -284,7 +311,7 @@ proof fn step_on_link(
   spec (chart, time) = (race.chart, step_time(race.chart.network, step))
 
   require race.holds(), chart.is_link(index), chart.is_leg(step, index, from, to)
-  require race.is_late_on(index, from, road, seconds), may_turn(chart, road, step)
+  require race.is_late_on(index, from, road, seconds), may_turn(chart.network, road, step)
 
   claim race.is_late_on(index, to, step.road, seconds + time)
 
@@ -336,7 +363,9 @@ proof fn step_in_dead_end(
 }
 
 proof fn take_step(race: Race, road: RoadIndex?, seconds: Int, step: Step) {
-  require race.holds(), can_drive(race.chart.network, step), may_turn(race.chart, road, step)
+  require race.holds(),
+    can_drive(race.chart.network, step),
+    may_turn(race.chart.network, road, step)
   require race.is_late(step.from, road, seconds)
   claim race.is_late(step.to, step.road, seconds + step_time(race.chart.network, step))
 
@@ -351,14 +380,34 @@ proof fn take_step(race: Race, road: RoadIndex?, seconds: Int, step: Step) {
 }
 
 proof fn late_at_start(race: Race) {
-  require race.holds()
-  claim race.is_late(race.start.junction, none, 0)
+  require race.holds(), has_start_gates(race.task.starts, race.atlas, race.start)
+  claim race.is_late(race.start.junction, none, race.delay)
 
   spec (index, at) = (race.start.index, race.start.position)
   strand_is_true(race.chart, index)
   late_on_link(race, index, at, none, 0)
   prove race.chart.time(index, at, at) == 0
   if race.start.is_at_end() { reach_start_gate(race, at, 0) }
+}
+
+proof fn late_after_turn(race: Race, step: Step) {
+  spec seconds = race.delay + step_time(race.chart.network, step)
+
+  require race.holds(), can_drive(race.chart.network, step)
+  require has_gate_after(race.task.starts, race.chart, step)
+
+  claim race.is_late(step.to, step.road, seconds)
+
+  spec (index, _, to) = race.chart.leg_for(step)
+  step_is_leg(race.chart, step)
+  late_on_link(race, index, to, step.road, seconds)
+  prove every gate in race.run.task.starts { race.run.is_too_late(gate.place, gate.seconds) } by {
+    too_late_at_start(race.run, gate)
+  }
+
+  prove every gate in race.task.starts {
+    race.run.is_too_late(gate.place, race.delay + gate.seconds)
+  }
 }
 
 proof fn reach_goal_gate(race: Race, end: Size, place: PlaceIndex, seconds: Int, time: Int) {
@@ -371,7 +420,7 @@ proof fn reach_goal_gate(race: Race, end: Size, place: PlaceIndex, seconds: Int,
   claim matches(race.run.search.best, seconds + time)
 
   prove is_place_of(race.atlas.tiles, place, own)
-  prove has_goal_gates(race.run.task.goals, race.atlas, race.goal, end)
+  prove has_goal_gates(race.task.goals, race.atlas, race.goal, end)
   prove has_gate(race.run.task.goals, place, time)
   prove every gate in race.run.task.goals {
     if gate.place == place { matches(race.run.search.best, seconds + gate.seconds) }
@@ -420,7 +469,7 @@ proof fn follow(race: Race, junction: JunctionIndex, road: RoadIndex?, seconds: 
 
   require race.holds(), race.is_late(junction, road, seconds)
   require route.is_legal(network, Trip { from: junction, to: race.goal.junction }, rest)
-  require rest.size == 0 or may_turn(race.chart, road, rest[0])
+  require rest.size == 0 or may_turn(race.chart.network, road, rest[0])
 
   claim matches(race.run.search.best, seconds + travel_time(network, rest))
 
@@ -434,20 +483,25 @@ proof fn follow(race: Race, junction: JunctionIndex, road: RoadIndex?, seconds: 
   }
 }
 
-proof fn wins(race: Race) {
-  spec trip = Trip { from: race.start.junction, to: race.goal.junction }
+proof fn wins(race: Race, steps: [Step]) {
+  spec network = race.chart.network
+  spec trip = Trip {
+    from: race.start.junction,
+    to: race.goal.junction,
+    arrived_by: race.arrived_by,
+  }
 
-  require race.holds()
+  require race.holds(), trip.from != trip.to, route.is_legal(network, trip, steps)
 
-  claim nothing_beats(race.chart.network, trip, race.run.search.best)
+  claim matches(race.run.search.best, race.delay + travel_time(network, steps))
 
-  late_at_start(race)
-  prove every steps: List<Step> {
-    if route.is_legal(race.chart.network, trip, steps) {
-      matches(race.run.search.best, travel_time(race.chart.network, steps))
-    }
-  } by {
-    follow(race, trip.from, none, 0, steps)
+  if has_start_gates(race.task.starts, race.atlas, race.start) {
+    late_at_start(race)
+    follow(race, trip.from, none, race.delay, steps)
+  } else {
+    prove has_turn_gates(race.task.starts, race.chart, trip.from, trip.arrived_by)
+    late_after_turn(race, steps[0])
+    follow(race, steps[0].to, steps[0].road, race.delay + step_time(network, steps[0]), steps[1..])
   }
 }
 
@@ -460,17 +514,48 @@ proof fn takes_the_climb(atlas: Atlas, climb: Climb, trip: Trip) {
   }
 }
 
-proof fn takes_the_best(atlas: Atlas, climb: Climb, trip: Trip, search: TwoWay, task: Task) {
-  require climb.is_for(atlas, trip), is_task_for(task, atlas, climb.start, climb.goal)
-  require not climb.start.is_in_dead_end(), not climb.goal.is_in_dead_end()
-  require search.has_finished(atlas.tiles, task), search.unit() == atlas.contents.unit
+// The search was for `whole`, which includes the task of a driver who's on a link after `delay`.
+proof fn takes_the_best(
+  atlas: Atlas,
+  climb: Climb,
+  trip: Trip,
+  search: TwoWay,
+  whole: Task,
+  task: Task,
+  delay: Int,
+) {
+  spec (start, goal, arrived_by) = (climb.start, climb.goal, climb.arrived_by)
+  spec on_links = spots.plus(search.best, -delay)
+
+  require climb.is_for(atlas, trip), is_task_for(task, atlas, start, goal, arrived_by)
+  require not start.is_in_dead_end(), not goal.is_in_dead_end(), start.junction != goal.junction
+  require search.has_finished(atlas.tiles, whole), search.unit() == atlas.contents.unit
+  require includes(whole, task, delay)
+
   claim every chart: Chart {
     if chart.backs(atlas) {
-      nothing_beats(chart.network, trip, spots.plus(climb.seconds, search.best))
+      nothing_beats(chart.network, trip, spots.plus(climb.seconds, on_links))
     }
   } by {
     spec saved = chart.evidence.parts.tiles
-    spec run = Finished { search, task, read: atlas.tiles, saved, closed: atlas.closed_strands }
-    wins(Race { chart, atlas, run, start: climb.start, goal: climb.goal })
+    spec run = Finished {
+      search,
+      task: whole,
+      read: atlas.tiles,
+      saved,
+      closed: atlas.closed_strands,
+    }
+
+    spec race = Race { chart, atlas, run, start, goal, arrived_by, task, delay }
+    prove race.holds()
+    prove every steps: List<Step> {
+      if route.is_legal(chart.network, climb.trip(), steps) {
+        matches(on_links, travel_time(chart.network, steps))
+      }
+    } by {
+      wins(race, steps)
+    }
+
+    prove nothing_beats(chart.network, climb.trip(), on_links)
   }
 }

@@ -58,7 +58,7 @@ fn Navigator.run_heat(
   for who, driver in drivers {
     if not begins <= driver.wait < ends { continue }
     climb = Climb.of(atlas, locate(atlas, driver.from), copy goal, driver.arrived_by)
-    heat.enter(atlas, who, climb, driver.wait - begins)
+    heat.enter(atlas, who, climb, driver.wait - begins, proof_only(driver.trip_to(to)))
   }
 
   @search.run(atlas, heat.task)
@@ -67,7 +67,11 @@ fn Navigator.run_heat(
   Arrival { who, seconds: begins + seconds }
 }
 
-fn Heat.enter(edit self, atlas: Atlas, who: Size, climb: Climb, wait: Int) {
+fn Heat.enter(edit self, atlas: Atlas, who: Size, climb: Climb, wait: Int, trip: ProofOnly<Trip>) {
+  proved require climb.is_for(atlas, trip)
+  proved require climb.start.junction == climb.goal.junction
+    or not (climb.start.is_in_dead_end() or climb.goal.is_in_dead_end())
+
   delay = wait + (climb.seconds else return)
   if climb.start.junction == climb.goal.junction { return @offer(who, delay) }
 

@@ -71,6 +71,8 @@ pub fn Router.answer(self, trip: Trip, edit search: Search) -> Answer {
 
 // Finds the driver who can get to a junction soonest, by one search. Of equals, it may be any.
 pub fn Router.soonest(self, drivers: [Driver], to: JunctionIndex, edit search: Search) -> Arrival? {
+  require to < @network.junctions.size
+  require every driver in drivers { driver.from < @network.junctions.size }
   claim every driver in drivers { driver.is_no_sooner(@network, to, result?.seconds) }
 
   starts = drivers.map(driver => Start {
@@ -80,6 +82,10 @@ pub fn Router.soonest(self, drivers: [Driver], to: JunctionIndex, edit search: S
 
   task = Task { starts, to }
   outcome = search.run(@places, task, @guide)
+  prove every i in 0..drivers.size { drivers[i].is_no_sooner(@network, to, outcome?.seconds) } by {
+    nothing_is_quicker(search, @network, @places, task, @guide, outcome?.seconds, task.starts[i])
+  }
+
   found = try outcome
   who = task.starts.find(found.start) else panic("a search sets off from one of its starts")
   Arrival { who, seconds: found.seconds }

@@ -52,6 +52,26 @@ spec fn Search.is_sound(self, places: [Place], task: Task, guide: Guide) -> Bool
     }
 }
 
+// Each place that has been reached is a start, and is waiting.
+spec fn Search.has_only_begun(self, places: [Place], task: Task, guide: Guide) -> Bool {
+  @labels.size == places.size
+    and is_heap(@queue.items(), is_before)
+    and @queues_only_reached()
+    and every at in 0..places.size {
+      if @has_reached(at) {
+        @is_waiting(at)
+          and @labels[at].estimate == guide.bound(places[at].junction, task.to)
+          and @labels[at].previous == at
+          and @labels[at].depth.steps == 0
+          and task.starts_at(at, @labels[at].seconds)
+      }
+    }
+}
+
+spec fn Task.starts_at(self, at: Int, seconds: Int) -> Bool {
+  any start in @starts { start.place == at and start.seconds == seconds }
+}
+
 // Each reached place is done, or can't beat the answer. With no answer, they're all done.
 pub spec fn Search.is_finished(
   self,
@@ -131,7 +151,7 @@ spec fn Search.leads_back(self, places: [Place], task: Task) -> Bool {
       @labels[at].seconds >= 0
         and @labels[at].depth.steps >= 0
         and if @labels[at].previous == at {
-          any start in task.starts { start.place == at and start.seconds == @labels[at].seconds }
+          task.starts_at(at, @labels[at].seconds)
         } else {
           @comes_by_a_move(places, at)
         }

@@ -110,7 +110,15 @@ fn Climb.move_start(edit self, atlas: Atlas, trip: ProofOnly<Trip>) {
   prove every chart: Chart {
     if chart.backs(atlas) { leads_to(chart.network, trip, @trip(), @seconds) }
   } by {
-    start_moves_out(chart, old @start, @goal)
+    start_moves_out(chart, old @start, @goal, old @arrived_by)
+    leads_on(
+      chart.network,
+      trip,
+      (old self).trip(),
+      @trip(),
+      old @seconds,
+      chart.time(old @start.index, 1, 0),
+    )
   }
 }
 
@@ -126,7 +134,15 @@ fn Climb.move_goal(edit self, atlas: Atlas, trip: ProofOnly<Trip>) {
   prove every chart: Chart {
     if chart.backs(atlas) { leads_to(chart.network, trip, @trip(), @seconds) }
   } by {
-    goal_moves_out(chart, @start, old @goal)
+    goal_moves_out(chart, @start, old @goal, @arrived_by)
+    leads_on(
+      chart.network,
+      trip,
+      (old self).trip(),
+      @trip(),
+      old @seconds,
+      chart.time(old @goal.index, 0, 1),
+    )
   }
 }
 

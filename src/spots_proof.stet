@@ -134,6 +134,28 @@ pub spec fn leads_to(network: Network, outer: Trip, inner: Trip, seconds: Int?) 
   }
 }
 
+proof fn leads_on(
+  network: Network,
+  outer: Trip,
+  middle: Trip,
+  inner: Trip,
+  first: Int?,
+  second: Int?,
+) {
+  require leads_to(network, outer, middle, first), leads_to(network, middle, inner, second)
+  claim leads_to(network, outer, inner, plus(first, second))
+
+  prove every bound: Bound {
+    if nothing_beats(network, inner, bound.seconds) {
+      nothing_beats(network, outer, plus(plus(first, second), bound.seconds))
+    }
+  } by {
+    spec further = Bound { seconds: plus(second, bound.seconds) }
+    prove nothing_beats(network, middle, further.seconds)
+    prove nothing_beats(network, outer, plus(first, further.seconds))
+  }
+}
+
 pub spec fn Climb.trip(self) -> Trip {
   Trip { from: @start.junction, to: @goal.junction, arrived_by: @arrived_by }
 }
@@ -165,8 +187,8 @@ proof fn is_not_beyond(chart: Chart, deep: Spot, other: Spot) {
   parent_of_stop(chart, deep.index, deep.position)
 }
 
-proof fn start_moves_out(chart: Chart, start: Spot, goal: Spot) {
-  spec trip = Trip { from: start.junction, to: goal.junction }
+proof fn start_moves_out(chart: Chart, start: Spot, goal: Spot, arrived_by: RoadIndex?) {
+  spec trip = Trip { from: start.junction, to: goal.junction, arrived_by }
 
   require chart.holds(), start.is_on(chart), goal.is_on(chart), start.is_deeper_than(goal)
 
@@ -215,19 +237,19 @@ proof fn drive_out(chart: Chart, index: StrandIndex, trip: Trip, steps: List<Ste
   }
 }
 
-proof fn goal_moves_out(chart: Chart, start: Spot, goal: Spot) {
-  spec trip = Trip { from: start.junction, to: goal.junction }
+proof fn goal_moves_out(chart: Chart, start: Spot, goal: Spot, arrived_by: RoadIndex?) {
+  spec trip = Trip { from: start.junction, to: goal.junction, arrived_by }
 
   require chart.holds(), start.is_on(chart), goal.is_on(chart), goal.is_deeper_than(start)
 
   claim leads_to(
     chart.network,
     trip,
-    Trip { from: start.junction, to: chart.stops(goal.index)[0].junction },
+    Trip { ..trip, to: chart.stops(goal.index)[0].junction },
     chart.time(goal.index, 0, 1),
   )
 
-  spec inner = Trip { from: start.junction, to: chart.stops(goal.index)[0].junction }
+  spec inner = Trip { ..trip, to: chart.stops(goal.index)[0].junction }
   is_not_beyond(chart, goal, start)
   prove every bound: Bound {
     every steps: List<Step> {
@@ -250,20 +272,16 @@ proof fn drive_in(chart: Chart, index: StrandIndex, trip: Trip, steps: List<Step
   require chart.holds(), is_legal(network, trip, steps), chart.stops(index).size == 2
   require steps.size <= 1 << 48
   require not is_beyond(chart, trip.from, index), is_beyond(chart, trip.to, index)
-  require nothing_beats(
-    network,
-    Trip { from: trip.from, to: chart.stops(index)[0].junction },
-    bound,
-  )
+  require nothing_beats(network, Trip { ..trip, to: chart.stops(index)[0].junction }, bound)
 
   claim matches(plus(chart.time(index, 0, 1), bound), travel_time(network, steps))
 
   decreases steps.size
 
   spec (before, last) = (steps[..steps.size - 1], steps[steps.size - 1])
-  prove is_legal(network, Trip { from: trip.from, to: last.from }, before)
+  prove is_legal(network, Trip { ..trip, to: last.from }, before)
   if is_beyond(chart, last.from, index) {
-    drive_in(chart, index, Trip { from: trip.from, to: last.from }, before, bound)
+    drive_in(chart, index, Trip { ..trip, to: last.from }, before, bound)
   } else {
     only_way_through(chart, index, last)
   }

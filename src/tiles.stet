@@ -86,6 +86,12 @@ pub spec fn may_be_restricted(tiles: [Tile], place: Int) -> Bool {
   place >= 0 and (tile.starts.size == 0 or tile.is_restricted(place % tile_size))
 }
 
+// The crossing is known to have a restricted place after its own.
+pub spec fn has_bans(tiles: [Tile], own: PlaceIndex) -> Bool {
+  tile = tiles.get((own + 1) / tile_size) else return false
+  tile.starts.size > 0 and tile.is_restricted((own + 1) % tile_size)
+}
+
 // The place is `own`, or one of the restricted places that follow it.
 pub spec fn is_place_of(tiles: [Tile], place: PlaceIndex, own: PlaceIndex) -> Bool {
   own <= place and every other in own + 1..place + 1 { may_be_restricted(tiles, other) }

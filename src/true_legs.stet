@@ -2,9 +2,9 @@
 // None of this is compiled.
 import ./atlas { Atlas }
 import ./chart { Chart, is_plan_of, strand_is_true }
-import ./evidence { is_true_leg }
+import ./evidence { is_true_ban, is_true_leg }
 import ./itinerary { Ban, Itinerary, Leg }
-import ./network { Network }
+import ./network { Network, Turn }
 import ./route { Step, Trip, can_drive, can_follow, is_legal, step_time, travel_time }
 import ./strands { StrandIndex, StrandPage, strand_in }
 
@@ -129,13 +129,41 @@ proof fn recorded_leg_is_real(chart: Chart, atlas: Atlas, leg: Leg) {
   }
 }
 
+// A road's leg has just the network's bans.
+pub proof fn bans_are_true(chart: Chart, arrival: Leg, turn: Turn, ban: Ban) {
+  spec (plan, network) = (chart.evidence.plan, chart.network)
+
+  require chart.holds(), chart.has_leg(turn.from_road, arrival)
+  require network.junctions.get(turn.via)?.number == ban.via
+  require network.roads.get(turn.to_road)?.number == ban.to_road
+
+  claim arrival.bans.has(ban) == network.banned_turns.has(turn)
+
+  spec (index, at) = (plan.roads[turn.from_road].strand, plan.roads[turn.from_road].position)
+  spec stops = chart.stops(index)
+  prove is_plan_of(plan, network, chart.closed) and chart.evidence.is_true()
+  prove chart.evidence.is_in_a_strand(turn.from_road)
+  strand_is_true(chart, index)
+  prove is_true_leg(plan, index, at, arrival, stops[at], stops[at + 1].junction)
+  numbers_differ(chart)
+  if arrival.bans.has(ban) { prove is_true_ban(plan, turn.from_road, ban) }
+  if network.banned_turns.has(turn) { prove chart.evidence.records_ban(turn) }
+}
+
 proof fn times_add_up(network: Network, legs: [Leg], steps: [Step]) {
   require steps.size == legs.size
   require every i in 0..legs.size { step_time(network, steps[i]) == legs[i].seconds }
   claim travel_time(network, steps) == legs.sum(leg => Int(leg.seconds))
 }
 
-pub proof fn legal_by_record(chart: Chart, atlas: Atlas, trip: Trip, found: Itinerary) {
+// `arrival` is the leg of the road that the driver has arrived by.
+pub proof fn legal_by_record(
+  chart: Chart,
+  atlas: Atlas,
+  trip: Trip,
+  arrival: Leg?,
+  found: Itinerary,
+) {
   spec network = chart.network
 
   require chart.backs(atlas), are_recorded(atlas.strand_pages, found.legs)
@@ -147,6 +175,11 @@ pub proof fn legal_by_record(chart: Chart, atlas: Atlas, trip: Trip, found: Itin
     found.legs,
   )
   require found.seconds == found.legs.sum(leg => Int(leg.seconds))
+  require if trip.arrived_by is some(road) and found.legs.first() is some(first) {
+    arrival is some(leg)
+      and chart.has_leg(road, leg)
+      and not leg.bans.has(Ban { via: first.from.number, to_road: first.road.number })
+  }
 
   claim is_route(network, trip, found)
 
@@ -157,6 +190,12 @@ pub proof fn legal_by_record(chart: Chart, atlas: Atlas, trip: Trip, found: Itin
 
   numbers_differ(chart)
   prove every i in 1..steps.size { can_follow(network, steps[i - 1], steps[i]) }
+  if trip.arrived_by is some(from_road)
+      and arrival is some(leg)
+      and found.legs.first() is some(first) {
+    spec turn = Turn { from_road, via: steps[0].from, to_road: steps[0].road }
+    bans_are_true(chart, leg, turn, Ban { via: first.from.number, to_road: first.road.number })
+  }
 
   times_add_up(network, found.legs, steps)
 }
