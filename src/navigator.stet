@@ -1,6 +1,6 @@
 // Answers trips from an atlas. A route leads out of any dead end that it starts in, along a link to
 // a crossing, from crossing to crossing, and then to its destination in the same way backward.
-part first_turns, navigator_soonest, first_turns_proof, navigator_proof
+part first_turns, navigator_soonest, first_turns_proof, navigator_proof, navigator_soonest_proof
 
 import ./atlas { Atlas, Unread, closed_strand_has_closed_road }
 import ./atlas_file { Source }
