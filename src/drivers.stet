@@ -21,3 +21,10 @@ pub spec fn Driver.is_no_sooner(self, network: Network, to: JunctionIndex, secon
     }
   }
 }
+
+// No legal route gets the driver there within this many seconds.
+pub spec fn Driver.misses(self, network: Network, to: JunctionIndex, deadline: Int) -> Bool {
+  every steps: List<Step> {
+    if is_legal(network, @trip_to(to), steps) { @wait + travel_time(network, steps) > deadline }
+  }
+}

@@ -1,9 +1,10 @@
 // Either router, behind the questions that sending vehicles asks of it.
 import ./atlas { Atlas, Unread }
+import ./chart { Chart }
 import ./drivers { Arrival, Driver }
 import ./fleet { Approach }
 import ./navigator { Navigator }
-import ./network { JunctionIndex }
+import ./network { JunctionIndex, Network }
 import ./report
 import ./route { Trip }
 import ./router { Router }
@@ -11,6 +12,15 @@ import ./search { Search }
 
 // An atlas has to have been read whole, with its road pages.
 pub type Finder = plain(read Router, Search) | atlas(read Atlas)
+
+// The network is the plain router's own, or is one that the atlas is true to.
+pub spec fn Finder.knows(self, network: Network) -> Bool {
+  opaque
+  match self {
+    :plain(router, _) => identical(router.network, network)
+    :atlas(atlas) => any chart: Chart { chart.backs(atlas) and identical(chart.network, network) }
+  }
+}
 
 pub fn Finder.of(router: Router) -> Finder { :plain(router, router.new_search()) }
 
@@ -43,6 +53,13 @@ pub fn Finder.find_approach(self, number: Int, junction: JunctionIndex) -> Appro
 
 // Of equals, it may be any.
 pub fn Finder.soonest(edit self, drivers: [Driver], to: JunctionIndex) -> Arrival? {
+  claim every network: Network {
+    if (old self).knows(network) {
+      @knows(network)
+        and every driver in drivers { driver.is_no_sooner(network, to, result?.seconds) }
+    }
+  }
+
   match edit self {
     :plain(router, search) => router.soonest(drivers, to, edit search)
     :atlas(atlas) => {
