@@ -30,6 +30,35 @@ or `-` for standard input, with two junction numbers on each line:
 The exit code is 0 for an answer, even "no route", 1 if the routers disagree, 2 for a mistake in the
 input, and 3 if something couldn't be written.
 
+## Sending vehicles
+`assign ROADS FLEET CALLS` serves the calls in order. Each gets the vehicle of its kind that can arrive
+soonest and hasn't been sent yet, or of equals, the first in the fleet. It takes the same options as
+`batch`, and CALLS may be `-`. Both lists may have blank lines and # comments.
+
+| Line or part | Meaning |
+|-|-|
+| `NAME KIND JUNCTION` | A vehicle or a call. A call of kind `any` takes every kind |
+| `by ROAD` | The vehicle is arriving by that road, so banned turns apply to its first step |
+| `free SECONDS` | The vehicle has to wait that long to set off |
+| `within SECONDS` | The call is only served by a vehicle that arrives in that time or less |
+
+    printf 'A1 ambulance 2 by 10\nA2 ambulance 2 free 30\n' > tmp/fleet
+    printf 'C1 ambulance 4\nC2 any 4 within 60\n' | tmp/directions assign examples/town.roads tmp/fleet -
+
+That prints:
+
+    Call C1: send A2
+    From Market Square (junction 2) to Hospital (junction 4)
+      1. Take Church Lane (road 12) to Hospital (junction 4), 50 s
+    Result: arrives in 80 s, 50 s driving
+
+    Call C2: none in time, the soonest is A1 in 85 s
+
+    Total: 2 calls, 1 sent
+
+A call may also get `no vehicle left` or `no route`, and the exit code is still 0. With `--compare`,
+the old router times every candidate, and has to find the same soonest vehicle and time.
+
 ## The roads file
 It's UTF-8 text, with lines in any order. Names are optional, and a line that begins with # is a comment.
 
@@ -42,7 +71,7 @@ It's UTF-8 text, with lines in any order. Names are optional, and a line that be
 | `closed ROAD` | The road is closed in both directions, until this line is removed |
 
 Unless it's empty, the file has to end with a line feed. Otherwise it may have been cut short, and
-every command refuses it with exit code 2. Trips need no final line feed.
+every command refuses it with exit code 2. Trips, fleets and calls need no final line feed.
 
 That doesn't catch every cut. A file that's cut exactly at the end of a line is still believed, and so
 is one where a line was appended to an unfinished one. Either can lose a closure. So to change the
@@ -63,7 +92,7 @@ the atlas from both ends of each trip, passing over dead ends and junctions that
 After any other edit, the roads are loaded again and the *plain router* answers, steered by the
 atlas's landmarks if they're still good. It also answers for a small file, for plain landmarks, and
 for an atlas from before the audit. That's slower, so if the landmarks are good and `prepare` would
-now save an atlas, `route` and `batch` say this once on standard error:
+now save an atlas, `route`, `batch` and `assign` say this once on standard error:
 
     directions: searching slowly until prepare is run again
 
@@ -83,15 +112,29 @@ the roads file is about 0.02 s of every run, and more on a processor without AVX
 Memory includes the C module's. A trip there examines about 190,000 junctions by the old router,
 29,000 by the plain router with landmarks, and 2,300 by the atlas.
 
+`assign` searches from many candidates at once. On that region, 100 calls for 300 vehicles take 0.2 s
+with an atlas, 5 s after a road is slowed, and 85 s with no landmarks. With 5,000 vehicles and an atlas,
+they take 1 s. `--compare` takes up to a minute for each call there.
+
 ## How sure it is
 **Proved of both routers,** for the network that the loader hands over and any search that returns:
 - No legal route is quicker than the answer, and "no route" means that there is none.
 - The directions lead from the start to the destination, use no closed road or banned turn, obey
-  one-way roads, and their roads add up to their time.
+  one-way roads, and their roads add up to their time. That includes a moving vehicle's first turn.
 - A junction's number finds that junction, and is only refused if there's no such junction.
 - A search for a route always comes to an end. That says nothing of how soon, or that it doesn't panic.
 
-**For the plain router,** that holds with no landmarks, and whatever a landmarks file holds. Its
+**Proved of choosing a vehicle,** by either router, for the fleet and the calls as they were parsed:
+- No vehicle is sent twice, or to a call for another kind, and an unserved call uses none up.
+- No candidate could legally arrive before the time that's given, and none that's earlier in the fleet
+  could arrive at that time. A sent vehicle's time is within the call's limit.
+- A call is only left unserved if no candidate could arrive in time.
+
+That a sent vehicle's own route gets it there at that time is checked on every call, and a mismatch
+would stop the program. Together those leave only one vehicle to send, whatever the landmarks. That the
+vehicle named by "none in time" could arrive as soon as is said is only tested.
+
+**For the plain router,** all that holds with no landmarks, and whatever a landmarks file holds. Its
 route is proved to pass the check that it's given before it's printed. Landmarks are never trusted
 if any road is faster than they recorded, wasn't recorded, or goes a way that it didn't. The roads
 that are recalled for that from an audited atlas are proved to be the ones that it was audited against.
@@ -103,7 +146,8 @@ src/chart.stet, and the claims on `Navigator.answer`. Those conditions rest on t
   as `--compare` does. Passing it is proved to be enough for the rules above, so the code that makes
   an atlas isn't trusted. It covers every junction, road, ban and link, and that the landmarks
   overestimate no link. Names are only compared when a saved atlas is audited again, and that
-  comparison is only tested.
+  comparison is only tested. An atlas that was saved before `assign` existed is the same as a new one,
+  but `prepare` didn't then check that it has no made-up ban.
 - *Any other run believes an atlas whose checksums match.* Each part has a CRC-64, which catches
   accidents. An atlas that's forged on purpose could give a wrong answer there, so keep it where
   only those who may edit the roads can write. With `--compare`, the worst that it can do is stop
@@ -135,4 +179,5 @@ that there's none when none is due, and that `prepare` ends it, are only tested.
 - That plain landmarks record the roads as they are, and that landmarks of either kind are accepted,
   stay accepted after harmless edits and make searches shorter.
 - That no input makes the program panic.
-- Reading trips, handing each to a router, the printed words, and the counts of junctions examined.
+- Reading trips, fleets and calls, looking up a `by` road, handing each to a router, the printed words,
+  and the counts of junctions examined. `assign`'s decisions are compared with a slow model's.
