@@ -114,7 +114,8 @@ Memory includes the C module's. A trip there examines about 190,000 junctions by
 
 `assign` searches from many candidates at once. On that region, 100 calls for 300 vehicles take 0.2 s
 with an atlas, 5 s after a road is slowed, and 85 s with no landmarks. With 5,000 vehicles and an atlas,
-they take 1 s. `--compare` takes up to a minute for each call there.
+they take 1 s. `--compare` takes about a minute for each call there. An atlas walks each candidate out of
+its dead end, so on a map that's one unbranched chain of 20,000 junctions, the same calls take 30 s.
 
 ## How sure it is
 **Proved of both routers,** for the network that the loader hands over and any search that returns:
