@@ -77,7 +77,6 @@ pub proof fn leg_is_found_by_number(chart: Chart, road: RoadIndex, index: Strand
   strand_is_true(chart, index)
   numbers_ascend(chart)
   prove is_true_leg(plan, index, at, legs[at], stops[at], stops[at + 1].junction)
-  prove stops[at].road == road
 }
 
 // The time along a strand between two positions today.

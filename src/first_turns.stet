@@ -49,14 +49,6 @@ fn turns_from(atlas: Atlas, own: PlaceIndex, arrival: Leg, via: Label) -> List<F
   tile = atlas.tile_of(own)
   var turns = List<FirstTurn>()
   for i in tile.starts[own % tile_size]..tile.starts[own % tile_size + 1] {
-    invariant every done in tile.starts[own % tile_size]..i {
-      every edge: Edge {
-        if tile.is_edge(done, leaves, edge) {
-          is_taken_or_banned(turns, atlas, edge, arrival, via.number)
-        }
-      }
-    }
-
     if tile.targets[i] & leaves == 0 { continue }
     link = atlas.strand(tile.ends[i] / 2)
     if arrival.bans_turn(via, link.legs[0]) { continue }

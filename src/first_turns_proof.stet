@@ -69,7 +69,6 @@ proof fn is_whole_link(
 
   strand_is_true(chart, start.index)
   strand_is_true(chart, index)
-  prove is_plan_of(chart.evidence.plan, chart.network, chart.closed)
 }
 
 proof fn has_edge_for(chart: Chart, atlas: Atlas, index: StrandIndex, from: Int, time: Int) {

@@ -318,7 +318,6 @@ proof fn step_on_link(
   spec (plan, own) = (chart.evidence.plan, own_at(chart, index, from))
   strand_is_true(chart, index)
   if chart.legs(index).size == 1 {
-    prove identical(plan.banned_turns, chart.network.banned_turns)
     prove every place: PlaceIndex {
       if stands_for(race.run.saved, plan, place, own, road)
           and race.run.is_too_late(place, seconds) {
@@ -495,11 +494,11 @@ proof fn wins(race: Race, steps: [Step]) {
 
   claim matches(race.run.search.best, race.delay + travel_time(network, steps))
 
+  // The driver is too late from the start, or else from the end of the first turn, and stays so.
   if has_start_gates(race.task.starts, race.atlas, race.start) {
     late_at_start(race)
     follow(race, trip.from, none, race.delay, steps)
   } else {
-    prove has_turn_gates(race.task.starts, race.chart, trip.from, trip.arrived_by)
     late_after_turn(race, steps[0])
     follow(race, steps[0].to, steps[0].road, race.delay + step_time(network, steps[0]), steps[1..])
   }
@@ -555,7 +554,5 @@ proof fn takes_the_best(
     } by {
       wins(race, steps)
     }
-
-    prove nothing_beats(chart.network, climb.trip(), on_links)
   }
 }

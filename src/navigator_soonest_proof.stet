@@ -35,10 +35,6 @@ spec fn is_entered(task: Task, atlas: Atlas, trip: Trip, wait: Int) -> Bool {
 proof fn stays_entered(later: Task, task: Task, atlas: Atlas, trip: Trip, wait: Int) {
   require grows_from(later, task), is_entered(task, atlas, trip, wait)
   claim is_entered(later, atlas, trip, wait)
-
-  prove every whole: Task {
-    if grows_from(whole, later) { grows_from(whole, task) }
-  }
 }
 
 proof fn enters_by_climb(task: Task, atlas: Atlas, climb: Climb, trip: Trip, wait: Int) {
@@ -47,15 +43,6 @@ proof fn enters_by_climb(task: Task, atlas: Atlas, climb: Climb, trip: Trip, wai
   claim is_entered(task, atlas, trip, wait)
 
   takes_the_climb(atlas, climb, trip)
-  prove every whole: Task {
-    every search: TwoWay {
-      if grows_from(whole, task) and has_run(search, atlas, whole) {
-        is_bound_for(atlas, trip, wait, search.best)
-      }
-    }
-  } by {
-    prove if climb.seconds is some(seconds) { matches(search.best, wait + seconds) }
-  }
 }
 
 proof fn enters_by_gates(
@@ -98,7 +85,4 @@ proof fn cannot_beat_heat(
   require chart.backs(atlas), has_run(search, atlas, task)
   require is_entered(task, atlas, driver.trip_to(to), driver.wait - begins)
   claim driver.is_no_sooner(chart.network, to, spots.plus(search.best, begins))
-
-  prove grows_from(task, task)
-  prove is_bound_for(atlas, driver.trip_to(to), driver.wait - begins, search.best)
 }

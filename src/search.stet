@@ -96,11 +96,8 @@ fn Search.queue_starts(edit self, places: [Place], task: Task, guide: Guide) {
   proved require every at in 0..places.size { not @has_reached(at) }
   claim @is_sound(places, task, guide) and @has_only_begun(places, task, guide)
 
-  for i, start in task.starts {
+  for start in task.starts {
     invariant @has_only_begun(places, task, guide)
-    invariant every k in 0..i {
-      @reaches_within(task.starts[k].place, task.starts[k].seconds)
-    }
 
     known = @labels[start.place]
     if known.search_number == @number and known.seconds <= start.seconds { continue }

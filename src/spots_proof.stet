@@ -144,16 +144,6 @@ proof fn leads_on(
 ) {
   require leads_to(network, outer, middle, first), leads_to(network, middle, inner, second)
   claim leads_to(network, outer, inner, plus(first, second))
-
-  prove every bound: Bound {
-    if nothing_beats(network, inner, bound.seconds) {
-      nothing_beats(network, outer, plus(plus(first, second), bound.seconds))
-    }
-  } by {
-    spec further = Bound { seconds: plus(second, bound.seconds) }
-    prove nothing_beats(network, middle, further.seconds)
-    prove nothing_beats(network, outer, plus(first, further.seconds))
-  }
 }
 
 pub spec fn Climb.trip(self) -> Trip {

@@ -143,10 +143,8 @@ pub proof fn bans_are_true(chart: Chart, arrival: Leg, turn: Turn, ban: Ban) {
   spec stops = chart.stops(index)
   prove is_plan_of(plan, network, chart.closed) and chart.evidence.is_true()
   prove chart.evidence.is_in_a_strand(turn.from_road)
-  strand_is_true(chart, index)
   prove is_true_leg(plan, index, at, arrival, stops[at], stops[at + 1].junction)
   numbers_differ(chart)
-  if arrival.bans.has(ban) { prove is_true_ban(plan, turn.from_road, ban) }
   if network.banned_turns.has(turn) { prove chart.evidence.records_ban(turn) }
 }
 
