@@ -1,7 +1,11 @@
 # Notes
 
 ## Open questions
-None.
+- Do bans apply across a pickup? The ticket doesn't say, but rule 3 does, and the steps are one journey.
+  So the way on never begins with a turn that's banned from the road that the vehicle came by. It can
+  be slower than `route` from the call's junction, or be "no route" where `route` finds one.
+- Should a vehicle reach a call later, if that would finish sooner? The ticket says that when it reaches
+  the call doesn't change, so it doesn't, even if that leaves it no way on.
 
 ## Rules that must always hold
 1. The new router gives exactly the old router's travel time, in whole seconds, or both say that
@@ -20,7 +24,12 @@ None.
 9. No vehicle is sent to two calls, or to a call for another kind.
 10. No candidate could legally arrive sooner than the one sent, and a call is only left unserved if
     none could arrive in time. Landmarks never change who is sent.
-11. A moving vehicle is never told to begin with a banned turn.
+11. A moving vehicle is never told to begin with a banned turn. That includes the way on from a pickup.
+12. Adding `then` never changes who is sent to any call, or how soon they reach it.
+13. The steps lead through the call's junction to the `then` junction with no gaps, and add up to
+    Finish's driving time.
+14. No legal journey that reaches the call as soon could finish sooner, and I'm only told "Finish: no
+    route" when none has a way on. So landmarks never change a Finish line.
 
 ## Other rules that a user would notice
 ### Settled by the owner
@@ -54,7 +63,9 @@ None.
 - A trip of `route` or `batch` starts at a junction and not on a road, so no ban applies to its first
   step. The same goes for a vehicle with no `by`.
 - A trip from a junction to itself takes 0 seconds, and has no steps.
-- Of several equally quick routes, any may be given, and landmarks may change which.
+- Of several equally quick routes, any may be given, and landmarks may change which. For a call with
+  `then`, it's one that allows the quickest way on, so adding `then` may change the steps to the call.
+- A vehicle that's already at the call's junction carries on under the bans of its `by` road.
 - Directions have a line for each road, with its number, even where the name stays the same.
 - "Junctions examined" counts each junction that a search stood at once, including both ends. A search
   through an atlas only stands at crossings, so it adds the other junctions along its route.
@@ -78,7 +89,7 @@ None.
   in the roads, the trips, the fleet and the calls.
 - A batch goes on after a disagreement, and exits with 1 at the end.
 - `assign` reports one mistake: the roads file's if it has one, or else the fleet's first, or else the
-  calls' first. A line that has `by`, `free` or `within` twice is malformed.
+  calls' first. A line that has `by`, `free`, `within` or `then` twice is malformed.
 - `any` is only special in a call. A vehicle of kind `any` is only sent to calls of kind `any`.
 - Names and kinds are compared byte for byte, and needn't be UTF-8. A vehicle and a call may share a
   name. Control characters and invalid bytes in a name are printed as U+FFFD.
