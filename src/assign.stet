@@ -33,12 +33,17 @@ pub fn Shift.run(self, take finder: Finder, second_opinion: read OldRouter?) -> 
     var text = report.decision(@fleet, call, outcome).into_bytes()
     if outcome is :send(arrival) {
       driver = @fleet[arrival.who].driver
-      driving = arrival.seconds - driver.wait
-      if finder.add_steps(edit text, driver.trip_to(call.junction)) != driving {
+      trip = driver.trip_to(call.junction)
+      drive = finder.quickest(trip) else panic("the vehicle has a route")
+      if driver.wait + drive.seconds != arrival.seconds {
         panic("the vehicle's time isn't its route's")
       }
 
-      text.extend(report.arrival_time(arrival.seconds, driving))
+      text.extend(
+        report.from_line(finder.junction_label(trip.from), finder.junction_label(trip.to))
+      )
+      finder.add_steps(edit text, drive.steps, 1)
+      text.extend(report.arrival_time(arrival.seconds, drive.seconds))
       sent += 1
     }
 

@@ -3,12 +3,14 @@ import ./atlas { Atlas, Unread }
 import ./chart { Chart }
 import ./drivers { Arrival, Driver }
 import ./fleet { Approach }
+import ./itinerary { Itinerary }
 import ./navigator { Navigator }
 import ./network { JunctionIndex, Network }
 import ./report
-import ./route { Trip }
+import ./route { Route, Step, Trip }
 import ./router { Router }
 import ./search { Search }
+import ./spots { locate }
 
 // An atlas has to have been read whole, with its road pages.
 pub type Finder = plain(read Router, Search) | atlas(read Atlas)
@@ -69,19 +71,50 @@ pub fn Finder.soonest(edit self, drivers: [Driver], to: JunctionIndex) -> Arriva
   }
 }
 
-// Adds a trip's From line and the steps of its quickest route, and returns how long they take.
-pub fn Finder.add_steps(edit self, edit out: List<u8>, trip: Trip) -> Int? {
+// A route that has passed either router's check.
+pub data Drive { steps: List<Step>, seconds: Int }
+
+fn Drive.of(route: Route) -> Drive { Drive { steps: route.steps, seconds: route.seconds } }
+
+fn Drive.in_atlas(atlas: Atlas, itinerary: Itinerary) -> Drive {
+  steps = itinerary.legs.map(leg => Step {
+    road: atlas.find_road(leg.road.number) else panic("an atlas lists its roads"),
+    from: atlas.find_junction(leg.from.number) else panic("a road's ends are junctions"),
+    to: atlas.find_junction(leg.to.number) else panic("a road's ends are junctions"),
+  })
+
+  Drive { steps, seconds: itinerary.seconds }
+}
+
+pub fn Finder.quickest(edit self, trip: Trip) -> Drive? {
   match edit self {
-    :plain(router, search) => {
-      answer = router.answer(trip, edit search)
-      out.extend(report.steps(router.network, trip, answer))
-      answer.route?.seconds
-    }
+    :plain(router, search) => Drive.of(try router.answer(trip, edit search).route)
     :atlas(atlas) => from_whole_atlas(() => {
       var navigator = Navigator.new(atlas)
-      found = navigator.answer(atlas, trip)
-      report.add_steps(edit out, found)
-      found.itinerary?.seconds
+      navigator.answer(atlas, trip).itinerary.map(itinerary => Drive.in_atlas(atlas, itinerary))
+    })
+  }
+}
+
+pub fn Finder.junction_label(self, junction: JunctionIndex) -> Text {
+  match self {
+    :plain(router, _) => report.junction_label(router.network, junction)
+    :atlas(atlas) =>
+      from_whole_atlas(() => report.atlas_junction_label(locate(atlas, junction).label()))
+  }
+}
+
+// Adds a line for each step, numbered from `first`.
+pub fn Finder.add_steps(self, edit out: List<u8>, steps: [Step], first: Int) {
+  match self {
+    :plain(router, _) => out.extend(report.step_lines(router.network, steps, first))
+    :atlas(atlas) => from_whole_atlas(() => {
+      legs = steps.map(step => {
+        leg = atlas.leg_of(step.road)
+        if leg.to.number == atlas.junction(step.to).0 { leg } else { leg.turned() }
+      })
+
+      report.add_legs(edit out, legs, first)
     })
   }
 }

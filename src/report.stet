@@ -2,12 +2,13 @@
 import printf
 import ./fleet { Call, Vehicle }
 import ./guide { Distrust }
+import ./itinerary { Leg }
 import ./layout { Label }
 import ./navigator { Directions }
 import ./network { JunctionIndex, Network }
 import ./old_router { OldAnswer }
 import ./roster { Outcome }
-import ./route { Trip }
+import ./route { Step, Trip }
 import ./router { Answer }
 
 // The number is always given, since two roads from one junction may share a name.
@@ -16,7 +17,7 @@ fn label(kind: Str, number: Int, name: Str) -> Text {
   "{printf.replace_control_chars(name)} ({kind} {number})"
 }
 
-fn junction_label(network: Network, index: JunctionIndex) -> Text {
+pub fn junction_label(network: Network, index: JunctionIndex) -> Text {
   junction = network.junctions[index]
   label("junction", junction.number, junction.name)
 }
@@ -28,23 +29,24 @@ fn outcome(seconds: Int?, examined: Int) -> Text {
   "{time}, {examined_text(examined)}"
 }
 
+pub fn from_line(from: Str, to: Str) -> Text { "From {from} to {to}\n" }
+
 pub fn directions(network: Network, trip: Trip, answer: Answer) -> Text {
-  var text = steps(network, trip, answer)
+  var text = from_line(junction_label(network, trip.from), junction_label(network, trip.to))
+  if answer.route is some(route) { text.add(step_lines(network, route.steps, 1)) }
   text.add("Result: {outcome(answer.route?.seconds, answer.examined)}\n")
   text
 }
 
-// The From line, and a line for each step.
-pub fn steps(network: Network, trip: Trip, answer: Answer) -> Text {
-  var text = "From {junction_label(network, trip.from)} to {junction_label(network, trip.to)}\n"
-  if answer.route is some(route) {
-    for i, step in route.steps {
-      road = network.roads[step.road]
-      road_label = label("road", road.number, road.name)
-      text.add(
-        "  {i + 1}. Take {road_label} to {junction_label(network, step.to)}, {road.seconds} s\n"
-      )
-    }
+// A line for each step, numbered from `first`.
+pub fn step_lines(network: Network, steps: [Step], first: Int) -> Text {
+  var text = ""
+  for i, step in steps {
+    road = network.roads[step.road]
+    road_label = label("road", road.number, road.name)
+    text.add(
+      "  {first + i}. Take {road_label} to {junction_label(network, step.to)}, {road.seconds} s\n"
+    )
   }
 
   text
@@ -52,29 +54,31 @@ pub fn steps(network: Network, trip: Trip, answer: Answer) -> Text {
 
 // The same words as `directions`, for a route from an atlas.
 pub fn add_directions(edit out: List<u8>, found: Directions) {
-  add_steps(edit out, found)
-  out.extend("Result: {outcome(found.itinerary?.seconds, found.examined)}\n")
-}
-
-pub fn add_steps(edit out: List<u8>, found: Directions) {
   out.extend("From ")
   add_label(edit out, "junction ", found.from)
   out.extend(" to ")
   add_label(edit out, "junction ", found.to)
   out.push('\n')
-  if found.itinerary is some(itinerary) {
-    for i, leg in itinerary.legs {
-      out.extend("  ")
-      out.extend_number(i + 1, 10)
-      out.extend(". Take ")
-      add_label(edit out, "road ", leg.road)
-      out.extend(" to ")
-      add_label(edit out, "junction ", leg.to)
-      out.extend(", ")
-      out.extend_number(leg.seconds, 10)
-      out.extend(" s\n")
-    }
+  if found.itinerary is some(itinerary) { add_legs(edit out, itinerary.legs, 1) }
+  out.extend("Result: {outcome(found.itinerary?.seconds, found.examined)}\n")
+}
+
+pub fn add_legs(edit out: List<u8>, legs: [Leg], first: Int) {
+  for i, leg in legs {
+    out.extend("  ")
+    out.extend_number(first + i, 10)
+    out.extend(". Take ")
+    add_label(edit out, "road ", leg.road)
+    out.extend(" to ")
+    add_label(edit out, "junction ", leg.to)
+    out.extend(", ")
+    out.extend_number(leg.seconds, 10)
+    out.extend(" s\n")
   }
+}
+
+pub fn atlas_junction_label(junction: Label) -> Text {
+  label("junction", junction.number, junction.name.utf8_lossy())
 }
 
 // An atlas's names are already safe to print.
