@@ -1,8 +1,9 @@
 // Serves a list of calls in order, and prints who is sent to each.
 import cores
-import ./drivers { Arrival }
+import ./drivers { Arrival, Driver }
 import ./finder { Finder }
 import ./fleet { Call, Vehicle, parse_calls, parse_fleet }
+import ./journey { Journey, plan_journey }
 import ./old_router { OldRouter }
 import ./report
 import ./roster { Roster }
@@ -33,17 +34,13 @@ pub fn Shift.run(self, take finder: Finder, second_opinion: read OldRouter?) -> 
     var text = report.decision(@fleet, call, outcome).into_bytes()
     if outcome is :send(arrival) {
       driver = @fleet[arrival.who].driver
-      trip = driver.trip_to(call.junction)
-      drive = finder.quickest(trip) else panic("the vehicle has a route")
-      if driver.wait + drive.seconds != arrival.seconds {
+      journey = plan_journey(edit finder, driver.trip_to(call.junction), call.destination)
+        else panic("the vehicle has a route")
+      if driver.wait + journey.to_call.seconds != arrival.seconds {
         panic("the vehicle's time isn't its route's")
       }
 
-      text.extend(
-        report.from_line(finder.junction_label(trip.from), finder.junction_label(trip.to))
-      )
-      finder.add_steps(edit text, drive.steps, 1)
-      text.extend(report.arrival_time(arrival.seconds, drive.seconds))
+      add_journey(edit text, finder, driver, call, journey)
       sent += 1
     }
 
@@ -59,6 +56,24 @@ pub fn Shift.run(self, take finder: Finder, second_opinion: read OldRouter?) -> 
 
   print(report.calls_summary(@calls.size, sent))
   disagreements
+}
+
+fn add_journey(edit out: List<u8>, finder: Finder, driver: Driver, call: Call, journey: Journey) {
+  to_call = journey.to_call
+  out.extend(
+    report.from_line(finder.junction_label(driver.from), finder.junction_label(call.junction))
+  )
+  finder.add_steps(edit out, to_call.steps, 1)
+  out.extend(report.arrival_time(driver.wait + to_call.seconds, to_call.seconds))
+
+  destination = call.destination else return
+  out.extend(report.then_line(finder.junction_label(destination)))
+  if journey.onward is some(onward) {
+    finder.add_steps(edit out, onward.steps, to_call.steps.size + 1)
+  }
+
+  driving = journey.onward.map(onward => to_call.seconds + onward.seconds)
+  out.extend(report.finish_time(driver.wait, driving))
 }
 
 // The old router times each candidate by a search of its own.

@@ -5,7 +5,14 @@ import ./trips { BadRequest, has_entry }
 
 // Names and kinds are bytes, since decoding could make two that differ the same.
 pub data Vehicle { name: List<u8>, kind: List<u8>, driver: Driver }
-pub data Call { name: List<u8>, kind: List<u8>, junction: JunctionIndex, time_limit: u32? }
+
+pub data Call {
+  name: List<u8>,
+  kind: List<u8>,
+  junction: JunctionIndex,
+  time_limit: u32?,
+  destination: JunctionIndex? = none,  // Where the vehicle goes on to, if it's a pickup.
+}
 
 // A road, and whether it runs into the junction that was asked about.
 pub data Approach { road: RoadIndex, leads_there: Bool }
@@ -18,7 +25,7 @@ pub fn parse_fleet<E>(
 ) -> List<Vehicle> {
   var fleet = List<Vehicle>()
   each_entry(text, :fleet, entry => {
-    from = entry.locate(find_junction)
+    from = entry.locate(entry.junction, find_junction)
     var driver = Driver { from, wait: entry.wait else 0 }
     if entry.road is some(number) {
       approach = find_approach(number, from) else fail entry.mistake("there's no road {number}")
@@ -38,8 +45,14 @@ pub fn parse_fleet<E>(
 pub fn parse_calls<E>(text: [u8], find_junction: fn(Int) -> JunctionIndex? fails E) -> List<Call> {
   var calls = List<Call>()
   each_entry(text, :calls, entry => {
-    junction = entry.locate(find_junction)
-    calls.push(Call { name: entry.name, kind: entry.kind, junction, time_limit: entry.time_limit })
+    junction = entry.locate(entry.junction, find_junction)
+    calls.push(Call {
+      name: entry.name,
+      kind: entry.kind,
+      junction,
+      time_limit: entry.time_limit,
+      destination: entry.destination.map(number => entry.locate(number, find_junction)),
+    })
   })
 
   calls
@@ -47,7 +60,7 @@ pub fn parse_calls<E>(text: [u8], find_junction: fn(Int) -> JunctionIndex? fails
 
 table ListKind | options: Str {
   fleet        | "by ROAD and free SECONDS"
-  calls        | "within SECONDS"
+  calls        | "within SECONDS and then JUNCTION"
 }
 
 // A line of either list, with its numbers as they were written. `context` says which line it is.
@@ -59,12 +72,13 @@ data Entry {
   road: Int? = none,
   wait: u32? = none,
   time_limit: u32? = none,
+  destination: Int? = none,
 }
 
 fn Entry.mistake(self, problem: Str) -> BadRequest { BadRequest { message: "{@context}{problem}" } }
 
-fn Entry.locate<E>(self, find: fn(Int) -> JunctionIndex? fails E) -> JunctionIndex {
-  find(@junction) else fail @mistake("there's no junction {@junction}")
+fn Entry.locate<E>(self, number: Int, find: fn(Int) -> JunctionIndex? fails E) -> JunctionIndex {
+  find(number) else fail @mistake("there's no junction {number}")
 }
 
 fn each_entry<E>(text: [u8], list: ListKind, handle: fn(Entry) fails E) {
@@ -98,6 +112,7 @@ fn parse_entry(line: [u8], list: ListKind, context: Str) -> Entry? {
       (:fleet, "by") if entry.road is none => entry.road = number
       (:fleet, "free") if entry.wait is none => entry.wait = try u32.of(number)
       (:calls, "within") if entry.time_limit is none => entry.time_limit = try u32.of(number)
+      (:calls, "then") if entry.destination is none => entry.destination = number
       else => return none
     }
   }

@@ -38,6 +38,12 @@ test "a vehicle's options come in either order, among comments and any spacing" 
   expect fleet[0].name == "by".bytes and fleet[0].kind == "free".bytes
 }
 
+test "a call's destination comes before or after its limit" {
+  calls = parse_calls("A x 1 then 2 within 9\nB x 1 within 8 then 1\nthen then 3", one_digit)
+  expect calls.map(call => call.destination) == [some(2), some(1), none]
+  expect calls.map(call => call.time_limit) == [some(9), some(8), none]
+}
+
 test "names and kinds that aren't UTF-8 stay different" {
   fleet = fleet_in(concat([[0xe8], " ", [0xe8], " 1\n", [0xe9], " ", [0xe9], " 1\n"]))
   expect fleet[0].name != fleet[1].name and fleet[0].kind != fleet[1].kind
@@ -55,6 +61,7 @@ test fleet_problem {
 test calls_problem {
   "C2 any 1 within 0"          => none
   "C2 any 1 within 4294967295" => none
+  "C2 van 1 then 10"           => "there's no junction 10"
   "C1 tow 2"                   => "the name C1 is repeated"
   "C2 van -1"                  => "there's no junction -1"
 }
@@ -62,7 +69,7 @@ test calls_problem {
 test "a line with a part that's missing, repeated, unknown or out of range is malformed" {
   for rest in [
     "", "x", "1 by", "1 by x", "1 by 1 by 1", "1 free 1 free 1", "1 free -1", "1 free 4294967296",
-    "1 free 1.5", "1 within 5", "1 BY 1", "1 # note",
+    "1 free 1.5", "1 within 5", "1 then 2", "1 BY 1", "1 # note",
   ] {
     expect fleet_problem("A2 van {rest}")
       == "expected NAME KIND JUNCTION, and perhaps by ROAD and free SECONDS"
@@ -74,11 +81,16 @@ test "a line with a part that's missing, repeated, unknown or out of range is ma
     "1 within -1",
     "1 within 4294967296",
     "1 within 1 within 1",
+    "1 then",
+    "1 then x",
+    "1 then within 5",
+    "1 then 2 then 2",
+    "1 then 2 within 5 then 3",
     "1 by 1",
     "1 free 1",
   ] {
     expect calls_problem("C2 van {rest}")
-      == "expected NAME KIND JUNCTION, and perhaps within SECONDS"
+      == "expected NAME KIND JUNCTION, and perhaps within SECONDS and then JUNCTION"
   }
 }
 

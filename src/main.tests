@@ -728,6 +728,8 @@ test "a mistake in the fleet or the calls refuses the run, with no warning" with
       "C1 ambulance 4\nC1 ambulance 2\n",
       options,
     ) == refusal("line 2 of the calls: the name C1 is repeated")
+    expect run_assign("A1 ambulance 1\n", "C1 ambulance 6 then 4\nC2 tow 6 then 9\n", options)
+      == refusal("line 2 of the calls: there's no junction 9")
     expect run_command("assign nowhere fleet calls {options}")
       == refusal("calls: no such file or folder")
   })
@@ -813,6 +815,155 @@ test "assign goes on after a disagreement about the time, the vehicle or there b
         stdout: "Call C1: {late} DISAGREES\n\nCall C2: {late} agrees\n\nTotal: 2 calls, 0 sent\n",
         stderr: "directions: the two routers disagree\n",
       }
+  })
+}
+
+// Gives the scene the options for the plain router, or for an atlas.
+fn with_each_router(scene: fn(Str)) { with_atlas(() => scene(each("", "--landmarks marks"))) }
+
+test "a pickup's steps carry on to its destination, and Finish counts the wait" with scenarios {
+  with_each_router(options => {
+    stdout = """
+      Call C1: send A1
+      From Depot (junction 1) to School (junction 6)
+        1. Take Ring Road (road 16) to School (junction 6), 90 s
+      Result: arrives in 120 s, 90 s driving
+      Then to Hospital (junction 4)
+        2. Take Ring Road (road 17) to Hospital (junction 4), 120 s
+      Finish: arrives in 240 s, 210 s driving
+
+      Total: 1 call, 1 sent
+
+      """
+    fleet = "A1 ambulance 1 free 30\n"
+    calls = "C1 ambulance 6 then 4\n"
+    expect run_assign(fleet, calls, options) == CommandResult { stdout }
+  })
+}
+
+test "a limit only applies to reaching the call" with scenarios {
+  with_each_router(options => {
+    stdout = """
+      Call C1: send A1
+      From Old Mill (junction 5) to Depot (junction 1)
+        1. Take Mill Lane (road 14) to Depot (junction 1), 30 s
+      Result: arrives in 30 s, 30 s driving
+      Then to Hospital (junction 4)
+        2. Take High Street (road 10) to Market Square (junction 2), 60 s
+        3. Take Station Road (road 11) to Station (junction 3), 45 s
+        4. Take Goods Yard (road 13) to Hospital (junction 4), 40 s
+      Finish: arrives in 175 s, 175 s driving
+
+      Call C2: none in time, the soonest is A2 in 120 s
+
+      Call C3: send A2
+      From Hospital (junction 4) to School (junction 6)
+        1. Take Ring Road (road 17) to School (junction 6), 120 s
+      Result: arrives in 120 s, 120 s driving
+      Then to Depot (junction 1)
+        2. Take Ring Road (road 16) to Depot (junction 1), 90 s
+      Finish: arrives in 210 s, 210 s driving
+
+      Call C4: no vehicle left
+
+      Total: 4 calls, 2 sent
+
+      """
+    fleet = "A1 ambulance 5\nA2 ambulance 4\n"
+    calls = "C1 ambulance 1 then 4 within 30\nC2 any 6 within 119 then 1\nC3 any 6 within 120 then 1\nC4 any 3 then 4\n"
+    expect run_assign(fleet, calls, options) == CommandResult { stdout }
+  })
+}
+
+test "a vehicle may be at the call already, and so may the destination" with scenarios {
+  with_each_router(options => {
+    stdout = """
+      Call C1: send A1
+      From Station (junction 3) to Station (junction 3)
+      Result: arrives in 5 s, 0 s driving
+      Then to Hospital (junction 4)
+        1. Take Goods Yard (road 13) to Hospital (junction 4), 40 s
+      Finish: arrives in 45 s, 40 s driving
+
+      Call C2: send T1
+      From Depot (junction 1) to Old Mill (junction 5)
+        1. Take Mill Lane (road 14) to Old Mill (junction 5), 30 s
+      Result: arrives in 30 s, 30 s driving
+      Then to Old Mill (junction 5)
+      Finish: arrives in 30 s, 30 s driving
+
+      Total: 2 calls, 2 sent
+
+      """
+    fleet = "A1 ambulance 3 free 5\nT1 tow 1\n"
+    calls = "C1 ambulance 3 then 4\nC2 tow 5 then 5\n"
+    expect run_assign(fleet, calls, options) == CommandResult { stdout }
+  })
+}
+
+test "a vehicle is still sent if there's no way on" with scenarios {
+  with_each_router(options => {
+    stdout = """
+      Call C1: no route
+
+      Call C2: send A1
+      From Depot (junction 1) to Old Mill (junction 5)
+        1. Take Mill Lane (road 14) to Old Mill (junction 5), 30 s
+      Result: arrives in 30 s, 30 s driving
+      Then to Island (junction 8)
+      Finish: no route
+
+      Call C3: send A2
+      From School (junction 6) to Depot (junction 1)
+        1. Take Ring Road (road 16) to Depot (junction 1), 90 s
+      Result: arrives in 90 s, 90 s driving
+
+      Total: 3 calls, 2 sent
+
+      """
+    fleet = "A1 ambulance 1\nA2 ambulance 6\n"
+    calls = "C1 ambulance 8 then 4\nC2 ambulance 5 then 8\nC3 ambulance 1\n"
+    expect run_assign(fleet, calls, options) == CommandResult { stdout }
+  })
+}
+
+test "the way on doesn't begin with a turn that's banned from the way in" with scenarios {
+  with_each_router(options => {
+    stdout = """
+      Call C1: send A1
+      From Market Square (junction 2) to Market Square (junction 2)
+      Result: arrives in 0 s, 0 s driving
+      Then to Hospital (junction 4)
+        1. Take Station Road (road 11) to Station (junction 3), 45 s
+        2. Take Goods Yard (road 13) to Hospital (junction 4), 40 s
+      Finish: arrives in 85 s, 85 s driving
+
+      Call C2: send A2
+      From Depot (junction 1) to Market Square (junction 2)
+        1. Take High Street (road 10) to Market Square (junction 2), 60 s
+      Result: arrives in 60 s, 60 s driving
+      Then to Hospital (junction 4)
+        2. Take Station Road (road 11) to Station (junction 3), 45 s
+        3. Take Goods Yard (road 13) to Hospital (junction 4), 40 s
+      Finish: arrives in 145 s, 145 s driving
+
+      Total: 2 calls, 2 sent
+
+      """
+    fleet = "A1 van 2 by 10\nA2 van 1\n"
+    calls = "C1 van 2 then 4\nC2 van 2 then 4\n"
+    expect run_assign(fleet, calls, options) == CommandResult { stdout }
+  })
+}
+
+test "a bad destination refuses the run, even if its call would go unserved" with scenarios {
+  in_town(() => {
+    fleet = "A1 ambulance 1\n"
+    expect run_assign(fleet, "C1 ambulance 6 then 4\nC2 tow 6 then 99\n")
+      == refusal("line 2 of the calls: there's no junction 99")
+    expect run_assign(fleet, "C1 ambulance 6 then 4 then 1\n") == refusal(
+      "line 1 of the calls: expected NAME KIND JUNCTION, and perhaps within SECONDS and then JUNCTION"
+    )
   })
 }
 

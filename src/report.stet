@@ -139,6 +139,14 @@ pub fn arrival_time(seconds: Int, driving: Int) -> Text {
   "Result: arrives in {seconds} s, {driving} s driving\n"
 }
 
+pub fn then_line(to: Str) -> Text { "Then to {to}\n" }
+
+// `driving` is none if there's no way on.
+pub fn finish_time(wait: Int, driving: Int?) -> Text {
+  seconds = driving else return "Finish: no route\n"
+  "Finish: arrives in {wait + seconds} s, {seconds} s driving\n"
+}
+
 pub fn calls_summary(calls: Int, sent: Int) -> Text {
   "Total: {calls.with_noun("call", "calls")}, {sent.with_commas()} sent\n"
 }
