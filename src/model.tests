@@ -27,6 +27,20 @@ pub fn Sketch.random(edit rng: random.Rng) -> Sketch {
   sketch
 }
 
+// Few junctions have roads, and those take 0 or 1 s, so that many routes tie.
+pub fn Sketch.full_of_ties(edit rng: random.Rng) -> Sketch {
+  roads = List.filled_by(rng.below(16), _ => SketchRoad {
+    ..random_road(edit rng),
+    from: rng.below(6),
+    to: rng.below(6),
+    seconds: min(rng.below(5), 1),
+  })
+
+  var sketch = Sketch { roads, bans: [] }
+  sketch.ban_some_turns(edit rng)
+  sketch
+}
+
 // Replaces the bans with up to half of all the turns.
 pub fn Sketch.ban_some_turns(edit self, edit rng: random.Rng) {
   share = rng.below(6)
@@ -71,11 +85,10 @@ pub fn Sketch.file_text(self) -> Text {
   text
 }
 
-// The quickest time to each junction. It extends every known trip until none gets any quicker.
-pub fn Sketch.times_from(self, start: Int, arrived_by: Int? = none) -> List<Int?> {
+// The quickest times, by the last road driven, or -1, and the junction reached. It extends every
+// known trip until none gets any quicker.
+fn Sketch.arrivals_from(self, start: Int, arrived_by: Int?) -> Map<(Int, Int), Int> {
   ways = @ways()
-
-  // By the last road driven and the junction reached.
   var best = Map.of_pairs([((arrived_by else -1, start), 0)])
   loop {
     before = copy best
@@ -90,14 +103,29 @@ pub fn Sketch.times_from(self, start: Int, arrived_by: Int? = none) -> List<Int?
       }
     }
 
-    if best == before { break }
+    if best == before { return best }
   }
+}
 
+// The quickest time to each junction.
+pub fn Sketch.times_from(self, start: Int, arrived_by: Int? = none) -> List<Int?> {
+  best = @arrivals_from(start, arrived_by)
   List.filled_by(junction_count, goal => {
     best
       .filter_map(((_, junction), seconds) => if junction == goal { some(seconds) } else { none })
       .min()
   })
+}
+
+// The quickest time on from a stop to each junction, of all the quickest routes to that stop.
+pub fn Sketch.times_on(self, start: Int, arrived_by: Int?, stop: Int) -> List<Int?> {
+  soonest = @times_from(start, arrived_by)[stop]
+  var ways_on = List<List<Int?>>()
+  for (road, junction), seconds in @arrivals_from(start, arrived_by) {
+    if junction == stop and seconds == soonest { ways_on.push(@times_from(stop, road)) }
+  }
+
+  List.filled_by(junction_count, goal => ways_on.filter_map(times => times[goal]).min())
 }
 
 // Vehicle i is named Vi, and call i is Ci.

@@ -69,6 +69,23 @@ pub fn Router.answer(self, trip: Trip, edit search: Search) -> Answer {
   Answer { route: route_for(@network, trip, found), examined: search.examined }
 }
 
+// The answer's route, and then one that's as quick for each other place that a driver could arrive
+// at. They stop at one that arrives with no ban to obey, since no other has a better way on.
+pub fn Router.ties(self, trip: Trip, edit search: Search) -> List<Route> {
+  require trip.from < @network.junctions.size, trip.to < @network.junctions.size
+
+  first = @answer(trip, edit search).route else return []
+  start = Start { place: start_of(trip, @restricted), seconds: 0 }
+  var task = Task { starts: [start], to: trip.to, to_beat: first.seconds + 1 }
+  var routes: List<Route> = [first]
+  loop {
+    last = routes[routes.size - 1].steps.last() else return routes
+    task.passed.add(@restricted.get((last.road, trip.to)) else return routes)
+    found = search.run(@places, task, @guide) else return routes
+    routes.push(route_for(@network, trip, found))
+  }
+}
+
 // Finds the driver who can get to a junction soonest, by one search. Of equals, it may be any.
 pub fn Router.soonest(self, drivers: [Driver], to: JunctionIndex, edit search: Search) -> Arrival? {
   require to < @network.junctions.size

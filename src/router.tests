@@ -60,6 +60,30 @@ test "the soonest of several drivers is the model's, with or without landmarks" 
   }
 }
 
+test "of the routes that tie, one has the model's quickest way on to each junction" (seed: u64) {
+  var rng = random.new(seed)
+  sketch = Sketch.full_of_ties(edit rng)
+  var router = Router.new(network_of(sketch))
+  if rng.below(2) == 0 { router.steer_by(Landmarks.measure(router.network)) }
+
+  var search = router.new_search()
+  trip = messy.moving_trip(edit rng, router.network)
+  arrived_by = trip.arrived_by.map(road => Int(road))
+  for stop, seconds in sketch.times_from(trip.from, arrived_by) {
+    to_stop = Trip { ..trip, to: u32(stop) }
+    routes = router.ties(to_stop, edit search)
+    expect routes.all(route => drive(sketch, to_stop, route) == seconds)
+
+    ways_on = routes.map(route => {
+      sketch.times_from(stop, route.steps.last().map(step => Int(step.road)) else arrived_by)
+    })
+
+    for goal, onward in sketch.times_on(trip.from, arrived_by, stop) {
+      expect ways_on.filter_map(times => times[goal]).min() == onward
+    }
+  }
+}
+
 test "a junction that's passed twice is examined once" {
   roads = "oneway 0 0 1 10\noneway 1 1 2 10\nroad 2 1 3 1\nnoturn 0 1 1"
   router =

@@ -10,8 +10,14 @@ import ./route { Step, Trip, is_legal, travel_time }
 // A place to set off from, after this long.
 pub data Start { place: PlaceIndex, seconds: u32 }
 
-// A search is for the soonest arrival at a junction, from any of the starts.
-pub data Task { starts: List<Start>, to: JunctionIndex }
+// A search is for the soonest arrival at a junction, from any of the starts, that's sooner than
+// `to_beat`. Coming to one of the `passed` places doesn't count as arriving.
+pub data Task {
+  starts: List<Start>,
+  to: JunctionIndex,
+  to_beat: Int? = none,
+  passed: Set<PlaceIndex> = Set(),
+}
 
 // The quickest way to a place that one search has found so far. At a start, `previous` is the
 // place itself.
@@ -52,7 +58,8 @@ pub fn Search.new(place_count: Size) -> Search {
 
 pub fn Search.run(edit self, places: [Place], task: Task, guide: Guide) -> Found? {
   require @labels.size == places.size
-  claim @is_finished(places, task, guide, result?.seconds)
+  claim @is_finished(places, task, guide, result?.seconds else task.to_beat)
+  claim if result is some(found) and task.to_beat is some(limit) { found.seconds < limit }
   claim terminates
 
   // What's found is a legal route, and takes no longer than is said.
@@ -79,13 +86,16 @@ pub fn Search.run(edit self, places: [Place], task: Task, guide: Guide) -> Found
 
     // This is why the first arrival at the destination is the quickest.
     prove every other in @queue.items() { other.total >= entry.total }
+    if task.to_beat is some(limit) and entry.total >= limit { return none }
 
     seconds = @labels[entry.place].seconds
     if entry.total != seconds + entry.estimate { continue }  // A quicker way was queued since.
 
     junction = places[entry.place].junction
     @count_examined(junction)
-    if junction == task.to { return @way_to(places, task, entry.place) }
+    if junction == task.to and not task.passed.has(entry.place) {
+      return @way_to(places, task, entry.place)
+    }
 
     @leave(places, task, guide, entry.place)
   }
@@ -112,9 +122,7 @@ fn Search.queue_starts(edit self, places: [Place], task: Task, guide: Guide) {
 
 // Tries each move from a place.
 fn Search.leave(edit self, places: [Place], task: Task, guide: Guide, from: PlaceIndex) {
-  proved require @is_sound(places, task, guide),
-    from < places.size,
-    places[from].junction != task.to
+  proved require @is_sound(places, task, guide), from < places.size, not task.ends_at(places, from)
   proved require every at in 0..places.size { at == from or @is_waiting_or_done(places, task, at) }
   proved require @leads_back(places, task), @queues_only_reached(), @has_reached(from)
   claim @is_sound(places, task, guide)

@@ -26,11 +26,15 @@ spec fn Search.is_waiting(self, at: Int) -> Bool {
   }
 }
 
-// The search stops at the destination, so a place there is never done.
+spec fn Task.ends_at(self, places: [Place], at: Int) -> Bool {
+  places.get(at)?.junction == @to and not any place in @passed { place == at }
+}
+
+// The search stops where the task ends, so such a place is never done.
 spec fn Search.is_done(self, places: [Place], task: Task, at: Int) -> Bool {
   @has_reached(at)
     and at < places.size
-    and places[at].junction != task.to
+    and not task.ends_at(places, at)
     and every move in places[at].moves {
       @reaches_within(move.to, @labels[at].seconds + move.seconds)
     }
@@ -97,7 +101,7 @@ pub proof fn nothing_is_quicker(
   answer: Int?,
   start: Start,
 ) {
-  require covers(network, places), guide.fits(network)
+  require covers(network, places), guide.fits(network), task.passed.size == 0
   require search.is_finished(places, task, guide, answer), task.starts.has(start)
   claim every steps: List<Step> {
     if is_legal_from(network, places, start.place, task.to, steps) {
@@ -119,7 +123,7 @@ proof fn follow(
   at: PlaceIndex,
   rest: [Step],
 ) {
-  require covers(network, places), guide.fits(network)
+  require covers(network, places), guide.fits(network), task.passed.size == 0
   require search.is_finished(places, task, guide, answer), search.has_reached(at)
   require is_legal(network, Trip { from: places[at].junction, to: task.to }, rest)
   require rest.size == 0 or may_take(network, places[at], rest[0])
