@@ -1,6 +1,11 @@
 // Answers trips from an atlas. A route leads out of any dead end that it starts in, along a link to
 // a crossing, from crossing to crossing, and then to its destination in the same way backward.
-part first_turns, navigator_soonest, first_turns_proof, navigator_proof, navigator_soonest_proof
+part first_turns
+part navigator_soonest
+part navigator_ties
+part first_turns_proof
+part navigator_proof
+part navigator_soonest_proof
 
 import ./atlas { Atlas, Unread, closed_strand_has_closed_road }
 import ./atlas_file { Source }
@@ -81,7 +86,35 @@ pub fn Navigator.answer(edit self, atlas: Atlas, trip: Trip) -> Directions {
   (from, to) = (start.label(), goal.label())
   Found { legs, seconds, examined } =
     take @find(atlas, Climb.of(atlas, start, goal, trip.arrived_by), proof_only(trip))
-  if seconds is none { return Directions { from, to, itinerary: none, examined } }
+  total = seconds else return Directions { from, to, itinerary: none, examined }
+  Directions { from, to, itinerary: checked(atlas, trip, from, to, legs, total), examined }
+}
+
+// Stops the program unless the legs are a legal route for the trip, and take this long.
+fn checked(
+  atlas: Atlas,
+  trip: Trip,
+  from: Label,
+  to: Label,
+  take legs: List<Leg>,
+  seconds: Int,
+) -> Itinerary {
+  from legs, atlas
+  proved require are_recorded(atlas.strand_pages, legs)
+  proved require every chart: Chart {
+    if chart.backs(atlas) {
+      chart.network.junctions.get(trip.from)?.number == from.number
+        and chart.network.junctions.get(trip.to)?.number == to.number
+    }
+  }
+
+  claim if succeeds {
+    result.seconds == seconds and is_legal(atlas.closed, from.number, to.number, result.legs)
+  }
+
+  claim every chart: Chart {
+    if succeeds and chart.backs(atlas) { is_route(chart.network, trip, result) }
+  }
 
   itinerary = Itinerary.checked(atlas.closed, from.number, to.number, legs)
     else panic("the search's route isn't legal")
@@ -97,7 +130,7 @@ pub fn Navigator.answer(edit self, atlas: Atlas, trip: Trip) -> Directions {
     legal_by_record(chart, atlas, trip, arrival, itinerary)
   }
 
-  Directions { from, to, itinerary, examined }
+  itinerary
 }
 
 // `seconds` is none if there's no route.

@@ -4,6 +4,7 @@ import ./atlas_file { Source }
 import ./atlas_maker
 import ./layout { Layout }
 import ./messy
+import ./model { Sketch }
 import ./network { Network }
 import ./old_router { OldRouter }
 import ./route { Route, Step }
@@ -30,6 +31,14 @@ fn with_closures(edit rng: random.Rng, text: Str) -> Text {
   "{text}{closures.join("")}"
 }
 
+fn steps_of(itinerary: Itinerary) -> List<Step> {
+  itinerary.legs.map(leg => Step {
+    road: u32(leg.road.number),
+    from: u32(leg.from.number),
+    to: u32(leg.to.number),
+  })
+}
+
 // The route has to pass the plain router's check, on the loader's own network. Returns its time.
 fn checked_time(network: Network, trip: Trip, directions: Directions) -> Int? {
   expect directions.from.number == trip.from and directions.to.number == trip.to
@@ -37,15 +46,19 @@ fn checked_time(network: Network, trip: Trip, directions: Directions) -> Int? {
   expect 1 + Int(trip.from != trip.to) <= directions.examined <= most_examined
 
   itinerary = try directions.itinerary
-  steps = itinerary.legs.map(leg => Step {
-    road: u32(leg.road.number),
-    from: u32(leg.from.number),
-    to: u32(leg.to.number),
-  })
-
+  steps = steps_of(itinerary)
   expect Route.checked(network, trip, steps)?.seconds == itinerary.seconds
   expect directions.examined >= Set.of(steps.map(step => step.to)).size
   itinerary.seconds
+}
+
+// The roads that one of these routes could go on by without a banned turn.
+fn next_roads(network: Network, trip: Trip, routes: [Route]) -> List<RoadIndex> {
+  arrivals = routes.map(route => route.steps.last()?.road else trip.arrived_by)
+  List.filled_by(network.roads.size, road => u32(road)).filter(to_road => arrivals.any(arrival => {
+    from_road = arrival else return true
+    not network.banned_turns.has(Turn { from_road, via: trip.to, to_road })
+  }))
 }
 
 // Closures come and go after the atlas is made, and its parts are read as they're needed.
@@ -74,6 +87,18 @@ fn expect_plain_answers(edit rng: random.Rng, text: Str, trip_count: Int) {
   }
 
   for _ in 0..trip_count / 2 {
+    to = messy.moving_trip(edit rng, router.network).from  // This often has a ban.
+    trip = Trip { ..messy.moving_trip(edit rng, router.network), to }
+    plain = router.ties(trip, edit search)
+    routes = navigator.ties(atlas, trip).map(itinerary => {
+      Route.checked(router.network, trip, steps_of(itinerary)) else panic("it's legal")
+    })
+
+    expect routes.all(route => route.seconds == plain.first()?.seconds)
+    expect next_roads(router.network, trip, routes) == next_roads(router.network, trip, plain)
+  }
+
+  for _ in 0..trip_count / 2 {
     (drivers, to) = (messy.some_drivers(edit rng, router.network), u32(rng.below(count)))
     soonest = navigator.soonest(atlas, drivers, to)
     expect soonest?.seconds == router.soonest(drivers, to, edit search)?.seconds
@@ -87,6 +112,13 @@ test "every time is the plain router's, by a route that passes its check" (seed:
   var rng = random.new(seed)
   longest = [1, 3, 10, 3000, 1_000_000][rng.below(5)]
   expect_plain_answers(edit rng, messy.streets_text(edit rng, 1 + rng.below(50), longest), 60)
+}
+
+test "so it is where many routes tie" (seed: u64) {
+  var rng = random.new(seed)
+  var sketch = Sketch.full_of_ties(edit rng)
+  for edit road in sketch.roads { road.is_closed = false }
+  expect_plain_answers(edit rng, sketch.file_text(), 40)
 }
 
 test "so it is across many tiles and pages" {
