@@ -96,6 +96,17 @@ pub fn Finder.quickest(edit self, trip: Trip) -> Drive? {
   }
 }
 
+// Quickest routes that end under different bans, beginning with the one that `quickest` gives.
+pub fn Finder.ties(edit self, trip: Trip) -> List<Drive> {
+  match edit self {
+    :plain(router, search) => router.ties(trip, edit search).map(route => Drive.of(route))
+    :atlas(atlas) => from_whole_atlas(() => {
+      var navigator = Navigator.new(atlas)
+      navigator.ties(atlas, trip).map(itinerary => Drive.in_atlas(atlas, itinerary))
+    })
+  }
+}
+
 pub fn Finder.junction_label(self, junction: JunctionIndex) -> Text {
   match self {
     :plain(router, _) => report.junction_label(router.network, junction)

@@ -956,6 +956,41 @@ test "the way on doesn't begin with a turn that's banned from the way in" with s
   })
 }
 
+// Roads 20 and 21 both take 10 s to the Island, and each may only go on by one road. Road 22 could
+// go on to junction 9, but is slower, and there's no way back to it.
+const island_roads = """
+  oneway 20 7 8 10
+  oneway 21 7 8 10
+  oneway 22 7 8 11
+  oneway 23 8 3 5
+  oneway 24 8 4 5
+  oneway 25 8 9 5
+  junction 9
+  closed 18
+  noturn 20 8 24
+  noturn 20 8 25
+  noturn 21 8 23
+  noturn 21 8 25
+  """
+
+test "of the ways to a call that tie, a pickup takes the one with the quickest way on"
+    with scenarios {
+  in_town(() => {
+    edit_large_town("closed 15", island_roads)
+    expect prepare_town()
+    options = each("", "--landmarks marks")
+    for (destination, way_in, finish) in [
+      (3, "road 20", "arrives in 15 s, 15 s driving"),
+      (4, "road 21", "arrives in 15 s, 15 s driving"),
+      (9, "road", "no route"),
+    ] {
+      lines = run_assign("A1 van 7", "C1 van 8 then {destination}", options).stdout.lines()
+      expect lines[2].starts_with("  1. Take {way_in} ")
+      expect lines[3] == "Result: arrives in 10 s, 10 s driving" and lines.has("Finish: {finish}")
+    }
+  })
+}
+
 test "a bad destination refuses the run, even if its call would go unserved" with scenarios {
   in_town(() => {
     fleet = "A1 ambulance 1\n"
@@ -971,7 +1006,13 @@ test "the model's vehicles are sent, with no landmarks, plain ones or an atlas" 
     with scenarios {
   set_time_limit(120s)
   var rng = random.new(seed)
-  var sketch = Sketch.random(edit rng), padding = ""
+  var sketch = if each(true, false) {
+    Sketch.random(edit rng)
+  } else {
+    Sketch.full_of_ties(edit rng)
+  }
+
+  var padding = ""
   has_atlas = rng.below(3) > 0
   if has_atlas {
     for edit road in sketch.roads { road.seconds = min(road.seconds, (1 << 30) / 31) }
@@ -986,8 +1027,9 @@ test "the model's vehicles are sent, with no landmarks, plain ones or an atlas" 
       outcome = run_assign(shift.fleet_text(), shift.calls_text(), options)
       expect outcome.exit_code == 0 and outcome.stderr == ""
       lines = outcome.stdout.lines()
-        .filter(line => line.starts_with("Call") or line.starts_with("Result"))
+        .filter(line => ["Call", "Result", "Finish"].any(word => line.starts_with(word)))
       expect lines.join("\n") == shift.decisions(sketch).join("\n")
+      shift.follow(sketch, outcome.stdout)
     }
   })
 }

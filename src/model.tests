@@ -130,7 +130,7 @@ pub fn Sketch.times_on(self, start: Int, arrived_by: Int?, stop: Int) -> List<In
 
 // Vehicle i is named Vi, and call i is Ci.
 data SketchVehicle { kind: Text, junction: Int, road: Int?, wait: Int }
-data SketchCall { kind: Text, junction: Int, limit: Int? }
+data SketchCall { kind: Text, junction: Int, limit: Int?, destination: Int? }
 pub type SketchShift { fleet: List<SketchVehicle>, calls: List<SketchCall> }
 
 pub fn SketchShift.random(edit rng: random.Rng, sketch: Sketch) -> SketchShift {
@@ -143,8 +143,9 @@ pub fn SketchShift.random(edit rng: random.Rng, sketch: Sketch) -> SketchShift {
 
   calls = List.filled_by(rng.below(14), _ => SketchCall {
     kind: kinds[rng.below(4)],
-    junction: rng.below(junction_count),
+    junction: starts[rng.below(starts.size)].0,
     limit: if rng.below(3) == 0 { rng.below(15) } else { none },
+    destination: if rng.below(3) > 0 { starts[rng.below(starts.size)].0 } else { none },
   })
 
   SketchShift { fleet, calls }
@@ -166,12 +167,13 @@ pub fn SketchShift.calls_text(self) -> Text {
   for i, call in @calls {
     text.add("\nC{i} {call.kind} {call.junction}")
     if call.limit is some(limit) { text.add(" within {limit}") }
+    if call.destination is some(junction) { text.add(" then {junction}") }
   }
 
   text
 }
 
-// The Call and Result lines that `assign` should print, from timing every candidate.
+// The Call, Result and Finish lines that `assign` should print, from timing every candidate.
 pub fn SketchShift.decisions(self, sketch: Sketch) -> List<Text> {
   times = @fleet.map(vehicle => sketch.times_from(vehicle.junction, vehicle.road))
   var lines = List<Text>(), left = List.filled_by(@fleet.size, i => i)
@@ -188,10 +190,42 @@ pub fn SketchShift.decisions(self, sketch: Sketch) -> List<Text> {
       lines.push("Call C{k}: send V{who}")
       lines.push("Result: arrives in {seconds} s, {seconds - @fleet[who].wait} s driving")
       left.retain(i => i != who)
+      destination = call.destination else continue
+      vehicle = @fleet[who]
+      lines.push(match sketch.times_on(vehicle.junction, vehicle.road, call.junction)[destination] {
+        some(more) =>
+          "Finish: arrives in {seconds + more} s, {seconds + more - vehicle.wait} s driving"
+        none => "Finish: no route"
+      })
     } else {
       lines.push("Call C{k}: none in time, the soonest is V{who} in {seconds} s")
     }
   }
 
   lines
+}
+
+// Follows the steps that `assign` printed on the sketch itself. Each vehicle's have to be one legal
+// journey, which is where it should be at its Result and Finish lines, and adds up to them.
+pub fn SketchShift.follow(self, sketch: Sketch, printed: Str) {
+  ways = sketch.ways()
+  for k, call in @calls {
+    lines = printed.split_text("\n\n")[k].lines()
+    vehicle = @fleet[lines[0].cut_text("send V").1?.to_int() else continue]
+    var at = vehicle.junction, last_road = vehicle.road else -1, count = 0, driving = 0
+    for line in lines {
+      if line.words().list() is [number, "Take", "road", road_text, "to", "junction", to_text, ..] {
+        road = road_text.to_int() else panic("it's a number")
+        to = to_text.trim_suffix(",").to_int() else panic("it's a number")
+        expect ways.has((road, at, to)) and not sketch.roads[road].is_closed
+        expect not sketch.bans.has((last_road, at, road))
+        expect number == "{count + 1}." and line.ends_with(", {sketch.roads[road].seconds} s")
+        (at, last_road, count) = (to, road, count + 1)
+        driving += sketch.roads[road].seconds
+      } else if line.starts_with("Result") or line.starts_with("Finish: arrives") {
+        expect at == if line.starts_with("Result") { some(call.junction) } else { call.destination }
+        expect line.ends_with(", {driving} s driving")
+      }
+    }
+  }
 }

@@ -111,7 +111,7 @@ pub spec fn cannot_win(
 // A router may give any of several who tie, so the drivers before its choice are asked again.
 // That's all of them at first, since ties are rare, and then half at a time, since there may be
 // many.
-fn first_soonest(edit finder: Finder, drivers: [Driver], to: JunctionIndex) -> Arrival? {
+pub fn first_soonest(edit finder: Finder, drivers: [Driver], to: JunctionIndex) -> Arrival? {
   claim every network: Network {
     every who in 0..drivers.size {
       if (old finder).knows(network) { cannot_win(network, drivers[who], who, to, result) }
