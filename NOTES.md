@@ -65,6 +65,7 @@
 - A trip from a junction to itself takes 0 seconds, and has no steps.
 - Of several equally quick routes, any may be given, and landmarks may change which. For a call with
   `then`, it's one that allows the quickest way on, so adding `then` may change the steps to the call.
+- With `--compare`, the old router finds a pickup's best way in for itself, by a second kind of search.
 - A vehicle that's already at the call's junction carries on under the bans of its `by` road.
 - Directions have a line for each road, with its number, even where the name stays the same.
 - "Junctions examined" counts each junction that a search stood at once, including both ends. A search

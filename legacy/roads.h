@@ -66,6 +66,10 @@ void roads_free(struct road_map *map);
  * position of the road that the driver is arriving by, or NO_ROAD. */
 int64_t roads_search(struct road_map *map, int64_t from_road, size_t from, size_t to, size_t *examined);
 
+/* Returns the quickest time from `stop` on to `to`, for a driver who takes any of the quickest routes
+ * to `stop` and then obeys the bans there, or NO_ROUTE. */
+int64_t roads_search_onward(struct road_map *map, int64_t from_road, size_t from, size_t stop, size_t to);
+
 int roads_compare_bans(const void *a, const void *b);
 
 #endif

@@ -66,39 +66,76 @@ static void index_arcs(struct road_map *map) {
   }
 }
 
-int64_t roads_search(struct road_map *map, int64_t from_road, size_t from, size_t to, size_t *examined) {
-  struct search search = {.map = map};
-  char *is_examined = roads_allocate(map->junction_count, 1);
-  int64_t seconds = 0;
-  size_t junction = from;
-
+static struct search begin(struct road_map *map) {
   pthread_mutex_lock(&map->arcs_lock);
   if (!map->arcs) index_arcs(map);
   pthread_mutex_unlock(&map->arcs_lock);
 
-  search.heap = roads_allocate(2 * map->road_count, sizeof *search.heap);
-  search.is_arc_queued = roads_allocate(2 * map->road_count, 1);
+  return (struct search){.map = map,
+                         .heap = roads_allocate(2 * map->road_count, sizeof(struct arrival)),
+                         .is_arc_queued = roads_allocate(2 * map->road_count, 1)};
+}
+
+static void end(struct search *search) {
+  free(search->heap);
+  free(search->is_arc_queued);
+}
+
+/* Moves to the next arrival, and returns its time, or NO_ROUTE if there are no more. */
+static int64_t advance(struct search *search, int64_t *from_road, size_t *junction) {
+  if (search->heap_size == 0) return NO_ROUTE;
+  struct arrival next = pop(search);
+  const struct road *road = &search->map->roads[next.arc / 2];
+  *from_road = next.arc / 2;
+  *junction = next.arc % 2 ? road->from : road->to;
+  return next.seconds;
+}
+
+int64_t roads_search(struct road_map *map, int64_t from_road, size_t from, size_t to, size_t *examined) {
+  struct search search = begin(map);
+  char *is_examined = roads_allocate(map->junction_count, 1);
+  int64_t seconds = 0;
+  size_t junction = from;
   *examined = 0;
 
-  for (;;) {
-    struct arrival next;
+  do {
     *examined += !is_examined[junction];
     is_examined[junction] = 1;
     if (junction == to) break;
 
     leave(&search, from_road, junction, seconds);
-    if (search.heap_size == 0) {
-      seconds = NO_ROUTE;
-      break;
+    seconds = advance(&search, &from_road, &junction);
+  } while (seconds != NO_ROUTE);
+
+  end(&search);
+  free(is_examined);
+  return seconds;
+}
+
+int64_t roads_search_onward(struct road_map *map, int64_t from_road, size_t from, size_t stop, size_t to) {
+  struct search there = begin(map), onward = begin(map);
+  int64_t seconds = 0, soonest = NO_ROUTE;
+  size_t junction = from;
+
+  /* Each arrival at the stop that ties with the first is a start for the second search. */
+  do {
+    if (junction == stop) {
+      soonest = seconds;
+      leave(&onward, from_road, stop, 0);
+    } else {
+      leave(&there, from_road, junction, seconds);
     }
-    next = pop(&search);
-    seconds = next.seconds;
-    from_road = next.arc / 2;
-    junction = next.arc % 2 ? map->roads[from_road].from : map->roads[from_road].to;
+    seconds = advance(&there, &from_road, &junction);
+  } while (seconds != NO_ROUTE && (soonest == NO_ROUTE || seconds == soonest));
+
+  if (soonest != NO_ROUTE && stop == to) {
+    seconds = 0;
+  } else {
+    while ((seconds = advance(&onward, &from_road, &junction)) != NO_ROUTE && junction != to)
+      leave(&onward, from_road, junction, seconds);
   }
 
-  free(search.heap);
-  free(search.is_arc_queued);
-  free(is_examined);
+  end(&there);
+  end(&onward);
   return seconds;
 }

@@ -32,20 +32,25 @@ pub fn Shift.run(self, take finder: Finder, second_opinion: read OldRouter?) -> 
     candidates = roster.candidates(call)
     outcome = roster.serve(call, edit finder)
     var text = report.decision(@fleet, call, outcome).into_bytes()
+    var agrees_onward = true
     if outcome is :send(arrival) {
       driver = @fleet[arrival.who].driver
-      journey = plan_journey(edit finder, driver.trip_to(call.junction), call.destination)
-        else panic("the vehicle has a route")
+      trip = driver.trip_to(call.junction)
+      journey =
+        plan_journey(edit finder, trip, call.destination) else panic("the vehicle has a route")
       if driver.wait + journey.to_call.seconds != arrival.seconds {
         panic("the vehicle's time isn't its route's")
       }
 
       add_journey(edit text, finder, driver, call, journey)
       sent += 1
+      if second_opinion is some(old_router) and call.destination is some(to) {
+        agrees_onward = old_router.search_onward(trip, to) == journey.onward?.seconds
+      }
     }
 
     if second_opinion is some(old_router) {
-      agrees = @old_choice(old_router, call, candidates) == outcome.soonest()
+      agrees = @old_choice(old_router, call, candidates) == outcome.soonest() and agrees_onward
       text.extend("{report.verdict(agrees)}\n")
       disagreements += Int(not agrees)
     }

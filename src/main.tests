@@ -991,6 +991,51 @@ test "of the ways to a call that tie, a pickup takes the one with the quickest w
   })
 }
 
+test "a pickup's one verdict comes after its Finish line" with scenarios {
+  with_each_router(options => {
+    stdout = """
+      Call C1: send A1
+      From Station (junction 3) to Hospital (junction 4)
+        1. Take Goods Yard (road 13) to Hospital (junction 4), 40 s
+      Result: arrives in 40 s, 40 s driving
+      Then to Station (junction 3)
+        2. Take Church Lane (road 12) to Market Square (junction 2), 50 s
+        3. Take Station Road (road 11) to Station (junction 3), 45 s
+      Finish: arrives in 135 s, 135 s driving
+      Old router agrees
+
+      Call C2: send A2
+      From Depot (junction 1) to School (junction 6)
+        1. Take Ring Road (road 16) to School (junction 6), 90 s
+      Result: arrives in 100 s, 90 s driving
+      Then to Island (junction 8)
+      Finish: no route
+      Old router agrees
+
+      Call C3: no vehicle left
+      Old router agrees
+
+      Total: 3 calls, 2 sent
+
+      """
+    fleet = "A1 ambulance 3\nA2 ambulance 1 by 14 free 10\n"
+    calls = "C1 ambulance 4 then 3\nC2 ambulance 6 then 8\nC3 any 1 then 4\n"
+    expect run_assign(fleet, calls, "--compare {options}") == CommandResult { stdout }
+  })
+}
+
+test "the verdict covers the onward time, and whether there's a way on" with scenarios {
+  in_town(() => {
+    (destination, old_time): (Int, Int?) = each((4, some(119)), (4, none), (8, some(120)))
+    OldModule.search_onward.answer_next(old_time)
+    outcome =
+      run_assign("A1 van 1\nA2 van 1", "C1 van 6 then {destination}\nC2 van 6 then 4", "--compare")
+    expect outcome.exit_code == 1 and outcome.stderr == "directions: the two routers disagree\n"
+    expect outcome.stdout.lines().filter(line => line.starts_with("Old"))
+      == ["Old router DISAGREES", "Old router agrees"]
+  })
+}
+
 test "a bad destination refuses the run, even if its call would go unserved" with scenarios {
   in_town(() => {
     fleet = "A1 ambulance 1\n"

@@ -118,12 +118,22 @@ static U32List old_router_OldRouter_road_courses(OldRouter *self, uint32_t start
   return list;
 }
 
+static int64_t arrival_road(Trip trip) { return trip.arrived_by.is_some ? (int64_t)trip.arrived_by.value : NO_ROAD; }
+
 static OldAnswer old_router_OldRouter_search(OldRouter *self, Trip trip) {
   struct road_map *map = map_of(self);
   if (trip.from >= map->junction_count || trip.to >= map->junction_count) abort();  // The caller has a bug.
 
   size_t examined;
-  int64_t from_road = trip.arrived_by.is_some ? (int64_t)trip.arrived_by.value : NO_ROAD;
-  int64_t seconds = roads_search(map, from_road, trip.from, trip.to, &examined);
+  int64_t seconds = roads_search(map, arrival_road(trip), trip.from, trip.to, &examined);
   return (OldAnswer){.seconds = {.is_some = seconds != NO_ROUTE, .value = seconds}, .examined = examined};
+}
+
+static IntOrNone old_router_OldRouter_search_onward(OldRouter *self, Trip trip, uint32_t to) {
+  struct road_map *map = map_of(self);
+  size_t count = map->junction_count;
+  if (trip.from >= count || trip.to >= count || to >= count) abort();  // The caller has a bug.
+
+  int64_t seconds = roads_search_onward(map, arrival_road(trip), trip.from, trip.to, to);
+  return (IntOrNone){.is_some = seconds != NO_ROUTE, .value = seconds};
 }

@@ -1,5 +1,5 @@
 // The old C module in legacy/, which runs in a sandbox. old_router.c answers the port.
-import ./network { Junction, Network, Road, Turn }
+import ./network { Junction, JunctionIndex, Network, Road, Turn }
 import ./route { Trip }
 
 // The loader refuses a longer file.
@@ -40,6 +40,9 @@ pub port OldModule {
   OldRouter.road_courses(self, start: u32, end: u32) readonly -> List<u32>
 
   OldRouter.search(self, trip: Trip) readonly -> OldAnswer
+
+  // The quickest time on from a trip's end, after any of the trip's quickest routes.
+  OldRouter.search_onward(self, trip: Trip, to: JunctionIndex) readonly -> Int?
 }
 
 pub fn OldRouter.load(text: Str) -> OldRouter {

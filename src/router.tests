@@ -60,12 +60,15 @@ test "the soonest of several drivers is the model's, with or without landmarks" 
   }
 }
 
-test "of the routes that tie, one has the model's quickest way on to each junction" (seed: u64) {
+test "of the routes that tie, one has the model's and the old router's quickest way on" (
+  seed: u64,
+) {
   var rng = random.new(seed)
   sketch = Sketch.full_of_ties(edit rng)
   var router = Router.new(network_of(sketch))
   if rng.below(2) == 0 { router.steer_by(Landmarks.measure(router.network)) }
 
+  old_router = OldRouter.load(sketch.file_text())
   var search = router.new_search()
   trip = messy.moving_trip(edit rng, router.network)
   arrived_by = trip.arrived_by.map(road => Int(road))
@@ -80,6 +83,7 @@ test "of the routes that tie, one has the model's quickest way on to each juncti
 
     for goal, onward in sketch.times_on(trip.from, arrived_by, stop) {
       expect ways_on.filter_map(times => times[goal]).min() == onward
+      expect old_router.search_onward(to_stop, u32(goal)) == onward
     }
   }
 }
