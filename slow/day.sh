@@ -25,6 +25,8 @@ report batch
 awk -v vehicle_count=300 -v call_count=100 -f "$(dirname "$0")/../test/shift.awk" roads
 timed "$PROGRAM" assign roads fleet calls --landmarks landmarks > assignments
 report assign
+timed "$PROGRAM" assign roads fleet pickups --landmarks landmarks > journeys
+report 'assign with then'
 
 # The road that's closed, and then reopened, is on one of the day's routes.
 road=$(sed -n 's/.*(road \([0-9]*\)).*/\1/p; 5q' directions | tail -1)

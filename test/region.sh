@@ -49,6 +49,18 @@ cat calls | "$PROGRAM" assign roadworks fleet - --landmarks landmarks | cmp - ex
 grep -v '^  ' expected > decisions
 "$PROGRAM" assign roadworks fleet calls | grep -v '^  ' | cmp - decisions
 
+# Pickups finish at the same times by all three, and `then` changes nothing about reaching them.
+"$PROGRAM" assign roadworks fleet pickups --landmarks landmarks --compare > compared
+test "$(grep -c '^Old router agrees$' compared)" = 80
+grep -q '^Finish: arrives' compared
+grep -v '^Old router' compared > expected
+"$PROGRAM" assign roadworks fleet pickups --landmarks landmarks | cmp - expected
+grep -v '^  ' expected > decisions
+"$PROGRAM" assign roadworks fleet pickups | grep -v '^  ' | cmp - decisions
+grep -v -e '^Then' -e '^Finish' decisions > reached
+sed 's/ then .*//' pickups | "$PROGRAM" assign roadworks fleet - --landmarks landmarks |
+  grep -v '^  ' | cmp - reached
+
 # Roads that are cut short in a comment are refused, from a pipe too, though the atlas matches them.
 { cat region; printf '# The bridge is being rep'; } > cut
 line=$(($(wc -l < cut) + 1))

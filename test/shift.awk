@@ -1,5 +1,6 @@
-# Reads a roads file, and writes a made-up fleet and calls for it, to the files of those names. Half
-# of the vehicles are moving, many of those into a junction where they have a banned turn.
+# Reads a roads file, and writes a made-up fleet, calls and pickups for it, to the files of those
+# names. Half of the vehicles are moving, many of those into a junction where they have a banned turn.
+# Pickups are calls with `then`, and half of them are at such junctions.
 #
 #   awk -v vehicle_count=300 -v call_count=100 -f shift.awk region.roads
 
@@ -22,5 +23,10 @@ END {
     at = junctions[below(junction_count)]
     limit = below(3) ? "" : " within " below(900)
     print "C" i, kinds[1 + below(4)], at limit > "calls"
+  }
+  for (i = 0; i < call_count; i++) {
+    at = i % 2 ? junctions[below(junction_count)] : banned[below(ban_count)]
+    sub(/ by .*/, "", at)
+    print "P" i, kinds[1 + below(4)], at, "then", junctions[below(junction_count)] > "pickups"
   }
 }
