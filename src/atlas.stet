@@ -305,6 +305,12 @@ fn Atlas.junction_page(self, k: Int) -> read IndexPage {
 }
 
 pub fn Atlas.find_road(self, number: Int) -> RoadIndex? {
+  claim every chart: Chart {
+    if chart.backs(self) and result is some(index) {
+      chart.network.roads.get(index)?.number == number
+    }
+  }
+
   k = try page_for(@contents.roads, number)
   at = try position_in(@road_page(k), number - @contents.roads.firsts[k])
   u32(k * index_page_size + at)

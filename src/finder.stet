@@ -7,10 +7,11 @@ import ./itinerary { Itinerary }
 import ./navigator { Navigator }
 import ./network { JunctionIndex, Network }
 import ./report
-import ./route { Route, Step, Trip }
+import ./route { Route, Step, Trip, is_legal, nothing_beats, travel_time }
 import ./router { Router }
 import ./search { Search }
 import ./spots { locate }
+import ./true_legs { has_numbers_of, is_route, steps_are_legal }
 
 // An atlas has to have been read whole, with its road pages.
 pub type Finder = plain(read Router, Search) | atlas(read Atlas)
@@ -74,9 +75,25 @@ pub fn Finder.soonest(edit self, drivers: [Driver], to: JunctionIndex) -> Arriva
 // A route that has passed either router's check.
 pub data Drive { steps: List<Step>, seconds: Int }
 
+// It's a legal route for the trip, and the time is its own.
+pub spec fn Drive.is_for(self, network: Network, trip: Trip) -> Bool {
+  is_legal(network, trip, @steps) and @seconds == travel_time(network, @steps)
+}
+
 fn Drive.of(route: Route) -> Drive { Drive { steps: route.steps, seconds: route.seconds } }
 
 fn Drive.in_atlas(atlas: Atlas, itinerary: Itinerary) -> Drive {
+  claim if succeeds { result.seconds == itinerary.seconds }
+  claim every chart: Chart {
+    every trip: Trip {
+      if succeeds and chart.backs(atlas) and is_route(chart.network, trip, itinerary) {
+        result.is_for(chart.network, trip)
+      }
+    }
+  } by {
+    steps_are_legal(chart, trip, itinerary, result.steps)
+  }
+
   steps = itinerary.legs.map(leg => Step {
     road: atlas.find_road(leg.road.number) else panic("an atlas lists its roads"),
     from: atlas.find_junction(leg.from.number) else panic("a road's ends are junctions"),
@@ -87,6 +104,14 @@ fn Drive.in_atlas(atlas: Atlas, itinerary: Itinerary) -> Drive {
 }
 
 pub fn Finder.quickest(edit self, trip: Trip) -> Drive? {
+  claim every network: Network {
+    if (old self).knows(network) {
+      @knows(network)
+        and nothing_beats(network, trip, result?.seconds)
+        and if result is some(drive) { drive.is_for(network, trip) }
+    }
+  }
+
   match edit self {
     :plain(router, search) => Drive.of(try router.answer(trip, edit search).route)
     :atlas(atlas) => from_whole_atlas(() => {
@@ -98,6 +123,16 @@ pub fn Finder.quickest(edit self, trip: Trip) -> Drive? {
 
 // Quickest routes that end under different bans, beginning with the one that `quickest` gives.
 pub fn Finder.ties(edit self, trip: Trip) -> List<Drive> {
+  claim every network: Network {
+    if (old self).knows(network) {
+      @knows(network)
+        and nothing_beats(network, trip, result.first()?.seconds)
+        and every drive in result {
+          drive.is_for(network, trip) and drive.seconds == result[0].seconds
+        }
+    }
+  }
+
   match edit self {
     :plain(router, search) => router.ties(trip, edit search).map(route => Drive.of(route))
     :atlas(atlas) => from_whole_atlas(() => {

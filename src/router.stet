@@ -6,7 +6,7 @@ import ./network { JunctionIndex, Network }
 import ./places {
   Place, Restricted, covers, has_only_legal_moves, is_laid_out, places_of, start_of,
 }
-import ./route { Route, Step, Trip, is_legal, travel_time }
+import ./route { Route, Step, Trip, is_legal, nothing_beats, travel_time }
 import ./search { Found, Search, Start, Task, nothing_is_quicker }
 
 pub type Router {
@@ -73,6 +73,14 @@ pub fn Router.answer(self, trip: Trip, edit search: Search) -> Answer {
 // at. They stop at one that arrives with no ban to obey, since no other has a better way on.
 pub fn Router.ties(self, trip: Trip, edit search: Search) -> List<Route> {
   require trip.from < @network.junctions.size, trip.to < @network.junctions.size
+
+  // Each is legal, and none could be quicker. There's at least one if any route is legal.
+  claim nothing_beats(@network, trip, result.first()?.seconds)
+  claim every route in result {
+    is_legal(@network, trip, route.steps)
+      and route.seconds == travel_time(@network, route.steps)
+      and route.seconds == result[0].seconds
+  }
 
   first = @answer(trip, edit search).route else return []
   start = Start { place: start_of(trip, @restricted), seconds: 0 }

@@ -86,6 +86,25 @@ proof fn only_step(chart: Chart, leg: Leg, step: Step) {
   numbers_differ(chart)
 }
 
+// The step has the leg's road and junctions.
+pub spec fn has_numbers_of(network: Network, step: Step, leg: Leg) -> Bool {
+  network.roads.get(step.road)?.number == leg.road.number
+    and network.junctions.get(step.from)?.number == leg.from.number
+    and network.junctions.get(step.to)?.number == leg.to.number
+}
+
+pub proof fn steps_are_legal(chart: Chart, trip: Trip, found: Itinerary, steps: [Step]) {
+  spec network = chart.network
+
+  require chart.holds(), is_route(network, trip, found), steps.size == found.legs.size
+  require every i in 0..steps.size { has_numbers_of(network, steps[i], found.legs[i]) }
+
+  claim is_legal(network, trip, steps) and found.seconds == travel_time(network, steps)
+
+  numbers_differ(chart)
+  prove steps == found.legs.map(leg => step_for(network, leg))
+}
+
 proof fn strand_leg_is_real(chart: Chart, index: StrandIndex, at: Int) {
   spec legs = chart.legs(index)
 
