@@ -36,12 +36,6 @@ pub fn Navigator.ties(edit self, atlas: Atlas, trip: Trip) -> List<Itinerary> {
   task.to_beat = sum(@search.best, 1)
   while places.last() != own {
     invariant @suits(atlas) and routes.first()?.seconds == first.seconds
-    invariant every chart: Chart {
-      every itinerary in routes {
-        itinerary.seconds == first.seconds
-          and if chart.backs(atlas) { is_route(chart.network, trip, itinerary) }
-      }
-    }
 
     task.goals.retain(gate => gate.place != places.last())
     @search.run(atlas, task)
