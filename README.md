@@ -41,6 +41,7 @@ soonest and hasn't been sent yet, or of equals, the first in the fleet. It takes
 | `by ROAD` | The vehicle is arriving by that road, so banned turns apply to its first step |
 | `free SECONDS` | The vehicle has to wait that long to set off |
 | `within SECONDS` | The call is only served by a vehicle that arrives in that time or less |
+| `then JUNCTION` | The call is a pickup, and the vehicle drives straight on to that junction |
 
     printf 'A1 ambulance 2 by 10\nA2 ambulance 2 free 30\n' > tmp/fleet
     printf 'C1 ambulance 4\nC2 any 4 within 60\n' | tmp/directions assign examples/town.roads tmp/fleet -
@@ -58,6 +59,21 @@ That prints:
 
 A call may also get `no vehicle left` or `no route`, and the exit code is still 0. With `--compare`,
 the old router times every candidate, and has to find the same soonest vehicle and time.
+
+`then` doesn't change who is sent or how soon, and `within` only limits reaching the call. With the same
+fleet, `C1 ambulance 3 then 4` prints:
+
+    Call C1: send A1
+    From Market Square (junction 2) to Station (junction 3)
+      1. Take Station Road (road 11) to Station (junction 3), 45 s
+    Result: arrives in 45 s, 45 s driving
+    Then to Hospital (junction 4)
+      2. Take Goods Yard (road 13) to Hospital (junction 4), 40 s
+    Finish: arrives in 85 s, 85 s driving
+
+Finish covers the whole journey, or is `Finish: no route` if there's no way on. Banned turns apply at the
+pickup like anywhere else, so of several equally quick ways to the call, the vehicle takes one with the
+quickest way on. With `--compare`, the old router has to find the same onward time, or none too.
 
 ## The roads file
 It's UTF-8 text, with lines in any order. Names are optional, and a line that begins with # is a comment.
@@ -117,6 +133,9 @@ with an atlas, 5 s after a road is slowed, and 85 s with no landmarks. With 5,00
 they take 1 s. `--compare` takes about a minute for each call there. An atlas walks each candidate out of
 its dead end, so on a map that's one unbranched chain of 20,000 junctions, the same calls take 30 s.
 
+On the region, 100 calls with `then` take 0.5 s with an atlas, 8 s after a road is slowed, and 105 s with
+no landmarks. A million-junction grid of equal roads, with bans at every call, takes about 0.9 s.
+
 ## How sure it is
 **Proved of both routers,** for the network that the loader hands over and any search that returns:
 - No legal route is quicker than the answer, and "no route" means that there is none.
@@ -134,6 +153,16 @@ its dead end, so on a map that's one unbranched chain of 20,000 junctions, the s
 That a sent vehicle's own route gets it there at that time is checked on every call, and a mismatch
 would stop the program. Together those leave only one vehicle to send, whatever the landmarks. That the
 vehicle named by "none in time" could arrive as soon as is said is only tested.
+
+**Proved of a pickup's journey,** by either router:
+- The rules for choosing a vehicle hold whatever `then` says, and the steps to the call are as quick as
+  any could be.
+- The steps to the call and the steps on are together one legal route to the `then` junction, with no
+  gap or banned turn at the call, and their roads add up to the two parts' times.
+- After those steps to the call, no legal way on is quicker, and there's only none if none is legal.
+
+That no other equally quick way to the call has a better way on is only tested, against a slow model and
+the old router, and is checked by `--compare`. That looking for those ways comes to an end is only tested.
 
 **For the plain router,** all that holds with no landmarks, and whatever a landmarks file holds. Its
 route is proved to pass the check that it's given before it's printed. Landmarks are never trusted
@@ -181,4 +210,5 @@ that there's none when none is due, and that `prepare` ends it, are only tested.
   stay accepted after harmless edits and make searches shorter.
 - That no input makes the program panic.
 - Reading trips, fleets and calls, looking up a `by` road, handing each to a router, the printed words,
-  and the counts of junctions examined. `assign`'s decisions are compared with a slow model's.
+  and the counts of junctions examined. `assign`'s decisions and Finish lines are compared with a slow
+  model's, which also follows the printed steps and adds them up.
