@@ -137,78 +137,91 @@ On the region, 100 calls with `then` take 0.5 s with an atlas, 8 s after a road 
 no landmarks. A million-junction grid of equal roads, with bans at every call, takes about 0.9 s.
 
 ## How sure it is
-**Proved of both routers,** for the network that the loader hands over and any search that returns:
+The proofs are about both of the new routers, the plain one and the atlas. They start from the network
+that the C loader hands over, and from the trips, fleet and calls once those have been read. They end
+with the answer, before it's put into words. They don't say that a run is quick, or that it can't stop
+with a panic. For an atlas, they also rest on the conditions under "Trusting an atlas".
+
+### Routes
+These are proved:
 - No legal route is quicker than the answer, and "no route" means that there is none.
-- The directions lead from the start to the destination, use no closed road or banned turn, obey
-  one-way roads, and their roads add up to their time. That includes a moving vehicle's first turn.
+- The directions lead from the start to the destination, and their roads add up to their time. They use
+  no closed road or banned turn, even as a moving vehicle's first, and obey one-way roads.
 - A junction's number finds that junction, and is only refused if there's no such junction.
-- A search for a route always comes to an end. That says nothing of how soon, or that it doesn't panic.
+- A search for one route always comes to an end.
 
-**Proved of choosing a vehicle,** by either router, for the fleet and the calls as they were parsed:
-- No vehicle is sent twice, or to a call for another kind, and an unserved call uses none up.
+For an atlas, the second rule holds because it's checked on every route, a pickup's included. The check
+is proved right, and a route that failed it would stop the program and not be printed. That none fails
+is proved for the plain router, and only tested for an atlas.
+
+### Choosing a vehicle
+These are proved of each call, whether or not it has `then`:
+- The vehicle that's sent is of the right kind and hasn't been sent before. Only that one is used up.
 - No candidate could legally arrive before the time that's given, and none that's earlier in the fleet
-  could arrive at that time. A sent vehicle's time is within the call's limit.
-- A call is only left unserved if no candidate could arrive in time.
+  could arrive at that time.
+- A sent vehicle's time is within the call's limit, and a call is only left unserved if no candidate
+  could arrive in time.
 
-That a sent vehicle's own route gets it there at that time is checked on every call, and a mismatch
-would stop the program. Together those leave only one vehicle to send, whatever the landmarks. That the
-vehicle named by "none in time" could arrive as soon as is said is only tested.
+That a sent vehicle really gets there at that time is checked on every call, and a mismatch would stop
+the program. Together those leave only one vehicle to send, whatever the landmarks. Nothing checks the
+vehicle and time in a "none in time" line, except `--compare`. That it could arrive so soon is only tested.
 
-**Proved of a pickup's journey,** by either router:
-- The rules for choosing a vehicle hold whatever `then` says, and the steps to the call are as quick as
-  any could be.
+### Pickups
+These are proved:
+- The steps to the call are as quick as any could be.
 - The steps to the call and the steps on are together one legal route to the `then` junction, with no
-  gap or banned turn at the call, and their roads add up to the two parts' times.
-- After those steps to the call, no legal way on is quicker, and there's only none if none is legal.
+  gap or banned turn at the call. Their roads add up to the two parts' times.
+- After those steps to the call, no legal way on is quicker, and there's only "no route" if none is legal.
 
-That no other equally quick way to the call has a better way on is only tested, against a slow model and
-the old router, and is checked by `--compare`. That looking for those ways comes to an end is only tested.
+Another equally quick way to the call might have a better way on. That the best of them is taken is only
+tested, and is checked by `--compare`.
 
-**For the plain router,** all that holds with no landmarks, and whatever a landmarks file holds. Its
-route is proved to pass the check that it's given before it's printed. Landmarks are never trusted
-if any road is faster than they recorded, wasn't recorded, or goes a way that it didn't. The roads
-that are recalled for that from an audited atlas are proved to be the ones that it was audited against.
+### Landmarks and warnings
+These are proved:
+- The plain router keeps the rules above with no landmarks, and whatever a landmarks file holds.
+- It never trusts landmarks if a road is faster than they recorded, wasn't recorded, or goes a way that
+  it didn't. An atlas that passed its audit records roads truly. That plain landmarks do is only tested.
+- A run gives at most one warning.
+- If you give landmarks and the plain router answers, you're warned, unless the program finds that the
+  roads don't suit an atlas.
 
-**For an atlas,** it holds if the atlas would pass the audit against today's network, the parts that
-were read are that atlas's, and the closures that were found are today's. See `Chart.backs` in
-src/chart.stet, and the claims on `Navigator.answer`. Those conditions rest on the following:
-- *The audit is checked at run time,* by `prepare` and again by any run that loads the roads anyway,
-  as `--compare` does. Passing it is proved to be enough for the rules above, so the code that makes
-  an atlas isn't trusted. It covers every junction, road, ban and link, and that the landmarks
-  overestimate no link. Names are only compared when a saved atlas is audited again, and that
-  comparison is only tested. An atlas that was saved before `assign` existed is the same as a new one,
-  but `prepare` didn't then check that it has no made-up ban.
-- *Any other run believes an atlas whose checksums match.* Each part has a CRC-64, which catches
-  accidents. An atlas that's forged on purpose could give a wrong answer there, so keep it where
-  only those who may edit the roads can write. With `--compare`, the worst that it can do is stop
-  the program.
-- *That the roads haven't changed rests on SHA-256,* so a road that gets faster is noticed unless
-  someone finds a collision. The code that hashes is only tested, against the standard library's.
-- *A skim is proved to find each closure in the lines that it's given,* to make none up, and to hand
-  every other line but comments and blank ones to the code that hashes. That the loader reads
-  closures the same way is tested, and is checked whenever an atlas is audited.
+The rest about warnings is only tested: which one you get, that you get one for bad landmarks on a small
+map, that there's none when none is due, and that `prepare` ends it.
 
-An atlas's directions are legal because each route is checked at run time, by a check that's proved
-right. One that failed would stop the program, and wouldn't be printed. That none fails is only tested.
+### Trusting an atlas
+An atlas's answers are proved right on three conditions, which are `Chart.backs` in src/chart.stet:
 
-**Proved of reading the roads:** all the text that's given to the loader or to a skim ends with a line
-feed, or is empty. That a file that's cut short is then refused, with its line's number, is only tested.
+1. **It passes the audit.** `prepare` audits it before saving it. So does a later run that loads the roads
+   and still answers from the atlas, as with `--compare`. It's proved that an atlas that passes has every
+   junction, road and ban, and that its shortcuts and landmarks overestimate no time. It may still
+   underestimate one, which is left to the checks above. That its names are right is only tested.
+2. **It's still the atlas that was audited.** A run with no audit believes each part whose CRC-64 matches,
+   which catches accidents. An atlas that's forged on purpose could give a wrong answer, so keep it where
+   only those who may edit the roads can write. With `--compare`, a forgery can at worst stop the
+   program, or give an answer that's marked `Old router DISAGREES`.
+3. **Only closures, comments and blank lines have changed, and today's closures are known.** Each run skims
+   the roads file. The skim is proved to find every closure in the lines that it's given, to make none up,
+   and to pass every junction, road and ban line on to be hashed by SHA-256. So noticing that a road has
+   got faster rests on the hash, whose code is only tested. That the loader finds the same closures is
+   tested, and is checked at each audit.
 
-**Proved of the warnings:** a run gives at most one. If it's given landmarks, the plain router only
-answers without a warning when the roads have been found not to suit an atlas. Which warning it is,
-that there's none when none is due, and that `prepare` ends it, are only tested.
+An atlas that was saved before `assign` existed wasn't audited for made-up bans. Run `prepare` again if
+you have one.
 
-**Also only tested:**
-- All of the C code, which runs in a sandbox, and copying its network for the audit. The loader is
-  compared with a plain one. That both routers give the same time is tested, on generated maps against
-  a third, slow router and on a large city and region, and is checked by `--compare`.
-- Cutting the roads file into pieces for the skim, and putting together the closures and hashes that
-  the pieces give.
-- Saving an atlas, and reading its parts back as a search asks for them.
-- That `prepare` makes an atlas that passes the audit. If one didn't, it would stop and save nothing.
-- That plain landmarks record the roads as they are, and that landmarks of either kind are accepted,
-  stay accepted after harmless edits and make searches shorter.
+### Only tested
+- All of the C code, which runs in a sandbox, and copying its network out. The loader is compared with a
+  simpler one.
+- That the old router gives the same times as the new ones. That's tested on generated maps, against a
+  third, slow router too, and on a large city and region. `--compare` checks it.
+- That a roads file that's cut short is refused. What's proved is that the loader and the skim are never
+  given a line without its line feed.
+- Cutting the roads file into pieces to skim, and putting their closures and hashes together.
+- Saving an atlas and reading it back, and that `prepare` makes one that passes the audit. If one didn't,
+  it would stop and save nothing.
+- That good landmarks are accepted, stay accepted after harmless edits, and make searches shorter.
+- Reading trips, fleets and calls, and looking up a `by` road.
+- That `assign` takes the calls in order, carries who has been sent from one call to the next, and comes
+  to an end.
+- All that's printed, including each step's line, the sums in a Finish line and the junctions examined.
+  A slow model checks `assign`'s decisions and Finish lines, and follows the printed steps.
 - That no input makes the program panic.
-- Reading trips, fleets and calls, looking up a `by` road, handing each to a router, the printed words,
-  and the counts of junctions examined. `assign`'s decisions and Finish lines are compared with a slow
-  model's, which also follows the printed steps and adds them up.
