@@ -66,3 +66,63 @@ Each of these follows the written rules, but could hurt someone. All exit with 0
 - Links, pipes, a full disk, empty files, the same content twice, keywords as names, and odd characters.
 - The region of 1.1 million junctions. 100 pickups took 0.5 s, or 1.6 s with turning around banned
   everywhere, or 2.3 s with the highways closed. 5,000 calls for 5,000 vehicles took 15 s.
+
+## 2027-01-07, second review, of commit 20b9be9
+The code is as it was for the review above, so I looked elsewhere. I found one more bug, which is about
+speed. I found no wrong route, time, vehicle or warning.
+
+### Bug 3: with an atlas, `assign` is 10 to 100 times over its target where dead ends are long
+The map is a ring of 100 valleys, and has a million junctions. Each valley is a dead-end road of 5,000
+junctions, each with a driveway.
+
+    awk 'BEGIN { for (v = 0; v < 100; v++) for (i = 0; i < 5000; i++) {
+      j = 10000*v + 2*i; print "junction", j; print "junction", j + 1
+      print "road", j, j, (i ? j - 2 : (j + 10000) % 1000000), 2; print "road", j + 1, j, j + 1, 5 } }' > valleys
+    awk 'BEGIN { for (i = 0; i < 300; i++) print "A" i, "van", 3331*i }' > fleet
+    awk 'BEGIN { for (i = 0; i < 100; i++) print "C" i, "van", 9901*i, "then 0" }' > calls
+    directions prepare valleys --out atlas
+    directions assign valleys fleet calls --landmarks atlas
+
+**Right:** under a second. The ticket asks that of 100 pickups for 300 vehicles on a million junctions,
+with an atlas.
+
+**Seen:** 45 to 57 s, with no warning. The output is right. It takes 21 s with no landmarks. After a road
+is slowed, it takes 6 s and says `searching slowly until prepare is run again`, which is bad advice here.
+
+One such valley is enough. I added one of 3,000 junctions, with driveways, to the region of slow/day.sh,
+whose usual pickups still took 0.6 s. With the whole fleet at the head of the valley they took 12 s, and
+100 pickups in the valley took 9 s. On a random map of a million junctions with no circuits, 100 pickups
+took 113 s, against 74 s with no landmarks.
+
+README.md says that an atlas walks each candidate out of its dead end, but its only example is a map
+that's one unbranched chain, which the owner let stay slow. These maps branch, and a `batch` of 100
+trips on the valleys takes 0.1 s. Unlike bug 1, it happens with shuffled junction numbers too.
+
+### For the owner to decide
+- **An unusual line break in a comment hides a closure.** End examples/town.roads with `# shut`, U+2028
+  and `closed 15`, in place of its own closure. Some editors show two lines, but 1 to 4 goes over the
+  closed bridge, with exit code 0. U+0085, a form feed and a vertical tab do the same. A carriage return
+  is refused for this very reason.
+- **A mistyped kind looks like a busy fleet.** With ambulances standing idle, a call of kind `Any`, or of
+  their kind with a no-break space after it, gets `no vehicle left`. Nothing says that no vehicle ever
+  had that kind.
+- **`prepare` on an empty roads file replaces a good atlas,** and exits with 0. A failed export could
+  leave such a file.
+- **`prepare --out` refuses a named pipe, and `>(command)`,** with exit code 3 and a clear message. The
+  same pipe works as /dev/stdout, and NOTES.md could be read as allowing any.
+
+### What I tried
+- About 1,600 random atlas maps of up to 9,000 junctions, joined from grids, chains, rings, trees, hubs
+  and one-way pairs. They had sizes that just fill a page, scattered numbers, roads of hours, totals just
+  under 2^30 s, waits near 2^31 and 2^32, CR LF, and comments longer than a piece. Each ran `route`, `batch`
+  and `assign` with `then`, before and after edits that keep landmarks good. I checked the exact warning,
+  ran the batches and calls with `--compare`, and checked a sample against a router of my own.
+- Speed on 15 other shapes of map, of up to a million junctions. Apart from bug 3, 100 pickups took at
+  most 4 s, on islands joined by long ferries. `--compare` took 80 s for one trip through a junction
+  with 500,000 roads, which no real map has. On the region, fleets at 1 to 30 depots, long waits and
+  100 kinds all met the one-second target.
+- A roads file of 1 GB and 10 million junctions, from a pipe too, and a batch of 2 million trips.
+- 2,400 runs while `cp` overwrote the roads in place. Each was right or was refused.
+- Pipes that stall for over five minutes, closed standard streams, signals, one core, and odd file names.
+- A limit on file size. A save that meets it exits with 3. Under `ulimit -f 300` or less, `prepare` can
+  panic as it starts the C module. I put that down to the toolchain, and didn't count it.
