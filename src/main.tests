@@ -513,6 +513,42 @@ test "an atlas from before the audit only steers the plain router" with scenario
   })
 }
 
+fn unusual_break(line: Str) -> CommandResult {
+  refusal("{line}: the line has an unusual line break in it")
+}
+
+test "an unusual line break doesn't hide a closure" with scenarios {
+  in_town(() => {
+    edit_town("closed 15", "# shut\u{2028}closed 15")
+    expect run_command("route town 1 4") == unusual_break("town: line 25")
+
+    edit_town("closed 15", "road 19 7 8 600 Ferry\u{b}closed 15")
+    expect run_command("check town") == unusual_break("town: line 25")
+  })
+}
+
+// The release that allowed unusual line breaks prepared this from the test's roads.
+const hidden_closure_atlas: [u8] = embed "../test/samples/hidden_closure.atlas"
+
+test "nor does it with an atlas, even one that was made with the break in a name" with scenarios {
+  with_atlas(() => {
+    write_file("town", concat([large_town(), "# Flooded.\u{c}closed 13\n"]))
+    expect run_command("route town 1 4 --landmarks marks") == unusual_break("town: line 27")
+
+    roads = town.replace("closed 15", "road 19 7 8 600 Ferry\u{2028}closed 15")
+    write_file("town", concat([roads, "junction 99{" ".repeat(64 * 1024)}\n"]))
+    write_file("marks", hidden_closure_atlas)
+    expect run_command("route town 1 4 --landmarks marks") == unusual_break("town: line 25")
+  })
+}
+
+test "an unusual line break doesn't hide a call" with scenarios {
+  in_town(() => {
+    expect run_assign("A1 ambulance 1\n", "# Urgent\u{85}C1 ambulance 2\n")
+      == unusual_break("line 1 of the calls")
+  })
+}
+
 test "a damaged atlas still gets an answer" with scenarios {
   with_atlas(() => {
     var saved = read_file_bytes("marks") else panic("prepare saved it")
