@@ -12,6 +12,7 @@ import ./evidence { Parts }
 import ./guide { Distrust }
 import ./landmarks { Landmarks }
 import ./layout { Layout }
+import ./line_breaks { has_unusual_break }
 import ./old_router { BadLine, OldModule }
 import ./recall
 import ./report
@@ -25,6 +26,10 @@ import ./trouble { Failure, bad_input, print }
 // a line.
 claim before OldModule.read_piece(_, _, text) { text.is_empty() or text.ends_with("\n") }
 claim before Skim.add_lines(_, lines, _) { lines.is_empty() or lines.ends_with("\n") }
+
+// Nor is either given a line that could be hiding another.
+claim before OldModule.read_piece(_, _, text) { not has_unusual_break(text) }
+claim before Skim.add_lines(_, lines, _) { not has_unusual_break(lines) }
 
 // Gives the quickest driving directions across a road network.
 data Options { command: Command }

@@ -350,7 +350,10 @@ test "wherever a line is cut, every command refuses the roads, though its atlas 
 
 fn expect_cut_short(roads: [u8]) {
   write_file("town", roads)
-  expected = cut_short("town", roads.split('\n').count())
+  expect_roads_refused(cut_short("town", roads.split('\n').count()))
+}
+
+fn expect_roads_refused(expected: CommandResult) {
   expect run_command("check town") == expected
   expect run_command("prepare town --out marks") == expected
   for options in ["", "--compare", "--landmarks marks", "--landmarks marks --compare"] {
@@ -546,6 +549,27 @@ test "an unusual line break doesn't hide a call" with scenarios {
   in_town(() => {
     expect run_assign("A1 ambulance 1\n", "# Urgent\u{85}C1 ambulance 2\n")
       == unusual_break("line 1 of the calls")
+  })
+}
+
+test "every command refuses an unusual line break anywhere in any of its files" (seed: u64)
+    with scenarios {
+  set_time_limit(120s)
+  var rng = random.new(seed)
+  (roads, line_number) = messy.with_unusual_break(edit rng, town.utf8_lossy())
+  (trips, trip_line) = messy.with_unusual_break(edit rng, "\u{feff}1 4\r\n\n # Åby\n7 3")
+  (list, list_line) = messy.with_unusual_break(edit rng, "\u{feff}Å1 van 1\r\n\n # Åby\nB van 2")
+  options = ["", "--landmarks marks", "--landmarks marks --compare"][rng.below(3)]
+  with_atlas(() => {
+    expect run_command("batch town - {options}", input: trips)
+      == unusual_break("line {trip_line} of the trips")
+    expect run_assign(list, "C1 van 4", options) == unusual_break("line {list_line} of the fleet")
+    expect run_assign("A1 van 1", list, options) == unusual_break("line {list_line} of the calls")
+
+    saved = read_file_bytes("marks")
+    write_file("town", concat([roads, large_town()[town.size..]]))
+    expect_roads_refused(unusual_break("town: line {line_number}"))
+    expect read_file_bytes("marks") == saved
   })
 }
 

@@ -27,7 +27,7 @@ fn line(edit rng: random.Rng, words: Str) -> Text {
 
 // A file with no mistakes, of up to about three lines for each junction.
 pub fn roads_text(edit rng: random.Rng, junction_count: Int, longest: Int = 1 << 32) -> Text {
-  names = ["", " A", " closed 1", " 12 Rue d'Été", " #9", " \u{1b}[2J"]
+  names = ["", " A", " closed 1", " 12 Rue d'Été", " #9", " \u{1b}[2J", " Åby… ¨\u{2027}"]
   junctions = numbers(edit rng, junction_count)
   var lines = junctions.map(number => line(edit rng, "junction {number}{pick(edit rng, names)}"))
   for road in numbers(edit rng, rng.below(junction_count * 2)) {
@@ -63,6 +63,14 @@ pub fn spoiled(edit rng: random.Rng, text: Str) -> Text {
   }
 
   lines.join("\n").utf8_lossy()
+}
+
+pub const unusual_breaks: List<Text> = ["\u{b}", "\u{c}", "\u{85}", "\u{2028}", "\u{2029}"]
+
+// Puts an unusual line break between any two characters, and returns the number of its line too.
+pub fn with_unusual_break(edit rng: random.Rng, text: Str) -> (Text, Size) {
+  before = text.first_bytes(rng.below(text.size + 1))
+  ("{before}{pick(edit rng, unusual_breaks)}{text[before.size..]}", before.count("\n") + 1)
 }
 
 // A map with long streets, dead ends, rings, loops, islands and ties. Each junction's and road's

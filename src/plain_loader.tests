@@ -1,4 +1,5 @@
-// A slow, obvious reader of roads files, which says what the C loader has to do.
+// A slow, obvious reader of roads files, which says what loading one has to do.
+import ./messy { unusual_breaks }
 import ./network { Junction, Network, Road, Turn }
 import ./old_router { BadLine }
 
@@ -15,6 +16,10 @@ fn next_word(text: Str) -> (Str, Str) {
 }
 
 fn read_line(line_number: Size, whole: Str) -> Line? {
+  if unusual_breaks.any(line_break => whole.contains(line_break)) {
+    fail BadLine { line_number, problem: "the line has an unusual line break in it" }
+  }
+
   if whole.has(0) {
     fail BadLine { line_number, problem: "the line has a zero byte" }
   }

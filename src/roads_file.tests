@@ -53,6 +53,18 @@ test "however a file is cut up, it has the same roads or the same mistake" (seed
   expect_loaded_plainly(messy.spoiled(edit rng, text), piece_size)
 }
 
+test "wherever an unusual line break is, the file isn't skimmed, and its first bad line is named" (
+  seed: u64,
+) {
+  var rng = random.new(seed)
+  var text = messy.roads_text(edit rng, 1 + rng.below(20))
+  if rng.below(2) == 0 { text = messy.spoiled(edit rng, text) }
+  for _ in 0..=rng.below(2) { text = messy.with_unusual_break(edit rng, text).0 }
+  piece_size = 1 + rng.below(1 << rng.below(11))
+  expect_loaded_plainly(text, piece_size)
+  expect skim_file("roads", piece_size) is none
+}
+
 test "a file that stops in the middle of a line is neither loaded nor skimmed" (seed: u64) {
   var rng = random.new(seed)
   text = messy.roads_text(edit rng, 1 + rng.below(20))

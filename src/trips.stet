@@ -1,4 +1,5 @@
 // Reads the trips that people ask for.
+import ./line_breaks { has_unusual_break }
 import ./network { JunctionIndex }
 import ./route { Trip }
 
@@ -25,6 +26,8 @@ fn between<E>(from: Int, to: Int, context: Str, find: fn(Int) -> JunctionIndex? 
 
 // Returns false for a blank line, and for a comment that begins with #.
 pub fn has_entry(line: Str, context: Str) -> Bool {
+  claim if succeeds { not has_unusual_break(line) }
+
   if line.is_blank() { return false }
 
   // Otherwise a comment would swallow the entries after it.
