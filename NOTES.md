@@ -30,6 +30,8 @@
     Finish's driving time.
 14. No legal journey that reaches the call as soon could finish sooner, and I'm only told "Finish: no
     route" when none has a way on. So landmarks never change a Finish line.
+15. No closure, trip, vehicle or call is ever lost behind a vertical tab, a form feed, U+0085, U+2028 or
+    U+2029.
 
 ## Other rules that a user would notice
 ### Settled by the owner
@@ -88,6 +90,9 @@
   refuses the batch before anything is printed. Blank lines and # comments are skipped.
 - Lines end in LF or CR LF. A carriage return in the middle of a line is a mistake, even in a comment,
   in the roads, the trips, the fleet and the calls.
+- An unusual line break is a mistake in its line, even a blank one or at its very end. It's reported
+  before that line's other mistakes, but after an earlier line that's malformed. A lone byte 0x85, in a
+  name that isn't UTF-8, isn't one.
 - A batch goes on after a disagreement, and exits with 1 at the end.
 - `assign` reports one mistake: the roads file's if it has one, or else the fleet's first, or else the
   calls' first. A line that has `by`, `free`, `within` or `then` twice is malformed.

@@ -93,6 +93,10 @@ That doesn't catch every cut. A file that's cut exactly at the end of a line is 
 is one where a line was appended to an unfinished one. Either can lose a closure. So to change the
 roads, write a new file, and rename it into place once it's complete.
 
+Lines end in LF or CR LF. A vertical tab, a form feed, U+0085, U+2028 or U+2029 looks like the end of a
+line in some editors, and could hide the next. So one anywhere in the roads, trips, fleet or calls is
+refused with exit code 2, whatever the landmarks.
+
 Landmarks stay good when roads get slower, close, reopen or are removed, and when bans change. If a
 road gets faster, is added or gains a direction, or the landmarks file is missing or damaged, the
 command says why on standard error and falls back to searching in all directions. The times are

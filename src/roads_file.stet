@@ -1,6 +1,7 @@
 // Reads the roads file, a piece at a time on every core, so that it's never all in memory.
 import cores
 import io
+import ./line_breaks { find_unusual_break, unusual_break_problem }
 import ./old_router { BadLine, Loader, OldRouter }
 import ./skim { Skim }
 
@@ -54,8 +55,8 @@ fn is_cut_short(lines: [u8]) -> Bool { not lines.is_empty() and not lines.ends_w
 // A core takes a run of pieces at a time, for which it needs one buffer and one Skim.
 const most_runs = 32
 
-// Also passes each piece's index and lines to `visit`. Fails if the file changes meanwhile, or is
-// cut short.
+// Also passes each piece's index and lines to `visit`. Fails if the file changes meanwhile, is
+// cut short or has an unusual line break.
 inline fn Pieces.skim(self, visit: concurrent fn(Size, [u8]) fails io.Error) -> Skim {
   run_size = @count().ceil_div(most_runs)
   skims = @file.fail_if_changed(() => {
@@ -65,7 +66,10 @@ inline fn Pieces.skim(self, visit: concurrent fn(Size, [u8]) fails io.Error) -> 
       for index in first..min(first + run_size, @count()) {
         (start, end) = @read(index, edit buffer)
         lines = buffer[start..end]
-        if is_cut_short(lines) { fail @file.error(:invalid) }
+        if is_cut_short(lines) or find_unusual_break(lines) is not none {
+          fail @file.error(:invalid)
+        }
+
         visit(index, lines)
         skim.add_lines(lines, is_file_start: index == 0)
       }
@@ -123,5 +127,24 @@ pub fn load(path: Path, piece_size: Size = usual_piece_size) -> Loaded {
   }
 
   text = contents.utf8() else fail io.error(path, :not_utf8)
+  if find_unusual_break(text) is some(at) {
+    fail mistake_up_to_break(text[..(text.bytes[..at].find_last('\n') else -1) + 1])
+  }
+
   Loaded { old_router: OldRouter.load(text), skim: Skim.of(text, is_file_start: true) }
+}
+
+// As with a carriage return, a malformed line that comes earlier is reported first. The loader is
+// given one in place of the break's line, so that it stops there and looks up no numbers.
+fn mistake_up_to_break(earlier_lines: Str) -> BadLine {
+  line_number = earlier_lines.count("\n") + 1
+  loader = Loader.begin(2)
+  loader.read_piece(0, earlier_lines)
+  loader.read_piece(1, "stop\n")
+  _router = loader.finish(1) catch BadLine(bad) {
+    if bad.line_number < line_number { return bad }
+    return BadLine { line_number, problem: unusual_break_problem }
+  }
+
+  panic("the loader refuses a malformed line")
 }

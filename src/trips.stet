@@ -1,5 +1,5 @@
 // Reads the trips that people ask for.
-import ./line_breaks { has_unusual_break }
+import ./line_breaks { find_unusual_break, has_unusual_break, unusual_break_problem }
 import ./network { JunctionIndex }
 import ./route { Trip }
 
@@ -27,6 +27,10 @@ fn between<E>(from: Int, to: Int, context: Str, find: fn(Int) -> JunctionIndex? 
 // Returns false for a blank line, and for a comment that begins with #.
 pub fn has_entry(line: Str, context: Str) -> Bool {
   claim if succeeds { not has_unusual_break(line) }
+
+  if find_unusual_break(line) is not none {
+    fail BadRequest { message: "{context}{unusual_break_problem}" }
+  }
 
   if line.is_blank() { return false }
 
