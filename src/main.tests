@@ -795,6 +795,39 @@ test "a mistake in the fleet or the calls refuses the run, with no warning" with
   })
 }
 
+test "a vehicle that's in two joined lists isn't sent twice, though the second has a byte-order mark"
+    with scenarios {
+  in_town(() => {
+    fleet = "\u{feff}A1 ambulance 1\nA2 ambulance 6\n\u{feff}A1 ambulance 1\n"
+    expect run_assign(fleet, "C1 ambulance 2\nC2 ambulance 5\n")
+      == refusal("line 3 of the fleet: the name A1 is repeated")
+  })
+}
+
+test "other joined lists work, and no byte-order mark is printed" with scenarios {
+  in_town(() => {
+    write_file("town", "#1 in a series of maps, from Åby…\n{town.utf8_lossy()}")
+    stdout = """
+      Call C1: send A3
+      From School (junction 6) to Hospital (junction 4)
+        1. Take Ring Road (road 17) to Hospital (junction 4), 120 s
+      Result: arrives in 120 s, 120 s driving
+
+      Call C2: send Å2
+      From Old Mill (junction 5) to Farm (junction 7)
+        1. Take road 18 to Farm (junction 7), 70 s
+      Result: arrives in 70 s, 70 s driving
+
+      Total: 2 calls, 2 sent
+
+      """
+    first = "\u{feff}A1 ambulance 1\n#A7 ambulance 4\n"
+    second = "\u{feff}# 2 more from Åby\n\u{feff}\u{feff}Å2 ambulance 5\nA3 ambulance 6\n"
+    expect run_assign("{first}{second}", "C1 ambulance 4\n\u{feff}C2 ambulance 7\n")
+      == CommandResult { stdout }
+  })
+}
+
 test "either list may be empty or long, and a name can't control the terminal" with scenarios {
   in_town(() => {
     expect run_assign("", "").stdout == "Total: 0 calls, 0 sent\n"
