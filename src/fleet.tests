@@ -1,3 +1,5 @@
+import random
+
 // There are junctions and roads from 0 to 9, and each road only leads to the junction of its
 // number.
 fn one_digit(number: Int) -> u32? {
@@ -92,6 +94,45 @@ test "a line with a part that's missing, repeated, unknown or out of range is ma
     expect calls_problem("C2 van {rest}")
       == "expected NAME KIND JUNCTION, and perhaps within SECONDS and then JUNCTION"
   }
+}
+
+// It may be empty, and its last line may have no line feed.
+fn some_list(edit rng: random.Rng) -> Text {
+  lines = List.filled_by(rng.below(4), _ => {
+    ["A{rng.below(6)} van 1", " Å{rng.below(6)} van 2", "# Monday", "", " \t"][rng.below(5)]
+  })
+
+  ending = ["\n", "\r\n"][rng.below(2)]
+  "{lines.join(ending)}{if rng.below(4) > 0 { ending } else { "" }}"
+}
+
+// The names in a fleet and in the same text as calls, or why it's refused.
+fn reading_of(text: Str) -> Text {
+  {
+    "{fleet_in(text).map(vehicle => vehicle.name)} {parse_calls(text, one_digit).map(call => call.name)}"
+  } catch e {
+    e.message
+  }
+}
+
+test "lists that are joined read the same with byte-order marks as without" (seed: u64) {
+  var rng = random.new(seed), plain = "", marked = ""
+  for _ in 0..=rng.below(4) {
+    list = some_list(edit rng)
+    is_line_start = plain.split('\n').last() is some(line) and line.is_blank()
+    plain.add(list)
+    marked.add("{"\u{feff}".repeat(if is_line_start { rng.below(3) } else { 0 })}{list}")
+  }
+
+  expect reading_of(marked) == reading_of(plain)
+}
+
+test "wherever lists are joined, no two vehicles' names differ only by marks" (seed: u64) {
+  var rng = random.new(seed), text = ""
+  for _ in 0..=rng.below(6) { text.add("\u{feff}{some_list(edit rng)}") }
+
+  fleet = fleet_in(text) catch _ { return }
+  expect Set.of(fleet.map(vehicle => vehicle.name.replace("\u{feff}", ""))).size == fleet.size
 }
 
 test "any bytes are read or refused" (text: List<u8>) {
