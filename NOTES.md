@@ -32,6 +32,7 @@
     route" when none has a way on. So landmarks never change a Finish line.
 15. No closure, trip, vehicle or call is ever lost behind a vertical tab, a form feed, U+0085, U+2028 or
     U+2029.
+16. Joining lists that have byte-order marks never gets a vehicle sent twice.
 
 ## Other rules that a user would notice
 ### Settled by the owner
@@ -99,6 +100,8 @@
 - `any` is only special in a call. A vehicle of kind `any` is only sent to calls of kind `any`.
 - Names and kinds are compared byte for byte, and needn't be UTF-8. A vehicle and a call may share a
   name. Control characters and invalid bytes in a name are printed as U+FFFD.
+- In the fleet and the calls, a byte-order mark counts as at the start of a line if only blanks and other
+  marks come before it. Otherwise joining a list that ends in blanks, with no line feed, would break rule 16.
 - A vehicle that's already at the call's junction still waits until it's free.
 - `prepare` replaces its file whole or not at all, and refuses to overwrite the roads file.
 - With `--out /dev/stdout`, `prepare` prints only the landmarks. A pipe gets plain ones, whatever the

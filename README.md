@@ -57,6 +57,11 @@ That prints:
 
     Total: 2 calls, 1 sent
 
+Lists may be joined, since byte-order marks before a line's first word are ignored, and a name that's
+repeated is refused. Names are otherwise compared byte for byte. So `A1` and `a1` are two vehicles, and
+so are two names that only look alike, or that differ by any other invisible character or by a mark
+further in. Each list that's joined has to end with a line feed, or its last line runs into the next.
+
 A call may also get `no vehicle left` or `no route`, and the exit code is still 0. With `--compare`,
 the old router times every candidate, and has to find the same soonest vehicle and time.
 

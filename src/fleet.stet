@@ -3,6 +3,8 @@ import ./drivers { Driver }
 import ./network { JunctionIndex, RoadIndex }
 import ./trips { BadRequest, has_entry }
 
+const indent = ascii_set(" \t\r")
+
 // Names and kinds are bytes, since decoding could make two that differ the same.
 pub data Vehicle { name: List<u8>, kind: List<u8>, driver: Driver }
 
@@ -83,7 +85,7 @@ fn Entry.locate<E>(self, number: Int, find: fn(Int) -> JunctionIndex? fails E) -
 
 fn each_entry<E>(text: [u8], list: ListKind, handle: fn(Entry) fails E) {
   var names = Set<List<u8>>()
-  for index, line in (text.strip_prefix("\u{feff}") else text).split('\n').list() {
+  for index, line in text.split('\n').map(without_marks) {
     context = "line {index + 1} of the {list.name}: "
     if not has_entry(line.utf8_lossy(), context) { continue }
     entry = parse_entry(line, list, context) else fail BadRequest {
@@ -97,6 +99,14 @@ fn each_entry<E>(text: [u8], list: ListKind, handle: fn(Entry) fails E) {
     names.add(entry.name)
     handle(entry)
   }
+}
+
+// Each of several lists that have been joined may begin with a byte-order mark. It comes after any
+// blanks that the list before it ended with.
+fn without_marks(line: [u8]) -> [u8] {
+  var rest = line
+  while rest.trim_start_chars(indent).strip_prefix("\u{feff}") is some(after) { rest = after }
+  rest
 }
 
 fn parse_entry(line: [u8], list: ListKind, context: Str) -> Entry? {
