@@ -828,6 +828,18 @@ test "other joined lists work, and no byte-order mark is printed" with scenarios
   })
 }
 
+test "a call that's named #1042 is refused, and doesn't vanish" with scenarios {
+  in_town(() => {
+    fleet = "A1 ambulance 1\nA2 ambulance 6\n"
+    expect run_assign(fleet, "#1042 ambulance 3\n#1043 ambulance 4\n")
+      == refusal("line 1 of the calls: a name can't begin with #")
+    expect run_assign(fleet, "C1 ambulance 2\n  #1042 ambulance 3\n")
+      == refusal("line 2 of the calls: a name can't begin with #")
+    expect run_command("batch town -", input: "#1 4\n").stdout
+      == "Total: 0 trips, 0 junctions examined\n"
+  })
+}
+
 test "either list may be empty or long, and a name can't control the terminal" with scenarios {
   in_town(() => {
     expect run_assign("", "").stdout == "Total: 0 calls, 0 sent\n"
