@@ -135,6 +135,25 @@ test "wherever lists are joined, no two vehicles' names differ only by marks" (s
   expect Set.of(fleet.map(vehicle => vehicle.name.replace("\u{feff}", ""))).size == fleet.size
 }
 
+test "in either list, # and a digit is refused, and # and anything else is a comment" {
+  for before in ["", " \t", "\u{feff}", "\u{feff} \u{feff}"] {
+    for next in "0123456789/:A#- \t٣".chars {
+      problem = if "0123456789".contains("{next}") {
+        some("a name can't begin with #")
+      } else {
+        none
+      }
+
+      for rest in ["", "7 van 1", " things to do\r\n"] {
+        line = "{before}#{next}{rest}"
+        expect fleet_problem(line) == problem and calls_problem(line) == problem
+      }
+    }
+  }
+
+  expect fleet_in("#\n#A7 van 1\nA#7 #1 1").map(vehicle => vehicle.name) == ["A#7".bytes]
+}
+
 test "any bytes are read or refused" (text: List<u8>) {
   _ = fleet_in(concat(["A1 van 1 ", text])) catch e { expect e.message.starts_with("line ") }
 }
