@@ -57,6 +57,10 @@ That prints:
 
     Total: 2 calls, 1 sent
 
+A name can't begin with #. A line whose first word is # and then a digit from 0 to 9, as in
+`#1042 ambulance 3`, is refused. Any other line that begins with # is a comment, so `#A7 ambulance 3` is
+skipped with no warning.
+
 Lists may be joined, since byte-order marks before a line's first word are ignored, and a name that's
 repeated is refused. Names are otherwise compared byte for byte. So `A1` and `a1` are two vehicles, and
 so are two names that only look alike, or that differ by any other invisible character or by a mark

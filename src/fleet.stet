@@ -87,7 +87,14 @@ fn each_entry<E>(text: [u8], list: ListKind, handle: fn(Entry) fails E) {
   var names = Set<List<u8>>()
   for index, line in text.split('\n').map(without_marks) {
     context = "line {index + 1} of the {list.name}: "
-    if not has_entry(line.utf8_lossy(), context) { continue }
+    if not has_entry(line.utf8_lossy(), context) {
+      if line.trim_start() is ['#', '0'..='9', ..] {
+        fail BadRequest { message: "{context}a name can't begin with #" }
+      }
+
+      continue
+    }
+
     entry = parse_entry(line, list, context) else fail BadRequest {
       message: "{context}expected NAME KIND JUNCTION, and perhaps {list.options}",
     }
