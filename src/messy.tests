@@ -76,7 +76,7 @@ pub fn with_unusual_break(edit rng: random.Rng, text: Str) -> (Text, Size) {
 // A map with long streets, dead ends, rings, loops, islands and ties. Each junction's and road's
 // number is its position, and no road is closed.
 pub fn streets_text(edit rng: random.Rng, junction_count: Int, longest: Int = 10) -> Text {
-  var text = "", ends = List<(Int, Int)>(), ways = List<(Int, Int, Int)>()
+  var text = "", ends = List<(Int, Int)>()
   for at in 0..junction_count {
     text.add("junction {at}{pick(edit rng, ["", "", " Été", " \u{1b}[2J"])}\n")
     if at > 0 and rng.below(12) > 0 {
@@ -89,6 +89,40 @@ pub fn streets_text(edit rng: random.Rng, junction_count: Int, longest: Int = 10
     ends.push((at, max(at - rng.below(30), 0)))
   }
 
+  text + roads_between(edit rng, ends, longest)
+}
+
+// The same, but with long roads that may have a driveway at each junction. Each sets off from an
+// earlier junction or from nowhere, and may come back to one. They're numbered in order or
+// shuffled.
+pub fn long_roads_text(edit rng: random.Rng, road_count: Int, longest: Int = 10) -> Text {
+  var ends = List<(Int, Int)>(), count = 1
+  for _ in 0..road_count {
+    if rng.below(8) == 0 { count += 1 }
+    start = if rng.below(2) == 0 { count - 1 } else { rng.below(count) }
+    (earlier, has_driveways) = (count, rng.below(2) == 0)
+    var at = start
+    for _ in 0..rng.below(pick(edit rng, [20, 70, 200])) {
+      ends.push((at, count))
+      (at, count) = (count, count + 1)
+      if has_driveways {
+        ends.push((at, count))
+        count += 1
+      }
+    }
+
+    if rng.below(2) == 0 { ends.push((at, pick(edit rng, [start, rng.below(earlier)]))) }
+  }
+
+  var number_of = List.filled_by(count, at => at)
+  if rng.below(2) == 0 { rng.shuffle(edit number_of) }
+  number_of.map(number => "junction {number}\n").join("")
+    + roads_between(edit rng, ends.map(((a, b)) => (number_of[a], number_of[b])), longest)
+}
+
+// Some are one-way, and some have bans.
+fn roads_between(edit rng: random.Rng, take ends: List<(Int, Int)>, longest: Int) -> Text {
+  var text = "", ways = List<(Int, Int, Int)>()
   rng.shuffle(edit ends)
   one_way_odds = pick(edit rng, [3, 12, 100])
   for road, (a, b) in ends {

@@ -121,6 +121,12 @@ test "so it is where many routes tie" (seed: u64) {
   expect_plain_answers(edit rng, sketch.file_text(), 40)
 }
 
+test "so it is on long roads" (seed: u64) {
+  var rng = random.new(seed)
+  longest = [1, 10, 3000, 100_000][rng.below(4)]
+  expect_plain_answers(edit rng, messy.long_roads_text(edit rng, 1 + rng.below(5), longest), 16)
+}
+
 test "so it is across many tiles and pages" {
   set_time_limit(120s)
   var rng = random.new(each(1, 2, 3, 4))
@@ -177,6 +183,18 @@ test "landmarks keep a search across a grid to a handful of the routes that tie"
 test "a destination behind closed roads is given up at once" {
   expect examined("{grid()}closed 9998\nclosed 9999\nclosed 19998", Trip { from: 101, to: 9998 })
     <= 3
+}
+
+// Each vehicle costs this much for each call, and so does each step that's printed.
+test "whatever the map, finding a junction or a road only reads a few roads" (seed: u64) {
+  var rng = random.new(seed)
+  text = messy.long_roads_text(edit rng, 1 + rng.below(6))
+  (source, unread) = opened(text, text)
+  var atlas = unread
+  atlas.read_all(source)
+  for junction in 0..OldRouter.load(text).counts().junctions {
+    expect locate(atlas, u32(junction)).strand.legs.size <= 16
+  }
 }
 
 test "the longest roads and the longest waits that an atlas allows don't overflow a search" {

@@ -23,7 +23,14 @@ test "every road and junction is in the skeleton once, and links are as their ro
   seed: u64,
 ) {
   var rng = random.new(seed)
-  layout = layout_of(messy.streets_text(edit rng, 1 + rng.below(80)))
+  layout = layout_of(
+    if each(true, false) {
+      messy.streets_text(edit rng, 1 + rng.below(80))
+    } else {
+      messy.long_roads_text(edit rng, 1 + rng.below(4))
+    }
+  )
+
   var skeleton = Skeleton.of(layout)
   skeleton.gather_neighbors()
 
