@@ -516,6 +516,25 @@ test "an atlas from before the audit only steers the plain router" with scenario
   })
 }
 
+// The release that left links and dead ends as long as they came prepared this from the test's
+// roads.
+const long_strands_atlas: [u8] = embed "../test/samples/long_strands.atlas"
+
+test "an atlas with a long link and a long dead end still answers, and passes its audit"
+    with scenarios {
+  in_town(() => {
+    ring_and_valley = List.filled_by(80, at => {
+      "junction {at}\nroad {at} {at} {if at < 40 { (at + 1) % 40 } else { at - 1 }} 5\n"
+    })
+
+    write_file("town", "{ring_and_valley.join("")}junction 99{" ".repeat(64 * 1024)}\n")
+    write_file("marks", long_strands_atlas)
+    expect run_command("route town 79 10 --landmarks marks").stdout.contains("Result: 255 s")
+    expect OldModule.finish.calls.size == 0
+    expect_warning("", "79 10")
+  })
+}
+
 fn unusual_break(line: Str) -> CommandResult {
   refusal("{line}: the line has an unusual line break in it")
 }
