@@ -9,6 +9,7 @@ import crc
 import file_changes { Writer }
 import io
 import ./fingerprint { Fingerprint }
+import ./skeleton { WalkLimit }
 import ./strands { StrandIndex }
 
 const magic = "directions atlas 1\n"
@@ -43,6 +44,9 @@ pub data Contents {
   // Most closures outlast the atlas, so those that it saw needn't be looked up. They're in order.
   closed_roads: List<Int>,
   closed_strands: List<StrandIndex>,
+
+  // What the skeleton was made with. An atlas from before there was a limit has the largest.
+  walk_limit: WalkLimit = u32.max_value(),
 }
 
 pub Contents is Bytes { is_saved = true }

@@ -9,7 +9,7 @@ import ./evidence { Evidence, Parts }
 import ./layout { Layout, blocks_of }
 import ./plan { Listing, Plan }
 import ./roads_file { Loaded }
-import ./skeleton { Skeleton }
+import ./skeleton { Skeleton, WalkLimit, usual_walk_limit }
 import ./skim { Skim }
 import ./strands { Pager, StrandPage, strand_count, strands_per_page }
 import ./survey { Survey }
@@ -66,16 +66,16 @@ fn approve(edit writer: Writer, evidence: Evidence) -> Contents {
   evidence.parts.contents
 }
 
-// The same roads always give the same skeleton, so an atlas can be audited again later.
-fn skeleton_of(layout: Layout) -> (Skeleton, PlaceNumbers) {
-  var skeleton = Skeleton.of(layout)
+// The same roads and limit always give the same skeleton, so an atlas can be audited again later.
+fn skeleton_of(layout: Layout, walk_limit: WalkLimit) -> (Skeleton, PlaceNumbers) {
+  var skeleton = Skeleton.of(layout, walk_limit)
   skeleton.gather_neighbors()
   numbers = PlaceNumbers.of(skeleton, layout.junctions.count, layout.banned_turns)
   (skeleton, numbers)
 }
 
-pub fn plan_for(layout: Layout) -> Plan {
-  (skeleton, numbers) = skeleton_of(layout)
+pub fn plan_for(layout: Layout, walk_limit: WalkLimit = usual_walk_limit) -> Plan {
+  (skeleton, numbers) = skeleton_of(layout, walk_limit)
   Plan.of(layout, skeleton, numbers)
 }
 
@@ -93,7 +93,8 @@ pub fn judge(source: Source, loaded: Loaded) -> Verdict {
     layout = Layout.fetch(loaded.old_router)
     if not can_hold(layout) { return :false_atlas }
 
-    evidence = Evidence { parts: Parts.read(source, contents), plan: plan_for(layout) }
+    plan = plan_for(layout, contents.walk_limit)
+    evidence = Evidence { parts: Parts.read(source, contents), plan }
     is_true = audit.passes(evidence) and audit.has_true_names(evidence, layout)
     if is_true { Verdict.true_atlas } else { :false_atlas }
   } catch e {
@@ -105,7 +106,7 @@ pub fn judge(source: Source, loaded: Loaded) -> Verdict {
 }
 
 fn add_parts(edit writer: Writer, take layout: Layout, skim: Skim, line_count: Size) -> Evidence {
-  (skeleton, numbers) = skeleton_of(layout)
+  (skeleton, numbers) = skeleton_of(layout, usual_walk_limit)
 
   // The names come first, so that the layout's memory is free for the survey.
   (strand_shelf, strand_pages) = add_strands(edit writer, layout, skeleton, numbers)
@@ -143,6 +144,7 @@ fn add_parts(edit writer: Writer, take layout: Layout, skim: Skim, line_count: S
       plan.roads[plan.roads.partition_point(road => road.number < number)].strand
     }),
     closed_roads,
+    walk_limit: usual_walk_limit,
   }
 
   Evidence { parts: Parts { contents, tiles, strand_pages, junction_pages, road_pages }, plan }

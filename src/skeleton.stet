@@ -8,7 +8,7 @@
 // help unless a turn is banned there. So a junction with a ban, and each next to it, is a crossing.
 import parallel
 import ./groups { Groups }
-import ./layout { Layout, blocks_of }
+import ./layout { Course, Layout, blocks_of }
 import ./network { JunctionIndex, RoadIndex }
 
 pub type CrossingIndex = u32
@@ -22,6 +22,20 @@ pub data Link {
   road_count: u32 = 0,
   goes_forward: Bool = false,
   goes_backward: Bool = false,
+}
+
+// Its roads and its other end have yet to be added.
+fn Link.begin(from: CrossingIndex, first_road: u32) -> Link {
+  Link { from, to: from, first_road, goes_forward: true, goes_backward: true }
+}
+
+// Adds a road that's driven from `near`, which is one of its ends.
+inline fn Link.add_road(edit self, course: Course, near: JunctionIndex) {
+  @road_count += 1
+  @seconds += course.seconds
+  if course.is_one_way {
+    if course.from == near { @goes_backward = false } else { @goes_forward = false }
+  }
 }
 
 // A junction in a dead end, and the road that leads out.
@@ -50,12 +64,18 @@ const peeled_degree: u32 = 1
 
 fn Tally.is_crossing(self) -> Bool { @degree >= crossing_degree }
 
-// One junction in this many is a crossing even if it just joins two roads. That keeps links short,
-// since a trip reads the whole of those that it starts and ends on.
+// One junction in this many is a crossing even if it just joins two roads. Saved atlases are
+// audited by this rule, so it has to stay.
 const stride = 256
 
+// The most roads in a link. Finding a junction or a road reads the whole of its link, and `assign`
+// does that for every vehicle at every call.
+pub type WalkLimit = u32 where it > 0
+
+pub const usual_walk_limit: WalkLimit = 16
+
 // No link may take 2^32 seconds or more.
-pub fn Skeleton.of(layout: Layout) -> Skeleton {
+pub fn Skeleton.of(layout: Layout, walk_limit: WalkLimit = usual_walk_limit) -> Skeleton {
   var tallies = tally_roads(layout)
   var skeleton = Skeleton {
     dead_ends: peel_dead_ends(layout, edit tallies),
@@ -80,6 +100,10 @@ pub fn Skeleton.of(layout: Layout) -> Skeleton {
   skeleton.links.reserve(found.sum(traced => traced.links.size))
   for traced in take found { skeleton.add_links(traced) }
   skeleton.add_rings(layout, edit tallies)
+  for i in 0..skeleton.links.size {
+    if skeleton.links[i].road_count > walk_limit { skeleton.cut_link(layout, i, walk_limit) }
+  }
+
   skeleton
 }
 
@@ -197,31 +221,18 @@ fn Traced.trace(
   start: JunctionIndex,
   first: RoadIndex,
 ) {
-  first_road = @roads.size
-  var at = start, road = first, seconds: u32 = 0, goes_forward = true, goes_backward = true
+  var link = Link.begin(tallies[start].mix, u32(@roads.size)), at = start, road = first
   loop {
     course = layout.course(road)
     @roads.push(road)
-    seconds += course.seconds
-    if course.is_one_way {
-      if course.from == at { goes_backward = false } else { goes_forward = false }
-    }
-
+    link.add_road(course, at)
     at = course.other_end(at)
     if tallies[at].is_crossing() { break }
     road ^= tallies[at].mix
   }
 
-  if road < first { return @roads.truncate(first_road) }
-  @links.push(Link {
-    from: tallies[start].mix,
-    to: tallies[at].mix,
-    seconds,
-    first_road: u32(first_road),
-    road_count: u32(@roads.size - first_road),
-    goes_forward,
-    goes_backward,
-  })
+  if road < first { return @roads.truncate(link.first_road) }
+  @links.push(Link { ..link, to: tallies[at].mix })
 }
 
 fn Skeleton.add_links(edit self, traced: Traced) {
@@ -252,6 +263,26 @@ fn Skeleton.add_rings(edit self, layout: Layout, edit tallies: [Tally]) {
     for other in ring.roads { is_placed[other] = true }
     @add_links(ring)
   }
+}
+
+// Puts a crossing after every `walk_limit` roads of a link. The last piece keeps its position.
+fn Skeleton.cut_link(edit self, layout: Layout, index: Size, walk_limit: WalkLimit) {
+  whole = copy @links[index]
+  var piece = Link.begin(whole.from, whole.first_road), at = @crossings[whole.from]
+  for i in whole.first_road..whole.first_road + whole.road_count {
+    if piece.road_count == walk_limit {
+      crossing = u32(@crossings.size)
+      @crossings.push(at)
+      @links.push(Link { ..piece, to: crossing })
+      piece = Link.begin(crossing, u32(i))
+    }
+
+    course = layout.course(@link_roads[i])
+    piece.add_road(course, at)
+    at = course.other_end(at)
+  }
+
+  @links[index] = Link { ..piece, to: whole.to }
 }
 
 // Twice a link's position, plus 1 for the end that it goes to.
