@@ -197,6 +197,21 @@ test "whatever the map, finding a junction or a road only reads a few roads" (se
   }
 }
 
+// Each vehicle costs this much for each call too.
+test "whatever the map, a trip's ends are only a few roads from a link" (seed: u64) {
+  var rng = random.new(seed)
+  text = messy.long_roads_text(edit rng, 1 + rng.below(6))
+  (source, unread) = opened(text, text)
+  var atlas = unread
+  atlas.read_all(source)
+  count = OldRouter.load(text).counts().junctions
+  for from in 0..count {
+    (start, goal) = (locate(atlas, u32(from)), locate(atlas, u32(rng.below(count))))
+    climb = Climb.of(atlas, start, goal, none)
+    expect climb.first_legs.size <= 16 and climb.last_legs.size <= 16
+  }
+}
+
 test "the longest roads and the longest waits that an atlas allows don't overflow a search" {
   junctions = List.filled_by(5, at => "junction {at}\n").join("")
   roads = "oneway 0 0 1 0\noneway 1 1 2 0\nroad 2 1 3 {(1 << 30) - 1}\nroad 3 3 4 0\n"
