@@ -4,6 +4,9 @@
 // Of the junctions that are left, most just join two roads. The others are the *crossings*, and
 // the roads from one crossing to the next are a *link*.
 //
+// Only the last few roads of a dead end are peeled. What's left of a long one is a *valley*, which
+// is made of links like any other road. It ends at a crossing, its *head*, and may fork.
+//
 // Turning around inside a link or a dead end only leads back to where the driver was, which is no
 // help unless a turn is banned there. So a junction with a ban, and each next to it, is a crossing.
 import parallel
@@ -68,8 +71,8 @@ fn Tally.is_crossing(self) -> Bool { @degree >= crossing_degree }
 // audited by this rule, so it has to stay.
 const stride = 256
 
-// The most roads in a link. Finding a junction or a road reads the whole of its link, and `assign`
-// does that for every vehicle at every call.
+// The most roads in a link, and on the way out of a dead end. A trip walks all of those at each of
+// its ends, and `assign` does that for every vehicle at every call.
 pub type WalkLimit = u32 where it > 0
 
 pub const usual_walk_limit: WalkLimit = 16
@@ -77,13 +80,8 @@ pub const usual_walk_limit: WalkLimit = 16
 // No link may take 2^32 seconds or more.
 pub fn Skeleton.of(layout: Layout, walk_limit: WalkLimit = usual_walk_limit) -> Skeleton {
   var tallies = tally_roads(layout)
-  var skeleton = Skeleton {
-    dead_ends: peel_dead_ends(layout, edit tallies),
-    crossings: [],
-    links: [],
-    link_roads: [],
-  }
-
+  (dead_ends, heads) = peel_dead_ends(layout, edit tallies, walk_limit)
+  var skeleton = Skeleton { dead_ends, crossings: [], links: [], link_roads: [] }
   for junction, edit tally in tallies {
     if tally.degree == 0 {
       crossing = skeleton.add_crossing(u32(junction), edit tally)
@@ -92,6 +90,8 @@ pub fn Skeleton.of(layout: Layout, walk_limit: WalkLimit = usual_walk_limit) -> 
       _ = skeleton.add_crossing(u32(junction), edit tally)
     }
   }
+
+  for head in heads { _ = skeleton.add_crossing(head, edit tallies[head]) }
 
   found = parallel.map(blocks_of(layout.roads.count), ((start, end)) => {
     trace_links(layout, tallies, start, end)
@@ -133,28 +133,34 @@ fn tally_roads(layout: Layout) -> List<Tally> {
   tallies
 }
 
-// Leaves each junction that it peels with `peeled_degree`, which no other then has.
-fn peel_dead_ends(layout: Layout, edit tallies: [Tally]) -> List<DeadEnd> {
-  var tips = List<JunctionIndex>(), dead_ends = List<DeadEnd>(), at = 0
+// Also returns the valleys' heads. It leaves those, and each junction that it peels, with
+// `peeled_degree`, which no other then has.
+fn peel_dead_ends(
+  layout: Layout,
+  edit tallies: [Tally],
+  walk_limit: WalkLimit,
+) -> (List<DeadEnd>, List<JunctionIndex>) {
+  var tips = List<JunctionIndex>(), dead_ends = List<DeadEnd>()
   for junction, tally in tallies {
     if tally.degree == 1 { tips.push(u32(junction)) }
   }
 
-  while at < tips.size {
-    junction = tips[at]
-    at += 1
-    if tallies[junction].degree == 0 { continue }  // It's the last of a part with no circuit.
+  for _ in 0..walk_limit {
+    if tips.is_empty() { break }
+    for junction in replace(edit tips, []) {
+      if tallies[junction].degree == 0 { continue }  // It's the last of a part with no circuit.
 
-    road = tallies[junction].mix
-    dead_ends.push(DeadEnd { junction, road })
-    next = layout.course(road).other_end(junction)
-    tallies[next].degree -= 1
-    tallies[next].mix ^= road
-    if tallies[next].degree == 1 { tips.push(next) }
+      road = tallies[junction].mix
+      dead_ends.push(DeadEnd { junction, road })
+      next = layout.course(road).other_end(junction)
+      tallies[next].degree -= 1
+      tallies[next].mix ^= road
+      if tallies[next].degree == 1 { tips.push(next) }
+    }
   }
 
   dead_ends.reverse()
-  dead_ends
+  (dead_ends, tips.filter(junction => tallies[junction].degree == 1))
 }
 
 fn Skeleton.add_crossing(edit self, junction: JunctionIndex, edit tally: Tally) -> CrossingIndex {
