@@ -9,6 +9,7 @@
 //
 // Turning around inside a link or a dead end only leads back to where the driver was, which is no
 // help unless a turn is banned there. So a junction with a ban, and each next to it, is a crossing.
+import bitset { BitSet }
 import parallel
 import ./groups { Groups }
 import ./layout { Course, Layout, blocks_of }
@@ -50,6 +51,7 @@ pub data Skeleton {
   links: List<Link>,
   link_roads: List<RoadIndex>,
   dead_ends: List<DeadEnd>,
+  heads: List<CrossingIndex> = [],
 }
 
 pub fn Skeleton.roads_of(self, link: Link) -> [RoadIndex] {
@@ -91,7 +93,7 @@ pub fn Skeleton.of(layout: Layout, walk_limit: WalkLimit = usual_walk_limit) -> 
     }
   }
 
-  for head in heads { _ = skeleton.add_crossing(head, edit tallies[head]) }
+  skeleton.heads = heads.map(head => skeleton.add_crossing(head, edit tallies[head]))
 
   found = parallel.map(blocks_of(layout.roads.count), ((start, end)) => {
     trace_links(layout, tallies, start, end)
@@ -309,6 +311,24 @@ pub fn Skeleton.ends_by_crossing(self) -> Groups<LinkEnd> {
   Groups.of(@crossings.size, 2 * @links.size, end => @crossing_at(u32(end)), end => u32(end))
 }
 
+// For each crossing in a valley, the end of the link that leads out from it. Each comes after the
+// one that it leads out to.
+pub fn Skeleton.ways_out_of_valleys(self, ends: Groups<LinkEnd>) -> List<LinkEnd> {
+  var links_left = List.filled_by(ends.count(), crossing => u32(ends.group(crossing).size))
+  var tips = copy @heads, peeled = BitSet.new(), ways_out = List<LinkEnd>()
+  while tips.pop() is some(tip) {
+    // The last crossing of a part with no circuit has none.
+    way_out = ends.group(tip).first_where(end => not peeled.has(end / 2)) else continue
+    peeled.add(way_out / 2)
+    ways_out.push(way_out)
+    next = @crossing_at(way_out ^ 1)
+    links_left[next] -= 1
+    if links_left[next] == 1 { tips.push(next) }
+  }
+
+  ways_out.reversed()
+}
+
 // Renumbers the crossings and the links so that those that are near each other on the map mostly
 // are in memory too, and a trip only needs a few parts of a file.
 pub fn Skeleton.gather_neighbors(edit self) {
@@ -324,6 +344,7 @@ pub fn Skeleton.gather_neighbors(edit self) {
   var new_index = List.filled(order.size, u32(0))
   for i, crossing in order { new_index[crossing] = u32(i) }
   @crossings = order.map(crossing => @crossings[crossing])
+  @heads = @heads.map(crossing => new_index[crossing])
   @links.parallel_each((_, edit link) => {
     (link.from, link.to) = (new_index[link.from], new_index[link.to])
   })

@@ -33,9 +33,11 @@ pub fn Survey.rows(self, start: Int, end: Int) -> List<Row> {
 type TooFar {}
 
 pub fn Survey.of(skeleton: Skeleton, ends: Groups<LinkEnd>) -> Survey {
+  ways_out = skeleton.ways_out_of_valleys(ends)
   var unit = 1
   loop {
-    return measure(Streets.of(skeleton, ends, unit), unit) catch TooFar(_) {
+    streets = Streets.of(skeleton, ends, link_units(skeleton, ways_out, unit))
+    return measure(streets, unit) catch TooFar(_) {
       unit *= 2
       continue
     }
@@ -117,9 +119,22 @@ type Direction = Int where 0 <= it <= 1
 const inward: Direction = 0
 const outward: Direction = 1
 
-// A longer link counts as this many units, which can only lower an estimate. So one absurd road
-// doesn't coarsen every time.
+// A longer link counts as this many units, and so does a deeper valley, which can only lower an
+// estimate. So one absurd road doesn't coarsen every time.
 const longest_link = 8000
+
+// What each link counts as.
+fn link_units(skeleton: Skeleton, ways_out: [LinkEnd], unit: Int) -> List<u16> {
+  var units = skeleton.links.map(link => u16(min(link.seconds / unit, longest_link)))
+  var depths = List.filled(skeleton.crossings.size, u16(0))
+  for end in ways_out {
+    outer_depth = depths[skeleton.crossing_at(end ^ 1)]
+    units[end / 2] = min(units[end / 2], longest_link - outer_depth)
+    depths[skeleton.crossing_at(end)] = outer_depth + units[end / 2]
+  }
+
+  units
+}
 
 // Four of a crossing's links, so that a search needn't ask how many there are. Each has its units
 // in each Direction, or `far` if it can't be driven that way.
@@ -129,7 +144,7 @@ data Fork { others: [u32; 4] = [0; 4], units: [[u16; 4]; 2] = [[far; 4]; 2] }
 // to another Fork, after all of those.
 type Streets { crossing_count: Size, forks: List<Fork> }
 
-fn Streets.of(skeleton: Skeleton, ends: Groups<LinkEnd>, unit: Int) -> Streets {
+fn Streets.of(skeleton: Skeleton, ends: Groups<LinkEnd>, units: [u16]) -> Streets {
   var crowded = List<CrossingIndex>(), extra_count = 0
   for crossing in 0..ends.count() {
     link_count = ends.group(crossing).size
@@ -140,7 +155,7 @@ fn Streets.of(skeleton: Skeleton, ends: Groups<LinkEnd>, unit: Int) -> Streets {
   }
 
   var forks = parallel.filled_by(ends.count() + extra_count, crossing => {
-    if crossing < ends.count() { Fork.of(skeleton, ends.group(crossing), unit) } else { Fork {} }
+    if crossing < ends.count() { Fork.of(skeleton, ends.group(crossing), units) } else { Fork {} }
   })
 
   var next = ends.count()
@@ -150,7 +165,7 @@ fn Streets.of(skeleton: Skeleton, ends: Groups<LinkEnd>, unit: Int) -> Streets {
       rest = rest[3..]
       (forks[at].others[3], forks[at].units[inward][3], forks[at].units[outward][3]) =
         (u32(next), 0, 0)
-      forks[next] = Fork.of(skeleton, rest, unit)
+      forks[next] = Fork.of(skeleton, rest, units)
       (at, next) = (next, next + 1)
     }
   }
@@ -158,13 +173,12 @@ fn Streets.of(skeleton: Skeleton, ends: Groups<LinkEnd>, unit: Int) -> Streets {
   Streets { crossing_count: ends.count(), forks }
 }
 
-fn Fork.of(skeleton: Skeleton, ends: [LinkEnd], unit: Int) -> Fork {
+fn Fork.of(skeleton: Skeleton, ends: [LinkEnd], units: [u16]) -> Fork {
   var fork = Fork {}
   for k, end in ends.first_items(4) {
-    units = u16(min(skeleton.links[end / 2].seconds / unit, longest_link))
     fork.others[k] = skeleton.crossing_at(end ^ 1)
-    fork.units[inward][k] = if skeleton.can_leave(end ^ 1) { units } else { far }
-    fork.units[outward][k] = if skeleton.can_leave(end) { units } else { far }
+    fork.units[inward][k] = if skeleton.can_leave(end ^ 1) { units[end / 2] } else { far }
+    fork.units[outward][k] = if skeleton.can_leave(end) { units[end / 2] } else { far }
   }
 
   fork

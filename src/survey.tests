@@ -13,7 +13,12 @@ fn surveyed(text: Str) -> (Skeleton, Survey) {
 
 test "times are the old router's with every turn allowed" (seed: u64) {
   var rng = random.new(seed)
-  text = messy.streets_text(edit rng, 1 + rng.below(30))
+  text = if each(true, false) {
+    messy.streets_text(edit rng, 1 + rng.below(30))
+  } else {
+    messy.long_roads_text(edit rng, 1 + rng.below(4))
+  }
+
   open = OldRouter.load(text.lines().filter(line => not line.starts_with("noturn")).join("\n"))
   (skeleton, survey) = surveyed(text)
 
@@ -59,6 +64,14 @@ test "times that are too long for a row are counted in larger units" {
 
 test "one absurd road doesn't make the units larger" {
   expect surveyed(street(0, 10, 60) + street(11, 12, 60) + "road 99 10 11 100000000").1.unit == 1
+}
+
+test "nor does one absurdly long dead end" {
+  valley = List.filled_by(500, i => {
+    "junction {100 + i}\nroad {1000 + i} {100 + i} {if i == 0 { 30 } else { 99 + i }} 900\n"
+  })
+
+  expect surveyed(street(0, 64, 10) + valley.join("")).1.unit == 1
 }
 
 expect surveyed("").1.chosen.is_empty()
