@@ -34,11 +34,18 @@ type TooFar {}
 
 pub fn Survey.of(skeleton: Skeleton, ends: Groups<LinkEnd>) -> Survey {
   ways_out = skeleton.ways_out_of_valleys(ends)
-  var unit = 1
+  var unit = 1, deepest = far
   loop {
-    streets = Streets.of(skeleton, ends, link_units(skeleton, ways_out, unit))
+    streets = Streets.of(skeleton, ends, link_units(skeleton, ways_out, unit, deepest))
     return measure(streets, unit) catch TooFar(_) {
-      unit *= 2
+      // A valley's true depth helps the trips that end in it, but isn't worth coarsening every
+      // time.
+      if deepest > longest_link and not ways_out.is_empty() {
+        deepest = longest_link
+      } else {
+        unit *= 2
+      }
+
       continue
     }
   }
@@ -119,17 +126,17 @@ type Direction = Int where 0 <= it <= 1
 const inward: Direction = 0
 const outward: Direction = 1
 
-// A longer link counts as this many units, and so does a deeper valley, which can only lower an
-// estimate. So one absurd road doesn't coarsen every time.
+// A longer link counts as this many units, which can only lower an estimate. So one absurd road
+// doesn't coarsen every time.
 const longest_link = 8000
 
-// What each link counts as.
-fn link_units(skeleton: Skeleton, ways_out: [LinkEnd], unit: Int) -> List<u16> {
+// What each link counts as. Those that are more than `deepest` units into a valley count as none.
+fn link_units(skeleton: Skeleton, ways_out: [LinkEnd], unit: Int, deepest: u16) -> List<u16> {
   var units = skeleton.links.map(link => u16(min(link.seconds / unit, longest_link)))
   var depths = List.filled(skeleton.crossings.size, u16(0))
   for end in ways_out {
     outer_depth = depths[skeleton.crossing_at(end ^ 1)]
-    units[end / 2] = min(units[end / 2], longest_link - outer_depth)
+    units[end / 2] = min(units[end / 2], deepest - outer_depth)
     depths[skeleton.crossing_at(end)] = outer_depth + units[end / 2]
   }
 

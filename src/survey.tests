@@ -66,12 +66,21 @@ test "one absurd road doesn't make the units larger" {
   expect surveyed(street(0, 10, 60) + street(11, 12, 60) + "road 99 10 11 100000000").1.unit == 1
 }
 
-test "nor does one absurdly long dead end" {
-  valley = List.filled_by(500, i => {
-    "junction {100 + i}\nroad {1000 + i} {100 + i} {if i == 0 { 30 } else { 99 + i }} 900\n"
+// A street with a dead end of 496 roads at its middle, of which 480 are a valley.
+fn with_valley(seconds: Int) -> Text {
+  valley = List.filled_by(496, i => {
+    "junction {100 + i}\nroad {1000 + i} {100 + i} {if i == 0 { 30 } else { 99 + i }} {seconds}\n"
   })
 
-  expect surveyed(street(0, 64, 10) + valley.join("")).1.unit == 1
+  street(0, 60, 10) + valley.join("")
+}
+
+test "nor does one absurdly long dead end, though a shorter one is measured in full" {
+  expect surveyed(with_valley(900)).1.unit == 1
+
+  (skeleton, survey) = surveyed(with_valley(100))
+  expect survey.unit == 1
+  expect survey.rows(0, skeleton.crossings.size).any(row => row.has(480 * 100 + 300))
 }
 
 expect surveyed("").1.chosen.is_empty()
