@@ -38,3 +38,13 @@ for n in $(seq 20); do
   timed "$PROGRAM" route roads $(sed -n "${n}p" day) --landmarks landmarks >> routes
 done
 report '20 routes'
+
+# A long valley is added. The pickups are in it, and then the whole fleet is at its head.
+awk -v mouth="$(awk 'NR == 1 { print $1 }' day)" -f "$(dirname "$0")/../test/valley.awk" >> roads
+"$PROGRAM" prepare roads --out landmarks > chosen
+awk '{ $3 = 59 * NR; print }' pickups > calls
+timed "$PROGRAM" assign roads fleet calls --landmarks landmarks > journeys
+report 'assign in a valley'
+awk '{ print $1, $2, 5998 }' fleet > stationed
+timed "$PROGRAM" assign roads stationed pickups --landmarks landmarks > journeys
+report 'assign from its head'
