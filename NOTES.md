@@ -1,11 +1,7 @@
 # Notes
 
 ## Open questions
-- Do bans apply across a pickup? The ticket doesn't say, but rule 3 does, and the steps are one journey.
-  So the way on never begins with a turn that's banned from the road that the vehicle came by. It can
-  be slower than `route` from the call's junction, or be "no route" where `route` finds one.
-- Should a vehicle reach a call later, if that would finish sooner? The ticket says that when it reaches
-  the call doesn't change, so it doesn't, even if that leaves it no way on.
+None.
 
 ## Rules that must always hold
 1. The new router gives exactly the old router's travel time, in whole seconds, or both say that
@@ -48,8 +44,20 @@
   one-way road that's made two-way.
 - A closure lasts until its line is taken out of the roads file. There are no times of day.
 - A driver may turn around at a junction, unless that turn is banned like any other.
-- Two kinds of map may stay slow: an unbranched chain of a million junctions, where one `route` takes
-  about 7 s, and one where most roads take 0 s, so that the landmarks hardly steer.
+- Two kinds of map may be slow: an unbranched chain of a million junctions, and one where most roads
+  take 0 s, so that the landmarks hardly steer.
+- Bans apply across a pickup, so the way on never begins with a turn that's banned from the road that
+  the vehicle came by. It can be slower than `route` from the call's junction, or be "no route" where
+  `route` finds one.
+- A vehicle never reaches a call later so as to finish sooner, even if that leaves it no way on.
+- With `--compare`, an atlas that's forged to make a link too quick can give a false time. That's marked
+  `Old router DISAGREES`, but the atlas isn't called damaged.
+- A list of trips, vehicles or calls that's cut short is believed. So is a roads file that's cut at the
+  end of a line, or that has a line appended to an unfinished one.
+- One absurdly slow road can cost the atlas, and `prepare` doesn't say so.
+- `prepare --out` replaces any file but its own input, even if the roads file is empty. It refuses a named
+  pipe and `>(command)` with exit code 3.
+- A call for a kind that no vehicle has, such as `Any`, just gets "no vehicle left".
 
 ### The rest
 - "Faster" means faster than when `prepare` last ran. A road that's slowed and then put back doesn't
@@ -77,7 +85,9 @@
   other. Trips on an island are right, but aren't steered. For an atlas, landmarks are crossings, and
   the largest part is the one with the most crossings.
 - A crossing is a junction with three or more roads that aren't dead ends, or one that has a ban or is
-  next to one. A few others count too, to keep the stretches between them short.
+  next to one. Others count too, so that there are at most 16 roads from one to the next, and at most
+  the last 16 of a dead end have none. So an atlas's landmark may be in a long dead end.
+- An atlas from before that limit is used with no warning, though `assign` is slow with it on long roads.
 - `prepare` saves plain landmarks and no atlas if the junction, road and ban lines come to under 64 KiB
   or to 4 GiB or more, or if the roads take 2^30 seconds or more in all.
 - Damage to an atlas is only reported if it's in a part that the run reads. A run that loads the

@@ -96,11 +96,12 @@ It's UTF-8 text, with lines in any order. Names are optional, and a line that be
 | `closed ROAD` | The road is closed in both directions, until this line is removed |
 
 Unless it's empty, the file has to end with a line feed. Otherwise it may have been cut short, and
-every command refuses it with exit code 2. Trips, fleets and calls need no final line feed.
+every command refuses it with exit code 2. Trips, fleets and calls need no final line feed, so
+a list that's cut short is believed: `C1 ambulance 3 then 45`, cut after the 4, goes on to junction 4.
 
-That doesn't catch every cut. A file that's cut exactly at the end of a line is still believed, and so
-is one where a line was appended to an unfinished one. Either can lose a closure. So to change the
-roads, write a new file, and rename it into place once it's complete.
+Nor is every cut in the roads caught. A file that's cut exactly at the end of a line is still believed,
+and so is one where a line was appended to an unfinished one. Either can lose a closure. So to change
+the roads, write a new file, and rename it into place once it's complete.
 
 Lines end in LF or CR LF. A vertical tab, a form feed, U+0085, U+2028 or U+2029 looks like the end of a
 line in some editors, and could hide the next. So one anywhere in the roads, trips, fleet or calls is
@@ -116,7 +117,7 @@ For a roads file of 64 KB or more, `prepare` saves an *atlas*: the landmarks, al
 that the loader made, ready to search. It *audits* all of that against the loader's network before
 it completes the file. Later runs read the whole roads file, but only to find its
 closures and to check that nothing else has changed but comments and blank lines. They then search
-the atlas from both ends of each trip, passing over dead ends and junctions that just join two roads.
+the atlas from both ends of each trip, passing over short dead ends and junctions that just join two roads.
 
 After any other edit, the roads are loaded again and the *plain router* answers, steered by the
 atlas's landmarks if they're still good. It also answers for a small file, for plain landmarks, and
@@ -143,11 +144,20 @@ Memory includes the C module's. A trip there examines about 190,000 junctions by
 
 `assign` searches from many candidates at once. On that region, 100 calls for 300 vehicles take 0.2 s
 with an atlas, 5 s after a road is slowed, and 85 s with no landmarks. With 5,000 vehicles and an atlas,
-they take 1 s. `--compare` takes about a minute for each call there. An atlas walks each candidate out of
-its dead end, so on a map that's one unbranched chain of 20,000 junctions, the same calls take 30 s.
+they take 1 s. `--compare` takes about a minute for each call there.
 
 On the region, 100 calls with `then` take 0.5 s with an atlas, 8 s after a road is slowed, and 105 s with
 no landmarks. A million-junction grid of equal roads, with bans at every call, takes about 0.9 s.
+
+An atlas cuts long roads and dead ends into stretches of at most 16 roads, however their junctions are
+numbered. One that was saved before it did so still works, but `assign` stays slow on such roads, with no
+warning, until `prepare` is run again. After that, 100 pickups for 300 vehicles take:
+
+| Map | Time |
+|-|-:|
+| The region with a dead-end road of 3,000 junctions, and the calls in it or the fleet at its head | 0.9 s |
+| A ring of 100 dead-end roads, each of 5,000 junctions with driveways | 0.4 s |
+| A ring road of 20,000 junctions with driveways | 0.5 s |
 
 ## How sure it is
 The proofs are about both of the new routers, the plain one and the atlas. They start from the network
@@ -228,11 +238,16 @@ you have one.
   third, slow router too, and on a large city and region. `--compare` checks it.
 - That a roads file that's cut short is refused. What's proved is that the loader and the skim are never
   given a line without its line feed.
+- That an unusual line break is refused with the right line and message, and that files without one
+  aren't. What's proved is that the loader and the skim are never given one, and that the check on a
+  line of the trips, fleet or calls never passes one. That every line gets that check is only tested.
 - Cutting the roads file into pieces to skim, and putting their closures and hashes together.
 - Saving an atlas and reading it back, and that `prepare` makes one that passes the audit. If one didn't,
   it would stop and save nothing.
 - That good landmarks are accepted, stay accepted after harmless edits, and make searches shorter.
-- Reading trips, fleets and calls, and looking up a `by` road.
+- Reading trips, fleets and calls, and looking up a `by` road. That includes ignoring byte-order marks,
+  and refusing a name that's repeated or begins with # and a digit.
+- That `assign` is quick on long roads, and that an atlas that didn't cut them up still passes its audit.
 - That `assign` takes the calls in order, carries who has been sent from one call to the next, and comes
   to an end.
 - All that's printed, including each step's line, the sums in a Finish line and the junctions examined.

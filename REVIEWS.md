@@ -1,4 +1,7 @@
 # Reviews
+Nothing below is still open. Bugs 1 and 3 have been fixed, and so have unusual line breaks, byte-order
+marks in joined lists, and calls named like `#1042`. The owner has accepted bug 2 and the other findings
+as they stand, and NOTES.md lists them as settled.
 
 ## 2027-01-07, of commit 526712f
 I found two bugs: one that's very slow, and a minor one that needs a forged atlas. I found no wrong
