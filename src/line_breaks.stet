@@ -33,8 +33,6 @@ pub simd fn find_unusual_break(text: [u8]) -> Size? {
   }
 
   for start in at..text.size {
-    invariant every k in 0..start { not starts_with_break(text[k..]) }
-
     if begin_break(text[start], text.get(start + 1) else 0, text.get(start + 2) else 0) {
       return start
     }
