@@ -1,29 +1,17 @@
-import io
 import random
 import system { FakeDisk }
-import ./atlas_maker
+import ./fixtures { atlas_bytes, contents_of, open_atlas, saved_atlas, try_to_open }
 import ./forger
-import ./layout { Layout }
 import ./messy
 import ./old_router { OldRouter }
 
 with Fs, Disk, FileInfo, FileControl = FakeDisk.new()
 
-// Saves an atlas of the first text, and opens it for the second.
-fn opened(measured: Str, today: Str) -> (Source, Atlas?) {
-  old_router = OldRouter.load(measured)
-  skim = Skim.of(measured, is_file_start: true)
-  _ = atlas_maker.save("atlas", Layout.fetch(old_router), skim, old_router.counts().lines)
-
-  source = Source.open("atlas")
-  contents = source.read_contents() else panic("it's an atlas")
-  atlas = Atlas.for_roads(source, contents, Skim.of(today, is_file_start: true))
-  (source, atlas)
-}
-
 const town = "junction 1\njunction 2\nroad 7 1 2 60\nroad 9 1 2 70\n"
 
-fn is_accepted(today: Str) -> Bool { opened("{town}closed 7", today).1 is not none }
+fn is_accepted(today: Str) -> Bool {
+  try_to_open(saved_atlas("{town}closed 7"), today) is not none
+}
 
 test is_accepted {
   town                          => true
@@ -38,8 +26,8 @@ test "every junction is found where the loader has it, and no other number is" {
   var rng = random.new(5)
   text = messy.roads_text(edit rng, each(1, index_page_size + 1), longest: 100)
   network = OldRouter.load(text).network()
-  (source, opening) = opened(text, text)
-  var atlas = opening else panic("the roads are the same")
+  source = saved_atlas(text)
+  var atlas = open_atlas(source, text)
   for junction in network.junctions {
     for number in [junction.number - 1, junction.number, -1] {
       found = atlas.reading_as_needed(source, partial => partial.find_junction(number))
@@ -50,26 +38,23 @@ test "every junction is found where the loader has it, and no other number is" {
 }
 
 test "a trip that needs very many parts gets them all at once" {
-  (source, opening) = opened(town, town)
-  var atlas = opening else panic("the roads are the same")
+  source = saved_atlas(town)
+  var atlas = open_atlas(source, town)
   atlas.parts_read = most_single_parts
   expect atlas.reading_as_needed(source, partial => partial.find_junction(2)) == 1
   expect atlas.tiles.all(tile => not tile.starts.is_empty())
 }
 
 test "closures can't take a file past the loader's limit on lines" {
-  (source, _) = opened(town, town)
-  contents = source.read_contents() else panic("it's an atlas")
-  nearly_full = Contents { ..contents, line_count: max_lines - 1 }
+  source = saved_atlas(town)
+  nearly_full = Contents { ..contents_of(source), line_count: max_lines - 1 }
   expect Atlas.for_roads(source, nearly_full, Skim.of("{town}closed 7", true)) is not none
   expect Atlas.for_roads(source, nearly_full, Skim.of("{town}closed 7\nclosed 9", true)) is none
 }
 
 test "a part that's saved empty counts as damage, and isn't asked for forever" {
-  _ = opened(town, town)
   source: Source =
-    :contents(forger.forged(io.read("atlas"), (edit parts) => parts.tiles[0] = Tile {}))
-  contents = source.read_contents() else panic("it's an atlas")
-  var atlas = Atlas.for_roads(source, contents, Skim.of(town, true)) else panic("it's the town's")
+    :contents(forger.forged(atlas_bytes(town), (edit parts) => parts.tiles[0] = Tile {}))
+  var atlas = open_atlas(source, town)
   expect atlas.reading_as_needed(source, partial => partial.own_place(0)) fails Damaged {}
 }

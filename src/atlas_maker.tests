@@ -1,7 +1,7 @@
-import io
 import random
 import system { FakeDisk }
 import ./atlas_file { Damaged, Source }
+import ./fixtures { atlas_bytes, contents_of, layout_of, padding, parts_of, saved_atlas, town }
 import ./forger
 import ./layout { Label }
 import ./messy
@@ -10,16 +10,6 @@ import ./strands { StrandPage }
 import ./tiles { Tile }
 
 with Fs, Disk, FileInfo, FileControl = FakeDisk.new()
-
-const town: [u8] = embed "../examples/town.roads"
-
-fn layout_of(text: Str) -> Layout { Layout.fetch(OldRouter.load(text)) }
-
-fn saved_town() -> List<u8> {
-  text = town.utf8_lossy()
-  _ = save("atlas", layout_of(text), Skim.of(text, is_file_start: true), text.lines().size)
-  io.read("atlas")
-}
 
 // Returns false if it isn't an atlas.
 fn read_every_part(source: Source) -> Bool {
@@ -32,9 +22,8 @@ fn read_every_part(source: Source) -> Bool {
 }
 
 test "an atlas records its roads file, and where the closed road is" {
-  _ = saved_town()
-  source = Source.open("atlas")
-  contents = source.read_contents() else panic("it's an atlas")
+  source = saved_atlas(town())
+  contents = contents_of(source)
   expect read_every_part(source)
   expect contents.line_count == 18 and contents.closed_roads == [15]
   expect source.read_part<IndexPage>(contents.roads.pages, 0).strands[5]
@@ -42,7 +31,7 @@ test "an atlas records its roads file, and where the closed road is" {
 }
 
 test "damage to any byte of an atlas is noticed, and so is cutting it short" {
-  saved = saved_town()
+  saved = atlas_bytes(town())
   for at in 0..saved.size {
     var damaged = copy saved
     damaged[at] ^= u8(1) << (at % 8)
@@ -55,13 +44,14 @@ expect can_hold(layout_of("junction 1\nroad 1 1 1 1073741822\nroad 2 1 1 1"))
 expect not can_hold(layout_of("junction 1\nroad 1 1 1 1073741822\nroad 2 1 1 2"))
 
 test "a part that's said to be outside the file counts as damage" {
-  source: Source = :contents(saved_town())
+  source: Source = :contents(atlas_bytes(town()))
   shelf = Shelf { starts: each([], [19], [19, 1 << 60], [-1, 30], [30, 19]), checksums: [0] }
   expect source.read_shelf<Tile>(shelf) fails Damaged {}
 }
 
 // Every label that directions could show.
-fn labels_in(pages: [StrandPage]) -> List<(Int, List<u8>)> {
+fn labels_in(source: Source) -> List<(Int, List<u8>)> {
+  pages = parts_of(source).strand_pages
   var labels = List<Label>()
   for page in pages {
     for k in 0..page.starts.size - 1 {
@@ -78,21 +68,14 @@ test "whatever is forged, an atlas that's judged true shows the same numbers and
   seed: u64,
 ) {
   var rng = random.new(seed)
-  text = messy.streets_text(edit rng, 2 + rng.below(20)) + "junction 99{" ".repeat(64 * 1024)}\n"
+  text = messy.streets_text(edit rng, 2 + rng.below(20)) + padding(fill: " ")
   loaded = Loaded { old_router: OldRouter.load(text), skim: Skim.of(text, is_file_start: true) }
-  _ = save("atlas", layout_of(text), loaded.skim, text.lines().size)
-  saved = io.read("atlas")
+  saved = atlas_bytes(text)
   expect judge(:contents(saved), loaded) == :true_atlas
 
   for _ in 0..20 {
     forged = forger.forged(saved, (edit parts) => forger.garble(edit rng, edit parts))
     if judge(:contents(forged), loaded) != :true_atlas { continue }
-    expect labels_in(strand_pages_in(forged)) == labels_in(strand_pages_in(saved))
+    expect labels_in(:contents(forged)) == labels_in(:contents(saved))
   }
-}
-
-fn strand_pages_in(saved: [u8]) -> List<StrandPage> {
-  source: Source = :contents(copy saved)
-  contents = source.read_contents() else panic("it's an atlas")
-  source.read_shelf<StrandPage>(contents.strand_pages)
 }

@@ -1,32 +1,21 @@
 import random
 import system { FakeDisk }
-import ./atlas_file { Source }
 import ./atlas_maker
 import ./evidence { Parts }
+import ./fixtures { layout_of, parts_of, saved_atlas, town }
 import ./forger
-import ./layout { Layout }
 import ./messy
-import ./old_router { OldRouter }
 import ./rows { far }
-import ./skim { Skim }
 import ./strands { StrandPage }
 import ./tiles { arrives, leaves }
 
 with Fs, Disk, FileInfo, FileControl = FakeDisk.new()
 
-fn parts_of(text: Str) -> Parts {
-  old_router = OldRouter.load(text)
-  skim = Skim.of(text, is_file_start: true)
-  _ = atlas_maker.save("atlas", Layout.fetch(old_router), skim, old_router.counts().lines)
-  source = Source.open("atlas")
-  Parts.read(source, source.read_contents() else panic("it's an atlas"))
-}
-
 fn is_sound(take parts: Parts, text: Str) -> Bool {
-  passes(Evidence { parts, plan: atlas_maker.plan_for(Layout.fetch(OldRouter.load(text))) })
+  passes(Evidence { parts, plan: atlas_maker.plan_for(layout_of(text)) })
 }
 
-test "an atlas passes against its own roads" (seed: u64) {
+test "an atlas passes the audit against its own roads" (seed: u64) {
   var rng = random.new(seed)
   text = if rng.below(2) == 0 {
     messy.roads_text(edit rng, 1 + rng.below(40), longest: 1_000_000)
@@ -34,15 +23,11 @@ test "an atlas passes against its own roads" (seed: u64) {
     messy.streets_text(edit rng, 1 + rng.below(60), [1, 10, 1_000_000][rng.below(3)])
   }
 
-  expect is_sound(parts_of(text), text)
+  expect is_sound(parts_of(saved_atlas(text)), text)
 }
 
-const town_bytes: [u8] = embed "../examples/town.roads"
-
-fn town() -> Text { town_bytes.utf8_lossy() }
-
-test "it fails against roads that differ in any way but their names and closures" {
-  parts = parts_of(town())
+test "the audit fails against roads that differ in any way but their names and closures" {
+  parts = parts_of(saved_atlas(town()))
   expect is_sound(parts, town().replace("Depot", "Yard").replace("closed 15", "closed 10"))
   for (before, after) in [
     ("6 4 120", "6 4 119"),
@@ -60,14 +45,14 @@ test "it fails against roads that differ in any way but their names and closures
   }
 }
 
-test "it fails if a road has a ban that the roads don't" {
-  var parts = parts_of(town())
-  parts.strand_pages = parts_of("{town()}noturn 10 2 11\n").strand_pages
+test "the audit fails if a road has a ban that the roads don't" {
+  var parts = parts_of(saved_atlas(town()))
+  parts.strand_pages = parts_of(saved_atlas("{town()}noturn 10 2 11\n")).strand_pages
   expect not is_sound(parts, town())
 }
 
-test "it fails if a road or a junction is listed in the wrong strand" {
-  var parts = parts_of(town())
+test "the audit fails if a road or a junction is listed in the wrong strand" {
+  var parts = parts_of(saved_atlas(town()))
   match each(0..3) {
     0 => parts.junction_pages[0].strands[2] ^= 1
     1 => parts.road_pages[0].strands[2] ^= 1
@@ -77,8 +62,8 @@ test "it fails if a road or a junction is listed in the wrong strand" {
   expect not is_sound(parts, town())
 }
 
-test "it fails if any edge is missing at either end, is slower or leads elsewhere" {
-  parts = parts_of(town())
+test "the audit fails if any edge is missing at either end, is slower or leads elsewhere" {
+  parts = parts_of(saved_atlas(town()))
   for i, target in parts.tiles[0].targets {
     for change in 0..4 {
       var changed = copy parts
@@ -95,8 +80,8 @@ test "it fails if any edge is missing at either end, is slower or leads elsewher
   }
 }
 
-test "it fails if a link is missing or slower at both ends" {
-  parts = parts_of(town())
+test "the audit fails if a link is missing or slower at both ends" {
+  parts = parts_of(saved_atlas(town()))
   is_missing = each(true, false)
   for end in parts.tiles[0].ends {
     var changed = copy parts
@@ -110,9 +95,9 @@ test "it fails if a link is missing or slower at both ends" {
   }
 }
 
-test "it fails if a landmark overestimates by a second, or says that there's no way" {
+test "the audit fails if a landmark overestimates by a second, or says that there's no way" {
   text = "junction 1\njunction 2\nroad 1 1 2 10\nroad 2 1 2 20\nroad 3 1 2 30"
-  parts = parts_of(text)
+  parts = parts_of(saved_atlas(text))
   wrong_time: u16 = each(11, far)
   for at, time in parts.tiles[0].rows {
     if time != 10 { continue }
@@ -126,12 +111,12 @@ test "it fails if a landmark overestimates by a second, or says that there's no 
   expect is_sound(parts, text) and not is_sound(coarser, text)
 }
 
-test "whatever is garbled, it comes to a verdict, and junctions and legs that pass are the same" (
+test "whatever is garbled, the audit comes to a verdict, and junctions and legs that pass are the same" (
   seed: u64,
 ) {
   var rng = random.new(seed)
   text = messy.streets_text(edit rng, 2 + rng.below(20))
-  parts = parts_of(text)
+  parts = parts_of(saved_atlas(text))
   for _ in 0..20 {
     var garbled = copy parts
     forger.garble(edit rng, edit garbled)

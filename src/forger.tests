@@ -4,10 +4,10 @@ import crc
 import random
 import ./atlas_file { Shelf, Source }
 import ./evidence { Parts }
+import ./fixtures { parts_of }
 
 pub fn forged(saved: [u8], change: fn(edit Parts)) -> List<u8> {
-  source: Source = :contents(copy saved)
-  var parts = Parts.read(source, source.read_contents() else panic("it's an atlas"))
+  var parts = parts_of(:contents(copy saved))
   change(edit parts)
 
   var file = copy saved[..saved.find_or_end('\n') + 1]

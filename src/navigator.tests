@@ -1,28 +1,21 @@
 import random
 import system { FakeDisk }
-import ./atlas_file { Source }
-import ./atlas_maker
-import ./layout { Layout }
+import ./fixtures { open_atlas, saved_atlas }
 import ./messy
 import ./model { Sketch }
 import ./network { Network }
 import ./old_router { OldRouter }
 import ./route { Route, Step }
 import ./router { Router }
-import ./skim { Skim }
 
 with Fs, Disk, FileInfo, FileControl = FakeDisk.new()
 
-// Saves an atlas of the first text, and opens it for the second.
-fn opened(measured: Str, today: Str) -> (Source, Atlas) {
-  old_router = OldRouter.load(measured)
-  skim = Skim.of(measured, is_file_start: true)
-  _ = atlas_maker.save("atlas", Layout.fetch(old_router), skim, old_router.counts().lines)
-
-  source = Source.open("atlas")
-  contents = source.read_contents() else panic("it's an atlas")
-  atlas = Atlas.for_roads(source, contents, Skim.of(today, is_file_start: true))
-  (source, atlas else panic("only closures have changed"))
+// An atlas of the roads, with the parts that a trip needs.
+fn atlas_of(roads: Str) -> Atlas {
+  source = saved_atlas(roads)
+  var atlas = open_atlas(source, roads)
+  atlas.read_all(source)
+  atlas
 }
 
 fn with_closures(edit rng: random.Rng, text: Str) -> Text {
@@ -64,7 +57,8 @@ fn next_roads(network: Network, trip: Trip, routes: [Route]) -> List<RoadIndex> 
 // Closures come and go after the atlas is made, and its parts are read as they're needed.
 fn expect_plain_answers(edit rng: random.Rng, text: Str, trip_count: Int) {
   today = with_closures(edit rng, text)
-  (source, unread) = opened(with_closures(edit rng, text), today)
+  source = saved_atlas(with_closures(edit rng, text))
+  unread = open_atlas(source, today)
   router = Router.new(OldRouter.load(today).network())
   var atlas = copy unread, navigator = Navigator.new(unread), search = router.new_search()
   count = router.network.junctions.size
@@ -108,32 +102,34 @@ fn expect_plain_answers(edit rng: random.Rng, text: Str, trip_count: Int) {
   }
 }
 
-test "every time is the plain router's, by a route that passes its check" (seed: u64) {
+test "an atlas's times are the plain router's, by routes that pass its check" (seed: u64) {
   var rng = random.new(seed)
   longest = [1, 3, 10, 3000, 1_000_000][rng.below(5)]
   expect_plain_answers(edit rng, messy.streets_text(edit rng, 1 + rng.below(50), longest), 60)
 }
 
-test "so it is where many routes tie" (seed: u64) {
+test "an atlas's times are the plain router's where many routes tie" (seed: u64) {
   var rng = random.new(seed)
   var sketch = Sketch.full_of_ties(edit rng)
   for edit road in sketch.roads { road.is_closed = false }
   expect_plain_answers(edit rng, sketch.file_text(), 40)
 }
 
-test "so it is on long roads" (seed: u64) {
+test "an atlas's times are the plain router's on long roads" (seed: u64) {
   var rng = random.new(seed)
   longest = [1, 10, 3000, 100_000][rng.below(4)]
   expect_plain_answers(edit rng, messy.long_roads_text(edit rng, 1 + rng.below(5), longest), 16)
 }
 
-test "so it is across many tiles and pages" {
+test "an atlas's times are the plain router's across many tiles and pages" {
   set_time_limit(120s)
   var rng = random.new(each(1, 2, 3, 4))
   expect_plain_answers(edit rng, messy.streets_text(edit rng, 2500), 40)
 }
 
-test "so it is at busy crossings, whose places run from one tile into the next" (seed: u64) {
+test "an atlas's times are the plain router's at busy crossings, whose places run from one tile into the next" (
+  seed: u64,
+) {
   var rng = random.new(seed)
   var text = List.filled_by(100, at => "junction {at}\n").join("")
   var roads_at = List.filled(100, List<Int>())
@@ -168,9 +164,7 @@ fn grid() -> Text {
 }
 
 fn examined(today: Str, trip: Trip) -> Int {
-  (source, unread) = opened(today, today)
-  var atlas = unread
-  atlas.read_all(source)
+  atlas = atlas_of(today)
   var navigator = Navigator.new(atlas)
   navigator.answer(atlas, trip).examined
 }
@@ -189,9 +183,7 @@ test "a destination behind closed roads is given up at once" {
 test "whatever the map, finding a junction or a road only reads a few roads" (seed: u64) {
   var rng = random.new(seed)
   text = messy.long_roads_text(edit rng, 1 + rng.below(6))
-  (source, unread) = opened(text, text)
-  var atlas = unread
-  atlas.read_all(source)
+  atlas = atlas_of(text)
   for junction in 0..OldRouter.load(text).counts().junctions {
     expect locate(atlas, u32(junction)).strand.legs.size <= 16
   }
@@ -201,9 +193,7 @@ test "whatever the map, finding a junction or a road only reads a few roads" (se
 test "whatever the map, a trip's ends are only a few roads from a link" (seed: u64) {
   var rng = random.new(seed)
   text = messy.long_roads_text(edit rng, 1 + rng.below(6))
-  (source, unread) = opened(text, text)
-  var atlas = unread
-  atlas.read_all(source)
+  atlas = atlas_of(text)
   count = OldRouter.load(text).counts().junctions
   for from in 0..count {
     (start, goal) = (locate(atlas, u32(from)), locate(atlas, u32(rng.below(count))))
@@ -216,9 +206,7 @@ test "the longest roads and the longest waits that an atlas allows don't overflo
   junctions = List.filled_by(5, at => "junction {at}\n").join("")
   roads = "oneway 0 0 1 0\noneway 1 1 2 0\nroad 2 1 3 {(1 << 30) - 1}\nroad 3 3 4 0\n"
   text = "{junctions}{roads}noturn 0 1 1\nnoturn 2 3 3\n"
-  (source, unread) = opened(text, text)
-  var atlas = unread
-  atlas.read_all(source)
+  atlas = atlas_of(text)
   var navigator = Navigator.new(atlas)
   wait = u32.max_value()
   for from in 0..5 {

@@ -1,26 +1,15 @@
-import io
 import random
 import system { FakeDisk }
 import ./atlas_file { Source }
-import ./atlas_maker
+import ./fixtures { atlas_bytes, parts_of, saved_atlas }
 import ./forger
 import ./guide { Distrust, Guide }
-import ./layout { Layout }
 import ./messy
 import ./old_router { OldRouter }
 import ./route { Trip }
 import ./router { Router }
-import ./skim { Skim }
 
 with Fs, Disk, FileInfo, FileControl = FakeDisk.new()
-
-fn recalled(text: Str) -> Landmarks {
-  old_router = OldRouter.load(text)
-  skim = Skim.of(text, is_file_start: true)
-  _ = atlas_maker.save("atlas", Layout.fetch(old_router), skim, old_router.counts().lines)
-  source = Source.open("atlas")
-  landmarks_in(Parts.read(source, source.read_contents() else panic("it's an atlas")))
-}
 
 // A two-way road may be recorded from either end.
 fn in_order(road: MeasuredRoad) -> MeasuredRoad {
@@ -32,7 +21,7 @@ test "an atlas recalls the roads that plain landmarks record, and is trusted" (s
   var rng = random.new(seed)
   text = messy.streets_text(edit rng, 1 + rng.below(40), [10, 1_000_000][rng.below(2)])
   network = OldRouter.load(text).network()
-  from_atlas = recalled(text)
+  from_atlas = landmarks_in(parts_of(saved_atlas(text)))
   expect from_atlas.roads.map(in_order) == Landmarks.measure(network).roads.map(in_order)
   _ = Guide.trust(from_atlas, network)
 }
@@ -41,7 +30,7 @@ test "every junction's times are the old router's with every turn allowed" (seed
   var rng = random.new(seed)
   text = messy.streets_text(edit rng, 1 + rng.below(40))
   open = OldRouter.load(text.lines().filter(line => not line.starts_with("noturn")).join("\n"))
-  from_atlas = recalled(text)
+  from_atlas = landmarks_in(parts_of(saved_atlas(text)))
   landmark = u32(from_atlas.chosen[0])
   for i, junction in from_atlas.junctions {
     expect junction.distances.to_landmark[0]
@@ -54,13 +43,12 @@ test "every junction's times are the old router's with every turn allowed" (seed
 test "whatever an atlas is forged to say, the plain router's times are right" (seed: u64) {
   var rng = random.new(seed)
   text = messy.streets_text(edit rng, 2 + rng.below(20))
-  _ = recalled(text)
-  saved = io.read("atlas")
+  saved = atlas_bytes(text)
   blind = Router.new(OldRouter.load(text).network())
   for _ in 0..20 {
     source: Source =
       :contents(forger.forged(saved, (edit parts) => forger.garble(edit rng, edit parts)))
-    parts = Parts.read(source, source.read_contents() else panic("it's an atlas"))
+    parts = parts_of(source)
     var router = copy blind, search = blind.new_search()
     router.steer_by(landmarks_in(parts)) catch _ { continue }
     for to in 0..blind.network.junctions.size {

@@ -1,8 +1,6 @@
 import random
+import ./fixtures { layout_of }
 import ./messy
-import ./old_router { OldRouter }
-
-fn layout_of(text: Str) -> Layout { Layout.fetch(OldRouter.load(text)) }
 
 fn crossings_of(roads: Str) -> List<JunctionIndex> {
   junctions = "junction 0\njunction 1\njunction 2\njunction 3\n"

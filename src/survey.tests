@@ -1,17 +1,17 @@
 import random
-import ./layout { Layout }
+import ./fixtures { layout_of }
 import ./messy
 import ./old_router { OldRouter }
 import ./route { Trip }
 
 fn surveyed(text: Str) -> (Skeleton, Survey) {
-  var skeleton = Skeleton.of(Layout.fetch(OldRouter.load(text)))
+  var skeleton = Skeleton.of(layout_of(text))
   skeleton.gather_neighbors()
   survey = Survey.of(skeleton, skeleton.ends_by_crossing())
   (skeleton, survey)
 }
 
-test "times are the old router's with every turn allowed" (seed: u64) {
+test "a survey's times are the old router's with every turn allowed" (seed: u64) {
   var rng = random.new(seed)
   text = if each(true, false) {
     messy.streets_text(edit rng, 1 + rng.below(30))
@@ -75,7 +75,7 @@ fn with_valley(seconds: Int) -> Text {
   street(0, 60, 10) + valley.join("")
 }
 
-test "nor does one absurdly long dead end, though a shorter one is measured in full" {
+test "one absurdly long dead end doesn't make the units larger, and a shorter one is measured in full" {
   expect surveyed(with_valley(900)).1.unit == 1
 
   (skeleton, survey) = surveyed(with_valley(100))

@@ -1,11 +1,10 @@
 import random
-import ./layout { Layout }
+import ./fixtures { layout_of }
 import ./messy
-import ./old_router { OldRouter }
 
 test "a place has an edge for each allowed turn, and each edge is known at both ends" (seed: u64) {
   var rng = random.new(seed)
-  layout = Layout.fetch(OldRouter.load(messy.streets_text(edit rng, 1 + rng.below(40))))
+  layout = layout_of(messy.streets_text(edit rng, 1 + rng.below(40)))
   skeleton = Skeleton.of(layout)
   ends = skeleton.ends_by_crossing()
   numbers = PlaceNumbers.of(skeleton, layout.junctions.count, layout.banned_turns)
