@@ -2,7 +2,7 @@
 import random
 import ./messy
 import ./model { Sketch, junction_count }
-import ./plain_loader
+import ./plain_loader { expect_loaded_plainly }
 
 test "lines may come in any order, with comments, blank lines and any spacing" {
   network = OldRouter.load(
@@ -78,32 +78,25 @@ test "a damaged file is loaded or refused, and never crashes the loader" (at: u8
   expect router.network().roads.size <= 2
 }
 
-fn expect_loaded_plainly(text: Str) {
-  network = plain_loader.load(text) catch mistake {
-    _ = OldRouter.load(text) catch e {
-      expect e == mistake
-      return
-    }
-
-    panic("the loader missed a mistake on line {mistake.line_number}")
+// Loads the text as it is, and then with a few mistakes in it.
+fn try_whole_and_spoiled(edit rng: random.Rng, whole: Str) {
+  spoiled = messy.spoiled(edit rng, whole)
+  for text in [whole, spoiled[..]] {
+    expect_loaded_plainly(text, () => OldRouter.load(text).network())
   }
-
-  expect OldRouter.load(text).network() == network
 }
 
 test "the loader reads a file as the plain one does, or finds the same mistake" (seed: u64) {
   var rng = random.new(seed)
   text = messy.roads_text(edit rng, 1 + rng.below(60))
-  expect_loaded_plainly(text)
-  expect_loaded_plainly(messy.spoiled(edit rng, text))
+  try_whole_and_spoiled(edit rng, text)
 }
 
 test "a file that's large enough to be sorted in parts is read as the plain loader reads it" {
   set_time_limit(120s)
   var rng = random.new(each(1, 2, 3))
   text = messy.roads_text(edit rng, 5000)
-  expect_loaded_plainly(text)
-  expect_loaded_plainly(messy.spoiled(edit rng, text))
+  try_whole_and_spoiled(edit rng, text)
 }
 
 test "a banned turn sends the search round the block, through one junction twice" {

@@ -138,3 +138,17 @@ pub fn load(text: Str) -> Network {
     banned_turns,
   }
 }
+
+// The real loader has to make the same network of the text, or find the same mistake.
+pub fn expect_loaded_plainly<E>(text: Str, really_load: fn() -> Network fails BadLine | E) {
+  network = load(text) catch mistake {
+    _ = really_load() catch BadLine(e) {
+      expect e == mistake
+      return
+    }
+
+    panic("the loader missed a mistake on line {mistake.line_number}")
+  }
+
+  expect really_load() == network
+}

@@ -3,7 +3,7 @@ import system { FakeDisk }
 import ./fingerprint { Fingerprint }
 import ./messy
 import ./old_router { BadLine }
-import ./plain_loader
+import ./plain_loader { expect_loaded_plainly }
 
 with Fs, Disk, FileInfo, FileControl = FakeDisk.new()
 
@@ -23,34 +23,28 @@ fn expect_cut_short(contents: [u8], piece_size: Size) {
   panic("it was loaded")
 }
 
-fn expect_loaded_plainly(text: Str, piece_size: Size) {
+// Loading and skimming it in pieces of this size has to come to the same as reading it whole.
+fn try_in_pieces(text: Str, piece_size: Size) {
   if not text.is_empty() and not text.ends_with("\n") {
     expect_cut_short(text, piece_size)
-    return expect_loaded_plainly("{text}\n", piece_size)
+    return try_in_pieces("{text}\n", piece_size)
   }
 
   io.save("roads", text)
-  network = plain_loader.load(text) catch mistake {
-    _ = load("roads", piece_size) catch BadLine(e) {
-      expect e == mistake
-      return
-    }
-
-    panic("the loader missed a mistake on line {mistake.line_number}")
-  }
-
-  loaded = load("roads", piece_size)
-  expect loaded.old_router.network() == network
-  expect findings(loaded.skim) == findings(Skim.of(text, is_file_start: true))
-  expect text.is_empty() or skim_file("roads", piece_size).map(findings) == findings(loaded.skim)
+  expect_loaded_plainly(text, () => {
+    loaded = load("roads", piece_size)
+    expect findings(loaded.skim) == findings(Skim.of(text, is_file_start: true))
+    expect text.is_empty() or skim_file("roads", piece_size).map(findings) == findings(loaded.skim)
+    loaded.old_router.network()
+  })
 }
 
 test "however a file is cut up, it has the same roads or the same mistake" (seed: u64) {
   var rng = random.new(seed)
   text = messy.roads_text(edit rng, 1 + rng.below(20))
   piece_size = 4 + rng.below(1 << rng.below(11))
-  expect_loaded_plainly(text, piece_size)
-  expect_loaded_plainly(messy.spoiled(edit rng, text), piece_size)
+  try_in_pieces(text, piece_size)
+  try_in_pieces(messy.spoiled(edit rng, text), piece_size)
 }
 
 test "wherever an unusual line break is, the file isn't skimmed, and its first bad line is named" (
@@ -61,7 +55,7 @@ test "wherever an unusual line break is, the file isn't skimmed, and its first b
   if rng.below(2) == 0 { text = messy.spoiled(edit rng, text) }
   for _ in 0..=rng.below(2) { text = messy.with_unusual_break(edit rng, text).0 }
   piece_size = 1 + rng.below(1 << rng.below(11))
-  expect_loaded_plainly(text, piece_size)
+  try_in_pieces(text, piece_size)
   expect skim_file("roads", piece_size) is none
 }
 
@@ -74,7 +68,7 @@ test "a file that stops in the middle of a line is neither loaded nor skimmed" (
 }
 
 test "a byte-order mark is only skipped at the start of the file" {
-  expect_loaded_plainly("\u{feff}junction 1\n\u{feff}junction 2\n", each(1..20))
+  try_in_pieces("\u{feff}junction 1\n\u{feff}junction 2\n", each(1..20))
 }
 
 test "a file that isn't UTF-8 is refused as that, even after another mistake" {
