@@ -5,20 +5,163 @@ import server/scenarios {
   CommandResult, check_all_or_nothing, check_concurrent, read_file_bytes, run_command, write_file,
 }
 import ./evidence { Parts }
+import ./fixtures { least_atlas_size, padding, town }
 import ./forger
 import ./messy
 import ./model { Sketch, SketchShift }
 import ./old_router { OldAnswer, OldModule }
 
-const town: [u8] = embed "../examples/town.roads"
-
 fn in_town(scene: fn()) {
-  scenarios.run(main, autostart: false, files: [("town", town)], scene)
+  scenarios.run(main, autostart: false, files: [("town", town().bytes)], scene)
 }
+
+fn edit_town(before: Str, after: Str) { write_file("town", town().replace(before, after)) }
+
+fn large_town() -> Text { town() + padding() }
+
+fn edit_large_town(before: Str, after: Str) {
+  write_file("town", large_town().replace(before, after))
+}
+
+fn saved_marks() -> List<u8> { read_file_bytes("marks") else panic("prepare saved it") }
+
+// Returns true if it saved an atlas.
+fn prepare_town() -> Bool {
+  expect run_command("prepare town --out marks").exit_code == 0
+  saved_marks().starts_with("directions atlas")
+}
+
+fn with_landmarks(scene: fn()) {
+  in_town(() => {
+    expect run_command("prepare town --out marks").exit_code == 0
+    scene()
+  })
+}
+
+fn with_atlas(scene: fn()) {
+  in_town(() => {
+    write_file("town", large_town())
+    expect prepare_town()
+    scene()
+  })
+}
+
+// Gives the scene the options for the plain router, or for an atlas.
+fn with_each_router(scene: fn(Str)) { with_atlas(() => scene(each("", "--landmarks marks"))) }
+
+fn run_assign(fleet: Str, calls: Str, options: Str = "") -> CommandResult {
+  write_file("fleet", fleet)
+  run_command("assign town fleet - {options}", input: calls)
+}
+
+const two_ways =
+  "junction 1 Depot\njunction 2 Hospital\nroad 1 1 2 210 Ring Road\nroad 14 1 2 65 River Bridge\n"
+
+const to_hospital = """
+  From Depot (junction 1) to Hospital (junction 4)
+    1. Take High Street (road 10) to Market Square (junction 2), 60 s
+    2. Take Station Road (road 11) to Station (junction 3), 45 s
+    3. Take Goods Yard (road 13) to Hospital (junction 4), 40 s
+  """
 
 fn refusal(message: Str) -> CommandResult {
   CommandResult { exit_code: 2, stderr: "directions: {message}\n" }
 }
+
+fn unusual_break(line: Str) -> CommandResult {
+  refusal("{line}: the line has an unusual line break in it")
+}
+
+fn warning(reason: Str) -> Text {
+  "directions: searching without landmarks until prepare is run again: {reason}\n"
+}
+
+fn damage_warning() -> Text { warning("marks is damaged, or isn't a landmarks file") }
+
+const slow_warning = "directions: searching slowly until prepare is run again\n"
+
+// Each command says just this, with or without a comparison.
+fn expect_warning(stderr: Str, trip: Str = "1 4") {
+  ends = trip.words().list()
+  write_file("fleet", "A1 van {ends[0]}")
+  write_file("calls", "C1 van {ends[1]}")
+  for command in ["route town {trip}", "batch town -", "assign town fleet calls"] {
+    for options in ["--landmarks marks", "--landmarks marks --compare"] {
+      outcome = run_command("{command} {options}", input: "{trip}\n{trip}\n")
+      expect outcome.exit_code == 0 and outcome.stderr == stderr
+    }
+  }
+}
+
+fn cut_short(file: Str, line_number: Int) -> CommandResult {
+  refusal(
+    "{file}: line {line_number}: the last line has no line feed, so the file may be cut short"
+  )
+}
+
+const bridge_closed = "{two_ways}# The bridge is being repaired.\nclosed 14\n"
+
+// What's printed, but for the counts of junctions, which depend on the search.
+fn without_counts(outcome: CommandResult) -> CommandResult {
+  lines = outcome.stdout.lines()
+    .map(line => if line.ends_with("examined") { line.cut(',').0 } else { line })
+  CommandResult { ..outcome, stdout: lines.join("\n") }
+}
+
+fn expect_plain_directions(command: Str, input: Str = "") {
+  expect without_counts(run_command("{command} --landmarks marks", input: input))
+    == without_counts(run_command(command, input: input))
+}
+
+fn expect_cut_short(roads: [u8]) {
+  write_file("town", roads)
+  expect_roads_refused(cut_short("town", roads.split('\n').count()))
+}
+
+fn expect_roads_refused(expected: CommandResult) {
+  expect run_command("check town") == expected
+  expect run_command("prepare town --out marks") == expected
+  for options in ["", "--compare", "--landmarks marks", "--landmarks marks --compare"] {
+    expect run_command("route town 1 4 {options}") == expected
+    expect run_command("batch town - {options}", input: "1 4\n") == expected
+    expect run_assign("A1 van 1\n", "C1 van 4\n", options) == expected
+  }
+}
+
+// These roads are about as large as an atlas needs, and about as long as it can hold.
+fn borderline_roads(edit rng: random.Rng, streets: Str, seconds: Int) -> Text {
+  roads = "{streets}road 999 0 0 {seconds}\njunction 999 "
+  "{roads}{"x".repeat(least_atlas_size - roads.size - 2 + rng.below(4))}\n"
+}
+
+// The release whose fingerprint was a CRC-64 prepared this from the test's roads.
+const crc_only_atlas: [u8] = embed "../test/samples/crc_only.atlas"
+
+// The release that left links and dead ends as long as they came prepared this from the test's
+// roads.
+const long_strands_atlas: [u8] = embed "../test/samples/long_strands.atlas"
+
+// The release that allowed unusual line breaks prepared this from the test's roads.
+const hidden_closure_atlas: [u8] = embed "../test/samples/hidden_closure.atlas"
+
+fn forge_atlas(change: fn(edit Parts)) { write_file("marks", forger.forged(saved_marks(), change)) }
+
+// Roads 20 and 21 both take 10 s to the Island, and each may only go on by one road. Road 22 could
+// go on to junction 9, but is slower, and there's no way back to it.
+const island_roads = """
+  oneway 20 7 8 10
+  oneway 21 7 8 10
+  oneway 22 7 8 11
+  oneway 23 8 3 5
+  oneway 24 8 4 5
+  oneway 25 8 9 5
+  junction 9
+  closed 18
+  noturn 20 8 24
+  noturn 20 8 25
+  noturn 21 8 23
+  noturn 21 8 25
+  """
 
 test "check counts what's in a roads file, or says what's wrong with it" with scenarios {
   in_town(() => {
@@ -30,17 +173,6 @@ test "check counts what's in a roads file, or says what's wrong with it" with sc
     expect run_command("check city") == refusal("city: line 2: there's no road 4")
   })
 }
-
-fn cut_short(file: Str, line_number: Int) -> CommandResult {
-  refusal(
-    "{file}: line {line_number}: the last line has no line feed, so the file may be cut short"
-  )
-}
-
-const two_ways =
-  "junction 1 Depot\njunction 2 Hospital\nroad 1 1 2 210 Ring Road\nroad 14 1 2 65 River Bridge\n"
-
-const bridge_closed = "{two_ways}# The bridge is being repaired.\nclosed 14\n"
 
 test "a roads file that's cut short doesn't send a driver over the closed bridge" with scenarios {
   in_town(() => {
@@ -77,13 +209,6 @@ test "trips need no final line feed, and nor does an empty roads file" with scen
       == CommandResult { stdout: "Junctions: 0\nRoads: 0 (0 closed)\nBanned turns: 0\n" }
   })
 }
-
-const to_hospital = """
-  From Depot (junction 1) to Hospital (junction 4)
-    1. Take High Street (road 10) to Market Square (junction 2), 60 s
-    2. Take Station Road (road 11) to Station (junction 3), 45 s
-    3. Take Goods Yard (road 13) to Hospital (junction 4), 40 s
-  """
 
 test "directions avoid the closed bridge and the banned turn" with scenarios {
   in_town(() => {
@@ -181,19 +306,6 @@ test "a batch goes on after a disagreement, and counts it" with scenarios {
   })
 }
 
-fn with_landmarks(scene: fn()) {
-  in_town(() => {
-    expect run_command("prepare town --out marks").exit_code == 0
-    scene()
-  })
-}
-
-fn edit_town(before: Str, after: Str) { write_file("town", town.replace(before, after)) }
-
-fn warning(reason: Str) -> Text {
-  "directions: searching without landmarks until prepare is run again: {reason}\n"
-}
-
 test "landmarks give the same directions from fewer junctions" with scenarios {
   in_town(() => {
     expect run_command("prepare town --out marks")
@@ -226,7 +338,7 @@ test "a faster road makes the command fall back, until the landmarks are prepare
   })
 }
 
-test "a new road or a new direction makes it fall back too" with scenarios {
+test "a new road or a new direction makes the command fall back" with scenarios {
   with_landmarks(() => {
     edit_town("closed 15", "road 19 7 8 600")
     outcome = run_command("batch town - --landmarks marks", input: "1 8")
@@ -244,10 +356,10 @@ test "missing or damaged landmarks still get an answer" with scenarios {
     expect run_command("route town 1 4 --landmarks lost")
       == CommandResult { stdout, stderr: warning("lost: no such file or folder") }
 
-    saved = read_file_bytes("marks") else panic("prepare saved it")
+    saved = saved_marks()
     write_file("marks", saved[..saved.size - 1])
     expect run_command("route town 1 4 --landmarks marks")
-      == CommandResult { stdout, stderr: warning("marks is damaged, or isn't a landmarks file") }
+      == CommandResult { stdout, stderr: damage_warning() }
   })
 }
 
@@ -274,34 +386,6 @@ test "a command that runs during prepare sees the old landmarks or the new ones"
       each("prepare town --out marks", "route town 1 4 --landmarks marks"),
     )
   })
-}
-
-// A long name that's never printed makes the roads file large enough for an atlas.
-fn large_town() -> List<u8> { concat([town, "junction 99 {"x".repeat(64 * 1024)}\n"]) }
-
-fn with_atlas(scene: fn()) {
-  in_town(() => {
-    write_file("town", large_town())
-    expect run_command("prepare town --out marks").exit_code == 0
-    expect read_file_bytes("marks") is some(saved) and saved.starts_with("directions atlas")
-    scene()
-  })
-}
-
-fn edit_large_town(before: Str, after: Str) {
-  write_file("town", large_town().replace(before, after))
-}
-
-// What's printed, but for the counts of junctions, which depend on the search.
-fn without_counts(outcome: CommandResult) -> CommandResult {
-  lines = outcome.stdout.lines()
-    .map(line => if line.ends_with("examined") { line.cut(',').0 } else { line })
-  CommandResult { ..outcome, stdout: lines.join("\n") }
-}
-
-fn expect_plain_directions(command: Str, input: Str = "") {
-  expect without_counts(run_command("{command} --landmarks marks", input: input))
-    == without_counts(run_command(command, input: input))
 }
 
 test "an atlas gives the plain router's directions and refusals, as closures come and go"
@@ -342,25 +426,10 @@ test "wherever a line is cut, every command refuses the roads, though its atlas 
     }
 
     expect_cut_short(large_town().trim_end())
-    expect_cut_short(town.trim_end())
+    expect_cut_short(town().trim_end())
     expect_cut_short("\u{feff}")
     expect read_file_bytes("marks") == saved
   })
-}
-
-fn expect_cut_short(roads: [u8]) {
-  write_file("town", roads)
-  expect_roads_refused(cut_short("town", roads.split('\n').count()))
-}
-
-fn expect_roads_refused(expected: CommandResult) {
-  expect run_command("check town") == expected
-  expect run_command("prepare town --out marks") == expected
-  for options in ["", "--compare", "--landmarks marks", "--landmarks marks --compare"] {
-    expect run_command("route town 1 4 {options}") == expected
-    expect run_command("batch town - {options}", input: "1 4\n") == expected
-    expect run_assign("A1 van 1\n", "C1 van 4\n", options) == expected
-  }
 }
 
 test "an atlas still steers after harmless edits, and not after others" with scenarios {
@@ -382,12 +451,10 @@ test "an atlas still steers after harmless edits, and not after others" with sce
   })
 }
 
-const slow_warning = "directions: searching slowly until prepare is run again\n"
-
 test "a slower road costs the atlas's speed, and the command says so until prepare is run"
     with scenarios {
   in_town(() => {
-    roads = "{two_ways}road 2 2 3 10 Car Park\njunction 3 {"x".repeat(66_000)}\n"
+    roads = "{two_ways}road 2 2 3 10 Car Park\n{padding(junction: 3)}"
     write_file("then", roads)
     write_file("now", roads.replace("65 River", "300 River"))
     expect run_command("prepare then --out marks")
@@ -405,19 +472,6 @@ test "a slower road costs the atlas's speed, and the command says so until prepa
     expect run_command("prepare now --out marks").exit_code == 0
     expect run_command("route now 1 2 --landmarks marks") == CommandResult { stdout }
   })
-}
-
-// Each command says just this, with or without a comparison.
-fn expect_warning(stderr: Str, trip: Str = "1 4") {
-  ends = trip.words().list()
-  write_file("fleet", "A1 van {ends[0]}")
-  write_file("calls", "C1 van {ends[1]}")
-  for command in ["route town {trip}", "batch town -", "assign town fleet calls"] {
-    for options in ["--landmarks marks", "--landmarks marks --compare"] {
-      outcome = run_command("{command} {options}", input: "{trip}\n{trip}\n")
-      expect outcome.exit_code == 0 and outcome.stderr == stderr
-    }
-  }
 }
 
 test "each kind of edit gets the right warning or none, and prepare ends it" with scenarios {
@@ -446,18 +500,6 @@ test "each kind of edit gets the right warning or none, and prepare ends it" wit
   })
 }
 
-// Returns true if it saved an atlas.
-fn prepare_town() -> Bool {
-  expect run_command("prepare town --out marks").exit_code == 0
-  read_file_bytes("marks") is some(saved) and saved.starts_with("directions atlas")
-}
-
-// These roads are about as large as an atlas needs, and about as long as it can hold.
-fn borderline_roads(edit rng: random.Rng, streets: Str, seconds: Int) -> Text {
-  roads = "{streets}road 999 0 0 {seconds}\njunction 999 "
-  "{roads}{"x".repeat(64 * 1024 - roads.size - 2 + rng.below(4))}\n"
-}
-
 test "on any map, a run is told to prepare just when that would give it an atlas" (seed: u64)
     with scenarios {
   set_time_limit(120s)
@@ -474,7 +516,7 @@ test "on any map, a run is told to prepare just when that would give it an atlas
     write_file("town", "# Repairs\nclosed 999\n\n{before}")
     expect_warning("", trip)
 
-    stale = read_file_bytes("marks") else panic("prepare saved it")
+    stale = saved_marks()
     write_file("town", after)
     would_help = prepare_town()
     expect_warning("", trip)
@@ -485,9 +527,8 @@ test "on any map, a run is told to prepare just when that would give it an atlas
 
 test "a faster road is noticed, though a name is respelled to keep the file's CRC" with scenarios {
   roads = "junction 1\njunction 2\nroad 7 1 2 60\nroad 9 1 2"
-  padding = "junction 4 {"x".repeat(64 * 1024)}\n"
-  before = "{roads} 70\njunction 3 hhhhhhhhhhhhhhhhhhhhhhhhhhhhhh\n{padding}"
-  after = "{roads} 10\njunction 3 mmhljnnknkhonihoololihhhhhhhhh\n{padding}"
+  before = "{roads} 70\njunction 3 hhhhhhhhhhhhhhhhhhhhhhhhhhhhhh\n{padding()}"
+  after = "{roads} 10\njunction 3 mmhljnnknkhonihoololihhhhhhhhh\n{padding()}"
   expect crc.crc64(0, before) == crc.crc64(0, after)
 
   in_town(() => {
@@ -500,12 +541,9 @@ test "a faster road is noticed, though a name is respelled to keep the file's CR
   })
 }
 
-// The release whose fingerprint was a CRC-64 prepared this from the test's roads.
-const crc_only_atlas: [u8] = embed "../test/samples/crc_only.atlas"
-
 test "an atlas from before the audit only steers the plain router" with scenarios {
   in_town(() => {
-    write_file("town", concat([town, "junction 99{" ".repeat(64 * 1024)}\n"]))
+    write_file("town", town() + padding(fill: " "))
     write_file("marks", crc_only_atlas)
     expect run_command("route town 1 4 --landmarks marks") == CommandResult {
       stdout: "{to_hospital}\nResult: 145 s, 5 junctions examined\n",
@@ -516,10 +554,6 @@ test "an atlas from before the audit only steers the plain router" with scenario
   })
 }
 
-// The release that left links and dead ends as long as they came prepared this from the test's
-// roads.
-const long_strands_atlas: [u8] = embed "../test/samples/long_strands.atlas"
-
 test "an atlas with a long link and a long dead end still answers, and passes its audit"
     with scenarios {
   in_town(() => {
@@ -527,16 +561,12 @@ test "an atlas with a long link and a long dead end still answers, and passes it
       "junction {at}\nroad {at} {at} {if at < 40 { (at + 1) % 40 } else { at - 1 }} 5\n"
     })
 
-    write_file("town", "{ring_and_valley.join("")}junction 99{" ".repeat(64 * 1024)}\n")
+    write_file("town", ring_and_valley.join("") + padding(fill: " "))
     write_file("marks", long_strands_atlas)
     expect run_command("route town 79 10 --landmarks marks").stdout.contains("Result: 255 s")
     expect OldModule.finish.calls.size == 0
     expect_warning("", "79 10")
   })
-}
-
-fn unusual_break(line: Str) -> CommandResult {
-  refusal("{line}: the line has an unusual line break in it")
 }
 
 test "an unusual line break doesn't hide a closure" with scenarios {
@@ -549,16 +579,14 @@ test "an unusual line break doesn't hide a closure" with scenarios {
   })
 }
 
-// The release that allowed unusual line breaks prepared this from the test's roads.
-const hidden_closure_atlas: [u8] = embed "../test/samples/hidden_closure.atlas"
-
-test "nor does it with an atlas, even one that was made with the break in a name" with scenarios {
+test "an unusual line break hides no closure from an atlas, even one made with it in a name"
+    with scenarios {
   with_atlas(() => {
-    write_file("town", concat([large_town(), "# Flooded.\u{c}closed 13\n"]))
+    write_file("town", "{large_town()}# Flooded.\u{c}closed 13\n")
     expect run_command("route town 1 4 --landmarks marks") == unusual_break("town: line 27")
 
-    roads = town.replace("closed 15", "road 19 7 8 600 Ferry\u{2028}closed 15")
-    write_file("town", concat([roads, "junction 99{" ".repeat(64 * 1024)}\n"]))
+    roads = town().replace("closed 15", "road 19 7 8 600 Ferry\u{2028}closed 15")
+    write_file("town", roads + padding(fill: " "))
     write_file("marks", hidden_closure_atlas)
     expect run_command("route town 1 4 --landmarks marks") == unusual_break("town: line 25")
   })
@@ -575,7 +603,7 @@ test "every command refuses an unusual line break anywhere in any of its files" 
     with scenarios {
   set_time_limit(120s)
   var rng = random.new(seed)
-  (roads, line_number) = messy.with_unusual_break(edit rng, town.utf8_lossy())
+  (roads, line_number) = messy.with_unusual_break(edit rng, town())
   (trips, trip_line) = messy.with_unusual_break(edit rng, "\u{feff}1 4\r\n\n # Åby\n7 3")
   (list, list_line) = messy.with_unusual_break(edit rng, "\u{feff}Å1 van 1\r\n\n # Åby\nB van 2")
   options = ["", "--landmarks marks", "--landmarks marks --compare"][rng.below(3)]
@@ -586,7 +614,7 @@ test "every command refuses an unusual line break anywhere in any of its files" 
     expect run_assign("A1 van 1", list, options) == unusual_break("line {list_line} of the calls")
 
     saved = read_file_bytes("marks")
-    write_file("town", concat([roads, large_town()[town.size..]]))
+    write_file("town", roads + padding())
     expect_roads_refused(unusual_break("town: line {line_number}"))
     expect read_file_bytes("marks") == saved
   })
@@ -594,7 +622,7 @@ test "every command refuses an unusual line break anywhere in any of its files" 
 
 test "a damaged atlas still gets an answer" with scenarios {
   with_atlas(() => {
-    var saved = read_file_bytes("marks") else panic("prepare saved it")
+    var saved = saved_marks()
     saved[each(0, 30, saved.size / 2, saved.size - 1)] ^= 1
     write_file("marks", saved)
     write_file("fleet", "A1 van 2 by 10")
@@ -602,16 +630,9 @@ test "a damaged atlas still gets an answer" with scenarios {
     command = each("route town 1 4", "batch town -", "assign town fleet calls")
     expect run_command("{command} --landmarks marks", input: "1 4") == CommandResult {
       stdout: run_command(command, input: "1 4").stdout,
-      stderr: warning("marks is damaged, or isn't a landmarks file"),
+      stderr: damage_warning(),
     }
   })
-}
-
-fn forge_atlas(change: fn(edit Parts)) {
-  write_file(
-    "marks",
-    forger.forged(read_file_bytes("marks") else panic("prepare saved it"), change),
-  )
 }
 
 test "a comparison finds out an atlas that's false, though all its checksums match" with scenarios {
@@ -628,10 +649,8 @@ test "a comparison finds out an atlas that's false, though all its checksums mat
       else => parts.junction_pages[0].offsets.swap(0, 1)
     })
 
-    expect run_command("route town 1 4 --compare --landmarks marks") == CommandResult {
-      stdout: expected,
-      stderr: warning("marks is damaged, or isn't a landmarks file"),
-    }
+    expect run_command("route town 1 4 --compare --landmarks marks")
+      == CommandResult { stdout: expected, stderr: damage_warning() }
   })
 }
 
@@ -644,7 +663,7 @@ test "a comparison doesn't print a line that's been forged into an atlas's names
 
     expect run_command("route town 1 4 --compare --landmarks marks") == CommandResult {
       stdout: run_command("route town 1 4 --compare").stdout,
-      stderr: warning("marks is damaged, or isn't a landmarks file"),
+      stderr: damage_warning(),
     }
   })
 }
@@ -656,8 +675,7 @@ test "no atlas is made or compared if the skim and the loader differ on closures
       .contains("Result: 145 s, 5 junctions examined")
 
     OldModule.closed_roads.answer_next([15, 11])
-    expect run_command("prepare town --out marks").exit_code == 0
-    expect read_file_bytes("marks") is some(saved) and not saved.starts_with("directions atlas")
+    expect not prepare_town()
   })
 }
 
@@ -687,11 +705,6 @@ test "a command that runs during prepare sees the old atlas or the new one" with
       each("prepare town --out marks", "route town 1 4 --landmarks marks"),
     )
   })
-}
-
-fn run_assign(fleet: Str, calls: Str, options: Str = "") -> CommandResult {
-  write_file("fleet", fleet)
-  run_command("assign town fleet - {options}", input: calls)
 }
 
 test "each call gets the soonest vehicle of its kind that's left" with scenarios {
@@ -823,9 +836,9 @@ test "a vehicle that's in two joined lists isn't sent twice, though the second h
   })
 }
 
-test "other joined lists work, and no byte-order mark is printed" with scenarios {
+test "joined lists with different names work, and no byte-order mark is printed" with scenarios {
   in_town(() => {
-    write_file("town", "#1 in a series of maps, from Åby…\n{town.utf8_lossy()}")
+    write_file("town", "#1 in a series of maps, from Åby…\n{town()}")
     stdout = """
       Call C1: send A3
       From School (junction 6) to Hospital (junction 4)
@@ -859,7 +872,8 @@ test "a call that's named #1042 is refused, and doesn't vanish" with scenarios {
   })
 }
 
-test "either list may be empty or long, and a name can't control the terminal" with scenarios {
+test "the fleet and the calls may be empty or long, and a name can't control the terminal"
+    with scenarios {
   in_town(() => {
     expect run_assign("", "").stdout == "Total: 0 calls, 0 sent\n"
     expect run_assign("", "\u{1b}[2J any 1").stdout
@@ -942,9 +956,6 @@ test "assign goes on after a disagreement about the time, the vehicle or there b
   })
 }
 
-// Gives the scene the options for the plain router, or for an atlas.
-fn with_each_router(scene: fn(Str)) { with_atlas(() => scene(each("", "--landmarks marks"))) }
-
 test "a pickup's steps carry on to its destination, and Finish counts the wait" with scenarios {
   with_each_router(options => {
     stdout = """
@@ -965,7 +976,7 @@ test "a pickup's steps carry on to its destination, and Finish counts the wait" 
   })
 }
 
-test "a limit only applies to reaching the call" with scenarios {
+test "a pickup's limit only applies to reaching the call" with scenarios {
   with_each_router(options => {
     stdout = """
       Call C1: send A1
@@ -1025,7 +1036,7 @@ test "a vehicle may be at the call already, and so may the destination" with sce
   })
 }
 
-test "a vehicle is still sent if there's no way on" with scenarios {
+test "a vehicle is still sent to a pickup that has no way on" with scenarios {
   with_each_router(options => {
     stdout = """
       Call C1: no route
@@ -1051,7 +1062,7 @@ test "a vehicle is still sent if there's no way on" with scenarios {
   })
 }
 
-test "the way on doesn't begin with a turn that's banned from the way in" with scenarios {
+test "a pickup's way on doesn't begin with a turn that's banned from the way in" with scenarios {
   with_each_router(options => {
     stdout = """
       Call C1: send A1
@@ -1079,23 +1090,6 @@ test "the way on doesn't begin with a turn that's banned from the way in" with s
     expect run_assign(fleet, calls, options) == CommandResult { stdout }
   })
 }
-
-// Roads 20 and 21 both take 10 s to the Island, and each may only go on by one road. Road 22 could
-// go on to junction 9, but is slower, and there's no way back to it.
-const island_roads = """
-  oneway 20 7 8 10
-  oneway 21 7 8 10
-  oneway 22 7 8 11
-  oneway 23 8 3 5
-  oneway 24 8 4 5
-  oneway 25 8 9 5
-  junction 9
-  closed 18
-  noturn 20 8 24
-  noturn 20 8 25
-  noturn 21 8 23
-  noturn 21 8 25
-  """
 
 test "of the ways to a call that tie, a pickup takes the one with the quickest way on"
     with scenarios {
@@ -1148,7 +1142,7 @@ test "a pickup's one verdict comes after its Finish line" with scenarios {
   })
 }
 
-test "the verdict covers the onward time, and whether there's a way on" with scenarios {
+test "a pickup's verdict covers the onward time, and whether there's a way on" with scenarios {
   in_town(() => {
     (destination, old_time): (Int, Int?) = each((4, some(119)), (4, none), (8, some(120)))
     OldModule.search_onward.answer_next(old_time)
@@ -1181,16 +1175,14 @@ test "the model's vehicles are sent, with no landmarks, plain ones or an atlas" 
     Sketch.full_of_ties(edit rng)
   }
 
-  var padding = ""
   has_atlas = rng.below(3) > 0
   if has_atlas {
     for edit road in sketch.roads { road.seconds = min(road.seconds, (1 << 30) / 31) }
-    padding = "junction 99 {"x".repeat(64 * 1024)}\n"
   }
 
   shift = SketchShift.random(edit rng, sketch)
   in_town(() => {
-    write_file("town", sketch.file_text() + padding)
+    write_file("town", sketch.file_text() + if has_atlas { padding() } else { "" })
     expect prepare_town() == has_atlas
     for options in ["", "--landmarks marks", "--landmarks marks --compare"] {
       outcome = run_assign(shift.fleet_text(), shift.calls_text(), options)
