@@ -8,37 +8,36 @@ import ./evidence { Parts }
 import ./fixtures { least_atlas_size, padding, town }
 import ./forger
 import ./messy
-import ./model { Sketch, SketchShift }
 import ./old_router { OldAnswer, OldModule }
 
-fn in_town(scene: fn()) {
+pub fn in_town(scene: fn()) {
   scenarios.run(main, autostart: false, files: [("town", town().bytes)], scene)
 }
 
-fn edit_town(before: Str, after: Str) { write_file("town", town().replace(before, after)) }
+pub fn edit_town(before: Str, after: Str) { write_file("town", town().replace(before, after)) }
 
-fn large_town() -> Text { town() + padding() }
+pub fn large_town() -> Text { town() + padding() }
 
-fn edit_large_town(before: Str, after: Str) {
+pub fn edit_large_town(before: Str, after: Str) {
   write_file("town", large_town().replace(before, after))
 }
 
-fn saved_marks() -> List<u8> { read_file_bytes("marks") else panic("prepare saved it") }
+pub fn saved_marks() -> List<u8> { read_file_bytes("marks") else panic("prepare saved it") }
 
 // Returns true if it saved an atlas.
-fn prepare_town() -> Bool {
+pub fn prepare_town() -> Bool {
   expect run_command("prepare town --out marks").exit_code == 0
   saved_marks().starts_with("directions atlas")
 }
 
-fn with_landmarks(scene: fn()) {
+pub fn with_landmarks(scene: fn()) {
   in_town(() => {
     expect run_command("prepare town --out marks").exit_code == 0
     scene()
   })
 }
 
-fn with_atlas(scene: fn()) {
+pub fn with_atlas(scene: fn()) {
   in_town(() => {
     write_file("town", large_town())
     expect prepare_town()
@@ -47,41 +46,41 @@ fn with_atlas(scene: fn()) {
 }
 
 // Gives the scene the options for the plain router, or for an atlas.
-fn with_each_router(scene: fn(Str)) { with_atlas(() => scene(each("", "--landmarks marks"))) }
+pub fn with_each_router(scene: fn(Str)) { with_atlas(() => scene(each("", "--landmarks marks"))) }
 
-fn run_assign(fleet: Str, calls: Str, options: Str = "") -> CommandResult {
+pub fn run_assign(fleet: Str, calls: Str, options: Str = "") -> CommandResult {
   write_file("fleet", fleet)
   run_command("assign town fleet - {options}", input: calls)
 }
 
-const two_ways =
+pub const two_ways =
   "junction 1 Depot\njunction 2 Hospital\nroad 1 1 2 210 Ring Road\nroad 14 1 2 65 River Bridge\n"
 
-const to_hospital = """
+pub const to_hospital = """
   From Depot (junction 1) to Hospital (junction 4)
     1. Take High Street (road 10) to Market Square (junction 2), 60 s
     2. Take Station Road (road 11) to Station (junction 3), 45 s
     3. Take Goods Yard (road 13) to Hospital (junction 4), 40 s
   """
 
-fn refusal(message: Str) -> CommandResult {
+pub fn refusal(message: Str) -> CommandResult {
   CommandResult { exit_code: 2, stderr: "directions: {message}\n" }
 }
 
-fn unusual_break(line: Str) -> CommandResult {
+pub fn unusual_break(line: Str) -> CommandResult {
   refusal("{line}: the line has an unusual line break in it")
 }
 
-fn warning(reason: Str) -> Text {
+pub fn warning(reason: Str) -> Text {
   "directions: searching without landmarks until prepare is run again: {reason}\n"
 }
 
-fn damage_warning() -> Text { warning("marks is damaged, or isn't a landmarks file") }
+pub fn damage_warning() -> Text { warning("marks is damaged, or isn't a landmarks file") }
 
-const slow_warning = "directions: searching slowly until prepare is run again\n"
+pub const slow_warning = "directions: searching slowly until prepare is run again\n"
 
 // Each command says just this, with or without a comparison.
-fn expect_warning(stderr: Str, trip: Str = "1 4") {
+pub fn expect_warning(stderr: Str, trip: Str = "1 4") {
   ends = trip.words().list()
   write_file("fleet", "A1 van {ends[0]}")
   write_file("calls", "C1 van {ends[1]}")
@@ -101,18 +100,6 @@ fn cut_short(file: Str, line_number: Int) -> CommandResult {
 
 const bridge_closed = "{two_ways}# The bridge is being repaired.\nclosed 14\n"
 
-// What's printed, but for the counts of junctions, which depend on the search.
-fn without_counts(outcome: CommandResult) -> CommandResult {
-  lines = outcome.stdout.lines()
-    .map(line => if line.ends_with("examined") { line.cut(',').0 } else { line })
-  CommandResult { ..outcome, stdout: lines.join("\n") }
-}
-
-fn expect_plain_directions(command: Str, input: Str = "") {
-  expect without_counts(run_command("{command} --landmarks marks", input: input))
-    == without_counts(run_command(command, input: input))
-}
-
 fn expect_cut_short(roads: [u8]) {
   write_file("town", roads)
   expect_roads_refused(cut_short("town", roads.split('\n').count()))
@@ -127,41 +114,6 @@ fn expect_roads_refused(expected: CommandResult) {
     expect run_assign("A1 van 1\n", "C1 van 4\n", options) == expected
   }
 }
-
-// These roads are about as large as an atlas needs, and about as long as it can hold.
-fn borderline_roads(edit rng: random.Rng, streets: Str, seconds: Int) -> Text {
-  roads = "{streets}road 999 0 0 {seconds}\njunction 999 "
-  "{roads}{"x".repeat(least_atlas_size - roads.size - 2 + rng.below(4))}\n"
-}
-
-// The release whose fingerprint was a CRC-64 prepared this from the test's roads.
-const crc_only_atlas: [u8] = embed "../test/samples/crc_only.atlas"
-
-// The release that left links and dead ends as long as they came prepared this from the test's
-// roads.
-const long_strands_atlas: [u8] = embed "../test/samples/long_strands.atlas"
-
-// The release that allowed unusual line breaks prepared this from the test's roads.
-const hidden_closure_atlas: [u8] = embed "../test/samples/hidden_closure.atlas"
-
-fn forge_atlas(change: fn(edit Parts)) { write_file("marks", forger.forged(saved_marks(), change)) }
-
-// Roads 20 and 21 both take 10 s to the Island, and each may only go on by one road. Road 22 could
-// go on to junction 9, but is slower, and there's no way back to it.
-const island_roads = """
-  oneway 20 7 8 10
-  oneway 21 7 8 10
-  oneway 22 7 8 11
-  oneway 23 8 3 5
-  oneway 24 8 4 5
-  oneway 25 8 9 5
-  junction 9
-  closed 18
-  noturn 20 8 24
-  noturn 20 8 25
-  noturn 21 8 23
-  noturn 21 8 25
-  """
 
 test "check counts what's in a roads file, or says what's wrong with it" with scenarios {
   in_town(() => {
@@ -207,6 +159,55 @@ test "trips need no final line feed, and nor does an empty roads file" with scen
     write_file("city", "")
     expect run_command("check city")
       == CommandResult { stdout: "Junctions: 0\nRoads: 0 (0 closed)\nBanned turns: 0\n" }
+  })
+}
+
+test "wherever a line is cut, every command refuses the roads, though its atlas matches the rest"
+    with scenarios {
+  set_time_limit(120s)
+  with_atlas(() => {
+    saved = read_file_bytes("marks")
+    lines = each(" \t\r\n# Été\nclosed 11\r\n", "junction 98\n")
+    for end in 1..lines.size {
+      if lines[end - 1] == '\n' { continue }
+      expect_cut_short(concat([large_town(), lines.bytes[..end]]))
+    }
+
+    expect_cut_short(large_town().trim_end())
+    expect_cut_short(town().trim_end())
+    expect_cut_short("\u{feff}")
+    expect read_file_bytes("marks") == saved
+  })
+}
+
+test "an unusual line break doesn't hide a closure" with scenarios {
+  in_town(() => {
+    edit_town("closed 15", "# shut\u{2028}closed 15")
+    expect run_command("route town 1 4") == unusual_break("town: line 25")
+
+    edit_town("closed 15", "road 19 7 8 600 Ferry\u{b}closed 15")
+    expect run_command("check town") == unusual_break("town: line 25")
+  })
+}
+
+test "every command refuses an unusual line break anywhere in any of its files" (seed: u64)
+    with scenarios {
+  set_time_limit(120s)
+  var rng = random.new(seed)
+  (roads, line_number) = messy.with_unusual_break(edit rng, town())
+  (trips, trip_line) = messy.with_unusual_break(edit rng, "\u{feff}1 4\r\n\n # Åby\n7 3")
+  (list, list_line) = messy.with_unusual_break(edit rng, "\u{feff}Å1 van 1\r\n\n # Åby\nB van 2")
+  options = ["", "--landmarks marks", "--landmarks marks --compare"][rng.below(3)]
+  with_atlas(() => {
+    expect run_command("batch town - {options}", input: trips)
+      == unusual_break("line {trip_line} of the trips")
+    expect run_assign(list, "C1 van 4", options) == unusual_break("line {list_line} of the fleet")
+    expect run_assign("A1 van 1", list, options) == unusual_break("line {list_line} of the calls")
+
+    saved = read_file_bytes("marks")
+    write_file("town", roads + padding())
+    expect_roads_refused(unusual_break("town: line {line_number}"))
+    expect read_file_bytes("marks") == saved
   })
 }
 
@@ -279,6 +280,15 @@ test "a batch answers each trip in order, and adds them up" with scenarios {
   })
 }
 
+test "a batch goes on after a disagreement, and counts it" with scenarios {
+  in_town(() => {
+    OldModule.search.answer_next(OldAnswer { seconds: 1, examined: 1000 })
+    outcome = run_command("batch town - --compare", input: "1 4\n8 1\n")
+    expect outcome.exit_code == 1 and outcome.stderr == "directions: the two routers disagree\n"
+    expect outcome.stdout.ends_with("Old router: 1 disagreement, 1,001 junctions examined\n")
+  })
+}
+
 test "a batch with a mistake in it isn't begun" with scenarios {
   in_town(() => {
     expect run_command("batch town -", input: "1 4\n\n1 9")
@@ -297,12 +307,106 @@ test "a comment that ends in a carriage return doesn't swallow the trips after i
   })
 }
 
-test "a batch goes on after a disagreement, and counts it" with scenarios {
+test "a mistake in the fleet or the calls refuses the run, with no warning" with scenarios {
+  with_atlas(() => {
+    options = each("", "--landmarks marks", "--landmarks lost")
+    for (line, problem) in [
+      ("T1 tow 3 by 13", "road 13 doesn't lead into junction 3"),
+      ("T1 tow 3 by 10", "road 10 doesn't lead into junction 3"),
+      ("T1 tow 3 by 9", "there's no road 9"),
+      ("T1 tow 3 by 19", "there's no road 19"),
+      ("T1 tow 3 by -9223372036854775808", "there's no road -9223372036854775808"),
+      ("T1 tow 9", "there's no junction 9"),
+    ] {
+      expect run_assign("A1 ambulance 1\n{line}\n", "C1 ambulance 4\n", options)
+        == refusal("line 2 of the fleet: {problem}")
+    }
+
+    expect run_assign(
+      "A1 ambulance 1\nA2 ambulance 6\n",
+      "C1 ambulance 4\nC1 ambulance 2\n",
+      options,
+    ) == refusal("line 2 of the calls: the name C1 is repeated")
+    expect run_assign("A1 ambulance 1\n", "C1 ambulance 6 then 4\nC2 tow 6 then 9\n", options)
+      == refusal("line 2 of the calls: there's no junction 9")
+    expect run_command("assign nowhere fleet calls {options}")
+      == refusal("calls: no such file or folder")
+  })
+}
+
+test "a bad destination refuses the run, even if its call would go unserved" with scenarios {
   in_town(() => {
-    OldModule.search.answer_next(OldAnswer { seconds: 1, examined: 1000 })
-    outcome = run_command("batch town - --compare", input: "1 4\n8 1\n")
-    expect outcome.exit_code == 1 and outcome.stderr == "directions: the two routers disagree\n"
-    expect outcome.stdout.ends_with("Old router: 1 disagreement, 1,001 junctions examined\n")
+    fleet = "A1 ambulance 1\n"
+    expect run_assign(fleet, "C1 ambulance 6 then 4\nC2 tow 6 then 99\n")
+      == refusal("line 2 of the calls: there's no junction 99")
+    expect run_assign(fleet, "C1 ambulance 6 then 4 then 1\n") == refusal(
+      "line 1 of the calls: expected NAME KIND JUNCTION, and perhaps within SECONDS and then JUNCTION"
+    )
+  })
+}
+
+test "an unusual line break doesn't hide a call" with scenarios {
+  in_town(() => {
+    expect run_assign("A1 ambulance 1\n", "# Urgent\u{85}C1 ambulance 2\n")
+      == unusual_break("line 1 of the calls")
+  })
+}
+
+test "a vehicle that's in two joined lists isn't sent twice, though the second has a byte-order mark"
+    with scenarios {
+  in_town(() => {
+    fleet = "\u{feff}A1 ambulance 1\nA2 ambulance 6\n\u{feff}A1 ambulance 1\n"
+    expect run_assign(fleet, "C1 ambulance 2\nC2 ambulance 5\n")
+      == refusal("line 3 of the fleet: the name A1 is repeated")
+  })
+}
+
+test "joined lists with different names work, and no byte-order mark is printed" with scenarios {
+  in_town(() => {
+    write_file("town", "#1 in a series of maps, from Åby…\n{town()}")
+    stdout = """
+      Call C1: send A3
+      From School (junction 6) to Hospital (junction 4)
+        1. Take Ring Road (road 17) to Hospital (junction 4), 120 s
+      Result: arrives in 120 s, 120 s driving
+
+      Call C2: send Å2
+      From Old Mill (junction 5) to Farm (junction 7)
+        1. Take road 18 to Farm (junction 7), 70 s
+      Result: arrives in 70 s, 70 s driving
+
+      Total: 2 calls, 2 sent
+
+      """
+    first = "\u{feff}A1 ambulance 1\n#A7 ambulance 4\n"
+    second = "\u{feff}# 2 more from Åby\n\u{feff}\u{feff}Å2 ambulance 5\nA3 ambulance 6\n"
+    expect run_assign("{first}{second}", "C1 ambulance 4\n\u{feff}C2 ambulance 7\n")
+      == CommandResult { stdout }
+  })
+}
+
+test "a call that's named #1042 is refused, and doesn't vanish" with scenarios {
+  in_town(() => {
+    fleet = "A1 ambulance 1\nA2 ambulance 6\n"
+    expect run_assign(fleet, "#1042 ambulance 3\n#1043 ambulance 4\n")
+      == refusal("line 1 of the calls: a name can't begin with #")
+    expect run_assign(fleet, "C1 ambulance 2\n  #1042 ambulance 3\n")
+      == refusal("line 2 of the calls: a name can't begin with #")
+    expect run_command("batch town -", input: "#1 4\n").stdout
+      == "Total: 0 trips, 0 junctions examined\n"
+  })
+}
+
+test "the fleet and the calls may be empty or long, and a name can't control the terminal"
+    with scenarios {
+  in_town(() => {
+    expect run_assign("", "").stdout == "Total: 0 calls, 0 sent\n"
+    expect run_assign("", "\u{1b}[2J any 1").stdout
+      == "Call \u{fffd}[2J: no vehicle left\n\nTotal: 1 call, 0 sent\n"
+
+    lines = List.filled_by(1001, i => "N{i} van 1\n")
+    expect run_assign(lines[1..].join(""), lines.join("")).stdout
+      .ends_with("\nTotal: 1,001 calls, 1,000 sent\n")
   })
 }
 
@@ -388,6 +492,20 @@ test "a command that runs during prepare sees the old landmarks or the new ones"
   })
 }
 
+// What's printed, but for the counts of junctions, which depend on the search.
+fn without_counts(outcome: CommandResult) -> CommandResult {
+  lines = outcome.stdout.lines()
+    .map(line => if line.ends_with("examined") { line.cut(',').0 } else { line })
+  CommandResult { ..outcome, stdout: lines.join("\n") }
+}
+
+fn expect_plain_directions(command: Str, input: Str = "") {
+  expect without_counts(run_command("{command} --landmarks marks", input: input))
+    == without_counts(run_command(command, input: input))
+}
+
+fn forge_atlas(change: fn(edit Parts)) { write_file("marks", forger.forged(saved_marks(), change)) }
+
 test "an atlas gives the plain router's directions and refusals, as closures come and go"
     with scenarios {
   with_atlas(() => {
@@ -414,22 +532,97 @@ test "with an atlas, a closure doesn't need the roads to be loaded again" with s
   })
 }
 
-test "wherever a line is cut, every command refuses the roads, though its atlas matches the rest"
-    with scenarios {
+test "a damaged atlas still gets an answer" with scenarios {
+  with_atlas(() => {
+    var saved = saved_marks()
+    saved[each(0, 30, saved.size / 2, saved.size - 1)] ^= 1
+    write_file("marks", saved)
+    write_file("fleet", "A1 van 2 by 10")
+    write_file("calls", "C1 van 4")
+    command = each("route town 1 4", "batch town -", "assign town fleet calls")
+    expect run_command("{command} --landmarks marks", input: "1 4") == CommandResult {
+      stdout: run_command(command, input: "1 4").stdout,
+      stderr: damage_warning(),
+    }
+  })
+}
+
+test "a comparison finds out an atlas that's false, though all its checksums match" with scenarios {
+  with_atlas(() => {
+    expected = run_command("route town 1 4 --compare").stdout
+    forge_atlas((edit _) => {})
+    expect run_command("route town 1 4 --compare --landmarks marks").stderr == ""
+
+    lie = each(0..4)
+    forge_atlas((edit parts) => match lie {
+      0 => for edit seconds in parts.tiles[0].seconds { seconds += 1 }
+      1 => parts.contents.unit = 1000
+      2 => parts.strand_pages[0].bans[0].to_road = 11
+      else => parts.junction_pages[0].offsets.swap(0, 1)
+    })
+
+    expect run_command("route town 1 4 --compare --landmarks marks")
+      == CommandResult { stdout: expected, stderr: damage_warning() }
+  })
+}
+
+test "a comparison doesn't print a line that's been forged into an atlas's names" with scenarios {
+  with_atlas(() => {
+    forge_atlas((edit parts) => {
+      edit page = parts.strand_pages[0]
+      page.names = page.names.replace("Station Road", "\nResult: 1 s")
+    })
+
+    expect run_command("route town 1 4 --compare --landmarks marks") == CommandResult {
+      stdout: run_command("route town 1 4 --compare").stdout,
+      stderr: damage_warning(),
+    }
+  })
+}
+
+test "no atlas is made or compared if the skim and the loader differ on closures" with scenarios {
+  with_atlas(() => {
+    OldModule.closed_roads.answer_next([15, 11])
+    expect run_command("route town 1 4 --compare --landmarks marks").stdout
+      .contains("Result: 145 s, 5 junctions examined")
+
+    OldModule.closed_roads.answer_next([15, 11])
+    expect not prepare_town()
+  })
+}
+
+test "roads that are too long for an atlas get plain landmarks" with scenarios {
+  in_town(() => {
+    edit_large_town("5 7 70", "5 7 4294967295")
+    expect run_command("prepare town --out marks").exit_code == 0
+    outcome = run_command("route town 1 7 --landmarks marks")
+    expect outcome.stderr == "" and outcome.stdout.contains("Result: 4294967325 s")
+  })
+}
+
+test "whatever fails during prepare, the atlas is the old one or the new one" with scenarios {
   set_time_limit(120s)
   with_atlas(() => {
-    saved = read_file_bytes("marks")
-    lines = each(" \t\r\n# Été\nclosed 11\r\n", "junction 98\n")
-    for end in 1..lines.size {
-      if lines[end - 1] == '\n' { continue }
-      expect_cut_short(concat([large_town(), lines.bytes[..end]]))
-    }
-
-    expect_cut_short(large_town().trim_end())
-    expect_cut_short(town().trim_end())
-    expect_cut_short("\u{feff}")
-    expect read_file_bytes("marks") == saved
+    edit_large_town("6 4 120", "6 4 1")
+    check_all_or_nothing("prepare town --out marks", reads: ["route town 1 4 --landmarks marks"])
   })
+}
+
+test "a command that runs during prepare sees the old atlas or the new one" with scenarios {
+  set_time_limit(120s)
+  with_atlas(() => {
+    edit_large_town("6 4 120", "6 4 1")
+    check_concurrent(
+      "prepare town --out marks",
+      each("prepare town --out marks", "route town 1 4 --landmarks marks"),
+    )
+  })
+}
+
+// These roads are about as large as an atlas needs, and about as long as it can hold.
+fn borderline_roads(edit rng: random.Rng, streets: Str, seconds: Int) -> Text {
+  roads = "{streets}road 999 0 0 {seconds}\njunction 999 "
+  "{roads}{"x".repeat(least_atlas_size - roads.size - 2 + rng.below(4))}\n"
 }
 
 test "an atlas still steers after harmless edits, and not after others" with scenarios {
@@ -541,6 +734,16 @@ test "a faster road is noticed, though a name is respelled to keep the file's CR
   })
 }
 
+// The release whose fingerprint was a CRC-64 prepared this from the test's roads.
+const crc_only_atlas: [u8] = embed "../test/samples/crc_only.atlas"
+
+// The release that left links and dead ends as long as they came prepared this from the test's
+// roads.
+const long_strands_atlas: [u8] = embed "../test/samples/long_strands.atlas"
+
+// The release that allowed unusual line breaks prepared this from the test's roads.
+const hidden_closure_atlas: [u8] = embed "../test/samples/hidden_closure.atlas"
+
 test "an atlas from before the audit only steers the plain router" with scenarios {
   in_town(() => {
     write_file("town", town() + padding(fill: " "))
@@ -569,16 +772,6 @@ test "an atlas with a long link and a long dead end still answers, and passes it
   })
 }
 
-test "an unusual line break doesn't hide a closure" with scenarios {
-  in_town(() => {
-    edit_town("closed 15", "# shut\u{2028}closed 15")
-    expect run_command("route town 1 4") == unusual_break("town: line 25")
-
-    edit_town("closed 15", "road 19 7 8 600 Ferry\u{b}closed 15")
-    expect run_command("check town") == unusual_break("town: line 25")
-  })
-}
-
 test "an unusual line break hides no closure from an atlas, even one made with it in a name"
     with scenarios {
   with_atlas(() => {
@@ -589,608 +782,5 @@ test "an unusual line break hides no closure from an atlas, even one made with i
     write_file("town", roads + padding(fill: " "))
     write_file("marks", hidden_closure_atlas)
     expect run_command("route town 1 4 --landmarks marks") == unusual_break("town: line 25")
-  })
-}
-
-test "an unusual line break doesn't hide a call" with scenarios {
-  in_town(() => {
-    expect run_assign("A1 ambulance 1\n", "# Urgent\u{85}C1 ambulance 2\n")
-      == unusual_break("line 1 of the calls")
-  })
-}
-
-test "every command refuses an unusual line break anywhere in any of its files" (seed: u64)
-    with scenarios {
-  set_time_limit(120s)
-  var rng = random.new(seed)
-  (roads, line_number) = messy.with_unusual_break(edit rng, town())
-  (trips, trip_line) = messy.with_unusual_break(edit rng, "\u{feff}1 4\r\n\n # Åby\n7 3")
-  (list, list_line) = messy.with_unusual_break(edit rng, "\u{feff}Å1 van 1\r\n\n # Åby\nB van 2")
-  options = ["", "--landmarks marks", "--landmarks marks --compare"][rng.below(3)]
-  with_atlas(() => {
-    expect run_command("batch town - {options}", input: trips)
-      == unusual_break("line {trip_line} of the trips")
-    expect run_assign(list, "C1 van 4", options) == unusual_break("line {list_line} of the fleet")
-    expect run_assign("A1 van 1", list, options) == unusual_break("line {list_line} of the calls")
-
-    saved = read_file_bytes("marks")
-    write_file("town", roads + padding())
-    expect_roads_refused(unusual_break("town: line {line_number}"))
-    expect read_file_bytes("marks") == saved
-  })
-}
-
-test "a damaged atlas still gets an answer" with scenarios {
-  with_atlas(() => {
-    var saved = saved_marks()
-    saved[each(0, 30, saved.size / 2, saved.size - 1)] ^= 1
-    write_file("marks", saved)
-    write_file("fleet", "A1 van 2 by 10")
-    write_file("calls", "C1 van 4")
-    command = each("route town 1 4", "batch town -", "assign town fleet calls")
-    expect run_command("{command} --landmarks marks", input: "1 4") == CommandResult {
-      stdout: run_command(command, input: "1 4").stdout,
-      stderr: damage_warning(),
-    }
-  })
-}
-
-test "a comparison finds out an atlas that's false, though all its checksums match" with scenarios {
-  with_atlas(() => {
-    expected = run_command("route town 1 4 --compare").stdout
-    forge_atlas((edit _) => {})
-    expect run_command("route town 1 4 --compare --landmarks marks").stderr == ""
-
-    lie = each(0..4)
-    forge_atlas((edit parts) => match lie {
-      0 => for edit seconds in parts.tiles[0].seconds { seconds += 1 }
-      1 => parts.contents.unit = 1000
-      2 => parts.strand_pages[0].bans[0].to_road = 11
-      else => parts.junction_pages[0].offsets.swap(0, 1)
-    })
-
-    expect run_command("route town 1 4 --compare --landmarks marks")
-      == CommandResult { stdout: expected, stderr: damage_warning() }
-  })
-}
-
-test "a comparison doesn't print a line that's been forged into an atlas's names" with scenarios {
-  with_atlas(() => {
-    forge_atlas((edit parts) => {
-      edit page = parts.strand_pages[0]
-      page.names = page.names.replace("Station Road", "\nResult: 1 s")
-    })
-
-    expect run_command("route town 1 4 --compare --landmarks marks") == CommandResult {
-      stdout: run_command("route town 1 4 --compare").stdout,
-      stderr: damage_warning(),
-    }
-  })
-}
-
-test "no atlas is made or compared if the skim and the loader differ on closures" with scenarios {
-  with_atlas(() => {
-    OldModule.closed_roads.answer_next([15, 11])
-    expect run_command("route town 1 4 --compare --landmarks marks").stdout
-      .contains("Result: 145 s, 5 junctions examined")
-
-    OldModule.closed_roads.answer_next([15, 11])
-    expect not prepare_town()
-  })
-}
-
-test "roads that are too long for an atlas get plain landmarks" with scenarios {
-  in_town(() => {
-    edit_large_town("5 7 70", "5 7 4294967295")
-    expect run_command("prepare town --out marks").exit_code == 0
-    outcome = run_command("route town 1 7 --landmarks marks")
-    expect outcome.stderr == "" and outcome.stdout.contains("Result: 4294967325 s")
-  })
-}
-
-test "whatever fails during prepare, the atlas is the old one or the new one" with scenarios {
-  set_time_limit(120s)
-  with_atlas(() => {
-    edit_large_town("6 4 120", "6 4 1")
-    check_all_or_nothing("prepare town --out marks", reads: ["route town 1 4 --landmarks marks"])
-  })
-}
-
-test "a command that runs during prepare sees the old atlas or the new one" with scenarios {
-  set_time_limit(120s)
-  with_atlas(() => {
-    edit_large_town("6 4 120", "6 4 1")
-    check_concurrent(
-      "prepare town --out marks",
-      each("prepare town --out marks", "route town 1 4 --landmarks marks"),
-    )
-  })
-}
-
-test "each call gets the soonest vehicle of its kind that's left" with scenarios {
-  in_town(() => {
-    stdout = """
-      Call C1: send A2
-      From School (junction 6) to Hospital (junction 4)
-        1. Take Ring Road (road 17) to Hospital (junction 4), 120 s
-      Result: arrives in 120 s, 120 s driving
-
-      Call C2: send A1
-      From Depot (junction 1) to School (junction 6)
-        1. Take Ring Road (road 16) to School (junction 6), 90 s
-      Result: arrives in 90 s, 90 s driving
-
-      Call C3: no vehicle left
-
-      Call C4: send T1
-      From Station (junction 3) to Market Square (junction 2)
-        1. Take Station Road (road 11) to Market Square (junction 2), 45 s
-      Result: arrives in 45 s, 45 s driving
-
-      Total: 4 calls, 3 sent
-
-      """
-    fleet = "A1 ambulance 1\nA2 ambulance 6\nT1 tow 3\n"
-    calls = "C1 ambulance 4\nC2 ambulance 6\nC3 ambulance 2\nC4 any 2\n"
-    expect run_assign(fleet, calls) == CommandResult { stdout }
-  })
-}
-
-test "a vehicle may arrive by a closed road, and a tie goes to the first in the fleet"
-    with scenarios {
-  in_town(() => {
-    stdout = """
-      Call C1: send Z9
-      From Old Mill (junction 5) to Depot (junction 1)
-        1. Take Mill Lane (road 14) to Depot (junction 1), 30 s
-      Result: arrives in 40 s, 30 s driving
-
-      Call C2: send B1
-      From Depot (junction 1) to Depot (junction 1)
-      Result: arrives in 40 s, 0 s driving
-
-      Total: 2 calls, 2 sent
-
-      """
-    fleet =
-      "# Z9 is just off the closed bridge.\r\nZ9 van 5 free 10 by 15\r\n\r\nB1 van 1 free 40\r\n"
-    calls = "C1 van 1\nC2 van 1"
-    expect run_assign(fleet, calls) == CommandResult { stdout }
-  })
-}
-
-test "vehicles are sent by an atlas after the bridge reopens, however long they wait"
-    with scenarios {
-  with_atlas(() => {
-    stdout = """
-      Call C1: send A4
-      From Farm (junction 7) to Hospital (junction 4)
-        1. Take road 18 to Old Mill (junction 5), 70 s
-        2. Take River Bridge (road 15) to Hospital (junction 4), 35 s
-      Result: arrives in 105 s, 105 s driving
-
-      Call C2: send A2
-      From School (junction 6) to Hospital (junction 4)
-        1. Take Ring Road (road 17) to Hospital (junction 4), 120 s
-      Result: arrives in 120 s, 120 s driving
-
-      Call C3: send A1
-      From Market Square (junction 2) to Hospital (junction 4)
-        1. Take High Street (road 10) to Depot (junction 1), 60 s
-        2. Take Mill Lane (road 14) to Old Mill (junction 5), 30 s
-        3. Take River Bridge (road 15) to Hospital (junction 4), 35 s
-      Result: arrives in 125 s, 125 s driving
-
-      Call C4: send A3
-      From Station (junction 3) to Hospital (junction 4)
-        1. Take Goods Yard (road 13) to Hospital (junction 4), 40 s
-      Result: arrives in 4294967335 s, 40 s driving
-
-      Total: 4 calls, 4 sent
-
-      """
-    edit_large_town("closed 15", "closed 11")
-    write_file(
-      "fleet",
-      "A1 ambulance 2 by 10\nA2 ambulance 6\nA3 ambulance 3 free 4294967295\nA4 ambulance 7 by 18\n",
-    )
-    write_file("calls", "C1 ambulance 4\nC2 ambulance 4\nC3 ambulance 4\nC4 ambulance 4\n")
-    expect run_command("assign town fleet calls --landmarks marks") == CommandResult { stdout }
-    expect OldModule.finish.calls.size == 1
-  })
-}
-
-test "a mistake in the fleet or the calls refuses the run, with no warning" with scenarios {
-  with_atlas(() => {
-    options = each("", "--landmarks marks", "--landmarks lost")
-    for (line, problem) in [
-      ("T1 tow 3 by 13", "road 13 doesn't lead into junction 3"),
-      ("T1 tow 3 by 10", "road 10 doesn't lead into junction 3"),
-      ("T1 tow 3 by 9", "there's no road 9"),
-      ("T1 tow 3 by 19", "there's no road 19"),
-      ("T1 tow 3 by -9223372036854775808", "there's no road -9223372036854775808"),
-      ("T1 tow 9", "there's no junction 9"),
-    ] {
-      expect run_assign("A1 ambulance 1\n{line}\n", "C1 ambulance 4\n", options)
-        == refusal("line 2 of the fleet: {problem}")
-    }
-
-    expect run_assign(
-      "A1 ambulance 1\nA2 ambulance 6\n",
-      "C1 ambulance 4\nC1 ambulance 2\n",
-      options,
-    ) == refusal("line 2 of the calls: the name C1 is repeated")
-    expect run_assign("A1 ambulance 1\n", "C1 ambulance 6 then 4\nC2 tow 6 then 9\n", options)
-      == refusal("line 2 of the calls: there's no junction 9")
-    expect run_command("assign nowhere fleet calls {options}")
-      == refusal("calls: no such file or folder")
-  })
-}
-
-test "a vehicle that's in two joined lists isn't sent twice, though the second has a byte-order mark"
-    with scenarios {
-  in_town(() => {
-    fleet = "\u{feff}A1 ambulance 1\nA2 ambulance 6\n\u{feff}A1 ambulance 1\n"
-    expect run_assign(fleet, "C1 ambulance 2\nC2 ambulance 5\n")
-      == refusal("line 3 of the fleet: the name A1 is repeated")
-  })
-}
-
-test "joined lists with different names work, and no byte-order mark is printed" with scenarios {
-  in_town(() => {
-    write_file("town", "#1 in a series of maps, from Åby…\n{town()}")
-    stdout = """
-      Call C1: send A3
-      From School (junction 6) to Hospital (junction 4)
-        1. Take Ring Road (road 17) to Hospital (junction 4), 120 s
-      Result: arrives in 120 s, 120 s driving
-
-      Call C2: send Å2
-      From Old Mill (junction 5) to Farm (junction 7)
-        1. Take road 18 to Farm (junction 7), 70 s
-      Result: arrives in 70 s, 70 s driving
-
-      Total: 2 calls, 2 sent
-
-      """
-    first = "\u{feff}A1 ambulance 1\n#A7 ambulance 4\n"
-    second = "\u{feff}# 2 more from Åby\n\u{feff}\u{feff}Å2 ambulance 5\nA3 ambulance 6\n"
-    expect run_assign("{first}{second}", "C1 ambulance 4\n\u{feff}C2 ambulance 7\n")
-      == CommandResult { stdout }
-  })
-}
-
-test "a call that's named #1042 is refused, and doesn't vanish" with scenarios {
-  in_town(() => {
-    fleet = "A1 ambulance 1\nA2 ambulance 6\n"
-    expect run_assign(fleet, "#1042 ambulance 3\n#1043 ambulance 4\n")
-      == refusal("line 1 of the calls: a name can't begin with #")
-    expect run_assign(fleet, "C1 ambulance 2\n  #1042 ambulance 3\n")
-      == refusal("line 2 of the calls: a name can't begin with #")
-    expect run_command("batch town -", input: "#1 4\n").stdout
-      == "Total: 0 trips, 0 junctions examined\n"
-  })
-}
-
-test "the fleet and the calls may be empty or long, and a name can't control the terminal"
-    with scenarios {
-  in_town(() => {
-    expect run_assign("", "").stdout == "Total: 0 calls, 0 sent\n"
-    expect run_assign("", "\u{1b}[2J any 1").stdout
-      == "Call \u{fffd}[2J: no vehicle left\n\nTotal: 1 call, 0 sent\n"
-
-    lines = List.filled_by(1001, i => "N{i} van 1\n")
-    expect run_assign(lines[1..].join(""), lines.join("")).stdout
-      .ends_with("\nTotal: 1,001 calls, 1,000 sent\n")
-  })
-}
-
-test "a moving vehicle obeys its ban, as the old router's does" with scenarios {
-  in_town(() => {
-    stdout = """
-      Call C1: send A2
-      From Market Square (junction 2) to Hospital (junction 4)
-        1. Take Church Lane (road 12) to Hospital (junction 4), 50 s
-      Result: arrives in 80 s, 50 s driving
-      Old router agrees
-
-      Call C2: send A1
-      From Market Square (junction 2) to Hospital (junction 4)
-        1. Take Station Road (road 11) to Station (junction 3), 45 s
-        2. Take Goods Yard (road 13) to Hospital (junction 4), 40 s
-      Result: arrives in 85 s, 85 s driving
-      Old router agrees
-
-      Total: 2 calls, 2 sent
-
-      """
-    fleet = "A1 ambulance 2 by 10\nA2 ambulance 2 free 30\n"
-    calls = "C1 ambulance 4\nC2 ambulance 4\n"
-    expect run_assign(fleet, calls, "--compare") == CommandResult { stdout }
-  })
-}
-
-test "a call that isn't served says why, and the old router agrees" with scenarios {
-  in_town(() => {
-    stdout = """
-      Call C1: no route
-      Old router agrees
-
-      Call C2: none in time, the soonest is A1 in 150 s
-      Old router agrees
-
-      Call C3: send A1
-      From Depot (junction 1) to Hospital (junction 4)
-        1. Take High Street (road 10) to Market Square (junction 2), 60 s
-        2. Take Station Road (road 11) to Station (junction 3), 45 s
-        3. Take Goods Yard (road 13) to Hospital (junction 4), 40 s
-      Result: arrives in 150 s, 145 s driving
-      Old router agrees
-
-      Call C4: no vehicle left
-      Old router agrees
-
-      Total: 4 calls, 1 sent
-
-      """
-    fleet = "A1 ambulance 1 free 5\n"
-    calls =
-      "C1 ambulance 8 within 600\nC2 ambulance 4 within 149\nC3 ambulance 4 within 150\nC4 any 8\n"
-    expect run_assign(fleet, calls, "--compare") == CommandResult { stdout }
-  })
-}
-
-test "assign goes on after a disagreement about the time, the vehicle or there being a route"
-    with scenarios {
-  in_town(() => {
-    (first, second): (Int?, Int?) = each((some(59), none), (none, some(60)), (none, none))
-    OldModule.search.answer_next(OldAnswer { seconds: first, examined: 1 })
-    OldModule.search.answer_next(OldAnswer { seconds: second, examined: 1 })
-    late = "none in time, the soonest is A1 in 60 s\nOld router"
-    expect run_assign("A1 van 1\nA2 van 1", "C1 van 2 within 9\nC2 van 2 within 9", "--compare")
-      == CommandResult {
-        exit_code: 1,
-        stdout: "Call C1: {late} DISAGREES\n\nCall C2: {late} agrees\n\nTotal: 2 calls, 0 sent\n",
-        stderr: "directions: the two routers disagree\n",
-      }
-  })
-}
-
-test "a pickup's steps carry on to its destination, and Finish counts the wait" with scenarios {
-  with_each_router(options => {
-    stdout = """
-      Call C1: send A1
-      From Depot (junction 1) to School (junction 6)
-        1. Take Ring Road (road 16) to School (junction 6), 90 s
-      Result: arrives in 120 s, 90 s driving
-      Then to Hospital (junction 4)
-        2. Take Ring Road (road 17) to Hospital (junction 4), 120 s
-      Finish: arrives in 240 s, 210 s driving
-
-      Total: 1 call, 1 sent
-
-      """
-    fleet = "A1 ambulance 1 free 30\n"
-    calls = "C1 ambulance 6 then 4\n"
-    expect run_assign(fleet, calls, options) == CommandResult { stdout }
-  })
-}
-
-test "a pickup's limit only applies to reaching the call" with scenarios {
-  with_each_router(options => {
-    stdout = """
-      Call C1: send A1
-      From Old Mill (junction 5) to Depot (junction 1)
-        1. Take Mill Lane (road 14) to Depot (junction 1), 30 s
-      Result: arrives in 30 s, 30 s driving
-      Then to Hospital (junction 4)
-        2. Take High Street (road 10) to Market Square (junction 2), 60 s
-        3. Take Station Road (road 11) to Station (junction 3), 45 s
-        4. Take Goods Yard (road 13) to Hospital (junction 4), 40 s
-      Finish: arrives in 175 s, 175 s driving
-
-      Call C2: none in time, the soonest is A2 in 120 s
-
-      Call C3: send A2
-      From Hospital (junction 4) to School (junction 6)
-        1. Take Ring Road (road 17) to School (junction 6), 120 s
-      Result: arrives in 120 s, 120 s driving
-      Then to Depot (junction 1)
-        2. Take Ring Road (road 16) to Depot (junction 1), 90 s
-      Finish: arrives in 210 s, 210 s driving
-
-      Call C4: no vehicle left
-
-      Total: 4 calls, 2 sent
-
-      """
-    fleet = "A1 ambulance 5\nA2 ambulance 4\n"
-    calls = "C1 ambulance 1 then 4 within 30\nC2 any 6 within 119 then 1\nC3 any 6 within 120 then 1\nC4 any 3 then 4\n"
-    expect run_assign(fleet, calls, options) == CommandResult { stdout }
-  })
-}
-
-test "a vehicle may be at the call already, and so may the destination" with scenarios {
-  with_each_router(options => {
-    stdout = """
-      Call C1: send A1
-      From Station (junction 3) to Station (junction 3)
-      Result: arrives in 5 s, 0 s driving
-      Then to Hospital (junction 4)
-        1. Take Goods Yard (road 13) to Hospital (junction 4), 40 s
-      Finish: arrives in 45 s, 40 s driving
-
-      Call C2: send T1
-      From Depot (junction 1) to Old Mill (junction 5)
-        1. Take Mill Lane (road 14) to Old Mill (junction 5), 30 s
-      Result: arrives in 30 s, 30 s driving
-      Then to Old Mill (junction 5)
-      Finish: arrives in 30 s, 30 s driving
-
-      Total: 2 calls, 2 sent
-
-      """
-    fleet = "A1 ambulance 3 free 5\nT1 tow 1\n"
-    calls = "C1 ambulance 3 then 4\nC2 tow 5 then 5\n"
-    expect run_assign(fleet, calls, options) == CommandResult { stdout }
-  })
-}
-
-test "a vehicle is still sent to a pickup that has no way on" with scenarios {
-  with_each_router(options => {
-    stdout = """
-      Call C1: no route
-
-      Call C2: send A1
-      From Depot (junction 1) to Old Mill (junction 5)
-        1. Take Mill Lane (road 14) to Old Mill (junction 5), 30 s
-      Result: arrives in 30 s, 30 s driving
-      Then to Island (junction 8)
-      Finish: no route
-
-      Call C3: send A2
-      From School (junction 6) to Depot (junction 1)
-        1. Take Ring Road (road 16) to Depot (junction 1), 90 s
-      Result: arrives in 90 s, 90 s driving
-
-      Total: 3 calls, 2 sent
-
-      """
-    fleet = "A1 ambulance 1\nA2 ambulance 6\n"
-    calls = "C1 ambulance 8 then 4\nC2 ambulance 5 then 8\nC3 ambulance 1\n"
-    expect run_assign(fleet, calls, options) == CommandResult { stdout }
-  })
-}
-
-test "a pickup's way on doesn't begin with a turn that's banned from the way in" with scenarios {
-  with_each_router(options => {
-    stdout = """
-      Call C1: send A1
-      From Market Square (junction 2) to Market Square (junction 2)
-      Result: arrives in 0 s, 0 s driving
-      Then to Hospital (junction 4)
-        1. Take Station Road (road 11) to Station (junction 3), 45 s
-        2. Take Goods Yard (road 13) to Hospital (junction 4), 40 s
-      Finish: arrives in 85 s, 85 s driving
-
-      Call C2: send A2
-      From Depot (junction 1) to Market Square (junction 2)
-        1. Take High Street (road 10) to Market Square (junction 2), 60 s
-      Result: arrives in 60 s, 60 s driving
-      Then to Hospital (junction 4)
-        2. Take Station Road (road 11) to Station (junction 3), 45 s
-        3. Take Goods Yard (road 13) to Hospital (junction 4), 40 s
-      Finish: arrives in 145 s, 145 s driving
-
-      Total: 2 calls, 2 sent
-
-      """
-    fleet = "A1 van 2 by 10\nA2 van 1\n"
-    calls = "C1 van 2 then 4\nC2 van 2 then 4\n"
-    expect run_assign(fleet, calls, options) == CommandResult { stdout }
-  })
-}
-
-test "of the ways to a call that tie, a pickup takes the one with the quickest way on"
-    with scenarios {
-  in_town(() => {
-    edit_large_town("closed 15", island_roads)
-    expect prepare_town()
-    options = each("", "--landmarks marks")
-    for (destination, way_in, finish) in [
-      (3, "road 20", "arrives in 15 s, 15 s driving"),
-      (4, "road 21", "arrives in 15 s, 15 s driving"),
-      (9, "road", "no route"),
-    ] {
-      lines = run_assign("A1 van 7", "C1 van 8 then {destination}", options).stdout.lines()
-      expect lines[2].starts_with("  1. Take {way_in} ")
-      expect lines[3] == "Result: arrives in 10 s, 10 s driving" and lines.has("Finish: {finish}")
-    }
-  })
-}
-
-test "a pickup's one verdict comes after its Finish line" with scenarios {
-  with_each_router(options => {
-    stdout = """
-      Call C1: send A1
-      From Station (junction 3) to Hospital (junction 4)
-        1. Take Goods Yard (road 13) to Hospital (junction 4), 40 s
-      Result: arrives in 40 s, 40 s driving
-      Then to Station (junction 3)
-        2. Take Church Lane (road 12) to Market Square (junction 2), 50 s
-        3. Take Station Road (road 11) to Station (junction 3), 45 s
-      Finish: arrives in 135 s, 135 s driving
-      Old router agrees
-
-      Call C2: send A2
-      From Depot (junction 1) to School (junction 6)
-        1. Take Ring Road (road 16) to School (junction 6), 90 s
-      Result: arrives in 100 s, 90 s driving
-      Then to Island (junction 8)
-      Finish: no route
-      Old router agrees
-
-      Call C3: no vehicle left
-      Old router agrees
-
-      Total: 3 calls, 2 sent
-
-      """
-    fleet = "A1 ambulance 3\nA2 ambulance 1 by 14 free 10\n"
-    calls = "C1 ambulance 4 then 3\nC2 ambulance 6 then 8\nC3 any 1 then 4\n"
-    expect run_assign(fleet, calls, "--compare {options}") == CommandResult { stdout }
-  })
-}
-
-test "a pickup's verdict covers the onward time, and whether there's a way on" with scenarios {
-  in_town(() => {
-    (destination, old_time): (Int, Int?) = each((4, some(119)), (4, none), (8, some(120)))
-    OldModule.search_onward.answer_next(old_time)
-    outcome =
-      run_assign("A1 van 1\nA2 van 1", "C1 van 6 then {destination}\nC2 van 6 then 4", "--compare")
-    expect outcome.exit_code == 1 and outcome.stderr == "directions: the two routers disagree\n"
-    expect outcome.stdout.lines().filter(line => line.starts_with("Old"))
-      == ["Old router DISAGREES", "Old router agrees"]
-  })
-}
-
-test "a bad destination refuses the run, even if its call would go unserved" with scenarios {
-  in_town(() => {
-    fleet = "A1 ambulance 1\n"
-    expect run_assign(fleet, "C1 ambulance 6 then 4\nC2 tow 6 then 99\n")
-      == refusal("line 2 of the calls: there's no junction 99")
-    expect run_assign(fleet, "C1 ambulance 6 then 4 then 1\n") == refusal(
-      "line 1 of the calls: expected NAME KIND JUNCTION, and perhaps within SECONDS and then JUNCTION"
-    )
-  })
-}
-
-test "the model's vehicles are sent, with no landmarks, plain ones or an atlas" (seed: u64)
-    with scenarios {
-  set_time_limit(120s)
-  var rng = random.new(seed)
-  var sketch = if each(true, false) {
-    Sketch.random(edit rng)
-  } else {
-    Sketch.full_of_ties(edit rng)
-  }
-
-  has_atlas = rng.below(3) > 0
-  if has_atlas {
-    for edit road in sketch.roads { road.seconds = min(road.seconds, (1 << 30) / 31) }
-  }
-
-  shift = SketchShift.random(edit rng, sketch)
-  in_town(() => {
-    write_file("town", sketch.file_text() + if has_atlas { padding() } else { "" })
-    expect prepare_town() == has_atlas
-    for options in ["", "--landmarks marks", "--landmarks marks --compare"] {
-      outcome = run_assign(shift.fleet_text(), shift.calls_text(), options)
-      expect outcome.exit_code == 0 and outcome.stderr == ""
-      lines = outcome.stdout.lines()
-        .filter(line => ["Call", "Result", "Finish"].any(word => line.starts_with(word)))
-      expect lines.join("\n") == shift.decisions(sketch).join("\n")
-      shift.follow(sketch, outcome.stdout)
-    }
   })
 }
