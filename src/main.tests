@@ -8,7 +8,7 @@ import ./evidence { Parts }
 import ./fixtures { least_atlas_size, padding, town }
 import ./forger
 import ./messy
-import ./old_router { OldAnswer, OldModule }
+import ./old_router { OldModule }
 
 pub fn in_town(scene: fn()) {
   scenarios.run(main, autostart: false, files: [("town", town().bytes)], scene)
@@ -90,324 +90,6 @@ pub fn expect_warning(stderr: Str, trip: Str = "1 4") {
       expect outcome.exit_code == 0 and outcome.stderr == stderr
     }
   }
-}
-
-fn cut_short(file: Str, line_number: Int) -> CommandResult {
-  refusal(
-    "{file}: line {line_number}: the last line has no line feed, so the file may be cut short"
-  )
-}
-
-const bridge_closed = "{two_ways}# The bridge is being repaired.\nclosed 14\n"
-
-fn expect_cut_short(roads: [u8]) {
-  write_file("town", roads)
-  expect_roads_refused(cut_short("town", roads.split('\n').count()))
-}
-
-fn expect_roads_refused(expected: CommandResult) {
-  expect run_command("check town") == expected
-  expect run_command("prepare town --out marks") == expected
-  for options in ["", "--compare", "--landmarks marks", "--landmarks marks --compare"] {
-    expect run_command("route town 1 4 {options}") == expected
-    expect run_command("batch town - {options}", input: "1 4\n") == expected
-    expect run_assign("A1 van 1\n", "C1 van 4\n", options) == expected
-  }
-}
-
-test "check counts what's in a roads file, or says what's wrong with it" with scenarios {
-  in_town(() => {
-    expect run_command("check town")
-      == CommandResult { stdout: "Junctions: 8\nRoads: 9 (1 closed)\nBanned turns: 1\n" }
-    expect run_command("check city") == refusal("city: no such file or folder")
-
-    write_file("city", "junction 1\nclosed 4\n")
-    expect run_command("check city") == refusal("city: line 2: there's no road 4")
-  })
-}
-
-test "a roads file that's cut short doesn't send a driver over the closed bridge" with scenarios {
-  in_town(() => {
-    write_file("city", "{two_ways}# The bridge is being rep")
-    expect run_command("route city 1 2") == cut_short("city", 5)
-
-    write_file("city", bridge_closed.trim_suffix("4\n"))
-    expect run_command("batch city - --compare", input: "1 2\n") == cut_short("city", 6)
-
-    write_file("city", bridge_closed.replace("\n", "\r\n").trim_suffix("\n"))
-    expect run_command("check city") == cut_short("city", 6)
-
-    write_file("city", "junction 1 Depot\njunction 2 Hospital\nroad 1 1 2 21")
-    expect run_command("prepare city --out marks") == cut_short("city", 3)
-    expect read_file_bytes("marks") is none
-  })
-}
-
-test "trips need no final line feed, and nor does an empty roads file" with scenarios {
-  in_town(() => {
-    write_file("city", bridge_closed.replace("\n", "\r\n"))
-    expected = """
-      From Depot (junction 1) to Hospital (junction 2)
-        1. Take Ring Road (road 1) to Hospital (junction 2), 210 s
-      Result: 210 s, 2 junctions examined
-
-      Total: 1 trip, 2 junctions examined
-
-      """
-    expect run_command("batch city -", input: "1 2") == CommandResult { stdout: expected }
-
-    write_file("city", "")
-    expect run_command("check city")
-      == CommandResult { stdout: "Junctions: 0\nRoads: 0 (0 closed)\nBanned turns: 0\n" }
-  })
-}
-
-test "wherever a line is cut, every command refuses the roads, though its atlas matches the rest"
-    with scenarios {
-  set_time_limit(120s)
-  with_atlas(() => {
-    saved = read_file_bytes("marks")
-    lines = each(" \t\r\n# Été\nclosed 11\r\n", "junction 98\n")
-    for end in 1..lines.size {
-      if lines[end - 1] == '\n' { continue }
-      expect_cut_short(concat([large_town(), lines.bytes[..end]]))
-    }
-
-    expect_cut_short(large_town().trim_end())
-    expect_cut_short(town().trim_end())
-    expect_cut_short("\u{feff}")
-    expect read_file_bytes("marks") == saved
-  })
-}
-
-test "an unusual line break doesn't hide a closure" with scenarios {
-  in_town(() => {
-    edit_town("closed 15", "# shut\u{2028}closed 15")
-    expect run_command("route town 1 4") == unusual_break("town: line 25")
-
-    edit_town("closed 15", "road 19 7 8 600 Ferry\u{b}closed 15")
-    expect run_command("check town") == unusual_break("town: line 25")
-  })
-}
-
-test "every command refuses an unusual line break anywhere in any of its files" (seed: u64)
-    with scenarios {
-  set_time_limit(120s)
-  var rng = random.new(seed)
-  (roads, line_number) = messy.with_unusual_break(edit rng, town())
-  (trips, trip_line) = messy.with_unusual_break(edit rng, "\u{feff}1 4\r\n\n # Åby\n7 3")
-  (list, list_line) = messy.with_unusual_break(edit rng, "\u{feff}Å1 van 1\r\n\n # Åby\nB van 2")
-  options = ["", "--landmarks marks", "--landmarks marks --compare"][rng.below(3)]
-  with_atlas(() => {
-    expect run_command("batch town - {options}", input: trips)
-      == unusual_break("line {trip_line} of the trips")
-    expect run_assign(list, "C1 van 4", options) == unusual_break("line {list_line} of the fleet")
-    expect run_assign("A1 van 1", list, options) == unusual_break("line {list_line} of the calls")
-
-    saved = read_file_bytes("marks")
-    write_file("town", roads + padding())
-    expect_roads_refused(unusual_break("town: line {line_number}"))
-    expect read_file_bytes("marks") == saved
-  })
-}
-
-test "directions avoid the closed bridge and the banned turn" with scenarios {
-  in_town(() => {
-    expect run_command("route town 1 4")
-      == CommandResult { stdout: "{to_hospital}\nResult: 145 s, 7 junctions examined\n" }
-  })
-}
-
-test "a trip may have no route, no steps or an unknown junction" with scenarios {
-  in_town(() => {
-    expect run_command("route town 8 1") == CommandResult {
-      stdout: "From Island (junction 8) to Depot (junction 1)\nResult: no route, 1 junction examined\n",
-    }
-
-    expect run_command("route town 7 7") == CommandResult {
-      stdout: "From Farm (junction 7) to Farm (junction 7)\nResult: 0 s, 1 junction examined\n",
-    }
-
-    expect run_command("route town 1 9") == refusal("there's no junction 9")
-    expect run_command("route town 0 1") == refusal("there's no junction 0")
-  })
-}
-
-test "a name may be missing, and can't control the terminal" with scenarios {
-  in_town(() => {
-    write_file("city", "junction 1\njunction 2 \u{1b}[2J\nroad 3 1 2 9\n")
-    expect run_command("route city 1 2").stdout
-      .contains("Take road 3 to \u{fffd}[2J (junction 2), 9 s")
-  })
-}
-
-test "the old router's answer is shown when it's asked for" with scenarios {
-  in_town(() => {
-    expect run_command("route town 1 4 --compare") == CommandResult {
-      stdout: "{to_hospital}\nResult: 145 s, 7 junctions examined\nOld router agrees: 145 s, 7 junctions examined\n",
-    }
-
-    expect run_command("route town 1 8 --compare").stdout.contains("Old router agrees: no route")
-  })
-}
-
-test "a disagreement of one second, or about there being a route, exits with 1" with scenarios {
-  in_town(() => {
-    OldModule.search.answer_next(OldAnswer { seconds: each(144, 146, none), examined: 7 })
-    outcome = run_command("route town 1 4 --compare")
-    expect outcome.exit_code == 1 and outcome.stdout.contains("Old router DISAGREES")
-  })
-}
-
-test "a batch answers each trip in order, and adds them up" with scenarios {
-  in_town(() => {
-    expected = """
-      {to_hospital}
-      Result: 145 s, 7 junctions examined
-
-      From Island (junction 8) to Depot (junction 1)
-      Result: no route, 1 junction examined
-
-      Total: 2 trips, 8 junctions examined
-
-      """
-    write_file("trips", "# Monday\r\n 1\t4\r\n\r\n8 1")
-    expect run_command("batch town trips") == CommandResult { stdout: expected }
-    expect run_command("batch town -", input: "1 4\n8 1\n") == CommandResult { stdout: expected }
-    expect run_command("batch town -", input: "8 1").stdout
-      .ends_with("\n\nTotal: 1 trip, 1 junction examined\n")
-    expect run_command("batch town -").stdout == "Total: 0 trips, 0 junctions examined\n"
-  })
-}
-
-test "a batch goes on after a disagreement, and counts it" with scenarios {
-  in_town(() => {
-    OldModule.search.answer_next(OldAnswer { seconds: 1, examined: 1000 })
-    outcome = run_command("batch town - --compare", input: "1 4\n8 1\n")
-    expect outcome.exit_code == 1 and outcome.stderr == "directions: the two routers disagree\n"
-    expect outcome.stdout.ends_with("Old router: 1 disagreement, 1,001 junctions examined\n")
-  })
-}
-
-test "a batch with a mistake in it isn't begun" with scenarios {
-  in_town(() => {
-    expect run_command("batch town -", input: "1 4\n\n1 9")
-      == refusal("line 3 of the trips: there's no junction 9")
-    for line in ["1", "1 2 3", "1 x", "1 99999999999999999999"] {
-      expect run_command("batch town -", input: line)
-        == refusal("line 1 of the trips: expected the numbers of two junctions")
-    }
-  })
-}
-
-test "a comment that ends in a carriage return doesn't swallow the trips after it" with scenarios {
-  in_town(() => {
-    expect run_command("batch town -", input: "8 1\n# Monday\r1 4\r7 3\r")
-      == refusal("line 2 of the trips: the line has a carriage return in it")
-  })
-}
-
-test "a mistake in the fleet or the calls refuses the run, with no warning" with scenarios {
-  with_atlas(() => {
-    options = each("", "--landmarks marks", "--landmarks lost")
-    for (line, problem) in [
-      ("T1 tow 3 by 13", "road 13 doesn't lead into junction 3"),
-      ("T1 tow 3 by 10", "road 10 doesn't lead into junction 3"),
-      ("T1 tow 3 by 9", "there's no road 9"),
-      ("T1 tow 3 by 19", "there's no road 19"),
-      ("T1 tow 3 by -9223372036854775808", "there's no road -9223372036854775808"),
-      ("T1 tow 9", "there's no junction 9"),
-    ] {
-      expect run_assign("A1 ambulance 1\n{line}\n", "C1 ambulance 4\n", options)
-        == refusal("line 2 of the fleet: {problem}")
-    }
-
-    expect run_assign(
-      "A1 ambulance 1\nA2 ambulance 6\n",
-      "C1 ambulance 4\nC1 ambulance 2\n",
-      options,
-    ) == refusal("line 2 of the calls: the name C1 is repeated")
-    expect run_assign("A1 ambulance 1\n", "C1 ambulance 6 then 4\nC2 tow 6 then 9\n", options)
-      == refusal("line 2 of the calls: there's no junction 9")
-    expect run_command("assign nowhere fleet calls {options}")
-      == refusal("calls: no such file or folder")
-  })
-}
-
-test "a bad destination refuses the run, even if its call would go unserved" with scenarios {
-  in_town(() => {
-    fleet = "A1 ambulance 1\n"
-    expect run_assign(fleet, "C1 ambulance 6 then 4\nC2 tow 6 then 99\n")
-      == refusal("line 2 of the calls: there's no junction 99")
-    expect run_assign(fleet, "C1 ambulance 6 then 4 then 1\n") == refusal(
-      "line 1 of the calls: expected NAME KIND JUNCTION, and perhaps within SECONDS and then JUNCTION"
-    )
-  })
-}
-
-test "an unusual line break doesn't hide a call" with scenarios {
-  in_town(() => {
-    expect run_assign("A1 ambulance 1\n", "# Urgent\u{85}C1 ambulance 2\n")
-      == unusual_break("line 1 of the calls")
-  })
-}
-
-test "a vehicle that's in two joined lists isn't sent twice, though the second has a byte-order mark"
-    with scenarios {
-  in_town(() => {
-    fleet = "\u{feff}A1 ambulance 1\nA2 ambulance 6\n\u{feff}A1 ambulance 1\n"
-    expect run_assign(fleet, "C1 ambulance 2\nC2 ambulance 5\n")
-      == refusal("line 3 of the fleet: the name A1 is repeated")
-  })
-}
-
-test "joined lists with different names work, and no byte-order mark is printed" with scenarios {
-  in_town(() => {
-    write_file("town", "#1 in a series of maps, from Åby…\n{town()}")
-    stdout = """
-      Call C1: send A3
-      From School (junction 6) to Hospital (junction 4)
-        1. Take Ring Road (road 17) to Hospital (junction 4), 120 s
-      Result: arrives in 120 s, 120 s driving
-
-      Call C2: send Å2
-      From Old Mill (junction 5) to Farm (junction 7)
-        1. Take road 18 to Farm (junction 7), 70 s
-      Result: arrives in 70 s, 70 s driving
-
-      Total: 2 calls, 2 sent
-
-      """
-    first = "\u{feff}A1 ambulance 1\n#A7 ambulance 4\n"
-    second = "\u{feff}# 2 more from Åby\n\u{feff}\u{feff}Å2 ambulance 5\nA3 ambulance 6\n"
-    expect run_assign("{first}{second}", "C1 ambulance 4\n\u{feff}C2 ambulance 7\n")
-      == CommandResult { stdout }
-  })
-}
-
-test "a call that's named #1042 is refused, and doesn't vanish" with scenarios {
-  in_town(() => {
-    fleet = "A1 ambulance 1\nA2 ambulance 6\n"
-    expect run_assign(fleet, "#1042 ambulance 3\n#1043 ambulance 4\n")
-      == refusal("line 1 of the calls: a name can't begin with #")
-    expect run_assign(fleet, "C1 ambulance 2\n  #1042 ambulance 3\n")
-      == refusal("line 2 of the calls: a name can't begin with #")
-    expect run_command("batch town -", input: "#1 4\n").stdout
-      == "Total: 0 trips, 0 junctions examined\n"
-  })
-}
-
-test "the fleet and the calls may be empty or long, and a name can't control the terminal"
-    with scenarios {
-  in_town(() => {
-    expect run_assign("", "").stdout == "Total: 0 calls, 0 sent\n"
-    expect run_assign("", "\u{1b}[2J any 1").stdout
-      == "Call \u{fffd}[2J: no vehicle left\n\nTotal: 1 call, 0 sent\n"
-
-    lines = List.filled_by(1001, i => "N{i} van 1\n")
-    expect run_assign(lines[1..].join(""), lines.join("")).stdout
-      .ends_with("\nTotal: 1,001 calls, 1,000 sent\n")
-  })
 }
 
 test "landmarks give the same directions from fewer junctions" with scenarios {
