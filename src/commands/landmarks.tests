@@ -28,7 +28,13 @@ test "a faster road makes the command fall back, until the landmarks are prepare
   with_landmarks(() => {
     edit_town("6 4 120", "6 4 1")
     unsteered = run_command("route town 1 4").stdout
-    expect unsteered.contains("Result: 91 s")
+    expect unsteered == """
+      From Depot (junction 1) to Hospital (junction 4)
+        1. Take Ring Road (road 16) to School (junction 6), 90 s
+        2. Take Ring Road (road 17) to Hospital (junction 4), 1 s
+      Result: 91 s, 5 junctions examined
+
+      """
     expect run_command("route town 1 4 --landmarks marks")
       == CommandResult { stdout: unsteered, stderr: warning("road 17 has got faster") }
 

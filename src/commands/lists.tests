@@ -21,6 +21,23 @@ test "a comment that ends in a carriage return doesn't swallow the trips after i
   })
 }
 
+test "a trip's line can't have a byte-order mark, but for two at the start of the batch"
+    with scenarios {
+  in_town(() => {
+    for (input, line_number) in [
+      ("1 4\n\u{feff}7 3\n", 2),
+      (" \u{feff}1 4", 1),
+      ("\u{feff}\u{feff}\u{feff}1 4", 1),
+    ] {
+      expect run_command("batch town -", input: input)
+        == refusal("line {line_number} of the trips: expected the numbers of two junctions")
+    }
+
+    expect run_command("batch town -", input: "\u{feff}\u{feff}1 4\n\u{feff}\u{a0}\n")
+      == run_command("batch town -", input: "1 4")
+  })
+}
+
 test "a mistake in the fleet or the calls refuses the run, with no warning" with scenarios {
   with_atlas(() => {
     options = each("", "--landmarks marks", "--landmarks lost")

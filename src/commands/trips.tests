@@ -72,6 +72,34 @@ test "a batch answers each trip in order, and adds them up" with scenarios {
   })
 }
 
+test "a batch that's compared has a verdict for each trip, and the old router's totals"
+    with scenarios {
+  in_town(() => {
+    stdout = """
+      From Depot (junction 1) to Hospital (junction 4)
+        1. Take High Street (road 10) to Market Square (junction 2), 60 s
+        2. Take Station Road (road 11) to Station (junction 3), 45 s
+        3. Take Goods Yard (road 13) to Hospital (junction 4), 40 s
+      Result: 145 s, 7 junctions examined
+      Old router agrees: 145 s, 7 junctions examined
+
+      From Farm (junction 7) to Farm (junction 7)
+      Result: 0 s, 1 junction examined
+      Old router agrees: 0 s, 1 junction examined
+
+      From Island (junction 8) to Depot (junction 1)
+      Result: no route, 1 junction examined
+      Old router agrees: no route, 1 junction examined
+
+      Total: 3 trips, 9 junctions examined
+      Old router: 0 disagreements, 9 junctions examined
+
+      """
+    expect run_command("batch town - --compare", input: "\u{feff}#1 4\r\n1 4\r\n\r\n7 7\r\n8 1")
+      == CommandResult { stdout }
+  })
+}
+
 test "a batch goes on after a disagreement, and counts it" with scenarios {
   in_town(() => {
     OldModule.search.answer_next(OldAnswer { seconds: 1, examined: 1000 })
