@@ -46,9 +46,9 @@ None.
 - An unusual line break is a mistake in its line, even a blank one or at its very end. It's reported
   before that line's other mistakes, but after an earlier line that's malformed. A lone byte 0x85, in a
   name that isn't UTF-8, isn't one.
-- The roads and the trips may only have a byte-order mark at their very start. In the fleet and the
-  calls, one is ignored if only blanks and other marks come before it in its line. Otherwise joining a
-  list that ends in blanks, with no line feed, would break rule 9.
+- A byte-order mark is ignored at the very start of the roads, and up to two are at that of the trips.
+  In the fleet and the calls, one is ignored if only blanks and other marks come before it in its line.
+  Otherwise joining a list that ends in blanks, with no line feed, would break rule 9.
 - In the roads and the trips, a line that begins with # and a digit is a comment like any other.
 - A batch reads all its trips and then the roads, and doesn't see later edits. A mistake on any line
   refuses the batch before anything is printed.

@@ -13,13 +13,13 @@ import ./guide { Distrust }
 import ./landmarks { Landmarks }
 import ./layout { Layout }
 import ./line_breaks { has_unusual_break }
+import ./lists { BadRequest }
 import ./old_router { BadLine, OldModule }
 import ./recall
 import ./report
 import ./roads_file { Loaded }
 import ./router { Router }
 import ./skim { Skim }
-import ./trips { BadRequest }
 import ./trouble { Failure, bad_input, print }
 
 // All that's known of the roads comes from the loader or a skim, and neither is ever given part of
@@ -201,7 +201,7 @@ fn route_batch(roads: cli.File, trips_file: cli.FileOrDash, options: Routing) {
   // The trips are read first, so that a road that's closed while they're being typed is avoided.
   contents = read_list(trips_file.path())
   cores.use_huge_pages()
-  give_directions(roads, :trips(:batch(contents.utf8_lossy())), options)
+  give_directions(roads, :trips(:batch(contents)), options)
 }
 
 fn assign_calls(roads: cli.File, fleet: cli.File, calls: cli.FileOrDash, options: Routing) {

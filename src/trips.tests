@@ -19,7 +19,7 @@ test "whatever ends its lines, a batch has every trip that was written, or is re
     text.add(ending)
   }
 
-  trips = Request.batch(text).trips(number => u32.of(number)) catch BadRequest(_) {
+  trips = parse_trips(text, number => u32.of(number)) catch BadRequest(_) {
     expect has_lone_return
     return
   }
