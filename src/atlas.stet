@@ -161,7 +161,8 @@ pub proof fn closed_strand_has_closed_road(chart: Chart, atlas: Atlas, strand: S
   }
 }
 
-pub fn Atlas.read_all(edit self, source: Source) {
+// Reads all that `route` and `batch` can need, which is everything but the index of the roads.
+pub fn Atlas.read_for_trips(edit self, source: Source) {
   claim extends(@tiles, old @tiles)
 
   var tiles = source.read_shelf<Tile>(@contents.tiles)
@@ -174,15 +175,22 @@ pub fn Atlas.read_all(edit self, source: Source) {
   @junction_pages = source.read_shelf<IndexPage>(@contents.junctions.pages)
 }
 
-// Only a trip that begins on the move needs these, so `read_all` leaves them out.
-pub fn Atlas.read_road_pages(edit self, source: Source) {
+// `assign` needs the index of the roads too, for each `by` road and each step of every route.
+pub fn Atlas.read_all(edit self, source: Source) {
+  @read_for_trips(source)
+
   var pages = source.read_shelf<IndexPage>(@contents.roads.pages)
   for k in 0..@road_pages.size {
     if @road_pages[k].offsets.is_empty() { swap(edit @road_pages[k], edit pages[k]) }
   }
 }
 
-// Some work is done again after each part, so a trip that needs very many gets them all.
+// For work on an atlas whose parts have been read beforehand, so that it can't lack one.
+pub inline fn already_read<T>(work: fn() -> T fails Unread) -> T {
+  work() catch _ { panic("it's all been read") }
+}
+
+// Some work is done again after each part, so a trip that needs very many reads the rest at once.
 const most_single_parts = 500
 
 // Calls `work` again and again, reading each part that it lacks, until it returns.
@@ -204,7 +212,7 @@ pub fn Atlas.read(edit self, source: Source, part: Unread) {
 
   @parts_read += 1
   if @parts_read > most_single_parts + 1 { fail Damaged {} }  // A saved part must be empty.
-  if @parts_read > most_single_parts { return @read_all(source) }
+  if @parts_read > most_single_parts { return @read_for_trips(source) }
   match part {
     :tile(k) => if @tiles[k].starts.is_empty() {
       @tiles[k] = source.read_part<Tile>(@contents.tiles, k)
@@ -347,7 +355,7 @@ fn Atlas.road(self, index: RoadIndex) -> (Int, StrandIndex) {
 }
 
 fn Atlas.road_page(self, k: Int) -> read IndexPage {
-  if @road_pages[k].offsets.is_empty() { panic("read_road_pages has been called") }
+  if @road_pages[k].offsets.is_empty() { panic("read_all has been called") }
   @road_pages[k]
 }
 

@@ -2,7 +2,7 @@
 import cores
 import io
 import ./assign { Lists, Shift }
-import ./atlas { Atlas, Unread }
+import ./atlas { Atlas, Unread, already_read }
 import ./atlas_file { Damaged, Source }
 import ./finder { Finder }
 import ./navigator { Navigator }
@@ -107,7 +107,6 @@ pub fn Job.run_by_atlas(self, source: Source, skim: Skim) -> Bool {
       :trips(request) => @print_one(edit atlas, source, request)
       :calls(lists) => {
         atlas.read_all(source)
-        atlas.read_road_pages(source)
         @print_calls(:atlas(atlas), lists.parse(:atlas(atlas)))
       }
     }
@@ -140,12 +139,11 @@ fn Job.print_one(self, edit atlas: Atlas, source: Source, request: Request) -> T
 }
 
 fn Job.print_batch(self, edit atlas: Atlas, source: Source, request: Request) -> Totals {
-  atlas.read_all(source)
-  requested =
-    request.trips(number => atlas.find_junction(number) catch _ { panic("it's all been read") })
+  atlas.read_for_trips(source)
+  requested = request.trips(number => already_read(() => atlas.find_junction(number)))
   print_sheets(requested, 16, trips => {
     var navigator = Navigator.new(atlas)
-    @navigate(atlas, edit navigator, trips) catch _ { panic("it's all been read") }
+    already_read(() => @navigate(atlas, edit navigator, trips))
   })
 }
 

@@ -1,5 +1,5 @@
 // Either router, behind the questions that sending vehicles asks of it.
-import ./atlas { Atlas, Unread }
+import ./atlas { Atlas, already_read }
 import ./chart { Chart }
 import ./drivers { Arrival, Driver }
 import ./fleet { Approach }
@@ -13,7 +13,7 @@ import ./search { Search }
 import ./spots { locate }
 import ./true_legs { has_numbers_of, is_route, steps_are_legal }
 
-// An atlas has to have been read whole, with its road pages.
+// An atlas has to have been read by `read_all`.
 pub type Finder = plain(read Router, Search) | atlas(read Atlas)
 
 // The network is the plain router's own, or is one that the atlas is true to.
@@ -27,14 +27,10 @@ pub spec fn Finder.knows(self, network: Network) -> Bool {
 
 pub fn Finder.of(router: Router) -> Finder { :plain(router, router.new_search()) }
 
-inline fn from_whole_atlas<T>(work: fn() -> T fails Unread) -> T {
-  work() catch _ { panic("it's all been read") }
-}
-
 pub fn Finder.find_junction(self, number: Int) -> JunctionIndex? {
   match self {
     :plain(router, _) => router.network.find_junction(number)
-    :atlas(atlas) => from_whole_atlas(() => atlas.find_junction(number))
+    :atlas(atlas) => already_read(() => atlas.find_junction(number))
   }
 }
 
@@ -47,8 +43,7 @@ pub fn Finder.find_approach(self, number: Int, junction: JunctionIndex) -> Appro
     }
     :atlas(atlas) => {
       road = try atlas.find_road(number)
-      leads_there =
-        from_whole_atlas(() => atlas.leg_of(road).leads_into(atlas.junction(junction).0))
+      leads_there = already_read(() => atlas.leg_of(road).leads_into(atlas.junction(junction).0))
       Approach { road, leads_there }
     }
   }
@@ -67,7 +62,7 @@ pub fn Finder.soonest(edit self, drivers: [Driver], to: JunctionIndex) -> Arriva
     :plain(router, search) => router.soonest(drivers, to, edit search)
     :atlas(atlas) => {
       var navigator = Navigator.new(atlas)
-      from_whole_atlas(() => navigator.soonest(atlas, drivers, to))
+      already_read(() => navigator.soonest(atlas, drivers, to))
     }
   }
 }
@@ -114,7 +109,7 @@ pub fn Finder.quickest(edit self, trip: Trip) -> Drive? {
 
   match edit self {
     :plain(router, search) => Drive.of(try router.answer(trip, edit search).route)
-    :atlas(atlas) => from_whole_atlas(() => {
+    :atlas(atlas) => already_read(() => {
       var navigator = Navigator.new(atlas)
       navigator.answer(atlas, trip).itinerary.map(itinerary => Drive.in_atlas(atlas, itinerary))
     })
@@ -135,7 +130,7 @@ pub fn Finder.ties(edit self, trip: Trip) -> List<Drive> {
 
   match edit self {
     :plain(router, search) => router.ties(trip, edit search).map(route => Drive.of(route))
-    :atlas(atlas) => from_whole_atlas(() => {
+    :atlas(atlas) => already_read(() => {
       var navigator = Navigator.new(atlas)
       navigator.ties(atlas, trip).map(itinerary => Drive.in_atlas(atlas, itinerary))
     })
@@ -146,7 +141,7 @@ pub fn Finder.junction_label(self, junction: JunctionIndex) -> Text {
   match self {
     :plain(router, _) => report.junction_label(router.network, junction)
     :atlas(atlas) =>
-      from_whole_atlas(() => report.atlas_junction_label(locate(atlas, junction).label()))
+      already_read(() => report.atlas_junction_label(locate(atlas, junction).label()))
   }
 }
 
@@ -154,7 +149,7 @@ pub fn Finder.junction_label(self, junction: JunctionIndex) -> Text {
 pub fn Finder.add_steps(self, edit out: List<u8>, steps: [Step], first: Int) {
   match self {
     :plain(router, _) => out.extend(report.step_lines(router.network, steps, first))
-    :atlas(atlas) => from_whole_atlas(() => {
+    :atlas(atlas) => already_read(() => {
       legs = steps.map(step => {
         leg = atlas.leg_of(step.road)
         if leg.to.number == atlas.junction(step.to).0 { leg } else { leg.turned() }

@@ -14,7 +14,7 @@ with Fs, Disk, FileInfo, FileControl = FakeDisk.new()
 fn atlas_of(roads: Str) -> Atlas {
   source = saved_atlas(roads)
   var atlas = open_atlas(source, roads)
-  atlas.read_all(source)
+  atlas.read_for_trips(source)
   atlas
 }
 
@@ -73,7 +73,6 @@ fn expect_plain_answers(edit rng: random.Rng, text: Str, trip_count: Int) {
   }
 
   atlas.read_all(source)
-  atlas.read_road_pages(source)
   for _ in 0..trip_count {
     trip = messy.moving_trip(edit rng, router.network)
     expect checked_time(router.network, trip, navigator.answer(atlas, trip))
