@@ -65,16 +65,14 @@ pub fn Shift.run(self, take finder: Finder, second_opinion: read OldRouter?) -> 
 
 fn add_journey(edit out: List<u8>, finder: Finder, driver: Driver, call: Call, journey: Journey) {
   to_call = journey.to_call
-  out.extend(
-    report.from_line(finder.junction_label(driver.from), finder.junction_label(call.junction))
-  )
-  finder.add_steps(edit out, to_call.steps, 1)
+  report.add_from_line(edit out, finder.caption(driver.from), finder.caption(call.junction))
+  finder.add_step_lines(edit out, to_call.steps, 1)
   out.extend(report.arrival_time(driver.wait + to_call.seconds, to_call.seconds))
 
   destination = call.destination else return
-  out.extend(report.then_line(finder.junction_label(destination)))
+  report.add_then_line(edit out, finder.caption(destination))
   if journey.onward is some(onward) {
-    finder.add_steps(edit out, onward.steps, to_call.steps.size + 1)
+    finder.add_step_lines(edit out, onward.steps, to_call.steps.size + 1)
   }
 
   driving = journey.onward.map(onward => to_call.seconds + onward.seconds)

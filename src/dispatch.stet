@@ -33,8 +33,9 @@ pub data Job { order: read Order, second_opinion: read OldRouter? }
 // What's to be printed for some trips.
 data Sheet { text: List<u8> = [], totals: Totals = Totals {} }
 
-// Adds what follows a trip's directions. A batch has a blank line after each.
+// Adds what follows a trip's steps. A batch has a blank line after each.
 fn Job.end_trip(self, edit sheet: Sheet, trip: Trip, seconds: Int?, examined: Size) {
+  sheet.text.extend(report.result_line(seconds, examined))
   sheet.totals.trips += 1
   sheet.totals.examined += examined
   if @second_opinion is some(old_router) {
@@ -89,7 +90,16 @@ fn Job.print_trips(self, router: Router, requested: [Trip]) -> Totals {
     var search = router.new_search(), sheet = Sheet {}
     for trip in trips {
       answer = router.answer(trip, edit search)
-      sheet.text.extend(report.directions(router.network, trip, answer))
+      network = router.network
+      report.add_from_line(
+        edit sheet.text,
+        report.junction_caption(network, trip.from),
+        report.junction_caption(network, trip.to),
+      )
+      if answer.route is some(route) {
+        report.add_step_lines(edit sheet.text, network, route.steps, 1)
+      }
+
       @end_trip(edit sheet, trip, answer.route?.seconds, answer.examined)
     }
 
@@ -154,7 +164,11 @@ fn Job.navigate(self, atlas: Atlas, edit navigator: Navigator, trips: [Trip]) ->
   var sheet = Sheet {}
   for trip in trips {
     found = navigator.answer(atlas, trip)
-    report.add_directions(edit sheet.text, found)
+    report.add_from_line(edit sheet.text, :printable(found.from), :printable(found.to))
+    if found.itinerary is some(itinerary) {
+      report.add_leg_lines(edit sheet.text, itinerary.legs, 1)
+    }
+
     @end_trip(edit sheet, trip, found.itinerary?.seconds, found.examined)
   }
 

@@ -6,7 +6,7 @@ import ./fleet { Approach }
 import ./itinerary { Itinerary }
 import ./navigator { Navigator }
 import ./network { JunctionIndex, Network }
-import ./report
+import ./report { Caption }
 import ./route { Route, Step, Trip, is_legal, nothing_beats, travel_time }
 import ./router { Router }
 import ./search { Search }
@@ -68,6 +68,11 @@ pub fn Finder.soonest(edit self, drivers: [Driver], to: JunctionIndex) -> Arriva
 }
 
 // A route that has passed either router's check.
+//
+// An atlas's legs are turned into steps because the proofs need that. The claims in journey.stet
+// join two drives into one route in the loader's network, and steps let them say so once for both
+// routers. The legs aren't kept beside them for printing, since no claim would be about those. This
+// way the steps that are printed are the ones that the claims cover.
 pub data Drive { steps: List<Step>, seconds: Int }
 
 // It's a legal route for the trip, and the time is its own.
@@ -77,6 +82,7 @@ pub spec fn Drive.is_for(self, network: Network, trip: Trip) -> Bool {
 
 fn Drive.of(route: Route) -> Drive { Drive { steps: route.steps, seconds: route.seconds } }
 
+// The proofs need steps and not legs, as Drive explains.
 fn Drive.in_atlas(atlas: Atlas, itinerary: Itinerary) -> Drive {
   claim if succeeds { result.seconds == itinerary.seconds }
   claim every chart: Chart {
@@ -137,25 +143,26 @@ pub fn Finder.ties(edit self, trip: Trip) -> List<Drive> {
   }
 }
 
-pub fn Finder.junction_label(self, junction: JunctionIndex) -> Text {
+// A call only prints a few of these, so even an atlas's are looked through for control characters.
+pub fn Finder.caption(self, junction: JunctionIndex) -> Caption {
   match self {
-    :plain(router, _) => report.junction_label(router.network, junction)
-    :atlas(atlas) =>
-      already_read(() => report.atlas_junction_label(locate(atlas, junction).label()))
+    :plain(router, _) => report.junction_caption(router.network, junction)
+    :atlas(atlas) => :raw(already_read(() => locate(atlas, junction).label()))
   }
 }
 
-// Adds a line for each step, numbered from `first`.
-pub fn Finder.add_steps(self, edit out: List<u8>, steps: [Step], first: Int) {
+// Adds a line for each step, numbered from `first`. An atlas only has names in its legs, so those
+// are looked up again. See Drive for why they weren't kept.
+pub fn Finder.add_step_lines(self, edit out: List<u8>, steps: [Step], first: Int) {
   match self {
-    :plain(router, _) => out.extend(report.step_lines(router.network, steps, first))
+    :plain(router, _) => report.add_step_lines(edit out, router.network, steps, first)
     :atlas(atlas) => already_read(() => {
       legs = steps.map(step => {
         leg = atlas.leg_of(step.road)
         if leg.to.number == atlas.junction(step.to).0 { leg } else { leg.turned() }
       })
 
-      report.add_legs(edit out, legs, first)
+      report.add_leg_lines(edit out, legs, first)
     })
   }
 }

@@ -11,15 +11,75 @@ import ./roster { Outcome }
 import ./route { Step, Trip }
 import ./router { Answer }
 
-// The number is always given, since two roads from one junction may share a name.
-fn label(kind: Str, number: Int, name: Str) -> Text {
-  if name.is_empty() { return "{kind} {number}" }
-  "{printf.replace_control_chars(name)} ({kind} {number})"
+// A junction or a road to print. A name from the roads file may hold control characters. An atlas
+// has replaced those already, which saves looking through every step's names again.
+pub type Caption = raw(Label) | printable(Label)
+
+pub fn junction_caption(network: Network, index: JunctionIndex) -> Caption {
+  junction = network.junctions[index]
+  :raw(Label { number: junction.number, name: junction.name })
 }
 
-pub fn junction_label(network: Network, index: JunctionIndex) -> Text {
-  junction = network.junctions[index]
-  label("junction", junction.number, junction.name)
+fn name_text(name: [u8]) -> Text { printf.replace_control_chars(name.utf8_lossy()) }
+
+// The number is always given, since two roads from one junction may share a name.
+inline fn add_caption(edit out: List<u8>, kind: Str, caption: Caption) {
+  label = match caption {
+    :raw(label) | :printable(label) => label
+  }
+
+  has_name = not label.name.is_empty()
+  if has_name {
+    if caption is :raw(_) { out.extend(name_text(label.name)) } else { out.extend(label.name) }
+    out.extend(" (")
+  }
+
+  out.extend(kind)
+  out.extend_number(label.number, 10)
+  if has_name { out.push(')') }
+}
+
+pub fn add_from_line(edit out: List<u8>, from: Caption, to: Caption) {
+  out.extend("From ")
+  add_caption(edit out, "junction ", from)
+  out.extend(" to ")
+  add_caption(edit out, "junction ", to)
+  out.push('\n')
+}
+
+pub fn add_then_line(edit out: List<u8>, to: Caption) {
+  out.extend("Then to ")
+  add_caption(edit out, "junction ", to)
+  out.push('\n')
+}
+
+// A batch has millions of these lines, so they're written straight into the output.
+inline fn add_step_line(edit out: List<u8>, count: Int, road: Caption, to: Caption, seconds: u32) {
+  out.extend("  ")
+  out.extend_number(count, 10)
+  out.extend(". Take ")
+  add_caption(edit out, "road ", road)
+  out.extend(" to ")
+  add_caption(edit out, "junction ", to)
+  out.extend(", ")
+  out.extend_number(seconds, 10)
+  out.extend(" s\n")
+}
+
+// Adds a line for each step of the plain router's, numbered from `first`.
+pub fn add_step_lines(edit out: List<u8>, network: Network, steps: [Step], first: Int) {
+  for i, step in steps {
+    road = network.roads[step.road]
+    caption: Caption = :raw(Label { number: road.number, name: road.name })
+    add_step_line(edit out, first + i, caption, junction_caption(network, step.to), road.seconds)
+  }
+}
+
+// The same for an atlas's legs.
+pub fn add_leg_lines(edit out: List<u8>, legs: [Leg], first: Int) {
+  for i, leg in legs {
+    add_step_line(edit out, first + i, :printable(leg.road), :printable(leg.to), leg.seconds)
+  }
 }
 
 fn examined_text(count: Int) -> Text { "{count.with_noun("junction", "junctions")} examined" }
@@ -29,68 +89,8 @@ fn outcome(seconds: Int?, examined: Int) -> Text {
   "{time}, {examined_text(examined)}"
 }
 
-pub fn from_line(from: Str, to: Str) -> Text { "From {from} to {to}\n" }
-
-pub fn directions(network: Network, trip: Trip, answer: Answer) -> Text {
-  var text = from_line(junction_label(network, trip.from), junction_label(network, trip.to))
-  if answer.route is some(route) { text.add(step_lines(network, route.steps, 1)) }
-  text.add("Result: {outcome(answer.route?.seconds, answer.examined)}\n")
-  text
-}
-
-// A line for each step, numbered from `first`.
-pub fn step_lines(network: Network, steps: [Step], first: Int) -> Text {
-  var text = ""
-  for i, step in steps {
-    road = network.roads[step.road]
-    road_label = label("road", road.number, road.name)
-    text.add(
-      "  {first + i}. Take {road_label} to {junction_label(network, step.to)}, {road.seconds} s\n"
-    )
-  }
-
-  text
-}
-
-// The same words as `directions`, for a route from an atlas.
-pub fn add_directions(edit out: List<u8>, found: Directions) {
-  out.extend("From ")
-  add_label(edit out, "junction ", found.from)
-  out.extend(" to ")
-  add_label(edit out, "junction ", found.to)
-  out.push('\n')
-  if found.itinerary is some(itinerary) { add_legs(edit out, itinerary.legs, 1) }
-  out.extend("Result: {outcome(found.itinerary?.seconds, found.examined)}\n")
-}
-
-pub fn add_legs(edit out: List<u8>, legs: [Leg], first: Int) {
-  for i, leg in legs {
-    out.extend("  ")
-    out.extend_number(first + i, 10)
-    out.extend(". Take ")
-    add_label(edit out, "road ", leg.road)
-    out.extend(" to ")
-    add_label(edit out, "junction ", leg.to)
-    out.extend(", ")
-    out.extend_number(leg.seconds, 10)
-    out.extend(" s\n")
-  }
-}
-
-pub fn atlas_junction_label(junction: Label) -> Text {
-  label("junction", junction.number, junction.name.utf8_lossy())
-}
-
-// An atlas's names are already safe to print.
-inline fn add_label(edit out: List<u8>, kind: Str, labeled: Label) {
-  if not labeled.name.is_empty() {
-    out.extend(labeled.name)
-    out.extend(" (")
-  }
-
-  out.extend(kind)
-  out.extend_number(labeled.number, 10)
-  if not labeled.name.is_empty() { out.push(')') }
+pub fn result_line(seconds: Int?, examined: Int) -> Text {
+  "Result: {outcome(seconds, examined)}\n"
 }
 
 pub fn agrees(seconds: Int?, old_answer: OldAnswer) -> Bool { seconds == old_answer.seconds }
@@ -121,8 +121,6 @@ pub fn summary(totals: Totals, was_compared: Bool) -> Text {
   "{text}Old router: {disagreements}, {examined_text(totals.old_examined)}\n"
 }
 
-fn name_text(name: [u8]) -> Text { printf.replace_control_chars(name.utf8_lossy()) }
-
 pub fn decision(fleet: [Vehicle], call: Call, decided: Outcome) -> Text {
   words = match decided {
     :send(arrival) => "send {name_text(fleet[arrival.who].name)}"
@@ -138,8 +136,6 @@ pub fn decision(fleet: [Vehicle], call: Call, decided: Outcome) -> Text {
 pub fn arrival_time(seconds: Int, driving: Int) -> Text {
   "Result: arrives in {seconds} s, {driving} s driving\n"
 }
-
-pub fn then_line(to: Str) -> Text { "Then to {to}\n" }
 
 // `driving` is none if there's no way on.
 pub fn finish_time(wait: Int, driving: Int?) -> Text {
