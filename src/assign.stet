@@ -7,26 +7,23 @@ import ./journey { Journey, plan_journey }
 import ./old_router { OldRouter }
 import ./report
 import ./roster { Roster }
-import ./trouble { print }
-
-// The two files, as they were read.
-pub data Lists { fleet: List<u8>, calls: List<u8> }
+import ./trouble { fail_on_disagreement, print }
 
 pub data Shift { fleet: List<Vehicle>, calls: List<Call> }
 
-pub fn Lists.parse(self, finder: Finder) -> Shift {
+pub fn Shift.parse(fleet: [u8], calls: [u8], finder: Finder) -> Shift {
   Shift {
     fleet: parse_fleet(
-      @fleet,
+      fleet,
       number => finder.find_junction(number),
       (number, junction) => finder.find_approach(number, junction),
     ),
-    calls: parse_calls(@calls, number => finder.find_junction(number)),
+    calls: parse_calls(calls, number => finder.find_junction(number)),
   }
 }
 
-// Returns the number of calls on which the old router disagrees, if it's asked.
-pub fn Shift.run(self, take finder: Finder, second_opinion: read OldRouter?) -> Int {
+// `second_opinion` is the old router, if it's to be asked too.
+pub fn Shift.run(self, take finder: Finder, second_opinion: read OldRouter?) {
   var roster = Roster.new(@fleet), sent = 0, disagreements = 0
   for call in @calls {
     candidates = roster.candidates(call)
@@ -60,7 +57,7 @@ pub fn Shift.run(self, take finder: Finder, second_opinion: read OldRouter?) -> 
   }
 
   print(report.calls_summary(@calls.size, sent))
-  disagreements
+  fail_on_disagreement(disagreements)
 }
 
 fn add_journey(edit out: List<u8>, finder: Finder, driver: Driver, call: Call, journey: Journey) {

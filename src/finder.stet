@@ -11,7 +11,7 @@ import ./route { Route, Step, Trip, is_legal, nothing_beats, travel_time }
 import ./router { Router }
 import ./search { Search }
 import ./spots { locate }
-import ./true_legs { has_numbers_of, is_route, steps_are_legal }
+import ./true_legs { is_route, steps_are_legal }
 
 // An atlas has to have been read by `read_all`.
 pub type Finder = plain(read Router, Search) | atlas(read Atlas)

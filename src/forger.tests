@@ -2,7 +2,7 @@
 import bytes { Bytes }
 import crc
 import random
-import ./atlas_file { Shelf, Source }
+import ./atlas_file { Shelf }
 import ./evidence { Parts }
 import ./fixtures { parts_of }
 

@@ -1,24 +1,19 @@
-// The command line: reads the files, and prints the answers.
+// The command line. `check` and `prepare` are here, and the other commands go on to dispatch.stet.
 import bytes
 import cli
 import cores
 import io
 import system
-import ./assign { Lists }
-import ./atlas_file { Damaged, Source }
 import ./atlas_maker
-import ./dispatch { Job, Order }
-import ./evidence { Parts }
-import ./guide { Distrust }
+import ./dispatch
+import ./inputs { load_roads, read_list }
 import ./landmarks { Landmarks }
 import ./layout { Layout }
 import ./line_breaks { has_unusual_break }
 import ./lists { BadRequest }
-import ./old_router { BadLine, OldModule }
-import ./recall
-import ./report
+import ./old_router { OldModule }
+import ./request { Request }
 import ./roads_file { Loaded }
-import ./router { Router }
 import ./skim { Skim }
 import ./trouble { Failure, bad_input, print }
 
@@ -55,15 +50,6 @@ data Routing {
 Options is cli.Cli { command as "COMMAND" }
 Preparing is cli.Cli
 Routing is cli.Cli
-
-fn load_roads(file: cli.File) -> Loaded {
-  roads_file.load(file.path()) catch e {
-    match e {
-      io.Error(error) => fail bad_input(error.unquoted())
-      BadLine(bad) => fail bad_input("{file}: line {bad.line_number}: {bad.problem}")
-    }
-  }
-}
 
 fn check(roads: cli.File) {
   network = load_roads(roads).old_router.network()
@@ -105,109 +91,9 @@ fn save_landmarks(take loaded: Loaded, out: Path) -> List<Int> {
   landmarks.chosen
 }
 
-// The landmarks file, or why it can't be used.
-type Opened = source(Source) | unreadable(Text)
-
-fn open_landmarks(file: cli.File) -> Opened {
-  :source(Source.open(file.path()) catch e { return :unreadable(e.unquoted()) })
-}
-
-fn read_landmarks(source: Source) -> Landmarks {
-  if source.read_contents() is some(contents) {
-    return recall.landmarks_in(Parts.read(source, contents))
-  }
-
-  source.decode_whole<Landmarks>()
-}
-
-fn damage_to(file: cli.File) -> Text { "{file} is damaged, or isn't a landmarks file" }
-
-// Returns why the landmarks are no use, if they aren't.
-fn try_to_steer(edit router: Router, file: cli.File, opened: Opened) -> Text? {
-  source = match opened {
-    :source(source) => source
-    :unreadable(reason) => return reason
-  }
-
-  router.steer_by(read_landmarks(source)) catch e {
-    return match e {
-      io.Error(error) => error.unquoted()
-      Damaged(_) => damage_to(file)
-      Distrust(distrust) => report.distrust_reason(distrust)
-    }
-  }
-
-  none
-}
-
-// An atlas holds what the loader made of the roads, so while they stand, they needn't be loaded.
-fn give_directions(roads: cli.File, order: Order, options: Routing) {
-  // A comparison only answers from an atlas that it has just audited.
-  claim before Job.run_by_atlas(_, _, _) {
-    not options.compare or last atlas_maker.judge returned :true_atlas
-  }
-
-  // Given landmarks, the plain router only answers without a warning if the roads suit no atlas.
-  claim before Job.run_by_router(_, _, _) {
-    options.landmarks is none
-      or Log.line called
-      or last atlas_maker.suits returned false
-      or last atlas_maker.can_hold returned false
-  }
-
-  var opened = options.landmarks.map(file => open_landmarks(file))
-  if opened is some(:source(source))
-      and not options.compare
-      and roads_file.skim_file(roads.path()) is some(skim)
-      and Job { order, second_opinion: none }.run_by_atlas(source, skim) {
-    return
-  }
-
-  loaded = load_roads(roads)
-  job = Job { order, second_opinion: if options.compare { loaded.old_router } else { none } }
-
-  // With the loader's network at hand, nothing in an atlas has to be taken on trust.
-  if options.landmarks is some(file) and opened is some(:source(source)) {
-    match atlas_maker.judge(source, loaded) {
-      :true_atlas => if job.run_by_atlas(source, loaded.skim) { return }
-      :false_atlas => opened = :unreadable(damage_to(file))
-      :something_else => {}
-    }
-  }
-
-  var router = Router.new(loaded.old_router.network())
-  work = order.look_up(router)
-
-  // Dispatch still needs its routes if the landmarks are no use, so that's only a warning.
-  if options.landmarks is some(file) and opened is some(landmarks) {
-    if try_to_steer(edit router, file, landmarks) is some(reason) {
-      Log.line(
-        "directions: searching without landmarks until prepare is run again: {system.unquoted_line(reason)}"
-      )
-    } else if atlas_maker.suits(loaded) and atlas_maker.can_hold(Layout.fetch(loaded.old_router)) {
-      Log.line("directions: searching slowly until prepare is run again")
-    }
-  }
-
-  job.run_by_router(router, work)
-}
-
-// Reads standard input if there's no path.
-fn read_list(path: Path?) -> List<u8> {
-  io.reader_or_stdin(path).read_all() catch e { fail bad_input(e.unquoted()) }
-}
-
-fn route_batch(roads: cli.File, trips_file: cli.FileOrDash, options: Routing) {
-  // The trips are read first, so that a road that's closed while they're being typed is avoided.
-  contents = read_list(trips_file.path())
-  cores.use_huge_pages()
-  give_directions(roads, :trips(:batch(contents)), options)
-}
-
-fn assign_calls(roads: cli.File, fleet: cli.File, calls: cli.FileOrDash, options: Routing) {
-  lists = Lists { fleet: read_list(fleet.path()), calls: read_list(calls.path()) }
-  cores.use_huge_pages()
-  give_directions(roads, :calls(lists), options)
+fn answer(request: Request, roads: cli.File, options: Routing) {
+  if request is not :route(_, _) { cores.use_huge_pages() }
+  dispatch.answer(request, roads, options.landmarks, options.compare)
 }
 
 fn run(command: Command) {
@@ -218,9 +104,12 @@ fn run(command: Command) {
     match command {
       :check(roads) => check(roads)
       :prepare(roads, options) => prepare(roads, options.out)
-      :route(roads, from, to, options) => give_directions(roads, :trips(:one(from, to)), options)
-      :batch(roads, trips_file, options) => route_batch(roads, trips_file, options)
-      :assign(roads, fleet, calls, options) => assign_calls(roads, fleet, calls, options)
+      :route(roads, from, to, options) => answer(:route(from, to), roads, options)
+
+      // The lists are read first, so a road that's closed while they're being typed is avoided.
+      :batch(roads, trips, options) => answer(:batch(read_list(trips.path())), roads, options)
+      :assign(roads, fleet, calls, options) =>
+        answer(:assign(read_list(fleet.path()), read_list(calls.path())), roads, options)
     }
   } catch BadRequest(bad) {
     fail bad_input(bad.message)

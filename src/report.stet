@@ -1,15 +1,14 @@
-// The words that the command prints.
+// The words of the answers that `route`, `batch` and `assign` print, and of their warnings.
 import printf
+import system
 import ./fleet { Call, Vehicle }
 import ./guide { Distrust }
 import ./itinerary { Leg }
 import ./layout { Label }
-import ./navigator { Directions }
 import ./network { JunctionIndex, Network }
 import ./old_router { OldAnswer }
 import ./roster { Outcome }
-import ./route { Step, Trip }
-import ./router { Answer }
+import ./route { Step }
 
 // A junction or a road to print. A name from the roads file may hold control characters. An atlas
 // has replaced those already, which saves looking through every step's names again.
@@ -146,6 +145,14 @@ pub fn finish_time(wait: Int, driving: Int?) -> Text {
 pub fn calls_summary(calls: Int, sent: Int) -> Text {
   "Total: {calls.with_noun("call", "calls")}, {sent.with_commas()} sent\n"
 }
+
+pub fn slow_warning() -> LogLine { "directions: searching slowly until prepare is run again" }
+
+pub fn unsteered_warning(reason: Str) -> LogLine {
+  "directions: searching without landmarks until prepare is run again: {system.unquoted_line(reason)}"
+}
+
+pub fn damage_reason(file: Str) -> Text { "{file} is damaged, or isn't a landmarks file" }
 
 pub fn distrust_reason(distrust: Distrust) -> Text {
   match distrust {

@@ -3,16 +3,6 @@ import ./lists { BadRequest, each_entry, no_junction }
 import ./network { JunctionIndex }
 import ./route { Trip }
 
-// The numbers of two junctions, or a file of trips.
-pub type Request = one(Int, Int) | batch(List<u8>)
-
-pub fn Request.trips<E>(self, find: fn(Int) -> JunctionIndex? fails E) -> List<Trip> {
-  match self {
-    :one(from, to) => [trip_between(from, to, find)]
-    :batch(text) => parse_trips(text, find)
-  }
-}
-
 // `find` looks up a junction by its number.
 pub fn trip_between<E>(from: Int, to: Int, find: fn(Int) -> JunctionIndex? fails E) -> Trip {
   Trip {
