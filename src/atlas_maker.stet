@@ -7,6 +7,7 @@ import ./atlas_file { Contents, Damaged, Index, IndexPage, Shelf, Source, index_
 import ./audit
 import ./evidence { Evidence, Parts }
 import ./layout { Layout, blocks_of }
+import ./locality { gather_neighbors }
 import ./plan { Listing, Plan }
 import ./roads_file { Loaded }
 import ./skeleton { Skeleton, WalkLimit, usual_walk_limit }
@@ -69,7 +70,7 @@ fn approve(edit writer: Writer, evidence: Evidence) -> Contents {
 // The same roads and limit always give the same skeleton, so an atlas can be audited again later.
 fn skeleton_of(layout: Layout, walk_limit: WalkLimit) -> (Skeleton, PlaceNumbers) {
   var skeleton = Skeleton.of(layout, walk_limit)
-  skeleton.gather_neighbors()
+  gather_neighbors(edit skeleton)
   numbers = PlaceNumbers.of(skeleton, layout.junctions.count, layout.banned_turns)
   (skeleton, numbers)
 }

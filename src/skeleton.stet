@@ -328,101 +328,3 @@ pub fn Skeleton.ways_out_of_valleys(self, ends: Groups<LinkEnd>) -> List<LinkEnd
 
   ways_out.reversed()
 }
-
-// Renumbers the crossings and the links so that those that are near each other on the map mostly
-// are in memory too, and a trip only needs a few parts of a file.
-pub fn Skeleton.gather_neighbors(edit self) {
-  order = patch_order(
-    Groups.of(
-      @crossings.size,
-      2 * @links.size,
-      end => @crossing_at(u32(end)),
-      end => @crossing_at(u32(end ^ 1)),
-    )
-  )
-
-  var new_index = List.filled(order.size, u32(0))
-  for i, crossing in order { new_index[crossing] = u32(i) }
-  @crossings = order.map(crossing => @crossings[crossing])
-  @heads = @heads.map(crossing => new_index[crossing])
-  @links.parallel_each((_, edit link) => {
-    (link.from, link.to) = (new_index[link.from], new_index[link.to])
-  })
-
-  @links =
-    Groups.of(order.size, @links.size, i => min(@links[i].from, @links[i].to), i => @links[i]).items
-  @gather_roads()
-}
-
-// Puts `link_roads` in the order of the links.
-fn Skeleton.gather_roads(edit self) {
-  var gathered = List.filled(@link_roads.size, RoadIndex(0)), at = 0
-  for i in 0..@links.size {
-    if i + 32 < @links.size { @link_roads.prefetch(@links[i + 32].first_road) }
-    for k, road in @roads_of(@links[i]) { gathered[at + k] = road }
-    @links[i].first_road = u32(at)
-    at += @links[i].road_count
-  }
-
-  @link_roads = gathered
-}
-
-// A patch is a few cache lines of a search's memory, and a district is about one part of a file.
-const patch_size = 16
-const district_size = 512
-
-// Lists the crossings a patch at a time. A district's patches spread from its first, and each
-// district starts at the edge of the latest one.
-fn patch_order(neighbors: Groups<CrossingIndex>) -> List<CrossingIndex> {
-  var listing = Listing { is_listed: List.filled(neighbors.count(), false) }
-  var seeds = List<CrossingIndex>()
-  listing.order.reserve(neighbors.count())
-  for root in 0..neighbors.count() {
-    if not listing.is_listed[root] { seeds.push(u32(root)) }
-
-    // The seeds from `at` on are the current district's.
-    while seeds.size > 0 {
-      var at = seeds.size - 1
-      (start, end) = (at, listing.order.size + district_size)
-      while at < seeds.size and listing.order.size < end {
-        listing.add_patch(neighbors, seeds[at], edit seeds)
-        at += 1
-      }
-
-      seeds.remove_range(start, at)
-    }
-  }
-
-  listing.order
-}
-
-type Listing { order: List<CrossingIndex> = [], is_listed: List<Bool> }
-
-// Lists the crossings that are nearest to the seed, and adds those just beyond them to `seeds`.
-inline fn Listing.add_patch(
-  edit self,
-  neighbors: Groups<CrossingIndex>,
-  seed: CrossingIndex,
-  edit seeds: List<CrossingIndex>,
-) {
-  if @is_listed[seed] { return }
-
-  var at = @order.size
-  end = at + patch_size
-  @is_listed[seed] = true
-  @order.push(seed)
-  while at < @order.size {
-    for next in neighbors.group(@order[at]) {
-      if @is_listed[next] { continue }
-      neighbors.items.prefetch(neighbors.starts[next])
-      if @order.size < end {
-        @is_listed[next] = true
-        @order.push(next)
-      } else {
-        seeds.push(next)
-      }
-    }
-
-    at += 1
-  }
-}

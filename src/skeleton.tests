@@ -1,5 +1,6 @@
 import random
 import ./fixtures { layout_of }
+import ./locality { gather_neighbors }
 import ./messy
 
 fn crossings_of(roads: Str) -> List<JunctionIndex> {
@@ -30,7 +31,7 @@ test "every road and junction is in the skeleton once, and links are as their ro
   )
 
   var skeleton = Skeleton.of(layout)
-  skeleton.gather_neighbors()
+  gather_neighbors(edit skeleton)
 
   var junctions = copy skeleton.crossings, roads = List<RoadIndex>()
   for link in skeleton.links {

@@ -1,12 +1,13 @@
 import random
 import ./fixtures { layout_of }
+import ./locality { gather_neighbors }
 import ./messy
 import ./old_router { OldRouter }
 import ./route { Trip }
 
 fn surveyed(text: Str) -> (Skeleton, Survey) {
   var skeleton = Skeleton.of(layout_of(text))
-  skeleton.gather_neighbors()
+  gather_neighbors(edit skeleton)
   survey = Survey.of(skeleton, skeleton.ends_by_crossing())
   (skeleton, survey)
 }
