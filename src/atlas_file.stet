@@ -9,7 +9,7 @@ import crc
 import file_changes { Writer }
 import io
 import ./fingerprint { Fingerprint }
-import ./skeleton { WalkLimit }
+import ./skeleton { WalkLimit, no_walk_limit }
 import ./strands { StrandIndex }
 
 const magic = "directions atlas 1\n"
@@ -45,8 +45,8 @@ pub data Contents {
   closed_roads: List<Int>,
   closed_strands: List<StrandIndex>,
 
-  // What the skeleton was made with. An atlas from before there was a limit has the largest.
-  walk_limit: WalkLimit = u32.max_value(),
+  // What the skeleton was made with. An atlas from before there was a limit doesn't have the field.
+  walk_limit: WalkLimit = no_walk_limit,
 }
 
 pub Contents is Bytes { is_saved = true }

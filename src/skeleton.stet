@@ -58,50 +58,39 @@ pub fn Skeleton.roads_of(self, link: Link) -> [RoadIndex] {
   @link_roads[link.first_road..link.first_road + link.road_count]
 }
 
-// `mix` is the exclusive or of a junction's roads. That's the road itself if there's one, and gives
-// either from the other if there are two, so no junction needs a list. Once a junction is known to
-// be a crossing, `mix` is its CrossingIndex instead.
-data Tally { degree: u32 = 0, mix: u32 = 0 }
-
-// A junction with this degree or more is a crossing. Adding it makes one, whatever is peeled off.
-const crossing_degree: u32 = 3
-const peeled_degree: u32 = 1
-
-fn Tally.is_crossing(self) -> Bool { @degree >= crossing_degree }
-
-// One junction in this many is a crossing even if it just joins two roads. Saved atlases are
-// audited by this rule, so it has to stay.
-const stride = 256
-
-// The most roads in a link, and on the way out of a dead end. A trip walks all of those at each of
-// its ends, and `assign` does that for every vehicle at every call.
+// Long roads are limited here, since a trip walks every road of the link or the dead end at each of
+// its ends, and `assign` does that for every vehicle at every call. This is the most roads in a
+// link, and on the way out of a dead end.
 pub type WalkLimit = u32 where it > 0
 
 pub const usual_walk_limit: WalkLimit = 16
 
+// Atlases from before there was a limit are audited with this one.
+pub const no_walk_limit: WalkLimit = u32.max_value()
+
+// The stride is the older way to keep links short: one junction in this many is a crossing even if
+// it just joins two roads. It bounds nothing, since a road's junctions may be numbered so as to
+// miss it, and the walk limit now does its job. But it has to stay, because every saved atlas has
+// those crossings, and the audit makes the same skeleton again to compare with.
+const stride = 256
+
+fn is_on_stride(junction: Int) -> Bool { junction % stride == stride - 1 }
+
 // No link may take 2^32 seconds or more.
 pub fn Skeleton.of(layout: Layout, walk_limit: WalkLimit = usual_walk_limit) -> Skeleton {
-  var tallies = tally_roads(layout)
-  (dead_ends, heads) = peel_dead_ends(layout, edit tallies, walk_limit)
+  var census = Census.of(layout)
+  (dead_ends, heads) = census.peel_dead_ends(layout, walk_limit)
   var skeleton = Skeleton { dead_ends, crossings: [], links: [], link_roads: [] }
-  for junction, edit tally in tallies {
-    if tally.degree == 0 {
-      crossing = skeleton.add_crossing(u32(junction), edit tally)
-      skeleton.links.push(Link { from: crossing, to: crossing })
-    } else if tally.is_crossing() or (junction % stride == stride - 1 and tally.degree == 2) {
-      _ = skeleton.add_crossing(u32(junction), edit tally)
-    }
-  }
-
-  skeleton.heads = heads.map(head => skeleton.add_crossing(head, edit tallies[head]))
+  var roles = skeleton.pick_crossings(census)
+  skeleton.heads = heads.map(head => skeleton.add_crossing(head, edit roles))
 
   found = parallel.map(blocks_of(layout.roads.count), ((start, end)) => {
-    trace_links(layout, tallies, start, end)
+    trace_links(layout, roles, start, end)
   })
 
   skeleton.links.reserve(found.sum(traced => traced.links.size))
   for traced in take found { skeleton.add_links(traced) }
-  skeleton.add_rings(layout, edit tallies)
+  skeleton.add_rings(layout, edit roles)
   for i in 0..skeleton.links.size {
     if skeleton.links[i].road_count > walk_limit { skeleton.cut_link(layout, i, walk_limit) }
   }
@@ -109,8 +98,16 @@ pub fn Skeleton.of(layout: Layout, walk_limit: WalkLimit = usual_walk_limit) -> 
   skeleton
 }
 
-fn tally_roads(layout: Layout) -> List<Tally> {
+// `degree` counts a junction's roads, and `mix` is their exclusive or. That's the road itself if
+// there's one, and gives either from the other if there are two, so no junction needs a list.
+data Tally { degree: u32 = 0, mix: u32 = 0 }
+
+// Every junction's Tally. A pinned junction has to be a crossing, however few roads it has.
+data Census { tallies: List<Tally>, is_pinned: List<Bool> }
+
+fn Census.of(layout: Layout) -> Census {
   var tallies = List.filled(layout.junctions.count, Tally {})
+  var is_pinned = List.filled(layout.junctions.count, false)
   var has_ban = List.filled(layout.junctions.count, false)
   for turn in layout.banned_turns { has_ban[turn.via] = true }
 
@@ -122,74 +119,101 @@ fn tally_roads(layout: Layout) -> List<Tally> {
       tallies.prefetch(ahead.to)
     }
 
-    // A loop would cancel itself out of the mix.
+    // A loop pins its junction too, since it would cancel itself out of the mix.
     course = layout.course(road)
-    makes_crossings = has_ban[course.from] | has_ban[course.to] | (course.from == course.to)
-    weight = if makes_crossings { crossing_degree } else { 1 }
+    pins_its_ends = has_ban[course.from] | has_ban[course.to] | (course.from == course.to)
     for junction in [course.from, course.to] {
-      tallies[junction].degree += weight
+      tallies[junction].degree += 1
       tallies[junction].mix ^= road
+      if pins_its_ends { is_pinned[junction] = true }
     }
   }
 
-  tallies
+  Census { tallies, is_pinned }
 }
 
-// Also returns the valleys' heads. It leaves those, and each junction that it peels, with
-// `peeled_degree`, which no other then has.
-fn peel_dead_ends(
+inline fn Census.is_tip(self, junction: Int) -> Bool {
+  @tallies[junction].degree == 1 and not @is_pinned[junction]
+}
+
+// Peels `walk_limit` roads off each dead end, and returns the valleys' heads too. A road that's
+// peeled stops counting at its outer end, so each junction that's peeled is left a tip.
+fn Census.peel_dead_ends(
+  edit self,
   layout: Layout,
-  edit tallies: [Tally],
   walk_limit: WalkLimit,
 ) -> (List<DeadEnd>, List<JunctionIndex>) {
   var tips = List<JunctionIndex>(), dead_ends = List<DeadEnd>()
-  for junction, tally in tallies {
-    if tally.degree == 1 { tips.push(u32(junction)) }
+  for junction in 0..@tallies.size {
+    if @is_tip(junction) { tips.push(u32(junction)) }
   }
 
   for _ in 0..walk_limit {
     if tips.is_empty() { break }
     for junction in replace(edit tips, []) {
-      if tallies[junction].degree == 0 { continue }  // It's the last of a part with no circuit.
+      if @tallies[junction].degree == 0 { continue }  // It's the last of a part with no circuit.
 
-      road = tallies[junction].mix
+      road = @tallies[junction].mix
       dead_ends.push(DeadEnd { junction, road })
       next = layout.course(road).other_end(junction)
-      tallies[next].degree -= 1
-      tallies[next].mix ^= road
-      if tallies[next].degree == 1 { tips.push(next) }
+      @tallies[next].degree -= 1
+      @tallies[next].mix ^= road
+      if @is_tip(next) { tips.push(next) }
     }
   }
 
   dead_ends.reverse()
-  (dead_ends, tips.filter(junction => tallies[junction].degree == 1))
+  (dead_ends, tips.filter(junction => @is_tip(junction)))
 }
 
-fn Skeleton.add_crossing(edit self, junction: JunctionIndex, edit tally: Tally) -> CrossingIndex {
-  tally = Tally { degree: crossing_degree, mix: u32(@crossings.size) }
+// What a junction is to the skeleton. One that's inside a link has the mix of its two roads.
+type Role = in_dead_end | in_link(u32) | crossing(CrossingIndex)
+
+inline fn Role.mix(self) -> u32 {
+  if self is :in_link(mix) { mix } else { 0 }
+}
+
+// Returns every junction's role. The valleys' heads and the rings get their crossings later.
+fn Skeleton.pick_crossings(edit self, take census: Census) -> List<Role> {
+  var roles = List.filled(census.tallies.size, Role.in_dead_end)
+  for junction, tally in census.tallies {
+    if census.is_tip(junction) { continue }
+    if tally.degree == 2 and not census.is_pinned[junction] and not is_on_stride(junction) {
+      roles[junction] = :in_link(tally.mix)
+      continue
+    }
+
+    crossing = @add_crossing(u32(junction), edit roles)
+    if tally.degree == 0 { @links.push(Link { from: crossing, to: crossing }) }
+  }
+
+  roles
+}
+
+fn Skeleton.add_crossing(edit self, junction: JunctionIndex, edit roles: [Role]) -> CrossingIndex {
+  crossing = u32(@crossings.size)
   @crossings.push(junction)
-  tally.mix
+  roles[junction] = :crossing(crossing)
+  crossing
 }
 
 // Some links, with their own list of roads.
 data Traced { links: List<Link> = [], roads: List<RoadIndex> = [] }
 
 // Finds each link whose first road is from `start` up to `end`.
-fn trace_links(layout: Layout, tallies: [Tally], start: RoadIndex, end: RoadIndex) -> Traced {
+fn trace_links(layout: Layout, roles: [Role], start: RoadIndex, end: RoadIndex) -> Traced {
   var traced = Traced {}
   for i in start..end {
     if (i - start) % 256 == 0 {
-      prefetch_links(layout, tallies, u32(i), u32(min(i + 256, end)))
+      prefetch_links(layout, roles, u32(i), u32(min(i + 256, end)))
     }
 
     road = u32(i)
     course = layout.course(road)
-    (from, to) = (tallies[course.from], tallies[course.to])
-    if from.degree == peeled_degree or to.degree == peeled_degree { continue }
-    if from.is_crossing() {
-      traced.trace(layout, tallies, course.from, road)
-    } else if to.is_crossing() {
-      traced.trace(layout, tallies, course.to, road)
+    match (roles[course.from], roles[course.to]) {
+      (:in_dead_end, _) | (_, :in_dead_end) | (:in_link(_), :in_link(_)) => {}
+      (:crossing(crossing), _) => traced.trace(layout, roles, crossing, course.from, road)
+      (_, :crossing(crossing)) => traced.trace(layout, roles, crossing, course.to, road)
     }
   }
 
@@ -197,50 +221,59 @@ fn trace_links(layout: Layout, tallies: [Tally], start: RoadIndex, end: RoadInde
 }
 
 // Fetches the memory for these roads' ends and the roads just beyond, which is all of most links.
-fn prefetch_links(layout: Layout, tallies: [Tally], start: RoadIndex, end: RoadIndex) {
+fn prefetch_links(layout: Layout, roles: [Role], start: RoadIndex, end: RoadIndex) {
   var beyond = [RoadIndex(0); 257], count = 0
   for road in start..end {
     course = layout.course(u32(road))
-    tallies.prefetch(course.from)
-    tallies.prefetch(course.to)
+    roles.prefetch(course.from)
+    roles.prefetch(course.to)
   }
 
   for road in start..end {
     course = layout.course(u32(road))
-    (from, to) = (tallies[course.from], tallies[course.to])
-    beyond[count] = u32(road) ^ (if from.degree == 2 { from.mix } else { to.mix })
-    count += Int((min(from.degree, to.degree) == 2) & (max(from.degree, to.degree) > 2))
+    (from, to) = (roles[course.from], roles[course.to])
+    beyond[count] = u32(road) ^ from.mix() ^ to.mix()
+    count += Int(
+      ((from is :in_link(_)) & (to is :crossing(_)))
+        | ((from is :crossing(_)) & (to is :in_link(_)))
+    )
   }
 
   for road in beyond[..count] { layout.prefetch_course(road) }
   for road in beyond[..count] {
     course = layout.course(road)
-    tallies.prefetch(course.from)
-    tallies.prefetch(course.to)
+    roles.prefetch(course.from)
+    roles.prefetch(course.to)
   }
 }
 
-// Follows a road from a crossing to the next. A link of several roads is met from both of its ends,
-// so it's only kept from the end that has the lower road.
+// Follows a road from a crossing, whose junction is `start`, to the next. A link of several roads
+// is met from both of its ends, so it's only kept from the end that has the lower road.
 fn Traced.trace(
   edit self,
   layout: Layout,
-  tallies: [Tally],
+  roles: [Role],
+  from: CrossingIndex,
   start: JunctionIndex,
   first: RoadIndex,
 ) {
-  var link = Link.begin(tallies[start].mix, u32(@roads.size)), at = start, road = first
+  var link = Link.begin(from, u32(@roads.size)), at = start, road = first
   loop {
     course = layout.course(road)
     @roads.push(road)
     link.add_road(course, at)
     at = course.other_end(at)
-    if tallies[at].is_crossing() { break }
-    road ^= tallies[at].mix
+    match roles[at] {
+      :in_link(mix) => road ^= mix
+      :crossing(to) => {
+        link.to = to
+        break
+      }
+      :in_dead_end => panic("a link's roads haven't been peeled")
+    }
   }
 
-  if road < first { return @roads.truncate(link.first_road) }
-  @links.push(Link { ..link, to: tallies[at].mix })
+  if road < first { @roads.truncate(link.first_road) } else { @links.push(link) }
 }
 
 fn Skeleton.add_links(edit self, traced: Traced) {
@@ -253,7 +286,7 @@ fn Skeleton.add_links(edit self, traced: Traced) {
 }
 
 // A ring that meets no other road has no crossing so far, so it's given one.
-fn Skeleton.add_rings(edit self, layout: Layout, edit tallies: [Tally]) {
+fn Skeleton.add_rings(edit self, layout: Layout, edit roles: [Role]) {
   if @link_roads.size + @dead_ends.size == layout.roads.count { return }
 
   var is_placed = List.filled(layout.roads.count, false)
@@ -264,10 +297,10 @@ fn Skeleton.add_rings(edit self, layout: Layout, edit tallies: [Tally]) {
   for road in 0..layout.roads.count {
     if is_placed[road] { continue }
     start = layout.course(u32(road)).from
-    _ = @add_crossing(start, edit tallies[start])
+    crossing = @add_crossing(start, edit roles)
 
     var ring = Traced {}
-    ring.trace(layout, tallies, start, u32(road))
+    ring.trace(layout, roles, crossing, start, u32(road))
     for other in ring.roads { is_placed[other] = true }
     @add_links(ring)
   }

@@ -68,7 +68,7 @@ test "a long ring is cut into short links" {
     text.add("junction {at}\nroad {at} {at} {(at + 1) % 1000} 5\n")
   }
 
-  expect Skeleton.of(layout_of(text), walk_limit: u32.max_value()).crossings == [255, 511, 767]
+  expect Skeleton.of(layout_of(text), walk_limit: no_walk_limit).crossings == [255, 511, 767]
 
   lengths = Skeleton.of(layout_of(text)).links.map(link => link.road_count)
   expect lengths.sorted() == [u32(8)] + List.filled(62, u32(16))
