@@ -32,16 +32,20 @@ pub fn Survey.rows(self, start: Int, end: Int) -> List<Row> {
 // Some time is more than a Row can hold.
 type TooFar {}
 
+// How many units of a valley's depth are counted. At first that's as many as a depth can hold. If
+// some time is then too long for a Row, the valleys are flattened before the unit is made larger.
+const no_depth_limit = u16.max_value()
+const flattened_depth: u16 = 8000
+
 pub fn Survey.of(skeleton: Skeleton, ends: Groups<LinkEnd>) -> Survey {
   ways_out = skeleton.ways_out_of_valleys(ends)
-  var unit = 1, deepest = far
+  var unit = 1, depth_limit = no_depth_limit
   loop {
-    streets = Streets.of(skeleton, ends, link_units(skeleton, ways_out, unit, deepest))
+    streets = Streets.of(skeleton, ends, link_units(skeleton, ways_out, unit, depth_limit))
     return measure(streets, unit) catch TooFar(_) {
-      // A valley's true depth helps the trips that end in it, but isn't worth coarsening every
-      // time.
-      if deepest > longest_link and not ways_out.is_empty() {
-        deepest = longest_link
+      // A valley's true depth helps the trips that end in it, but isn't worth a coarser unit.
+      if depth_limit == no_depth_limit and not ways_out.is_empty() {
+        depth_limit = flattened_depth
       } else {
         unit *= 2
       }
@@ -130,13 +134,13 @@ const outward: Direction = 1
 // doesn't coarsen every time.
 const longest_link = 8000
 
-// What each link counts as. Those that are more than `deepest` units into a valley count as none.
-fn link_units(skeleton: Skeleton, ways_out: [LinkEnd], unit: Int, deepest: u16) -> List<u16> {
+// What each link counts as. Those that are deeper into a valley than the limit count as nothing.
+fn link_units(skeleton: Skeleton, ways_out: [LinkEnd], unit: Int, depth_limit: u16) -> List<u16> {
   var units = skeleton.links.map(link => u16(min(link.seconds / unit, longest_link)))
   var depths = List.filled(skeleton.crossings.size, u16(0))
   for end in ways_out {
     outer_depth = depths[skeleton.crossing_at(end ^ 1)]
-    units[end / 2] = min(units[end / 2], deepest - outer_depth)
+    units[end / 2] = min(units[end / 2], depth_limit - outer_depth)
     depths[skeleton.crossing_at(end)] = outer_depth + units[end / 2]
   }
 
