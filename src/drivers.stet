@@ -1,6 +1,6 @@
 // Drivers who could each be sent to one junction, and what it means to get there soonest.
 import ./network { JunctionIndex, Network, RoadIndex }
-import ./route { Step, Trip, is_legal, matches, travel_time }
+import ./route { Step, Trip, is_legal, takes_at_most, travel_time }
 
 // A driver sets off after `wait` seconds.
 pub data Driver { from: JunctionIndex, arrived_by: RoadIndex? = none, wait: u32 = 0 }
@@ -17,7 +17,7 @@ pub data Arrival { who: Size, seconds: Int }
 pub spec fn Driver.is_no_sooner(self, network: Network, to: JunctionIndex, seconds: Int?) -> Bool {
   every steps: List<Step> {
     if is_legal(network, @trip_to(to), steps) {
-      matches(seconds, @wait + travel_time(network, steps))
+      takes_at_most(seconds, @wait + travel_time(network, steps))
     }
   }
 }

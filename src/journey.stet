@@ -3,7 +3,7 @@ import ./drivers { Driver }
 import ./finder { Drive, Finder }
 import ./network { JunctionIndex, Network }
 import ./roster { first_soonest }
-import ./route { Step, Trip, is_legal, matches, nothing_beats, travel_time }
+import ./route { Step, Trip, is_legal, takes_at_most, nothing_beats, travel_time }
 
 // `onward` is none if there's nowhere to go on to, or no way there.
 pub data Journey { to_call: Drive, onward: Drive? = none }
@@ -37,7 +37,7 @@ pub fn plan_journey(edit finder: Finder, trip: Trip, destination: JunctionIndex?
           and result is some(journey)
           and destination is some(to)
           and is_legal(network, Trip { ..trip, to }, journey.to_call.steps + rest) {
-        matches(journey.onward?.seconds, travel_time(network, rest))
+        takes_at_most(journey.onward?.seconds, travel_time(network, rest))
       }
     }
   }

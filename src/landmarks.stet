@@ -43,12 +43,12 @@ pub fn Landmarks.measure(network: Network) -> Landmarks {
     roads: measured_roads(network),
   }
 
-  survey = Survey.new(network)
-  candidates = survey.main_part()
+  road_graph = RoadGraph.new(network)
+  candidates = road_graph.main_part()
   var next = candidates.first() else return landmarks
 
   // The first candidate may be anywhere, so it's only used to find an edge of the map.
-  seed_times = survey.times_around(next)
+  seed_times = road_graph.times_around(next)
   next =
     candidates.max_by(junction => seed_times.round_trip(junction)) else panic("there's a candidate")
 
@@ -56,7 +56,7 @@ pub fn Landmarks.measure(network: Network) -> Landmarks {
   var gaps = List.filled(network.junctions.size, Int.max_value())
   for k in 0..landmark_count {
     landmarks.chosen.push_unique(network.junctions[next].number)
-    times = survey.times_around(next)
+    times = road_graph.times_around(next)
     for i, edit junction in landmarks.junctions {
       junction.distances.to_landmark[k] = times.inward[i]
       junction.distances.from_landmark[k] = times.outward[i]
@@ -80,14 +80,14 @@ fn measured_roads(network: Network) -> List<MeasuredRoad> {
 }
 
 // The network as a plain graph, in both directions, with the seconds for each edge.
-type Survey { forward: graph.Network, backward: graph.Network, seconds: List<u32> }
+type RoadGraph { forward: graph.Network, backward: graph.Network, seconds: List<u32> }
 
 // Every junction's travel time to and from one junction.
 data Times { inward: List<u32>, outward: List<u32> }
 
 fn Times.round_trip(self, junction: Int) -> Int { Int(@inward[junction]) + @outward[junction] }
 
-fn Survey.new(network: Network) -> Survey {
+fn RoadGraph.new(network: Network) -> RoadGraph {
   var edges = List<(Int, Int)>(), seconds = List<u32>()
   for road in network.roads {
     edges.push((road.from, road.to))
@@ -100,15 +100,15 @@ fn Survey.new(network: Network) -> Survey {
 
   forward = graph.Network.from_edges(network.junctions.size, edges)
     else panic("the loader's limit on lines keeps a network small enough")
-  Survey { backward: forward.reversed(), forward, seconds }
+  RoadGraph { backward: forward.reversed(), forward, seconds }
 }
 
 // The largest group of junctions that can all be reached from each other.
-fn Survey.main_part(self) -> List<Int> {
+fn RoadGraph.main_part(self) -> List<Int> {
   @forward.graph.strongly_connected_components().to_lists().max_by(part => part.size) else []
 }
 
-fn Survey.times_around(self, center: Int) -> Times {
+fn RoadGraph.times_around(self, center: Int) -> Times {
   both = parallel.filled_by(2, side => {
     roads = if side == 0 { @backward } else { @forward }
 

@@ -17,7 +17,9 @@ import ./itinerary { Ban, Itinerary, Leg, is_legal, no_quicker_by_way_of, time_a
 import ./layout { Label }
 import ./network { JunctionIndex, RoadIndex, Turn }
 import ./places { PlaceIndex }
-import ./route { Step, Trip, can_drive, matches, may_turn, nothing_beats, step_time, travel_time }
+import ./route {
+  Step, Trip, can_drive, takes_at_most, may_turn, nothing_beats, step_time, travel_time,
+}
 import ./spots { Climb, Spot, add_legs, locate, parent, parent_of_stop, strand_of, sum }
 import ./strands { StrandIndex, strand_in }
 import ./tiles {

@@ -60,7 +60,7 @@ spec fn is_task_for(
 spec fn includes(whole: Task, own: Task, delay: Int) -> Bool {
   (every gate in own.starts { has_gate(whole.starts, gate.place, delay + gate.seconds) })
     and (every gate in own.goals { has_gate(whole.goals, gate.place, gate.seconds) })
-    and if own.to_beat is some(seconds) { matches(whole.to_beat, delay + seconds) }
+    and if own.to_beat is some(seconds) { takes_at_most(whole.to_beat, delay + seconds) }
 }
 
 // A finished search, and one driver's part in it, between two spots on links.
@@ -119,7 +119,7 @@ spec fn Race.is_late_inside(self, index: StrandIndex, at: Int, seconds: Int) -> 
     or @is_late_from(index, @chart.legs(index).size, at, seconds)
     or (index == @start.index
       and not @start.is_at_end()
-      and matches(@chart.time(index, @start.position, at), seconds - @delay))
+      and takes_at_most(@chart.time(index, @start.position, at), seconds - @delay))
 }
 
 spec fn Race.is_late_on(self, index: StrandIndex, at: Int, road: RoadIndex?, seconds: Int) -> Bool {
@@ -416,13 +416,13 @@ proof fn reach_goal_gate(race: Race, end: Size, place: PlaceIndex, seconds: Int,
   require race.chart.time(race.goal.index, end, race.goal.position) == time
   require is_place_of(race.run.saved, place, own), race.run.is_too_late(place, seconds)
 
-  claim matches(race.run.search.best, seconds + time)
+  claim takes_at_most(race.run.search.best, seconds + time)
 
   prove is_place_of(race.atlas.tiles, place, own)
   prove has_goal_gates(race.task.goals, race.atlas, race.goal, end)
   prove has_gate(race.run.task.goals, place, time)
   prove every gate in race.run.task.goals {
-    if gate.place == place { matches(race.run.search.best, seconds + gate.seconds) }
+    if gate.place == place { takes_at_most(race.run.search.best, seconds + gate.seconds) }
   } by {
     too_late_at_goal(race.run, gate, seconds)
   }
@@ -433,7 +433,9 @@ proof fn reach_goal_from(race: Race, end: Size, seconds: Int) {
 
   require race.holds(), is_exit(race.goal, end)
 
-  claim if race.is_late_from(index, end, at, seconds) { matches(race.run.search.best, seconds) }
+  claim if race.is_late_from(index, end, at, seconds) {
+    takes_at_most(race.run.search.best, seconds)
+  }
 
   if race.is_late_from(index, end, at, seconds) and race.chart.time(index, end, at) is some(time) {
     reach_goal_gate(race, end, own_at(race.chart, index, end), seconds - time, time)
@@ -442,7 +444,7 @@ proof fn reach_goal_from(race: Race, end: Size, seconds: Int) {
 
 proof fn late_at_goal(race: Race, road: RoadIndex?, seconds: Int) {
   require race.holds(), race.is_late(race.goal.junction, road, seconds)
-  claim matches(race.run.search.best, seconds)
+  claim takes_at_most(race.run.search.best, seconds)
 
   spec (index, at) = (race.goal.index, race.goal.position)
   late_on_link(race, index, at, road, seconds)
@@ -450,7 +452,7 @@ proof fn late_at_goal(race: Race, road: RoadIndex?, seconds: Int) {
     prove every place: PlaceIndex {
       if is_place_of(race.run.saved, place, own_at(race.chart, index, at))
           and race.run.is_too_late(place, seconds) {
-        matches(race.run.search.best, seconds)
+        takes_at_most(race.run.search.best, seconds)
       }
     } by {
       reach_goal_gate(race, at, place, seconds, 0)
@@ -470,7 +472,7 @@ proof fn follow(race: Race, junction: JunctionIndex, road: RoadIndex?, seconds: 
   require route.is_legal(network, Trip { from: junction, to: race.goal.junction }, rest)
   require rest.size == 0 or may_turn(race.chart.network, road, rest[0])
 
-  claim matches(race.run.search.best, seconds + travel_time(network, rest))
+  claim takes_at_most(race.run.search.best, seconds + travel_time(network, rest))
 
   decreases rest.size
 
@@ -492,7 +494,7 @@ proof fn wins(race: Race, steps: [Step]) {
 
   require race.holds(), trip.from != trip.to, route.is_legal(network, trip, steps)
 
-  claim matches(race.run.search.best, race.delay + travel_time(network, steps))
+  claim takes_at_most(race.run.search.best, race.delay + travel_time(network, steps))
 
   // The driver is too late from the start, or else from the end of the first turn, and stays so.
   if has_start_gates(race.task.starts, race.atlas, race.start) {
@@ -549,7 +551,7 @@ proof fn takes_the_best(
     prove race.holds()
     prove every steps: List<Step> {
       if route.is_legal(chart.network, climb.trip(), steps) {
-        matches(on_links, travel_time(chart.network, steps))
+        takes_at_most(on_links, travel_time(chart.network, steps))
       }
     } by {
       wins(race, steps)

@@ -39,7 +39,7 @@ proof fn stays_entered(later: Task, task: Task, atlas: Atlas, trip: Trip, wait: 
 
 proof fn enters_by_climb(task: Task, atlas: Atlas, climb: Climb, trip: Trip, wait: Int) {
   require climb.is_for(atlas, trip)
-  require if climb.seconds is some(seconds) { matches(task.to_beat, wait + seconds) }
+  require if climb.seconds is some(seconds) { takes_at_most(task.to_beat, wait + seconds) }
   claim is_entered(task, atlas, trip, wait)
 
   takes_the_climb(atlas, climb, trip)

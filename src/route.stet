@@ -48,7 +48,7 @@ pub spec fn travel_time(network: Network, steps: [Step]) -> Int {
 }
 
 // There's an answer, and it takes no longer than this.
-pub spec fn matches(answer: Int?, seconds: Int) -> Bool {
+pub spec fn takes_at_most(answer: Int?, seconds: Int) -> Bool {
   answer is some(known) and known <= seconds
 }
 
@@ -56,7 +56,7 @@ pub spec fn matches(answer: Int?, seconds: Int) -> Bool {
 pub spec fn nothing_beats(network: Network, trip: Trip, answer: Int?) -> Bool {
   opaque
   every steps: List<Step> {
-    if is_legal(network, trip, steps) { matches(answer, travel_time(network, steps)) }
+    if is_legal(network, trip, steps) { takes_at_most(answer, travel_time(network, steps)) }
   }
 }
 

@@ -21,7 +21,7 @@ pub data Task {
 
 // The quickest way to a place that one search has found so far. At a start, `previous` is the
 // place itself.
-data Label {
+data Visit {
   search_number: Int = 0,
   seconds: Int = 0,
   estimate: u32 = 0,
@@ -42,22 +42,22 @@ fn is_before(a: Entry, b: Entry) -> Bool {
 // ignored and not cleared, so that a short trip costs little on a large network.
 pub type Search {
   number: Int = 0,
-  labels: List<Label>,
+  visits: List<Visit>,
   queue: Heap<Entry> = Heap(),
   examined_in: List<Int>,           // For each junction, the last search that examined it.
   pub readonly examined: Size = 0,  // The number of junctions that the latest search examined.
 }
-  claim every label in @labels { label.search_number <= @number }
+  claim every visit in @visits { visit.search_number <= @number }
 
 // `seconds` includes the start's.
 pub data Found { start: Start, steps: List<Step>, seconds: Int }
 
 pub fn Search.new(place_count: Size) -> Search {
-  Search { labels: List.filled(place_count, Label {}), examined_in: List.filled(place_count, 0) }
+  Search { visits: List.filled(place_count, Visit {}), examined_in: List.filled(place_count, 0) }
 }
 
 pub fn Search.run(edit self, places: [Place], task: Task, guide: Guide) -> Found? {
-  require @labels.size == places.size
+  require @visits.size == places.size
   claim @is_finished(places, task, guide, result?.seconds else task.to_beat)
   claim if result is some(found) and task.to_beat is some(limit) { found.seconds < limit }
   claim terminates
@@ -88,7 +88,7 @@ pub fn Search.run(edit self, places: [Place], task: Task, guide: Guide) -> Found
     prove every other in @queue.items() { other.total >= entry.total }
     if task.to_beat is some(limit) and entry.total >= limit { return none }
 
-    seconds = @labels[entry.place].seconds
+    seconds = @visits[entry.place].seconds
     if entry.total != seconds + entry.estimate { continue }  // A quicker way was queued since.
 
     junction = places[entry.place].junction
@@ -102,16 +102,16 @@ pub fn Search.run(edit self, places: [Place], task: Task, guide: Guide) -> Found
 }
 
 fn Search.queue_starts(edit self, places: [Place], task: Task, guide: Guide) {
-  proved require @labels.size == places.size, @queue.size == 0
+  proved require @visits.size == places.size, @queue.size == 0
   proved require every at in 0..places.size { not @has_reached(at) }
   claim @is_sound(places, task, guide) and @has_only_begun(places, task, guide)
 
   for start in task.starts {
     invariant @has_only_begun(places, task, guide)
 
-    known = @labels[start.place]
+    known = @visits[start.place]
     if known.search_number == @number and known.seconds <= start.seconds { continue }
-    @enqueue(start.place, Label {
+    @enqueue(start.place, Visit {
       search_number: @number,
       seconds: start.seconds,
       estimate: guide.estimate(places[start.place].junction, task.to),
@@ -129,18 +129,18 @@ fn Search.leave(edit self, places: [Place], task: Task, guide: Guide, from: Plac
   claim every at in 0..places.size { @is_waiting_or_done(places, task, at) }
   claim @leads_back(places, task) and @queues_only_reached() and @is_no_worse_than(old self)
 
-  seconds = @labels[from].seconds
+  seconds = @visits[from].seconds
   for i, move in places[from].moves {
     invariant every at in 0..places.size { at == from or @is_waiting_or_done(places, task, at) }
-    invariant @has_reached(from) and @labels[from].seconds == seconds
+    invariant @has_reached(from) and @visits[from].seconds == seconds
     invariant every k in 0..i {
       @reaches_within(places[from].moves[k].to, seconds + places[from].moves[k].seconds)
     }
 
-    known = @labels[move.to]
+    known = @visits[move.to]
     is_reached = known.search_number == @number
     if is_reached and known.seconds <= seconds + move.seconds { continue }
-    @enqueue(move.to, Label {
+    @enqueue(move.to, Visit {
       search_number: @number,
       seconds: seconds + move.seconds,
       estimate: if is_reached {
@@ -150,21 +150,21 @@ fn Search.leave(edit self, places: [Place], task: Task, guide: Guide, from: Plac
       },
       previous: from,
       road: move.road,
-      depth: proof_only(Depth { steps: @labels[from].depth.steps + 1 }),
+      depth: proof_only(Depth { steps: @visits[from].depth.steps + 1 }),
     })
   }
 }
 
-fn Search.enqueue(edit self, place: PlaceIndex, label: Label) {
-  proved require label.search_number == @number, is_heap(@queue.items(), is_before)
-  claim @number == old @number and identical(@labels, (old @labels).with_item_at(place, label))
+fn Search.enqueue(edit self, place: PlaceIndex, visit: Visit) {
+  proved require visit.search_number == @number, is_heap(@queue.items(), is_before)
+  claim @number == old @number and identical(@visits, (old @visits).with_item_at(place, visit))
   claim is_heap(@queue.items(), is_before) and @is_waiting(place)
   claim every entry in old @queue.items() { @queue.items().has(entry) }
   claim every entry in @queue.items() { entry.place == place or (old @queue).items().has(entry) }
 
-  @labels[place] = label
+  @visits[place] = visit
   @queue.push(
-    Entry { total: label.seconds + label.estimate, estimate: label.estimate, place },
+    Entry { total: visit.seconds + visit.estimate, estimate: visit.estimate, place },
     is_before,
   )
 }
@@ -184,36 +184,36 @@ fn Search.way_to(self, places: [Place], task: Task, end: PlaceIndex) -> Found {
   }
 
   var steps = List<Step>(), at = end
-  while @labels[at].previous != at {
+  while @visits[at].previous != at {
     invariant every network: Network {
       if has_only_legal_moves(network, places) {
         @is_way_on(network, places, at, steps.reversed(), end)
       }
     }
 
-    decreases (@labels[at].seconds, @labels[at].depth.steps)
+    decreases (@visits[at].seconds, @visits[at].depth.steps)
 
     spec rest = steps.reversed()
-    label = @labels[at]
+    visit = @visits[at]
     steps.push(Step {
-      road: label.road,
-      from: places[label.previous].junction,
+      road: visit.road,
+      from: places[visit.previous].junction,
       to: places[at].junction,
     })
 
     prove every network: Network {
       if has_only_legal_moves(network, places) {
-        @is_way_on(network, places, label.previous, steps.reversed(), end)
+        @is_way_on(network, places, visit.previous, steps.reversed(), end)
       }
     } by {
       step_back(self, network, places, task, at, rest, end)
       prove steps.reversed() == [steps[steps.size - 1]] + rest
     }
 
-    at = label.previous
+    at = visit.previous
   }
 
   steps.reverse()
-  start = Start { place: at, seconds: u32(@labels[at].seconds) }
-  Found { start, steps, seconds: @labels[end].seconds }
+  start = Start { place: at, seconds: u32(@visits[at].seconds) }
+  Found { start, steps, seconds: @visits[end].seconds }
 }

@@ -7,11 +7,11 @@
 part of search
 
 spec fn Search.has_reached(self, at: Int) -> Bool {
-  0 <= at < @labels.size and @labels[at].search_number == @number
+  0 <= at < @visits.size and @visits[at].search_number == @number
 }
 
 spec fn Search.reaches_within(self, at: Int, seconds: Int) -> Bool {
-  @has_reached(at) and @labels[at].seconds <= seconds
+  @has_reached(at) and @visits[at].seconds <= seconds
 }
 
 spec fn Search.reaches_starts(self, task: Task) -> Bool {
@@ -21,8 +21,8 @@ spec fn Search.reaches_starts(self, task: Task) -> Bool {
 spec fn Search.is_waiting(self, at: Int) -> Bool {
   @has_reached(at) and any entry in @queue.items() {
     entry.place == at
-      and entry.estimate == @labels[at].estimate
-      and entry.total == @labels[at].seconds + entry.estimate
+      and entry.estimate == @visits[at].estimate
+      and entry.total == @visits[at].seconds + entry.estimate
   }
 }
 
@@ -36,7 +36,7 @@ spec fn Search.is_done(self, places: [Place], task: Task, at: Int) -> Bool {
     and at < places.size
     and not task.ends_at(places, at)
     and every move in places[at].moves {
-      @reaches_within(move.to, @labels[at].seconds + move.seconds)
+      @reaches_within(move.to, @visits[at].seconds + move.seconds)
     }
 }
 
@@ -46,28 +46,28 @@ spec fn Search.is_waiting_or_done(self, places: [Place], task: Task, at: Int) ->
 
 // The starts are reached, the queue is in order, and each saved estimate is the guide's.
 spec fn Search.is_sound(self, places: [Place], task: Task, guide: Guide) -> Bool {
-  @labels.size == places.size
+  @visits.size == places.size
     and @reaches_starts(task)
     and is_heap(@queue.items(), is_before)
     and every at in 0..places.size {
       if @has_reached(at) {
-        @labels[at].estimate == guide.bound(places[at].junction, task.to)
+        @visits[at].estimate == guide.bound(places[at].junction, task.to)
       }
     }
 }
 
 // Each place that has been reached is a start, and is waiting.
 spec fn Search.has_only_begun(self, places: [Place], task: Task, guide: Guide) -> Bool {
-  @labels.size == places.size
+  @visits.size == places.size
     and is_heap(@queue.items(), is_before)
     and @queues_only_reached()
     and every at in 0..places.size {
       if @has_reached(at) {
         @is_waiting(at)
-          and @labels[at].estimate == guide.bound(places[at].junction, task.to)
-          and @labels[at].previous == at
-          and @labels[at].depth.steps == 0
-          and task.starts_at(at, @labels[at].seconds)
+          and @visits[at].estimate == guide.bound(places[at].junction, task.to)
+          and @visits[at].previous == at
+          and @visits[at].depth.steps == 0
+          and task.starts_at(at, @visits[at].seconds)
       }
     }
 }
@@ -84,11 +84,11 @@ pub spec fn Search.is_finished(
   guide: Guide,
   answer: Int?,
 ) -> Bool {
-  @labels.size == places.size and @reaches_starts(task) and every at in 0..places.size {
+  @visits.size == places.size and @reaches_starts(task) and every at in 0..places.size {
     not @has_reached(at)
       or @is_done(places, task, at)
       or (answer is some(seconds)
-        and seconds <= @labels[at].seconds + guide.bound(places[at].junction, task.to))
+        and seconds <= @visits[at].seconds + guide.bound(places[at].junction, task.to))
   }
 }
 
@@ -128,7 +128,7 @@ proof fn follow(
   require is_legal(network, Trip { from: places[at].junction, to: task.to }, rest)
   require rest.size == 0 or may_take(network, places[at], rest[0])
   claim answer is some(seconds)
-    and seconds <= search.labels[at].seconds + travel_time(network, rest)
+    and seconds <= search.visits[at].seconds + travel_time(network, rest)
   decreases rest.size
 
   remaining = Trip { from: places[at].junction, to: task.to }
@@ -141,21 +141,21 @@ proof fn follow(
   }
 }
 
-// How many steps a label is from the start. It orders the labels along roads that take no time.
+// How many steps a visit is from the start. It orders the visits along roads that take no time.
 spec data Depth { steps: Int }
 
 spec fn Search.queues_only_reached(self) -> Bool {
   every entry in @queue.items() { @has_reached(entry.place) }
 }
 
-// Each label but a start's comes by a move from an earlier one.
+// Each visit but a start's comes by a move from an earlier one.
 spec fn Search.leads_back(self, places: [Place], task: Task) -> Bool {
-  @labels.size == places.size and every at in 0..places.size {
+  @visits.size == places.size and every at in 0..places.size {
     if @has_reached(at) {
-      @labels[at].seconds >= 0
-        and @labels[at].depth.steps >= 0
-        and if @labels[at].previous == at {
-          task.starts_at(at, @labels[at].seconds)
+      @visits[at].seconds >= 0
+        and @visits[at].depth.steps >= 0
+        and if @visits[at].previous == at {
+          task.starts_at(at, @visits[at].seconds)
         } else {
           @comes_by_a_move(places, at)
         }
@@ -164,18 +164,18 @@ spec fn Search.leads_back(self, places: [Place], task: Task) -> Bool {
 }
 
 spec fn Search.comes_by_a_move(self, places: [Place], at: Int) -> Bool {
-  require 0 <= at < @labels.size, @labels.size == places.size
+  require 0 <= at < @visits.size, @visits.size == places.size
 
-  label = @labels[at]
-  if not @has_reached(label.previous) { return false }
-  before = @labels[label.previous]
-  (before.seconds < label.seconds or before.depth.steps < label.depth.steps)
-    and any move in places[label.previous].moves {
-      move.to == at and move.road == label.road and before.seconds + move.seconds <= label.seconds
+  visit = @visits[at]
+  if not @has_reached(visit.previous) { return false }
+  before = @visits[visit.previous]
+  (before.seconds < visit.seconds or before.depth.steps < visit.depth.steps)
+    and any move in places[visit.previous].moves {
+      move.to == at and move.road == visit.road and before.seconds + move.seconds <= visit.seconds
     }
 }
 
-// The steps are a legal way on from one place to another, in the time between their labels.
+// The steps are a legal way on from one place to another, in the time between their visits.
 spec fn Search.is_way_on(
   self,
   network: Network,
@@ -184,12 +184,12 @@ spec fn Search.is_way_on(
   steps: [Step],
   end: Int,
 ) -> Bool {
-  @labels.size == places.size
+  @visits.size == places.size
     and @has_reached(from)
     and @has_reached(end)
     and is_legal(network, Trip { from: places[from].junction, to: places[end].junction }, steps)
     and (steps.size == 0 or may_take(network, places[from], steps[0]))
-    and @labels[from].seconds + travel_time(network, steps) <= @labels[end].seconds
+    and @visits[from].seconds + travel_time(network, steps) <= @visits[end].seconds
 }
 
 proof fn step_back(
@@ -202,15 +202,15 @@ proof fn step_back(
   end: Int,
 ) {
   require has_only_legal_moves(network, places), search.leads_back(places, task)
-  require search.is_way_on(network, places, at, rest, end), search.labels[at].previous != at
+  require search.is_way_on(network, places, at, rest, end), search.visits[at].previous != at
   claim search.is_way_on(
     network,
     places,
-    search.labels[at].previous,
+    search.visits[at].previous,
     [
       Step {
-        road: search.labels[at].road,
-        from: places[search.labels[at].previous].junction,
+        road: search.visits[at].road,
+        from: places[search.visits[at].previous].junction,
         to: places[at].junction,
       },
     ] + rest,
@@ -220,10 +220,10 @@ proof fn step_back(
 
 // The search ends, since each place that it queues is new, or is reached sooner than before.
 spec fn Search.count_unreached(self) -> Int {
-  @labels.count(label => label.search_number != @number)
+  @visits.count(visit => visit.search_number != @number)
 }
 
-spec fn Search.total_seconds(self) -> Int { @labels.sum(label => max(label.seconds, 0)) }
+spec fn Search.total_seconds(self) -> Int { @visits.sum(visit => max(visit.seconds, 0)) }
 
 spec fn Search.is_no_worse_than(self, earlier: Search) -> Bool {
   @count_unreached() < earlier.count_unreached()

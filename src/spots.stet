@@ -7,7 +7,7 @@ import ./itinerary { Leg, time_along }
 import ./layout { Label }
 import ./network { JunctionIndex, Network, RoadIndex }
 import ./places { PlaceIndex }
-import ./route { Step, Trip, can_drive, is_legal, matches, nothing_beats, travel_time }
+import ./route { Step, Trip, can_drive, is_legal, takes_at_most, nothing_beats, travel_time }
 import ./strands { Strand, StrandIndex, StrandPage, strand_in }
 import ./true_legs { are_recorded }
 

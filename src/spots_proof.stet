@@ -195,7 +195,7 @@ proof fn start_moves_out(chart: Chart, start: Spot, goal: Spot, arrived_by: Road
     every steps: List<Step> {
       if nothing_beats(chart.network, inner, bound.seconds)
           and is_legal(chart.network, trip, steps) {
-        matches(
+        takes_at_most(
           plus(chart.time(start.index, 1, 0), bound.seconds),
           travel_time(chart.network, steps),
         )
@@ -214,7 +214,7 @@ proof fn drive_out(chart: Chart, index: StrandIndex, trip: Trip, steps: List<Ste
   require is_beyond(chart, trip.from, index), not is_beyond(chart, trip.to, index)
   require nothing_beats(network, Trip { from: chart.stops(index)[0].junction, to: trip.to }, bound)
 
-  claim matches(plus(chart.time(index, 1, 0), bound), travel_time(network, steps))
+  claim takes_at_most(plus(chart.time(index, 1, 0), bound), travel_time(network, steps))
 
   decreases steps.size
 
@@ -223,7 +223,7 @@ proof fn drive_out(chart: Chart, index: StrandIndex, trip: Trip, steps: List<Ste
     drive_out(chart, index, rest, steps[1..], bound)
   } else {
     only_way_through(chart, index, steps[0])
-    prove matches(bound, travel_time(network, steps[1..]))
+    prove takes_at_most(bound, travel_time(network, steps[1..]))
   }
 }
 
@@ -245,7 +245,7 @@ proof fn goal_moves_out(chart: Chart, start: Spot, goal: Spot, arrived_by: RoadI
     every steps: List<Step> {
       if nothing_beats(chart.network, inner, bound.seconds)
           and is_legal(chart.network, trip, steps) {
-        matches(
+        takes_at_most(
           plus(chart.time(goal.index, 0, 1), bound.seconds),
           travel_time(chart.network, steps),
         )
@@ -264,7 +264,7 @@ proof fn drive_in(chart: Chart, index: StrandIndex, trip: Trip, steps: List<Step
   require not is_beyond(chart, trip.from, index), is_beyond(chart, trip.to, index)
   require nothing_beats(network, Trip { ..trip, to: chart.stops(index)[0].junction }, bound)
 
-  claim matches(plus(chart.time(index, 0, 1), bound), travel_time(network, steps))
+  claim takes_at_most(plus(chart.time(index, 0, 1), bound), travel_time(network, steps))
 
   decreases steps.size
 

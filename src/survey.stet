@@ -210,9 +210,9 @@ fn Streets.largest_part(self) -> List<CrossingIndex> {
 }
 
 // A Fork, and the time that it was reached in.
-data Arrival { fork: u32, time: u32 }
+data Waypoint { fork: u32, time: u32 }
 
-// A search takes all the arrivals within a few units at once, in any order. It may then have to
+// A search takes all the waypoints within a few units at once, in any order. It may then have to
 // leave a Fork again, but it has almost no branches to guess, and can fetch each Fork well ahead.
 const bucket_width = 8
 const bucket_count = 1024
@@ -221,22 +221,22 @@ expect bucket_width * (bucket_count - 1) > longest_link
 
 // Every crossing's time to or from `center`, by Dijkstra's search.
 fn Streets.times_around(self, center: CrossingIndex, direction: Direction) -> Column {
-  var times = List.filled(@forks.size, far), buckets = List.filled(bucket_count, List<Arrival>())
-  var improved = List<Arrival>(), current = 0, waiting = 1
+  var times = List.filled(@forks.size, far), buckets = List.filled(bucket_count, List<Waypoint>())
+  var improved = List<Waypoint>(), current = 0, waiting = 1
   times[center] = 0
-  buckets[0].push(Arrival { fork: center, time: 0 })
+  buckets[0].push(Waypoint { fork: center, time: 0 })
   while waiting > 0 {
     while buckets[current % bucket_count].is_empty() { current += 1 }
     if (current + 1) * bucket_width + longest_link > far { fail TooFar {} }
 
     edit bucket = buckets[current % bucket_count]
-    improved.grow_to(4 * bucket.size, Arrival { fork: 0, time: 0 })
+    improved.grow_to(4 * bucket.size, Waypoint { fork: 0, time: 0 })
     improved_count = leave_forks(@forks, direction, edit bucket, edit times, edit improved)
     waiting += improved_count - bucket.size
     bucket.clear()
-    for arrival in improved[..improved_count] {
-      @forks.prefetch(arrival.fork)
-      buckets[arrival.time / bucket_width % bucket_count].push(arrival)
+    for waypoint in improved[..improved_count] {
+      @forks.prefetch(waypoint.fork)
+      buckets[waypoint.time / bucket_width % bucket_count].push(waypoint)
     }
   }
 
@@ -244,28 +244,28 @@ fn Streets.times_around(self, center: CrossingIndex, direction: Direction) -> Co
   times
 }
 
-// Goes on from each arrival that hasn't been bettered. Returns how many it has put in `improved`.
+// Goes on from each waypoint that hasn't been bettered. Returns how many it has put in `improved`.
 fn leave_forks(
   forks: [Fork],
   direction: Direction,
-  edit arrivals: [Arrival],
+  edit waypoints: [Waypoint],
   edit times: [u16],
-  edit improved: [Arrival],
+  edit improved: [Waypoint],
 ) -> Size {
   var live_count = 0, improved_count = 0
-  for i in 0..arrivals.size {
-    arrival = arrivals[i]
-    arrivals[live_count] = arrival
-    live_count += Int(times[arrival.fork] == arrival.time)
+  for i in 0..waypoints.size {
+    waypoint = waypoints[i]
+    waypoints[live_count] = waypoint
+    live_count += Int(times[waypoint.fork] == waypoint.time)
   }
 
-  for arrival in arrivals[..live_count] {
-    fork = forks[arrival.fork]
+  for waypoint in waypoints[..live_count] {
+    fork = forks[waypoint.fork]
     for k in 0..4 {
-      (other, time) = (fork.others[k], arrival.time + fork.units[direction][k])
+      (other, time) = (fork.others[k], waypoint.time + fork.units[direction][k])
       known = u32(times[other])
       times[other] = u16(min(known, time))
-      improved[improved_count] = Arrival { fork: other, time }
+      improved[improved_count] = Waypoint { fork: other, time }
       improved_count += Int(time < known)
     }
   }

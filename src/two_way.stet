@@ -15,7 +15,7 @@ import ./marks {
   Marks, Side, are_no_later, backward, forward, is_open, seconds_in, total_falls, unreached,
 }
 import ./places { PlaceIndex }
-import ./route { matches }
+import ./route { takes_at_most }
 import ./rows {
   Row, add_goal, add_start, allow, is_cut_off, is_no_way_before, lower_bound, no_goal, no_start,
   row_size, takes_no_time, triangle,
@@ -350,7 +350,7 @@ inline fn TwoWay.queue(edit self, tiles: [Tile], side: Side, place: PlaceIndex) 
 }
 
 inline fn is_no_slower(best: Int?, seconds: Int) -> Bool {
-  claim result == matches(best, seconds)
+  claim result == takes_at_most(best, seconds)
 
   best is some(known) and known <= seconds
 }

@@ -28,7 +28,7 @@ pub spec fn Finished.is_too_late(self, place: PlaceIndex, seconds: Int) -> Bool 
   if is_cut_off(aim.start_row, aim.goal_row) { return is_cut_off(row, aim.goal_row) }
   seconds >= aim.ahead(backward, row)
     and (@search.marks.reach_within(forward, place, seconds)
-      or matches(@search.best, seconds + aim.ahead(forward, row))
+      or takes_at_most(@search.best, seconds + aim.ahead(forward, row))
       or @is_past_forward_side(place, seconds))
 }
 
@@ -37,7 +37,7 @@ spec fn Finished.is_past_forward_side(self, place: PlaceIndex, seconds: Int) -> 
   (aim, row, queue) = (@search.aim, row_at(@saved, place), @search.queues[backward])
   back = @search.marks.seconds(backward, place)
   key = 2 * seconds + aim.ahead(forward, row) - aim.ahead(backward, row)
-  (back == unreached or matches(@search.best, seconds + back))
+  (back == unreached or takes_at_most(@search.best, seconds + back))
     and (queue.count() == 0
       or (@search.best is some(best) and key + queue.key * keys_per_bucket >= 2 * best))
 }
@@ -53,7 +53,7 @@ proof fn reached_place(run: Finished, side: Side, place: PlaceIndex) {
 
   claim search.has_noted(place)
   claim has_tried(search.marks, run.read, side, place, seconds)
-    or matches(search.best, seconds + search.aim.ahead(side, row))
+    or takes_at_most(search.best, seconds + search.aim.ahead(side, row))
     or (search.queues[side].count() > 0 and key >= search.queues[side].key * keys_per_bucket)
 
   prove search.accounts_for(run.read, side, place)
@@ -113,7 +113,7 @@ pub proof fn too_late_along_edge(run: Finished, place: PlaceIndex, seconds: Int,
         tried_edge(run, forward, place, there, edge)
       } else {
         // The place was too far out of the way, or was still waiting when the search could stop.
-        prove matches(search.best, seconds + search.aim.ahead(forward, row))
+        prove takes_at_most(search.best, seconds + search.aim.ahead(forward, row))
           or run.is_past_forward_side(place, seconds)
       }
     }
@@ -142,5 +142,5 @@ proof fn still_past(run: Finished, place: PlaceIndex, seconds: Int, edge: Edge) 
 
 pub proof fn too_late_at_goal(run: Finished, gate: Gate, seconds: Int) {
   require run.holds(), run.task.goals.has(gate), run.is_too_late(gate.place, seconds)
-  claim matches(run.search.best, seconds + gate.seconds)
+  claim takes_at_most(run.search.best, seconds + gate.seconds)
 }

@@ -34,7 +34,7 @@ spec fn Aim.fits(self, tiles: [Tile], task: Task) -> Bool {
 // Each side has reached its own gates, unless the landmarks show that there's no way.
 spec fn TwoWay.is_set_for(self, tiles: [Tile], task: Task) -> Bool {
   @aim.fits(tiles, task)
-    and (if task.to_beat is some(seconds) { matches(@best, seconds) })
+    and (if task.to_beat is some(seconds) { takes_at_most(@best, seconds) })
     and (is_cut_off(@aim.start_row, @aim.goal_row)
       or ((every gate in task.starts { @marks.reach_within(forward, gate.place, gate.seconds) })
         and every gate in task.goals { @marks.reach_within(backward, gate.place, gate.seconds) }))
@@ -57,14 +57,14 @@ spec fn has_tried(
 spec fn TwoWay.is_waiting(self, tiles: [Tile], side: Side, place: PlaceIndex) -> Bool {
   (row, seconds) = (row_at(tiles, place), @marks.seconds(side, place))
   is_read(tiles, place)
-    and (matches(@best, seconds + @aim.ahead(side, row)) or any key: Int {
+    and (takes_at_most(@best, seconds + @aim.ahead(side, row)) or any key: Int {
       @queues[side].has(key, place) and key == @aim.key(side, row, seconds)
     })
 }
 
 spec fn TwoWay.has_noted(self, place: PlaceIndex) -> Bool {
   (there, back) = (@marks.seconds(forward, place), @marks.seconds(backward, place))
-  there == unreached or back == unreached or matches(@best, there + back)
+  there == unreached or back == unreached or takes_at_most(@best, there + back)
 }
 
 spec fn TwoWay.is_queued(self, tiles: [Tile], side: Side, place: PlaceIndex) -> Bool {
@@ -144,12 +144,12 @@ spec fn TwoWay.follows(self, earlier: TwoWay) -> Bool {
   identical(@task, earlier.task)
     and identical(@aim, earlier.aim)
     and are_no_later(@marks, earlier.marks)
-    and if earlier.best is some(seconds) { matches(@best, seconds) }
+    and if earlier.best is some(seconds) { takes_at_most(@best, seconds) }
 }
 
 spec fn TwoWay.only_queues_more_than(self, earlier: TwoWay) -> Bool {
   identical(self, TwoWay { ..earlier, best: @best, meeting: @meeting, queues: @queues })
-    and (if earlier.best is some(seconds) { matches(@best, seconds) })
+    and (if earlier.best is some(seconds) { takes_at_most(@best, seconds) })
     and every side: Side {
       every key: Int {
         every place: PlaceIndex {
