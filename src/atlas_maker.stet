@@ -1,4 +1,4 @@
-// Makes an atlas from the loader's network.
+// Makes an atlas from the loader's network, if the roads suit one, and audits a saved one again.
 import file_changes { Writer }
 import io
 import parallel

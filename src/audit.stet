@@ -1,5 +1,5 @@
-// Checks a whole atlas against the loader's network, so that none of the code that makes an atlas
-// has to be trusted.
+// Checks a whole atlas against the loader's network, so that the code that makes one needn't be
+// trusted. A link that's too quick can pass, and is left to the check on each route.
 import parallel
 import ./edges { check_edges, check_tiles }
 import ./evidence { Evidence, follows_stops, is_true_ban, is_true_leg }

@@ -1,4 +1,5 @@
-// Decides whether landmarks can be trusted for today's roads, and estimates travel times by them.
+// Decides whether the plain router can trust landmarks for today's roads, and estimates travel
+// times by them.
 import ./landmarks { Distances, Landmarks, MeasuredJunction, MeasuredRoad, landmark_count }
 import ./network { JunctionIndex, Network, Road }
 import ./route { Step, Trip, is_legal, travel_time }

@@ -1,4 +1,5 @@
-// Picks landmark junctions, and measures the travel times between them and every junction.
+// Plain landmarks: picks some junctions, and measures the travel times between them and every
+// junction. survey.stet does that for an atlas.
 //
 // Every road counts as open here, and every turn as allowed. Closures and bans only make trips
 // longer, so the same measurements hold however those change.

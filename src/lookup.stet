@@ -1,4 +1,5 @@
 // Looks up a junction or a road by its number, in an index whose pages may not all have been read.
+// The audit's check of an index is here too.
 import ./atlas_file { Index, IndexPage, index_page_size }
 import ./plan { Listing }
 

@@ -1,4 +1,5 @@
-// Generated roads files with every kind of number, spacing and mistake.
+// Generated roads files with every kind of number, spacing, shape and mistake, and trips and
+// drivers for them.
 import random
 import ./drivers { Driver }
 import ./network { Network }

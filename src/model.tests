@@ -1,5 +1,5 @@
 // Small generated maps, and a slow, obvious router for them that shares no code with the real ones.
-// In a sketch, each junction's and road's number is also its position.
+// There's a slow `assign` too. In a sketch, each junction's and road's number is also its position.
 import random
 
 pub const junction_count = 12

@@ -1,4 +1,4 @@
-// The network as a search sees it, with closures and banned turns already taken out.
+// The network as the plain router sees it, with closures and banned turns already taken out.
 //
 // Where a driver may go next usually depends only on the junction, so each junction is one place,
 // at the same position. Arriving by a road that has a banned turn there is a place of its own,

@@ -1,7 +1,7 @@
 // The loader's network without its names and closures, and where an atlas has each part of it.
 //
-// Nothing here is proved. The audit takes the numbers, courses and bans as the truth, and the rest
-// only as hints about where to look.
+// How a plan is made isn't proved. The audit takes the numbers, courses and bans as the truth, and
+// the rest only as hints about where to look.
 import parallel
 import ./groups { Groups }
 import ./layout { Course, LabelBlocks, Layout }

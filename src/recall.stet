@@ -1,5 +1,5 @@
-// Gets plain landmarks back out of an atlas, for a roads file that's been edited since it was made.
-// They're then checked against today's roads like any others.
+// Gets plain landmarks back out of an atlas that can't answer for itself, as when the roads have
+// been edited since it was made. They're then checked against today's roads like any others.
 import ./atlas_file { Damaged }
 import ./chart { Chart, strand_is_true }
 import ./evidence { Parts, is_true_leg }

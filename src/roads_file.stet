@@ -1,4 +1,5 @@
-// Reads the roads file, a piece at a time on every core, so that it's never all in memory.
+// Reads the roads file, a piece at a time on every core, to skim it or to load it. It's only read
+// whole if it's a pipe, or if reading it in pieces meets any trouble.
 import cores
 import io
 import ./line_breaks { find_unusual_break, unusual_break_problem }

@@ -1,4 +1,5 @@
-// What makes a route legal, and the check that every route passes before it's shown.
+// What makes a route legal, for either router, and the check that the plain router's routes pass
+// before they're shown. An atlas's pass the one in itinerary.stet.
 import ./network { JunctionIndex, Network, RoadIndex, Turn }
 
 // A driver who's already moving has `arrived_by` a road, whose bans apply to the first step.

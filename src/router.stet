@@ -1,4 +1,5 @@
-// The new router, which answers any number of trips on one network.
+// The plain router, which answers any number of trips by searching the loader's whole network. The
+// other new router is navigator.stet, which searches an atlas.
 import ./drivers { Arrival, Driver }
 import ./guide { Guide, is_no_faster }
 import ./landmarks { Landmarks }

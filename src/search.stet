@@ -1,5 +1,6 @@
-// The A* search: it always goes on from the place where the time so far, plus an estimate of the
-// time that's left, is least. With an estimate of zero it spreads in all directions.
+// The plain router's A* search. It always goes on from the place where the time so far, plus an
+// estimate of the time that's left, is least. With an estimate of zero it spreads in all
+// directions.
 part search_proof
 
 import ./guide { Guide, never_overestimates }

@@ -1,4 +1,5 @@
-// Skims a roads file, to tell whether anything has changed in it but closures and comments.
+// Skims a roads file, to find its closures, and to tell whether anything else has changed in it but
+// comments and blank lines.
 part skim_proof
 
 import masks

@@ -1,5 +1,6 @@
-// The numbers and names that directions need. A *strand* is a link or a dead end, with its roads
-// and junctions in order. The links come first, so each has the same position as in the skeleton.
+// The numbers and names that directions need. A *strand* is a link or one road of a dead end, with
+// its roads and junctions in order. The links come first, so each has the same position as in the
+// skeleton.
 import bytes { Bytes }
 import leb128
 import printf

@@ -1,4 +1,4 @@
-// The skeleton as a search sees it, cut into tiles that can be read from a file one at a time.
+// The skeleton as an atlas's search sees it, cut into tiles that can be read one at a time.
 //
 // As in places.stet, arriving by a road that has a banned turn is a place of its own. Here those
 // come straight after their crossing's own place, which has no bans.
