@@ -1,12 +1,16 @@
 # Faster Road Directions
-Gives the quickest driving directions across a road network, avoiding closed roads and banned turns.
+This command is for dispatch staff, who need thousands of routes a day across one road network. It gives
+the quickest driving directions that avoid closed roads and banned turns, and it can send each of a list
+of calls the vehicle that would get there soonest.
 
-An old C module, in legacy/, loads the roads and searches outward in all directions. This command
-keeps its loader, picks 16 landmark junctions, and uses the distances to them to steer its own
-search. It can ask the old router too, and compare the travel times.
+It's the successor to an old C module, in legacy/, which loads the roads and searches outward in all
+directions. The command keeps that module's loader, but steers its own search by the travel times to 16
+*landmark* junctions. It can ask the old router too, and compare the two answers.
 
-## Running it
-Building needs a C compiler with POSIX threads. Keep the folder directions.foreign beside the program.
+## Getting directions
+Building needs Stet, and a C compiler with POSIX threads. The build also makes the folder
+directions.foreign, which has to stay beside the program. From the top of the project, these commands
+build it, check a small town's roads for mistakes, save landmarks for them, and ask for a route:
 
     stet build -o tmp/directions
     tmp/directions check examples/town.roads
@@ -22,8 +26,10 @@ The last of those prints:
     Result: 145 s, 5 junctions examined
     Old router agrees: 145 s, 7 junctions examined
 
-For many trips, `batch` loads the roads just once. It takes the same options as `route`, and a file,
-or `-` for standard input, with two junction numbers on each line:
+Both options may be left out. `--landmarks` makes the search quicker, and `--compare` asks the old router.
+
+For many trips, `batch` reads the roads just once. It takes the same options as `route`, and a file, or
+`-` for standard input, with two junction numbers on each line. It skips blank lines and # comments.
 
     printf '1 4\n7 3\n1 8\n' | tmp/directions batch examples/town.roads - --landmarks tmp/town.landmarks
 
@@ -42,6 +48,8 @@ soonest and hasn't been sent yet, or of equals, the first in the fleet. It takes
 | `free SECONDS` | The vehicle has to wait that long to set off |
 | `within SECONDS` | The call is only served by a vehicle that arrives in that time or less |
 | `then JUNCTION` | The call is a pickup, and the vehicle drives straight on to that junction |
+
+Here, the first ambulance is arriving by High Street, and so may not turn into Church Lane:
 
     printf 'A1 ambulance 2 by 10\nA2 ambulance 2 free 30\n' > tmp/fleet
     printf 'C1 ambulance 4\nC2 any 4 within 60\n' | tmp/directions assign examples/town.roads tmp/fleet -
@@ -69,8 +77,12 @@ further in. Each list that's joined has to end with a line feed, or its last lin
 A call may also get `no vehicle left` or `no route`, and the exit code is still 0. With `--compare`,
 the old router times every candidate, and has to find the same soonest vehicle and time.
 
-`then` doesn't change who is sent or how soon, and `within` only limits reaching the call. With the same
-fleet, `C1 ambulance 3 then 4` prints:
+`then` doesn't change who is sent or how soon, and `within` only limits reaching the call. This
+pickup is for the same fleet:
+
+    printf 'C1 ambulance 3 then 4\n' | tmp/directions assign examples/town.roads tmp/fleet -
+
+That prints:
 
     Call C1: send A1
     From Market Square (junction 2) to Station (junction 3)
@@ -80,12 +92,15 @@ fleet, `C1 ambulance 3 then 4` prints:
       2. Take Goods Yard (road 13) to Hospital (junction 4), 40 s
     Finish: arrives in 85 s, 85 s driving
 
+    Total: 1 call, 1 sent
+
 Finish covers the whole journey, or is `Finish: no route` if there's no way on. Banned turns apply at the
 pickup like anywhere else, so of several equally quick ways to the call, the vehicle takes one with the
 quickest way on. With `--compare`, the old router has to find the same onward time, or none too.
 
 ## The roads file
-It's UTF-8 text, with lines in any order. Names are optional, and a line that begins with # is a comment.
+The roads file is UTF-8 text, with lines in any order. Names are optional, and a line that begins with #
+is a comment.
 
 | Line | Meaning |
 |-|-|
@@ -107,60 +122,81 @@ Lines end in LF or CR LF. A vertical tab, a form feed, U+0085, U+2028 or U+2029 
 line in some editors, and could hide the next. So one anywhere in the roads, trips, fleet or calls is
 refused with exit code 2, whatever the landmarks.
 
-Landmarks stay good when roads get slower, close, reopen or are removed, and when bans change. If a
-road gets faster, is added or gains a direction, or the landmarks file is missing or damaged, the
-command says why on standard error and falls back to searching in all directions. The times are
-still right. Run `prepare` again to get the speed back.
+## Landmarks and atlases
+`prepare` measures the travel times to and from the landmarks, and saves one of two kinds of file.
+You give either one to `--landmarks`, and the command picks the router that goes with it.
 
-## Speed
-For a roads file of 64 KB or more, `prepare` saves an *atlas*: the landmarks, along with the network
-that the loader made, ready to search. It *audits* all of that against the loader's network before
-it completes the file. Later runs read the whole roads file, but only to find its
-closures and to check that nothing else has changed but comments and blank lines. They then search
-the atlas from both ends of each trip, passing over short dead ends and junctions that just join two roads.
+- *Plain landmarks* are just those times, with a record of the roads that they were measured on. They're
+  what a small map gets. They steer the *plain router*, which loads the whole roads file on every run and
+  searches from the start of each trip. With no landmarks, it searches in all directions.
+- An *atlas* is what `prepare` saves for a roads file of 64 KB or more. It also holds the network that
+  the loader made, ready to search, and `prepare` *audits* all of it against that network before it
+  completes the file. A later run reads the whole roads file, but only to find its closures and to check
+  that nothing else has changed but comments and blank lines. It then searches the atlas from both ends
+  of each trip, passing over short dead ends and junctions that just join two roads.
 
-After any other edit, the roads are loaded again and the *plain router* answers, steered by the
-atlas's landmarks if they're still good. It also answers for a small file, for plain landmarks, and
-for an atlas from before the audit. That's slower, so if the landmarks are good and `prepare` would
-now save an atlas, `route`, `batch` and `assign` say this once on standard error:
+NOTES.md lists the few large maps that get plain landmarks anyway.
+
+### When to run `prepare` again
+The travel times are right whatever state the landmarks are in, but an edit to the roads can cost speed.
+
+Closing or reopening a road costs nothing. Landmarks also stay good when roads get slower or are removed,
+and when bans change. But after any edit other than to closures, comments and blank lines, an atlas can't
+answer for itself, so the plain router answers, steered by the atlas's landmarks. Whenever the plain
+router has good landmarks and `prepare` would now save an atlas, `route`, `batch` and `assign` say this
+once on standard error:
 
     directions: searching slowly until prepare is run again
 
-slow/day.sh times a dispatch day on a made-up region of 1.2 million junctions (test/region.awk). On
-four cores of a machine whose speed varies by about a third:
+If a road gets faster, is added or gains a direction, or the landmarks file is missing or damaged, the
+command says why on standard error, and falls back to searching in all directions. In either case, run
+`prepare` again to get the speed back.
 
-| | Before tuning | Now | Memory before | Memory now |
-|-|-:|-:|-:|-:|
-| `prepare`, which saves 110 MB | 13.7 s | 1.1 s | 810 MB | 370 MB |
-| `batch` of 5,000 trips | 88 s | 0.59 s | 880 MB | 160 MB |
-| One `route` | 4.5 s | 0.035 s | 880 MB | 15 MB |
-| One `route` after a road is slowed | 4.8 s | 2.3 s | 880 MB | 810 MB |
+### Atlases from earlier releases
+These are still accepted, but it's best to run `prepare` again if you have one:
+- An atlas from before there was an audit only steers the plain router, with the warning above.
+- One from before `assign` existed wasn't audited for made-up bans.
+- One from before long roads were cut into stretches still answers, and it's tested that it passes its
+  audit. But `assign` is slow with it on such roads, and gives no warning.
+
+## Speed
+slow/day.sh times a dispatch day on a made-up region of 1.2 million junctions (test/region.awk). These
+figures are from four cores of a machine whose speed varies by about a third, and the memory includes
+the C module's.
+
+| Run | Time | Memory |
+|-|-:|-:|
+| `prepare`, which saves an atlas of 110 MB | 1.1 s | 370 MB |
+| `batch` of 5,000 trips | 0.59 s | 160 MB |
+| One `route` | 0.035 s | 15 MB |
+| One `route` after a road is slowed | 2.3 s | 810 MB |
 
 The audit is about 0.2 s and 185 MB of `prepare`, and adds 0.7 s to a run with `--compare`. Hashing
-the roads file is about 0.02 s of every run, and more on a processor without AVX-512.
+the roads file is about 0.02 s of every run, and more on a processor without AVX-512. A trip there
+examines about 190,000 junctions by the old router, 29,000 by the plain router with landmarks, and 2,300
+by the atlas.
 
-Memory includes the C module's. A trip there examines about 190,000 junctions by the old router,
-29,000 by the plain router with landmarks, and 2,300 by the atlas.
+`assign` searches from many candidates at once. These are its times on the region for 300 vehicles:
 
-`assign` searches from many candidates at once. On that region, 100 calls for 300 vehicles take 0.2 s
-with an atlas, 5 s after a road is slowed, and 85 s with no landmarks. With 5,000 vehicles and an atlas,
-they take 1 s. `--compare` takes about a minute for each call there.
+| Run | With an atlas | After a road is slowed | With no landmarks |
+|-|-:|-:|-:|
+| 100 calls | 0.2 s | 5 s | 85 s |
+| 100 pickups | 0.5 s | 8 s | 105 s |
 
-On the region, 100 calls with `then` take 0.5 s with an atlas, 8 s after a road is slowed, and 105 s with
-no landmarks. A million-junction grid of equal roads, with bans at every call, takes about 0.9 s.
+With 5,000 vehicles and an atlas, the calls take 1 s. `--compare` takes about a minute for each call.
 
 An atlas cuts long roads and dead ends into stretches of at most 16 roads, however their junctions are
-numbered. One that was saved before it did so still works, but `assign` stays slow on such roads, with no
-warning, until `prepare` is run again. After that, 100 pickups for 300 vehicles take:
+numbered. With one, 100 pickups for 300 vehicles take this long on other maps:
 
 | Map | Time |
 |-|-:|
 | The region with a dead-end road of 3,000 junctions, and the calls in it or the fleet at its head | 0.9 s |
 | A ring of 100 dead-end roads, each of 5,000 junctions with driveways | 0.4 s |
 | A ring road of 20,000 junctions with driveways | 0.5 s |
+| A million-junction grid of equal roads, with bans at every call | 0.9 s |
 
-## How sure it is
-The proofs are about both of the new routers, the plain one and the atlas. They start from the network
+## What is proved, and what is only tested
+The proofs are about both the plain router and the search of an atlas. They start from the network
 that the C loader hands over, and from the trips, fleet and calls once those have been read. They end
 with the answer, before it's put into words. They don't say that a run is quick, or that it can't stop
 with a panic. For an atlas, they also rest on the conditions under "Trusting an atlas".
@@ -228,28 +264,33 @@ An atlas's answers are proved right on three conditions, which are `Chart.backs`
    got faster rests on the hash, whose code is only tested. That the loader finds the same closures is
    tested, and is checked at each audit.
 
-An atlas that was saved before `assign` existed wasn't audited for made-up bans. Run `prepare` again if
-you have one.
-
-### Only tested
-- All of the C code, which runs in a sandbox, and copying its network out. The loader is compared with a
-  simpler one.
-- That the old router gives the same times as the new ones. That's tested on generated maps, against a
-  third, slow router too, and on a large city and region. `--compare` checks it.
-- That a roads file that's cut short is refused. What's proved is that the loader and the skim are never
-  given a line without its line feed.
-- That an unusual line break is refused with the right line and message, and that files without one
-  aren't. What's proved is that the loader and the skim are never given one, and that the check on a
+### What is only tested
+- All of the C code, which runs in a sandbox, is only tested, and so is copying its network out. The
+  loader is compared with a simpler one.
+- Tests show that the old router gives the same times as the new ones. They use generated maps, a third,
+  slow router, and a large city and region. `--compare` checks it on your own roads.
+- Refusing a roads file that's cut short is tested. What's proved is that the loader and the skim are
+  never given a line without its line feed.
+- Tests show that an unusual line break is refused with the right line and message, and that files without
+  one aren't. What's proved is that the loader and the skim are never given one, and that the check on a
   line of the trips, fleet or calls never passes one. That every line gets that check is only tested.
-- Cutting the roads file into pieces to skim, and putting their closures and hashes together.
-- Saving an atlas and reading it back, and that `prepare` makes one that passes the audit. If one didn't,
-  it would stop and save nothing.
-- That good landmarks are accepted, stay accepted after harmless edits, and make searches shorter.
-- Reading trips, fleets and calls, and looking up a `by` road. That includes ignoring byte-order marks,
-  and refusing a name that's repeated or begins with # and a digit.
-- That `assign` is quick on long roads, and that an atlas that didn't cut them up still passes its audit.
-- That `assign` takes the calls in order, carries who has been sent from one call to the next, and comes
-  to an end.
-- All that's printed, including each step's line, the sums in a Finish line and the junctions examined.
-  A slow model checks `assign`'s decisions and Finish lines, and follows the printed steps.
-- That no input makes the program panic.
+- Cutting the roads file into pieces to skim, and putting their closures and hashes together, is tested.
+- Saving an atlas and reading it back is tested, and so is that `prepare` makes one that passes the audit.
+  If one didn't, it would stop and save nothing.
+- Tests show that good landmarks are accepted, stay accepted after harmless edits, and make searches shorter.
+- Reading trips, fleets and calls is tested, and so is looking up a `by` road. That includes ignoring
+  byte-order marks, and refusing a name that's repeated or begins with # and a digit.
+- Tests show that `assign` takes the calls in order, carries who has been sent from one call to the next,
+  comes to an end, and is quick on long roads.
+- All that's printed is only tested, including each step's line, the sums in a Finish line and the
+  junctions examined. A slow model checks `assign`'s decisions and Finish lines, and follows the printed steps.
+- That no input makes the program panic is only tested.
+
+## Working on the code
+`stet prove --thorough` proves the claims, and `stet test --thorough --scripts` runs all of the tests.
+NOTES.md has the rules that must always hold, and the finer points of what a user sees.
+
+To follow a request, start at src/dispatch.stet, which picks by_atlas.stet or by_plain_router.stet to
+answer it. Both go on to sheets.stet for trips or assign.stet for calls, and report.stet has the words.
+Each module's tests are beside it, those of whole commands are in src/commands/, and the scripts in test/
+try the built program.
