@@ -154,7 +154,8 @@ command says why on standard error, and falls back to searching in all direction
 
 ### Atlases from earlier releases
 These are still accepted, but it's best to run `prepare` again if you have one:
-- An atlas from before there was an audit only steers the plain router, with the warning above.
+- An atlas from before there was an audit only steers the plain router, and gets the "searching slowly"
+  warning.
 - One from before `assign` existed wasn't audited for made-up bans.
 - One from before long roads were cut into stretches still answers, and it's tested that it passes its
   audit. But `assign` is slow with it on such roads, and gives no warning.
@@ -277,13 +278,15 @@ An atlas's answers are proved right on three conditions, which are `Chart.backs`
 - Cutting the roads file into pieces to skim, and putting their closures and hashes together, is tested.
 - Saving an atlas and reading it back is tested, and so is that `prepare` makes one that passes the audit.
   If one didn't, it would stop and save nothing.
-- Tests show that good landmarks are accepted, stay accepted after harmless edits, and make searches shorter.
+- Tests show that good landmarks are accepted, stay accepted after harmless edits, and make searches
+  shorter.
 - Reading trips, fleets and calls is tested, and so is looking up a `by` road. That includes ignoring
   byte-order marks, and refusing a name that's repeated or begins with # and a digit.
 - Tests show that `assign` takes the calls in order, carries who has been sent from one call to the next,
   comes to an end, and is quick on long roads.
 - All that's printed is only tested, including each step's line, the sums in a Finish line and the
-  junctions examined. A slow model checks `assign`'s decisions and Finish lines, and follows the printed steps.
+  junctions examined. A slow model checks `assign`'s decisions and Finish lines, and follows the printed
+  steps.
 - That no input makes the program panic is only tested.
 
 ## Working on the code
